@@ -1,0 +1,63 @@
+// The words that dietary notes are made of. They help to tell a note from a name or an order, and
+// to find its owner. A note doesn't need any of them to be kept.
+import ./words { Word }
+
+const foods = words.word_set("""
+  alcohol almond apple avocado banana beef celery cheese chicken chili chilli chocolate citrus
+  coconut coriander corn crab cream crustacean dairy egg fish fruit garlic gelatin gelatine gluten
+  hazelnut honey kiwi lactose lamb lupin mango meat milk mollusc mushroom mustard nut oat onion
+  peanut pineapple pork prawn salt seafood seed sesame shellfish shrimp soy soya spice
+  strawberries strawberry sugar sulphite tomato tomatoes tree walnut wheat
+  """)
+
+// Each of these is a whole note by itself.
+const diets = words.word_set("""
+  celiac coeliac df diabetic epipen fodmap gf halal keto kosher paleo pescatarian pescetarian
+  pregnant teetotal vegan vegetarian veg veggie vg
+  """)
+
+// Each of these makes a note of the word before it, as in "nut allergy".
+const reactions = words.word_set("allergy allergies intolerance intolerances intolerant")
+
+const warnings = words.word_set("allergic anaphylactic anaphylaxis diet dietary")
+
+pub fn is_food(word: Word) -> Bool { foods.has(word.key) or foods.has(word.key.trim_suffix("s")) }
+
+pub fn is_reaction(word: Word) -> Bool { reactions.has(word.key) or word.key == "free" }
+
+// Whether the words begin with a request such as "vegan", "gluten free" or "no nuts".
+pub fn starts_request(phrase: [Word]) -> Bool {
+  first = phrase.first() else return false
+  if first.key is "no" | "without" { return phrase.size > 1 }
+  diets.has(first.key)
+    or diets.has(first.key.trim_suffix("s"))
+    or first.key.ends_with("-free")
+    or (is_food(first) and words.key_at(phrase, 1) == "free")
+}
+
+// Whether the words begin with something dietary. A food alone isn't, since it may be a dish or a
+// surname.
+pub fn starts_note(phrase: [Word]) -> Bool {
+  first = phrase.first() else return false
+  starts_request(phrase)
+    or first.key.split('-').any(part => reactions.has(part) or warnings.has(part))
+}
+
+pub fn is_dietary(phrase: [Word]) -> Bool { find_note(phrase) is not none }
+
+// Returns the position at which the first dietary words start.
+pub fn find_note(phrase: [Word]) -> Int? {
+  for at in 0..phrase.size {
+    if starts_note(phrase[at..]) { return at }
+  }
+
+  none
+}
+
+fn found_at(text: Str) -> Int? { find_note(words.split(text)) }
+
+expect found_at("Ana no nuts") == 1
+expect found_at("Ana Ortega Gluten Free") == 2
+expect found_at("two vegans") == 1
+expect found_at("severe nut-allergy") == 1
+expect found_at("Tom Free, Sue Fish and Dr No") is none

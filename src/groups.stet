@@ -1,0 +1,98 @@
+// Reads the ways that a list mentions people without naming them, as in "two kids" or "and guest".
+import ./words { Count, Phrasebook, Word }
+
+// Someone who's simply named is taken to be an adult. A relative is an unnamed member of a family.
+pub table Role | noun: Str       | is_young: Bool {
+  adult        | "Adult"         | false
+  companion    | "Guest"         | false
+  relative     | "Family member" | false
+  child        | "Child"         | true
+  baby         | "Baby"          | true
+}
+
+// `count` is none if the list doesn't say how many, as in "and kids". `surname` is the one in "the
+// Ortega family", and is otherwise empty. `size` is the number of words that were read.
+pub data Group { role: Role, count: Count?, surname: Text = "", size: Size }
+
+pub data Noun { role: Role, is_plural: Bool }
+
+pub const nouns: Phrasebook<Noun> = Phrasebook.of([
+  (
+    Noun { role: :companion, is_plural: false },
+    "guest, plus one, partner, spouse, wife, husband, date, friend, girlfriend, boyfriend, "
+      + "fiance, fiancee, companion, carer, nanny, other, other half, significant other, tbc, tbd, "
+      + "tba, unknown, mum, mom, dad, mother, father, sister, brother",
+  ),
+  (Noun { role: :companion, is_plural: true }, "guests, friends, others, partners, parents"),
+  (Noun { role: :adult, is_plural: false }, "adult"),
+  (Noun { role: :adult, is_plural: true }, "adults, grown ups"),
+  (Noun { role: :relative, is_plural: true }, "family, household, family members"),
+  (Noun { role: :child, is_plural: false }, "child, kid, son, daughter, boy, girl, toddler"),
+  (
+    Noun { role: :child, is_plural: true },
+    "children, kids, sons, daughters, boys, girls, toddlers, little ones, twins",
+  ),
+  (Noun { role: :baby, is_plural: false }, "baby, infant, newborn"),
+  (Noun { role: :baby, is_plural: true }, "babies, infants"),
+])
+
+// Reads the group that the words begin with. Any words after it are names, as in "their son Leo".
+pub fn read(phrase: [Word]) -> Group? {
+  var at = if words.key_at(phrase, 0) is "a" | "an" | "the" | "his" | "her" | "their" {
+    1
+  } else {
+    0
+  }
+
+  var count = phrase.get(at)?.count()
+  if count is not none { at += 1 }
+
+  if nouns.match_start(phrase[at..]) is some(noun) {
+    if words.key_at(phrase, at) == "twins" { count = count else 2 }
+    if not noun.meaning.is_plural { count = count else 1 }
+    at += noun.size
+    if count is none
+        and words.key_at(phrase, at) == "of"
+        and phrase.get(at + 1)?.count() is some(total) {
+      return Group { role: noun.meaning.role, count: total, size: at + 2 }  // "family of four"
+    }
+
+    return Group { role: noun.meaning.role, count, size: at }
+  }
+
+  // A number alone is what's left of "plus one" or "+2".
+  if count is not none and at == phrase.size { return Group { role: :companion, count, size: at } }
+  if count is none { read_family(phrase) } else { none }
+}
+
+// Reads "the Ortega family" or "the Ortegas". The second gives no surname, since "the Williams" may
+// be one or a plural.
+fn read_family(phrase: [Word]) -> Group? {
+  start = if words.key_at(phrase, 0) == "the" { 1 } else { 0 }
+  if phrase.find_where(word => word.key is "family" | "household") is some(end) and end > start {
+    total = if words.key_at(phrase, end + 1) == "of" { phrase.get(end + 2)?.count() } else { none }
+    size = if total is none { end + 1 } else { end + 3 }
+    return Group { role: :relative, count: total, surname: words.quote(phrase[start..end]), size }
+  }
+
+  if start == 1 and phrase.size == 2 {
+    Group { role: :relative, count: none, size: 2 }
+  } else {
+    none
+  }
+}
+
+fn group(text: Str) -> Group? { read(words.split(text)) }
+
+expect group("two kids") == Group { role: :child, count: 2, size: 2 }
+expect group("their twins") == Group { role: :child, count: 2, size: 2 }
+expect group("children") == Group { role: :child, count: none, size: 1 }
+expect group("his wife Ana") == Group { role: :companion, count: 1, size: 2 }
+expect group("1") == Group { role: :companion, count: 1, size: 1 }
+expect group("The Ortegas") == Group { role: :relative, count: none, size: 2 }
+
+expect group("The de la Cruz family of 4")
+  == Group { role: :relative, count: 4, surname: "de la Cruz", size: 7 }
+
+expect group("Ana Child") is none
+expect group("2 vegans") is none
