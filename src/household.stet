@@ -1,0 +1,264 @@
+// Separates a cell such as "Ana and Luis Ortega plus two kids" into its people.
+import unicode
+import ./diet
+import ./groups { Group, Role }
+import ./names { Name, Written }
+import ./segments { Link, Segment }
+import ./titles { Titles }
+import ./words { Count, Word }
+
+// `name` is none for someone whom the list doesn't name.
+pub data Guest { name: Name?, role: Role }
+
+// Words in the cell that aren't people. `guest` is the position of the one whom they clearly
+// follow.
+pub data Remark { words: List<Word>, guest: Size? }
+
+// Something that the couple should confirm.
+pub type Doubt =
+  | guessed_name(Size)  // the guest at this position
+  | group_size(Role)    // nothing says how many there are
+  | stray_words         // some of the cell is neither a name nor in brackets
+
+pub data Household { guests: List<Guest>, remarks: List<Remark>, doubts: List<Doubt> }
+
+// A person as the cell gives them. `family` is the surname of the family that they're listed under.
+data Seat {
+  written: Written?,
+  role: Role,
+  link: Link = :apart,
+  is_in_group: Bool = false,
+  family: Text = "",
+}
+
+// `group` is one whose members are being named, as after "kids:", and `named` counts them so far.
+// `unsized` has the role of each group that has neither a count nor names.
+type Reader {
+  titles: read Titles,
+  has_capitals: Bool,
+  seats: List<Seat> = [],
+  remarks: List<Remark> = [],
+  doubts: List<Doubt> = [],
+  group: Group? = none,
+  named: Int = 0,
+  unsized: List<Role> = [],
+}
+
+// The stated size is only used to size a group that has no count, as in "the Ortega family".
+pub fn read(cell: Str, stated_size: Count?, titles: Titles) -> Household {
+  all_words = words.split(cell)
+  var reader = Reader { titles, has_capitals: all_words.any(word => word.is_capitalized()) }
+  for segment in segments.split(all_words, titles) { reader.add_segment(segment) }
+  reader.close_group()
+  reader.size_groups(stated_size)
+
+  // It isn't clear where stray words start and end, so the whole cell is kept.
+  if reader.doubts.has(:stray_words) {
+    reader.remarks.push(Remark { words: all_words, guest: none })
+  }
+
+  guests = name_seats(reader.seats, edit reader.doubts)
+  Household { guests, remarks: reader.remarks, doubts: reader.doubts }
+}
+
+fn Reader.add_segment(edit self, segment: Segment) {
+  if @named == 0 and segment.link != :introduces { @close_group() }
+
+  var rest = if @is_all_note(segment) { segment.words[..0] } else { before_note(segment.words) }
+  var has_stray_words = rest.size < segment.words.size
+  is_titled = @titles.match_start(rest) is not none or @has_title_after_the(rest)
+  if not is_titled and groups.read(rest) is some(group) {
+    @close_group()
+    @group = group
+    rest = rest[group.size..]
+  }
+
+  written = @leading_name(rest, edit has_stray_words)
+  seat: Size? = if written is none { none } else { @seats.size }
+  if written is some(name) { @add_name(name, segment.link) }
+  if has_stray_words { @doubts.push_unique(:stray_words) }
+  for aside in segment.asides { @add_aside(aside, seat) }
+}
+
+// What follows "Ana -" is about Ana, and a food after a name or a note is unlikely to be a guest.
+fn Reader.is_all_note(self, segment: Segment) -> Bool {
+  if segment.link == :introduces and @group is none { return true }
+  if @doubts.has(:stray_words) {
+    return segment.words.first() is some(first) and diet.is_food(first)
+  }
+
+  not @seats.is_empty() and segment.words.all(word => diet.is_food(word))
+}
+
+// Returns the words that come before a dietary note.
+fn before_note(phrase: [Word]) -> [Word] {
+  start = diet.find_note(phrase) else return phrase
+  names_its_cause = start > 0 and diet.is_reaction(phrase[start])  // as in "Kiwi Allergy"
+  phrase[..if names_its_cause { start - 1 } else { start }]
+}
+
+// Whether the words are a titled name after "the", as in "The Reverend".
+fn Reader.has_title_after_the(self, phrase: [Word]) -> Bool {
+  words.key_at(phrase, 0) == "the" and @titles.match_start(phrase[1..]) is not none
+}
+
+// Reads the name that the words begin with, and notes whether any are left over.
+fn Reader.leading_name(self, phrase: [Word], edit has_stray_words: Bool) -> Written? {
+  var written = names.read(if @has_title_after_the(phrase) { phrase[1..] } else { phrase }, @titles)
+  if written.words.find_where(word => not @could_be_name(word)) is some(end) {
+    written.words.truncate(end)
+    has_stray_words = true
+  }
+
+  if written.words.is_empty() and written.titles.is_empty() { none } else { written }
+}
+
+// Where a cell capitalizes its names, a word without a capital isn't one, unless it's like "de".
+fn Reader.could_be_name(self, word: Word) -> Bool {
+  is_ordinary = word.is_lower_case() and unicode.lower(word.text) == word.text
+  word.starts_with_letter()
+    and word.key is not "total" | "totals"
+    and not (@has_capitals and is_ordinary and not names.is_particle(word))
+}
+
+fn Reader.add_name(edit self, written: Written, link: Link) {
+  var seat = Seat { written, role: if written.has_title(:child) { :child } else { :adult }, link }
+  if @group is some(group) {
+    if group.role != :relative { seat.role = group.role }
+    seat.family = group.surname
+    seat.is_in_group = true
+    @named += 1
+  } else if @seats.last() is some(last) and last.is_in_group {
+    seat.link = :apart  // Leo isn't a Lee in "Sue Hill, her son Leo and Tom Lee".
+  }
+
+  @seats.push(seat)
+  if @group?.count is some(count) and @named >= count { @close_group() }
+}
+
+// Seats the members of the current group who weren't named.
+fn Reader.close_group(edit self) {
+  group = @group.take() else return
+  if group.count is some(count) {
+    @add_unnamed(group.role, max(count - @named, 0))
+  } else if @named == 0 {
+    @unsized.push(group.role)
+  }
+
+  @named = 0
+}
+
+fn Reader.add_unnamed(edit self, role: Role, count: Int) {
+  for _ in 0..count { @seats.push(Seat { written: none, role }) }
+}
+
+// Gives a group with no count the seats that the stated size leaves, or else the fewest it can
+// have.
+fn Reader.size_groups(edit self, stated_size: Count?) {
+  if @unsized is [role] and stated_size is some(size) and size > @seats.size {
+    @add_unnamed(role, size - @seats.size)
+    return
+  }
+
+  for role in copy @unsized {
+    // "Ana and family" may be two people, but "and kids" is at least two more.
+    @add_unnamed(role, if role == :relative and not @seats.is_empty() { 1 } else { 2 })
+    @doubts.push_unique(:group_size(role))
+  }
+}
+
+// `seat` is the position of the name that the brackets follow, if they follow one.
+fn Reader.add_aside(edit self, aside: [Word], seat: Size?) {
+  if seat is some(at) and role_in(aside, @seats[at].role) is some(role) {
+    @seats[at].role = role
+  } else if seat is none and @group?.role.is_young == true and is_ages(aside) {
+    return
+  } else if seat is none and @group is not none and @names_in(aside) is some(members) {
+    // One word could as well be a note that we don't know.
+    if aside.size == 1 { @doubts.push(:guessed_name(@seats.size)) }
+    for member in members { @add_name(member, :and_also) }
+    @close_group()
+  } else {
+    // The note in "Ana and Luis (vegan)" may be for both, unless Ana has one of her own.
+    is_clear =
+      seat is some(at) and (at == 0 or @remarks.last()?.guest is some(last) and last >= at - 1)
+    @remarks.push(Remark { words: aside, guest: if is_clear { seat } else { none } })
+  }
+}
+
+// Returns the names in brackets, if that's all they hold.
+fn Reader.names_in(self, aside: [Word]) -> List<Written>? {
+  if diet.is_dietary(aside) or aside.any(word => diet.is_food(word)) { return none }
+  var members = List<Written>(), has_stray_words = false
+  for segment in segments.split(aside, @titles) {
+    if not segment.asides.is_empty() or groups.read(segment.words) is not none { return none }
+    members.push(try @leading_name(segment.words, edit has_stray_words))
+  }
+
+  if has_stray_words or members.is_empty() { none } else { members }
+}
+
+const age_words = words.word_set("age aged ages year years yr yrs month months")
+
+fn is_ages(aside: [Word]) -> Bool {
+  aside.all(
+    word => word.count() is not none or age_words.has(word.key) or word.key is "old" | "and" | ","
+  )
+}
+
+// Reads "(child)" or "(age 7)". A bare number may be a party size, so it's only an age for a child.
+fn role_in(aside: [Word], role: Role) -> Role? {
+  if groups.nouns.get(aside) is some(noun) and not noun.is_plural { return noun.role }
+  if not is_ages(aside) { return none }
+  if role.is_young { return role }
+  if not aside.any(word => age_words.has(word.key)) { return none }
+  [age] = aside.filter_map(word => word.count()) else return none
+  if age < 2 or aside.any(word => word.key.starts_with("month")) {
+    :baby
+  } else if age < 13 {
+    :child
+  } else {
+    role
+  }
+}
+
+// Shares surnames within each run of named seats.
+fn name_seats(seats: [Seat], edit doubts: List<Doubt>) -> List<Guest> {
+  var guests = List<Guest>()
+  while guests.size < seats.size {
+    rest = seats[guests.size..]
+    if rest[0].written is none {
+      guests.push(Guest { name: none, role: rest[0].role })
+      continue
+    }
+
+    more = rest[1..].find_where(seat => seat.written is none or seat.link != :and_also)
+      else rest.size - 1
+    for at, resolved in names.resolve(rest[..more + 1].filter_map(seat => seat.written)) {
+      if resolved.is_guess { doubts.push_unique(:guessed_name(guests.size)) }
+      guests.push(Guest { name: resolved.name, role: rest[at].role })
+    }
+  }
+
+  inherit_surnames(seats, edit guests)
+  guests
+}
+
+// Someone who is listed under a family has its surname, and a child has the one that all the adults
+// share.
+fn inherit_surnames(seats: [Seat], edit guests: List<Guest>) {
+  adults = guests.filter(guest => not guest.role.is_young)
+  surnames = Set.of(adults.filter_map(guest => guest.name?.surname)).keys()
+  for at, seat in seats {
+    edit name = guests[at].name else continue
+    if name.surname != "" { continue }
+    if seat.family != "" {
+      name.surname = seat.family
+    } else if seat.role.is_young and surnames is [shared] {
+      name.surname = shared
+    }
+
+    // "Baby Ortega" has no first name.
+    if name.given == name.surname and name.title == "" { guests[at].name = none }
+  }
+}

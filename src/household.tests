@@ -1,0 +1,84 @@
+import ./samples
+
+// Shows the guests, then the remarks with their owners, and then the doubts.
+fn shown(cell: Str, size: Count? = none) -> Text {
+  household = read(cell, size, samples.sample_titles())
+  guests = household.guests.map(guest => {
+    name = guest.name else return "<{guest.role.name}>"
+    name.printed() + if guest.role == :adult { "" } else { " <{guest.role.name}>" }
+  })
+
+  remarks = household.remarks.map(remark => {
+    "\"{words.quote(remark.words)}\"" + if remark.guest is some(at) { " of {at}" } else { "" }
+  })
+
+  (guests + remarks + household.doubts.map(doubt => "{doubt}")).join(", ")
+}
+
+test "unnamed companions get a seat and no name" {
+  expect shown("Ana and Luis Ortega plus two kids") == "Ana Ortega, Luis Ortega, <child>, <child>"
+  expect shown("Sue Hill +1") == "Sue Hill, <companion>"
+  expect shown("Sue Hill & Guest") == "Sue Hill, <companion>"
+  expect shown("Sue Hill plus-one") == "Sue Hill, <companion>"
+  expect shown("Sue Hill and TBC") == "Sue Hill, <companion>"
+  expect shown("sue hill with her husband and a baby") == "sue hill, <companion>, <baby>"
+  expect shown("Sue Hill and Baby Hill") == "Sue Hill, <baby>"
+  expect shown("Sue Hill + 2 kids (ages 5 and 7)") == "Sue Hill, <child>, <child>"
+}
+
+test "a group's members may be named" {
+  expect shown("Sue Hill and kids Mia and Leo") == "Sue Hill, Mia Hill <child>, Leo Hill <child>"
+  expect shown("Sue Hill, 3 kids (Mia, Leo)")
+    == "Sue Hill, Mia Hill <child>, Leo Hill <child>, <child>"
+  expect shown("Sue Hill, son Leo and Tom Lee") == "Sue Hill, Leo <child>, Tom Lee"
+  expect shown("Tom Hill and wife Sue") == "Tom Hill, Sue <companion>"
+  expect shown("The Ortega family: Ana, Luis") == "Ana Ortega, Luis Ortega"
+  expect shown("Sue Hill and guest (Tom Lee)") == "Sue Hill, Tom Lee <companion>"
+  expect shown("Sue Hill and guest (Tom)") == "Sue Hill, Tom <companion>, guessed_name(1)"
+}
+
+test "a child doesn't take one of two surnames" {
+  expect shown("Sue Hill, Tom Lee and Mia (age 7)") == "Sue Hill, Tom Lee, Mia <child>"
+  expect shown("Sue Hill and Master Leo") == "Sue Hill, Master Leo Hill <child>"
+}
+
+test "the stated size only sizes a group that has no count" {
+  expect shown("The Ortega family", 3) == "<relative>, <relative>, <relative>"
+  expect shown("Sue Hill and kids", 4) == "Sue Hill, <child>, <child>, <child>"
+  expect shown("Sue Hill and kids") == "Sue Hill, <child>, <child>, group_size(child)"
+  expect shown("Sue Hill and family", 1) == "Sue Hill, <relative>, group_size(relative)"
+  expect shown("Sue Hill", 3) == "Sue Hill"
+}
+
+test "a surname isn't shared across a new line or an unnamed guest" {
+  expect shown("Ana\nLuis Ortega") == "Ana, Luis Ortega"
+  expect shown("Ana and guest, Luis Ortega") == "Ana, <companion>, Luis Ortega"
+  expect shown("The Rev Tom Hill, Jr.") == "Rev Tom Hill Jr."
+}
+
+test "words in brackets are kept" {
+  expect shown("Ana (vegan) and Luis (no nuts) Ortega")
+    == `Ana Ortega, Luis Ortega, "vegan" of 0, "no nuts" of 1`
+  expect shown("Ana and Luis Ortega (vegan)") == `Ana Ortega, Luis Ortega, "vegan"`
+  expect shown("Sue Hill and guest (Nuts)") == `Sue Hill, <companion>, "Nuts"`
+  expect shown("2 kids: Mia, baby Leo (no milk)") == `Mia <child>, <child>, Leo <baby>, "no milk"`
+}
+
+test "a note among the names is kept, and isn't a guest" {
+  for cell in [
+    "Sue Hill no nuts",
+    "Sue Hill - Kiwi",
+    "Sue Hill, GF",
+    "Sue Hill, Shellfish",
+    "Sue Hill, Kiwi Allergy",
+    "Sue Hill Gluten Free",
+    "Sue Hill, No Nuts, Eggs and Fish",
+    "Sue Hill needs soft food",
+    "Sue Hill 🥜",
+  ] {
+    expect shown(cell) == "Sue Hill, \"{cell}\", stray_words"
+  }
+}
+
+expect shown("") == ""
+expect shown("Total") == `"Total", stray_words`

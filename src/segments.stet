@@ -1,0 +1,45 @@
+// Cuts the cell of names into segments, each of which is one name or one group.
+import ./titles { Titles }
+import ./words { Word }
+
+// What comes between a segment and the one before it.
+pub type Link =
+  | and_also    // a comma, "and" or "plus", across which a surname may be shared
+  | apart       // a new line, a semicolon or "with"
+  | introduces  // a colon or a dash
+
+// `asides` holds whatever was in brackets.
+pub data Segment { link: Link, words: List<Word> = [], asides: List<List<Word>> = [] }
+
+table link_for(key: Str) -> Link? {
+  "," or "and" or "plus" or "/" => :and_also
+  ";" or "with"                 => :apart
+  ":" or "-"                    => :introduces
+  else                          => none
+}
+
+pub fn split(cell: [Word], titles: Titles) -> List<Segment> {
+  var segments = List<Segment>(), current = Segment { link: :apart }, at = 0
+  while at < cell.size {
+    word = cell[at]
+    at += 1
+    if word.key == "(" {
+      size = cell[at..].find_where(each => each.key == ")") else cell.size - at
+      if size > 0 { current.asides.push(copy cell[at..at + size]) }
+      at += size + 1
+    } else if word.key == "," and titles.match_start(cell[at..])?.meaning.kind == :suffix {
+      continue  // "John Smith, Jr." is one name.
+    } else if link_for(word.key) is some(link) {
+      if not current.is_empty() { segments.push(replace(edit current, Segment { link })) }
+    } else if word.key == "plus-one" and not current.is_empty() {
+      segments.push(replace(edit current, Segment { link: :and_also, words: [word] }))
+    } else {
+      current.words.push(word)
+    }
+  }
+
+  if not current.is_empty() { segments.push(current) }
+  segments
+}
+
+fn Segment.is_empty(self) -> Bool { @words.is_empty() and @asides.is_empty() }
