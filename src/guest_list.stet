@@ -1,0 +1,109 @@
+// Reads the couple's spreadsheet, and works out what each column holds from its heading.
+import ./sheet { Problem }
+import ./words { Phrasebook }
+
+// `heading` is kept where the cell would mean less without it, as "nuts" does under "Allergies".
+pub data NoteCell { heading: Text = "", text: Text }
+
+// One row. `replies` is none if the list has no column for them.
+pub data Entry {
+  row: Int,
+  names: Text,
+  size: Text = "",
+  replies: Text? = none,
+  meals: Text = "",
+  notes: List<NoteCell> = [],
+  has_extra_cells: Bool = false,
+}
+
+// `unknown_headings` are those of the columns that were read as notes for want of anything better.
+pub data GuestList { entries: List<Entry>, unknown_headings: List<Text> }
+
+type Column = names | size | replies | meals | notes | headed_notes | ignored
+
+const columns: Phrasebook<Column> = Phrasebook.of([
+  (Column.names, "guests, guest, guest name, guest names, name, names, household, party, invitees"),
+  (Column.size, "party size, size, number, number in party, no in party, count, seats, headcount"),
+  (Column.replies, "reply, replies, rsvp, response, attending, attending?, coming, coming?"),
+  (Column.meals, "meal, meals, meal choice, meal choices, menu, menu choice, food, main, entree"),
+  (Column.notes, "notes, note, comments, dietary, dietary notes, dietary requirements, diet"),
+  (Column.headed_notes, "allergies, allergy, intolerances, dietary restrictions, restrictions"),
+  (Column.ignored, "address, email, e-mail, phone, telephone, mobile, postcode, zip"),
+])
+
+// Any column may hold a dietary note, so one that isn't known is read as notes unless it's
+// `ignored`.
+pub fn parse(bytes: [u8], ignored: [Text]) -> GuestList {
+  file = sheet.parse(bytes)
+  var kinds = List<Column>(), unknown_headings = List<Text>()
+  for heading in file.headings {
+    known = columns.get(words.split(heading))
+    if ignored.any(each => each.equals_no_case_ascii(heading)) {
+      kinds.push(:ignored)
+    } else if known is some(kind)
+        and (kind is :notes | :headed_notes | :ignored or not kinds.has(kind)) {
+      kinds.push(kind)
+    } else {
+      kinds.push(:headed_notes)
+      if heading != "" { unknown_headings.push(heading) }
+    }
+  }
+
+  if not kinds.has(:names) {
+    fail Problem { message: "its first row has no \"Guests\" or \"Names\" heading" }
+  }
+
+  entries = file.rows.map(row => read_entry(row, file.headings, kinds))
+  GuestList { entries, unknown_headings }
+}
+
+fn read_entry(row: sheet.Row, headings: [Text], kinds: [Column]) -> Entry {
+  var entry = Entry {
+    row: row.number,
+    names: "",
+    replies: if kinds.has(:replies) { "" } else { none },
+  }
+
+  for at in 0..row.cells.size {
+    text = row.cell(at)
+    if text.is_empty() { continue }
+    if at >= kinds.size { entry.has_extra_cells = true }
+    match kinds.get(at) else :notes {
+      :names => entry.names = text
+      :size => entry.size = text
+      :replies => entry.replies = text
+      :meals => entry.meals = text
+      :notes => entry.notes.push(NoteCell { text })
+      :headed_notes => entry.notes.push(NoteCell { heading: headings[at], text })
+      :ignored => {}
+    }
+  }
+
+  entry
+}
+
+test "finds the columns by their headings" {
+  list = parse("RSVP,Email,Names,Allergies,Meal choice,Size\nyes,a@b,Ana,nuts,fish,1\n,,Luis", [])
+  expect list.unknown_headings.is_empty()
+  expect list.entries == [
+    Entry {
+      row: 2,
+      names: "Ana",
+      size: "1",
+      replies: "yes",
+      meals: "fish",
+      notes: [NoteCell { heading: "Allergies", text: "nuts" }],
+    },
+    Entry { row: 3, names: "Luis", replies: "" },
+  ]
+}
+
+test "unknown and repeated columns, and extra cells, are notes" {
+  list = parse("Guests,Vegan?,Side,Meal,Meal\nAna,yes,bride,fish,soup,no nuts", ["side"])
+  expect list.unknown_headings == ["Vegan?", "Meal"]
+  expect list.entries[0].notes.map(cell => "{cell.heading}={cell.text}")
+    == ["Vegan?=yes", "Meal=soup", "=no nuts"]
+  expect list.entries[0].has_extra_cells
+}
+
+expect parse("Ana Ortega,2", []) fails Problem { .. }

@@ -1,0 +1,54 @@
+// One record for each person, for the place cards.
+import csv
+import ./names { Name }
+import ./party { Party, Person }
+
+// `row` is the row of the couple's list that the person came from.
+pub data Record {
+  row: Int,
+  card: Text,
+  title: Text,
+  first_name: Text,
+  surname: Text,
+  suffix: Text,
+  kind: Text,
+}
+
+Record is csv.Csv {
+  row as "Row",
+  card as "Card",
+  title as "Title",
+  first_name as "First name",
+  surname as "Surname",
+  suffix as "Suffix",
+  kind as "Kind"
+}
+
+fn record_of(party: Party, at: Size) -> Record {
+  person = party.people[at]
+  name = person.name else Name {}
+  Record {
+    row: party.row,
+    card: person.label,
+    title: name.title,
+    first_name: name.given,
+    surname: name.surname,
+    suffix: name.suffix,
+    kind: person.role.name,
+  }
+}
+
+pub fn for_party(party: Party) -> List<Record> {
+  List.filled_by(party.people.size, at => record_of(party, at))
+}
+
+// Starts with a byte-order mark, which Excel needs to show accents.
+pub fn to_csv(records: [Record]) -> Text {
+  var sheet = csv.Writer.for_people(',')
+  sheet.write_header<Record>()
+  for record in records {
+    sheet.write_record(record) catch e { panic("a record has only text and whole numbers: {e}") }
+  }
+
+  "\u{feff}" + sheet.take_text()
+}
