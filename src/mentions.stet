@@ -1,0 +1,137 @@
+// Finds who is meant by "Ana", "Mr and Mrs Hill", "the kids" or "everyone" within one party.
+import ./household { Guest }
+import ./names { Name }
+import ./words { Phrasebook, Word }
+
+// A higher rank is more specific.
+pub table Reach | rank: Int {
+  everyone      | 0
+  group         | 1
+  named         | 2
+}
+
+// `people` holds positions in the party. It's empty for words that could mean several of them.
+pub data Subject { people: List<Size>, reach: Reach }
+
+// A subject, and the number of words that spelled it.
+pub data Mention { subject: Subject, size: Size }
+
+// `titles` has the keys of the party's titles, whose periods don't end a sentence.
+pub type Directory { pub readonly party_size: Size, forms: Phrasebook<Subject>, titles: Set<Text> }
+
+// Each guest can also be called by their label, such as "Child 2 with Ana Ortega".
+pub fn Directory.new(guests: [Guest], labels: [Text]) -> Directory {
+  var directory = Directory { party_size: guests.size, forms: Phrasebook(), titles: Set() }
+  directory.add_groups(guests)
+  for at, guest in guests {
+    directory.add_form(labels[at], at)
+    name = guest.name else continue
+    for form in forms_of(name) { directory.add_form(form, at) }
+    directory.titles.add_all(words.word_set("{name.title} {name.suffix}"))
+  }
+
+  directory
+}
+
+fn forms_of(name: Name) -> List<Text> {
+  var forms = List<Text>()
+  for title in ["", name.title] {
+    for given in ["", name.given, name.given.cut(' ').0] {
+      for surname in ["", name.surname] {
+        form = Name { title, given, surname }.printed()
+        if form != "" { forms.push_unique(form) }
+      }
+    }
+  }
+
+  forms
+}
+
+fn Directory.add_form(edit self, form: Str, person: Size) {
+  is_shared = @forms.get(words.split(form)) is some(other) and other.people != [person]
+  @forms.put(form, Subject { people: if is_shared { [] } else { [person] }, reach: :named })
+}
+
+fn Directory.add_groups(edit self, guests: [Guest]) {
+  young = positions(guests, guest => guest.role.is_young)
+  adults = positions(guests, guest => not guest.role.is_young)
+  babies = positions(guests, guest => guest.role == :baby)
+  companions = positions(guests, guest => guest.role == :companion)
+  everyone = positions(guests, _ => true)
+
+  // Beyond two parents, someone who is simply named may be one of the children.
+  are_ages_known =
+    not young.is_empty() and (adults.size <= 2 or guests.all(guest => guest.role != :adult))
+  @add_group("everyone, everybody, all, all of us, we", everyone, :everyone, true)
+  @add_group("both, both of us", everyone, :everyone, guests.size == 2)
+  @add_group("kids, children", young, :group, are_ages_known)
+  @add_group("both kids, both children", young, :group, are_ages_known and young.size == 2)
+  @add_group("adults, parents", adults, :group, are_ages_known)
+  @add_group("kid, child", young, :named, are_ages_known and young.size == 1)
+  @add_group("baby", babies, :named, babies.size == 1)
+  @add_group("guest, plus one, +1", companions, :named, companions.size == 1)
+  @add_group(
+    "partner, wife, husband",
+    companions,
+    :named,
+    companions.size == 1 and guests.size == 2,
+  )
+}
+
+fn Directory.add_group(edit self, forms: Str, people: [Size], reach: Reach, is_clear: Bool) {
+  for form in forms.split(',') {
+    @forms.put(form, Subject { people: if is_clear { copy people } else { [] }, reach })
+  }
+}
+
+fn positions(guests: [Guest], is_wanted: fn(Guest) -> Bool) -> List<Size> {
+  var found = List<Size>()
+  for at, guest in guests {
+    if is_wanted(guest) { found.push(at) }
+  }
+
+  found
+}
+
+pub fn Directory.everyone(self) -> Subject {
+  Subject { people: List.filled_by(@party_size, at => at), reach: :everyone }
+}
+
+// Reads the people whom the words begin with, as in "Ana, Luis and the baby". It stops before
+// anyone who is unknown or ambiguous.
+pub fn Directory.read(self, phrase: [Word]) -> Mention? {
+  var mention = try @read_one(phrase)
+  loop {
+    var at = mention.size
+    while words.key_at(phrase, at) is "," | "and" | "plus" { at += 1 }
+    if at == mention.size { break }
+    next = @read_one(phrase[at..]) else break
+    for person in next.subject.people { mention.subject.people.push_unique(person) }
+    if next.subject.reach.rank < mention.subject.reach.rank {
+      mention.subject.reach = next.subject.reach
+    }
+
+    mention.size = at + next.size
+  }
+
+  mention
+}
+
+fn Directory.read_one(self, phrase: [Word]) -> Mention? {
+  start = if words.key_at(phrase, 0) is "the" | "his" | "her" | "their" | "our" { 1 } else { 0 }
+  found = try @forms.match_start(phrase[start..])
+  if found.meaning.people.is_empty() { return none }
+  Mention { subject: found.meaning, size: start + found.size }
+}
+
+// Whether the words begin with a way to refer to someone, even an ambiguous one.
+pub fn Directory.starts_mention(self, phrase: [Word]) -> Bool {
+  @forms.match_start(phrase) is not none
+}
+
+// Whether the word's period ends a sentence, unlike those in "Dr. J. Hill".
+pub fn Directory.ends_sentence(self, word: Word) -> Bool {
+  word.text.ends_with(".")
+    and not @titles.has(word.key)
+    and not (word.key.size == 1 and word.is_capitalized())
+}
