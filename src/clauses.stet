@@ -1,0 +1,47 @@
+// Cuts a cell of replies, meals or notes into clauses.
+import ./mentions { Directory }
+import ./words { Word }
+
+// A range of the cell's words. Two neighbors can be joined, with the mark that was between them.
+pub data Span { start: Size, end: Size }
+
+pub fn Span.of(self, cell: [Word]) -> [Word] { cell[@start..@end] }
+
+// Cuts at commas and at the ends of sentences, but not inside brackets or a list of names.
+pub fn split(cell: [Word], directory: Directory) -> List<Span> {
+  pieces = cut(cell, directory)
+  var clauses = List<Span>(), joins_next = false
+  for at, piece in pieces {
+    is_only_names = directory.read(piece.of(cell))?.size == piece.end - piece.start
+    leads_list = pieces.get(at + 1) is some(next) and directory.starts_mention(next.of(cell))
+    ends_list =
+      clauses.last() is some(last) and directory.starts_mention(cell[last.end - 1..last.end])
+
+    // In "no nuts for Ana, Luis, Mia vegan", Luis could go either way, so it's all one clause.
+    joins_previous = joins_next or (is_only_names and (ends_list or not leads_list))
+    if joins_previous and edit clauses.last() is some(last) {
+      last.end = piece.end
+    } else {
+      clauses.push(piece)
+    }
+
+    joins_next = is_only_names and (at == 0 or leads_list)
+  }
+
+  clauses
+}
+
+fn cut(cell: [Word], directory: Directory) -> List<Span> {
+  var pieces = List<Span>(), start: Size = 0, is_in_brackets = false
+  for at, word in cell {
+    if word.key is "(" | ")" { is_in_brackets = word.key == "(" }
+    is_mark = word.key is "," | ";" | "!"
+    if is_in_brackets or not (is_mark or directory.ends_sentence(word)) { continue }
+    end = if is_mark { at } else { at + 1 }
+    if start < end { pieces.push(Span { start, end }) }
+    start = at + 1
+  }
+
+  if start < cell.size { pieces.push(Span { start, end: cell.size }) }
+  pieces
+}

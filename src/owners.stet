@@ -1,0 +1,75 @@
+// Decides whose a note is. A wrong owner would leave someone unprotected, so this only accepts
+// forms that it knows, and anything else has no clear owner.
+import ./diet
+import ./groups
+import ./mentions { Directory }
+import ./words { Word }
+
+const verbs = words.word_set(
+  "is isnt are has have needs requires wants eats avoids cant cannot doesnt dont does"
+)
+
+// These bring in another person or an earlier clause, or turn the note around.
+const distractions = words.word_set("""
+  i im me my we our us he him his she her they them their rest except apart unless too also same so
+  ditto likewise neither either ?
+  """)
+
+// Returns the positions of the note's owners, or none if it isn't clear who they are.
+pub fn find(note: [Word], directory: Directory) -> List<Size>? {
+  if directory.party_size == 1 and groups.nouns.find_all(note).is_empty() { return [0] }
+  leading_owners(note, directory) else trailing_owners(note, directory)
+}
+
+// Reads "Ana no nuts", "Ana: kiwi" or "the kids are vegan".
+fn leading_owners(note: [Word], directory: Directory) -> List<Size>? {
+  mention = try directory.read(note)
+  rest = note[mention.size..]
+  first = try rest.first()
+
+  // "Olive allergy" needn't be about Olive.
+  if diet.is_reaction(first) { return none }
+  is_about_them = first.key is ":" | "-" | "(" | "," or verbs.has(first.key) or is_known(rest)
+  if is_about_them and is_about_nobody_else(rest, directory) {
+    mention.subject.people
+  } else {
+    none
+  }
+}
+
+// Reads "no nuts for Ana" or "vegan (Luis)".
+fn trailing_owners(note: [Word], directory: Directory) -> List<Size>? {
+  end = if words.key_at(note, note.size - 1) == ")" { note.size - 1 } else { note.size }
+  mark = try note[..end].find_last_where(word => word.key is "for" | ":" | "-" | "(")
+  mention = try directory.read(note[mark + 1..end])
+  if mark + 1 + mention.size != end or note[..mark].any(word => word.key is "not" | "but") {
+    return none
+  }
+
+  if is_about_nobody_else(note[..mark], directory) { mention.subject.people } else { none }
+}
+
+// Whether the words begin with a food or something dietary.
+fn is_known(phrase: [Word]) -> Bool {
+  diet.starts_note(phrase) or (phrase.first() is some(first) and diet.is_food(first))
+}
+
+pub fn is_about_nobody_else(phrase: [Word], directory: Directory) -> Bool {
+  for at, word in phrase {
+    rest = phrase[at..]
+    if word.key == "all" and is_known(rest[1..]) { continue }  // as in "all nuts"
+    if distractions.has(word.key) or directory.starts_mention(rest) { return false }
+    if groups.nouns.match_start(rest) is not none { return false }
+
+    // An unknown word here may be the name of an unnamed guest.
+    may_be_name = word.is_capitalized() or words.key_at(phrase, at - 1) is "and" | "plus"
+    if may_be_name
+        and not is_known(rest)
+        and not diet.is_reaction(word)
+        and not verbs.has(word.key) {
+      return false
+    }
+  }
+
+  true
+}

@@ -1,0 +1,53 @@
+import ./samples
+
+fn owners_of(note: Str, names: Str = "Ana, Luis and Olive Ortega and guest") -> List<Size>? {
+  find(words.split(note), samples.directory_of(names))
+}
+
+test "a note that begins or ends with its owners is theirs" {
+  expect owners_of(
+    each(
+      "Ana no nuts",
+      "Ana: kumquats",
+      "ana is allergic to all nuts and eggs",
+      "Ana - Gluten Free",
+      "Ana Ortega (coeliac)",
+      "no nuts for Ana",
+      "Vegan (Ana)",
+    )
+  ) == [0]
+  expect owners_of("Luis & Ana are vegan") == [1, 0]
+  expect owners_of("guest nut allergy") == [3]
+  expect owners_of("everyone halal") == [0, 1, 2, 3]
+}
+
+test "a note that may be someone else's has no clear owner" {
+  expect owners_of(
+    each(
+      "no nuts",
+      "one vegan",
+      "Ana",
+      "Ana or Luis no nuts",
+      "Ana and Bob no nuts",
+      "Ana Smith no nuts",
+      "Ana's mum is vegan",
+      "Ana has a friend who is vegan",
+      "Ana vegan and bob no nuts",
+      "Ana is vegan and so is Luis",
+      "Ana no nuts Luis no fish",
+      "Ana is too",
+      "Ana no nuts?",
+      "Olive allergy",
+      "no nuts except for Ana",
+      "no nuts but not for Ana",
+      "no nuts for Ana or Luis",
+      "no nuts for Ana's guest",
+    )
+  ) is none
+}
+
+test "a lone guest owns a note unless it speaks of someone else" {
+  expect owners_of("Kumquats", "Sue Hill") == [0]
+  expect owners_of("her husband is vegan", "Sue Hill") is none
+  expect owners_of("vegan", "") is none
+}
