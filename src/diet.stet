@@ -23,6 +23,10 @@ const warnings = words.word_set("allergic anaphylactic anaphylaxis diet dietary"
 
 pub fn is_food(word: Word) -> Bool { foods.has(word.key) or foods.has(word.key.trim_suffix("s")) }
 
+pub fn is_food_list(phrase: [Word]) -> Bool {
+  phrase.all(word => is_food(word) or word.key is "and" | "or" | "/")
+}
+
 pub fn is_reaction(word: Word) -> Bool { reactions.has(word.key) or word.key == "free" }
 
 // Whether the words begin with a request such as "vegan", "gluten free" or "no nuts".

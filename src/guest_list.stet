@@ -19,7 +19,7 @@ pub data Entry {
 // `unknown_headings` are those of the columns that were read as notes for want of anything better.
 pub data GuestList { entries: List<Entry>, unknown_headings: List<Text> }
 
-type Column = names | size | replies | meals | notes | headed_notes | ignored
+type Column = names | size | replies | meals | notes | headed_notes | unknown | ignored
 
 const columns: Phrasebook<Column> = Phrasebook.of([
   (Column.names, "guests, guest, guest name, guest names, name, names, household, party, invitees"),
@@ -44,7 +44,7 @@ pub fn parse(bytes: [u8], ignored: [Text]) -> GuestList {
         and (kind is :notes | :headed_notes | :ignored or not kinds.has(kind)) {
       kinds.push(kind)
     } else {
-      kinds.push(:headed_notes)
+      kinds.push(:unknown)
       if heading != "" { unknown_headings.push(heading) }
     }
   }
@@ -57,6 +57,12 @@ pub fn parse(bytes: [u8], ignored: [Text]) -> GuestList {
   GuestList { entries, unknown_headings }
 }
 
+const empty_answers: Phrasebook<Bool> = Phrasebook.of([
+  (true, "-, n/a, na, no, none, nil, nothing, no allergies, no restrictions, none known"),
+])
+
+fn says_nothing(cell: Str) -> Bool { empty_answers.get(words.split(cell)) is not none }
+
 fn read_entry(row: sheet.Row, headings: [Text], kinds: [Column]) -> Entry {
   var entry = Entry {
     row: row.number,
@@ -68,13 +74,17 @@ fn read_entry(row: sheet.Row, headings: [Text], kinds: [Column]) -> Entry {
     text = row.cell(at)
     if text.is_empty() { continue }
     if at >= kinds.size { entry.has_extra_cells = true }
-    match kinds.get(at) else :notes {
+    kind = kinds.get(at) else :notes
+
+    // Under an unknown heading such as "Nuts", even "none" may be a note.
+    if kind is not :names | :replies | :unknown and says_nothing(text) { continue }
+    match kind {
       :names => entry.names = text
       :size => entry.size = text
       :replies => entry.replies = text
       :meals => entry.meals = text
       :notes => entry.notes.push(NoteCell { text })
-      :headed_notes => entry.notes.push(NoteCell { heading: headings[at], text })
+      :headed_notes | :unknown => entry.notes.push(NoteCell { heading: headings[at], text })
       :ignored => {}
     }
   }
@@ -107,3 +117,9 @@ test "unknown and repeated columns, and extra cells, are notes" {
 }
 
 expect parse("Ana Ortega,2", []) fails Problem { .. }
+
+test "\"none\" isn't a note, except under an unknown heading" {
+  list = parse("Guests,Allergies,Notes,Nuts\nNa,None.,N/A,none", [])
+  expect list.entries[0].names == "Na"
+  expect list.entries[0].notes == [NoteCell { heading: "Nuts", text: "none" }]
+}

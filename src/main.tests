@@ -31,12 +31,20 @@ test "the brief's example" with scenarios {
   with_list(brief, () => {
     expect run_command("list.csv {tables} --out out").exit_code == 0
     expect lines_of("people.csv") == [
-      "Row,Card,Title,First name,Surname,Suffix,Kind",
-      "2,Ana Ortega,,Ana,Ortega,,adult",
-      "2,Luis Ortega,,Luis,Ortega,,adult",
-      "2,Child 1 with Ana Ortega,,,,,child",
-      "2,Child 2 with Ana Ortega,,,,,child",
+      "Row,Card,Title,First name,Surname,Suffix,Kind,Notes,Flagged on party",
+      "2,Ana Ortega,,Ana,Ortega,,adult,,",
+      "2,Luis Ortega,,Luis,Ortega,,adult,,",
+      "2,Child 1 with Ana Ortega,,,,,child,,",
+      "2,Child 2 with Ana Ortega,,,,,child,,",
     ]
+  })
+}
+
+test "a note with no clear owner is on everyone's record" with scenarios {
+  with_list("Guests,Dietary\nSue Hill +1,Sue vegan; no nuts", () => {
+    expect run_command("list.csv {tables} --out out").exit_code == 0
+    expect lines_of("people.csv")[1].ends_with(",Sue vegan,no nuts")
+    expect lines_of("people.csv")[2].ends_with(",,no nuts")
   })
 }
 

@@ -2,7 +2,9 @@
 import ./groups { Role }
 import ./guest_list { Entry }
 import ./household { Guest }
+import ./mentions { Directory }
 import ./names { Name }
+import ./notes { Note }
 import ./titles { Titles }
 import ./words { Count }
 
@@ -11,7 +13,7 @@ import ./words { Count }
 pub data Person { name: Name?, role: Role, label: Text }
 
 // `written` is the cell of names.
-pub data Party { row: Int, written: Text, people: List<Person> }
+pub data Party { row: Int, written: Text, people: List<Person>, notes: List<Note> }
 
 pub fn unpack(entry: Entry, titles: Titles) -> Party {
   found = household.read(entry.names, read_size(entry.size), titles)
@@ -21,7 +23,33 @@ pub fn unpack(entry: Entry, titles: Titles) -> Party {
     people.push(Person { name: guest.name, role: guest.role, label: labels[at] })
   }
 
-  Party { row: entry.row, written: entry.names, people }
+  directory = Directory(found.guests, labels)
+  all_notes = found.remarks.map(remark => remark_note(remark)) + column_notes(entry, directory)
+  Party { row: entry.row, written: entry.names, people, notes: all_notes }
+}
+
+fn remark_note(remark: household.Remark) -> Note {
+  owners: List<Size> = if remark.guest is some(guest) { [guest] } else { [] }
+  Note { text: words.quote(remark.words), owners }
+}
+
+fn column_notes(entry: Entry, directory: Directory) -> List<Note> {
+  var found = List<Note>()
+  for cell in entry.notes {
+    for note in notes.read(cell.text, directory) {
+      found.push(Note {
+        ..note,
+        text: if cell.heading == "" { note.text } else { "{cell.heading}: {note.text}" },
+      })
+    }
+  }
+
+  // A size such as "2 (1 vegan)" isn't a number.
+  if entry.size != "" and read_size(entry.size) is none {
+    found.push(Note { text: "Party size: {entry.size}", owners: [] })
+  }
+
+  found
 }
 
 fn read_size(cell: Str) -> Count? {

@@ -1,9 +1,11 @@
 // One record for each person, for the place cards.
 import csv
 import ./names { Name }
+import ./notes { Note }
 import ./party { Party, Person }
 
-// `row` is the row of the couple's list that the person came from.
+// `row` is the row of the couple's list that the person came from. `notes` are their own, and
+// `party_notes` are those with no clear owner.
 pub data Record {
   row: Int,
   card: Text,
@@ -12,6 +14,8 @@ pub data Record {
   surname: Text,
   suffix: Text,
   kind: Text,
+  notes: Text,
+  party_notes: Text,
 }
 
 Record is csv.Csv {
@@ -21,7 +25,9 @@ Record is csv.Csv {
   first_name as "First name",
   surname as "Surname",
   suffix as "Suffix",
-  kind as "Kind"
+  kind as "Kind",
+  notes as "Notes",
+  party_notes as "Flagged on party"
 }
 
 fn record_of(party: Party, at: Size) -> Record {
@@ -35,8 +41,12 @@ fn record_of(party: Party, at: Size) -> Record {
     surname: name.surname,
     suffix: name.suffix,
     kind: person.role.name,
+    notes: joined(party.notes.filter(note => not note.is_flagged() and note.applies_to(at))),
+    party_notes: joined(party.notes.filter(note => note.is_flagged())),
   }
 }
+
+fn joined(notes: [Note]) -> Text { notes.map(note => note.text).join(" | ") }
 
 pub fn for_party(party: Party) -> List<Record> {
   List.filled_by(party.people.size, at => record_of(party, at))

@@ -1,0 +1,54 @@
+// Keeps notes in the couple's own words. Whatever isn't understood as something else is a note.
+import ./clauses { Span }
+import ./diet
+import ./mentions { Directory }
+import ./owners
+import ./words { Word }
+
+// `owners` holds positions in the party. If it's empty, the note is flagged on the whole party.
+pub data Note { text: Text, owners: List<Size> }
+
+pub fn Note.is_flagged(self) -> Bool { @owners.is_empty() }
+
+pub fn Note.applies_to(self, person: Int) -> Bool {
+  @is_flagged() or @owners.any(owner => owner == person)
+}
+
+// A note that's still a part of its cell.
+pub data Draft { span: Span, owners: List<Size> }
+
+pub fn Draft.new(cell: [Word], span: Span, directory: Directory) -> Draft {
+  Draft { span, owners: owners.find(span.of(cell), directory) else [] }
+}
+
+pub fn Draft.note(self, cell: [Word]) -> Note {
+  Note { text: words.quote(@span.of(cell)), owners: @owners }
+}
+
+// Adds the next clause to this note if it makes no sense by itself, as "eggs" doesn't after "Ana no
+// nuts". Returns whether it did.
+pub fn Draft.absorb(edit self, cell: [Word], clause: Span, directory: Directory) -> Bool {
+  phrase = clause.of(cell)
+  names_owner = directory.party_size > 1 and owners.find(phrase, directory) is not none
+  if names_owner or phrase[0].count() is not none or diet.is_dietary(phrase) { return false }
+
+  continues_list = diet.is_food(cell[@span.end - 1]) and diet.is_food_list(phrase)
+  @span.end = clause.end
+  if not continues_list {
+    @owners = if directory.party_size == 1 { Draft(cell, @span, directory).owners } else { [] }
+  }
+
+  true
+}
+
+// Reads a cell that holds only notes.
+pub fn read(text: Str, directory: Directory) -> List<Note> {
+  cell = words.split(text)
+  var drafts = List<Draft>()
+  for clause in clauses.split(cell, directory) {
+    if edit drafts.last() is some(last) and last.absorb(cell, clause, directory) { continue }
+    drafts.push(Draft(cell, clause, directory))
+  }
+
+  drafts.map(draft => draft.note(cell))
+}
