@@ -1,8 +1,10 @@
-// The example menu and titles, for the tests of other modules.
+// The example menu and titles, and helpers for the tests of other modules.
 import ./household
 import ./mentions { Directory }
 import ./menu
+import ./statements { Statement }
 import ./titles
+import ./vocabulary
 
 pub const menu_file: [u8] = embed "../example/menu.csv"
 pub const titles_file: [u8] = embed "../example/titles.csv"
@@ -19,4 +21,18 @@ pub fn sample_titles() -> titles.Titles {
 pub fn directory_of(names: Str) -> Directory {
   guests = household.read(names, none, sample_titles()).guests
   Directory(guests, List.filled_by(guests.size, at => "Seat {at}"))
+}
+
+pub fn sample_vocabulary() -> vocabulary.Vocabulary { vocabulary.for_menu(sample_menu()) }
+
+// Describes the statement, as in "2 Sea bass" or "[0, 1] yes".
+pub fn summary(statement: Statement) -> Text {
+  choice = match statement.choice {
+    :dish(dish) => dish.name
+    :no_dish_yet => "undecided"
+    :reply(reply) => reply.name
+  }
+
+  if statement.subject is some(subject) { return "{subject.people} {choice}" }
+  if statement.count is some(count) { "{count} {choice}" } else { choice }
 }

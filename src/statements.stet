@@ -1,0 +1,143 @@
+// Reads replies and orders, such as "two fish", "beef for Luis" or "Ana can't come".
+import ./mentions { Directory, Subject }
+import ./vocabulary { Choice }
+import ./words { Count, Phrasebook, Word }
+
+// `count` is none if there's a subject.
+pub data Statement { choice: Choice, subject: Subject? = none, count: Count? = none }
+
+// Whether it says neither who nor how many.
+pub fn Statement.is_bare(self) -> Bool { @subject is none and @count is none }
+
+// `size` is the number of words that the statements took up.
+pub data Run { statements: List<Statement>, size: Size }
+
+// Reads as many statements as the words begin with, as in "Ana fish and Luis beef".
+pub fn read(phrase: [Word], choices: Phrasebook<Choice>, directory: Directory) -> Run {
+  var run = Run { statements: [], size: 0 }
+  loop {
+    is_first = run.statements.is_empty()
+    has_link = not is_first and words.key_at(phrase, run.size) is "and" | "plus"
+    var cursor = Cursor { phrase, at: if has_link { run.size + 1 } else { run.size } }
+    statement = cursor.read_statement(choices, directory) else return run
+
+    // Otherwise "no fish" would be a refusal and an order.
+    if statement.is_bare() and not is_first and not has_link { return run }
+    run.statements.push(statement)
+    run.size = cursor.at
+  }
+}
+
+type Cursor { phrase: [Word], at: Size }
+
+const linking_words = words.word_set(
+  ": - ( , is are will would be like have has having want wants gets the a an both all each"
+)
+
+const trailing_words = words.word_set("meal meals dish dishes option options dinner please")
+
+fn Cursor.rest(self) -> [Word] { @phrase[@at..] }
+fn Cursor.key(self) -> Str { words.key_at(@phrase, @at) }
+
+fn Cursor.skip(edit self, key: Str) -> Bool {
+  if @key() != key { return false }
+  @at += 1
+  true
+}
+
+fn Cursor.read_statement(
+  edit self,
+  choices: Phrasebook<Choice>,
+  directory: Directory,
+) -> Statement? {
+  start = @at
+  if @read_with_subject(choices, directory) is some(statement) { return statement }
+  @at = start
+  @read_without_subject(choices, directory)
+}
+
+// Reads "Ana will have the fish" or "Luis (beef)".
+fn Cursor.read_with_subject(
+  edit self,
+  choices: Phrasebook<Choice>,
+  directory: Directory,
+) -> Statement? {
+  mention = try directory.read(@rest())
+  @at += mention.size
+  is_in_brackets = @key() == "("
+  while linking_words.has(@key()) and not @is_at_choice(choices) { @at += 1 }
+  if @read_count() is some(count) and count != mention.subject.people.size { return none }
+  choice = try @read_choice(choices)
+  _ = @skip("each")
+  if is_in_brackets { _ = @skip(")") }
+  Statement { choice, subject: mention.subject }
+}
+
+// A dash alone is a reply, but after a name it only leads to one.
+fn Cursor.is_at_choice(self, choices: Phrasebook<Choice>) -> Bool {
+  @key() != "-" and choices.match_start(@rest()) is not none
+}
+
+// Reads "2 fish", "fish x2", "fish each" or "fish for Ana".
+fn Cursor.read_without_subject(
+  edit self,
+  choices: Phrasebook<Choice>,
+  directory: Directory,
+) -> Statement? {
+  var count: Count? = if @skip("a") or @skip("an") { 1 } else { @read_count() }
+  if count is not none and @skip("of") { _ = try @read_count() }  // "2 of 4 attending"
+
+  // "Kids" may be a name for a dish, but not in "kids no nuts".
+  may_be_people = count is none and directory.starts_mention(@rest())
+  start = @at
+  choice = try @read_choice(choices)
+  if may_be_people and @at == start + 1 and @at < @phrase.size { return none }
+
+  if @skip("each") {
+    return if (count else 1) == 1 {
+      Statement { choice, subject: directory.everyone() }
+    } else {
+      none
+    }
+  }
+
+  if count is none { count = @read_after(cursor => cursor.read_count()) }
+  subject = @read_after(cursor => cursor.read_trailing_subject(directory))
+    else return Statement { choice, count }
+  if count is some(number) and number != subject.people.size { return none }
+  Statement { choice, subject }
+}
+
+// Reads something that may follow "for" or a mark, or stays put if it isn't there.
+fn Cursor.read_after<T: Owned>(edit self, read: fn(edit Cursor) -> T?) -> T? {
+  var ahead = copy self
+  is_in_brackets = ahead.skip("(")
+  _ = is_in_brackets or ahead.skip("for") or ahead.skip(":") or ahead.skip("-")
+  found = try read(edit ahead)
+  if is_in_brackets and not ahead.skip(")") { return none }
+  @at = ahead.at
+  found
+}
+
+// Without "for", a name has to come last, or it may start the next statement.
+fn Cursor.read_trailing_subject(edit self, directory: Directory) -> Subject? {
+  follows_for = words.key_at(@phrase, @at - 1) == "for"
+  mention = try directory.read(@rest())
+  @at += mention.size
+  if follows_for or @key() is "" | ")" { mention.subject } else { none }
+}
+
+fn Cursor.read_count(edit self) -> Count? {
+  start = if @key() is "x" | "×" { @at + 1 } else { @at }
+  count = try @phrase.get(start)?.count()
+  @at = start + 1
+  _ = @skip("x") or @skip("×")
+  count
+}
+
+fn Cursor.read_choice(edit self, choices: Phrasebook<Choice>) -> Choice? {
+  found = try choices.match_start(@rest())
+  @at += found.size
+  while trailing_words.has(@key()) { @at += 1 }
+  found.meaning
+}

@@ -1,0 +1,46 @@
+// The phrases that give a reply or order a dish.
+import ./menu { Dish, Menu }
+import ./words { Phrasebook }
+
+pub type Reply = yes | no | unsure
+pub type Choice = dish(Dish) | no_dish_yet | reply(Reply)
+
+// Either cell may hold both replies and dishes, but a word such as "no" or "tbc" depends on the
+// cell.
+pub data Vocabulary { in_replies: Phrasebook<Choice>, in_meals: Phrasebook<Choice> }
+
+const accepting = "attending, coming, accept, accepts, accepted, confirmed, will attend, can come, "
+  + "can attend, can make it, will be there, accepts with pleasure, accept with pleasure"
+
+const declining = "not attending, not coming, decline, declines, declined, regrets, with regrets, "
+  + "cant come, cannot come, cant attend, cannot attend, cant make it, cannot make it, wont be there, "
+  + "wont be coming, isnt coming, arent coming, will not attend, will not be attending, "
+  + "unable to attend, unable to come, no longer coming, declines with regret, regretfully declines"
+
+const waiting = "tbc, tbd, tba, ?, undecided, not sure, unsure, unknown, pending, to follow"
+
+pub fn for_menu(menu: Menu) -> Vocabulary {
+  var in_replies = Phrasebook.of([
+    (Choice.reply(:yes), accepting),
+    (Choice.reply(:yes), "yes, y, ✓, ✔"),
+    (Choice.reply(:no), declining),
+    (Choice.reply(:no), "no, n, no thanks, cant, cannot, none"),
+    (Choice.reply(:unsure), waiting),
+    (Choice.reply(:unsure), "maybe, awaiting, no reply, no response, not yet, n/a, -"),
+  ])
+  var in_meals = Phrasebook.of([
+    (Choice.reply(:yes), accepting),
+    (Choice.reply(:no), declining),
+    (Choice.no_dish_yet, waiting),
+  ])
+
+  // The plurals go in first, so that a spelling on the menu takes the place of one.
+  for ending in ["s", ""] {
+    for (spelling, dish) in menu.spellings {
+      in_replies.put(spelling + ending, :dish(dish))
+      in_meals.put(spelling + ending, :dish(dish))
+    }
+  }
+
+  Vocabulary { in_replies, in_meals }
+}
