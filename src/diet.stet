@@ -49,6 +49,11 @@ pub fn starts_note(phrase: [Word]) -> Bool {
 
 pub fn is_dietary(phrase: [Word]) -> Bool { find_note(phrase) is not none }
 
+// Whether the words are dietary for a better reason than a "no", which "no longer coming" has too.
+pub fn is_surely_dietary(phrase: [Word]) -> Bool {
+  is_dietary(phrase) and phrase.any(word => is_food(word) or starts_note([word]))
+}
+
 // Returns the position at which the first dietary words start.
 pub fn find_note(phrase: [Word]) -> Int? {
   for at in 0..phrase.size {

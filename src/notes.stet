@@ -6,7 +6,13 @@ import ./owners
 import ./words { Word }
 
 // `owners` holds positions in the party. If it's empty, the note is flagged on the whole party.
-pub data Note { text: Text, owners: List<Size> }
+// `request` is the part of the text that isn't an order or a reply, and `is_unread` says that it
+// stood where one was expected.
+pub data Note { text: Text, owners: List<Size>, request: Text, is_unread: Bool = false }
+
+pub fn Note.new(text: Str, take owners: List<Size> = []) -> Note {
+  Note { text, owners, request: text }
+}
 
 pub fn Note.is_flagged(self) -> Bool { @owners.is_empty() }
 
@@ -15,14 +21,18 @@ pub fn Note.applies_to(self, person: Int) -> Bool {
 }
 
 // A note that's still a part of its cell.
-pub data Draft { span: Span, owners: List<Size> }
+pub data Draft { span: Span, request_start: Size, owners: List<Size> }
 
 pub fn Draft.new(cell: [Word], span: Span, directory: Directory) -> Draft {
-  Draft { span, owners: owners.find(span.of(cell), directory) else [] }
+  Draft { span, request_start: span.start, owners: owners.find(span.of(cell), directory) else [] }
 }
 
 pub fn Draft.note(self, cell: [Word]) -> Note {
-  Note { text: words.quote(@span.of(cell)), owners: @owners }
+  Note {
+    text: words.quote(@span.of(cell)),
+    owners: @owners,
+    request: words.quote(cell[@request_start..@span.end]),
+  }
 }
 
 // Adds the next clause to this note if it makes no sense by itself, as "eggs" doesn't after "Ana no

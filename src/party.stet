@@ -30,7 +30,7 @@ pub fn unpack(entry: Entry, titles: Titles) -> Party {
 
 fn remark_note(remark: household.Remark) -> Note {
   owners: List<Size> = if remark.guest is some(guest) { [guest] } else { [] }
-  Note { text: words.quote(remark.words), owners }
+  Note(words.quote(remark.words), owners)
 }
 
 fn column_notes(entry: Entry, directory: Directory) -> List<Note> {
@@ -46,7 +46,7 @@ fn column_notes(entry: Entry, directory: Directory) -> List<Note> {
 
   // A size such as "2 (1 vegan)" isn't a number.
   if entry.size != "" and read_size(entry.size) is none {
-    found.push(Note { text: "Party size: {entry.size}", owners: [] })
+    found.push(Note { ..Note("Party size: {entry.size}"), is_unread: true })
   }
 
   found

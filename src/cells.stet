@@ -1,0 +1,189 @@
+// Reads a cell of replies or meals. Each clause is either understood in full or kept as a note,
+// since "fish" may be an order or an allergy.
+import ./clauses { Span }
+import ./diet
+import ./mentions { Directory, Subject }
+import ./notes { Draft, Note }
+import ./owners
+import ./statements { Run, Statement }
+import ./vocabulary { Choice, Vocabulary }
+import ./words { Phrasebook, Word }
+
+pub type Kind = replies | meals
+
+pub data Reading { statements: List<Statement>, notes: List<Note> }
+
+// `is_in_note` says that the last clause ended in a note, which the next may continue.
+type Reader {
+  cell: [Word],
+  kind: Kind,
+  choices: read Phrasebook<Choice>,
+  directory: read Directory,
+  statements: List<Statement> = [],
+  drafts: List<Draft> = [],
+  is_in_note: Bool = false,
+}
+
+pub fn read(text: Str, kind: Kind, vocabulary: Vocabulary, directory: Directory) -> Reading {
+  cell = words.split(text)
+  choices = if kind == :replies { vocabulary.in_replies } else { vocabulary.in_meals }
+  var reader = Reader { cell, kind, choices, directory }
+  spans = clauses.split(cell, directory)
+  var at = 0
+  while at < spans.size { at += reader.add(spans[at..]) }
+
+  var reading = Reading { statements: reader.statements, notes: [] }
+  for draft in reader.drafts {
+    request = cell[draft.request_start..draft.span.end]
+    is_beside_order = kind == :meals and draft.request_start > draft.span.start
+    is_unread = not (request.is_empty() or is_beside_order or diet.is_surely_dietary(request))
+    reading.notes.push(Note { ..draft.note(cell), is_unread })
+    if kind == :replies and is_unread { reading.statements.append(doubted(request, directory)) }
+  }
+
+  reading
+}
+
+// Reads the first of the clauses, and returns how many it used.
+fn Reader.add(edit self, spans: [Span]) -> Int {
+  span = spans[0]
+  phrase = span.of(@cell)
+  if courtesies.get(phrase) is not none { return 1 }
+
+  run = @understand(phrase)
+  is_uncounted_dish = run is some(found)
+    and found.statements[0].choice is :dish(_)
+    and found.statements[0].count is none
+  may_continue_note = run is none or (is_uncounted_dish and run?.statements[0].subject is none)
+  if @is_in_note
+      and may_continue_note
+      and edit @drafts.last() is some(last)
+      and last.absorb(@cell, span, @directory) {
+    return 1
+  }
+
+  if is_uncounted_dish and @allergy_list_size(spans) is some(size) {
+    @add_note(Span { start: span.start, end: spans[size - 1].end })
+    return size
+  }
+
+  if run is some(found) { @add_run(span, found) } else { @add_note(span) }
+  1
+}
+
+const courtesies: Phrasebook<Bool> = Phrasebook.of([(true, "please, thanks, thank you, sorry")])
+
+// Returns the clause's statements, unless the words after them could change what they mean.
+fn Reader.understand(self, phrase: [Word]) -> Run? {
+  if @kind == :replies and short_reply(phrase, @directory) is some(found) {
+    return Run { statements: found, size: phrase.size }
+  }
+
+  run = statements.read(phrase, @choices, @directory)
+  last = try run.statements.last()
+  rest = phrase[run.size..]
+  if rest.is_empty() { return run }
+
+  has_mark = rest[0].key is "(" | "-" | ":"
+  is_safe = match last.choice {
+    :reply(:no) => has_mark
+    :reply(_) => has_mark or starts_request(rest)
+    else => starts_request(rest) or (not last.is_bare() and @directory.starts_mention(rest))
+  }
+
+  if is_safe { run } else { none }
+}
+
+// Reads "2", "just Ana" or "Ana only".
+fn short_reply(phrase: [Word], directory: Directory) -> List<Statement>? {
+  if phrase is [word] and word.count() is some(count) {
+    return [Statement { choice: :reply(:yes), count }]
+  }
+
+  names = if phrase[0].key is "only" | "just" {
+    phrase[1..]
+  } else if phrase[phrase.size - 1].key == "only" {
+    phrase[..phrase.size - 1]
+  } else {
+    return none
+  }
+
+  mention = try directory.read(names)
+  if mention.size < names.size { return none }
+
+  // As a group, the others outrank a plain "yes" in the same cell.
+  others = directory.everyone().people.filter(person => not mention.subject.people.has(person))
+  [
+    Statement { choice: :reply(:yes), subject: mention.subject },
+    Statement { choice: :reply(:no), subject: Subject { people: others, reach: :group } },
+  ]
+}
+
+// Whether these words after a dish ask for something with it, as "no sauce" and "(nut allergy)" do.
+fn starts_request(rest: [Word]) -> Bool {
+  request = if rest[0].key is "(" | "-" | "but" { rest[1..] } else { rest }
+  first = request.first() else return false
+  diet.starts_request(request)
+    or first.key is "with" | "rare" | "medium" | "well" | "well-done" | "medium-rare"
+    or (rest[0].key == "(" and diet.is_food(first))
+}
+
+// If the clauses begin with a list such as "fish, egg and nut allergies", returns its length.
+fn Reader.allergy_list_size(self, spans: [Span]) -> Int? {
+  for at in 1..spans.size {
+    phrase = spans[at].of(@cell)
+    end = phrase.find_where(word => diet.is_reaction(word) and word.key != "free")
+    if end is none and diet.is_food_list(phrase) { continue }
+    causes = phrase[..try end]
+    is_someone_elses = @directory.starts_mention(phrase) or phrase[0].count() is not none
+    return if is_someone_elses or diet.is_dietary(causes) { none } else { at + 1 }
+  }
+
+  none
+}
+
+fn Reader.add_note(edit self, span: Span) {
+  @drafts.push(Draft(@cell, span, @directory))
+  @is_in_note = true
+}
+
+// The clause is a note too if more words follow, or if it orders by diet, as "Ana vegetarian" does.
+fn Reader.add_run(edit self, span: Span, run: Run) {
+  @statements.extend(run.statements)
+  request_start = span.start + run.size
+  @is_in_note = request_start < span.end
+  if not @is_in_note and not diet.is_dietary(span.of(@cell)) { return }
+  @drafts.push(Draft {
+    span,
+    request_start,
+    owners: @owners_of(run, @cell[request_start..span.end]),
+  })
+}
+
+fn Reader.owners_of(self, run: Run, request: [Word]) -> List<Size> {
+  if not owners.is_about_nobody_else(request, @directory) {
+    // The order itself may be dietary, and be for someone other than the request's owner.
+    return if @directory.party_size == 1 { owners.find(request, @directory) else [] } else { [] }
+  }
+
+  [statement] = run.statements else return []
+  if statement.subject is some(subject) { return subject.people }
+  is_for_all = (statement.count else 1) == @directory.party_size
+  if is_for_all { @directory.everyone().people } else { [] }
+}
+
+// After "yes, except Luis", Luis can't be counted as coming.
+fn doubted(unread: [Word], directory: Directory) -> List<Statement> {
+  var found = List<Statement>()
+  if not unread.any(word => negatives.has(word.key)) { return found }
+  for at in 0..unread.size {
+    if directory.read(unread[at..]) is some(mention) and mention.subject.reach != :everyone {
+      subject = Subject { people: mention.subject.people, reach: :group }
+      found.push(Statement { choice: :reply(:unsure), subject })
+    }
+  }
+
+  found
+}
+
+const negatives = words.word_set("no not except but without cant cannot wont isnt arent unable")

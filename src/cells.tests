@@ -1,0 +1,69 @@
+import ./samples
+
+// Shows the statements, and then each note with its owners, and a ? if it's unread.
+fn shown(kind: Kind, text: Str, names: Str = "Ana and Luis Ortega plus two kids") -> Text {
+  reading = read(text, kind, samples.sample_vocabulary(), samples.directory_of(names))
+  shown_notes = reading.notes.map(note => {
+    "<{note.text}> {note.owners}" + if note.is_unread { "?" } else { "" }
+  })
+
+  (reading.statements.map(statement => samples.summary(statement)) + shown_notes).join(", ")
+}
+
+expect shown(:meals, "two fish, one child's meal, Ana no nuts")
+  == "2 Sea bass, 1 Child's meal, <Ana no nuts> [0]"
+
+test "a food to avoid is never an order" {
+  text = each(
+    "Ana no fish",
+    "Ana fish allergy",
+    "Ana has a fish allergy",
+    "Ana fish (allergic)",
+    "Ana allergic to nuts, fish",
+    "Ana can't have:\nnuts\nfish",
+    "fish and shellfish allergy",
+    "Ana: fish, egg, nut allergies",
+    "fish - Ana is allergic",
+    "Ana fish free",
+    "anything but fish",
+  )
+  reading = read(text, :meals, samples.sample_vocabulary(), samples.directory_of("Ana and Luis"))
+  expect reading.statements.is_empty()
+  expect reading.notes.map(note => note.text) == [words.tidy(text)]
+}
+
+test "an order may have a note with it" {
+  expect shown(:meals, "Ana fish no nuts") == "[0] Sea bass, <Ana fish no nuts> [0]"
+  expect shown(:meals, "Luis beef (well done)") == "[1] Roast beef, <Luis beef (well done)> [1]"
+  expect shown(:meals, "2 fish no sauce") == "2 Sea bass, <2 fish no sauce> []"
+  expect shown(:meals, "Ana fish Luis no nuts") == "[0] Sea bass, <Ana fish Luis no nuts> []"
+  expect shown(:meals, "fish, gluten free, thanks!", "Sue Hill") == "Sea bass, <gluten free> [0]"
+  expect shown(:meals, "Ana no nuts, 2 fish") == "2 Sea bass, <Ana no nuts> [0]"
+}
+
+test "an order by diet is a note too" {
+  expect shown(:meals, "Ana vegetarian") == "[0] Mushroom risotto, <Ana vegetarian> [0]"
+  expect shown(:meals, "1 vegetarian") == "1 Mushroom risotto, <1 vegetarian> []"
+  expect shown(:meals, "2 veggie", "Ana and Luis") == "2 Mushroom risotto, <2 veggie> [0, 1]"
+}
+
+test "what isn't on the menu is kept, and marked as unread" {
+  expect shown(:meals, "two chicken, Luis beef wellington")
+    == "<two chicken> []?, <Luis beef wellington> [1]?"
+  expect shown(:meals, "fish or beef") == "<fish or beef> []?"
+  expect shown(:meals, "Luis tbc, Ana not coming") == "[1] undecided, [0] no"
+}
+
+test "replies" {
+  expect shown(:replies, "Yes, 2 fish") == "yes, 2 Sea bass"
+  expect shown(:replies, "3") == "3 yes"
+  expect shown(:replies, "just Ana") == "[0] yes, [1, 2, 3] no"
+  expect shown(:replies, "Luis can't come (work)") == "[1] no, <Luis can't come (work)> [1]?"
+  expect shown(:replies, "yes, except Luis") == "yes, [1] unsure, <except Luis> []?"
+}
+
+test "a note isn't a refusal" {
+  expect shown(:replies, "yes, no nuts") == "yes, <no nuts> []"
+  expect shown(:replies, "Ana no meat") == "<Ana no meat> [0]"
+  expect shown(:replies, "Ana no gluten free bread") == "<Ana no gluten free bread> [0]"
+}
