@@ -8,6 +8,7 @@ import ./party
 import ./records
 import ./sheet
 import ./titles
+import ./vocabulary
 
 // Turns a household-style guest list into place cards, kitchen totals and questions for the couple.
 data Options {
@@ -51,7 +52,7 @@ fn save_outputs(outputs: [Output], options: Options) {
 }
 
 fn run(options: Options) {
-  _ = read_input(options.menu, bytes => menu.parse(bytes))
+  dishes = read_input(options.menu, bytes => menu.parse(bytes))
   title_table = read_input(options.titles, bytes => titles.parse(bytes))
   list = read_input(options.guests, bytes => guest_list.parse(bytes, options.ignore))
   for heading in list.unknown_headings {
@@ -60,9 +61,14 @@ fn run(options: Options) {
     )
   }
 
-  parties = list.entries.map(entry => party.unpack(entry, title_table))
-  people = parties.flat_map(each => records.for_party(each))
-  outputs = [Output { name: "people.csv", contents: records.to_csv(people) }]
+  phrases = vocabulary.for_menu(dishes)
+  parties = list.entries.map(entry => party.unpack(entry, title_table, phrases))
+  people = parties.flat_map(each => records.for_everyone(each))
+  cards = parties.flat_map(each => records.place_cards(each))
+  outputs = [
+    Output { name: "people.csv", contents: records.to_csv(people) },
+    Output { name: "place-cards.csv", contents: records.to_csv(cards) },
+  ]
   save_outputs(outputs, options) catch io.Error(e) {
     fail Failure.write_failed("the output is incomplete: {e.unquoted()}")
   }

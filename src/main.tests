@@ -30,13 +30,25 @@ fn lines_of(name: Str) -> List<Text> {
 test "the brief's example" with scenarios {
   with_list(brief, () => {
     expect run_command("list.csv {tables} --out out").exit_code == 0
-    expect lines_of("people.csv") == [
-      "Row,Card,Title,First name,Surname,Suffix,Kind,Notes,Flagged on party",
-      "2,Ana Ortega,,Ana,Ortega,,adult,,",
-      "2,Luis Ortega,,Luis,Ortega,,adult,,",
-      "2,Child 1 with Ana Ortega,,,,,child,,",
-      "2,Child 2 with Ana Ortega,,,,,child,,",
+    expect lines_of("place-cards.csv") == [
+      "Row,Card,Title,First name,Surname,Suffix,Kind,Reply,Meal,Notes,Flagged on party",
+      "2,Ana Ortega,,Ana,Ortega,,adult,attending,Sea bass,Ana no nuts,",
+      "2,Luis Ortega,,Luis,Ortega,,adult,attending,Sea bass,,",
+      "2,Child 1 with Ana Ortega,,,,,child,attending,Child's meal,,",
+      "2,Child 2 with Ana Ortega,,,,,child,attending,UNDECIDED,,",
     ]
+  })
+}
+
+test "everyone has a record, and those attending have a card" with scenarios {
+  with_list("Guests,RSVP\nSue and Tom Hill,Sue only\nMia Lee,", () => {
+    expect run_command("list.csv {tables} --out out").exit_code == 0
+    expect lines_of("people.csv")[1..] == [
+      "2,Sue Hill,,Sue,Hill,,adult,attending,UNDECIDED,,",
+      "2,Tom Hill,,Tom,Hill,,adult,not coming,,,",
+      "3,Mia Lee,,Mia,Lee,,adult,awaiting reply,,,",
+    ]
+    expect lines_of("place-cards.csv") == lines_of("people.csv")[..2]
   })
 }
 

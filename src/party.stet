@@ -1,31 +1,71 @@
 // Turns one row of the guest list into a party of people.
+import ./cells
 import ./groups { Role }
 import ./guest_list { Entry }
 import ./household { Guest }
+import ./meals { Diner, Order }
 import ./mentions { Directory }
+import ./menu { Dish }
 import ./names { Name }
 import ./notes { Note }
+import ./replies
 import ./titles { Titles }
+import ./vocabulary { Reply, Vocabulary }
 import ./words { Count }
+
+// Only someone who is attending can have a dish, and their meal is undecided until they do.
+pub type Status = attending(Dish?) | declined | awaiting
 
 // `label` is what the place card says. For someone unnamed, it's a description such as "Guest of
 // Sue Hill".
-pub data Person { name: Name?, role: Role, label: Text }
+pub data Person { name: Name?, role: Role, label: Text, status: Status }
 
-// `written` is the cell of names.
-pub data Party { row: Int, written: Text, people: List<Person>, notes: List<Note> }
+pub fn Person.is_attending(self) -> Bool { @status is :attending(_) }
 
-pub fn unpack(entry: Entry, titles: Titles) -> Party {
+// `unplaced` holds the dishes that were ordered for some of those whose meals are undecided.
+pub data Party { entry: Entry, people: List<Person>, notes: List<Note>, unplaced: List<Order> }
+
+pub fn unpack(entry: Entry, titles: Titles, vocabulary: Vocabulary) -> Party {
   found = household.read(entry.names, read_size(entry.size), titles)
-  labels = label_guests(found.guests, entry.names)
-  var people = List<Person>()
-  for at, guest in found.guests {
-    people.push(Person { name: guest.name, role: guest.role, label: labels[at] })
-  }
+  guests = found.guests
+  labels = label_guests(guests, entry.names)
+  directory = Directory(guests, labels)
 
-  directory = Directory(found.guests, labels)
-  all_notes = found.remarks.map(remark => remark_note(remark)) + column_notes(entry, directory)
-  Party { row: entry.row, written: entry.names, people, notes: all_notes }
+  reply_cell = cells.read(entry.replies else "", :replies, vocabulary, directory)
+  meal_cell = cells.read(entry.meals, :meals, vocabulary, directory)
+  said = reply_cell.statements + meal_cell.statements
+  attendance = replies.assign(said, directory.everyone(), entry.replies is not none)
+  plan =
+    meals.assign(said, List.filled_by(guests.size, at => diner(guests[at], attendance.replies[at])))
+
+  Party {
+    entry,
+    people: List.filled_by(guests.size, at => Person {
+      name: guests[at].name,
+      role: guests[at].role,
+      label: labels[at],
+      status: status(attendance.replies[at], plan.dishes[at]),
+    }),
+    notes: found.remarks.map(remark => remark_note(remark))
+      + reply_cell.notes
+      + meal_cell.notes
+      + column_notes(entry, directory),
+    unplaced: plan.unplaced,
+  }
+}
+
+// A companion has no name, but is known by whom they come with.
+fn diner(guest: Guest, reply: Reply) -> Diner {
+  is_anonymous = guest.name is none and guest.role != :companion
+  Diner { role: guest.role, is_attending: reply == :yes, is_anonymous }
+}
+
+fn status(reply: Reply, dish: Dish?) -> Status {
+  match reply {
+    :yes => :attending(dish)
+    :no => :declined
+    :unsure => :awaiting
+  }
 }
 
 fn remark_note(remark: household.Remark) -> Note {

@@ -1,6 +1,8 @@
 import ./samples
 
-fn party_of(entry: Entry) -> Party { unpack(entry, samples.sample_titles()) }
+fn party_of(entry: Entry) -> Party {
+  unpack(entry, samples.sample_titles(), samples.sample_vocabulary())
+}
 
 fn labels(names: Str, size: Str = "") -> Text {
   party_of(Entry { row: 2, names, size }).people.map(person => person.label).join(", ")
@@ -27,4 +29,17 @@ test "notes are gathered from the names, the size and each column of notes" {
     size: "2 (1 GF)",
     notes: cells,
   }) == ["vegan [0]", "Allergies: Luis eggs [1]", "no pork []", "Party size: 2 (1 GF) []"]
+}
+
+test "replies and meals reach each person" {
+  party = party_of(Entry {
+    row: 2,
+    names: "Ana, Luis, Mia and Leo Ortega",
+    replies: "yes, Mia no, Leo maybe",
+    meals: "Ana fish, Luis no nuts",
+  })
+
+  expect party.people.map(person => person.status)
+    == [:attending(samples.sample_menu().dishes[0]), :attending(none), :declined, :awaiting]
+  expect party.notes == [Note("Luis no nuts", [1])]
 }

@@ -2,7 +2,7 @@
 import csv
 import ./names { Name }
 import ./notes { Note }
-import ./party { Party, Person }
+import ./party { Party, Status }
 
 // `row` is the row of the couple's list that the person came from. `notes` are their own, and
 // `party_notes` are those with no clear owner.
@@ -14,6 +14,8 @@ pub data Record {
   surname: Text,
   suffix: Text,
   kind: Text,
+  reply: Text,
+  meal: Text,
   notes: Text,
   party_notes: Text,
 }
@@ -26,6 +28,8 @@ Record is csv.Csv {
   surname as "Surname",
   suffix as "Suffix",
   kind as "Kind",
+  reply as "Reply",
+  meal as "Meal",
   notes as "Notes",
   party_notes as "Flagged on party"
 }
@@ -34,22 +38,39 @@ fn record_of(party: Party, at: Size) -> Record {
   person = party.people[at]
   name = person.name else Name {}
   Record {
-    row: party.row,
+    row: party.entry.row,
     card: person.label,
     title: name.title,
     first_name: name.given,
     surname: name.surname,
     suffix: name.suffix,
     kind: person.role.name,
+    reply: reply_text(person.status),
+    meal: if person.status is :attending(dish) { dish?.name else "UNDECIDED" } else { "" },
     notes: joined(party.notes.filter(note => not note.is_flagged() and note.applies_to(at))),
     party_notes: joined(party.notes.filter(note => note.is_flagged())),
   }
 }
 
+pub table reply_text(status: Status) -> Str {
+  :attending(_) => "attending"
+  :declined     => "not coming"
+  :awaiting     => "awaiting reply"
+}
+
 fn joined(notes: [Note]) -> Text { notes.map(note => note.text).join(" | ") }
 
-pub fn for_party(party: Party) -> List<Record> {
+pub fn for_everyone(party: Party) -> List<Record> {
   List.filled_by(party.people.size, at => record_of(party, at))
+}
+
+pub fn place_cards(party: Party) -> List<Record> {
+  var cards = List<Record>()
+  for at, person in party.people {
+    if person.is_attending() { cards.push(record_of(party, at)) }
+  }
+
+  cards
 }
 
 // Starts with a byte-order mark, which Excel needs to show accents.
