@@ -3,6 +3,7 @@ import cli
 import io
 import system
 import ./guest_list
+import ./kitchen
 import ./menu
 import ./party
 import ./records
@@ -68,6 +69,7 @@ fn run(options: Options) {
   outputs = [
     Output { name: "people.csv", contents: records.to_csv(people) },
     Output { name: "place-cards.csv", contents: records.to_csv(cards) },
+    Output { name: "kitchen.txt", contents: kitchen.sheet(parties, dishes) },
   ]
   save_outputs(outputs, options) catch io.Error(e) {
     fail Failure.write_failed("the output is incomplete: {e.unquoted()}")

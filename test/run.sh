@@ -7,6 +7,7 @@ printf 'Title\nDr\n' > titles.csv
 printf 'Guests,Meals\nDr Sue Hill +1,"2 fish, Sue no nuts"\n' > list.csv
 "$PROGRAM" list.csv --menu menu.csv --titles titles.csv --out out
 grep -q '^2,Guest of Dr Sue Hill,,,,,companion' out/people.csv
+grep -q '^Sea bass  *2$' out/kitchen.txt
 
 code=0
 "$PROGRAM" missing.csv --menu menu.csv --titles titles.csv --out out 2> err || code=$?
