@@ -23,6 +23,11 @@ const warnings = words.word_set("allergic anaphylactic anaphylaxis diet dietary"
 
 pub fn is_food(word: Word) -> Bool { foods.has(word.key) or foods.has(word.key.trim_suffix("s")) }
 
+// Returns the foods that the words name, without any plural "s".
+pub fn foods_in(phrase: [Word]) -> List<Text> {
+  phrase.filter(word => is_food(word)).map(word => copy word.key.trim_suffix("s"))
+}
+
 pub fn is_food_list(phrase: [Word]) -> Bool {
   phrase.all(word => is_food(word) or word.key is "and" | "or" | "/")
 }

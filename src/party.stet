@@ -23,10 +23,20 @@ pub data Person { name: Name?, role: Role, label: Text, status: Status }
 pub fn Person.is_attending(self) -> Bool { @status is :attending(_) }
 
 // `unplaced` holds the dishes that were ordered for some of those whose meals are undecided.
-pub data Party { entry: Entry, people: List<Person>, notes: List<Note>, unplaced: List<Order> }
+pub data Party {
+  entry: Entry,
+  stated_size: Count?,
+  people: List<Person>,
+  notes: List<Note>,
+  unplaced: List<Order>,
+  name_doubts: List<household.Doubt>,
+  has_unclear_replies: Bool,
+  meal_doubts: List<meals.Doubt>,
+}
 
 pub fn unpack(entry: Entry, titles: Titles, vocabulary: Vocabulary) -> Party {
-  found = household.read(entry.names, read_size(entry.size), titles)
+  stated_size = read_size(entry.size)
+  found = household.read(entry.names, stated_size, titles)
   guests = found.guests
   labels = label_guests(guests, entry.names)
   directory = Directory(guests, labels)
@@ -40,6 +50,7 @@ pub fn unpack(entry: Entry, titles: Titles, vocabulary: Vocabulary) -> Party {
 
   Party {
     entry,
+    stated_size,
     people: List.filled_by(guests.size, at => Person {
       name: guests[at].name,
       role: guests[at].role,
@@ -51,6 +62,9 @@ pub fn unpack(entry: Entry, titles: Titles, vocabulary: Vocabulary) -> Party {
       + meal_cell.notes
       + column_notes(entry, directory),
     unplaced: plan.unplaced,
+    name_doubts: found.doubts,
+    has_unclear_replies: attendance.is_unclear,
+    meal_doubts: plan.doubts,
   }
 }
 
