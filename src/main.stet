@@ -4,6 +4,7 @@ import io
 import system
 import ./guest_list
 import ./kitchen
+import ./letter
 import ./menu
 import ./party
 import ./records
@@ -66,14 +67,25 @@ fn run(options: Options) {
   parties = list.entries.map(entry => party.unpack(entry, title_table, phrases))
   people = parties.flat_map(each => records.for_everyone(each))
   cards = parties.flat_map(each => records.place_cards(each))
+  questions = letter.write(parties, dishes, phrases)
   outputs = [
     Output { name: "people.csv", contents: records.to_csv(people) },
     Output { name: "place-cards.csv", contents: records.to_csv(cards) },
     Output { name: "kitchen.txt", contents: kitchen.sheet(parties, dishes) },
+    Output { name: "questions.txt", contents: questions.text },
   ]
   save_outputs(outputs, options) catch io.Error(e) {
     fail Failure.write_failed("the output is incomplete: {e.unquoted()}")
   }
+
+  Console.print(
+    [
+      people.size.with_noun("person", "people"),
+      "{cards.size} attending",
+      parties.sum(each => each.notes.size).with_noun("note", "notes"),
+      questions.question_count.with_noun("question", "questions"),
+    ].join(", ")
+  )
 }
 
 fn report_error(exit_code: u8, message: Str) -> u8 {

@@ -29,13 +29,21 @@ fn lines_of(name: Str) -> List<Text> {
 
 test "the brief's example" with scenarios {
   with_list(brief, () => {
-    expect run_command("list.csv {tables} --out out").exit_code == 0
+    expect run_command("list.csv {tables} --out out")
+      == CommandResult { stdout: "4 people, 4 attending, 1 note, 2 questions\n" }
     expect lines_of("place-cards.csv") == [
       "Row,Card,Title,First name,Surname,Suffix,Kind,Reply,Meal,Notes,Flagged on party",
       "2,Ana Ortega,,Ana,Ortega,,adult,attending,Sea bass,Ana no nuts,",
       "2,Luis Ortega,,Luis,Ortega,,adult,attending,Sea bass,,",
       "2,Child 1 with Ana Ortega,,,,,child,attending,Child's meal,,",
       "2,Child 2 with Ana Ortega,,,,,child,attending,UNDECIDED,,",
+    ]
+    expect lines_of("questions.txt")[3..] == [
+      "Row 2: Ana and Luis Ortega plus two kids",
+      "  Meals: two fish, one child's meal, Ana no nuts",
+      "  1. We've kept a seat for Child 1 with Ana Ortega and Child 2 with Ana Ortega. "
+        + "Do you have a name for each card?",
+      "  2. Which meal should we serve to Child 2 with Ana Ortega?",
     ]
   })
 }
@@ -57,6 +65,21 @@ test "a note with no clear owner is on everyone's record" with scenarios {
     expect run_command("list.csv {tables} --out out").exit_code == 0
     expect lines_of("people.csv")[1].ends_with(",Sue vegan,no nuts")
     expect lines_of("people.csv")[2].ends_with(",,no nuts")
+  })
+}
+
+test "someone who is listed twice is queried" with scenarios {
+  with_list("Guests,Meals\nSue and Tom Hill,2 fish\nDr TOM HILL,beef", () => {
+    expect run_command("list.csv {tables} --out out").exit_code == 0
+    expect lines_of("questions.txt").last()
+      == "  1. Dr TOM HILL is already on row 2. Are these two different people?"
+  })
+}
+
+test "a clear list raises no questions" with scenarios {
+  with_list("Guests,Meals\nSue and Tom Hill,2 fish", () => {
+    expect run_command("list.csv {tables} --out out").exit_code == 0
+    expect lines_of("questions.txt") == ["We have no questions about your guest list."]
   })
 }
 
