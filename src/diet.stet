@@ -6,13 +6,13 @@ const foods = words.word_set("""
   alcohol almond apple avocado banana beef celery cheese chicken chili chilli chocolate citrus
   coconut coriander corn crab cream crustacean dairy egg fish fruit garlic gelatin gelatine gluten
   hazelnut honey kiwi lactose lamb lupin mango meat milk mollusc mushroom mustard nut oat onion
-  peanut pineapple pork prawn salt seafood seed sesame shellfish shrimp soy soya spice
+  peanut pineapple pork prawn salt seafood seed sesame shellfish shrimp sodium soy soya spice
   strawberries strawberry sugar sulphite tomato tomatoes tree walnut wheat
   """)
 
 // Each of these is a whole note by itself.
 const diets = words.word_set("""
-  celiac coeliac df diabetic epipen fodmap gf halal keto kosher paleo pescatarian pescetarian
+  celiac coeliac df diabetes diabetic epipen fodmap gf halal keto kosher paleo pescatarian pescetarian
   pregnant teetotal vegan vegetarian veg veggie vg
   """)
 
@@ -38,6 +38,7 @@ pub fn is_reaction(word: Word) -> Bool { reactions.has(word.key) or word.key == 
 pub fn starts_request(phrase: [Word]) -> Bool {
   first = phrase.first() else return false
   if first.key is "no" | "without" { return phrase.size > 1 }
+  if first.key == "low" { return phrase.get(1) is some(food) and is_food(food) }
   diets.has(first.key)
     or diets.has(first.key.trim_suffix("s"))
     or first.key.ends_with("-free")

@@ -16,13 +16,19 @@ pub data Group { role: Role, count: Count?, surname: Text = "", size: Size }
 
 pub data Noun { role: Role, is_plural: Bool }
 
+const no_name_yet =
+  "tbc, tbd, tba, unknown, name tbc, name unknown, to be confirmed, name to follow"
+
+const placeholders: Phrasebook<Bool> = Phrasebook.of([(true, no_name_yet)])
+
 pub const nouns: Phrasebook<Noun> = Phrasebook.of([
   (
     Noun { role: :companion, is_plural: false },
-    "guest, plus one, partner, spouse, wife, husband, date, friend, girlfriend, boyfriend, "
-      + "fiance, fiancee, companion, carer, nanny, other, other half, significant other, tbc, tbd, "
-      + "tba, unknown, mum, mom, dad, mother, father, sister, brother",
+    "guest, plus one, partner, spouse, wife, husband, date, friend, girlfriend, boyfriend, fiance, "
+      + "fiancee, companion, carer, nanny, other, other half, significant other, mum, mom, dad, "
+      + "mother, father, sister, brother",
   ),
+  (Noun { role: :companion, is_plural: false }, no_name_yet),
   (Noun { role: :companion, is_plural: true }, "guests, friends, others, partners, parents"),
   (Noun { role: :adult, is_plural: false }, "adult"),
   (Noun { role: :adult, is_plural: true }, "adults, grown ups"),
@@ -36,21 +42,22 @@ pub const nouns: Phrasebook<Noun> = Phrasebook.of([
   (Noun { role: :baby, is_plural: true }, "babies, infants"),
 ])
 
+const adjectives = words.word_set("young small little teenage more extra additional unnamed")
+
 // Reads the group that the words begin with. Any words after it are names, as in "their son Leo".
 pub fn read(phrase: [Word]) -> Group? {
-  var at = if words.key_at(phrase, 0) is "a" | "an" | "the" | "his" | "her" | "their" {
-    1
-  } else {
-    0
-  }
-
+  var at = determiner_size(phrase)
   var count = phrase.get(at)?.count()
   if count is not none { at += 1 }
+  if adjectives.has(words.key_at(phrase, at)) and nouns.match_start(phrase[at + 1..]) is not none {
+    at += 1
+  }
 
   if nouns.match_start(phrase[at..]) is some(noun) {
     if words.key_at(phrase, at) == "twins" { count = count else 2 }
     if not noun.meaning.is_plural { count = count else 1 }
     at += noun.size
+    at += placeholders.match_start(phrase[at..])?.size else 0  // as in "guest TBC"
     if count is none
         and words.key_at(phrase, at) == "of"
         and phrase.get(at + 1)?.count() is some(total) {
@@ -63,6 +70,14 @@ pub fn read(phrase: [Word]) -> Group? {
   // A number alone is what's left of "plus one" or "+2".
   if count is not none and at == phrase.size { return Group { role: :companion, count, size: at } }
   if count is none { read_family(phrase) } else { none }
+}
+
+// Returns the number of words in "her" or "Sue Hill's", at the start of a group.
+fn determiner_size(phrase: [Word]) -> Size {
+  if words.key_at(phrase, 0) is "a" | "an" | "the" | "his" | "her" | "their" { return 1 }
+  owner =
+    phrase.find_where(word => word.text.ends_with("'s") or word.text.ends_with("’s")) else return 0
+  owner + 1
 }
 
 // Reads "the Ortega family" or "the Ortegas". The second gives no surname, since "the Williams" may

@@ -67,7 +67,7 @@ fn Reader.add_segment(edit self, segment: Segment) {
   var rest = if @is_all_note(segment) { segment.words[..0] } else { before_note(segment.words) }
   var has_stray_words = rest.size < segment.words.size
   is_titled = @titles.match_start(rest) is not none or @has_title_after_the(rest)
-  if not is_titled and groups.read(rest) is some(group) {
+  if not is_titled and groups.read(rest) is some(group) and not @is_first_name(group, rest) {
     @close_group()
     @group = group
     rest = rest[group.size..]
@@ -78,6 +78,16 @@ fn Reader.add_segment(edit self, segment: Segment) {
   if written is some(name) { @add_name(name, segment.link) }
   if has_stray_words { @doubts.push_unique(:stray_words) }
   for aside in segment.asides { @add_aside(aside, seat) }
+}
+
+// At the start of a cell, "Son Nguyen" is a name, since there's nobody for him to be the son of.
+fn Reader.is_first_name(self, group: Group, phrase: [Word]) -> Bool {
+  @seats.is_empty()
+    and @group is none
+    and group.count == 1
+    and group.size == 1
+    and phrase.size > 1
+    and phrase[0].key != "guest"
 }
 
 // What follows "Ana -" is about Ana, and a food after a name or a note is unlikely to be a guest.
@@ -117,7 +127,7 @@ fn Reader.leading_name(self, phrase: [Word], edit has_stray_words: Bool) -> Writ
 fn Reader.could_be_name(self, word: Word) -> Bool {
   is_ordinary = word.is_lower_case() and unicode.lower(word.text) == word.text
   word.starts_with_letter()
-    and word.key is not "total" | "totals"
+    and word.key is not "the" | "of" | "total" | "totals"
     and not (@has_capitals and is_ordinary and not names.is_particle(word))
 }
 

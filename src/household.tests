@@ -26,6 +26,16 @@ test "unnamed companions get a seat and no name" {
   expect shown("Sue Hill + 2 kids (ages 5 and 7)") == "Sue Hill, <child>, <child>"
 }
 
+test "a description or a placeholder isn't a name" {
+  companion = each("guest TBC", "To Be Confirmed", "Sue's Mother", "One Extra Guest")
+  expect shown("Sue Hill and {companion}") == "Sue Hill, <companion>"
+  expect shown("Sue Hill and her 2 young children") == "Sue Hill, <child>, <child>"
+  expect shown("Guest Of Honour") == `<companion>, "Guest Of Honour", stray_words`
+  expect shown("The nut allergy table") == `"The nut allergy table", stray_words`
+}
+
+expect shown("Son Nguyen and son Minh") == "Son Nguyen, Minh Nguyen <child>"
+
 test "a group's members may be named" {
   expect shown("Sue Hill and kids Mia and Leo") == "Sue Hill, Mia Hill <child>, Leo Hill <child>"
   expect shown("Sue Hill, 3 kids (Mia, Leo)")
@@ -69,6 +79,7 @@ test "a note among the names is kept, and isn't a guest" {
     "Sue Hill no nuts",
     "Sue Hill - Kiwi",
     "Sue Hill, GF",
+    "Sue Hill, Low Sodium",
     "Sue Hill, Shellfish",
     "Sue Hill, Kiwi Allergy",
     "Sue Hill Gluten Free",

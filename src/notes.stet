@@ -39,10 +39,18 @@ pub fn Draft.note(self, cell: [Word]) -> Note {
 // nuts". Returns whether it did.
 pub fn Draft.absorb(edit self, cell: [Word], clause: Span, directory: Directory) -> Bool {
   phrase = clause.of(cell)
-  names_owner = directory.party_size > 1 and owners.find(phrase, directory) is not none
-  if names_owner or phrase[0].count() is not none or diet.is_dietary(phrase) { return false }
+  follows_food = diet.is_food(cell[@span.end - 1])
 
-  continues_list = diet.is_food(cell[@span.end - 1]) and diet.is_food_list(phrase)
+  // Vic's note in "no nuts, eggs for Vic" would be turned around without the "no".
+  may_end_list = follows_food and diet.is_food(phrase[0])
+  names_owner = directory.party_size > 1 and owners.find(phrase, directory) is not none
+  if (names_owner and not may_end_list)
+      or phrase[0].count() is not none
+      or diet.is_dietary(phrase) {
+    return false
+  }
+
+  continues_list = follows_food and diet.is_food_list(phrase)
   @span.end = clause.end
   if not continues_list {
     @owners = if directory.party_size == 1 { Draft(cell, @span, directory).owners } else { [] }

@@ -15,6 +15,7 @@ test "a list of foods stays with its owner" {
 test "anything else that follows a note is flagged, along with what it may refer to" {
   expect shown("Ana is vegan, Luis too") == "Ana is vegan, Luis too []"
   expect shown("Ana no nuts, kumquats") == "Ana no nuts, kumquats []"
+  expect shown("no nuts, eggs for Luis") == "no nuts, eggs for Luis []"
   expect shown("Ana no nuts, vegan") == "Ana no nuts [0] | vegan []"
   expect shown("vegan\nAna\nno nuts\nLuis") == "vegan; Ana [] | no nuts; Luis []"
 }
