@@ -1,3 +1,6 @@
+import ./kitchen
+import ./letter
+import ./records
 import ./samples
 
 fn party_of(entry: Entry) -> Party {
@@ -42,4 +45,178 @@ test "replies and meals reach each person" {
   expect party.people.map(person => person.status)
     == [:attending(samples.sample_menu().dishes[0]), :attending(none), :declined, :awaiting]
   expect party.notes == [Note("Luis no nuts", [1])]
+}
+
+// Generated rows are made of these, in any order, so most are nonsense that nearly parses.
+table NamePiece | text: Str {
+  ana           | "Ana"
+  luis          | "Luis Ortega"
+  mr            | "Mr"
+  mrs           | "Mrs"
+  drs           | "Drs"
+  junior        | "Jr."
+  link          | "and"
+  comma         | ","
+  colon         | ":"
+  guest         | "+1"
+  two           | "two"
+  kids          | "kids"
+  baby          | "baby"
+  the           | "the"
+  family        | "family"
+  open          | "("
+  close         | ")"
+}
+
+table CellPiece | text: Str {
+  ana           | "Ana"
+  luis          | "Luis"
+  kids          | "kids"
+  all           | "all"
+  fish          | "fish"
+  beef          | "beef"
+  small         | "child's meal"
+  one           | "1"
+  two           | "two"
+  yes           | "yes"
+  no            | "no"
+  nuts          | "nuts"
+  only          | "only"
+  link          | "and"
+  to            | "for"
+  comma         | ","
+  dash          | "-"
+  open          | "("
+  close         | ")"
+}
+
+type Place = in_names | in_size | in_replies | in_meals | in_notes
+
+const family = "Ana and Luis Ortega plus two kids"
+
+fn with_note(pieces: [Text], position: u8, note: Str) -> Text {
+  var all = copy pieces
+  all.insert(position % (pieces.size + 1), note)
+  all.join(" ")
+}
+
+test "a note is kept wherever it's written" (
+  names: List<NamePiece>,
+  pieces: List<CellPiece>,
+  place: Place,
+  position: u8,
+) {
+  cell = with_note(pieces.map(piece => copy piece.text), position, "kumquats")
+  var entry = Entry { row: 2, names: family }
+  match place {
+    :in_names =>
+      entry.names = with_note(names.map(piece => copy piece.text), position, "no kumquats")
+    :in_size => entry.size = cell
+    :in_replies => entry.replies = cell
+    :in_meals => entry.meals = cell
+    :in_notes => entry.notes.push(guest_list.NoteCell { text: cell })
+  }
+
+  party = party_of(entry)
+  expect party.notes.any(note => note.text.contains("kumquats"))
+  expect kitchen.sheet([party], samples.sample_menu()).contains("kumquats")
+  expect party.people.is_empty() or records.to_csv(records.for_everyone(party)).contains("kumquats")
+}
+
+test "every word of a name comes from the cell" (pieces: List<NamePiece>, size: u8) {
+  written = pieces.map(piece => piece.text).join(" ")
+  for person in party_of(Entry { row: 2, names: written, size: "{size % 8}" }).people {
+    name = person.name else continue
+    expect name.printed() != ""
+    expect name.printed().words().all(word => written.contains(word))
+  }
+}
+
+type Portion = fish | beef | child
+
+table Diners | text: Str  | size: Int {
+  one        | "1"        | 1
+  two        | "2"        | 2
+  ana        | "Ana"      | 1
+  luis       | "Luis"     | 1
+  kids       | "the kids" | 2
+}
+
+test "nobody is served a dish that wasn't ordered, and no more are cooked than there are guests" (
+  orders: List<(Diners, Portion)>,
+  is_luis_coming: Bool,
+) {
+  cell = orders.map(((diners, portion)) => "{diners.text} {portion}").join(", ")
+  party = party_of(Entry {
+    row: 2,
+    names: family,
+    replies: if is_luis_coming { "yes" } else { "yes, Luis no" },
+    meals: cell,
+  })
+
+  expect party.notes.is_empty()
+  expect meals.total(party.unplaced)
+    <= party.people.count(person => person.status is :attending(none))
+
+  menu = samples.sample_menu().dishes
+  for (portion, dish) in [
+    (Portion.fish, menu[0]),
+    (Portion.beef, menu[1]),
+    (Portion.child, menu[3]),
+  ] {
+    ordered = orders.filter(order => order.1 == portion).sum(order => order.0.size)
+    served = party.people.count(person => person.status == :attending(dish))
+    expect served + meals.total(party.unplaced.filter(order => order.dish == dish)) <= ordered
+  }
+}
+
+data Card { has_declined: Bool, wants_fish: Bool, avoids_nuts: Bool, is_name_last: Bool }
+
+test "a row that names everyone reads back as it was meant" (cards: [Card; 3]) {
+  first_names = ["Ana", "Luis", "Mia"]
+  var reply_cell = "yes", meal_cell = ""
+  for at, card in cards {
+    who = first_names[at]
+    dish = if card.wants_fish { "fish" } else { "beef" }
+    if card.has_declined { reply_cell.add(", {who} can't come") }
+    meal_cell.add(if card.is_name_last { "{dish} for {who}, " } else { "{who} {dish}, " })
+    if card.avoids_nuts {
+      meal_cell.add(if card.is_name_last { "no nuts for {who}, " } else { "{who} no nuts, " })
+    }
+  }
+
+  party = party_of(Entry {
+    row: 2,
+    names: "Ana, Luis and Mia Ortega",
+    replies: reply_cell,
+    meals: meal_cell,
+  })
+
+  for at, record in records.for_everyone(party) {
+    card = cards[at]
+    expect record.card == "{first_names[at]} Ortega"
+    expect record.meal
+      == if card.has_declined { "" } else if card.wants_fish { "Sea bass" } else { "Roast beef" }
+    expect record.notes.contains("no nuts") == card.avoids_nuts
+    expect record.party_notes == ""
+  }
+}
+
+test "any row can be unpacked and queried" (
+  names: List<NamePiece>,
+  replies_said: List<CellPiece>,
+  meals_said: List<CellPiece>,
+  noise: Text,
+) {
+  party = party_of(Entry {
+    row: 2,
+    names: names.map(piece => piece.text).join(" ") + noise,
+    replies: replies_said.map(piece => piece.text).join(" "),
+    meals: meals_said.map(piece => piece.text).join(" ") + noise,
+  })
+
+  _ = letter.write([party], samples.sample_menu(), samples.sample_vocabulary())
+  expect party.notes.all(note => note.owners.all(owner => owner < party.people.size))
+  expect meals.total(party.unplaced)
+    <= party.people.count(person => person.status is :attending(none))
 }
