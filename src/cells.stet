@@ -54,7 +54,11 @@ fn Reader.add(edit self, spans: [Span]) -> Int {
   is_uncounted_dish = run is some(found)
     and found.statements[0].choice is :dish(_)
     and found.statements[0].count is none
-  may_continue_note = run is none or (is_uncounted_dish and run?.statements[0].subject is none)
+
+  // The fish may be something to avoid in "Ana no nuts, fish" and in "no nuts, fish for Ana".
+  follows_ownerless_note = @drafts.last() is some(draft) and draft.owners.is_empty()
+  may_continue_note = run is none
+    or (is_uncounted_dish and (run?.statements[0].subject is none or follows_ownerless_note))
   if @is_in_note
       and may_continue_note
       and edit @drafts.last() is some(last)

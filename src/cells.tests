@@ -25,6 +25,7 @@ test "a food to avoid is never an order" {
     "Ana: fish, egg, nut allergies",
     "fish - Ana is allergic",
     "Ana fish free",
+    "no nuts, fish for Ana",
     "anything but fish",
   )
   reading = read(text, :meals, samples.sample_vocabulary(), samples.directory_of("Ana and Luis"))
