@@ -1,7 +1,6 @@
 // One record for each person, for the place cards.
 import csv
 import ./names { Name }
-import ./notes { Note }
 import ./party { Party, Status }
 
 // `row` is the row of the couple's list that the person came from. `notes` are their own, and
@@ -35,6 +34,14 @@ Record is csv.Csv {
 }
 
 fn record_of(party: Party, at: Size) -> Record {
+  // An unnamed guest is given no name.
+  claim if party.people[at].name is none {
+    result.title == "" and result.first_name == "" and result.surname == "" and result.suffix == ""
+  }
+
+  claim result.notes == joined(own_notes(party, at))
+  claim result.party_notes == joined(flagged_notes(party))
+
   person = party.people[at]
   name = person.name else Name {}
   Record {
@@ -47,9 +54,25 @@ fn record_of(party: Party, at: Size) -> Record {
     kind: person.role.name,
     reply: reply_text(person.status),
     meal: if person.status is :attending(dish) { dish?.name else "UNDECIDED" } else { "" },
-    notes: joined(party.notes.filter(note => not note.is_flagged() and note.applies_to(at))),
-    party_notes: joined(party.notes.filter(note => note.is_flagged())),
+    notes: joined(own_notes(party, at)),
+    party_notes: joined(flagged_notes(party)),
   }
+}
+
+fn own_notes(party: Party, person: Size) -> List<Text> {
+  claim every note in party.notes {
+    if note.owners.has(person) { result.has(note.text) }
+  }
+
+  party.notes.filter(note => note.owners.has(person)).map(note => note.text)
+}
+
+fn flagged_notes(party: Party) -> List<Text> {
+  claim every note in party.notes {
+    if note.owners.is_empty() { result.has(note.text) }
+  }
+
+  party.notes.filter(note => note.is_flagged()).map(note => note.text)
 }
 
 pub table reply_text(status: Status) -> Str {
@@ -58,13 +81,24 @@ pub table reply_text(status: Status) -> Str {
   :awaiting     => "awaiting reply"
 }
 
-fn joined(notes: [Note]) -> Text { notes.map(note => note.text).join(" | ") }
+fn joined(notes: [Text]) -> Text { notes.join(" | ") }
 
 pub fn for_everyone(party: Party) -> List<Record> {
+  // Each person has one record.
+  claim result.size == party.people.size
+  claim every at in 0..result.size { result[at] == record_of(party, at) }
+
   List.filled_by(party.people.size, at => record_of(party, at))
 }
 
 pub fn place_cards(party: Party) -> List<Record> {
+  // Everyone who is attending has a card, named or not, and there are no others.
+  claim every at, person in party.people {
+    if person.status is :attending(_) { result.has(record_of(party, at)) }
+  }
+
+  claim result.size == party.people.count(person => person.status is :attending(_))
+
   var cards = List<Record>()
   for at, person in party.people {
     if person.is_attending() { cards.push(record_of(party, at)) }
