@@ -81,7 +81,7 @@ fn run(options: Options) {
   Console.print(
     [
       people.size.with_noun("person", "people"),
-      "{cards.size} attending",
+      "{cards.size.with_commas()} attending",
       parties.sum(each => each.notes.size).with_noun("note", "notes"),
       questions.question_count.with_noun("question", "questions"),
     ].join(", ")

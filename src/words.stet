@@ -125,16 +125,17 @@ pub fn Word.count(self) -> Count? {
   Count.of(try digits.parse_digits(10))
 }
 
-// Phrases of one or more words, each with a meaning.
-pub type Phrasebook<T: Copy> { meanings: Map<Text, T>, longest: Int }
+// Phrases of one or more words, each with a meaning. They're kept as a tree of numbered nodes, so
+// that a search stops at the first word that no phrase continues with. The root is 0.
+pub type Phrasebook<T: Copy> { children: Map<(Int, Text), Int>, meanings: Map<Int, T> }
 
 // A meaning, and the number of words that spelled it.
 pub data Match<T> { meaning: T, size: Size }
 
 // A hyphen counts as a space, so "sea-bass" finds "sea bass".
-fn phrase_key(words: [Word]) -> Text { words.map(word => word.key).join(" ").replace("-", " ") }
+fn Word.parts(self) -> List<Str> { @key.split('-').list() }
 
-pub fn Phrasebook.new() -> Phrasebook<T> { Phrasebook { meanings: Map(), longest: 0 } }
+pub fn Phrasebook.new() -> Phrasebook<T> { Phrasebook { children: Map(), meanings: Map() } }
 
 // Returns a phrasebook in which each of the phrases has the meaning beside them.
 pub fn Phrasebook.of(entries: [(T, Str)]) -> Phrasebook<T> {
@@ -147,21 +148,32 @@ pub fn Phrasebook.of(entries: [(T, Str)]) -> Phrasebook<T> {
 }
 
 pub fn Phrasebook.put(edit self, phrase: Str, take meaning: T) {
-  key = phrase_key(split(phrase))
-  @longest = max(@longest, key.count(" ") + 1)
-  @meanings[key] = meaning
+  var node = 0
+  for word in split(phrase) {
+    for part in word.parts() {
+      unused = @children.size + 1
+      node = @children.get_or_insert((node, copy part), unused)
+    }
+  }
+
+  @meanings[node] = meaning
 }
 
 // Returns the meaning of the words, if all of them together are a phrase.
-pub fn Phrasebook.get(self, words: [Word]) -> T? { @meanings.get(phrase_key(words)) }
+pub fn Phrasebook.get(self, words: [Word]) -> T? {
+  found = try @match_start(words)
+  if found.size == words.size { found.meaning } else { none }
+}
 
 // Finds the longest phrase that the words begin with.
 pub fn Phrasebook.match_start(self, words: [Word]) -> Match<T>? {
-  for size in reverse 1..=min(@longest, words.size) {
-    if @get(words[..size]) is some(meaning) { return Match { meaning, size } }
+  var longest: Match<T>? = none, node = 0
+  for at, word in words {
+    for part in word.parts() { node = @children.get((node, copy part)) else return longest }
+    if @meanings.get(node) is some(meaning) { longest = Match { meaning, size: at + 1 } }
   }
 
-  none
+  longest
 }
 
 // Returns the meaning of each phrase that occurs anywhere in the words.

@@ -1,0 +1,24 @@
+#!/bin/sh
+# Runs the built program, $PROGRAM, on a very long list and on cells as long as a spreadsheet allows.
+set -eu
+
+printf 'Dish,Also called,For\nSea bass,fish\nPasta,kids meal,children\n' > menu.csv
+printf 'Title\nDr\n' > titles.csv
+
+repeat() { awk -v count="$1" -v text="$2" 'BEGIN { while (count--) printf "%s", text }'; }
+unpack() { "$PROGRAM" list.csv --menu menu.csv --titles titles.csv --out out > summary; }
+
+{
+  echo 'Guests,Party size,Meals'
+  repeat 20000 'Ana and Luis Ortega plus two kids,4,"two fish, one kids meal, Ana no nuts"\n'
+} > list.csv
+unpack
+grep -q '^80,000 people, 80,000 attending, 20,000 notes' summary
+grep -q '^Sea bass  *40000$' out/kitchen.txt
+grep -q '^Undecided  *20000$' out/kitchen.txt
+test "$(grep -c 'Ana no nuts' out/kitchen.txt)" = 20000
+
+printf 'Guests,Meals,Notes\n%s,%s,"%s"\n' \
+  "$(repeat 8000 'Ana ')" "$(repeat 8000 'Ana ')" "$(repeat 5000 'kiwi, ')" > list.csv
+unpack
+grep -q '^1 person, 1 attending, 2 notes' summary
