@@ -15,3 +15,37 @@
 4. Assigned and undecided meals add up to the number attending.
 5. Nobody is served a dish that their party didn't order.
 6. If a row doesn't match its stated party size, the couple is asked.
+
+## Other rules
+Names
+- A first name alone takes the next surname in its run of names. A child otherwise takes the one that
+  all the party's adults share. Nobody else is given one, and the couple is asked.
+- "Mr and Mrs John Hill" are Mr John Hill and Mrs Hill. That, and any other guess at a name, is queried.
+- An unnamed guest's card describes them, as in "Guest of Sue Hill" or "Child 2 with Ana Ortega".
+  The list can use those words to give them a meal or a note.
+- A wrong party size never adds or removes a seat. But a group with no count, as in "and kids", gets
+  the seats that the size leaves. Failing that it gets the fewest it can have, and is queried.
+- A number above 999 isn't read as a count. It's kept as a note.
+- A guest whose age is given is a child under 13, and a baby under 2.
+- A full name that's listed twice is queried, and keeps both seats.
+
+Replies and meals
+- What's said of a person outranks what's said of a group, and that outranks what's said of everyone.
+  A contradiction leaves the reply or the meal open, and is queried.
+- "2 attending" in a party of three leaves all three awaiting a reply, until the row says who.
+- Only those attending have a meal. A baby's counts as undecided, so put "No meal" on the menu if
+  that's a choice.
+- A dish with no name or count is one meal. Counted dishes are handed out only if everyone left gets
+  the same, or if the guests can't be told apart. Children's dishes go to children, and the others to
+  adults first.
+- Counted dishes are in addition to named ones, unless that would be more meals than guests. If there
+  are still too many, none of the counted dishes is assigned.
+
+Notes
+- Words that aren't fully understood as a name, a reply or an order are kept as a note, as written.
+  A dish that may be an allergy, as in "Ana no nuts, fish", is a note and not an order.
+- An order by diet, as in "Ana vegetarian", is a note as well.
+- A column of notes never orders a meal or changes a reply.
+- A cell that only says "none" or "n/a" isn't a note, except under a heading that isn't known.
+- A note stays on the kitchen's sheet even if its owner isn't coming.
+- A note that names a food in its owner's dish is queried. The dish stays assigned.
