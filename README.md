@@ -57,4 +57,4 @@ wasn't ordered. Laying out and saving the four files is only tested too.
 
 It goes by word lists, so read the cards before you print them. A capitalized note that it doesn't
 know, put among the names as in "Sue Hill, Soft Foods", is taken for a guest. "Ortega, Ana" is taken
-for two people. A Party size column catches both.
+for two people. Either shows up as a wrong party size, if the list gives one.

@@ -28,6 +28,24 @@ pub fn foods_in(phrase: [Word]) -> List<Text> {
   phrase.filter(word => is_food(word)).map(word => copy word.key.trim_suffix("s"))
 }
 
+const meats = "beef chicken lamb meat pork"
+const seafood = "crab fish prawn seafood shellfish shrimp"
+
+table excluded_by(diet: Str) -> Text {
+  "vegan"                        => "{meats} {seafood} cheese cream dairy egg honey milk"
+  "vegetarian" or "veggie"       => "{meats} {seafood}"
+  "pescatarian" or "pescetarian" => meats
+  "halal"                        => "pork"
+  "kosher"                       => "pork crab prawn shellfish shrimp"
+  else                           => ""
+}
+
+// Returns the foods that a note names, and those that its diet excludes.
+pub fn foods_to_avoid(note: [Word]) -> List<Text> {
+  foods_in(note)
+    + note.flat_map(word => foods_in(words.split(excluded_by(word.key.trim_suffix("s")))))
+}
+
 pub fn is_food_list(phrase: [Word]) -> Bool {
   phrase.all(word => is_food(word) or word.key is "and" | "or" | "/")
 }

@@ -95,7 +95,7 @@ fn about_notes(party: Party, menu: Menu, vocabulary: Vocabulary) -> List<Questio
       questions.push(:whose_note(note.text))
     }
 
-    foods = diet.foods_in(request)
+    foods = diet.foods_to_avoid(request)
     for at, person in party.people {
       if note.applies_to(at)
           and person.status is :attending(some(dish))

@@ -48,9 +48,11 @@ test "missing replies and meals are asked for" {
   expect asked(couple, "3 fish") == [:meals(:too_many_meals), :undecided([0, 1])]
 }
 
-test "a note is queried if it has no owner, may be a reply, or names its owner's dish" {
+test "a note is queried if it has no owner, may be a reply, or rules out its owner's dish" {
   expect asked(couple, note: "no nuts") == [:whose_note("no nuts")]
   expect asked(couple, note: "Luis can't come") == [:unread("Luis can't come")]
   expect asked(couple, "two fish, Ana no fish") == [:clash(0, "Ana no fish")]
+  expect asked("Sue Hill (vegan)", "beef") == [:clash(0, "vegan")]
+  expect asked("Sue Hill (pescatarian)", "fish") == []
   expect asked("Sue Hill", "risotto", note: "no mushrooms") == [:clash(0, "no mushrooms")]
 }
