@@ -1,12 +1,7 @@
 # Notes
 
 ## Open questions
-- **Does a meal order count as a reply?** The brief's example has meals and no reply. For now, a party
-  that has ordered is attending, apart from anyone whom the row says isn't. So is everyone on a list
-  that has no reply column.
-- **Is the party size those invited or those coming?** For now, either is accepted.
-- **Is "one fish, one beef" for Ana and Luis assigned or undecided?** For now it's undecided, since
-  the cards can't say whose is whose. The kitchen is told of those dishes beside its totals.
+None.
 
 ## Rules that must always hold
 1. A dietary note is never dropped.
@@ -30,6 +25,11 @@ Names
 - A full name that's listed twice is queried, and keeps both seats.
 
 Replies and meals
+- An order counts as a reply: a party that has ordered is attending, apart from anyone whom the row
+  says isn't. So is everyone on a list that has no reply column.
+- The party size may be the number invited or the number coming.
+- "One fish, one beef" for two named people is undecided, since the cards can't say whose is whose.
+  The kitchen is told of those dishes beside its totals.
 - What's said of a person outranks what's said of a group, and that outranks what's said of everyone.
   A contradiction leaves the reply or the meal open, and is queried.
 - "2 attending" in a party of three leaves all three awaiting a reply, until the row says who.
