@@ -83,6 +83,64 @@ test "a clear list raises no questions" with scenarios {
   })
 }
 
+// Returns the summary, and then each person's record from its card on.
+fn unpacked(rows: [Str]) -> List<Text> {
+  var lines = List<Text>()
+  with_list("Guests,Party size,RSVP,Meals,Dietary notes\n" + rows.join("\n"), () => {
+    run = run_command("list.csv {tables} --out out")
+    expect run.exit_code == 0
+    lines.push(run.stdout.trim())
+    people = lines_of("people.csv")[1..]
+    for line in people {
+      lines.push(line.cut(',').1 else panic("a record has a row number"))
+    }
+
+    expect lines_of("place-cards.csv")[1..] == people.filter(line => line.contains(",attending,"))
+  })
+
+  lines
+}
+
+test "those who have cancelled aren't cooked for, and keep their notes" with scenarios {
+  expect unpacked([
+    "Ana and Luis Ortega,2,Cancelled,2 fish,Ana no nuts",
+    `Sue and Tom Hill,2,"yes, Tom dropped out",Sue fish,`,
+  ])
+    == [
+      "4 people, 1 attending, 1 note, 1 question",
+      "Ana Ortega,,Ana,Ortega,,adult,not coming,,Ana no nuts,",
+      "Luis Ortega,,Luis,Ortega,,adult,not coming,,,",
+      "Sue Hill,,Sue,Hill,,adult,attending,Sea bass,,",
+      "Tom Hill,,Tom,Hill,,adult,not coming,,,",
+    ]
+}
+
+test "an order doesn't stand in for a reply that wasn't understood" with scenarios {
+  expect unpacked(["Ana and Luis Ortega,2,Sadly not,2 fish,"]) == [
+    "2 people, 0 attending, 1 note, 3 questions",
+    "Ana Ortega,,Ana,Ortega,,adult,awaiting reply,,,Sadly not",
+    "Luis Ortega,,Luis,Ortega,,adult,awaiting reply,,,Sadly not",
+  ]
+}
+
+test "a blank reply, a dietary note or a remark after a yes leaves a party attending"
+    with scenarios {
+  expect unpacked([
+    "Ana and Luis Ortega,2,,2 fish,",
+    "Sue and Tom Hill,2,Sue no nuts,2 fish,",
+    `Eve and Sam Reed,2,"yes, arriving late",2 beef,`,
+  ])
+    == [
+      "6 people, 6 attending, 2 notes, 1 question",
+      "Ana Ortega,,Ana,Ortega,,adult,attending,Sea bass,,",
+      "Luis Ortega,,Luis,Ortega,,adult,attending,Sea bass,,",
+      "Sue Hill,,Sue,Hill,,adult,attending,Sea bass,Sue no nuts,",
+      "Tom Hill,,Tom,Hill,,adult,attending,Sea bass,,",
+      "Eve Reed,,Eve,Reed,,adult,attending,Roast beef,,arriving late",
+      "Sam Reed,,Sam,Reed,,adult,attending,Roast beef,,arriving late",
+    ]
+}
+
 fn refusal(message: Str) -> CommandResult {
   CommandResult { exit_code: 2, stderr: "unpack-guests: {message}\n" }
 }
