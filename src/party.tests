@@ -1,5 +1,6 @@
 import ./kitchen
 import ./letter
+import ./questions
 import ./records
 import ./samples
 
@@ -219,4 +220,83 @@ test "any row can be unpacked and queried" (
   expect party.notes.all(note => note.owners.all(owner => owner < party.people.size))
   expect meals.total(party.unplaced)
     <= party.people.count(person => person.status is :attending(none))
+}
+
+fn attendance_of(reply_cell: Str, meal_cell: Str) -> List<Text> {
+  party = party_of(Entry { row: 2, names: family, replies: copy reply_cell, meals: meal_cell })
+  party.people.map(person => copy records.reply_text(person.status))
+}
+
+table Cancellation | text: Str {
+  british          | "Cancelled"
+  american         | "canceled"
+  dropped_out      | "dropped out"
+}
+
+test "a cancellation means what \"not coming\" does, wherever it's written" (
+  before: List<CellPiece>,
+  cancellation: Cancellation,
+  after: List<CellPiece>,
+) {
+  start = before.map(piece => piece.text).join(" ")
+  end = after.map(piece => piece.text).join(" ")
+  for lead in ["", "yes,", "yes, Luis", "yes, sadly Luis"] {
+    cell = "{lead} {start} {cancellation.text} {end}"
+    plain = "{lead} {start} not coming {end}"
+    expect attendance_of(cell, "2 fish") == attendance_of(plain, "2 fish")
+    expect attendance_of("yes", cell) == attendance_of("yes", plain)
+  }
+}
+
+test "orders don't change who attends, if the couple is asked to explain the reply" (
+  pieces: List<CellPiece>,
+  orders: List<(Diners, Portion)>,
+) {
+  reply_cell = pieces.map(piece => piece.text).join(" ")
+  meal_cell = orders.map(((diners, portion)) => "{diners.text} {portion}").join(", ")
+  party = party_of(Entry { row: 2, names: family, replies: reply_cell })
+  asked = questions.for_party(party, samples.sample_menu(), samples.sample_vocabulary())
+  if asked.any(question => question is :unread(_)) {
+    expect attendance_of(reply_cell, meal_cell) == attendance_of(reply_cell, "")
+  }
+}
+
+table Remark | text: Str                         | is_dietary: Bool {
+  owned      | "Ana no nuts"                     | true
+  ownerless  | "one of us is coeliac"            | true
+  bracketed  | "vegan (Ana and Luis)"            | true
+  listed     | "Luis allergic to eggs, figs"     | true
+  stressed   | "Ana: nut allergy - very severe"  | true
+  regretful  | "sadly not"                       | false
+  away       | "away that weekend"               | false
+  foreign    | "no podemos ir"                   | false
+  mixed      | "Luis is vegan but is not coming" | false
+}
+
+table Mark | text: Str {
+  comma    | ", "
+  period   | ". "
+  dash     | " - "
+}
+
+test "an order stands in for a reply that has only dietary notes, and for no other" (
+  remarks: List<Remark>,
+  mark: Mark,
+  is_order_in_reply: Bool,
+) {
+  written = remarks.map(remark => remark.text).join(mark.text)
+  party = party_of(Entry {
+    row: 2,
+    names: family,
+    replies: if is_order_in_reply { "2 fish, {written}" } else { written },
+    meals: if is_order_in_reply { "" } else { "2 fish" },
+  })
+
+  is_only_dietary = remarks.all(remark => remark.is_dietary)
+  for person in party.people {
+    expect if is_only_dietary { person.is_attending() } else { person.status == :awaiting }
+  }
+
+  sheet = kitchen.sheet([party], samples.sample_menu())
+  expect remarks.all(remark => remark.text.split(',').all(part => sheet.contains(part.trim())))
 }
