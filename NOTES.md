@@ -1,15 +1,18 @@
 # Notes
 
 ## Open questions
-None.
+- **Does "Ana no nuts, sadly not" in the reply cell count as only a dietary note?** The couple isn't
+  asked to explain it, since it's kept as one dietary note. For now it doesn't count, so that rule 7
+  holds, and nor does "Sorry" alone. The price is that "Ana is vegan, as is Luis" waits for a reply too.
 
 ## Rules that must always hold
-1. A dietary note is never dropped.
+1. A dietary note is never dropped, even when its owner has cancelled.
 2. A note with no clear owner stays flagged on the whole party.
 3. Everyone on the list gets one record. An unnamed companion gets a seat, and no invented name.
 4. Assigned and undecided meals add up to the number attending.
 5. Nobody is served a dish that their party didn't order.
 6. If a row doesn't match its stated party size, the couple is asked.
+7. An order never makes someone attending when their party's reply wasn't understood.
 
 ## Other rules
 Names
@@ -25,8 +28,8 @@ Names
 - A full name that's listed twice is queried, and keeps both seats.
 
 Replies and meals
-- An order counts as a reply: a party that has ordered is attending, apart from anyone whom the row
-  says isn't. So is everyone on a list that has no reply column.
+- An order counts as a reply, within rule 7: a party that has ordered is attending, apart from anyone
+  whom the row says isn't. So is everyone on a list that has no reply column.
 - The party size may be the number invited or the number coming.
 - "One fish, one beef" for two named people is undecided, since the cards can't say whose is whose.
   The kitchen is told of those dishes beside its totals.

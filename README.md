@@ -40,6 +40,16 @@ as notes unless you pass `--ignore HEADING`. It understands English such as this
 `formal` (Dr Hill), `wife` (the Mrs in Mr and Mrs John Hill), `familiar` (Aunt Sue), `child` (Master
 Leo) and `suffix` (Jr.).
 
+## Rules with limits
+**Replies.** "Cancelled", "canceled" and "dropped out" mean "not coming", for a party or a person. An
+order stands in for a reply that's blank or only a dietary note. If the reply has words that the couple
+is asked to explain, such as "sadly not", anyone without an understood reply is awaiting one.
+- A diet that it doesn't know, such as "Ana no figs", has to be explained too.
+- "Sorry" alone also leaves a party awaiting a reply. So do other words that punctuation or "but" sets
+  apart from a dietary note, as in "Ana no nuts, sadly not". It misses them if they run on ("Ana is
+  vegan and away"), or are one word after the note ("Ana no nuts, away"), which may be a food.
+- Unknown words don't undo an understood reply: "yes, now away" is attending, and is queried.
+
 ## What's proved, and what's tested
 Once a row has been read into people and notes, these are proved:
 - The counts of assigned and undecided meals add up to the number attending, and each dish's count

@@ -44,6 +44,37 @@ pub fn read(text: Str, kind: Kind, vocabulary: Vocabulary, directory: Directory)
   reading
 }
 
+// Whether the cell of replies that gave this reading may hold a reply that it missed.
+pub fn Reading.may_miss_reply(
+  self,
+  text: Str,
+  vocabulary: Vocabulary,
+  directory: Directory,
+) -> Bool {
+  // "Sorry" is only a courtesy if there's something beside it.
+  if @statements.is_empty() and @notes.is_empty() {
+    return words.split(text).any(word => word.key == "sorry")
+  }
+
+  @notes.any(note => note.needs_explaining(vocabulary)) or not are_only_dietary(@notes, directory)
+}
+
+// "Ana no nuts, sadly not" is kept as one note, but only a part of it is dietary. The single words
+// in "Ana no nuts, figs or dates" are more likely to be foods that we don't know.
+fn are_only_dietary(found: [Note], directory: Directory) -> Bool {
+  parts = found.flat_map(note => clauses.fragments(words.split(note.request), directory))
+  for at, part in parts {
+    items = part.split_where(word => word.key is "and" | "or" | "/")
+    is_accounted_for = part.any(word => diet.is_related(word))
+      or (at > 0 and items.all(item => item.size <= 1))
+      or directory.read(part)?.size == part.size
+      or courtesies.get(part) is not none
+    if not is_accounted_for { return false }
+  }
+
+  true
+}
+
 // Reads the first of the clauses, and returns how many it used.
 fn Reader.add(edit self, spans: [Span]) -> Int {
   span = spans[0]
@@ -179,7 +210,8 @@ fn Reader.owners_of(self, run: Run, request: [Word]) -> List<Size> {
 // After "yes, except Luis", Luis can't be counted as coming.
 fn doubted(unread: [Word], directory: Directory) -> List<Statement> {
   var found = List<Statement>()
-  if not unread.any(word => negatives.has(word.key)) { return found }
+  is_negative = unread.any(word => negatives.has(word.key)) or vocabulary.has_cancellation(unread)
+  if not is_negative { return found }
   for at in 0..unread.size {
     if directory.read(unread[at..]) is some(mention) and mention.subject.reach != :everyone {
       subject = Subject { people: mention.subject.people, reach: :group }

@@ -31,6 +31,19 @@ pub fn split(cell: [Word], directory: Directory) -> List<Span> {
   clauses
 }
 
+// Cuts wherever a new thought may start, which includes dashes, brackets and "but".
+pub fn fragments(cell: [Word], directory: Directory) -> List<List<Word>> {
+  var found = List<List<Word>>()
+  for piece in cut(cell, directory) {
+    parts = piece.of(cell).split_where(word => word.key is "," | "-" | "(" | ")" | ":" | "but")
+    for part in parts {
+      if not part.is_empty() { found.push(copy part) }
+    }
+  }
+
+  found
+}
+
 fn cut(cell: [Word], directory: Directory) -> List<Span> {
   var pieces = List<Span>(), start: Size = 0, is_in_brackets = false
   for at, word in cell {

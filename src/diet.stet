@@ -21,6 +21,8 @@ const reactions = words.word_set("allergy allergies intolerance intolerances int
 
 const warnings = words.word_set("allergic anaphylactic anaphylaxis diet dietary")
 
+const severities = words.word_set("mild serious severe strict")
+
 pub fn is_food(word: Word) -> Bool { foods.has(word.key) or foods.has(word.key.trim_suffix("s")) }
 
 // Returns the foods that the words name, without any plural "s".
@@ -76,6 +78,11 @@ pub fn is_dietary(phrase: [Word]) -> Bool { find_note(phrase) is not none }
 // Whether the words are dietary for a better reason than a "no", which "no longer coming" has too.
 pub fn is_surely_dietary(phrase: [Word]) -> Bool {
   is_dietary(phrase) and phrase.any(word => is_food(word) or starts_note([word]))
+}
+
+// Whether the word has its place in a dietary note, as "eggs", "coeliac" and "severe" do.
+pub fn is_related(word: Word) -> Bool {
+  is_food(word) or starts_note([word]) or severities.has(word.key)
 }
 
 // Returns the position at which the first dietary words start.

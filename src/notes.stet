@@ -3,6 +3,7 @@ import ./clauses { Span }
 import ./diet
 import ./mentions { Directory }
 import ./owners
+import ./vocabulary { Vocabulary }
 import ./words { Word }
 
 // `owners` holds positions in the party. If it's empty, the note is flagged on the whole party.
@@ -18,6 +19,12 @@ pub fn Note.is_flagged(self) -> Bool { @owners.is_empty() }
 
 pub fn Note.applies_to(self, person: Int) -> Bool {
   @is_flagged() or @owners.any(owner => owner == person)
+}
+
+// Whether the couple is asked what the note means. A note can't change a reply, but "Luis can't
+// come" in one shouldn't go unseen.
+pub fn Note.needs_explaining(self, vocabulary: Vocabulary) -> Bool {
+  @is_unread or vocabulary.in_meals.find_all(words.split(@request)).has(:reply(:no))
 }
 
 // A note that's still a part of its cell.

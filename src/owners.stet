@@ -3,6 +3,7 @@
 import ./diet
 import ./groups
 import ./mentions { Directory }
+import ./vocabulary
 import ./words { Word }
 
 const verbs = words.word_set(
@@ -42,7 +43,9 @@ fn trailing_owners(note: [Word], directory: Directory) -> List<Size>? {
   end = if words.key_at(note, note.size - 1) == ")" { note.size - 1 } else { note.size }
   mark = try note[..end].find_last_where(word => word.key is "for" | ":" | "-" | "(")
   mention = try directory.read(note[mark + 1..end])
-  if mark + 1 + mention.size != end or note[..mark].any(word => word.key is "not" | "but") {
+  if mark + 1 + mention.size != end
+      or note[..mark].any(word => word.key is "not" | "but")
+      or vocabulary.has_cancellation(note[..mark]) {
     return none
   }
 

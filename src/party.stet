@@ -44,7 +44,8 @@ pub fn unpack(entry: Entry, titles: Titles, vocabulary: Vocabulary) -> Party {
   reply_cell = cells.read(entry.replies else "", :replies, vocabulary, directory)
   meal_cell = cells.read(entry.meals, :meals, vocabulary, directory)
   said = reply_cell.statements + meal_cell.statements
-  attendance = replies.assign(said, directory.everyone(), entry.replies is not none)
+  judged = replies.judge(entry.replies, reply_cell, vocabulary, directory)
+  attendance = replies.assign(said, directory.everyone(), judged)
   plan =
     meals.assign(said, List.filled_by(guests.size, at => diner(guests[at], attendance.replies[at])))
 

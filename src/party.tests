@@ -227,10 +227,11 @@ fn attendance_of(reply_cell: Str, meal_cell: Str) -> List<Text> {
   party.people.map(person => copy records.reply_text(person.status))
 }
 
-table Cancellation | text: Str {
-  british          | "Cancelled"
-  american         | "canceled"
-  dropped_out      | "dropped out"
+// A capital may start a name, so `plain` has one if `text` does.
+table Cancellation | text: Str     | plain: Str {
+  british          | "Cancelled"   | "Not coming"
+  american         | "canceled"    | "not coming"
+  dropped_out      | "dropped out" | "not coming"
 }
 
 test "a cancellation means what \"not coming\" does, wherever it's written" (
@@ -242,7 +243,7 @@ test "a cancellation means what \"not coming\" does, wherever it's written" (
   end = after.map(piece => piece.text).join(" ")
   for lead in ["", "yes,", "yes, Luis", "yes, sadly Luis"] {
     cell = "{lead} {start} {cancellation.text} {end}"
-    plain = "{lead} {start} not coming {end}"
+    plain = "{lead} {start} {cancellation.plain} {end}"
     expect attendance_of(cell, "2 fish") == attendance_of(plain, "2 fish")
     expect attendance_of("yes", cell) == attendance_of("yes", plain)
   }

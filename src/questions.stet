@@ -86,16 +86,13 @@ fn about_replies_and_meals(party: Party) -> List<Question> {
 fn about_notes(party: Party, menu: Menu, vocabulary: Vocabulary) -> List<Question> {
   var questions = List<Question>()
   for note in party.notes {
-    request = words.split(note.request)
-
-    // A column of notes can't change a reply, but "Luis can't come" there shouldn't go unseen.
-    if note.is_unread or vocabulary.in_meals.find_all(request).has(:reply(:no)) {
+    if note.needs_explaining(vocabulary) {
       questions.push(:unread(note.text))
     } else if note.is_flagged() {
       questions.push(:whose_note(note.text))
     }
 
-    foods = diet.foods_to_avoid(request)
+    foods = diet.foods_to_avoid(words.split(note.request))
     for at, person in party.people {
       if note.applies_to(at)
           and person.status is :attending(some(dish))

@@ -1,15 +1,32 @@
 // Decides who in a party is coming.
-import ./mentions { Subject }
+import ./cells { Reading }
+import ./mentions { Directory, Subject }
 import ./statements { Statement }
 import ./verdicts { Verdict }
-import ./vocabulary { Choice, Reply }
+import ./vocabulary { Choice, Reply, Vocabulary }
 
 // `is_unclear` says that the row contradicts itself, or counts replies without saying whose they
 // are.
 pub data Attendance { replies: List<Reply>, is_unclear: Bool }
 
-// `everyone` is the whole party. Without a column of replies, the list is of those who are coming.
-pub fn assign(said: [Statement], everyone: Subject, has_reply_column: Bool) -> Attendance {
+pub type ReplyCell =
+  | missing         // the list has no column of replies, so it's of those who are coming
+  | understood      // which a blank cell is too
+  | not_understood  // it may be a refusal, so an order can't stand in for it
+
+// `reading` is what was made of the cell.
+pub fn judge(
+  cell: Str?,
+  reading: Reading,
+  vocabulary: Vocabulary,
+  directory: Directory,
+) -> ReplyCell {
+  text = cell else return :missing
+  if reading.may_miss_reply(text, vocabulary, directory) { :not_understood } else { :understood }
+}
+
+// `everyone` is the whole party.
+pub fn assign(said: [Statement], everyone: Subject, cell: ReplyCell) -> Attendance {
   party_size = everyone.people.size
   var stated = said.filter_map(statement => {
     if statement.choice is not :reply(_) or statement.count is not none { return none }
@@ -26,7 +43,11 @@ pub fn assign(said: [Statement], everyone: Subject, has_reply_column: Bool) -> A
   var replies = List<Reply>()
   for person, verdict in verdicts.settle(stated, party_size) {
     if verdict is none {
-      replies.push(if not has_reply_column or has_ordered(said, person) { :yes } else { :unsure })
+      replies.push(match cell {
+        :missing => :yes
+        :understood if has_ordered(said, person) => :yes
+        :understood | :not_understood => :unsure
+      })
     } else if verdict?.choice is some(:reply(reply)) {
       replies.push(reply)
     } else {

@@ -1,13 +1,12 @@
-import ./cells
 import ./samples
 
 // Shows the replies of Ana, Luis and two children, with a ? if they're unclear.
 fn shown(reply_cell: Str?, meal_cell: Str = "") -> Text {
   directory = samples.directory_of("Ana and Luis Ortega plus two kids")
   phrases = samples.sample_vocabulary()
-  said = cells.read(reply_cell else "", :replies, phrases, directory).statements
-    + cells.read(meal_cell, :meals, phrases, directory).statements
-  attendance = assign(said, directory.everyone(), reply_cell is not none)
+  reading = cells.read(reply_cell else "", :replies, phrases, directory)
+  said = reading.statements + cells.read(meal_cell, :meals, phrases, directory).statements
+  attendance = assign(said, directory.everyone(), judge(reply_cell, reading, phrases, directory))
   attendance.replies.map(reply => "{reply}").join(" ")
     + if attendance.is_unclear { "?" } else { "" }
 }
@@ -45,4 +44,22 @@ test "an order stands in for a missing reply" {
   expect shown("Ana yes", "two fish") == "yes unsure unsure unsure"
   expect shown("maybe", "Ana fish") == "unsure unsure unsure unsure"
   expect shown("no", "Ana fish") == "no no no no"
+}
+
+test "words that aren't understood stop an order standing in, and leave other replies alone" {
+  expect shown(each("Sorry!", "Apologies - Ana no nuts", "Ana vegan but cancelled"), "two fish")
+    == "unsure unsure unsure unsure"
+  expect shown("Luis can't come (work)", "Ana fish") == "unsure no unsure unsure"
+  expect shown("Ana yes, the rest are away", "Luis fish") == "yes unsure unsure unsure"
+  expect shown("Sorry, Luis can't come", "two fish") == "yes no yes yes"
+  expect shown(each("thanks", "Ana no nuts, sorry", "Ana vegan - thank you"), "two fish")
+    == "yes yes yes yes"
+  expect shown("Ana no eggs, figs - Luis is vegan", "two fish") == "yes yes yes yes"
+  expect shown("", "two fish, one chicken") == "yes yes yes yes"
+}
+
+test "a cancellation that isn't fully understood puts those whom it names in doubt" {
+  phrase = each("not coming", "cancelled", "dropped out")
+  expect shown("yes (Luis {phrase})") == "yes unsure yes yes"
+  expect shown("yes, sadly Luis, now {phrase} - kids") == "yes unsure unsure unsure"
 }

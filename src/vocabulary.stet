@@ -1,6 +1,6 @@
 // The phrases that give a reply or order a dish.
 import ./menu { Dish, Menu }
-import ./words { Phrasebook }
+import ./words { Phrasebook, Word }
 
 pub type Reply = yes | no | unsure
 pub type Choice = dish(Dish) | no_dish_yet | reply(Reply)
@@ -12,12 +12,20 @@ pub data Vocabulary { in_replies: Phrasebook<Choice>, in_meals: Phrasebook<Choic
 const accepting = "attending, coming, accept, accepts, accepted, confirmed, will attend, can come, "
   + "can attend, can make it, will be there, accepts with pleasure, accept with pleasure"
 
+const cancelling = "cancelled, canceled, dropped out"
+
 const declining = "not attending, not coming, decline, declines, declined, regrets, with regrets, "
   + "cant come, cannot come, cant attend, cannot attend, cant make it, cannot make it, wont be there, "
   + "wont be coming, isnt coming, arent coming, will not attend, will not be attending, "
-  + "unable to attend, unable to come, no longer coming, declines with regret, regretfully declines"
+  + "unable to attend, unable to come, no longer coming, declines with regret, regretfully declines, "
+  + cancelling
 
 const waiting = "tbc, tbd, tba, ?, undecided, not sure, unsure, unknown, pending, to follow"
+
+const cancellations: Phrasebook<Bool> = Phrasebook.of([(true, cancelling)])
+
+// A cancellation turns a clause around, as the "not" in "not coming" does.
+pub fn has_cancellation(phrase: [Word]) -> Bool { not cancellations.find_all(phrase).is_empty() }
 
 pub fn for_menu(menu: Menu) -> Vocabulary {
   var in_replies = Phrasebook.of([
