@@ -141,6 +141,35 @@ test "a blank reply, a dietary note or a remark after a yes leaves a party atten
     ]
 }
 
+test "children with ages in brackets are children" with scenarios {
+  expect unpacked([`"Tom and Becky Marsh, Olivia (7), Jack (4)",4,yes,"2 beef, 2 kids",`]) == [
+    "4 people, 4 attending, 0 notes, 0 questions",
+    "Tom Marsh,,Tom,Marsh,,adult,attending,Roast beef,,",
+    "Becky Marsh,,Becky,Marsh,,adult,attending,Roast beef,,",
+    "Olivia Marsh,,Olivia,Marsh,,child,attending,Child's meal,,",
+    "Jack Marsh,,Jack,Marsh,,child,attending,Child's meal,,",
+  ]
+}
+
+test "a baby with an age in brackets keeps its note" with scenarios {
+  row = `"Tom and Becky Marsh, Olivia (7), Jack (1)",4,yes,"2 beef, 1 kids meal",Jack no eggs`
+  expect unpacked([row]) == [
+    "4 people, 4 attending, 1 note, 1 question",
+    "Tom Marsh,,Tom,Marsh,,adult,attending,Roast beef,,",
+    "Becky Marsh,,Becky,Marsh,,adult,attending,Roast beef,,",
+    "Olivia Marsh,,Olivia,Marsh,,child,attending,Child's meal,,",
+    "Jack Marsh,,Jack,Marsh,,baby,attending,UNDECIDED,Jack no eggs,",
+  ]
+}
+
+test "a number that may be a head count isn't an age" with scenarios {
+  expect unpacked(["Tom Marsh and Sue (2),,yes,2 beef,"]) == [
+    "2 people, 2 attending, 1 note, 2 questions",
+    "Tom Marsh,,Tom,Marsh,,adult,attending,Roast beef,,2",
+    "Sue,,Sue,,,adult,attending,Roast beef,,2",
+  ]
+}
+
 fn refusal(message: Str) -> CommandResult {
   CommandResult { exit_code: 2, stderr: "unpack-guests: {message}\n" }
 }
