@@ -93,3 +93,47 @@ test "a note among the names is kept, and isn't a guest" {
 
 expect shown("") == ""
 expect shown("Total") == `"Total", stray_words`
+
+type Age = Int where 0 <= it <= 20
+data Relative { age: Age?, is_vegan: Bool }
+type Relatives = List<Relative> where 1 <= it.size <= 4
+
+// The ways that a cell may give a surname, around a list of first names.
+table Frame | start: Str              | end: Str         | others: Int {
+  parents   | "Tom and Becky Marsh, " | ""               | 2
+  titled    | "Dr Marsh with "        | " + 1"           | 2
+  family    | "The Marsh family: "    | ""               | 0
+  last      | ""                      | " and Tom Marsh" | 1
+  trailing  | ""                      | " Marsh"         | 0
+}
+
+fn cell_of(frame: Frame, relatives: [Relative], age_word: Str) -> Text {
+  listed = List.filled_by(relatives.size, at => {
+    ["Olivia", "Jack", "Aunt Mia", "Leo"][at]
+      + (if relatives[at].age is some(age) { " ({age_word}{age})" } else { "" })
+      + (if relatives[at].is_vegan { " (vegan)" } else { "" })
+  })
+
+  frame.start + listed.join(", ") + frame.end
+}
+
+test "a number after a first name is an age, unless it may count the row" (
+  frame: Frame,
+  relatives: Relatives,
+) {
+  cell = cell_of(frame, relatives, "")
+  ages = relatives.filter_map(relative => relative.age)
+  household = read(cell, none, samples.sample_titles())
+  expect household.guests.size == frame.others + relatives.size
+  if ages is [only] and only == household.guests.size {
+    expect household.guests.all(guest => not guest.role.is_young)
+    expect household.remarks.any(remark => words.quote(remark.words) == "{only}")
+    return
+  }
+
+  expect shown(cell) == shown(cell_of(frame, relatives, "age "))
+  expect household.guests.count(guest => guest.role == :baby) == ages.count(age => age < 2)
+  expect household.guests.count(guest => guest.role == :child) == ages.count(age => 2 <= age < 13)
+  expect household.remarks.map(remark => words.quote(remark.words))
+    == relatives.filter(relative => relative.is_vegan).map(_ => copy "vegan")
+}
