@@ -50,6 +50,13 @@ is asked to explain, such as "sadly not", anyone without an understood reply is 
   vegan and away"), or are one word after the note ("Ana no nuts, away"), which may be a food.
 - Unknown words don't undo an understood reply: "yes, now away" is attending, and is queried.
 
+**Ages.** In a cell that gives a surname, a number alone in brackets straight after a first name is an
+age, as in "Tom and Becky Marsh, Olivia (7)". Write "(age 7)" in these cases, where it's kept as a note:
+- It's the cell's only number alone in brackets, and equals the number of people on the row, as in
+  "Tom Marsh and Sue (2)". That may be a head count.
+- It follows a surname, as in "Olivia Marsh (7)". "Mary Jane (7)" and "Miss Olivia (7)" look the same.
+- The cell gives no surname. "The Marsh family" gives one, but "The Marshes" doesn't.
+
 ## What's proved, and what's tested
 Once a row has been read into people and notes, these are proved:
 - The counts of assigned and undecided meals add up to the number attending, and each dish's count

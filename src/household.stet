@@ -3,7 +3,7 @@ import unicode
 import ./diet
 import ./groups { Group, Role }
 import ./names { Name, Written }
-import ./segments { Link, Segment }
+import ./segments { Aside, Link, Segment }
 import ./titles { Titles }
 import ./words { Count, Word }
 
@@ -32,10 +32,12 @@ data Seat {
 }
 
 // `group` is one whose members are being named, as after "kids:", and `named` counts them so far.
-// `unsized` has the role of each group that has neither a count nor names.
+// `unsized` has the role of each group that has neither a count nor names. `has_bare_ages` says
+// that the 7 in "Olivia (7)" is an age.
 type Reader {
   titles: read Titles,
   has_capitals: Bool,
+  has_bare_ages: Bool,
   seats: List<Seat> = [],
   remarks: List<Remark> = [],
   doubts: List<Doubt> = [],
@@ -47,14 +49,38 @@ type Reader {
 // The stated size is only used to size a group that has no count, as in "the Ortega family".
 pub fn read(cell: Str, stated_size: Count?, titles: Titles) -> Household {
   all_words = words.split(cell)
-  var reader = Reader { titles, has_capitals: all_words.any(word => word.is_capitalized()) }
-  for segment in segments.split(all_words, titles) { reader.add_segment(segment) }
+  parts = segments.split(all_words, titles)
+
+  // What a number in brackets means depends on who is on the row.
+  household = read_segments(parts, all_words, stated_size, titles, has_bare_ages: false)
+  if not may_give_ages(parts, household.guests) { return household }
+  read_segments(parts, all_words, stated_size, titles, has_bare_ages: true)
+}
+
+// The 2 in "Tom Marsh and Sue (2)" may be a head count.
+fn may_give_ages(parts: [Segment], guests: [Guest]) -> Bool {
+  numbers = parts.flat_map(part => part.asides.filter_map(aside => aside.number()))
+  if numbers.is_empty() or (numbers is [only] and only == guests.size) { return false }
+  guests.any(guest => guest.name is some(name) and name.surname != "")
+    or parts.any(part => groups.read(part.words) is some(group) and group.surname != "")
+}
+
+fn read_segments(
+  parts: [Segment],
+  all_words: [Word],
+  stated_size: Count?,
+  titles: Titles,
+  has_bare_ages: Bool,
+) -> Household {
+  has_capitals = all_words.any(word => word.is_capitalized())
+  var reader = Reader { titles, has_capitals, has_bare_ages }
+  for segment in parts { reader.add_segment(segment) }
   reader.close_group()
   reader.size_groups(stated_size)
 
   // It isn't clear where stray words start and end, so the whole cell is kept.
   if reader.doubts.has(:stray_words) {
-    reader.remarks.push(Remark { words: all_words, guest: none })
+    reader.remarks.push(Remark { words: copy all_words, guest: none })
   }
 
   guests = name_seats(reader.seats, edit reader.doubts)
@@ -77,7 +103,22 @@ fn Reader.add_segment(edit self, segment: Segment) {
   seat: Size? = if written is none { none } else { @seats.size }
   if written is some(name) { @add_name(name, segment.link) }
   if has_stray_words { @doubts.push_unique(:stray_words) }
-  for aside in segment.asides { @add_aside(aside, seat) }
+  (start, end) = if written is some(name) { first_name_range(name, segment) } else { (0, 0) }
+  for aside in segment.asides {
+    is_bare_age = @has_bare_ages
+      and aside.words is [word]
+      and word.is_plain_number()
+      and aside.follows is some(at)
+      and start <= at < end
+    @add_aside(aside.words, seat, is_bare_age)
+  }
+}
+
+// Returns the positions in the segment at which the first name starts and ends.
+fn first_name_range(name: Written, segment: Segment) -> (Int, Int) {
+  first = name.words.first() else return (0, 0)
+  start = segment.words.find(first) else panic("a name is read from its segment's words")
+  (start, start + name.surname_start())
 }
 
 // At the start of a cell, "Son Nguyen" is a name, since there's nobody for him to be the son of.
@@ -178,8 +219,8 @@ fn Reader.size_groups(edit self, stated_size: Count?) {
 }
 
 // `seat` is the position of the name that the brackets follow, if they follow one.
-fn Reader.add_aside(edit self, aside: [Word], seat: Size?) {
-  if seat is some(at) and role_in(aside, @seats[at].role) is some(role) {
+fn Reader.add_aside(edit self, aside: [Word], seat: Size?, is_bare_age: Bool) {
+  if seat is some(at) and role_in(aside, @seats[at].role, is_bare_age) is some(role) {
     @seats[at].role = role
   } else if seat is none and @group?.role.is_young == true and is_ages(aside) {
     return
@@ -216,12 +257,13 @@ fn is_ages(aside: [Word]) -> Bool {
   )
 }
 
-// Reads "(child)" or "(age 7)". A bare number may be a party size, so it's only an age for a child.
-fn role_in(aside: [Word], role: Role) -> Role? {
+// Reads "(child)" or "(age 7)". A bare number may be a party size, so it's only an age for a child,
+// or if `is_bare_age` says so.
+fn role_in(aside: [Word], role: Role, is_bare_age: Bool) -> Role? {
   if groups.nouns.get(aside) is some(noun) and not noun.is_plural { return noun.role }
   if not is_ages(aside) { return none }
   if role.is_young { return role }
-  if not aside.any(word => age_words.has(word.key)) { return none }
+  if not (is_bare_age or aside.any(word => age_words.has(word.key))) { return none }
   [age] = aside.filter_map(word => word.count()) else return none
   if age < 2 or aside.any(word => word.key.starts_with("month")) {
     :baby

@@ -137,3 +137,21 @@ test "a number after a first name is an age, unless it may count the row" (
   expect household.remarks.map(remark => words.quote(remark.words))
     == relatives.filter(relative => relative.is_vegan).map(_ => copy "vegan")
 }
+
+test "a number is only an age when it's alone, straight after a first name, beside a surname" {
+  expect shown("Olivia Marsh (7)") == `Olivia Marsh, "7" of 0`
+  expect shown("Tom and Olivia (7)") == `Tom, Olivia, "7"`
+  expect shown("Tom Marsh, Miss Marsh (7)") == `Tom Marsh, Miss Marsh, "7"`
+  expect shown("Tom Marsh, Olivia (vegan) (7)") == `Tom Marsh, Olivia, "vegan", "7"`
+  aside = each("x3", "1.5", "1000", "7 nuts")
+  expect shown("Tom Marsh, Olivia ({aside})") == "Tom Marsh, Olivia, \"{aside}\""
+}
+
+test "ages among other numbers and names" {
+  expect shown("Tom Marsh, Olivia (2), Jack (2)")
+    == "Tom Marsh, Olivia Marsh <child>, Jack Marsh <child>"
+  expect shown("Tom Marsh (40) and Olivia (2)") == `Tom Marsh, Olivia Marsh <child>, "40" of 0`
+  expect shown("Tom Marsh, Olivia (4) and kids", 4) == `Tom Marsh, Olivia, <child>, <child>, "4"`
+  expect shown("Mary Jane [seven] Marsh") == "Mary Jane Marsh <child>"
+  expect shown("The Marsh family, Olivia (7)", 3) == "Olivia <child>, <relative>, <relative>"
+}

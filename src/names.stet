@@ -46,7 +46,7 @@ const particles = words.word_set(
 pub fn is_particle(word: Word) -> Bool { particles.has(word.key) }
 
 // Returns the position at which the surname starts, which is the end if there is no surname.
-fn Written.surname_start(self) -> Int {
+pub fn Written.surname_start(self) -> Int {
   if @words.size == 0 { return 0 }
   wants_surname =
     @titles.last() is some(title) and title.kind is :formal | :wife and not title.is_plural

@@ -1,6 +1,6 @@
 // Cuts the cell of names into segments, each of which is one name or one group.
 import ./titles { Titles }
-import ./words { Word }
+import ./words { Count, Word }
 
 // What comes between a segment and the one before it.
 pub type Link =
@@ -8,8 +8,15 @@ pub type Link =
   | apart       // a new line, a semicolon or "with"
   | introduces  // a colon or a dash
 
-// `asides` holds whatever was in brackets.
-pub data Segment { link: Link, words: List<Word> = [], asides: List<List<Word>> = [] }
+// Whatever was in brackets. `follows` is the position in its segment of the word straight before
+// it.
+pub data Aside { words: List<Word>, follows: Int? }
+
+pub fn Aside.number(self) -> Count? {
+  if @words is [word] { word.count() } else { none }
+}
+
+pub data Segment { link: Link, words: List<Word> = [], asides: List<Aside> = [] }
 
 table link_for(key: Str) -> Link? {
   "," or "and" or "plus" or "/" => :and_also
@@ -25,7 +32,12 @@ pub fn split(cell: [Word], titles: Titles) -> List<Segment> {
     at += 1
     if word.key == "(" {
       size = cell[at..].find_where(each => each.key == ")") else cell.size - at
-      if size > 0 { current.asides.push(copy cell[at..at + size]) }
+      follows_word = not current.words.is_empty() and cell[at - 2].key != ")"
+      follows: Int? = if follows_word { current.words.size - 1 } else { none }
+      if size > 0 {
+        current.asides.push(Aside { words: copy cell[at..at + size], follows })
+      }
+
       at += size + 1
     } else if word.key == "," and titles.match_start(cell[at..])?.meaning.kind == :suffix {
       continue  // "John Smith, Jr." is one name.

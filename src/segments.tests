@@ -4,7 +4,7 @@ fn shown(cell: Str) -> Text {
   split(words.split(cell), samples.sample_titles())
     .map(segment => {
       "{segment.link} {words.quote(segment.words)}"
-        + segment.asides.map(aside => " <{words.quote(aside)}>").join("")
+        + segment.asides.map(aside => " <{words.quote(aside.words)}>").join("")
     })
     .join(" | ")
 }

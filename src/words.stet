@@ -125,6 +125,11 @@ pub fn Word.count(self) -> Count? {
   Count.of(try digits.parse_digits(10))
 }
 
+// Whether the word is a count without an "x", so that it could be an age.
+pub fn Word.is_plain_number(self) -> Bool {
+  number_words.has(@key) or (@count() is not none and @key.parse_digits(10) is not none)
+}
+
 // Phrases of one or more words, each with a meaning. They're kept as a tree of numbered nodes, so
 // that a search stops at the first word that no phrase continues with. The root is 0.
 pub type Phrasebook<T: Copy> { children: Map<(Int, Text), Int>, meanings: Map<Int, T> }
