@@ -170,6 +170,20 @@ test "a number that may be a head count isn't an age" with scenarios {
   ]
 }
 
+test "a number in brackets counts a family, whatever the party size" with scenarios {
+  nguyens = List.filled_by(
+    4,
+    at => "Family member {at + 1} (The Nguyens (4)),,,,,relative,attending,Sea bass,,",
+  )
+  lees = List.filled_by(
+    3,
+    at => "Family member {at + 1} (The Lee family (3)),,,,,relative,attending,Roast beef,,",
+  )
+  lines = unpacked(["The Nguyens (4),,yes,4 fish,", "The Lee family (3),5,yes,3 beef,"])
+  expect lines[0] == "7 people, 7 attending, 0 notes, 3 questions"
+  expect lines[1..] == nguyens + lees
+}
+
 fn refusal(message: Str) -> CommandResult {
   CommandResult { exit_code: 2, stderr: "unpack-guests: {message}\n" }
 }
