@@ -301,3 +301,30 @@ test "an order stands in for a reply that has only dietary notes, and for no oth
   sheet = kitchen.sheet([party], samples.sample_menu())
   expect remarks.all(remark => remark.text.split(',').all(part => sheet.contains(part.trim())))
 }
+
+table Family | text: Str {
+  plural     | "The Nguyens"
+  singular   | "The Nguyen family"
+  bare       | "Nguyen family"
+  household  | "the de la Cruz household"
+}
+
+type Members = Int where 1 <= it <= 999
+
+test "a counted family gets that many seats and no names, and another size is queried" (
+  wording: Family,
+  members: Members,
+  size: Count?,
+) {
+  for cell in ["{wording.text} ({members})", "{wording.text} [{members}]"] {
+    party = party_of(Entry { row: 2, names: cell, size: size.map(it => "{it}") else "" })
+    cards = records.place_cards(party)
+    expect cards.size == members
+    expect Set.of(cards.map(record => record.card)).size == members
+    expect cards.all(record => record.title + record.first_name + record.surname == "")
+    expect party.notes.is_empty() and party.name_doubts.is_empty()
+
+    asked = questions.for_party(party, samples.sample_menu(), samples.sample_vocabulary())
+    expect asked.any(question => question is :wrong_size(_)) == ((size else members) != members)
+  }
+}
