@@ -57,6 +57,12 @@ age, as in "Tom and Becky Marsh, Olivia (7)". Write "(age 7)" in these cases, wh
 - It follows a surname, as in "Olivia Marsh (7)". "Mary Jane (7)" and "Miss Olivia (7)" look the same.
 - The cell gives no surname. "The Marsh family" gives one, but "The Marshes" doesn't.
 
+**Families.** If a cell is only a family and a number from 1 to 999 in brackets, as in "The Nguyens (4)"
+or "The Nguyen family (4)", that's how many seats they get. A different party size is queried, unless
+it's the number who haven't declined, and changes no seat.
+- With anything else in the cell, even a note, the number is kept as a note. Write "family of 4".
+- A surname of several words needs the word "family", as in "The Van Dyke family (4)".
+
 ## What's proved, and what's tested
 Once a row has been read into people and notes, these are proved:
 - The counts of assigned and undecided meals add up to the number attending, and each dish's count

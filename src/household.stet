@@ -74,7 +74,7 @@ fn read_segments(
 ) -> Household {
   has_capitals = all_words.any(word => word.is_capitalized())
   var reader = Reader { titles, has_capitals, has_bare_ages }
-  for segment in parts { reader.add_segment(segment) }
+  for segment in parts { reader.add_segment(segment, is_whole_cell: parts.size == 1) }
   reader.close_group()
   reader.size_groups(stated_size)
 
@@ -87,7 +87,7 @@ fn read_segments(
   Household { guests, remarks: reader.remarks, doubts: reader.doubts }
 }
 
-fn Reader.add_segment(edit self, segment: Segment) {
+fn Reader.add_segment(edit self, segment: Segment, is_whole_cell: Bool) {
   if @named == 0 and segment.link != :introduces { @close_group() }
 
   var rest = if @is_all_note(segment) { segment.words[..0] } else { before_note(segment.words) }
@@ -103,6 +103,10 @@ fn Reader.add_segment(edit self, segment: Segment) {
   seat: Size? = if written is none { none } else { @seats.size }
   if written is some(name) { @add_name(name, segment.link) }
   if has_stray_words { @doubts.push_unique(:stray_words) }
+  if is_whole_cell and seat is none and not has_stray_words and @count_family(segment.asides) {
+    return
+  }
+
   (start, end) = if written is some(name) { first_name_range(name, segment) } else { (0, 0) }
   for aside in segment.asides {
     is_bare_age = @has_bare_ages
@@ -112,6 +116,16 @@ fn Reader.add_segment(edit self, segment: Segment) {
       and start <= at < end
     @add_aside(aside.words, seat, is_bare_age)
   }
+}
+
+// Takes the 4 in "The Nguyens (4)" as the current family's count, and returns whether it did.
+fn Reader.count_family(edit self, asides: [Aside]) -> Bool {
+  edit group = @group else return false
+  [aside] = asides else return false
+  count = aside.number() else return false
+  if group.role != :relative or group.count is not none or count == 0 { return false }
+  group.count = count
+  true
 }
 
 // Returns the positions in the segment at which the first name starts and ends.

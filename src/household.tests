@@ -155,3 +155,15 @@ test "ages among other numbers and names" {
   expect shown("Mary Jane [seven] Marsh") == "Mary Jane Marsh <child>"
   expect shown("The Marsh family, Olivia (7)", 3) == "Olivia <child>, <relative>, <relative>"
 }
+
+test "a number only counts a family that has the cell to itself, and no other count" {
+  pair = "<relative>, <relative>"
+  aside = each("0", "1000", "2 vegan")
+  expect shown("The Lees ({aside})") == "{pair}, \"{aside}\", group_size(relative)"
+  expect shown("The Lees (3) (vegan)") == "{pair}, \"3\", \"vegan\", group_size(relative)"
+  expect shown("The Lees vegan (3)")
+    == "{pair}, \"3\", \"The Lees vegan (3)\", stray_words, group_size(relative)"
+  expect shown("The Lee family of 2 (3)") == "{pair}, \"3\""
+  expect shown("Sue Lee and family (3)") == `Sue Lee, <relative>, "3", group_size(relative)`
+  expect shown("The kids (3)") == "<child>, <child>, group_size(child)"
+}

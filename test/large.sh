@@ -18,6 +18,14 @@ grep -q '^Sea bass  *40000$' out/kitchen.txt
 grep -q '^Undecided  *20000$' out/kitchen.txt
 test "$(grep -c 'Ana no nuts' out/kitchen.txt)" = 20000
 
+{
+  echo 'Guests,Meals'
+  repeat 20 'The Nguyens (999),999 fish\n'
+} > list.csv
+unpack
+grep -q '^19,980 people, 19,980 attending, 0 notes' summary
+grep -q '^Sea bass  *19980$' out/kitchen.txt
+
 printf 'Guests,Meals,Notes\n%s,%s,"%s"\n' \
   "$(repeat 8000 'Ana ')" "$(repeat 8000 'Ana ')" "$(repeat 5000 'kiwi, ')" > list.csv
 unpack
