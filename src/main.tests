@@ -184,6 +184,21 @@ test "a number in brackets counts a family, whatever the party size" with scenar
   expect lines[1..] == nguyens + lees
 }
 
+test "two titles and two first names are a couple in a party of two" with scenarios {
+  rows = [
+    `Mr and Mrs John and Jane Smith,2,yes,"John beef, Jane fish",`,
+    "Mr and Mrs Hill and Eve Reed,3,yes,3 fish,",
+  ]
+  expect unpacked(rows) == [
+    "5 people, 5 attending, 0 notes, 1 question",
+    "Mr John Smith,Mr,John,Smith,,adult,attending,Roast beef,,",
+    "Mrs Jane Smith,Mrs,Jane,Smith,,adult,attending,Sea bass,,",
+    "Mr Hill,Mr,,Hill,,adult,attending,Sea bass,,",
+    "Mrs Hill,Mrs,,Hill,,adult,attending,Sea bass,,",
+    "Eve Reed,,Eve,Reed,,adult,attending,Sea bass,,",
+  ]
+}
+
 fn refusal(message: Str) -> CommandResult {
   CommandResult { exit_code: 2, stderr: "unpack-guests: {message}\n" }
 }
