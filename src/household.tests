@@ -167,3 +167,47 @@ test "a number only counts a family that has the cell to itself, and no other co
   expect shown("Sue Lee and family (3)") == `Sue Lee, <relative>, "3", group_size(relative)`
   expect shown("The kids (3)") == "<child>, <child>, group_size(child)"
 }
+
+table Honorific | text: Str | printed: Str {
+  mr            | "Mr"      | "Mr"
+  mrs           | "MRS."    | "Mrs"
+  doctor        | "Doctor"  | "Dr"
+  colonel       | "Lt Col"  | "Lt Col"
+  aunt          | "Auntie"  | "Aunt"
+}
+
+table FirstName   | text: Str {
+  john            | "John"
+  hyphenated      | "Mary-Jane"
+  like_a_particle | "Al"
+}
+
+table Surname | text: Str {
+  smith       | "Smith"
+  small_words | "de la Cruz"
+  two_words   | "Van Dyke"
+}
+
+data Partner { title: Honorific, given: FirstName }
+type SmallParty = Int where 0 <= it <= 4
+
+test "a party of two take their titles in order and share the surname, and no other party does" (
+  first: Partner,
+  second: Partner,
+  surname: Surname,
+  size: SmallParty?,
+) {
+  for link in ["and", "&"] {
+    cell = "{first.title.text} {link} {second.title.text} "
+      + "{first.given.text} {link} {second.given.text} {surname.text}"
+    couple = read(cell, 2, samples.sample_titles())
+    expect couple.remarks.is_empty() and couple.doubts.is_empty()
+    expect couple.guests.filter_map(guest => guest.name) == [first, second].map(partner => {
+      Name { title: partner.title.printed, given: partner.given.text, surname: surname.text }
+    })
+
+    if size != 2 {
+      expect read(cell, size.map(it => it), samples.sample_titles()).guests.size == 3
+    }
+  }
+}
