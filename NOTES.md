@@ -4,11 +4,15 @@
 - **Does "Ana no nuts, sadly not" in the reply cell count as only a dietary note?** The couple isn't
   asked to explain it, since it's kept as one dietary note. For now it doesn't count, so that rule 7
   holds, and nor does "Sorry" alone. The price is that "Ana is vegan, as is Luis" waits for a reply too.
+- **What if "Mr and Mrs Hill and Jane Smith" has a size of 2 because Jane has declined?** The size may
+  be those coming, and it also decides that this shape is a couple. For now it's a couple, Mr Hill
+  Smith and Mrs Jane Smith, with no question about their names.
 
 ## Rules that must always hold
 1. A dietary note is never dropped, even when its owner has cancelled.
 2. A note with no clear owner stays flagged on the whole party.
-3. Everyone on the list gets one record. An unnamed companion gets a seat, and no invented name.
+3. Everyone on the list gets one record. An unnamed companion or family member gets a seat, and no
+   invented name.
 4. Assigned and undecided meals add up to the number attending.
 5. Nobody is served a dish that their party didn't order.
 6. If a row doesn't match its stated party size, the couple is asked.
@@ -21,8 +25,9 @@ Names
 - "Mr and Mrs John Hill" are Mr John Hill and Mrs Hill. That, and any other guess at a name, is queried.
 - An unnamed guest's card describes them, as in "Guest of Sue Hill" or "Child 2 with Ana Ortega".
   The list can use those words to give them a meal or a note.
-- A wrong party size never adds or removes a seat. But a group with no count, as in "and kids", gets
-  the seats that the size leaves. Failing that it gets the fewest it can have, and is queried.
+- A wrong party size never adds or removes a seat, except where it decides that a cell is a couple
+  (see README.md). But a group with no count, as in "and kids", gets the seats that the size leaves.
+  Failing that it gets the fewest it can have, and is queried.
 - A number above 999 isn't read as a count. It's kept as a note.
 - A guest whose age is given is a child under 13, and a baby under 2.
 - A full name that's listed twice is queried, and keeps both seats.

@@ -63,6 +63,14 @@ it's the number who haven't declined, and changes no seat.
 - With anything else in the cell, even a note, the number is kept as a note. Write "family of 4".
 - A surname of several words needs the word "family", as in "The Van Dyke family (4)".
 
+**Couples.** With a party size of 2, "Mr and Mrs John and Jane Smith" is Mr John Smith and Mrs Jane
+Smith. That takes two titles, two single names and a surname, with "and" or "&" in each pair. Brackets
+may follow the names.
+- It goes by the size alone, so "Mr and Mrs Hill and Jane Smith" in a party of 2 is Mr Hill Smith and
+  Mrs Jane Smith, with no question. If that's three people, write "Mr and Mrs Hill, Jane Smith".
+- With any other size or none, it's three people. So it is with a comma, a middle name, a third title
+  or a suffix. Write "Mr John Smith and Mrs Jane Smith" for those.
+
 ## What's proved, and what's tested
 Once a row has been read into people and notes, these are proved:
 - The counts of assigned and undecided meals add up to the number attending, and each dish's count

@@ -4,7 +4,7 @@ import ./diet
 import ./groups { Group, Role }
 import ./names { Name, Written }
 import ./segments { Aside, Link, Segment }
-import ./titles { Titles }
+import ./titles { Title, Titles }
 import ./words { Count, Word }
 
 // `name` is none for someone whom the list doesn't name.
@@ -46,12 +46,54 @@ type Reader {
   unsized: List<Role> = [],
 }
 
-// The stated size is only used to size a group that has no count, as in "the Ortega family".
+// The stated size is only used to size a group that has no count, as in "the Ortega family", and to
+// tell "Mr and Mrs John and Jane Smith" from "Mr and Mrs Hill and Jane Smith".
 pub fn read(cell: Str, stated_size: Count?, titles: Titles) -> Household {
   all_words = words.split(cell)
-  parts = segments.split(all_words, titles)
+  if stated_size == 2 and read_couple(all_words, titles) is some(couple) { return couple }
+  read_with_ages(segments.split(all_words, titles), all_words, stated_size, titles)
+}
 
-  // What a number in brackets means depends on who is on the row.
+// Reads "Mr and Mrs John and Jane Smith" as "John and Jane Smith", who take the titles in order.
+fn read_couple(all_words: [Word], titles: Titles) -> Household? {
+  (pair, rest) = try paired_titles(all_words, titles)
+  parts = segments.split(rest, titles)
+  [first, second] = parts else return none
+  if first.words != rest.first_items(1) or not second.follows_and { return none }
+
+  var couple = read_with_ages(parts, all_words, 2, titles)
+  if couple.guests.size != 2 or not couple.doubts.is_empty() { return none }
+  for at, title in pair {
+    edit name = couple.guests[at].name else return none
+    starts_with_name = parts[at].words.first()?.text == name.given
+    if not starts_with_name or name.surname == "" or name.suffix != "" { return none }
+    name.title = title.printed
+    if title.kind == :child and not couple.guests[at].role.is_young {
+      couple.guests[at].role = :child
+    }
+  }
+
+  couple
+}
+
+// Returns the titles in "Mr and Mrs" or "The Rev and Mrs", and the words after them.
+fn paired_titles(cell: [Word], titles: Titles) -> ([Title; 2], [Word])? {
+  start = if words.key_at(cell, 0) == "the" { 1 } else { 0 }
+  first = try titles.match_start(cell[start..])
+  link = start + first.size
+  if words.key_at(cell, link) != "and" { return none }
+  second = try titles.match_start(cell[link + 1..])
+  if first.meaning.kind == :suffix or second.meaning.kind == :suffix { return none }
+  ([first.meaning, second.meaning], cell[link + 1 + second.size..])
+}
+
+// What a number in brackets means depends on who is on the row, so this may read it twice.
+fn read_with_ages(
+  parts: [Segment],
+  all_words: [Word],
+  stated_size: Count?,
+  titles: Titles,
+) -> Household {
   household = read_segments(parts, all_words, stated_size, titles, has_bare_ages: false)
   if not may_give_ages(parts, household.guests) { return household }
   read_segments(parts, all_words, stated_size, titles, has_bare_ages: true)

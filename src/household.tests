@@ -211,3 +211,38 @@ test "a party of two take their titles in order and share the surname, and no ot
     }
   }
 }
+
+test "a couple with two titles keep their notes, ages and kinds" {
+  expect shown("Mr and Mrs John (vegan) and Jane (no nuts) Smith", 2)
+    == `Mr John Smith, Mrs Jane Smith, "vegan" of 0, "no nuts" of 1`
+  expect shown("The Rev and Mrs John and Jane Smith (vegan)", 2)
+    == `Rev John Smith, Mrs Jane Smith, "vegan"`
+  expect shown("Master and Miss Leo and Mia (1) Hill", 2)
+    == "Master Leo Hill <child>, Miss Mia Hill <baby>"
+}
+
+test "a party size of 2 changes no cell of another shape" {
+  cell = each(
+    "Mr and Mrs",
+    "Mr and Mrs Hill",
+    "Mr, Mrs John and Jane Smith",
+    "Mr and Mrs Hill, Jane Smith",
+    "Mr and Mrs Hill + Jane Smith",
+    "Mr and Mrs Tom Hill and Jane Smith",
+    "Mr and Mrs Hill and Jane",
+    "Mr and Mrs Hill and Mary Jane Smith",
+    "Mr and Mrs Hill and Jane Smith Jr.",
+    "Mr and Mrs Hill and Aunt Sue",
+    "Mr and Mrs Hill and Dr Jane Smith",
+    "Mr and Mrs Hill and son Leo Hill",
+    "Mr and Mrs Hill and Baby Hill",
+    "Mr and Mrs Hill and Guest TBC",
+    "Mr and Mrs Hill and elderly neighbour",
+    "Mr and Mrs Hill and Jane Smith no nuts",
+    "Mr and Mrs Hill and (vegan)",
+    "Mr and Mrs (vegan) John and Jane Smith",
+    "Mr and Mrs John and Jane Smith + 1",
+    "Jr. and Sr. John and Jane Smith",
+  )
+  expect shown(cell, 2) == shown(cell)
+}

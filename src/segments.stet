@@ -16,7 +16,13 @@ pub fn Aside.number(self) -> Count? {
   if @words is [word] { word.count() } else { none }
 }
 
-pub data Segment { link: Link, words: List<Word> = [], asides: List<Aside> = [] }
+// `follows_and` says that the link was "and" or "&", and not one of the others like it.
+pub data Segment {
+  link: Link,
+  follows_and: Bool = false,
+  words: List<Word> = [],
+  asides: List<Aside> = [],
+}
 
 table link_for(key: Str) -> Link? {
   "," or "and" or "plus" or "/" => :and_also
@@ -42,7 +48,9 @@ pub fn split(cell: [Word], titles: Titles) -> List<Segment> {
     } else if word.key == "," and titles.match_start(cell[at..])?.meaning.kind == :suffix {
       continue  // "John Smith, Jr." is one name.
     } else if link_for(word.key) is some(link) {
-      if not current.is_empty() { segments.push(replace(edit current, Segment { link })) }
+      if not current.is_empty() {
+        segments.push(replace(edit current, Segment { link, follows_and: word.key == "and" }))
+      }
     } else if word.key == "plus-one" and not current.is_empty() {
       segments.push(replace(edit current, Segment { link: :and_also, words: [word] }))
     } else {

@@ -26,6 +26,15 @@ unpack
 grep -q '^19,980 people, 19,980 attending, 0 notes' summary
 grep -q '^Sea bass  *19980$' out/kitchen.txt
 
+{
+  echo 'Guests,Party size,RSVP,Meals'
+  repeat 5000 'Dr and Dr John and Jane Smith,2,Cancelled,2 fish\n'
+  repeat 5000 '"Tom Marsh, Olivia (7), Jack (4)",3,"Tom no nuts, sadly not",1 fish\n'
+} > list.csv
+unpack
+grep -q '^25,000 people, 0 attending, 5,000 notes' summary
+test "$(grep -c ',child,awaiting reply,' out/people.csv)" = 10000
+
 printf 'Guests,Meals,Notes\n%s,%s,"%s"\n' \
   "$(repeat 8000 'Ana ')" "$(repeat 8000 'Ana ')" "$(repeat 5000 'kiwi, ')" > list.csv
 unpack
