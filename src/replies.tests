@@ -49,6 +49,7 @@ test "an order stands in for a missing reply" {
 test "words that aren't understood stop an order standing in, and leave other replies alone" {
   expect shown(each("Sorry!", "Apologies - Ana no nuts", "Ana vegan but cancelled"), "two fish")
     == "unsure unsure unsure unsure"
+  expect shown("Ana (no nuts; sadly not)", "two fish") == "unsure unsure unsure unsure"
   expect shown("Luis can't come (work)", "Ana fish") == "unsure no unsure unsure"
   expect shown("Ana yes, the rest are away", "Luis fish") == "yes unsure unsure unsure"
   expect shown("Sorry, Luis can't come", "two fish") == "yes no yes yes"
