@@ -57,6 +57,9 @@ age, as in "Tom and Becky Marsh, Olivia (7)". Write "(age 7)" in these cases, wh
 - It follows a surname, as in "Olivia Marsh (7)". "Mary Jane (7)" and "Miss Olivia (7)" look the same.
 - The cell gives no surname. "The Marsh family" gives one, but "The Marshes" doesn't.
 
+Someone of 13 or over is an adult, and takes no surname from the names before them. If that leaves them
+without one, the couple is asked for it, and the children beside them aren't given one either.
+
 **Families.** If a cell is only a family and a number from 1 to 999 in brackets, as in "The Nguyens (4)"
 or "The Nguyen family (4)", that's how many seats they get. A different party size is queried, unless
 it's the number who haven't declined, and changes no seat.
@@ -83,8 +86,8 @@ Once a row has been read into people and notes, these are proved:
   who haven't declined.
 
 Reading the rows is only tested, on examples and on generated rows. That covers separating people,
-sharing surnames, finding notes and their owners, assigning replies, and serving nobody a dish that
-wasn't ordered. Laying out and saving the four files is only tested too.
+sharing surnames, finding notes and their owners, assigning replies, serving nobody a dish that wasn't
+ordered, and the four rules with limits above. Laying out and saving the four files is only tested too.
 
 It goes by word lists, so read the cards before you print them. A capitalized note that it doesn't
 know, put among the names as in "Sue Hill, Soft Foods", is taken for a guest. "Ortega, Ana" is taken
