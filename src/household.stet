@@ -114,8 +114,7 @@ fn read_segments(
   titles: Titles,
   has_bare_ages: Bool,
 ) -> Household {
-  has_capitals = all_words.any(word => word.is_capitalized())
-  var reader = Reader { titles, has_capitals, has_bare_ages }
+  var reader = Reader { titles, has_capitals: capitalizes_names(all_words), has_bare_ages }
   for segment in parts { reader.add_segment(segment, is_whole_cell: parts.size == 1) }
   reader.close_group()
   reader.size_groups(stated_size)
@@ -127,6 +126,17 @@ fn read_segments(
 
   guests = name_seats(reader.seats, edit reader.doubts)
   Household { guests, remarks: reader.remarks, doubts: reader.doubts }
+}
+
+// The capitals in "sue hill (GF)" say nothing of how its names are written.
+fn capitalizes_names(cell: [Word]) -> Bool {
+  var is_in_brackets = false
+  for word in cell {
+    if word.key is "(" | ")" { is_in_brackets = word.key == "(" }
+    if word.is_capitalized() and not is_in_brackets { return true }
+  }
+
+  false
 }
 
 fn Reader.add_segment(edit self, segment: Segment, is_whole_cell: Bool) {
@@ -141,7 +151,7 @@ fn Reader.add_segment(edit self, segment: Segment, is_whole_cell: Bool) {
     rest = rest[group.size..]
   }
 
-  written = @leading_name(rest, edit has_stray_words)
+  written = @leading_name(rest, @has_capitals, edit has_stray_words)
   seat: Size? = if written is none { none } else { @seats.size }
   if written is some(name) { @add_name(name, segment.link) }
   if has_stray_words { @doubts.push_unique(:stray_words) }
@@ -210,9 +220,14 @@ fn Reader.has_title_after_the(self, phrase: [Word]) -> Bool {
 }
 
 // Reads the name that the words begin with, and notes whether any are left over.
-fn Reader.leading_name(self, phrase: [Word], edit has_stray_words: Bool) -> Written? {
+fn Reader.leading_name(
+  self,
+  phrase: [Word],
+  has_capitals: Bool,
+  edit has_stray_words: Bool,
+) -> Written? {
   var written = names.read(if @has_title_after_the(phrase) { phrase[1..] } else { phrase }, @titles)
-  if written.words.find_where(word => not @could_be_name(word)) is some(end) {
+  if written.words.find_where(word => not could_be_name(word, has_capitals)) is some(end) {
     written.words.truncate(end)
     has_stray_words = true
   }
@@ -221,11 +236,11 @@ fn Reader.leading_name(self, phrase: [Word], edit has_stray_words: Bool) -> Writ
 }
 
 // Where a cell capitalizes its names, a word without a capital isn't one, unless it's like "de".
-fn Reader.could_be_name(self, word: Word) -> Bool {
+fn could_be_name(word: Word, has_capitals: Bool) -> Bool {
   is_ordinary = word.is_lower_case() and unicode.lower(word.text) == word.text
   word.starts_with_letter()
     and word.key is not "the" | "of" | "total" | "totals"
-    and not (@has_capitals and is_ordinary and not names.is_particle(word))
+    and not (has_capitals and is_ordinary and not names.is_particle(word))
 }
 
 fn Reader.add_name(edit self, written: Written, link: Link) {
@@ -296,10 +311,11 @@ fn Reader.add_aside(edit self, aside: [Word], seat: Size?, is_bare_age: Bool) {
 // Returns the names in brackets, if that's all they hold.
 fn Reader.names_in(self, aside: [Word]) -> List<Written>? {
   if diet.is_dietary(aside) or aside.any(word => diet.is_food(word)) { return none }
+  has_capitals = @has_capitals or aside.any(word => word.is_capitalized())
   var members = List<Written>(), has_stray_words = false
   for segment in segments.split(aside, @titles) {
     if not segment.asides.is_empty() or groups.read(segment.words) is not none { return none }
-    members.push(try @leading_name(segment.words, edit has_stray_words))
+    members.push(try @leading_name(segment.words, has_capitals, edit has_stray_words))
   }
 
   if has_stray_words or members.is_empty() { none } else { members }

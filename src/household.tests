@@ -74,6 +74,13 @@ test "words in brackets are kept" {
   expect shown("2 kids: Mia, baby Leo (no milk)") == `Mia <child>, <child>, Leo <baby>, "no milk"`
 }
 
+test "capitals in brackets don't take the seats of names that have none" {
+  expect shown("sue hill (GF)") == `sue hill, "GF" of 0`
+  expect shown("ana and luis ortega (No Nuts)") == `ana ortega, luis ortega, "No Nuts"`
+  expect shown("sue hill and guest (Tom Lee)") == "sue hill, Tom Lee <companion>"
+  expect shown("sue hill +1 (Tom hates soup)") == `sue hill, <companion>, "Tom hates soup"`
+}
+
 test "a note among the names is kept, and isn't a guest" {
   for cell in [
     "Sue Hill no nuts",
