@@ -23,6 +23,9 @@ Names
 - A first name alone takes the next surname in its run of names. A child otherwise takes the one that
   all the party's adults share. Nobody else is given one, and the couple is asked.
 - "Mr and Mrs John Hill" are Mr John Hill and Mrs Hill. That, and any other guess at a name, is queried.
+- Names in brackets after a group, as in "kids (Mia, Leo)", are its members. They're kept as a note too,
+  and queried, if they're one word, outnumber the group, or have a word that notes use ("Priya Jain").
+  Brackets with only such words, as in "+1 (Jain)" or "guest (Soft Foods)", name nobody.
 - An unnamed guest's card describes them, as in "Guest of Sue Hill" or "Child 2 with Ana Ortega".
   The list can use those words to give them a meal or a note.
 - A wrong party size never adds or removes a seat, except where it decides that a cell is a couple

@@ -13,7 +13,7 @@ const foods = words.word_set("""
 // Each of these is a whole note by itself.
 const diets = words.word_set("""
   celiac coeliac df diabetes diabetic epipen fodmap gf halal keto kosher paleo pescatarian pescetarian
-  pregnant teetotal vegan vegetarian veg veggie vg
+  pregnant pureed teetotal vegan vegetarian veg veggie vg
   """)
 
 // Each of these makes a note of the word before it, as in "nut allergy".
@@ -22,6 +22,12 @@ const reactions = words.word_set("allergy allergies intolerance intolerances int
 const warnings = words.word_set("allergic anaphylactic anaphylaxis diet dietary")
 
 const severities = words.word_set("mild serious severe strict")
+
+// Capitalized notes such as "Jain" and "Low Carb" are made of these, but so are some names.
+const hints = words.word_set("""
+  based blended buddhist carb carbs fat food foods hindu jain liquidised liquidized low meal meals
+  minced muslim plant plant-based portion portions puree small soft
+  """)
 
 pub fn is_food(word: Word) -> Bool { foods.has(word.key) or foods.has(word.key.trim_suffix("s")) }
 
@@ -84,6 +90,9 @@ pub fn is_surely_dietary(phrase: [Word]) -> Bool {
 pub fn is_related(word: Word) -> Bool {
   is_food(word) or starts_note([word]) or severities.has(word.key)
 }
+
+// Whether the word is enough to suspect that what looks like a name is a note.
+pub fn hints_at_note(word: Word) -> Bool { is_related(word) or hints.has(word.key) }
 
 // Returns the position at which the first dietary words start.
 pub fn find_note(phrase: [Word]) -> Int? {

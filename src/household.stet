@@ -197,14 +197,15 @@ fn Reader.is_first_name(self, group: Group, phrase: [Word]) -> Bool {
     and phrase[0].key != "guest"
 }
 
-// What follows "Ana -" is about Ana, and a food after a name or a note is unlikely to be a guest.
+// What follows "Ana -" is about Ana, and a food or a diet after a name or a note is unlikely to be
+// a guest.
 fn Reader.is_all_note(self, segment: Segment) -> Bool {
   if segment.link == :introduces and @group is none { return true }
   if @doubts.has(:stray_words) {
     return segment.words.first() is some(first) and diet.is_food(first)
   }
 
-  not @seats.is_empty() and segment.words.all(word => diet.is_food(word))
+  not @seats.is_empty() and segment.words.all(word => diet.hints_at_note(word))
 }
 
 // Returns the words that come before a dietary note.
@@ -295,9 +296,12 @@ fn Reader.add_aside(edit self, aside: [Word], seat: Size?, is_bare_age: Bool) {
     @seats[at].role = role
   } else if seat is none and @group?.role.is_young == true and is_ages(aside) {
     return
-  } else if seat is none and @group is not none and @names_in(aside) is some(members) {
-    // One word could as well be a note that we don't know.
-    if aside.size == 1 { @doubts.push(:guessed_name(@seats.size)) }
+  } else if seat is none and @group is some(group) and @names_in(aside) is some(members) {
+    if may_be_note(aside, members, group) {
+      @doubts.push(:guessed_name(@seats.size))
+      @remarks.push(Remark { words: aside, guest: none })
+    }
+
     for member in members { @add_name(member, :and_also) }
     @close_group()
   } else {
@@ -318,7 +322,19 @@ fn Reader.names_in(self, aside: [Word]) -> List<Written>? {
     members.push(try @leading_name(segment.words, has_capitals, edit has_stray_words))
   }
 
-  if has_stray_words or members.is_empty() { none } else { members }
+  has_name = members.any(member => {
+    not member.titles.is_empty() or member.words.any(word => not diet.hints_at_note(word))
+  })
+
+  if has_name and not has_stray_words { members } else { none }
+}
+
+// Whether the names in brackets after a group could as well be a note that we don't know. If so
+// they're read both ways, since a wrong card is queried, but a lost note wouldn't be.
+fn may_be_note(aside: [Word], members: [Written], group: Group) -> Bool {
+  (members is [only] and only.titles.is_empty() and only.words.size == 1)
+    or (group.count is some(count) and members.size > count)
+    or aside.any(word => diet.hints_at_note(word))
 }
 
 const age_words = words.word_set("age aged ages year years yr yrs month months")

@@ -44,7 +44,20 @@ test "a group's members may be named" {
   expect shown("Tom Hill and wife Sue") == "Tom Hill, Sue <companion>"
   expect shown("The Ortega family: Ana, Luis") == "Ana Ortega, Luis Ortega"
   expect shown("Sue Hill and guest (Tom Lee)") == "Sue Hill, Tom Lee <companion>"
-  expect shown("Sue Hill and guest (Tom)") == "Sue Hill, Tom <companion>, guessed_name(1)"
+}
+
+test "brackets after a group that may be a name or a note are both, and are queried" {
+  expect shown("Sue Hill and guest (Tom)") == `Sue Hill, Tom <companion>, "Tom", guessed_name(1)`
+  expect shown("Sue Hill +1 (Priya Jain)")
+    == `Sue Hill, Priya Jain <companion>, "Priya Jain", guessed_name(1)`
+  expect shown("Sue Hill +1 (Yams, Okra)")
+    == `Sue Hill, Yams <companion>, Okra, "Yams, Okra", guessed_name(1)`
+}
+
+test "Jain is still a surname" {
+  expect shown("Priya and Raj Jain") == "Priya Jain, Raj Jain"
+  expect shown("Mr and Mrs Jain") == "Mr Jain, Mrs Jain"
+  expect shown("The Jain family: Priya") == "Priya Jain"
 }
 
 test "a child doesn't take one of two surnames" {
@@ -88,6 +101,9 @@ test "a note among the names is kept, and isn't a guest" {
     "Sue Hill, GF",
     "Sue Hill, Low Sodium",
     "Sue Hill, Shellfish",
+    "Sue Hill, Soft Foods",
+    "Sue Hill, Jain",
+    "Sue Hill Pureed",
     "Sue Hill, Kiwi Allergy",
     "Sue Hill Gluten Free",
     "Sue Hill, No Nuts, Eggs and Fish",

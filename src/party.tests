@@ -106,12 +106,13 @@ test "a note is kept wherever it's written" (
   pieces: List<CellPiece>,
   place: Place,
   position: u8,
+  casing: Casing,
 ) {
-  cell = with_note(pieces.map(piece => copy piece.text), position, "kumquats")
+  cell = with_note(pieces.map(piece => copy piece.text), position, casing.note)
   var entry = Entry { row: 2, names: family }
   match place {
     :in_names =>
-      entry.names = with_note(names.map(piece => copy piece.text), position, "no kumquats")
+      entry.names = with_note(names.map(piece => copy piece.text), position, "no {casing.note}")
     :in_size => entry.size = cell
     :in_replies => entry.replies = cell
     :in_meals => entry.meals = cell
@@ -119,9 +120,10 @@ test "a note is kept wherever it's written" (
   }
 
   party = party_of(entry)
-  expect party.notes.any(note => note.text.contains("kumquats"))
-  expect kitchen.sheet([party], samples.sample_menu()).contains("kumquats")
-  expect party.people.is_empty() or records.to_csv(records.for_everyone(party)).contains("kumquats")
+  expect party.notes.any(note => note.text.contains(casing.note))
+  expect kitchen.sheet([party], samples.sample_menu()).contains(casing.note)
+  expect party.people.is_empty()
+    or records.to_csv(records.for_everyone(party)).contains(casing.note)
 }
 
 test "every word of a name comes from the cell" (pieces: List<NamePiece>, size: u8) {
@@ -327,4 +329,59 @@ test "a counted family gets that many seats and no names, and another size is qu
     asked = questions.for_party(party, samples.sample_menu(), samples.sample_vocabulary())
     expect asked.any(question => question is :wrong_size(_)) == ((size else members) != members)
   }
+}
+
+// The note is in none of the lists of words.
+table Casing | note: Str {
+  lower      | "kumquats"
+  capital    | "Kumquats"
+  upper      | "KUMQUATS"
+}
+
+table Host  | text: Str {
+  lone      | "Sue Hill"
+  small     | "sue hill and guest"
+  plus_one  | "Sue Hill +1"
+  guest     | "Sue Hill and guest"
+  son       | "Sue Hill and her son"
+  counted   | "Sue Hill and 2 kids"
+  uncounted | "Sue Hill and kids"
+  family    | "The Hill family"
+  couple    | "Mr and Mrs Tom and Sue Hill"
+}
+
+// Whether it's a note on the kitchen's sheet and on a record. A card that only quotes it isn't
+// enough.
+fn is_kept(party: Party, note: Str) -> Bool {
+  sheet = kitchen.sheet([party], samples.sample_menu())
+  sheet.lines().any(line => line.starts_with("    ") and line.contains(note))
+    and records.for_everyone(party)
+      .any(record => (record.notes + record.party_notes).contains(note))
+}
+
+test "a word in brackets is kept as a note, whatever its capitals and whomever it follows" {
+  note = each(Casing.all).note
+  party = party_of(Entry { row: 2, names: "{each(Host.all).text} ({note})", size: each("", "2") })
+  expect is_kept(party, note)
+}
+
+test "a diet in brackets names nobody and changes no seat" {
+  host = each(Host.all).text
+  plain = party_of(Entry { row: 2, names: host })
+  for note in ["Jain", "Pureed", "Soft Foods", "Low Carb", "Strict Jain", "Jain, Small Portions"] {
+    party = party_of(Entry { row: 2, names: "{host} ({note})" })
+    expect party.people.map(person => person.name) == plain.people.map(person => person.name)
+    expect is_kept(party, note)
+  }
+}
+
+test "a capitalized note in brackets is kept among any names" (
+  before: List<NamePiece>,
+  casing: Casing,
+  after: List<NamePiece>,
+) {
+  start = before.filter(piece => piece != :open).map(piece => piece.text).join(" ")
+  end = after.map(piece => piece.text).join(" ")
+  party = party_of(Entry { row: 2, names: "{start} ({casing.note}) {end}" })
+  expect party.notes.any(note => note.text.contains(casing.note))
 }
