@@ -11,8 +11,16 @@ pub table Role | noun: Str       | is_young: Bool {
 }
 
 // `count` is none if the list doesn't say how many, as in "and kids". `surname` is the one in "the
-// Ortega family", and is otherwise empty. `size` is the number of words that were read.
-pub data Group { role: Role, count: Count?, surname: Text = "", size: Size }
+// Ortega family", and is otherwise empty. `size` is the number of words that were read, and
+// `known_by` has those of them that were taken for a name, as "Ortega" is, or "Sue" in "Sue Hill's
+// guest".
+pub data Group {
+  role: Role,
+  count: Count?,
+  surname: Text = "",
+  size: Size,
+  known_by: List<Word> = [],
+}
 
 pub data Noun { role: Role, is_plural: Bool }
 
@@ -47,6 +55,7 @@ const adjectives = words.word_set("young small little teenage more extra additio
 // Reads the group that the words begin with. Any words after it are names, as in "their son Leo".
 pub fn read(phrase: [Word]) -> Group? {
   var at = determiner_size(phrase)
+  known_by = phrase[..max(at - 1, 0)]
   var count = phrase.get(at)?.count()
   if count is not none { at += 1 }
   if adjectives.has(words.key_at(phrase, at)) and nouns.match_start(phrase[at + 1..]) is not none {
@@ -61,14 +70,18 @@ pub fn read(phrase: [Word]) -> Group? {
     if count is none
         and words.key_at(phrase, at) == "of"
         and phrase.get(at + 1)?.count() is some(total) {
-      return Group { role: noun.meaning.role, count: total, size: at + 2 }  // "family of four"
+      // "family of four"
+      return Group { role: noun.meaning.role, count: total, size: at + 2, known_by }
     }
 
-    return Group { role: noun.meaning.role, count, size: at }
+    return Group { role: noun.meaning.role, count, size: at, known_by }
   }
 
   // A number alone is what's left of "plus one" or "+2".
-  if count is not none and at == phrase.size { return Group { role: :companion, count, size: at } }
+  if count is not none and at == phrase.size {
+    return Group { role: :companion, count, size: at, known_by }
+  }
+
   if count is none { read_family(phrase) } else { none }
 }
 
@@ -87,11 +100,12 @@ fn read_family(phrase: [Word]) -> Group? {
   if phrase.find_where(word => word.key is "family" | "household") is some(end) and end > start {
     total = if words.key_at(phrase, end + 1) == "of" { phrase.get(end + 2)?.count() } else { none }
     size = if total is none { end + 1 } else { end + 3 }
-    return Group { role: :relative, count: total, surname: words.quote(phrase[start..end]), size }
+    known_by = phrase[start..end]
+    return Group { role: :relative, count: total, surname: words.quote(known_by), size, known_by }
   }
 
   if start == 1 and phrase.size == 2 {
-    Group { role: :relative, count: none, size: 2 }
+    Group { role: :relative, count: none, size: 2, known_by: phrase[1..] }
   } else {
     none
   }
@@ -99,15 +113,24 @@ fn read_family(phrase: [Word]) -> Group? {
 
 fn group(text: Str) -> Group? { read(words.split(text)) }
 
+expect words.quote(group("Sue Hill's guest")?.known_by else []) == "Sue"
+
 expect group("two kids") == Group { role: :child, count: 2, size: 2 }
 expect group("their twins") == Group { role: :child, count: 2, size: 2 }
 expect group("children") == Group { role: :child, count: none, size: 1 }
 expect group("his wife Ana") == Group { role: :companion, count: 1, size: 2 }
 expect group("1") == Group { role: :companion, count: 1, size: 1 }
-expect group("The Ortegas") == Group { role: :relative, count: none, size: 2 }
 
-expect group("The de la Cruz family of 4")
-  == Group { role: :relative, count: 4, surname: "de la Cruz", size: 7 }
+expect group("The Ortegas")
+  == Group { role: :relative, count: none, size: 2, known_by: words.split("Ortegas") }
+
+expect group("The de la Cruz family of 4") == Group {
+  role: :relative,
+  count: 4,
+  surname: "de la Cruz",
+  size: 7,
+  known_by: words.split("de la Cruz"),
+}
 
 expect group("Ana Child") is none
 expect group("2 vegans") is none

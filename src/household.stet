@@ -149,6 +149,10 @@ fn Reader.add_segment(edit self, segment: Segment, is_whole_cell: Bool) {
     @close_group()
     @group = group
     rest = rest[group.size..]
+
+    // The capital in "The nguyen family" may be a spreadsheet's doing.
+    has_capitals = if is_whole_cell { capitalizes_names(group.known_by) } else { @has_capitals }
+    if not could_name_group(group.known_by, has_capitals) { has_stray_words = true }
   }
 
   written = @leading_name(rest, @has_capitals, edit has_stray_words)
@@ -195,6 +199,12 @@ fn Reader.is_first_name(self, group: Group, phrase: [Word]) -> Bool {
     and group.size == 1
     and phrase.size > 1
     and phrase[0].key != "guest"
+}
+
+// No record holds these words, so they'd be lost if they were a note, as in "soup for the family".
+fn could_name_group(known_by: [Word], has_capitals: Bool) -> Bool {
+  known_by.all(word => could_be_name(word, has_capitals) and word.key != "for")
+    and (known_by.size < 2 or not known_by.all(word => diet.hints_at_note(word)))
 }
 
 // What follows "Ana -" is about Ana, and a food or a diet after a name or a note is unlikely to be

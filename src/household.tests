@@ -87,6 +87,22 @@ test "words in brackets are kept" {
   expect shown("2 kids: Mia, baby Leo (no milk)") == `Mia <child>, <child>, Leo <baby>, "no milk"`
 }
 
+test "a note isn't lost in the name of a family, or of whoever a guest comes with" {
+  for cell in ["Sue Hill and kumquats for Sue's mother", "Sue Hill and Kumquats For Sue's Mother"] {
+    expect shown(cell) == "Sue Hill, <companion>, \"{cell}\", stray_words"
+  }
+
+  for cell in ["Sue Hill, kumquats for the family", "sue hill, kumquats for the family"] {
+    expect shown(cell, 2).ends_with("<relative>, \"{cell}\", stray_words")
+  }
+
+  expect shown("Sue Hill's guest") == "<companion>"
+  expect shown("Sue Hill and bride's mother") == "Sue Hill, <companion>"
+  expect shown(each("The Ortega Ruiz family", "The ortegas", "The Jain family"), 2)
+    == "<relative>, <relative>"
+  expect shown("Low Carb family", 2) == `<relative>, <relative>, "Low Carb family", stray_words`
+}
+
 test "capitals in brackets don't take the seats of names that have none" {
   expect shown("sue hill (GF)") == `sue hill, "GF" of 0`
   expect shown("ana and luis ortega (No Nuts)") == `ana ortega, luis ortega, "No Nuts"`

@@ -65,6 +65,8 @@ table NamePiece | text: Str {
   baby          | "baby"
   the           | "the"
   family        | "family"
+  possessive    | "Ana's"
+  mother        | "mother"
   open          | "("
   close         | ")"
 }
@@ -384,4 +386,16 @@ test "a capitalized note in brackets is kept among any names" (
   end = after.map(piece => piece.text).join(" ")
   party = party_of(Entry { row: 2, names: "{start} ({casing.note}) {end}" })
   expect party.notes.any(note => note.text.contains(casing.note))
+}
+
+test "an unknown word without a capital is kept, wherever it is among capitalized names" (
+  before: List<NamePiece>,
+  after: List<NamePiece>,
+) {
+  start = before.map(piece => piece.text).join(" ")
+  end = after.map(piece => piece.text).join(" ")
+  for next in ["", "family", "Ana's mother"] {
+    party = party_of(Entry { row: 2, names: "Sue Hill {start} kumquats {next} {end}" })
+    expect party.notes.any(note => note.text.contains("kumquats"))
+  }
 }
