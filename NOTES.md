@@ -56,6 +56,8 @@ Notes
 - Words that aren't fully understood as a name, a reply or an order are kept as a note, as written.
   A dish that may be an allergy, as in "Ana no nuts, fish", is a note and not an order.
 - An order by diet, as in "Ana vegetarian", is a note as well.
+- A note beside a name is flagged on the party if it speaks of someone else or counts people, as in
+  "Sue (husband is vegan) +1" or "Sue fish (one vegan)".
 - A column of notes never orders a meal or changes a reply.
 - A cell that only says "none" or "n/a" isn't a note, except under a heading that isn't known.
 - A note stays on the kitchen's sheet even if its owner isn't coming.

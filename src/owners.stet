@@ -60,13 +60,12 @@ fn is_known(phrase: [Word]) -> Bool {
 pub fn is_about_nobody_else(phrase: [Word], directory: Directory) -> Bool {
   for at, word in phrase {
     rest = phrase[at..]
-    if word.key == "all" and is_known(rest[1..]) { continue }  // as in "all nuts"
-    if distractions.has(word.key) or directory.starts_mention(rest) { return false }
-    if groups.nouns.match_start(rest) is not none { return false }
+    if starts_with_someone(rest, directory) { return false }
 
     // An unknown word here may be the name of an unnamed guest.
     may_be_name = word.is_capitalized() or words.key_at(phrase, at - 1) is "and" | "plus"
     if may_be_name
+        and word.key != "all"
         and not is_known(rest)
         and not diet.is_reaction(word)
         and not verbs.has(word.key) {
@@ -75,4 +74,29 @@ pub fn is_about_nobody_else(phrase: [Word], directory: Directory) -> Bool {
   }
 
   true
+}
+
+// Whether a note in brackets after this guest's name is theirs, as it isn't in "Sue (both vegan)".
+pub fn is_for_name_before(note: [Word], guest: Size, directory: Directory) -> Bool {
+  if directory.party_size == 1 { return find(note, directory) is not none }
+  mention = directory.read(note)
+  start = if mention is some(found) and found.subject.people == [guest] { found.size } else { 0 }
+  for at in start..note.size {
+    if starts_with_someone(note[at..], directory) { return false }
+  }
+
+  true
+}
+
+// Whether the words begin with a person, a group or a count of people, as "one vegan" does.
+fn starts_with_someone(phrase: [Word], directory: Directory) -> Bool {
+  first = phrase[0]
+  if first.key == "all" and is_known(phrase[1..]) and not diet.starts_request(phrase[1..]) {
+    return false  // as in "all nuts"
+  }
+
+  distractions.has(first.key)
+    or directory.starts_mention(phrase)
+    or groups.nouns.match_start(phrase) is not none
+    or (first.count() is not none and diet.starts_note(phrase[1..]))
 }

@@ -8,6 +8,7 @@ import ./mentions { Directory }
 import ./menu { Dish }
 import ./names { Name }
 import ./notes { Note }
+import ./owners
 import ./replies
 import ./titles { Titles }
 import ./vocabulary { Reply, Vocabulary }
@@ -58,7 +59,7 @@ pub fn unpack(entry: Entry, titles: Titles, vocabulary: Vocabulary) -> Party {
       label: labels[at],
       status: status(attendance.replies[at], plan.dishes[at]),
     }),
-    notes: found.remarks.map(remark => remark_note(remark))
+    notes: found.remarks.map(remark => remark_note(remark, directory))
       + reply_cell.notes
       + meal_cell.notes
       + column_notes(entry, directory),
@@ -83,9 +84,13 @@ fn status(reply: Reply, dish: Dish?) -> Status {
   }
 }
 
-fn remark_note(remark: household.Remark) -> Note {
-  owners: List<Size> = if remark.guest is some(guest) { [guest] } else { [] }
-  Note(words.quote(remark.words), owners)
+fn remark_note(remark: household.Remark, directory: Directory) -> Note {
+  text = words.quote(remark.words)
+  if remark.guest is some(guest) and owners.is_for_name_before(remark.words, guest, directory) {
+    Note(text, [guest])
+  } else {
+    Note(text)
+  }
 }
 
 fn column_notes(entry: Entry, directory: Directory) -> List<Note> {

@@ -399,3 +399,37 @@ test "an unknown word without a capital is kept, wherever it is among capitalize
     expect party.notes.any(note => note.text.contains("kumquats"))
   }
 }
+
+// Each speaks of someone besides Sue, or doesn't say who.
+table Shared | text: Str {
+  named      | "Tom no nuts"
+  pair       | "Sue and Tom are vegan"
+  both       | "both vegan"
+  everyone   | "all coeliac"
+  spouse     | "husband is vegan"
+  pronoun    | "he has a nut allergy"
+  one        | "one vegan"
+  counted    | "2 gluten free"
+}
+
+test "a note that may be someone else's isn't only on the record of the name beside it" {
+  note = each(Shared.all).text
+  couple = "Sue and Tom Hill"
+  for entry in [
+    Entry { row: 2, names: "Sue ({note}) and Tom Hill" },
+    Entry { row: 2, names: couple, meals: "Sue fish ({note})" },
+    Entry { row: 2, names: couple, replies: "Sue yes ({note})" },
+    Entry { row: 2, names: couple, notes: [guest_list.NoteCell { text: "Sue - {note}" }] },
+  ] {
+    party = party_of(entry)
+    expect party.people.size == 2
+    expect records.for_everyone(party).all(record => record.party_notes.contains(note))
+    expect kitchen.sheet([party], samples.sample_menu()).contains("WHOLE PARTY")
+  }
+}
+
+test "a note in brackets that's about nobody else belongs to the name before it" {
+  note = each("Jain", "no nuts and kumquats", "allergic to all nuts", "Sue is vegan", "EpiPen x2")
+  expect notes_of(Entry { row: 2, names: "Sue ({note}) and Tom Hill" }) == ["{note} [0]"]
+  expect notes_of(Entry { row: 2, names: "Sue Hill (she is vegan)" }) == ["she is vegan [0]"]
+}
