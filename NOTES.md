@@ -1,9 +1,9 @@
 # Notes
 
 ## Open questions
-- **Does "Ana no nuts, sadly not" in the reply cell count as only a dietary note?** The couple isn't
-  asked to explain it, since it's kept as one dietary note. For now it doesn't count, so that rule 7
-  holds, and nor does "Sorry" alone. The price is that "Ana is vegan, as is Luis" waits for a reply too.
+- **Should a dietary note with an unknown word, in the reply cell, leave a party awaiting a reply?**
+  Nothing tells "Ana no nuts, away" from "Ana no nuts, kumquats". For now both wait, so that rule 7
+  holds, and so does "Sorry" alone. The price is that "Ana is vegan, as is Luis" waits too.
 - **What if "Mr and Mrs Hill and Jane Smith" has a size of 2 because Jane has declined?** The size may
   be those coming, and it also decides that this shape is a couple. For now it's a couple, Mr Hill
   Smith and Mrs Jane Smith, with no question about their names.

@@ -44,10 +44,9 @@ Leo) and `suffix` (Jr.).
 **Replies.** "Cancelled", "canceled" and "dropped out" mean "not coming", for a party or a person. An
 order stands in for a reply that's blank or only a dietary note. If the reply has words that the couple
 is asked to explain, such as "sadly not", anyone without an understood reply is awaiting one.
-- A diet that it doesn't know, such as "Ana no figs", has to be explained too.
-- "Sorry" alone also leaves a party awaiting a reply. So do other words that punctuation or "but" sets
-  apart from a dietary note, as in "Ana no nuts, sadly not". It misses them if they run on ("Ana is
-  vegan and away"), or are one word after the note ("Ana no nuts, away"), which may be a food.
+- A note is only dietary if it knows every word of it. So "too pregnant to fly" and "Ana no nuts,
+  away" leave a party awaiting a reply, and so does an unknown food, as in "Ana no kumquats".
+- So does "Sorry", unless it's beside a reply, an order or something that a guest can't eat.
 - Unknown words don't undo an understood reply: "yes, now away" is attending, and is queried.
 
 **Ages.** In a cell that gives a surname, a number alone in brackets straight after a first name is an

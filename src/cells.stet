@@ -51,25 +51,36 @@ pub fn Reading.may_miss_reply(
   vocabulary: Vocabulary,
   directory: Directory,
 ) -> Bool {
-  // "Sorry" is only a courtesy if there's something beside it.
-  if @statements.is_empty() and @notes.is_empty() {
-    return words.split(text).any(word => word.key == "sorry")
+  // "Sorry" is only a courtesy if there's something beside it to be sorry for.
+  cell = words.split(text)
+  if cell.any(word => word.key == "sorry")
+      and @statements.is_empty()
+      and not cell.any(word => diet.is_about_food(word)) {
+    return true
   }
 
-  @notes.any(note => note.needs_explaining(vocabulary)) or not are_only_dietary(@notes, directory)
+  @notes.any(note => note.needs_explaining(vocabulary) or not is_only_dietary(note, directory))
 }
 
-// "Ana no nuts, sadly not" is kept as one note, but only a part of it is dietary. The single words
-// in "Ana no nuts, figs or dates" are more likely to be foods that we don't know.
-fn are_only_dietary(found: [Note], directory: Directory) -> Bool {
-  parts = found.flat_map(note => clauses.fragments(words.split(note.request), directory))
-  for at, part in parts {
-    items = part.split_where(word => word.key is "and" | "or" | "/")
-    is_accounted_for = part.any(word => diet.is_related(word))
-      or (at > 0 and items.all(item => item.size <= 1))
-      or directory.read(part)?.size == part.size
-      or courtesies.get(part) is not none
-    if not is_accounted_for { return false }
+// No list of refusals is complete, so every word has to be known to be something else. "Ana no
+// nuts, away" is kept as one note, but only a part of it is dietary.
+fn is_only_dietary(note: Note, directory: Directory) -> Bool {
+  clauses.fragments(words.split(note.request), directory).all(part => {
+    if directory.read(part)?.size == part.size or courtesies.get(part) is not none { return true }
+    part.any(word => diet.hints_at_note(word)) and has_only_plain_words(part, directory)
+  })
+}
+
+fn has_only_plain_words(phrase: [Word], directory: Directory) -> Bool {
+  var at = 0
+  while at < phrase.size {
+    if directory.read(phrase[at..]) is some(mention) {
+      at += mention.size
+    } else if diet.is_plain_at(phrase, at) {
+      at += 1
+    } else {
+      return false
+    }
   }
 
   true

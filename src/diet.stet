@@ -3,11 +3,12 @@
 import ./words { Word }
 
 const foods = words.word_set("""
-  alcohol almond apple avocado banana beef celery cheese chicken chili chilli chocolate citrus
-  coconut coriander corn crab cream crustacean dairy egg fish fruit garlic gelatin gelatine gluten
-  hazelnut honey kiwi lactose lamb lupin mango meat milk mollusc mushroom mustard nut oat onion
-  peanut pineapple pork prawn salt seafood seed sesame shellfish shrimp sodium soy soya spice
-  strawberries strawberry sugar sulphite tomato tomatoes tree walnut wheat
+  alcohol almond apple avocado banana beef cashew celery cheese chicken chickpea chili chilli
+  chocolate citrus coconut coriander corn crab cream crustacean dairy egg fig fish fruit garlic
+  gelatin gelatine gluten hazelnut honey kiwi lactose lamb lentil lupin mango meat milk mollusc
+  mushroom mustard nut oat onion peanut pecan pineapple pistachio pork prawn salt seafood seed sesame
+  shellfish shrimp sodium soy soya spice strawberries strawberry sugar sulphite tomato tomatoes tree
+  walnut wheat
   """)
 
 // Each of these is a whole note by itself.
@@ -93,6 +94,33 @@ pub fn is_related(word: Word) -> Bool {
 
 // Whether the word is enough to suspect that what looks like a name is a note.
 pub fn hints_at_note(word: Word) -> Bool { is_related(word) or hints.has(word.key) }
+
+// None of these can turn a dietary note into a refusal.
+const fillers = words.word_set("""
+  / a all also am an and any are avoid avoids both drink eat eats for has have highly i im is need
+  needs of or please plus requires severely sorry strictly thank thanks the to us very we with you
+  """)
+
+// Whether the word at this position is one that plain dietary notes are made of, where it stands.
+// The "no" in "no nuts" is, and the one in "no, vegan" isn't.
+pub fn is_plain_at(note: [Word], at: Size) -> Bool {
+  word = note[at]
+  match word.key {
+    "no" | "without" => note.get(at + 1) is some(next) and is_food(next)
+    "cant" | "cannot" | "doesnt" | "dont" => words.key_at(note, at + 1) is "eat" | "have" | "drink"
+    "free" => at > 0 and is_food(note[at - 1])
+    else => fillers.has(word.key) or is_known_word(word) or (word.count() else 0) > 0
+  }
+}
+
+// "Nut-free" is known, and "child-free" isn't.
+fn is_known_word(word: Word) -> Bool {
+  (first, rest) = word.key.cut('-')
+  hints_at_note(word) and (rest is none or hints_at_note(Word { ..word, key: first }))
+}
+
+// Whether the word says what someone can't eat. "Pregnant" may as well say why they can't come.
+pub fn is_about_food(word: Word) -> Bool { is_related(word) and word.key != "pregnant" }
 
 // Returns the position at which the first dietary words start.
 pub fn find_note(phrase: [Word]) -> Int? {

@@ -123,6 +123,14 @@ test "an order doesn't stand in for a reply that wasn't understood" with scenari
   ]
 }
 
+test "an order doesn't stand in for a refusal that has a dietary word in it" with scenarios {
+  for reply in ["too pregnant to fly", "Ana no nuts, away"] {
+    lines = unpacked(["Ana and Luis Ortega,2,\"{reply}\",2 fish,"])
+    expect lines[0].starts_with("2 people, 0 attending, 1 note,")
+    expect lines[1..].all(line => line.contains(",awaiting reply,") and line.contains(reply))
+  }
+}
+
 test "a blank reply, a dietary note or a remark after a yes leaves a party attending"
     with scenarios {
   expect unpacked([

@@ -306,6 +306,27 @@ test "an order stands in for a reply that has only dietary notes, and for no oth
   expect remarks.all(remark => remark.text.split(',').all(part => sheet.contains(part.trim())))
 }
 
+table Excuse | text: Str {
+  away       | "away"
+  capital    | "Abroad"
+  foreign    | "imposible"
+  cross      | "✗"
+  hyphenated | "double-booked"
+}
+
+test "one unknown word anywhere among dietary notes stops an order standing in for a reply" (
+  remarks: List<Remark>,
+  mark: Mark,
+  excuse: Excuse,
+  position: u8,
+) {
+  written = remarks.filter(remark => remark.is_dietary).map(remark => remark.text).join(mark.text)
+  cell = with_note(written.words().map(word => copy word), position, excuse.text)
+  for meal_cell in ["2 fish", "all beef", "Ana fish"] {
+    expect not attendance_of(cell, meal_cell).has("attending")
+  }
+}
+
 table Family | text: Str {
   plural     | "The Nguyens"
   singular   | "The Nguyen family"

@@ -59,6 +59,35 @@ test "words that aren't understood stop an order standing in, and leave other re
   expect shown("", "two fish, one chicken") == "yes yes yes yes"
 }
 
+test "a dietary word doesn't make the rest of a reply understood" {
+  reply = each(
+    "Ana is vegan and away",
+    "no Ana is pregnant",
+    "no thanks vegan",
+    "Ana is pregnant so we can't",
+    "Sorry, Ana is pregnant",
+    "Ana is pregnant - sorry",
+    "Ana no nuts - 2 of us",
+    "Ana vegan, not free",
+    "child-free, sorry",
+    "Ana no nuts, kumquats",
+  )
+  expect shown(reply, "two fish") == "unsure unsure unsure unsure"
+}
+
+test "an order stands in for an everyday dietary note" {
+  reply = each(
+    "Ana is pregnant",
+    "Ana is vegan and can't eat nuts",
+    "Luis has a severe peanut allergy (EpiPen)",
+    "we are both gluten-free, thanks",
+    "2 vegans and one dairy free please",
+    "Sorry, Ana is coeliac",
+    "no shellfish for the kids",
+  )
+  expect shown(reply, "two fish") == "yes yes yes yes"
+}
+
 test "a cancellation that isn't fully understood puts those whom it names in doubt" {
   phrase = each("not coming", "cancelled", "dropped out")
   expect shown("yes (Luis {phrase})") == "yes unsure yes yes"
