@@ -33,6 +33,19 @@ test "a food to avoid is never an order" {
   expect reading.notes.map(note => note.text) == [words.tidy(text)]
 }
 
+test "a dish to avoid in a reply is neither a refusal nor an order" {
+  text =
+    each("no fish for Ana", "Ana no fish for Luis", "no fish (Ana)", "no beef x2", "no beef each")
+  reading = read(text, :replies, samples.sample_vocabulary(), samples.directory_of("Ana and Luis"))
+  expect reading.statements.is_empty()
+  expect reading.notes.map(note => note.text) == [text]
+}
+
+expect shown(:replies, "Luis not coming fish for Ana") == "[1] no, [0] Sea bass"
+
+// "Kids" is a dish too, but not here. As after any "no", the words are kept in case they're a note.
+expect shown(:replies, "Luis no kids yes") == "[1] no, [2, 3] yes, <Luis no kids yes> []"
+
 test "an order may have a note with it" {
   expect shown(:meals, "Ana fish no nuts") == "[0] Sea bass, <Ana fish no nuts> [0]"
   expect shown(:meals, "Luis beef (well done)") == "[1] Roast beef, <Luis beef (well done)> [1]"

@@ -149,6 +149,14 @@ test "a blank reply, a dietary note or a remark after a yes leaves a party atten
     ]
 }
 
+test "nobody is served the dish that their reply rules out" with scenarios {
+  expect unpacked([`Ana and Luis Ortega,2,"Ana yes, Luis yes, no fish for Ana",Luis beef,`]) == [
+    "2 people, 2 attending, 1 note, 1 question",
+    "Ana Ortega,,Ana,Ortega,,adult,attending,UNDECIDED,no fish for Ana,",
+    "Luis Ortega,,Luis,Ortega,,adult,attending,Roast beef,,",
+  ]
+}
+
 test "children with ages in brackets are children" with scenarios {
   expect unpacked([`"Tom and Becky Marsh, Olivia (7), Jack (4)",4,yes,"2 beef, 2 kids",`]) == [
     "4 people, 4 attending, 0 notes, 0 questions",

@@ -21,11 +21,18 @@ pub fn read(phrase: [Word], choices: Phrasebook<Choice>, directory: Directory) -
     var cursor = Cursor { phrase, at: if has_link { run.size + 1 } else { run.size } }
     statement = cursor.read_statement(choices, directory) else return run
 
-    // Otherwise "no fish" would be a refusal and an order.
+    // Otherwise "no fish" and "no fish for Ana" would each be a refusal and an order.
     if statement.is_bare() and not is_first and not has_link { return run }
+    if rules_out_dish(phrase, run.size, choices) and statement.choice is :dish(_) { return run }
     run.statements.push(statement)
     run.size = cursor.at
   }
+}
+
+// Whether the words at this position are the "fish" of "no fish".
+fn rules_out_dish(phrase: [Word], at: Size, choices: Phrasebook<Choice>) -> Bool {
+  words.key_at(phrase, at - 1) is "no" | "cant" | "cannot"
+    and choices.match_start(phrase[at..])?.meaning is some(:dish(_))
 }
 
 type Cursor { phrase: [Word], at: Size }
