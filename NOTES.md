@@ -7,6 +7,8 @@
 - **What if "Mr and Mrs Hill and Jane Smith" has a size of 2 because Jane has declined?** The size may
   be those coming, and it also decides that this shape is a couple. For now it's a couple, Mr Hill
   Smith and Mrs Jane Smith, with no question about their names.
+- **Should the couple be asked for a surname for "Aunt Sue"?** For now a title and a first name are
+  enough for a card. Anyone else who is attending without a surname is asked about, children included.
 
 ## Rules that must always hold
 1. A dietary note is never dropped, even when its owner has cancelled.
@@ -21,7 +23,8 @@
 ## Other rules
 Names
 - A first name alone takes the next surname in its run of names. A child otherwise takes the one that
-  all the party's adults share. Nobody else is given one, and the couple is asked.
+  all the party's adults share. Nobody else is given one, and the couple is asked once they're
+  attending, unless they have a title and a first name.
 - "Mr and Mrs John Hill" are Mr John Hill and Mrs Hill. That, and any other guess at a name, is queried.
 - Names in brackets after a group, as in "kids (Mia, Leo)", are its members. They're kept as a note too,
   and queried, if they're one word, outnumber the group, or have a word that notes use ("Priya Jain").

@@ -57,7 +57,7 @@ age, as in "Tom and Becky Marsh, Olivia (7)". Write "(age 7)" in these cases, wh
 - The cell gives no surname. "The Marsh family" gives one, but "The Marshes" doesn't.
 
 Someone of 13 or over is an adult, and takes no surname from the names before them. If that leaves them
-without one, the couple is asked for it, and the children beside them aren't given one either.
+without one, the children beside them aren't given one either, and the couple is asked for them all.
 
 **Families.** If a cell is only a family and a number from 1 to 999 in brackets, as in "The Nguyens (4)"
 or "The Nguyen family (4)", that's how many seats they get. A different party size is queried, unless

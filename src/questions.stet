@@ -53,12 +53,9 @@ fn about_size(party: Party) -> List<Question> {
 fn about_names(party: Party) -> List<Question> {
   var questions = party.name_doubts.map(doubt => Question.names(doubt))
 
-  // "Aunt Sue" or a child's first name is enough for a card.
+  // "Aunt Sue" is enough for a card.
   lacking = attending_where(party, person => {
-    person.name is some(name)
-      and name.surname == ""
-      and (name.title == "" or name.given == "")
-      and not person.role.is_young
+    person.name is some(name) and name.surname == "" and (name.title == "" or name.given == "")
   })
 
   if not lacking.is_empty() { questions.push(:no_surname(lacking)) }

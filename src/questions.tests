@@ -42,6 +42,12 @@ test "missing and guessed names are asked for" {
   expect asked("Mr and Mrs Tom Hill") == [:names(:guessed_name(0))]
 }
 
+test "a child who isn't given a surname is asked about" {
+  expect asked("Tom Marsh and Sue Lee and kids Mia and Leo") == [:no_surname([2, 3])]
+  expect asked("Tom Marsh, Olivia (15), Jack (4)") == [:no_surname([1, 2])]
+  expect asked("Tom and Sue Marsh and kids Mia and Leo") == []
+}
+
 test "missing replies and meals are asked for" {
   expect asked(couple, "Ana fish", replies: "Ana yes") == [:awaiting([1])]
   expect asked(couple, "", replies: "1") == [:unclear_replies]
