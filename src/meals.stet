@@ -19,14 +19,67 @@ pub type Doubt =
 // who have none, without saying which.
 pub data Plan { dishes: List<Dish?>, unplaced: List<Order> = [], doubts: List<Doubt> = [] }
 
-pub fn assign(said: [Statement], diners: [Diner]) -> Plan {
-  named = said.filter_map(statement => {
-    if statement.choice is :reply(_) { none } else { (try statement.subject, statement.choice) }
-  })
+pub spec fn is_ordered_unnamed(said: [Statement], dish: Dish) -> Bool {
+  any statement in said {
+    statement.choice == :dish(dish) and statement.subject is none and statement.count != 0
+  }
+}
 
-  settled = verdicts.settle(named, diners.size)
+pub spec fn is_ordered_for(said: [Statement], dish: Dish, person: Int) -> Bool {
+  is_ordered_unnamed(said, dish) or any statement in said {
+    statement.choice == :dish(dish) and statement.is_about(person)
+  }
+}
+
+pub spec fn is_own_choice(said: [Statement], dish: Dish, person: Int) -> Bool {
+  (any statement in said { statement.names(person) and statement.choice == :dish(dish) })
+    and every statement in said {
+      if statement.names(person) {
+        statement.choice == :dish(dish) or statement.choice is :reply(_)
+      }
+    }
+}
+
+pub fn assign(said: [Statement], diners: [Diner]) -> Plan {
+  // Nobody is served a dish unless they're attending, and it was ordered for them or with no name.
+  claim result.dishes.size == diners.size
+  claim every person, given in result.dishes {
+    if given is some(dish) {
+      diners[person].is_attending and is_ordered_for(said, dish, person)
+    }
+  }
+
+  // Someone attending who is named for one dish, and for no other, gets it.
+  claim every person, diner in diners {
+    every dish: Dish {
+      if diner.is_attending and is_own_choice(said, dish, person) { result.dishes[person] == dish }
+    }
+  }
+
+  // The kitchen isn't told of a dish that wasn't ordered.
+  claim every order in result.unplaced { is_ordered_unnamed(said, order.dish) }
+
+  settled = named_choices(said, diners.size)
   var plan = Plan { dishes: diners.map(_ => none) }, open = List<Size>()
   for person, diner in diners {
+    invariant plan.dishes.size == diners.size
+    invariant every earlier in 0..person {
+      if diners[earlier].is_attending
+          and settled[earlier] is some(verdict)
+          and verdict.reach == :named
+          and verdict.choice is some(:dish(dish)) {
+        plan.dishes[earlier] == dish
+      }
+    }
+
+    invariant every at, given in plan.dishes {
+      if given is some(dish) { diners[at].is_attending and is_ordered_for(said, dish, at) }
+    }
+
+    invariant every waiting in open {
+      waiting < person and diners[waiting].is_attending and settled[waiting]?.reach != :named
+    }
+
     if settled[person] is some(verdict) and verdict.reach != :everyone {
       plan.give_own(person, diner, verdict)
     } else if diner.is_attending {
@@ -56,6 +109,28 @@ pub fn assign(said: [Statement], diners: [Diner]) -> Plan {
   plan
 }
 
+// Settles what the orders with a name on them say of each person.
+fn named_choices(said: [Statement], party_size: Size) -> List<Verdict?> {
+  claim result.size == party_size
+  claim every person, verdict in result {
+    if verdict?.choice is some(:dish(dish)) { is_ordered_for(said, dish, person) }
+  }
+
+  claim every person, verdict in result {
+    every dish: Dish {
+      if is_own_choice(said, dish, person) {
+        verdict is some(found) and found.reach == :named and found.choice == :dish(dish)
+      }
+    }
+  }
+
+  named = said.filter_map(statement => {
+    if statement.choice is :reply(_) { none } else { (try statement.subject, statement.choice) }
+  })
+
+  verdicts.settle(named, party_size)
+}
+
 fn Plan.give_own(edit self, person: Size, diner: Diner, verdict: Verdict) {
   choice = verdict.choice else {
     @doubts.push(:two_dishes(person))
@@ -74,6 +149,8 @@ pub fn total(orders: [Order]) -> Int { orders.sum(order => order.count) }
 
 // Returns one order for each dish. A dish with no count is one meal.
 fn unnamed_orders(said: [Statement]) -> List<Order> {
+  claim every order in result { is_ordered_unnamed(said, order.dish) }
+
   var orders = List<Order>()
   for statement in said {
     count = statement.count else 1
@@ -90,13 +167,30 @@ fn unnamed_orders(said: [Statement]) -> List<Order> {
 }
 
 fn without(pool: [Order], given: [Dish?]) -> List<Order> {
+  claim every order in result { has_dish(pool, order.dish) }
+
   pool
     .map(order => Order { ..order, count: order.count - given.count(dish => dish == order.dish) })
     .filter(order => order.count > 0)
 }
 
+spec fn has_dish(orders: [Order], dish: Dish) -> Bool {
+  any order in orders { order.dish == dish }
+}
+
+// Whether all that changed is that some of the people got dishes from the orders.
+spec fn hands_out(before: [Dish?], after: [Dish?], orders: [Order], people: [Size]) -> Bool {
+  after.size == before.size and every at, given in after {
+    given == before[at]
+      or (given is some(dish) and has_dish(orders, dish) and any person in people { person == at })
+  }
+}
+
 // Children's meals go to children, and the others go to adults first.
 fn Plan.place(edit self, pool: [Order], open: [Size], diners: [Diner]) {
+  claim hands_out(old @dishes, @dishes, pool, open)
+  claim every order in @unplaced { (old @unplaced).has(order) or has_dish(pool, order.dish) }
+
   small = pool.filter(order => order.dish.is_for_children)
   large = pool.filter(order => not order.dish.is_for_children)
 
@@ -130,6 +224,8 @@ fn Plan.place(edit self, pool: [Order], open: [Size], diners: [Diner]) {
 // Hands out the orders if everyone gets the same dish, or if the people can't be told apart.
 // Returns whether it did.
 fn Plan.share(edit self, orders: [Order], people: [Size], diners: [Diner]) -> Bool {
+  claim hands_out(old @dishes, @dishes, orders, people)
+
   if total(orders) > people.size { return false }
   is_same_for_all = orders is [only] and only.count == people.size
   are_alike = people.all(

@@ -25,23 +25,54 @@ pub fn judge(
   if reading.may_miss_reply(text, vocabulary, directory) { :not_understood } else { :understood }
 }
 
+pub spec fn may_accept(said: [Statement], person: Int) -> Bool {
+  any statement in said {
+    statement.choice is :reply(reply)
+      and (statement.count is not none
+        or (reply == :yes and (statement.subject is none or statement.is_about(person))))
+  }
+}
+
+pub spec fn is_own_reply(said: [Statement], reply: Reply, person: Int) -> Bool {
+  (any statement in said {
+    statement.names(person) and statement.count is none and statement.choice == :reply(reply)
+  })
+    and every statement in said {
+      if statement.names(person) and statement.choice is :reply(other) { other == reply }
+    }
+}
+
 // `everyone` is the whole party.
 pub fn assign(said: [Statement], everyone: Subject, cell: ReplyCell) -> Attendance {
-  party_size = everyone.people.size
-  var stated = said.filter_map(statement => {
-    if statement.choice is not :reply(_) or statement.count is not none { return none }
-    (statement.subject else everyone, statement.choice)
-  })
+  claim result.replies.size == everyone.people.size
 
-  var is_unclear = false
-  if said.any(statement => statement.choice is :reply(_) and statement.count is not none) {
-    rest = reply_of_rest(said, verdicts.settle(stated, party_size))
-    is_unclear = rest is none
-    stated.push((everyone, :reply(rest else :unsure)))
+  // If the reply wasn't understood, who attends is settled without looking at any order.
+  claim if cell == :not_understood {
+    every person, reply in result.replies {
+      (reply == :yes)
+        == (settle(only_replies(said), everyone).verdicts[person]?.choice == :reply(:yes))
+    }
   }
 
-  var replies = List<Reply>()
-  for person, verdict in verdicts.settle(stated, party_size) {
+  // So it takes a "yes" or a count of replies to make someone
+  // attending.
+  claim if cell == :not_understood {
+    every person, reply in result.replies {
+      if reply == :yes { may_accept(said, person) }
+    }
+  }
+
+  // Whatever was ordered, someone whose only reply by name is "no" isn't attending, and someone
+  // whose only one is "yes" is.
+  claim every person, reply in result.replies {
+    every own: Reply {
+      if everyone.reach == :everyone and is_own_reply(said, own, person) { reply == own }
+    }
+  }
+
+  answers = settle(only_replies(said), everyone)
+  var replies = List<Reply>(), is_unclear = answers.is_unclear
+  for person, verdict in answers.verdicts {
     if verdict is none {
       replies.push(match cell {
         :missing => :yes
@@ -57,6 +88,45 @@ pub fn assign(said: [Statement], everyone: Subject, cell: ReplyCell) -> Attendan
   }
 
   Attendance { replies, is_unclear }
+}
+
+fn only_replies(said: [Statement]) -> List<Statement> {
+  said.filter(statement => statement.choice is :reply(_))
+}
+
+// A person's verdict is none if no reply covers them.
+data Answers { verdicts: List<Verdict?>, is_unclear: Bool }
+
+// `said` has only replies.
+fn settle(said: [Statement], everyone: Subject) -> Answers {
+  proved require every statement in said { statement.choice is :reply(_) }
+  claim result.verdicts.size == everyone.people.size
+  claim every person, verdict in result.verdicts {
+    if verdict?.choice is some(:reply(:yes)) { may_accept(said, person) }
+  }
+
+  claim every person, verdict in result.verdicts {
+    every own: Reply {
+      if everyone.reach == :everyone and is_own_reply(said, own, person) {
+        verdict?.choice == :reply(own)
+      }
+    }
+  }
+
+  party_size = everyone.people.size
+  var stated = said.filter_map(statement => {
+    if statement.count is not none { return none }
+    (statement.subject else everyone, statement.choice)
+  })
+
+  var is_unclear = false
+  if said.any(statement => statement.count is not none) {
+    rest = reply_of_rest(said, verdicts.settle(stated, party_size))
+    is_unclear = rest is none
+    stated.push((everyone, :reply(rest else :unsure)))
+  }
+
+  Answers { verdicts: verdicts.settle(stated, party_size), is_unclear }
 }
 
 // Returns the one reply that makes counts such as "3 attending" come out right, if it's given to

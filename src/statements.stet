@@ -9,6 +9,15 @@ pub data Statement { choice: Choice, subject: Subject? = none, count: Count? = n
 // Whether it says neither who nor how many.
 pub fn Statement.is_bare(self) -> Bool { @subject is none and @count is none }
 
+// Whether its subject is this person, or a group that they're in.
+pub spec fn Statement.is_about(self, person: Int) -> Bool {
+  @subject is some(subject) and any each in subject.people { each == person }
+}
+
+pub spec fn Statement.names(self, person: Int) -> Bool {
+  @is_about(person) and @subject?.reach == :named
+}
+
 // `size` is the number of words that the statements took up.
 pub data Run { statements: List<Statement>, size: Size }
 

@@ -5,13 +5,54 @@ import ./vocabulary { Choice }
 // `choice` is none if the row contradicts itself.
 pub data Verdict { choice: Choice?, reach: Reach }
 
+spec fn was_said(said: [(Subject, Choice)], person: Size, reach: Reach, choice: Choice) -> Bool {
+  any item in said {
+    item.0.people.has(person) and item.0.reach == reach and item.1 == choice
+  }
+}
+
+// Whether each verdict was said of its person, or has no choice because two things were.
+spec fn are_founded(verdicts: [Verdict?], said: [(Subject, Choice)]) -> Bool {
+  every person, verdict in verdicts {
+    if verdict is some(found) {
+      if found.choice is some(choice) {
+        was_said(said, person, found.reach, choice)
+      } else {
+        any a in said {
+          was_said(said, person, found.reach, a.1)
+            and any b in said { a.1 != b.1 and was_said(said, person, found.reach, b.1) }
+        }
+      }
+    }
+  }
+}
+
 // The most specific statement wins, so "all fish, Luis beef" gives Luis beef. A person's verdict is
 // none if nothing is said of them.
 pub fn settle(said: [(Subject, Choice)], party_size: Size) -> List<Verdict?> {
+  claim result.size == party_size
+  claim are_founded(result, said)
+
+  // Nothing that was said of a person is overruled, except by something more specific.
+  claim every person, verdict in result {
+    every item in said {
+      if item.0.people.has(person) {
+        verdict is some(found)
+          and (item.0.reach.rank < found.reach.rank
+            or (item.0.reach == found.reach and (found.choice is none or found.choice == item.1)))
+      }
+    }
+  }
+
   var verdicts = List<Verdict?>()
   verdicts.grow_to(party_size, none)
   for (subject, choice) in said {
+    invariant are_founded(verdicts, said)
+
     for person in subject.people {
+      invariant are_founded(verdicts, said)
+
+      prove was_said(said, person, subject.reach, choice)
       verdicts[person] = combine(verdicts[person], Verdict { choice, reach: subject.reach })
     }
   }
