@@ -7,11 +7,40 @@ pub data Span { start: Size, end: Size }
 
 pub fn Span.of(self, cell: [Word]) -> [Word] { cell[@start..@end] }
 
+pub spec fn Span.holds(self, at: Int) -> Bool { @start <= at < @end }
+
+// Whether the spans come one after another in the cell, and leave out only the marks between them.
+pub spec fn divide(spans: [Span], cell: [Word]) -> Bool {
+  are_in_order(spans, cell.size) and cover(spans, cell, cell.size)
+}
+
+pub spec fn are_in_order(spans: [Span], end: Int) -> Bool {
+  (every span in spans { span.start < span.end <= end }) and every later in 0..spans.size {
+    every earlier in 0..later { spans[earlier].end <= spans[later].start }
+  }
+}
+
+spec fn cover(spans: [Span], cell: [Word], end: Int) -> Bool {
+  every at, word in cell {
+    at >= end or is_separator(word) or any span in spans { span.holds(at) }
+  }
+}
+
+pub spec fn is_separator(word: Word) -> Bool { word.key is "," | ";" | "!" }
+
 // Cuts at commas and at the ends of sentences, but not inside brackets or a list of names.
 pub fn split(cell: [Word], directory: Directory) -> List<Span> {
+  // Every word is in a clause.
+  claim divide(result, cell)
+
   pieces = cut(cell, directory)
   var clauses = List<Span>(), joins_next = false
   for at, piece in pieces {
+    invariant if at == 0 { clauses.is_empty() } else { are_in_order(clauses, pieces[at - 1].end) }
+    invariant every done in pieces[..at] {
+      any clause in clauses { clause.start <= done.start and done.end <= clause.end }
+    }
+
     is_only_names = directory.read(piece.of(cell))?.size == piece.end - piece.start
     leads_list = pieces.get(at + 1) is some(next) and directory.starts_mention(next.of(cell))
     ends_list =
@@ -46,8 +75,12 @@ pub fn fragments(cell: [Word], directory: Directory) -> List<List<Word>> {
 }
 
 fn cut(cell: [Word], directory: Directory) -> List<Span> {
+  claim divide(result, cell)
+
   var pieces = List<Span>(), start: Size = 0, is_in_brackets = false
   for at, word in cell {
+    invariant start <= at and are_in_order(pieces, start) and cover(pieces, cell, start)
+
     if word.key is "(" | ")" { is_in_brackets = word.key == "(" }
     is_mark = word.key is "," | ";" | "!"
     if is_in_brackets or not (is_mark or directory.ends_sentence(word)) { continue }

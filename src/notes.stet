@@ -68,9 +68,22 @@ pub fn Draft.absorb(edit self, cell: [Word], clause: Span, directory: Directory)
 
 // Reads a cell that holds only notes.
 pub fn read(text: Str, directory: Directory) -> List<Note> {
+  // Every word of the cell is in a note, apart from the marks between them.
+  claim every word in words.split(text) {
+    clauses.is_separator(word) or any note in result { note.text.contains(word.text) }
+  }
+
   cell = words.split(text)
   var drafts = List<Draft>()
-  for clause in clauses.split(cell, directory) {
+  spans = clauses.split(cell, directory)
+  for at, clause in spans {
+    invariant every draft in drafts { at > 0 and draft.span.end <= spans[at - 1].end }
+    invariant every done in spans[..at] {
+      any draft in drafts {
+        draft.span.start <= done.start and done.end <= draft.span.end
+      }
+    }
+
     if edit drafts.last() is some(last) and last.absorb(cell, clause, directory) { continue }
     drafts.push(Draft(cell, clause, directory))
   }

@@ -54,8 +54,7 @@ pub fn assign(said: [Statement], everyone: Subject, cell: ReplyCell) -> Attendan
     }
   }
 
-  // So it takes a "yes" or a count of replies to make someone
-  // attending.
+  // So it takes a "yes" or a count of replies to make someone attending.
   claim if cell == :not_understood {
     every person, reply in result.replies {
       if reply == :yes { may_accept(said, person) }

@@ -87,6 +87,8 @@ fn continues_word(rest: [Char]) -> Bool {
 
 // Returns the words as they were written, on one line.
 pub fn quote(words: [Word]) -> Text {
+  claim every word in words { result.contains(word.text) }
+
   var text = ""
   for at, word in words {
     if at > 0 and word.follows_space { text.add(" ") }
