@@ -24,16 +24,81 @@ type Reader {
   is_in_note: Bool = false,
 }
 
+// Whether all of the clause was understood, as a courtesy or as some of these statements.
+pub spec fn is_stated(
+  phrase: [Word],
+  said: [Statement],
+  kind: Kind,
+  choices: Phrasebook<Choice>,
+  directory: Directory,
+) -> Bool {
+  courtesies.get(phrase) is not none
+    or (understand(phrase, kind, choices, directory) is some(run)
+      and run.size >= phrase.size
+      and not diet.is_dietary(phrase)
+      and every statement in run.statements { said.has(statement) })
+}
+
+pub spec fn is_noted(phrase: [Word], found: [Note]) -> Bool {
+  any note in found {
+    every word in phrase { note.text.contains(word.text) }
+  }
+}
+
+spec fn Reader.has_dealt_with(self, clause: Span) -> Bool {
+  is_stated(clause.of(@cell), @statements, @kind, @choices, @directory) or any draft in @drafts {
+    draft.span.start <= clause.start and clause.end <= draft.span.end
+  }
+}
+
+spec fn Reader.ends_by(self, end: Int) -> Bool {
+  every draft in @drafts { draft.span.start <= draft.span.end <= end }
+}
+
+fn choices_for(kind: Kind, vocabulary: Vocabulary) -> read Phrasebook<Choice> {
+  if kind == :replies { vocabulary.in_replies } else { vocabulary.in_meals }
+}
+
 pub fn read(text: Str, kind: Kind, vocabulary: Vocabulary, directory: Directory) -> Reading {
+  // Each clause ends as a note, unless it's a courtesy or ends as statements with nothing dietary.
+  claim every clause in clauses.split(words.split(text), directory) {
+    is_stated(
+      clause.of(words.split(text)),
+      result.statements,
+      kind,
+      choices_for(kind, vocabulary),
+      directory,
+    ) or is_noted(clause.of(words.split(text)), result.notes)
+  }
+
   cell = words.split(text)
-  choices = if kind == :replies { vocabulary.in_replies } else { vocabulary.in_meals }
+  choices = choices_for(kind, vocabulary)
   var reader = Reader { cell, kind, choices, directory }
   spans = clauses.split(cell, directory)
   var at = 0
-  while at < spans.size { at += reader.add(spans[at..]) }
+  while at < spans.size {
+    invariant identical(reader.cell, cell)
+      and reader.kind == kind
+      and identical(reader.choices, choices)
+      and identical(reader.directory, directory)
+    invariant reader.ends_by(if at == 0 { 0 } else { spans[at - 1].end })
+    invariant every done in 0..at { reader.has_dealt_with(spans[done]) }
 
+    at += reader.add(spans[at..])
+  }
+
+  spec stated = reader.statements
+  drafts = take reader.drafts
   var reading = Reading { statements: reader.statements, notes: [] }
-  for draft in reader.drafts {
+  for done, draft in drafts {
+    invariant every statement in stated { reading.statements.has(statement) }
+    invariant reading.notes.size == done
+    invariant every earlier in 0..done {
+      every word in drafts[earlier].span.of(cell) {
+        reading.notes[earlier].text.contains(word.text)
+      }
+    }
+
     request = cell[draft.request_start..draft.span.end]
     is_beside_order = kind == :meals and draft.request_start > draft.span.start
     is_unread = not (request.is_empty() or is_beside_order or diet.is_surely_dietary(request))
@@ -88,11 +153,24 @@ fn has_only_plain_words(phrase: [Word], directory: Directory) -> Bool {
 
 // Reads the first of the clauses, and returns how many it used.
 fn Reader.add(edit self, spans: [Span]) -> Int {
+  proved require clauses.are_in_order(spans, @cell.size)
+  proved require spans.size > 0 and @ends_by(spans[0].start)
+
+  claim 1 <= result <= spans.size
+  claim @ends_by(spans[result - 1].end)
+  claim every done in 0..result { @has_dealt_with(spans[done]) }
+  claim every statement in old @statements { @statements.has(statement) }
+  claim every earlier in old @drafts {
+    any draft in @drafts {
+      draft.span.start == earlier.span.start and earlier.span.end <= draft.span.end
+    }
+  }
+
   span = spans[0]
   phrase = span.of(@cell)
   if courtesies.get(phrase) is not none { return 1 }
 
-  run = @understand(phrase)
+  run = understand(phrase, @kind, @choices, @directory)
   is_uncounted_dish = run is some(found)
     and found.statements[0].choice is :dish(_)
     and found.statements[0].count is none
@@ -120,12 +198,17 @@ fn Reader.add(edit self, spans: [Span]) -> Int {
 const courtesies: Phrasebook<Bool> = Phrasebook.of([(true, "please, thanks, thank you, sorry")])
 
 // Returns the clause's statements, unless the words after them could change what they mean.
-fn Reader.understand(self, phrase: [Word]) -> Run? {
-  if @kind == :replies and short_reply(phrase, @directory) is some(found) {
+fn understand(
+  phrase: [Word],
+  kind: Kind,
+  choices: Phrasebook<Choice>,
+  directory: Directory,
+) -> Run? {
+  if kind == :replies and short_reply(phrase, directory) is some(found) {
     return Run { statements: found, size: phrase.size }
   }
 
-  run = statements.read(phrase, @choices, @directory)
+  run = statements.read(phrase, choices, directory)
   last = try run.statements.last()
   rest = phrase[run.size..]
   if rest.is_empty() { return run }
@@ -134,7 +217,7 @@ fn Reader.understand(self, phrase: [Word]) -> Run? {
   is_safe = match last.choice {
     :reply(:no) => has_mark
     :reply(_) => has_mark or starts_request(rest)
-    else => starts_request(rest) or (not last.is_bare() and @directory.starts_mention(rest))
+    else => starts_request(rest) or (not last.is_bare() and directory.starts_mention(rest))
   }
 
   if is_safe { run } else { none }
