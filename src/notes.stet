@@ -66,12 +66,16 @@ pub fn Draft.absorb(edit self, cell: [Word], clause: Span, directory: Directory)
   true
 }
 
+// Whether every word of the cell is in one of the notes, apart from the marks between them.
+pub spec fn keep_every_word(found: [Note], cell: [Word]) -> Bool {
+  every word in cell {
+    clauses.is_separator(word) or any note in found { note.text.contains(word.text) }
+  }
+}
+
 // Reads a cell that holds only notes.
 pub fn read(text: Str, directory: Directory) -> List<Note> {
-  // Every word of the cell is in a note, apart from the marks between them.
-  claim every word in words.split(text) {
-    clauses.is_separator(word) or any note in result { note.text.contains(word.text) }
-  }
+  claim keep_every_word(result, words.split(text))
 
   cell = words.split(text)
   var drafts = List<Draft>()

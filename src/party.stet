@@ -1,8 +1,8 @@
 // Turns one row of the guest list into a party of people.
-import ./cells
+import ./cells { Reading }
 import ./groups { Role }
 import ./guest_list { Entry }
-import ./household { Guest }
+import ./household { Guest, Household }
 import ./meals { Diner, Order }
 import ./mentions { Directory }
 import ./menu { Dish }
@@ -10,6 +10,7 @@ import ./names { Name }
 import ./notes { Note }
 import ./owners
 import ./replies
+import ./statements { Statement }
 import ./titles { Titles }
 import ./vocabulary { Reply, Vocabulary }
 import ./words { Count }
@@ -35,36 +36,84 @@ pub data Party {
   meal_doubts: List<meals.Doubt>,
 }
 
-pub fn unpack(entry: Entry, titles: Titles, vocabulary: Vocabulary) -> Party {
-  stated_size = read_size(entry.size)
-  found = household.read(entry.names, stated_size, titles)
-  guests = found.guests
-  labels = label_guests(guests, entry.names)
-  directory = Directory(guests, labels)
+// What was read from the cells of names, replies and meals.
+data Row {
+  household: Household,
+  labels: List<Text>,
+  directory: Directory,
+  reply_cell: Reading,
+  meal_cell: Reading,
+}
 
-  reply_cell = cells.read(entry.replies else "", :replies, vocabulary, directory)
-  meal_cell = cells.read(entry.meals, :meals, vocabulary, directory)
-  said = reply_cell.statements + meal_cell.statements
-  judged = replies.judge(entry.replies, reply_cell, vocabulary, directory)
-  attendance = replies.assign(said, directory.everyone(), judged)
+fn read_row(entry: Entry, titles: Titles, vocabulary: Vocabulary) -> Row {
+  found = household.read(entry.names, read_size(entry.size), titles)
+  labels = label_guests(found.guests, entry.names)
+  directory = Directory(found.guests, labels)
+  Row {
+    reply_cell: cells.read(entry.replies else "", :replies, vocabulary, directory),
+    meal_cell: cells.read(entry.meals, :meals, vocabulary, directory),
+    household: found,
+    labels,
+    directory,
+  }
+}
+
+fn Row.statements(self) -> List<Statement> { @reply_cell.statements + @meal_cell.statements }
+
+pub fn unpack(entry: Entry, titles: Titles, vocabulary: Vocabulary) -> Party {
+  spec read = read_row(entry, titles, vocabulary)
+
+  // Each guest who was found is one person, with the name that they were found with or none.
+  claim result.people.size == read.household.guests.size
+  claim every at, guest in read.household.guests { result.people[at].name == guest.name }
+  claim result.stated_size == read_size(entry.size)
+
+  // No note is lost, from any cell.
+  claim every remark in read.household.remarks { cells.is_noted(remark.words, result.notes) }
+  claim every note in read.reply_cell.notes { result.notes.has(note) }
+  claim every note in read.meal_cell.notes { result.notes.has(note) }
+  claim every cell in entry.notes { notes.keep_every_word(result.notes, words.split(cell.text)) }
+  claim if entry.size != "" and result.stated_size is none {
+    any note in result.notes { note.is_unread and note.text.contains(entry.size) }
+  }
+
+  // Nobody is served a dish that their party didn't order.
+  claim every at, person in result.people {
+    if person.status is :attending(some(dish)) { meals.is_ordered_for(read.statements(), dish, at) }
+  }
+
+  // If the reply has words that weren't understood, an order isn't enough to attend.
+  claim if entry.replies is some(text)
+      and (read.reply_cell.notes.any(note => note.is_unread)
+        or read.reply_cell.may_miss_reply(text, vocabulary, read.directory)) {
+    every at, person in result.people {
+      if person.is_attending() { replies.may_accept(read.statements(), at) }
+    }
+  }
+
+  row = read_row(entry, titles, vocabulary)
+  guests = row.household.guests
+  said = row.statements()
+  judged = replies.judge(entry.replies, row.reply_cell, vocabulary, row.directory)
+  attendance = replies.assign(said, row.directory.everyone(), judged)
   plan =
     meals.assign(said, List.filled_by(guests.size, at => diner(guests[at], attendance.replies[at])))
 
   Party {
     entry,
-    stated_size,
+    stated_size: read_size(entry.size),
     people: List.filled_by(guests.size, at => Person {
       name: guests[at].name,
       role: guests[at].role,
-      label: labels[at],
+      label: row.labels[at],
       status: status(attendance.replies[at], plan.dishes[at]),
     }),
-    notes: found.remarks.map(remark => remark_note(remark, directory))
-      + reply_cell.notes
-      + meal_cell.notes
-      + column_notes(entry, directory),
+    notes: row.household.remarks.map(remark => remark_note(remark, row.directory))
+      + row.reply_cell.notes
+      + row.meal_cell.notes
+      + column_notes(entry, row.directory),
     unplaced: plan.unplaced,
-    name_doubts: found.doubts,
+    name_doubts: row.household.doubts,
     has_unclear_replies: attendance.is_unclear,
     meal_doubts: plan.doubts,
   }
@@ -85,6 +134,8 @@ fn status(reply: Reply, dish: Dish?) -> Status {
 }
 
 fn remark_note(remark: household.Remark, directory: Directory) -> Note {
+  claim every word in remark.words { result.text.contains(word.text) }
+
   text = words.quote(remark.words)
   if remark.guest is some(guest) and owners.is_for_name_before(remark.words, guest, directory) {
     Note(text, [guest])
@@ -94,6 +145,11 @@ fn remark_note(remark: household.Remark, directory: Directory) -> Note {
 }
 
 fn column_notes(entry: Entry, directory: Directory) -> List<Note> {
+  claim every cell in entry.notes { notes.keep_every_word(result, words.split(cell.text)) }
+  claim if entry.size != "" and read_size(entry.size) is none {
+    any note in result { note.is_unread and note.text.contains(entry.size) }
+  }
+
   var found = List<Note>()
   for cell in entry.notes {
     for note in notes.read(cell.text, directory) {
