@@ -1,6 +1,6 @@
 // The kitchen's sheet: how many of each dish, and every note.
 import unicode
-import ./menu { Menu }
+import ./menu { Dish, Menu }
 import ./notes { Note }
 import ./party { Party, Person }
 import ./records
@@ -31,8 +31,15 @@ pub fn count_meals(people: [Person]) -> Totals {
 }
 
 pub fn sheet(parties: [Party], menu: Menu) -> Text {
-  people = parties.flat_map(party => party.people)
-  var text = "MEALS\n" + meal_table(people, menu)
+  claim result.starts_with(meal_table(everyone(parties), menu))
+
+  // Every note is on the sheet, under its heading.
+  claim every party in parties {
+    every note in party.notes { result.contains(note_line(party, note)) }
+  }
+
+  people = everyone(parties)
+  var text = meal_table(people, menu)
   text.add(unplaced_section(parties, menu))
   text.add(
     "\nNOT COUNTED ABOVE\n" + number_table([
@@ -46,12 +53,53 @@ pub fn sheet(parties: [Party], menu: Menu) -> Text {
   "{text}\nDIETARY AND OTHER NOTES\n{listed}\n"
 }
 
+fn everyone(parties: [Party]) -> List<Person> { parties.flat_map(party => party.people) }
+
 fn meal_table(people: [Person], menu: Menu) -> Text {
+  "MEALS\n" + number_table(meal_rows(people, menu))
+}
+
+fn meal_rows(people: [Person], menu: Menu) -> List<(Text, Int)> {
+  // A dish that isn't on the menu would have no row.
+  require people.all(person => person.status is not :attending(some(dish)) or menu.has(dish))
+
+  // Each dish has a row with the number who have it. Then come the undecided, and the total.
+  spec last = menu.dishes.size + 1
+  claim result.size == last + 1
+  claim every at, dish in menu.dishes {
+    result[at].0 == dish.name
+      and result[at].1 == people.count(person => has_dish(person, dish.name))
+  }
+
+  claim result[last - 1].0 == "Undecided"
+    and result[last - 1].1 == people.count(person => person.status is :attending(none))
+  claim result[last].0 == "Total attending"
+    and result[last].1 == people.count(person => person.status is :attending(_))
+
+  // The rows add up to that total.
+  claim result[..last].sum(row => row.1) == result[last].1
+
   totals = count_meals(people)
   var rows = menu.dishes.map(dish => (dish.name, totals.assigned.get(dish.name) else 0))
+  proof dishes_add_up(people, menu.dishes)
+  prove rows.sum(row => row.1)
+    == menu.dishes.sum(dish => people.count(person => has_dish(person, dish.name)))
   rows.push(("Undecided", totals.undecided))
   rows.push(("Total attending", people.count(person => person.is_attending())))
-  number_table(rows)
+  rows
+}
+
+spec fn has_dish(person: Person, name: Text) -> Bool {
+  person.status is :attending(some(dish)) and dish.name == name
+}
+
+// Counting dish by dish counts each person who has one of the dishes once.
+proof fn dishes_add_up(people: [Person], dishes: [Dish]) {
+  require menu.have_own_names(dishes)
+  claim dishes.sum(dish => people.count(person => has_dish(person, dish.name)))
+    == people.count(person => dishes.any(dish => has_dish(person, dish.name)))
+
+  if dishes.size > 0 { dishes_add_up(people, dishes[..dishes.size - 1]) }
 }
 
 fn unplaced_section(parties: [Party], menu: Menu) -> Text {
@@ -86,17 +134,38 @@ pub fn note_lines(parties: [Party]) -> List<Text> {
 fn note_line(party: Party, note: Note) -> Text {
   claim result.ends_with(note.text)
 
+  // It lists its owners. With none, it's marked as the whole party's, and lists everyone in it.
+  claim if note.owners.is_empty() { result.starts_with("Row {party.entry.row}, WHOLE PARTY, ") }
+  claim every at, person in party.people {
+    if note.owners.is_empty() or note.owners.has(at) { result.contains(with_meal(person)) }
+  }
+
   heading(party, note) + note.text
 }
 
 fn heading(party: Party, note: Note) -> Text {
+  claim every at, person in party.people {
+    if note.applies_to(at) { result.contains(with_meal(person)) }
+  }
+
   var people = List<Text>()
   for at, person in party.people {
-    if note.applies_to(at) { people.push("{person.label} ({serving(person)})") }
+    if note.applies_to(at) { people.push(with_meal(person)) }
+  }
+
+  prove every at, person in party.people {
+    if note.applies_to(at) { people.has(with_meal(person)) }
   }
 
   who = if people.is_empty() { "nobody named" } else { people.join(", ") }
+  prove every listed in people { who.contains(listed) }
   "Row {party.entry.row}, {if note.is_flagged() { "WHOLE PARTY, " } else { "" }}{who}\n    "
+}
+
+fn with_meal(person: Person) -> Text {
+  claim result.starts_with(person.label)
+
+  "{person.label} ({serving(person)})"
 }
 
 fn serving(person: Person) -> Text {

@@ -5,16 +5,26 @@ import ./words { Phrasebook }
 pub data Dish { name: Text, is_for_children: Bool }
 
 // `spellings` has every way to order a dish.
-pub data Menu { dishes: List<Dish>, spellings: List<(Text, Dish)> }
+pub type Menu { pub readonly dishes: List<Dish>, pub readonly spellings: List<(Text, Dish)> }
+  // No dish is listed twice, so none is counted twice.
+  claim have_own_names(@dishes)
+
+pub spec fn have_own_names(dishes: [Dish]) -> Bool {
+  every later in 0..dishes.size {
+    every earlier in 0..later { dishes[earlier].name != dishes[later].name }
+  }
+}
+
+pub fn Menu.has(self, dish: Dish) -> Bool { @dishes.any(listed => listed.name == dish.name) }
 
 pub fn parse(bytes: [u8]) -> Menu {
   file = sheet.parse(bytes)
   name_column = file.required_column("Dish")
-  var menu = Menu { dishes: [], spellings: [] }, owners = Phrasebook<Text>()
+  var dishes = List<Dish>(), spellings = List<(Text, Dish)>(), owners = Phrasebook<Text>()
   for row in file.rows {
     name = row.cell(name_column)
     if name.is_empty() { fail row.problem("the dish has no name") }
-    if menu.dishes.any(dish => dish.name == name) { fail row.problem("{name} is listed twice") }
+    if dishes.any(dish => dish.name == name) { fail row.problem("{name} is listed twice") }
 
     is_for_children = match row.cell(file.column("For")).lower_ascii() {
       "" | "adult" | "adults" => false
@@ -29,14 +39,14 @@ pub fn parse(bytes: [u8]) -> Menu {
       }
 
       owners.put(spelling, name)
-      menu.spellings.push((spelling, dish))
+      spellings.push((spelling, dish))
     }
 
-    menu.dishes.push(dish)
+    dishes.push(dish)
   }
 
-  if menu.dishes.is_empty() { fail Problem { message: "it lists no dishes" } }
-  menu
+  if dishes.is_empty() { fail Problem { message: "it lists no dishes" } }
+  Menu { dishes, spellings }
 }
 
 test "reads dishes and their other names" {
