@@ -10,15 +10,30 @@ import ./vocabulary { Vocabulary }
 pub data Letter { text: Text, question_count: Int }
 
 pub fn write(parties: [Party], menu: Menu, vocabulary: Vocabulary) -> Letter {
+  // Every question is in the letter, and so is the heading that says which row it's about.
+  claim every party in parties {
+    every question in questions.for_party(party, menu, vocabulary) {
+      result.text.contains(word(question, party)) and result.text.contains(heading(party))
+    }
+  }
+
   var body = "", number = 0, first_rows = Map<Text, Int>()
-  for party in parties {
+  for at, party in parties {
+    invariant number >= 0
+    invariant every done in parties[..at] {
+      every question in questions.for_party(done, menu, vocabulary) {
+        number > 0 and body.contains(word(question, done)) and body.contains(heading(done))
+      }
+    }
+
     asked = questions.for_party(party, menu, vocabulary).map(question => word(question, party))
       + repeated_names(party, edit first_rows)
-    if not asked.is_empty() { body.add("\n" + heading(party)) }
-    for question in asked {
-      number += 1
-      body.add("  {number}. {question}\n")
+    prove every question in questions.for_party(party, menu, vocabulary) {
+      asked.has(word(question, party))
     }
+
+    body.add(section(party, asked, number))
+    number += asked.size
   }
 
   if number == 0 {
@@ -30,6 +45,18 @@ pub fn write(parties: [Party], menu: Menu, vocabulary: Vocabulary) -> Letter {
     text: "Questions about your guest list\nThe menu: {dishes}\n{body}",
     question_count: number,
   }
+}
+
+// Numbers the questions, which come after `earlier` others.
+fn section(party: Party, asked: [Text], earlier: Int) -> Text {
+  claim every question in asked {
+    result.contains(question) and result.contains(heading(party))
+  }
+
+  if asked.is_empty() { return "" }
+  var text = "\n" + heading(party)
+  for at, question in asked { text.add("  {earlier + at + 1}. {question}\n") }
+  text
 }
 
 fn heading(party: Party) -> Text {
@@ -58,6 +85,9 @@ fn repeated_names(party: Party, edit first_rows: Map<Text, Int>) -> List<Text> {
 }
 
 fn word(question: Question, party: Party) -> Text {
+  claim if question is :wrong_size(size) { result.starts_with("The party size is {size}, but") }
+  claim if question is :unread(note) | :whose_note(note) { result.contains(note) }
+
   match question {
     :nobody_named => "We found no guests on this row. Who is it for?"
     :extra_cells => "This row has more cells than there are headings. Is each in the right column?"

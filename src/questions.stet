@@ -23,6 +23,36 @@ pub type Question =
   | whose_note(Text)
   | clash(Size, Text)
 
+// Whether it asks about everyone attending who has no name or no surname. Someone with a title and
+// a first name doesn't need one.
+spec fn asks_for_names(asked: [Question], party: Party) -> Bool {
+  every at, person in party.people {
+    if person.status is :attending(_) {
+      if person.name is some(name) {
+        name.surname != ""
+          or (name.title != "" and name.given != "")
+          or any question in asked { question is :no_surname(people) and people.has(at) }
+      } else {
+        any question in asked { question is :unnamed(people) and people.has(at) }
+      }
+    }
+  }
+}
+
+// Whether it asks about everyone who has no reply, or is attending and has no meal.
+spec fn asks_for_replies_and_meals(asked: [Question], party: Party) -> Bool {
+  every at, person in party.people {
+    match person.status {
+      :attending(none) => any question in asked {
+        question is :undecided(people) and people.has(at)
+      }
+      :awaiting => asked.has(:unclear_replies)
+        or any question in asked { question is :awaiting(people) and people.has(at) }
+      :attending(some(_)) | :declined => true
+    }
+  }
+}
+
 pub fn for_party(party: Party, menu: Menu, vocabulary: Vocabulary) -> List<Question> {
   // A row that doesn't match its stated size is always queried.
   claim if party.stated_size is some(size)
@@ -30,6 +60,18 @@ pub fn for_party(party: Party, menu: Menu, vocabulary: Vocabulary) -> List<Quest
       and size != party.people.count(person => person.status != :declined) {
     result.has(:wrong_size(size))
   }
+
+  // So is a note with no owner, or one that stood where a reply or an order was expected.
+  claim every note in party.notes {
+    if note.is_unread {
+      result.has(:unread(note.text))
+    } else if note.owners.is_empty() {
+      result.has(:whose_note(note.text)) or result.has(:unread(note.text))
+    }
+  }
+
+  claim asks_for_names(result, party)
+  claim asks_for_replies_and_meals(result, party)
 
   about_size(party)
     + about_names(party)
@@ -51,6 +93,8 @@ fn about_size(party: Party) -> List<Question> {
 }
 
 fn about_names(party: Party) -> List<Question> {
+  claim asks_for_names(result, party)
+
   var questions = party.name_doubts.map(doubt => Question.names(doubt))
 
   // "Aunt Sue" is enough for a card.
@@ -66,6 +110,8 @@ fn about_names(party: Party) -> List<Question> {
 }
 
 fn about_replies_and_meals(party: Party) -> List<Question> {
+  claim asks_for_replies_and_meals(result, party)
+
   var questions = List<Question>()
   awaiting = people_where(party, person => person.status == :awaiting)
   if party.has_unclear_replies {
@@ -114,6 +160,10 @@ fn attending_where(party: Party, is_wanted: fn(Person) -> Bool) -> List<Size> {
 }
 
 fn people_where(party: Party, is_wanted: fn(Person) -> Bool) -> List<Size> {
+  claim every at, person in party.people {
+    if is_wanted(person) { result.has(at) }
+  }
+
   var found = List<Size>()
   for at, person in party.people {
     if is_wanted(person) { found.push(at) }
