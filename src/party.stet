@@ -35,6 +35,8 @@ pub data Party {
   has_unclear_replies: Bool,
   meal_doubts: List<meals.Doubt>,
 }
+  // A note whose owner wasn't in the party would be on nobody's record.
+  where notes.all(note => note.owners.all(owner => owner < people.size))
 
 // What was read from the cells of names, replies and meals.
 data Row {

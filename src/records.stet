@@ -39,8 +39,24 @@ fn record_of(party: Party, at: Size) -> Record {
     result.title == "" and result.first_name == "" and result.surname == "" and result.suffix == ""
   }
 
+  // It shows the person's own dish, and only someone attending has one.
+  claim match party.people[at].status {
+    :attending(some(dish)) => result.reply == "attending" and result.meal == dish.name
+    :attending(none) => result.reply == "attending" and result.meal == "UNDECIDED"
+    :declined => result.reply == "not coming" and result.meal == ""
+    :awaiting => result.reply == "awaiting reply" and result.meal == ""
+  }
+
+  // It has the notes that they own, and those that nobody does.
   claim result.notes == joined(own_notes(party, at))
   claim result.party_notes == joined(flagged_notes(party))
+  claim every note in party.notes {
+    if note.owners.has(at) { result.notes.contains(note.text) }
+  }
+
+  claim every note in party.notes {
+    if note.owners.is_empty() { result.party_notes.contains(note.text) }
+  }
 
   person = party.people[at]
   name = person.name else Name {}
@@ -81,12 +97,27 @@ pub table reply_text(status: Status) -> Str {
   :awaiting     => "awaiting reply"
 }
 
-fn joined(notes: [Text]) -> Text { notes.join(" | ") }
+fn joined(notes: [Text]) -> Text {
+  claim every note in notes { result.contains(note) }
+
+  notes.join(" | ")
+}
 
 pub fn for_everyone(party: Party) -> List<Record> {
   // Each person has one record.
   claim result.size == party.people.size
   claim every at in 0..result.size { result[at] == record_of(party, at) }
+
+  // Every note is on the record of each of its owners, or else on everyone's.
+  claim every note in party.notes {
+    if note.owners.is_empty() {
+      every record in result { record.party_notes.contains(note.text) }
+    } else {
+      every owner in note.owners {
+        owner < result.size and result[owner].notes.contains(note.text)
+      }
+    }
+  }
 
   List.filled_by(party.people.size, at => record_of(party, at))
 }
