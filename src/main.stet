@@ -3,14 +3,10 @@ import cli
 import io
 import system
 import ./guest_list
-import ./kitchen
-import ./letter
 import ./menu
-import ./party
-import ./records
+import ./report { Output }
 import ./sheet
 import ./titles
-import ./vocabulary
 
 // Turns a household-style guest list into place cards, kitchen totals and questions for the couple.
 data Options {
@@ -32,14 +28,19 @@ Options is cli.Cli {
 // Each holds the message for the user.
 type Failure = bad_input(Text) | write_failed(Text)
 
-data Output { name: Text, contents: Text }
-
 fn read_input<T: Owned>(file: cli.File, parse: fn([u8]) -> T fails sheet.Problem) -> T {
   bytes = io.read(file.path()) catch e { fail Failure.bad_input(e.unquoted()) }
   parse(bytes) catch e { fail Failure.bad_input("{file.path()}: {e.message}") }
 }
 
 fn save_outputs(outputs: [Output], options: Options) {
+  claim if succeeds { io.save never failed and io.save.calls.size == outputs.size }
+  claim if succeeds {
+    every output in outputs {
+      any io.save(_, saved) returned _ { saved == output.contents.bytes }
+    }
+  }
+
   folder = options.out.path()
   io.make_folders(folder)
   for output in outputs {
@@ -54,6 +55,13 @@ fn save_outputs(outputs: [Output], options: Options) {
 }
 
 fn run(options: Options) {
+  // It only succeeds once it has saved the report, just as that was made.
+  claim before save_outputs(outputs, _) {
+    last report.make returned made and made.outputs[..] == outputs
+  }
+
+  claim if succeeds { save_outputs returned _ }
+
   dishes = read_input(options.menu, bytes => menu.parse(bytes))
   title_table = read_input(options.titles, bytes => titles.parse(bytes))
   list = read_input(options.guests, bytes => guest_list.parse(bytes, options.ignore))
@@ -63,29 +71,12 @@ fn run(options: Options) {
     )
   }
 
-  phrases = vocabulary.for_menu(dishes)
-  parties = list.entries.map(entry => party.unpack(entry, title_table, phrases))
-  people = parties.flat_map(each => records.for_everyone(each))
-  cards = parties.flat_map(each => records.place_cards(each))
-  questions = letter.write(parties, dishes, phrases)
-  outputs = [
-    Output { name: "people.csv", contents: records.to_csv(people) },
-    Output { name: "place-cards.csv", contents: records.to_csv(cards) },
-    Output { name: "kitchen.txt", contents: kitchen.sheet(parties, dishes) },
-    Output { name: "questions.txt", contents: questions.text },
-  ]
-  save_outputs(outputs, options) catch io.Error(e) {
+  made = report.make(list.entries, title_table, dishes)
+  save_outputs(made.outputs, options) catch io.Error(e) {
     fail Failure.write_failed("the output is incomplete: {e.unquoted()}")
   }
 
-  Console.print(
-    [
-      people.size.with_noun("person", "people"),
-      "{cards.size.with_commas()} attending",
-      parties.sum(each => each.notes.size).with_noun("note", "notes"),
-      questions.question_count.with_noun("question", "questions"),
-    ].join(", ")
-  )
+  Console.print(made.summary)
 }
 
 fn report_error(exit_code: u8, message: Str) -> u8 {

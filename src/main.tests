@@ -253,3 +253,27 @@ test "an unknown column is reported unless it's ignored" with scenarios {
     expect run_command("list.csv {tables} --out out --ignore side").stderr == ""
   })
 }
+
+test "a run only exits with 0 if it has saved all four files, and never leaves part of one"
+    with scenarios {
+  names = ["people.csv", "place-cards.csv", "kitchen.txt", "questions.txt"]
+  var whole = List<Text?>(), counts_left = Set<Int>()
+  with_list(brief, () => {
+    expect run_command("list.csv {tables} --out out").exit_code == 0
+    whole = names.map(name => read_file("out/{name}"))
+  })
+
+  for failing_change in 0..30 {
+    with_list(brief, () => {
+      scenarios.main_host().edit_disk(disk => disk.failing_changes = [failing_change])
+      exit_code = run_command("list.csv {tables} --out out").exit_code
+      saved = names.map(name => read_file("out/{name}"))
+      expect exit_code == 3 or (exit_code == 0 and saved == whole)
+      for at, contents in saved { expect contents is none or contents == whole[at] }
+      counts_left.add(saved.count(contents => contents is not none))
+    })
+  }
+
+  // The disk did fail during each file.
+  expect counts_left == Set.of([0, 1, 2, 3, 4])
+}

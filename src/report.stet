@@ -1,0 +1,57 @@
+// Makes the four files, and the line that sums them up, from the rows of the guest list.
+import ./guest_list { Entry }
+import ./kitchen
+import ./letter
+import ./menu { Menu }
+import ./party { Party }
+import ./records
+import ./titles { Titles }
+import ./vocabulary
+
+pub data Output { name: Text, contents: Text }
+pub data Report { outputs: List<Output>, summary: Text }
+
+spec fn Report.has(self, name: Str, contents: Text) -> Bool {
+  any output in @outputs { output.name == name and output.contents == contents }
+}
+
+fn unpack_all(entries: [Entry], title_table: Titles, dishes: Menu) -> List<Party> {
+  claim result.size == entries.size
+  claim every at, entry in entries {
+    result[at] == party.unpack(entry, title_table, vocabulary.for_menu(dishes))
+  }
+
+  phrases = vocabulary.for_menu(dishes)
+  entries.map(entry => party.unpack(entry, title_table, phrases))
+}
+
+pub fn make(entries: [Entry], title_table: Titles, dishes: Menu) -> Report {
+  // Each file is made from every row.
+  spec all = unpack_all(entries, title_table, dishes)
+  claim result.has("people.csv", records.to_csv(all.flat_map(each => records.for_everyone(each))))
+  claim result.has(
+    "place-cards.csv",
+    records.to_csv(all.flat_map(each => records.place_cards(each))),
+  )
+  claim result.has("kitchen.txt", kitchen.sheet(all, dishes))
+  claim result.has("questions.txt", letter.write(all, dishes, vocabulary.for_menu(dishes)).text)
+
+  parties = unpack_all(entries, title_table, dishes)
+  people = parties.flat_map(each => records.for_everyone(each))
+  cards = parties.flat_map(each => records.place_cards(each))
+  questions = letter.write(parties, dishes, vocabulary.for_menu(dishes))
+  Report {
+    outputs: [
+      Output { name: "people.csv", contents: records.to_csv(people) },
+      Output { name: "place-cards.csv", contents: records.to_csv(cards) },
+      Output { name: "kitchen.txt", contents: kitchen.sheet(parties, dishes) },
+      Output { name: "questions.txt", contents: questions.text },
+    ],
+    summary: [
+      people.size.with_noun("person", "people"),
+      "{cards.size.with_commas()} attending",
+      parties.sum(each => each.notes.size).with_noun("note", "notes"),
+      questions.question_count.with_noun("question", "questions"),
+    ].join(", "),
+  }
+}
