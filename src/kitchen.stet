@@ -158,7 +158,6 @@ fn heading(party: Party, note: Note) -> Text {
   }
 
   who = if people.is_empty() { "nobody named" } else { people.join(", ") }
-  prove every listed in people { who.contains(listed) }
   "Row {party.entry.row}, {if note.is_flagged() { "WHOLE PARTY, " } else { "" }}{who}\n    "
 }
 

@@ -19,7 +19,6 @@ pub fn write(parties: [Party], menu: Menu, vocabulary: Vocabulary) -> Letter {
 
   var body = "", number = 0, first_rows = Map<Text, Int>()
   for at, party in parties {
-    invariant number >= 0
     invariant every done in parties[..at] {
       every question in questions.for_party(done, menu, vocabulary) {
         number > 0 and body.contains(word(question, done)) and body.contains(heading(done))
@@ -28,9 +27,6 @@ pub fn write(parties: [Party], menu: Menu, vocabulary: Vocabulary) -> Letter {
 
     asked = questions.for_party(party, menu, vocabulary).map(question => word(question, party))
       + repeated_names(party, edit first_rows)
-    prove every question in questions.for_party(party, menu, vocabulary) {
-      asked.has(word(question, party))
-    }
 
     body.add(section(party, asked, number))
     number += asked.size

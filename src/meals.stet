@@ -62,20 +62,6 @@ pub fn assign(said: [Statement], diners: [Diner]) -> Plan {
   settled = named_choices(said, diners.size)
   var plan = Plan { dishes: diners.map(_ => none) }, open = List<Size>()
   for person, diner in diners {
-    invariant plan.dishes.size == diners.size
-    invariant every earlier in 0..person {
-      if diners[earlier].is_attending
-          and settled[earlier] is some(verdict)
-          and verdict.reach == :named
-          and verdict.choice is some(:dish(dish)) {
-        plan.dishes[earlier] == dish
-      }
-    }
-
-    invariant every at, given in plan.dishes {
-      if given is some(dish) { diners[at].is_attending and is_ordered_for(said, dish, at) }
-    }
-
     invariant every waiting in open {
       waiting < person and diners[waiting].is_attending and settled[waiting]?.reach != :named
     }

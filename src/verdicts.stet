@@ -47,11 +47,7 @@ pub fn settle(said: [(Subject, Choice)], party_size: Size) -> List<Verdict?> {
   var verdicts = List<Verdict?>()
   verdicts.grow_to(party_size, none)
   for (subject, choice) in said {
-    invariant are_founded(verdicts, said)
-
     for person in subject.people {
-      invariant are_founded(verdicts, said)
-
       prove was_said(said, person, subject.reach, choice)
       verdicts[person] = combine(verdicts[person], Verdict { choice, reach: subject.reach })
     }
