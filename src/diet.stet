@@ -98,7 +98,8 @@ pub fn hints_at_note(word: Word) -> Bool { is_related(word) or hints.has(word.ke
 // None of these can turn a dietary note into a refusal.
 const fillers = words.word_set("""
   / a all also am an and any are avoid avoids both drink eat eats for has have highly i im is need
-  needs of or please plus requires severely sorry strictly thank thanks the to us very we with you
+  needs of or please plus raw red requirements requires restrictions severely sorry strictly thank
+  thanks the to us very we with you
   """)
 
 // Whether the word at this position is one that plain dietary notes are made of, where it stands.
@@ -106,11 +107,15 @@ const fillers = words.word_set("""
 pub fn is_plain_at(note: [Word], at: Size) -> Bool {
   word = note[at]
   match word.key {
-    "no" | "without" => note.get(at + 1) is some(next) and is_food(next)
+    "no" | "without" => note.get(at + 1) is some(next) and can_go_without(next)
     "cant" | "cannot" | "doesnt" | "dont" => words.key_at(note, at + 1) is "eat" | "have" | "drink"
     "free" => at > 0 and is_food(note[at - 1])
     else => fillers.has(word.key) or is_known_word(word) or (word.count() else 0) > 0
   }
+}
+
+fn can_go_without(word: Word) -> Bool {
+  is_food(word) or reactions.has(word.key) or word.key is "dietary" | "raw" | "red"
 }
 
 // "Nut-free" is known, and "child-free" isn't.

@@ -84,6 +84,9 @@ test "an order stands in for an everyday dietary note" {
     "2 vegans and one dairy free please",
     "Sorry, Ana is coeliac",
     "no shellfish for the kids",
+    "Ana no red meat or raw fish",
+    "no allergies",
+    "no dietary requirements",
   )
   expect shown(reply, "two fish") == "yes yes yes yes"
 }
