@@ -74,20 +74,48 @@ may follow the names.
   or a suffix. Write "Mr John Smith and Mrs Jane Smith" for those.
 
 ## What's proved, and what's tested
-Once a row has been read into people and notes, these are proved:
-- The counts of assigned and undecided meals add up to the number attending, and each dish's count
-  is the number of people who have it.
-- Every note is in the kitchen's list of notes, and on the record of each of its owners. A note with
-  no owner is on the record of everyone in the party.
-- Each person has one record, and each person attending has a place card. The name fields of an
-  unnamed guest are empty.
-- A question is raised if the stated size is neither the number of people on the row nor the number
-  who haven't declined.
+The proofs start once a cell has been cut into words, and take on trust what those words were
+understood to say. They cover runs that finish. The numbers are those of the rules in NOTES.md.
 
-Reading the rows is only tested, on examples and on generated rows. That covers separating people,
-sharing surnames, finding notes and their owners, assigning replies, serving nobody a dish that wasn't
-ordered, and the four rules with limits above. Laying out and saving the four files is only tested too.
+**Proved**
+- **Notes are kept (1).** Every word in a column of notes is in a note, apart from the marks between
+  clauses. Each clause of a reply or an order is kept as a note, unless it's a courtesy, or was
+  understood to its last word and has no dietary word that the program knows. Those notes, any found
+  among the names, and a size that isn't a number, are all in the text of kitchen.txt. Each is on the
+  record of each of its owners, whether or not they're coming.
+- **A note with no owner is flagged (2).** It's on the record of everyone in the party. The kitchen's
+  sheet marks it WHOLE PARTY and lists them all, and the couple is asked about it.
+- **One record each (3).** Each guest found in the cell of names has one record, and a place card if
+  they're attending. One who was found with no name has empty name fields.
+- **The meals add up (4).** Each row of the kitchen's table has the number of people with that dish,
+  and those rows and the undecided add up to the number attending. A record shows its person's dish.
+- **Only what was ordered is served (5).** Whoever has a dish is attending, and their row was read as
+  ordering it for them or with no name on it. Someone attending who is named for just one choice of
+  dish gets it.
+- **A wrong size is queried (6).** questions.txt asks if the stated size is neither the number of people
+  on the row nor the number who haven't declined. It also asks about everyone awaiting a reply, and
+  everyone attending without a meal, a name or a surname ("Aunt Sue" needs none).
+- **An order can't outvote a reply (7).** Once a reply is judged not to be understood, no order has any
+  say in who attends. It's always judged so if it has a note that was marked as unread. Whatever was
+  ordered, someone whose replies by name all agree gets that reply.
+- **The files are saved.** Each of the four is made from every row, and a run only succeeds after it
+  has saved all four.
+
+**Checked on every run,** which stops before it saves anything if one fails: a note's owners are in its
+party, and every dish that's served is on the menu.
+
+**Only tested,** on examples and on generated rows:
+- Reading the CSV files and their columns, and cutting a cell into words.
+- The cell of names: separating people, sharing surnames, inventing no name, and finding its notes.
+- What a clause means, whether it's dietary, and who owns a note.
+- Judging a reply that has a dietary note or a "sorry" in it, and the other rules with limits above.
+- Sharing out counted dishes, and serving no more of each than were ordered. So are replies and orders
+  for a group or for everyone, and an order standing in for a blank reply.
+- Laying out the CSV files and the kitchen's tables, the wording of the questions, and saving each file
+  under its own name. A test reads all four back and checks the seven rules on them.
 
 It goes by word lists, so read the cards before you print them. A capitalized note that it doesn't
-know, put among the names as in "Sue Hill, Soft Foods", is taken for a guest. "Ortega, Ana" is taken
-for two people. Either shows up as a wrong party size, if the list gives one.
+know may be taken for a name, and so lost. That happens outside brackets, as in "Sue Hill, Raw Okra" or
+"Sue Hill Jain", and for several words in brackets after a group, as in "Sue Hill +1 (Raw Okra)".
+"Ortega, Ana" is taken for two people. An extra guest shows up as a wrong party size, if the list gives
+one.
