@@ -65,7 +65,7 @@ pub fn fragments(cell: [Word], directory: Directory) -> List<List<Word>> {
   var found = List<List<Word>>()
   for piece in cut(cell, directory) {
     parts = piece.of(cell)
-      .split_where(word => word.key is "," | ";" | "!" | "-" | "(" | ")" | ":" | "but")
+      .split_where(word => word.key is "," | ";" | "!" | "." | "-" | "(" | ")" | ":" | "but")
     for part in parts {
       if not part.is_empty() { found.push(copy part) }
     }

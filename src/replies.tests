@@ -86,6 +86,7 @@ test "an order stands in for an everyday dietary note" {
     "no shellfish for the kids",
     "Ana no red meat or raw fish",
     "no allergies",
+    "vegan (Ana and Luis). one of us is coeliac",
     "no dietary requirements",
   )
   expect shown(reply, "two fish") == "yes yes yes yes"
