@@ -55,7 +55,11 @@ fn save_outputs(outputs: [Output], options: Options) {
 }
 
 fn run(options: Options) {
-  // It only succeeds once it has saved the report, just as that was made.
+  // It only succeeds once it has saved a report on all of the list, just as that was made.
+  claim before report.make(entries, _, _) {
+    last guest_list.parse returned parsed and parsed.entries[..] == entries
+  }
+
   claim before save_outputs(outputs, _) {
     last report.make returned made and made.outputs[..] == outputs
   }

@@ -62,6 +62,14 @@ fn read_row(entry: Entry, titles: Titles, vocabulary: Vocabulary) -> Row {
 
 fn Row.statements(self) -> List<Statement> { @reply_cell.statements + @meal_cell.statements }
 
+spec fn reply_of(status: Status) -> Reply {
+  match status {
+    :attending(_) => :yes
+    :declined => :no
+    :awaiting => :unsure
+  }
+}
+
 pub fn unpack(entry: Entry, titles: Titles, vocabulary: Vocabulary) -> Party {
   spec read = read_row(entry, titles, vocabulary)
 
@@ -89,7 +97,29 @@ pub fn unpack(entry: Entry, titles: Titles, vocabulary: Vocabulary) -> Party {
       and (read.reply_cell.notes.any(note => note.is_unread)
         or read.reply_cell.may_miss_reply(text, vocabulary, read.directory)) {
     every at, person in result.people {
-      if person.is_attending() { replies.may_accept(read.statements(), at) }
+      if person.is_attending() {
+        replies.may_accept(read.statements(), at)
+          and replies.assign(
+            read.statements(),
+            read.directory.everyone(),
+            :not_understood,
+          ).replies[at] == :yes
+      }
+    }
+  }
+
+  // A dish or a reply by name reaches its person.
+  claim every at, person in result.people {
+    every dish: Dish {
+      if person.is_attending() and meals.is_own_choice(read.statements(), dish, at) {
+        person.status == :attending(dish)
+      }
+    }
+  }
+
+  claim every at, person in result.people {
+    every own: Reply {
+      if replies.is_own_reply(read.statements(), own, at) { reply_of(person.status) == own }
     }
   }
 
