@@ -81,3 +81,50 @@ test "a note isn't a refusal" {
   expect shown(:replies, "Ana no meat") == "<Ana no meat> [0]"
   expect shown(:replies, "Ana no gluten free bread") == "<Ana no gluten free bread> [0]"
 }
+
+table Food | text: Str {
+  fish     | "fish"
+  beef     | "beef"
+  nuts     | "nuts"
+  eggs     | "eggs"
+}
+
+type Foods = List<Food> where 1 <= it.size <= 4
+
+// The ways to say that a list is of foods to avoid.
+table Warning | before: Str       | after: Str         | names_owners: Bool {
+  headed      | "Allergies: "     | ""                 | true
+  dashed      | "allergic to - "  | ""                 | true
+  lined       | "Intolerances:\n" | ""                 | true
+  dietary     | "Dietary notes: " | ""                 | true
+  avoided     | "Can't eat: "     | ""                 | true
+  unowned     | "allergic to "    | ""                 | false
+  noun        | ""                | " allergy"         | false
+  bracketed   | ""                | " (allergic)"      | false
+  adjective   | ""                | ", allergic"       | false
+  stressed    | ""                | " - very allergic" | false
+  severe      | ""                | " (anaphylactic)"  | false
+}
+
+test "a list of foods to avoid orders nothing, and all of it is kept" (foods: Foods, kind: Kind) {
+  for warning in Warning.all {
+    items = List.filled_by(foods.size, at => {
+      owner = if warning.names_owners { ["Ana ", "Luis "][at % 2] } else { "" }
+      owner + foods[at].text
+    })
+
+    text = warning.before + items.join(", ") + warning.after
+    reading = read(text, kind, samples.sample_vocabulary(), samples.directory_of("Ana and Luis"))
+    expect not reading.statements.any(statement => statement.choice is :dish(_))
+    expect items.all(item => reading.notes.any(note => note.text.contains(item)))
+  }
+}
+
+test "a dish that's turned down isn't ordered" {
+  text = each("", "Ana ")
+    + each("fish", "beef")
+    + each(" no", " (no)", " no thanks", " - no thank you", " (no thanks)", " - no way")
+  reading = read(text, :meals, samples.sample_vocabulary(), samples.directory_of("Ana and Luis"))
+  expect reading.statements.is_empty()
+  expect reading.notes.map(note => note.text) == [text]
+}
