@@ -60,7 +60,8 @@ Replies and meals
 
 Notes
 - Words that aren't fully understood as a name, a reply or an order are kept as a note, as written.
-  A dish that may be an allergy, as in "Ana no nuts, fish", is a note and not an order.
+  A dish that may be an allergy is a note and not an order, as in "Ana no nuts, fish", "fish, nuts
+  (allergic)" or "Allergies: Ana nuts, Luis fish". Without the heading, that last fish is an order.
 - After a name, words that only notes use, as in "Sue Hill, Soft Foods" or "Sue Hill, Jain", aren't a
   guest. The whole cell is kept as a note, and the couple is asked whether anyone was missed.
 - An order by diet, as in "Ana vegetarian", is a note as well.

@@ -252,6 +252,12 @@ fn short_reply(phrase: [Word], directory: Directory) -> List<Statement>? {
 fn starts_request(rest: [Word]) -> Bool {
   request = if rest[0].key is "(" | "-" | "but" { rest[1..] } else { rest }
   first = request.first() else return false
+
+  // "Fish - no thanks" turns the dish itself down.
+  if first.key == "no" and words.key_at(request, 1) is ")" | "thanks" | "thank" | "way" {
+    return false
+  }
+
   diet.starts_request(request)
     or first.key is "with" | "rare" | "medium" | "well" | "well-done" | "medium-rare"
     or (rest[0].key == "(" and diet.is_food(first))
@@ -261,7 +267,7 @@ fn starts_request(rest: [Word]) -> Bool {
 fn Reader.allergy_list_size(self, spans: [Span]) -> Int? {
   for at in 1..spans.size {
     phrase = spans[at].of(@cell)
-    end = phrase.find_where(word => diet.is_reaction(word) and word.key != "free")
+    end = diet.find_list_end(phrase)
     if end is none and diet.is_food_list(phrase) { continue }
     causes = phrase[..try end]
     is_someone_elses = @directory.starts_mention(phrase) or phrase[0].count() is not none

@@ -61,6 +61,25 @@ pub fn is_food_list(phrase: [Word]) -> Bool {
 
 pub fn is_reaction(word: Word) -> Bool { reactions.has(word.key) or word.key == "free" }
 
+// Returns the position of the word that makes foods to avoid of those before it, as in "nut
+// allergies" or "nuts (allergic)". The one in "allergic to nuts" speaks of those after it.
+pub fn find_list_end(phrase: [Word]) -> Int? {
+  if phrase.find_where(word => reactions.has(word.key)) is some(at) { return at }
+  last = try phrase.find_last_where(word => word.key != ")")
+  if phrase[last].key is "allergic" | "anaphylactic" | "anaphylaxis" { last } else { none }
+}
+
+const heading_words = words.word_set("and eat food have notes requirements restrictions to")
+
+// Whether the words begin with a heading for foods to avoid, as "Allergies:" and "Can't eat -" do.
+pub fn starts_with_heading(phrase: [Word]) -> Bool {
+  end = phrase.find_where(word => word.key is ":" | "-") else return false
+  rest = phrase[..end].filter(word => not heading_words.has(word.key))
+  not rest.is_empty() and rest.all(word => {
+    reactions.has(word.key) or warnings.has(word.key) or word.key is "avoid" | "cant" | "cannot"
+  })
+}
+
 // Whether the words begin with a request such as "vegan", "gluten free" or "no nuts".
 pub fn starts_request(phrase: [Word]) -> Bool {
   first = phrase.first() else return false

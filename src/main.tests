@@ -1,4 +1,5 @@
 // These tests run the real main on a simulated machine.
+import csv
 import server/scenarios { CommandResult, read_file, run_command, write_file }
 import ./samples
 
@@ -83,19 +84,24 @@ test "a clear list raises no questions" with scenarios {
   })
 }
 
-// Returns the summary, and then each person's record from its card on.
+// Returns each record from its card on, without the quotes that the file has around some cells.
+fn records_of(name: Str) -> List<Text> {
+  text = lines_of(name)[1..].join("\n")
+  var reader = csv.reader(text, ','), found = List<Text>()
+  while reader.next() { found.push(reader.row[1..].join(",")) }
+  found
+}
+
+// Returns the summary, and then each person's record.
 fn unpacked(rows: [Str]) -> List<Text> {
   var lines = List<Text>()
   with_list("Guests,Party size,RSVP,Meals,Dietary notes\n" + rows.join("\n"), () => {
     run = run_command("list.csv {tables} --out out")
     expect run.exit_code == 0
     lines.push(run.stdout.trim())
-    people = lines_of("people.csv")[1..]
-    for line in people {
-      lines.push(line.cut(',').1 else panic("a record has a row number"))
-    }
-
-    expect lines_of("place-cards.csv")[1..] == people.filter(line => line.contains(",attending,"))
+    people = records_of("people.csv")
+    lines.extend(people)
+    expect records_of("place-cards.csv") == people.filter(line => line.contains(",attending,"))
   })
 
   lines
@@ -280,7 +286,7 @@ test "a run only exits with 0 if it has saved all four files, and never leaves p
 
 test "nobody is served a dish that the cell of meals lists as their allergy" with scenarios {
   expect unpacked([`Sue and Tom Hill,2,yes,"Allergies: Sue nuts, Tom fish",`])[2]
-    == `Tom Hill,,Tom,Hill,,adult,attending,UNDECIDED,,"Allergies: Sue nuts, Tom fish"`
+    == "Tom Hill,,Tom,Hill,,adult,attending,UNDECIDED,,Allergies: Sue nuts, Tom fish"
   for meals in ["fish, nuts (allergic)", "fish, allergic", "fish - no thanks"] {
     expect unpacked(["Sue Hill,1,yes,\"{meals}\","])[1].contains(",attending,UNDECIDED,")
   }

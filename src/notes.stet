@@ -48,8 +48,10 @@ pub fn Draft.absorb(edit self, cell: [Word], clause: Span, directory: Directory)
   phrase = clause.of(cell)
   follows_food = diet.is_food(cell[@span.end - 1])
 
-  // Vic's note in "no nuts, eggs for Vic" would be turned around without the "no".
-  may_end_list = follows_food and diet.is_food(phrase[0])
+  // Vic's note would be turned around without the start of "no nuts, eggs for Vic", or of
+  // "Allergies: Ana nuts, Vic eggs".
+  may_end_list = (follows_food and diet.is_food(phrase[0]))
+    or (diet.starts_with_heading(@span.of(cell)) and phrase.any(word => diet.is_food(word)))
   names_owner = directory.party_size > 1 and owners.find(phrase, directory) is not none
   if (names_owner and not may_end_list)
       or phrase[0].count() is not none
