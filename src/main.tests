@@ -291,3 +291,11 @@ test "nobody is served a dish that the cell of meals lists as their allergy" wit
     expect unpacked(["Sue Hill,1,yes,\"{meals}\","])[1].contains(",attending,UNDECIDED,")
   }
 }
+
+test "two guests aren't given each other's meals" with scenarios {
+  expect unpacked(["Sue and Tom Hill,2,yes,fish Sue beef Tom,"]) == [
+    "2 people, 2 attending, 1 note, 2 questions",
+    "Sue Hill,,Sue,Hill,,adult,attending,UNDECIDED,,fish Sue beef Tom",
+    "Tom Hill,,Tom,Hill,,adult,attending,UNDECIDED,,fish Sue beef Tom",
+  ]
+}
