@@ -454,3 +454,36 @@ test "a note in brackets that's about nobody else belongs to the name before it"
   expect notes_of(Entry { row: 2, names: "Sue ({note}) and Tom Hill" }) == ["{note} [0]"]
   expect notes_of(Entry { row: 2, names: "Sue Hill (she is vegan)" }) == ["she is vegan [0]"]
 }
+
+table Wording | is_name_first: Bool | between: Str {
+  name_first  | true                | " "
+  name_dash   | true                | " - "
+  name_last   | false               | " "
+  for_name    | false               | " for "
+  colon       | false               | ": "
+}
+
+table Gap | text: Str {
+  space   | " "
+  link    | " and "
+  comma   | ", "
+}
+
+test "whoever is written beside a dish gets that one, or is asked about" (wants_fish: [Bool; 3]) {
+  wording = each(Wording.all)
+  count = each("", "1 ")
+  first_names = ["Ana", "Luis", "Mia"]
+  cell = List
+    .filled_by(3, at => {
+      dish = count + if wants_fish[at] { "fish" } else { "beef" }
+      pair = if wording.is_name_first { [first_names[at], dish] } else { [dish, first_names[at]] }
+      pair.join(wording.between)
+    })
+    .join(each(Gap.all).text)
+
+  party = party_of(Entry { row: 2, names: "Ana, Luis and Mia Ortega", meals: cell })
+  for at, record in records.for_everyone(party) {
+    ordered = if wants_fish[at] { "Sea bass" } else { "Roast beef" }
+    expect record.meal == ordered or (record.meal == "UNDECIDED" and record.party_notes == cell)
+  }
+}
