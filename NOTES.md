@@ -55,6 +55,8 @@ Replies and meals
 - A dish with no name or count is one meal. Counted dishes are handed out only if everyone left gets
   the same, or if the guests can't be told apart. Children's dishes go to children, and the others to
   adults first.
+- A name between two dishes that could go with either, as in "fish Ana beef Luis", orders neither, and
+  is queried.
 - Counted dishes are in addition to named ones, unless that would be more meals than guests. If there
   are still too many, none of the counted dishes is assigned.
 

@@ -9,6 +9,11 @@ pub data Statement { choice: Choice, subject: Subject? = none, count: Count? = n
 // Whether it says neither who nor how many.
 pub fn Statement.is_bare(self) -> Bool { @subject is none and @count is none }
 
+// Whether it's an order with no name on it, and no count that rules these people out.
+fn Statement.could_be_for(self, subject: Subject) -> Bool {
+  @choice is :dish(_) and @subject is none and (@count is none or @count == subject.people.size)
+}
+
 // Whether its subject is this person, or a group that they're in.
 pub spec fn Statement.is_about(self, person: Int) -> Bool {
   @subject is some(subject) and any each in subject.people { each == person }
@@ -33,6 +38,16 @@ pub fn read(phrase: [Word], choices: Phrasebook<Choice>, directory: Directory) -
     // Otherwise "no fish" and "no fish for Ana" would each be a refusal and an order.
     if statement.is_bare() and not is_first and not has_link { return run }
     if rules_out_dish(phrase, run.size, choices) and statement.choice is :dish(_) { return run }
+
+    // The Ana in "fish Ana beef Luis" may go with either dish.
+    if not has_link
+        and statement.choice is :dish(_)
+        and run.statements.last() is some(last)
+        and directory.read(phrase[run.size..]) is some(mention)
+        and last.could_be_for(mention.subject) {
+      return Run { statements: [], size: 0 }
+    }
+
     run.statements.push(statement)
     run.size = cursor.at
   }
