@@ -299,3 +299,14 @@ test "two guests aren't given each other's meals" with scenarios {
     "Tom Hill,,Tom,Hill,,adult,attending,UNDECIDED,,fish Sue beef Tom",
   ]
 }
+
+test "someone else's allergy isn't put on one guest alone" with scenarios {
+  for row in [
+    "Sue (Tom's allergic to nuts) and Tom Hill,2,yes,2 fish,",
+    "Sue Hill (Tom has a nut allergy) +1,2,yes,2 fish,",
+    "Sue Hill and 2 kids,3,yes,3 fish,Sue is vegan / youngest has a nut allergy",
+    "The Hill family of 4 and a baby,5,yes,4 fish,kids no nuts",
+  ] {
+    expect unpacked([row])[1..].all(line => line.cut_last(',').1?.contains("nut") == true)
+  }
+}
