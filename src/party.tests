@@ -487,3 +487,49 @@ test "whoever is written beside a dish gets that one, or is asked about" (wants_
     expect record.meal == ordered or (record.meal == "UNDECIDED" and record.party_notes == cell)
   }
 }
+
+// Only the first two are words that the program knows for a person.
+table Other | text: Str {
+  named     | "Tom"
+  spouse    | "husband"
+  stranger  | "Zed"
+  nickname  | "hubby"
+  described | "the youngest"
+}
+
+table Predicate | text: Str {
+  plain         | " is coeliac"
+  owning        | " has a nut allergy"
+  negative      | " can't eat kumquats"
+  contracted    | "'s allergic to nuts"
+  curly         | "’s vegan"
+  possessive    | "'s nut allergy is severe"
+}
+
+test "what's said of anyone else is flagged, whatever they're called and whatever comes before" (
+  other: Other,
+  predicate: Predicate,
+) {
+  note = each("", "vegan - ", "no eggs / ", "no eggs but ") + other.text + predicate.text
+  three = "Sue and Tom Hill +1"
+  for entry in [
+    Entry { row: 2, names: "Sue ({note}) and Tom Hill +1" },
+    Entry { row: 2, names: three, meals: "Sue fish (no salt - {note})" },
+    Entry { row: 2, names: three, notes: [guest_list.NoteCell { text: "Sue: {note}" }] },
+  ] {
+    expect records.for_everyone(party_of(entry)).all(record => record.party_notes.contains(note))
+  }
+}
+
+test "a note about the kids reaches every unnamed guest who may be one" {
+  party = party_of(Entry {
+    row: 2,
+    names: each("The Hill family of 2", "Sue Hill and family", "Sue Hill and 2 kids")
+      + each("", " and a baby", " and son Leo"),
+    notes: [guest_list.NoteCell { text: each("kids no nuts", "no nuts for the children") }],
+  })
+
+  for record in records.for_everyone(party) {
+    expect record.kind == "adult" or (record.notes + record.party_notes).contains("no nuts")
+  }
+}
