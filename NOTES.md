@@ -68,7 +68,9 @@ Notes
   guest. The whole cell is kept as a note, and the couple is asked whether anyone was missed.
 - An order by diet, as in "Ana vegetarian", is a note as well.
 - A note beside a name is flagged on the party if it speaks of someone else or counts people, as in
-  "Sue (husband is vegan) +1" or "Sue fish (one vegan)".
+  "Sue (husband is vegan) +1" or "Sue fish (one vegan)". Any unknown word may be someone else if
+  something is said of it, as in "hubby is vegan" or "Zed's allergic".
+- "The kids" means nobody in particular if the party has unnamed family members, whose ages aren't known.
 - A column of notes never orders a meal or changes a reply.
 - A cell that only says "none" or "n/a" isn't a note, except under a heading that isn't known.
 - A note stays on the kitchen's sheet even if its owner isn't coming.

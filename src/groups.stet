@@ -88,8 +88,7 @@ pub fn read(phrase: [Word]) -> Group? {
 // Returns the number of words in "her" or "Sue Hill's", at the start of a group.
 fn determiner_size(phrase: [Word]) -> Size {
   if words.key_at(phrase, 0) is "a" | "an" | "the" | "his" | "her" | "their" { return 1 }
-  owner =
-    phrase.find_where(word => word.text.ends_with("'s") or word.text.ends_with("’s")) else return 0
+  owner = phrase.find_where(word => word.is_possessive()) else return 0
   owner + 1
 }
 

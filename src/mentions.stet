@@ -59,9 +59,10 @@ fn Directory.add_groups(edit self, guests: [Guest]) {
   companions = positions(guests, guest => guest.role == :companion)
   everyone = positions(guests, _ => true)
 
-  // Beyond two parents, someone who is simply named may be one of the children.
-  are_ages_known =
-    not young.is_empty() and (adults.size <= 2 or guests.all(guest => guest.role != :adult))
+  // A family member may be one of the children. Beyond two parents, so may someone simply named.
+  are_ages_known = not young.is_empty()
+    and guests.all(guest => guest.role != :relative)
+    and (adults.size <= 2 or guests.all(guest => guest.role != :adult))
   @add_group("everyone, everybody, all, all of us, we", everyone, :everyone, true)
   @add_group("both, both of us", everyone, :everyone, guests.size == 2)
   @add_group("kids, children", young, :group, are_ages_known)

@@ -12,6 +12,9 @@ test "a note that begins or ends with its owners is theirs" {
       "ana is allergic to all nuts and eggs",
       "Ana - Gluten Free",
       "Ana Ortega (coeliac)",
+      "Ana is vegan and can't eat nuts, which is new",
+      "Ana no nuts - it's an allergy",
+      "Ana no cow's milk",
       "no nuts for Ana",
       "Vegan (Ana)",
     )

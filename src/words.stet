@@ -107,6 +107,7 @@ pub fn key_at(words: [Word], at: Int) -> Str { words.get(at)?.key else "" }
 pub fn Word.is_capitalized(self) -> Bool { @starts_with(c => unicode.is_upper(c)) }
 pub fn Word.is_lower_case(self) -> Bool { @starts_with(c => unicode.is_lower(c)) }
 pub fn Word.starts_with_letter(self) -> Bool { @starts_with(c => unicode.is_letter(c)) }
+pub fn Word.is_possessive(self) -> Bool { @text.ends_with("'s") or @text.ends_with("’s") }
 
 fn Word.starts_with(self, is_wanted: fn(Char) -> Bool) -> Bool {
   var rest: Str = @text.trim_prefix("\"").trim_prefix("“")
