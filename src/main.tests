@@ -310,3 +310,20 @@ test "someone else's allergy isn't put on one guest alone" with scenarios {
     expect unpacked([row])[1..].all(line => line.cut_last(',').1?.contains("nut") == true)
   }
 }
+
+test "a dish that its guest's note rules out is queried" with scenarios {
+  list = """
+    Guests,Meals,Notes,Vegetarian?
+    Sue Hill,fish,seafood allergy,no
+    Tom Lee,beef,meat-free,no
+    Ana Ruiz,beef,no steak,no
+    Eve Reed,beef,,yes
+    Sam Reed,beef,,no
+    """
+  with_list(list, () => {
+    expect run_command("list.csv {tables} --out out").exit_code == 0
+    unsafe = lines_of("questions.txt").filter_map(line => copy try line.cut_text("meal for ").1)
+    expect unsafe
+      == ["Sue Hill", "Tom Lee", "Ana Ruiz", "Eve Reed"].map(name => "{name}. Is that meal safe?")
+  })
+}
