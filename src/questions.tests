@@ -62,3 +62,49 @@ test "a note is queried if it has no owner, may be a reply, or rules out its own
   expect asked("Sue Hill (pescatarian)", "fish") == []
   expect asked("Sue Hill", "risotto", note: "no mushrooms") == [:clash(0, "no mushrooms")]
 }
+
+// The food is in the dish's name, or is the kind of thing that it's made of.
+table Plate | dish: Str               | food: Str   | has_meat: Bool {
+  named     | "Roast beef"            | "beef"      | true
+  plural    | "Tomato tart"           | "tomatoes"  | false
+  unlisted  | "Stuffed aubergine"     | "aubergine" | false
+  poultry   | "Duck with plums"       | "meat"      | true
+  fish      | "Poached salmon"        | "fish"      | true
+  seafood   | "Fish pie"              | "seafood"   | true
+  crusted   | "Walnut-crusted turkey" | "nuts"      | true
+}
+
+fn is_queried(dish: Str, cell: NoteCell) -> Bool {
+  dishes = menu.parse("Dish,Also called\n{dish},main".bytes) catch e { panic("{e.message}") }
+  phrases = vocabulary.for_menu(dishes)
+  entry = Entry { row: 2, names: "Sue Hill", meals: "main", notes: [cell] }
+  for_party(party.unpack(entry, samples.sample_titles(), phrases), dishes, phrases)
+    .any(question => question is :clash(_, _))
+}
+
+test "a dish is queried just when a note rules out its food, however that's written" (
+  plate: Plate,
+  is_in_dish: Bool,
+) {
+  food = if is_in_dish { plate.food } else { "kumquats" }
+  for text in ["no {food}", "{food}-free", "{food} allergy", "NO \"{food}\"", "no *{food}*"] {
+    expect is_queried(plate.dish, NoteCell { text }) == is_in_dish
+  }
+
+  expect is_queried(plate.dish, NoteCell { heading: "{food} allergy", text: "yes" }) == is_in_dish
+  expect not is_queried(plate.dish, NoteCell { heading: "{food} allergy", text: "No" })
+}
+
+test "a dish with meat or fish is queried for any diet that has neither" (plate: Plate) {
+  diet_name = each("vegan", "vg", "Vegetarian", "veg", "veggie", "plant-based", "plant based")
+  expect is_queried(plate.dish, NoteCell { text: diet_name }) == plate.has_meat
+  expect is_queried(plate.dish, NoteCell { heading: "{diet_name}?", text: "Y" }) == plate.has_meat
+  expect not is_queried(plate.dish, NoteCell { heading: "{diet_name}?", text: "N" })
+}
+
+test "a word that a note shares with a dish isn't always a food" {
+  expect asked("Sue Hill", "risotto", note: "vegetarian meal") == []
+  expect not asked("Sue Hill and a child", "fish, kids meal", note: "child no nuts")
+    .any(question => question is :clash(_, _))
+  expect not is_queried("Duck with plums", NoteCell { text: "nothing with nuts" })
+}
