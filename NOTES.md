@@ -74,5 +74,6 @@ Notes
 - A column of notes never orders a meal or changes a reply.
 - A cell that only says "none" or "n/a" isn't a note, except under a heading that isn't known.
 - A note stays on the kitchen's sheet even if its owner isn't coming.
-- A note that rules out a food in its owner's dish, as "no beef" or "vegan" does, is queried. The
-  dish stays assigned. Only the dish's names on the menu are checked, since its ingredients aren't known.
+- A note that rules out a food in its owner's dish, as "no beef", "vegan" or a "yes" under "Vegan?"
+  does, is queried. The dish stays assigned. Only the dish's names on the menu are checked, since its
+  ingredients aren't known.

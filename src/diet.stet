@@ -1,5 +1,6 @@
 // The words that dietary notes are made of. They help to tell a note from a name or an order, and
 // to find its owner. A note doesn't need any of them to be kept.
+import ./groups
 import ./words { Word }
 
 const foods = words.word_set("""
@@ -32,27 +33,53 @@ const hints = words.word_set("""
 
 pub fn is_food(word: Word) -> Bool { foods.has(word.key) or foods.has(word.key.trim_suffix("s")) }
 
-// Returns the foods that the words name, without any plural "s".
-pub fn foods_in(phrase: [Word]) -> List<Text> {
-  phrase.filter(word => is_food(word)).map(word => copy word.key.trim_suffix("s"))
+// Returns each part of each word in the singular, so that "Tomatoes" and "tomato-free" share one.
+fn stems(phrase: [Word]) -> List<Text> {
+  runs = phrase.flat_map(word => word.key.split_in(ascii_set("-\"*")).map(run => copy run))
+  runs.map(run => {
+    bare = run.trim_prefix("“").trim_suffix("”")
+    if bare.strip_suffix("ies") is some(start) { return "{start}y" }
+    copy if bare.ends_with("oes") { bare.trim_suffix("es") } else { bare.trim_suffix("s") }
+  })
 }
 
-const meats = "beef chicken lamb meat pork"
-const seafood = "crab fish prawn seafood shellfish shrimp"
-
-table excluded_by(diet: Str) -> Text {
-  "vegan"                        => "{meats} {seafood} cheese cream dairy egg honey milk"
-  "vegetarian" or "veggie"       => "{meats} {seafood}"
-  "pescatarian" or "pescetarian" => meats
-  "halal"                        => "pork"
-  "kosher"                       => "pork crab prawn shellfish shrimp"
-  else                           => ""
+// Returns the words in a dish's name that could be foods, whether or not they're listed as foods.
+pub fn foods_in_dish(name: [Word]) -> List<Text> {
+  stems(name.filter(word => word.starts_with_letter() and not is_plain_english(word)))
 }
 
-// Returns the foods that a note names, and those that its diet excludes.
+fn is_plain_english(word: Word) -> Bool {
+  fillers.has(word.key)
+    or diets.has(word.key)
+    or hints.has(word.key)
+    or word.key is "in" | "on" | "no" | "free"
+    or groups.nouns.get([Word { ..word, key: word.key.trim_suffix("s") }]) is not none
+}
+
+const meats = "bacon beef chicken duck ham lamb meat pork steak turkey veal venison"
+const fish = "bass cod fish haddock hake halibut salmon trout tuna"
+const shellfish = "crab lobster mussel prawn scallop seafood shellfish shrimp"
+const dairy = "butter cheese cream dairy milk"
+
+table excluded_by(stem: Str) -> Text {
+  "vegan" or "vg" or "plant"        => "{meats} {fish} {shellfish} {dairy} egg honey"
+  "vegetarian" or "veggie" or "veg" => "{meats} {fish} {shellfish}"
+  "pescatarian" or "pescetarian"    => meats
+  "halal"                           => "bacon ham pork"
+  "kosher"                          => "bacon ham pork {shellfish}"
+  "meat"                            => meats
+  "fish"                            => "{fish} seafood"
+  "shellfish"                       => shellfish
+  "seafood"                         => "{fish} {shellfish}"
+  "dairy" or "df" or "lactose"      => dairy
+  "nut"                             => "almond cashew hazelnut peanut pecan pistachio walnut"
+  else                              => ""
+}
+
+// Returns the words of a note, any of which may be a food, and the foods that those take in.
 pub fn foods_to_avoid(note: [Word]) -> List<Text> {
-  foods_in(note)
-    + note.flat_map(word => foods_in(words.split(excluded_by(word.key.trim_suffix("s")))))
+  named = stems(note)
+  named + named.flat_map(stem => stems(words.split(excluded_by(stem))))
 }
 
 pub fn is_food_list(phrase: [Word]) -> Bool {

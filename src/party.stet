@@ -1,5 +1,6 @@
 // Turns one row of the guest list into a party of people.
 import ./cells { Reading }
+import ./diet
 import ./groups { Role }
 import ./guest_list { Entry }
 import ./household { Guest, Household }
@@ -188,6 +189,7 @@ fn column_notes(entry: Entry, directory: Directory) -> List<Note> {
       found.push(Note {
         ..note,
         text: if cell.heading == "" { note.text } else { "{cell.heading}: {note.text}" },
+        request: if is_heading_meant(cell) { "{cell.heading}: {note.text}" } else { note.request },
       })
     }
   }
@@ -198,6 +200,13 @@ fn column_notes(entry: Entry, directory: Directory) -> List<Note> {
   }
 
   found
+}
+
+// A "yes" under "Vegan?" asks for a diet, and a "no" doesn't. But a "no" under "Nuts" may.
+fn is_heading_meant(cell: guest_list.NoteCell) -> Bool {
+  heading = words.split(cell.heading)
+  is_denied = words.split(cell.text) is [word] and word.key is "no" | "n" | "false" | "none" | "0"
+  not heading.is_empty() and (not is_denied or diet.is_food_list(heading))
 }
 
 fn read_size(cell: Str) -> Count? {

@@ -150,8 +150,8 @@ fn about_notes(party: Party, menu: Menu, vocabulary: Vocabulary) -> List<Questio
 
 // Whether any of the dish's names has one of the foods in it.
 fn mentions(dish: Dish, menu: Menu, foods: [Text]) -> Bool {
-  not foods.is_empty() and menu.spellings.any(((spelling, spelled)) => {
-    spelled == dish and diet.foods_in(words.split(spelling)).any(food => foods.has(food))
+  menu.spellings.any(((spelling, spelled)) => {
+    spelled == dish and diet.foods_in_dish(words.split(spelling)).any(food => foods.has(food))
   })
 }
 
