@@ -327,3 +327,10 @@ test "a dish that its guest's note rules out is queried" with scenarios {
       == ["Sue Hill", "Tom Lee", "Ana Ruiz", "Eve Reed"].map(name => "{name}. Is that meal safe?")
   })
 }
+
+test "a confirmed order doesn't stand in for a reply that wasn't understood" with scenarios {
+  expect unpacked([`Ana and Luis Ortega,2,Sadly not,"2 fish, confirmed",`])[1..] == [
+    "Ana Ortega,,Ana,Ortega,,adult,awaiting reply,,,Sadly not",
+    "Luis Ortega,,Luis,Ortega,,adult,awaiting reply,,,Sadly not",
+  ]
+}
