@@ -93,13 +93,18 @@ pub fn unpack(entry: Entry, titles: Titles, vocabulary: Vocabulary) -> Party {
     if person.status is :attending(some(dish)) { meals.is_ordered_for(read.statements(), dish, at) }
   }
 
-  // If the reply has words that weren't understood, an order isn't enough to attend.
+  // If the reply has words that weren't understood, nothing in another cell is enough to attend.
   claim if entry.replies is some(text)
       and (read.reply_cell.notes.any(note => note.is_unread)
         or read.reply_cell.may_miss_reply(text, vocabulary, read.directory)) {
     every at, person in result.people {
       if person.is_attending() {
-        replies.may_accept(read.statements(), at)
+        replies.may_accept(read.reply_cell.statements, at)
+          and replies.assign(
+            read.reply_cell.statements,
+            read.directory.everyone(),
+            :not_understood,
+          ).replies[at] == :yes
           and replies.assign(
             read.statements(),
             read.directory.everyone(),
