@@ -95,9 +95,9 @@ understood to say. They cover runs that finish. The numbers are those of the rul
 - **A wrong size is queried (6).** questions.txt asks if the stated size is neither the number of people
   on the row nor the number who haven't declined. It also asks about everyone awaiting a reply, and
   everyone attending without a meal, a name or a surname ("Aunt Sue" needs none).
-- **An order can't outvote a reply (7).** Once a reply is judged not to be understood, no order has any
-  say in who attends. It's always judged so if it has a note that was marked as unread. Whatever was
-  ordered, someone whose replies by name all agree gets that reply.
+- **An order can't outvote a reply (7).** Once a reply is judged not to be understood, nothing in the
+  cell of meals can make anyone attending, even "confirmed". It's always judged so if it has a note that
+  was marked as unread. Otherwise, someone whose replies by name all agree gets that reply.
 - **The files are saved.** Each of the four is made from every row, and a run only succeeds after it
   has saved all four.
 

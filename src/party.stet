@@ -114,7 +114,8 @@ pub fn unpack(entry: Entry, titles: Titles, vocabulary: Vocabulary) -> Party {
     }
   }
 
-  // A dish or a reply by name reaches its person.
+  // A dish or a reply by name reaches its person, unless it's a "yes" that the last claim rules
+  // out.
   claim every at, person in result.people {
     every dish: Dish {
       if person.is_attending() and meals.is_own_choice(read.statements(), dish, at) {
@@ -125,7 +126,13 @@ pub fn unpack(entry: Entry, titles: Titles, vocabulary: Vocabulary) -> Party {
 
   claim every at, person in result.people {
     every own: Reply {
-      if replies.is_own_reply(read.statements(), own, at) { reply_of(person.status) == own }
+      if replies.is_own_reply(read.statements(), own, at)
+          and (own != :yes
+            or replies.is_own_reply(read.reply_cell.statements, own, at)
+            or replies.judge(entry.replies, read.reply_cell, vocabulary, read.directory)
+              != :not_understood) {
+        reply_of(person.status) == own
+      }
     }
   }
 
@@ -133,7 +140,12 @@ pub fn unpack(entry: Entry, titles: Titles, vocabulary: Vocabulary) -> Party {
   guests = row.household.guests
   said = row.statements()
   judged = replies.judge(entry.replies, row.reply_cell, vocabulary, row.directory)
-  attendance = replies.assign(said, row.directory.everyone(), judged)
+  var attendance = replies.assign(said, row.directory.everyone(), judged)
+  if judged == :not_understood {
+    // The "confirmed" in "2 fish, confirmed" may be older than a refusal that we couldn't read.
+    attendance.limit_to(replies.assign(row.reply_cell.statements, row.directory.everyone(), judged))
+  }
+
   plan =
     meals.assign(said, List.filled_by(guests.size, at => diner(guests[at], attendance.replies[at])))
 

@@ -89,6 +89,20 @@ pub fn assign(said: [Statement], everyone: Subject, cell: ReplyCell) -> Attendan
   Attendance { replies, is_unclear }
 }
 
+// Leaves anyone awaiting a reply who isn't attending by the other account too.
+pub fn Attendance.limit_to(edit self, other: Attendance) {
+  require other.replies.size == @replies.size
+  claim @replies.size == (old @replies).size
+  claim every person, reply in old @replies {
+    @replies[person]
+      == if reply == :yes and other.replies[person] != :yes { :unsure } else { reply }
+  }
+
+  for person, reply in other.replies {
+    if @replies[person] == :yes and reply != :yes { @replies[person] = :unsure }
+  }
+}
+
 fn only_replies(said: [Statement]) -> List<Statement> {
   said.filter(statement => statement.choice is :reply(_))
 }
