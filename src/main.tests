@@ -334,3 +334,12 @@ test "a confirmed order doesn't stand in for a reply that wasn't understood" wit
     "Luis Ortega,,Luis,Ortega,,adult,awaiting reply,,,Sadly not",
   ]
 }
+
+test "a companion in brackets, or under a plural title, has a seat" with scenarios {
+  expect unpacked(["Sue Hill (plus one),,yes,fish each,", "The Drs Lee,,yes,beef each,"])[1..] == [
+    "Sue Hill,,Sue,Hill,,adult,attending,Sea bass,,",
+    "Guest of Sue Hill,,,,,companion,attending,Sea bass,,",
+    "Dr Lee,Dr,,Lee,,adult,attending,Roast beef,,",
+    "Dr Lee,Dr,,Lee,,adult,attending,Roast beef,,",
+  ]
+}
