@@ -285,3 +285,41 @@ test "a party size of 2 changes no cell of another shape" {
   )
   expect shown(cell, 2) == shown(cell)
 }
+
+table Addition | text: Str       | seats: Int {
+  sign         | "+1"            | 1
+  spelled      | "plus one"      | 1
+  hyphenated   | "Plus-One"      | 1
+  guest        | "& guest"       | 1
+  partner      | "with her wife" | 1
+  kids         | "and 2 kids"    | 2
+  several      | "+3"            | 3
+}
+
+test "those who come with a guest get the same seats in brackets as outside them" (
+  partner: Partner,
+  surname: Surname,
+  addition: Addition,
+) {
+  host = "{each("", partner.title.text)} {partner.given.text} {surname.text}"
+  end = each("", " (vegan)", ", Tom Lee")
+  expect shown("{host} ({addition.text}){end}") == shown("{host} {addition.text}{end}")
+  guests = read("{host} ({addition.text})", none, samples.sample_titles()).guests
+  expect guests.count(guest => guest.name is none) == addition.seats
+}
+
+test "brackets that may hold another guest, or a reply, are kept" {
+  aside = each("guest", "Partner", "tbc")
+  expect shown("Sue Hill ({aside})") == "Sue Hill, \"{aside}\" of 0"
+  later = each("plus one", "+1", "tbc")
+  expect shown("Sue Hill and Tom Lee ({later})") == "Sue Hill, Tom Lee, \"{later}\""
+  expect shown("Sue Hill and guest (+1)") == `Sue Hill, <companion>, "+1"`
+  expect shown("Sue Hill and Tom Lee (guest)") == "Sue Hill, Tom Lee <companion>"
+}
+
+test "a plural title before a surname is two people" (surname: Surname) {
+  (plural, title) = each(("Drs", "Dr"), ("The Misses", "Miss"), ("Messrs.", "Mr"))
+  cell = "{plural} {surname.text}" + each("", " +1", " and Mr Tom Lee", "; Tom Lee")
+  guests = read(cell, none, samples.sample_titles()).guests
+  expect guests.count(guest => guest.name == Name { title, surname: surname.text }) == 2
+}
