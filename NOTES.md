@@ -32,6 +32,9 @@ Names
 - Names in brackets after a group, as in "kids (Mia, Leo)", are its members. They're kept as a note too,
   and queried, if they're one word, outnumber the group, or have a word that notes use ("Priya Jain").
   Brackets with only such words, as in "+1 (Jain)" or "guest (Soft Foods)", name nobody.
+- "Sue Hill (+1)" and "(and 2 kids)" add seats. "Sue Hill (guest)" is only queried, and so is "(+1)"
+  after any name but the first, since they may describe that person.
+- A plural title and a surname, as in "The Drs Hill", is two people, and is queried.
 - An unnamed guest's card describes them, as in "Guest of Sue Hill" or "Child 2 with Ana Ortega".
   The list can use those words to give them a meal or a note.
 - A wrong party size never adds or removes a seat, except where it decides that a cell is a couple

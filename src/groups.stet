@@ -29,6 +29,8 @@ const no_name_yet =
 
 const placeholders: Phrasebook<Bool> = Phrasebook.of([(true, no_name_yet)])
 
+pub fn is_placeholder(phrase: [Word]) -> Bool { placeholders.get(phrase) is not none }
+
 pub const nouns: Phrasebook<Noun> = Phrasebook.of([
   (
     Noun { role: :companion, is_plural: false },

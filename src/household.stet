@@ -115,7 +115,10 @@ fn read_segments(
   has_bare_ages: Bool,
 ) -> Household {
   var reader = Reader { titles, has_capitals: capitalizes_names(all_words), has_bare_ages }
-  for segment in parts { reader.add_segment(segment, is_whole_cell: parts.size == 1) }
+  for at, segment in parts {
+    reader.add_segment(segment, parts[at + 1..], is_whole_cell: parts.size == 1)
+  }
+
   reader.close_group()
   reader.size_groups(stated_size)
 
@@ -139,7 +142,7 @@ fn capitalizes_names(cell: [Word]) -> Bool {
   false
 }
 
-fn Reader.add_segment(edit self, segment: Segment, is_whole_cell: Bool) {
+fn Reader.add_segment(edit self, segment: Segment, later: [Segment], is_whole_cell: Bool) {
   if @named == 0 and segment.link != :introduces { @close_group() }
 
   var rest = if @is_all_note(segment) { segment.words[..0] } else { before_note(segment.words) }
@@ -155,7 +158,13 @@ fn Reader.add_segment(edit self, segment: Segment, is_whole_cell: Bool) {
     if not could_name_group(group.known_by, has_capitals) { has_stray_words = true }
   }
 
-  written = @leading_name(rest, @has_capitals, edit has_stray_words)
+  var written = @leading_name(rest, @has_capitals, edit has_stray_words)
+  if written?.as_one_of_pair() is some(one) and not @continues_names(later) {
+    @doubts.push(:guessed_name(@seats.size))
+    @add_name(one, segment.link)
+    written = one
+  }
+
   seat: Size? = if written is none { none } else { @seats.size }
   if written is some(name) { @add_name(name, segment.link) }
   if has_stray_words { @doubts.push_unique(:stray_words) }
@@ -172,6 +181,14 @@ fn Reader.add_segment(edit self, segment: Segment, is_whole_cell: Bool) {
       and start <= at < end
     @add_aside(aside.words, seat, is_bare_age)
   }
+}
+
+// Whether the next segment is a name that could share a plural title, as in "Drs Ana and Luis".
+fn Reader.continues_names(self, later: [Segment]) -> Bool {
+  later.first() is some(next)
+    and next.link == :and_also
+    and groups.read(next.words) is none
+    and @titles.match_start(next.words) is none
 }
 
 // Takes the 4 in "The Nguyens (4)" as the current family's count, and returns whether it did.
@@ -302,7 +319,9 @@ fn Reader.size_groups(edit self, stated_size: Count?) {
 
 // `seat` is the position of the name that the brackets follow, if they follow one.
 fn Reader.add_aside(edit self, aside: [Word], seat: Size?, is_bare_age: Bool) {
-  if seat is some(at) and role_in(aside, @seats[at].role, is_bare_age) is some(role) {
+  if seat is some(at)
+      and role_in(aside, @seats[at].role, is_bare_age) is some(role)
+      and (role != :companion or @seats[at].role == :companion or is_description(aside, at)) {
     @seats[at].role = role
   } else if seat is none and @group?.role.is_young == true and is_ages(aside) {
     return
@@ -320,6 +339,12 @@ fn Reader.add_aside(edit self, aside: [Word], seat: Size?, is_bare_age: Bool) {
       seat is some(at) and (at == 0 or @remarks.last()?.guest is some(last) and last >= at - 1)
     @remarks.push(Remark { words: aside, guest: if is_clear { seat } else { none } })
   }
+}
+
+// Whether a word such as "guest" in brackets says who the person in this seat is. The first has
+// nobody to be the guest of, and "plus one" or "tbc" may be about someone or something else.
+fn is_description(aside: [Word], seat: Size) -> Bool {
+  seat > 0 and not groups.is_placeholder(aside) and not aside[0].key.starts_with("plus")
 }
 
 // Returns the names in brackets, if that's all they hold.

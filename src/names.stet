@@ -38,6 +38,12 @@ pub fn read(phrase: [Word], titles: Titles) -> Written {
 pub fn Written.has_title(self, kind: Kind) -> Bool { @titles.any(title => title.kind == kind) }
 fn Written.has_plural_title(self) -> Bool { @titles.any(title => title.is_plural) }
 
+// Reads "Drs Hill" as "Dr Hill", or returns none if it isn't a plural title and a surname.
+pub fn Written.as_one_of_pair(self) -> Written? {
+  one = Written { ..self, titles: @titles.map(title => Title { ..title, is_plural: false }) }
+  if @has_plural_title() and one.surname_start() == 0 { one } else { none }
+}
+
 const particles = words.word_set(
   "al bin bint da das de degli dei del della den der di do dos du el la las le los st ten ter van von y"
 )

@@ -1,4 +1,5 @@
 // Cuts the cell of names into segments, each of which is one name or one group.
+import ./groups
 import ./titles { Titles }
 import ./words { Count, Word }
 
@@ -40,8 +41,11 @@ pub fn split(cell: [Word], titles: Titles) -> List<Segment> {
       size = cell[at..].find_where(each => each.key == ")") else cell.size - at
       follows_word = not current.words.is_empty() and cell[at - 2].key != ")"
       follows: Int? = if follows_word { current.words.size - 1 } else { none }
-      if size > 0 {
-        current.asides.push(Aside { words: copy cell[at..at + size], follows })
+      inside = cell[at..at + size]
+      if added_group(inside, current, is_first: segments.is_empty()) is some(group) {
+        segments.push(replace(edit current, Segment { link: :and_also, words: group }))
+      } else if size > 0 {
+        current.asides.push(Aside { words: inside, follows })
       }
 
       at += size + 1
@@ -60,6 +64,21 @@ pub fn split(cell: [Word], titles: Titles) -> List<Segment> {
 
   if not current.is_empty() { segments.push(current) }
   segments
+}
+
+// Returns the group in the brackets of "Sue Hill (and 2 kids)". After any name but the first,
+// "(+1)" may as well describe that person.
+fn added_group(inside: [Word], host: Segment, is_first: Bool) -> [Word]? {
+  if host.words.is_empty() or groups.read(host.words) is not none { return none }
+  rest = match words.key_at(inside, 0) {
+    "and" | "plus" | "with" => inside[1..]
+    "plus-one" => inside
+    else => return none
+  }
+
+  group = try groups.read(rest)
+  may_be_host = not is_first and group.count == 1 and inside[0].key.starts_with("plus")
+  if group.size == rest.size and not may_be_host { rest } else { none }
 }
 
 fn Segment.is_empty(self) -> Bool { @words.is_empty() and @asides.is_empty() }
