@@ -343,3 +343,13 @@ test "a companion in brackets, or under a plural title, has a seat" with scenari
     "Dr Lee,Dr,,Lee,,adult,attending,Roast beef,,",
   ]
 }
+
+test "nobody gets one seat as a member of a group, and another by name" with scenarios {
+  for names in [
+    "Sue and Tom Hill and their two kids, Mia and Leo",
+    "The Hill family of 4: Tom, Sue and 2 kids",
+    "The Hill family: 2 adults, 2 kids",
+  ] {
+    expect unpacked(["\"{names}\",,yes,fish each,"])[0].starts_with("4 people, 4 attending,")
+  }
+}
