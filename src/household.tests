@@ -323,3 +323,34 @@ test "a plural title before a surname is two people" (surname: Surname) {
   guests = read(cell, none, samples.sample_titles()).guests
   expect guests.count(guest => guest.name == Name { title, surname: surname.text }) == 2
 }
+
+type Few = Int where 1 <= it <= 3
+
+test "children who are counted and then named get one seat each" (count: Few) {
+  listed = ["Mia", "Mia and Leo", "Mia, Jack and Leo"][count - 1]
+  group = if count == 1 { each("their son", "a child") } else { each("{count} kids", "the kids") }
+  cell = "Sue and Tom Hill {each("and", "plus", "with")} {group}{each("", ",", ":", " -")} {listed}"
+  household = read(cell, none, samples.sample_titles())
+  expect household.guests.size == 2 + count
+  expect household.guests[2..].all(guest => guest.role == :child and guest.name?.surname == "Hill")
+}
+
+test "a name after a group and a comma may be someone else" {
+  expect shown("Sue Hill and 2 kids, Tom Lee") == "Sue Hill, <child>, <child>, Tom Lee"
+  expect shown("Sue Hill and 2 kids, Tom") == "Sue Hill, <child>, <child>, Tom"
+  expect shown("Sue Hill and her son, Grandma") == "Sue Hill, <child>, Grandma"
+  expect shown("Sue Hill, a baby, Tom") == "Sue Hill, <baby>, Tom"
+}
+
+test "those who are listed under a family are among its number" (kids: Few, unlisted: Few?) {
+  total = 2 + kids + (unlisted else 0)
+  family = if unlisted is none { each("", " of {total}") } else { " of {total}" }
+  cell = "The Hill family{family}: {each("Tom, Sue", "2 adults")}{each(",", " and")} {kids} kids"
+  (end, others) = each(("", 0), ("; Ana Ruiz", 1), (" and the Lee family of 2", 2))
+  household = read(cell + end, none, samples.sample_titles())
+  expect household.guests.size == total + others
+  expect household.guests.count(guest => guest.role == :child) == kids
+  expect household.doubts.is_empty()
+}
+
+expect shown("The Hill family of 4: Tom and kids") == "Tom Hill, <child>, <child>, <child>"
