@@ -33,7 +33,8 @@ data Seat {
 
 // `group` is one whose members are being named, as after "kids:", and `named` counts them so far.
 // `unsized` has the role of each group that has neither a count nor names. `has_bare_ages` says
-// that the 7 in "Olivia (7)" is an age.
+// that the 7 in "Olivia (7)" is an age. `family_end` is the number of seats that there will be when
+// a counted family is full, once its members have gone on to another group.
 type Reader {
   titles: read Titles,
   has_capitals: Bool,
@@ -44,6 +45,7 @@ type Reader {
   group: Group? = none,
   named: Int = 0,
   unsized: List<Role> = [],
+  family_end: Int? = none,
 }
 
 // The stated size is only used to size a group that has no count, as in "the Ortega family", and to
@@ -59,7 +61,7 @@ fn read_couple(all_words: [Word], titles: Titles) -> Household? {
   (pair, rest) = try paired_titles(all_words, titles)
   parts = segments.split(rest, titles)
   [first, second] = parts else return none
-  if first.words != rest.first_items(1) or not second.follows_and { return none }
+  if first.words != rest.first_items(1) or second.mark != "and" { return none }
 
   var couple = read_with_ages(parts, all_words, 2, titles)
   if couple.guests.size != 2 or not couple.doubts.is_empty() { return none }
@@ -119,6 +121,7 @@ fn read_segments(
     reader.add_segment(segment, parts[at + 1..], is_whole_cell: parts.size == 1)
   }
 
+  reader.close_family()
   reader.close_group()
   reader.size_groups(stated_size)
 
@@ -143,14 +146,14 @@ fn capitalizes_names(cell: [Word]) -> Bool {
 }
 
 fn Reader.add_segment(edit self, segment: Segment, later: [Segment], is_whole_cell: Bool) {
+  if segment.link == :apart { @close_family() }
   if @named == 0 and segment.link != :introduces { @close_group() }
 
   var rest = if @is_all_note(segment) { segment.words[..0] } else { before_note(segment.words) }
   var has_stray_words = rest.size < segment.words.size
   is_titled = @titles.match_start(rest) is not none or @has_title_after_the(rest)
   if not is_titled and groups.read(rest) is some(group) and not @is_first_name(group, rest) {
-    @close_group()
-    @group = group
+    @open_group(group, segment.link)
     rest = rest[group.size..]
 
     // The capital in "The nguyen family" may be a spreadsheet's doing.
@@ -284,6 +287,39 @@ fn Reader.add_name(edit self, written: Written, link: Link) {
 
   @seats.push(seat)
   if @group?.count is some(count) and @named >= count { @close_group() }
+}
+
+// The kids in "The Hill family of 4: Tom, Sue and 2 kids" are among the four.
+fn Reader.open_group(edit self, group: Group, link: Link) {
+  // "The Hill family: 2 kids" doesn't list all of the family, or say how many are left.
+  leaves_out_adults = group.role.is_young and @named == 0 and @group?.count is none
+  if group.role == :relative {
+    @close_family()
+  } else if @group?.role == :relative
+      and group.role != :companion
+      and link != :apart
+      and not leaves_out_adults {
+    @family_end = @group?.count.map(count => @seats.size - @named + count)
+    @group = none
+    @named = 0
+  }
+
+  @close_group()
+  @group = group
+}
+
+// Seats the rest of a counted family whose members included another group. If that has no count, as
+// in "family of 4: Tom and kids", they're its members.
+fn Reader.close_family(edit self) {
+  end = @family_end.take() else return
+  var role = Role.relative
+  if @group is some(group) and group.count is none and @named == 0 {
+    role = group.role
+    @group = none
+  }
+
+  @close_group()
+  @add_unnamed(role, max(end - @seats.size, 0))
 }
 
 // Seats the members of the current group who weren't named.

@@ -354,3 +354,4 @@ test "those who are listed under a family are among its number" (kids: Few, unli
 }
 
 expect shown("The Hill family of 4: Tom and kids") == "Tom Hill, <child>, <child>, <child>"
+expect shown("The Hill family: 2 kids") == "<child>, <child>, <relative>, group_size(relative)"

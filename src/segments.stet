@@ -17,13 +17,8 @@ pub fn Aside.number(self) -> Count? {
   if @words is [word] { word.count() } else { none }
 }
 
-// `follows_and` says that the link was "and" or "&", and not one of the others like it.
-pub data Segment {
-  link: Link,
-  follows_and: Bool = false,
-  words: List<Word> = [],
-  asides: List<Aside> = [],
-}
+// `mark` is the key of the word that made the link.
+pub data Segment { link: Link, mark: Text = "", words: List<Word> = [], asides: List<Aside> = [] }
 
 table link_for(key: Str) -> Link? {
   "," or "and" or "plus" or "/" => :and_also
@@ -53,7 +48,7 @@ pub fn split(cell: [Word], titles: Titles) -> List<Segment> {
       continue  // "John Smith, Jr." is one name.
     } else if link_for(word.key) is some(link) {
       if not current.is_empty() {
-        segments.push(replace(edit current, Segment { link, follows_and: word.key == "and" }))
+        segments.push(replace(edit current, Segment { link, mark: word.key }))
       }
     } else if word.key == "plus-one" and not current.is_empty() {
       segments.push(replace(edit current, Segment { link: :and_also, words: [word] }))
@@ -63,7 +58,23 @@ pub fn split(cell: [Word], titles: Titles) -> List<Segment> {
   }
 
   if not current.is_empty() { segments.push(current) }
+  if find_members(segments, titles) is some(first) { segments[first].link = :introduces }
   segments
+}
+
+// Returns the position of Mia in "and their two kids, Mia and Leo", where the comma does what a
+// colon would. The cell has to end in first names alone, and in as many as the group has.
+fn find_members(segments: [Segment], titles: Titles) -> Int? {
+  at = try segments.find_last_where(segment => groups.read(segment.words) is not none)
+  group = try groups.read(segments[at].words)
+  members = segments[at + 1..]
+  are_members = group.role != :relative
+    and group.size == segments[at].words.size
+    and segments[at].mark is "and" | "plus" | "with"
+    and members.first()?.mark == ","
+    and (if group.count is some(count) { members.size == count } else { members.size > 1 })
+    and members.all(member => member.words.size == 1 and titles.get(member.words) is none)
+  if are_members { at + 1 } else { none }
 }
 
 // Returns the group in the brackets of "Sue Hill (and 2 kids)". After any name but the first,
