@@ -353,3 +353,12 @@ test "nobody gets one seat as a member of a group, and another by name" with sce
     expect unpacked(["\"{names}\",,yes,fish each,"])[0].starts_with("4 people, 4 attending,")
   }
 }
+
+test "a description of a guest isn't printed as their name" with scenarios {
+  for names in ["Sue Hill and Invited Guest", "Nephew and Sue Hill", "Sue Hill and Mr TBC"] {
+    lines = unpacked(["{names},2,yes,2 fish,"])
+    expect lines[0] == "2 people, 2 attending, 0 notes, 1 question"
+    expect lines[1..].count(line => line.contains(",,,,,companion,") or line.starts_with("Mr,"))
+      == 1
+  }
+}
