@@ -355,3 +355,40 @@ test "those who are listed under a family are among its number" (kids: Few, unli
 
 expect shown("The Hill family of 4: Tom and kids") == "Tom Hill, <child>, <child>, <child>"
 expect shown("The Hill family: 2 kids") == "<child>, <child>, <relative>, group_size(relative)"
+
+table Describing | text: Str {
+  plain          | ""
+  invited        | "Invited "
+  lady           | "Lady "
+  unknown        | "Mysterious "
+  possessed      | "Her Dashing "
+}
+
+table Relation | text: Str {
+  guest        | "Guest"
+  friend       | "Friend"
+  boyfriend    | "Boyfriend"
+  nephew       | "Nephew"
+  cousin       | "Cousin"
+  grandchild   | "Granddaughter"
+  child        | "Child"
+}
+
+test "a guest who is only described has no name, or one that's queried" (
+  describing: Describing,
+  relation: Relation,
+) {
+  cell = "Sue Hill and {describing.text}{relation.text}" + each("", " and Tom Lee")
+  household = read(cell, none, samples.sample_titles())
+  expect household.guests[1].name is none or household.doubts.has(:guessed_name(1))
+}
+
+test "a placeholder is no part of a name" {
+  placeholder = each("TBC", "TBD", "Unknown", "To Be Confirmed")
+  start = each("Mr", "Tom", "Mr Tom Lee")
+  expect shown("Sue Hill and {start} {placeholder}") == "Sue Hill, {start}"
+}
+
+expect shown("Julia Child") == "Julia Child"
+expect shown("Tom and Julia Child") == "Tom Child, Julia Child, guessed_name(1)"
+expect shown("Sue Hill and Cousin Tom Lee") == "Sue Hill, Tom Lee <companion>"
