@@ -36,10 +36,13 @@ pub const nouns: Phrasebook<Noun> = Phrasebook.of([
     Noun { role: :companion, is_plural: false },
     "guest, plus one, partner, spouse, wife, husband, date, friend, girlfriend, boyfriend, fiance, "
       + "fiancee, companion, carer, nanny, other, other half, significant other, mum, mom, dad, "
-      + "mother, father, sister, brother",
+      + "mother, father, sister, brother, nephew, niece, cousin, grandchild, grandson, granddaughter",
   ),
   (Noun { role: :companion, is_plural: false }, no_name_yet),
-  (Noun { role: :companion, is_plural: true }, "guests, friends, others, partners, parents"),
+  (
+    Noun { role: :companion, is_plural: true },
+    "guests, friends, others, partners, parents, nephews, nieces, cousins, grandchildren, grandkids",
+  ),
   (Noun { role: :adult, is_plural: false }, "adult"),
   (Noun { role: :adult, is_plural: true }, "adults, grown ups"),
   (Noun { role: :relative, is_plural: true }, "family, household, family members"),
@@ -52,7 +55,8 @@ pub const nouns: Phrasebook<Noun> = Phrasebook.of([
   (Noun { role: :baby, is_plural: true }, "babies, infants"),
 ])
 
-const adjectives = words.word_set("young small little teenage more extra additional unnamed")
+const adjectives =
+  words.word_set("young small little teenage more extra additional unnamed invited")
 
 // Reads the group that the words begin with. Any words after it are names, as in "their son Leo".
 pub fn read(phrase: [Word]) -> Group? {

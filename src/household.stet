@@ -263,6 +263,15 @@ fn Reader.leading_name(
     has_stray_words = true
   }
 
+  for end in 0..written.words.size {
+    if groups.is_placeholder(written.words[end..]) {
+      // It stands for a surname in "Tom TBC", but may be a reply in "Tom Lee TBC".
+      written.words.truncate(end)
+      if end > 1 { has_stray_words = true }
+      break
+    }
+  }
+
   if written.words.is_empty() and written.titles.is_empty() { none } else { written }
 }
 
@@ -283,6 +292,11 @@ fn Reader.add_name(edit self, written: Written, link: Link) {
     @named += 1
   } else if @seats.last() is some(last) and last.is_in_group {
     seat.link = :apart  // Leo isn't a Lee in "Sue Hill, her son Leo and Tom Lee".
+  }
+
+  // "Lady Friend" is likely a description, but "Julia Child" is a name.
+  if not @seats.is_empty() and groups.nouns.get(written.words.last_items(1)) is not none {
+    @doubts.push_unique(:guessed_name(@seats.size))
   }
 
   @seats.push(seat)

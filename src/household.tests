@@ -385,8 +385,10 @@ test "a guest who is only described has no name, or one that's queried" (
 
 test "a placeholder is no part of a name" {
   placeholder = each("TBC", "TBD", "Unknown", "To Be Confirmed")
-  start = each("Mr", "Tom", "Mr Tom Lee")
+  start = each("Mr", "Tom")
   expect shown("Sue Hill and {start} {placeholder}") == "Sue Hill, {start}"
+  cell = "Mr Tom Lee {placeholder}"
+  expect shown(cell) == "Mr Tom Lee, \"{cell}\", stray_words"
 }
 
 expect shown("Julia Child") == "Julia Child"
