@@ -362,3 +362,12 @@ test "a description of a guest isn't printed as their name" with scenarios {
       == 1
   }
 }
+
+test "a note that runs on from a name reaches the kitchen" with scenarios {
+  for names in ["Sue Hill Low Carb", "sue hill hates mushrooms", "Sue Hill, Raw Okra"] {
+    with_list("Guests,Meals\n\"{names}\",fish each", () => {
+      expect run_command("list.csv {tables} --out out").stdout.contains(" 1 note,")
+      expect lines_of("questions.txt").any(line => line.ends_with("Is that name right?"))
+    })
+  }
+}
