@@ -533,3 +533,24 @@ test "a note about the kids reaches every unnamed guest who may be one" {
     expect record.kind == "adult" or (record.notes + record.party_notes).contains("no nuts")
   }
 }
+
+// Each begins with a word that notes use, and that isn't enough to make one.
+table Hinted | text: Str {
+  single     | "Jain"
+  food       | "Shellfish"
+  known      | "Soft Foods"
+  half_known | "Low Histamine"
+  raw        | "Raw Kumquats"
+  long       | "Small Kumquat Portions"
+}
+
+test "words that begin like a note are kept after any whole name, in any capitals" (
+  hinted: Hinted,
+) {
+  name = each("Sue Hill", "Dr Sue Ann Hill", "Tom and Sue Hill", "Sue Hill and son Leo Hill")
+  cell = name + each(" ", ", ", " and ", "\n") + hinted.text
+  for names in [cell, cell.upper_ascii(), cell.lower_ascii()] {
+    party = party_of(Entry { row: 2, names })
+    expect party.notes.any(note => note.text.lower_ascii().contains(hinted.text.lower_ascii()))
+  }
+}
