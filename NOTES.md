@@ -8,7 +8,7 @@
   be those coming, and it also decides that this shape is a couple. For now it's a couple, Mr Hill
   Smith and Mrs Jane Smith, with no question about their names.
 - **Should "guest (Tom Lee)" and "kids (Mia, Leo)" be kept as notes too?** Nothing tells them from
-  "guest (Raw Okra)", which is taken for a name, against rule 1. For now they aren't, since every such
+  "guest (Bell Peppers)", which is taken for a name, against rule 1. For now they aren't, since every such
   row would put names on the kitchen's sheet. One word, as in "guest (Tom)", is kept both ways.
 - **Should the couple be asked for a surname for "Aunt Sue"?** For now a title and a first name are
   enough for a card. Anyone else who is attending without a surname is asked about, children included.
@@ -73,6 +73,8 @@ Notes
   (allergic)" or "Allergies: Ana nuts, Luis fish". Without the heading, that last fish is an order.
 - After a name, words that only notes use, as in "Sue Hill, Soft Foods" or "Sue Hill, Jain", aren't a
   guest. The whole cell is kept as a note, and the couple is asked whether anyone was missed.
+- A name is kept as a note too, and queried, if a word that notes use is its third or later, as in "Sue
+  Hill Low Carb", or begins any name but the first, as in "Sue Hill, Raw Okra".
 - An order by diet, as in "Ana vegetarian", is a note as well.
 - A note beside a name is flagged on the party if it speaks of someone else or counts people, as in
   "Sue (husband is vegan) +1" or "Sue fish (one vegan)". Any unknown word may be someone else if

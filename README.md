@@ -115,7 +115,7 @@ party, and every dish that's served is on the menu.
   under its own name. A test reads all four back and checks the seven rules on them.
 
 It goes by word lists, so read the cards before you print them. A capitalized note that it doesn't
-know may be taken for a name, and so lost. That happens outside brackets, as in "Sue Hill, Raw Okra" or
-"Sue Hill Jain", and for several words in brackets after a group, as in "Sue Hill +1 (Raw Okra)".
+know may be taken for a name, and so lost. That happens outside brackets, as in "Sue Hill, Bell Peppers" or
+"Sue Hill Okra", and for several words in brackets after a group, as in "Sue Hill +1 (Bell Peppers)".
 "Ortega, Ana" is taken for two people. An extra guest shows up as a wrong party size, if the list gives
 one.

@@ -28,7 +28,7 @@ const severities = words.word_set("mild serious severe strict")
 // Capitalized notes such as "Jain" and "Low Carb" are made of these, but so are some names.
 const hints = words.word_set("""
   based blended buddhist carb carbs fat food foods hindu jain liquidised liquidized low meal meals
-  minced muslim plant plant-based portion portions puree small soft
+  minced muslim plant plant-based portion portions puree raw small soft
   """)
 
 pub fn is_food(word: Word) -> Bool { foods.has(word.key) or foods.has(word.key.trim_suffix("s")) }

@@ -170,6 +170,11 @@ fn Reader.add_segment(edit self, segment: Segment, later: [Segment], is_whole_ce
 
   seat: Size? = if written is none { none } else { @seats.size }
   if written is some(name) { @add_name(name, segment.link) }
+  if written is some(name) and seat is some(at) and may_hold_note(name, at) {
+    @doubts.push_unique(:guessed_name(at))
+    @remarks.push(Remark { words: name.words, guest: none })
+  }
+
   if has_stray_words { @doubts.push_unique(:stray_words) }
   if is_whole_cell and seat is none and not has_stray_words and @count_family(segment.asides) {
     return
@@ -184,6 +189,15 @@ fn Reader.add_segment(edit self, segment: Segment, later: [Segment], is_whole_ce
       and start <= at < end
     @add_aside(aside.words, seat, is_bare_age)
   }
+}
+
+// Whether a word that notes use comes where the name before it may have ended, as in "Sue Hill Low
+// Carb" and "Sue Hill, Raw Okra". If so it's read both ways, since "Priya Devi Jain" looks the
+// same.
+fn may_hold_note(name: Written, seat: Size) -> Bool {
+  starts_like_note = name.titles.is_empty() and diet.hints_at_note(name.words[0])
+  (seat > 0 and starts_like_note)
+    or (name.words.size > 2 and name.words[2..].any(word => diet.hints_at_note(word)))
 }
 
 // Whether the next segment is a name that could share a plural title, as in "Drs Ana and Luis".
