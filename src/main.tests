@@ -371,3 +371,13 @@ test "a note that runs on from a name reaches the kitchen" with scenarios {
     })
   }
 }
+
+test "a daughter of 25 isn't a child, and a son of 1 is a baby" with scenarios {
+  rows = [
+    "Tom Hill and daughter Mia Hill (age 25),2,yes,2 fish,",
+    "Sue Lee and son Leo (age 1),2,yes,,",
+  ]
+  lines = unpacked(rows)
+  expect lines[2].starts_with("Mia Hill,,Mia,Hill,,adult,")
+  expect lines[4].starts_with("Leo Lee,,Leo,Lee,,baby,")
+}
