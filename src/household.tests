@@ -394,3 +394,12 @@ test "a placeholder is no part of a name" {
 expect shown("Julia Child") == "Julia Child"
 expect shown("Tom and Julia Child") == "Tom Child, Julia Child, guessed_name(1)"
 expect shown("Sue Hill and Cousin Tom Lee") == "Sue Hill, Tom Lee <companion>"
+
+type Years = Int where 0 <= it <= 40
+
+test "an age says who is a baby, a child or an adult, whatever they're called" (years: Years) {
+  called = each("", "daughter", "kids", "baby", "Master")
+  age = each("age {years}", "{years} years old", "{years * 12 + 6} months")
+  guests = read("Tom Hill and {called} Mia ({age})", none, samples.sample_titles()).guests
+  expect guests[1].role == if years < 2 { Role.baby } else if years < 13 { :child } else { :adult }
+}

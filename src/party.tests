@@ -554,3 +554,15 @@ test "words that begin like a note are kept after any whole name, in any capital
     expect party.notes.any(note => note.text.lower_ascii().contains(hinted.text.lower_ascii()))
   }
 }
+
+test "a note about the kids reaches one who has grown up" {
+  party = party_of(Entry {
+    row: 2,
+    names: "Sue Hill and {each("", "kids")} Leo (16) and Mia (4)",
+    notes: [guest_list.NoteCell { text: "kids no nuts" }],
+  })
+
+  for record in records.for_everyone(party)[1..] {
+    expect (record.notes + record.party_notes).contains("no nuts")
+  }
+}
