@@ -45,7 +45,7 @@ Names
   (see README.md). But a group with no count, as in "and kids", gets the seats that the size leaves.
   Failing that it gets the fewest it can have, and is queried.
 - A number above 999 isn't read as a count. It's kept as a note.
-- A guest whose age is given is a child under 13, and a baby under 2.
+- A guest whose age is given is a child under 13, and a baby under 2, whatever they're called.
 - A full name that's listed twice is queried, and keeps both seats.
 
 Replies and meals
@@ -79,7 +79,8 @@ Notes
 - A note beside a name is flagged on the party if it speaks of someone else or counts people, as in
   "Sue (husband is vegan) +1" or "Sue fish (one vegan)". Any unknown word may be someone else if
   something is said of it, as in "hubby is vegan" or "Zed's allergic".
-- "The kids" means nobody in particular if the party has unnamed family members, whose ages aren't known.
+- "The kids" means nobody in particular if the party has unnamed family members, or someone whose age is
+  given as 13 or over.
 - A column of notes never orders a meal or changes a reply.
 - A cell that only says "none" or "n/a" isn't a note, except under a heading that isn't known.
 - A note stays on the kitchen's sheet even if its owner isn't coming.

@@ -7,8 +7,8 @@ import ./segments { Aside, Link, Segment }
 import ./titles { Title, Titles }
 import ./words { Count, Word }
 
-// `name` is none for someone whom the list doesn't name.
-pub data Guest { name: Name?, role: Role }
+// `name` is none for someone whom the list doesn't name. `has_age` says that it gives their age.
+pub data Guest { name: Name?, role: Role, has_age: Bool = false }
 
 // Words in the cell that aren't people. `guest` is the position of the one whom they clearly
 // follow.
@@ -27,6 +27,7 @@ data Seat {
   written: Written?,
   role: Role,
   link: Link = :apart,
+  has_age: Bool = false,
   is_in_group: Bool = false,
   family: Text = "",
 }
@@ -387,6 +388,7 @@ fn Reader.add_aside(edit self, aside: [Word], seat: Size?, is_bare_age: Bool) {
       and role_in(aside, @seats[at].role, is_bare_age) is some(role)
       and (role != :companion or @seats[at].role == :companion or is_description(aside, at)) {
     @seats[at].role = role
+    if is_ages(aside) { @seats[at].has_age = true }
   } else if seat is none and @group?.role.is_young == true and is_ages(aside) {
     return
   } else if seat is none and @group is some(group) and @names_in(aside) is some(members) {
@@ -445,17 +447,21 @@ fn is_ages(aside: [Word]) -> Bool {
 }
 
 // Reads "(child)" or "(age 7)". A bare number may be a party size, so it's only an age for a child,
-// or if `is_bare_age` says so.
+// or if `is_bare_age` says so. For a baby it may be in months.
 fn role_in(aside: [Word], role: Role, is_bare_age: Bool) -> Role? {
   if groups.nouns.get(aside) is some(noun) and not noun.is_plural { return noun.role }
   if not is_ages(aside) { return none }
-  if role.is_young { return role }
-  if not (is_bare_age or aside.any(word => age_words.has(word.key))) { return none }
-  [age] = aside.filter_map(word => word.count()) else return none
-  if age < 2 or aside.any(word => word.key.starts_with("month")) {
+  has_age_word = aside.any(word => age_words.has(word.key))
+  if not (role.is_young or is_bare_age or has_age_word) { return none }
+  if role == :baby and not has_age_word { return role }
+  [age] = aside.filter_map(word => word.count()) else return if role.is_young { role } else { none }
+  years = if aside.any(word => word.key.starts_with("month")) { age / 12 } else { age }
+  if years < 2 {
     :baby
-  } else if age < 13 {
+  } else if years < 13 {
     :child
+  } else if role.is_young {
+    :adult
   } else {
     role
   }
@@ -475,7 +481,7 @@ fn name_seats(seats: [Seat], edit doubts: List<Doubt>) -> List<Guest> {
       else rest.size - 1
     for at, resolved in names.resolve(rest[..more + 1].filter_map(seat => seat.written)) {
       if resolved.is_guess { doubts.push_unique(:guessed_name(guests.size)) }
-      guests.push(Guest { name: resolved.name, role: rest[at].role })
+      guests.push(Guest { name: resolved.name, role: rest[at].role, has_age: rest[at].has_age })
     }
   }
 

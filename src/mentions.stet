@@ -59,9 +59,10 @@ fn Directory.add_groups(edit self, guests: [Guest]) {
   companions = positions(guests, guest => guest.role == :companion)
   everyone = positions(guests, _ => true)
 
-  // A family member may be one of the children. Beyond two parents, so may someone simply named.
+  // A family member may be one of the children, and so may an adult whose age is given. Beyond two
+  // parents, so may someone who is simply named.
   are_ages_known = not young.is_empty()
-    and guests.all(guest => guest.role != :relative)
+    and guests.all(guest => guest.role != :relative and (guest.role.is_young or not guest.has_age))
     and (adults.size <= 2 or guests.all(guest => guest.role != :adult))
   @add_group("everyone, everybody, all, all of us, we", everyone, :everyone, true)
   @add_group("both, both of us", everyone, :everyone, guests.size == 2)
