@@ -381,3 +381,16 @@ test "a daughter of 25 isn't a child, and a son of 1 is a baby" with scenarios {
   expect lines[2].starts_with("Mia Hill,,Mia,Hill,,adult,")
   expect lines[4].starts_with("Leo Lee,,Leo,Lee,,baby,")
 }
+
+test "those who said no aren't cooked for because of their column's heading" with scenarios {
+  with_list("Guests,Attending (Y/N),Meals\nSue Hill,N,fish", () => {
+    expect run_command("list.csv {tables} --out out").stdout.starts_with("1 person, 0 attending,")
+  })
+
+  with_list("Guests,Will you be attending our wedding?\nSue Hill,No", () => {
+    expect run_command("list.csv {tables} --out out") == refusal(
+      `list.csv: the column "Will you be attending our wedding?" may hold the replies, `
+        + `so head it "RSVP", or leave it out with --ignore`
+    )
+  })
+}
