@@ -123,3 +123,26 @@ test "\"none\" isn't a note, except under an unknown heading" {
   expect list.entries[0].names == "Na"
   expect list.entries[0].notes == [NoteCell { heading: "Nuts", text: "none" }]
 }
+
+test "a list with a heading that speaks of replies is never taken to have none" {
+  heading = each("", "Are you ", "Number ")
+    + each(
+      "RSVP",
+      "R.S.V.P.",
+      "attending",
+      "Attendance",
+      "coming",
+      "Reply",
+      "responded",
+      "Accepted",
+    )
+    + each("", "?", " (Y/N)", " status", " - ceremony")
+  list = parse("Guests,{heading}\nSue Hill,no".bytes, []) catch e {
+    expect e.message.contains(heading)
+    expect parse("Guests,{heading}\nSue Hill,no".bytes, [heading]).entries[0].replies is none
+    expect parse("Guests,{heading},RSVP\nSue Hill,,no".bytes, []).entries[0].replies == "no"
+    return
+  }
+
+  expect list.entries[0].replies == "no"
+}
