@@ -25,6 +25,7 @@ const columns: Phrasebook<Column> = Phrasebook.of([
   (Column.names, "guests, guest, guest name, guest names, name, names, household, party, invitees"),
   (Column.size, "party size, size, number, number in party, no in party, count, seats, headcount"),
   (Column.replies, "reply, replies, rsvp, response, attending, attending?, coming, coming?"),
+  (Column.replies, "rsvp?, rsvp status, rsvp (y/n), attending (y/n), attending (yes/no)"),
   (Column.meals, "meal, meals, meal choice, meal choices, menu, menu choice, food, main, entree"),
   (Column.notes, "notes, note, comments, dietary, dietary notes, dietary requirements, diet"),
   (Column.headed_notes, "allergies, allergy, intolerances, dietary restrictions, restrictions"),
@@ -53,8 +54,26 @@ pub fn parse(bytes: [u8], ignored: [Text]) -> GuestList {
     fail Problem { message: "its first row has no \"Guests\" or \"Names\" heading" }
   }
 
+  // With no column of replies, everyone would be taken to be coming.
+  if not kinds.has(:replies)
+      and unknown_headings.first_where(heading => speaks_of_replies(heading)) is some(heading) {
+    fail Problem {
+      message: "the column \"{heading}\" may hold the replies, "
+        + "so head it \"RSVP\", or leave it out with --ignore",
+    }
+  }
+
   entries = file.rows.map(row => read_entry(row, file.headings, kinds))
   GuestList { entries, unknown_headings }
+}
+
+const reply_words = words.word_set("""
+  accept accepted accepts attend attendance attending coming confirmed decline declined replied replies
+  reply responded response responses rsvp rsvpd rsvps
+  """)
+
+fn speaks_of_replies(heading: Str) -> Bool {
+  words.split(heading).any(word => reply_words.has(word.key))
 }
 
 const empty_answers: Phrasebook<Bool> = Phrasebook.of([
