@@ -394,3 +394,10 @@ test "those who said no aren't cooked for because of their column's heading" wit
     )
   })
 }
+
+test "\"yes +1\" accepts for the guest who was invited, too" with scenarios {
+  expect unpacked(["Sue Hill +1,2,yes +1,2 fish,"])[1..] == [
+    "Sue Hill,,Sue,Hill,,adult,attending,Sea bass,,",
+    "Guest of Sue Hill,,,,,companion,attending,Sea bass,,",
+  ]
+}
