@@ -566,3 +566,15 @@ test "a note about the kids reaches one who has grown up" {
     expect (record.notes + record.party_notes).contains("no nuts")
   }
 }
+
+test "a yes with a plus-one after it means what it does alone, for a party that has one" {
+  names = each("Sue Hill +1", "Sue and Tom Hill and guest")
+  accepted = each("yes", "Attending", "will be there")
+  plus_one = each(" +1", "+1", " plus one", " (+1)", " - plus one")
+  party = party_of(Entry { row: 2, names, replies: accepted + plus_one })
+  expect party.people.all(person => person.is_attending()) and party.notes.is_empty()
+
+  // Other replies may be for the companion alone.
+  other = party_of(Entry { row: 2, names, replies: copy each("yes for +1", "no +1") })
+  expect other.people[0].status == :awaiting
+}
