@@ -33,7 +33,7 @@ It understands English such as this:
 | Column | Examples |
 |-|-|
 | Guests | Ana, Luis and Mia Ortega · Mr and Mrs John Hill · Sue Hill +1 · The Lee family · Sue Hill (vegan) and kids Mia and Leo |
-| RSVP | yes · regrets · 3 attending · Ana only · yes, Luis can't come |
+| RSVP | yes · yes +1 · regrets · 3 attending · Ana only · yes, Luis can't come |
 | Meals | 2 fish 1 beef · fish for Ana · all beef, kids child's meal · Luis beef (well done) · Mia tbc |
 | Notes | Ana no nuts · vegan (Luis) · one of us is coeliac |
 

@@ -133,8 +133,12 @@ fn Cursor.read_without_subject(
   }
 
   if count is none { count = @read_after(cursor => cursor.read_count()) }
+  adds_guest = words.key_at(@phrase, if @key() is "(" | "-" { @at + 1 } else { @at }) == "plus"
   subject = @read_after(cursor => cursor.read_trailing_subject(directory))
     else return Statement { choice, count }
+
+  // "Yes +1" accepts for a companion as well, and not instead.
+  if adds_guest and choice == :reply(:yes) and count is none { return Statement { choice } }
   if count is some(number) and number != subject.people.size { return none }
   Statement { choice, subject }
 }
