@@ -32,8 +32,9 @@ Names
 - Names in brackets after a group, as in "kids (Mia, Leo)", are its members. They're kept as a note too,
   and queried, if they're one word, outnumber the group, or have a word that notes use ("Priya Jain").
   Brackets with only such words, as in "+1 (Jain)" or "guest (Soft Foods)", name nobody.
-- After "and 2 kids" and a comma, first names that end the cell are its members if they're as many.
-  Groups that are listed under a family, as in "family of 4: Tom, Sue and 2 kids", are among its number.
+- After "and 2 kids" or "and her husband" and a comma, first names that end the cell are the group's
+  members, if they're as many.
+- Groups that are listed under a family, as in "family of 4: Tom, Sue and 2 kids", are among its number.
 - Any name but the first is queried if it ends in a word for a person, as "Lady Friend" does. "TBC" is
   no part of a name.
 - "Sue Hill (+1)" and "(and 2 kids)" add seats. "Sue Hill (guest)" is only queried, and so is "(+1)"

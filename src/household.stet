@@ -454,7 +454,8 @@ fn role_in(aside: [Word], role: Role, is_bare_age: Bool) -> Role? {
   has_age_word = aside.any(word => age_words.has(word.key))
   if not (role.is_young or is_bare_age or has_age_word) { return none }
   if role == :baby and not has_age_word { return role }
-  [age] = aside.filter_map(word => word.count()) else return if role.is_young { role } else { none }
+  [age] = aside.filter(word => word.is_plain_number()).filter_map(word => word.count())
+    else return if role.is_young { role } else { none }
   years = if aside.any(word => word.key.starts_with("month")) { age / 12 } else { age }
   if years < 2 {
     :baby

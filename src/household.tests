@@ -339,6 +339,7 @@ test "a name after a group and a comma may be someone else" {
   expect shown("Sue Hill and 2 kids, Tom Lee") == "Sue Hill, <child>, <child>, Tom Lee"
   expect shown("Sue Hill and 2 kids, Tom") == "Sue Hill, <child>, <child>, Tom"
   expect shown("Sue Hill and her son, Grandma") == "Sue Hill, <child>, Grandma"
+  expect shown("Sue Hill {each("+1", "and guest")}, Tom") == "Sue Hill, <companion>, Tom"
   expect shown("Sue Hill, a baby, Tom") == "Sue Hill, <baby>, Tom"
 }
 
@@ -403,3 +404,6 @@ test "an age says who is a baby, a child or an adult, whatever they're called" (
   guests = read("Tom Hill and {called} Mia ({age})", none, samples.sample_titles()).guests
   expect guests[1].role == if years < 2 { Role.baby } else if years < 13 { :child } else { :adult }
 }
+
+expect shown("Sue Hill and her husband, Tom") == "Sue Hill, Tom <companion>"
+expect shown("Sue Hill and son Leo (x1)") == "Sue Hill, Leo Hill <child>"

@@ -68,7 +68,10 @@ fn find_members(segments: [Segment], titles: Titles) -> Int? {
   at = try segments.find_last_where(segment => groups.read(segment.words) is not none)
   group = try groups.read(segments[at].words)
   members = segments[at + 1..]
-  are_members = group.role != :relative
+
+  // Tom is as likely another guest in "Sue Hill +1, Tom", but not in "and her husband, Tom".
+  is_someones = segments[at].words[0].key is "his" | "her" | "their"
+  are_members = (group.role.is_young or (group.role == :companion and is_someones))
     and group.size == segments[at].words.size
     and segments[at].mark is "and" | "plus" | "with"
     and members.first()?.mark == ","
