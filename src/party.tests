@@ -431,6 +431,8 @@ table Shared | text: Str {
   pronoun    | "he has a nut allergy"
   one        | "one vegan"
   counted    | "2 gluten free"
+  times      | "vegan x2"
+  free_times | "gluten free x 2"
 }
 
 test "a note that may be someone else's isn't only on the record of the name beside it" {
@@ -501,6 +503,8 @@ table Predicate | text: Str {
   plain         | " is coeliac"
   owning        | " has a nut allergy"
   negative      | " can't eat kumquats"
+  terse         | " no nuts"
+  diet          | " gluten free"
   contracted    | "'s allergic to nuts"
   curly         | "’s vegan"
   possessive    | "'s nut allergy is severe"
