@@ -79,7 +79,7 @@ Notes
 - An order by diet, as in "Ana vegetarian", is a note as well.
 - A note beside a name is flagged on the party if it speaks of someone else or counts people, as in
   "Sue (husband is vegan) +1" or "Sue fish (one vegan)". Any unknown word may be someone else if
-  something is said of it, as in "hubby is vegan" or "Zed's allergic".
+  something is said of it, as in "hubby is vegan", "Zed's allergic" or "Zed no nuts".
 - "The kids" means nobody in particular if the party has unnamed family members, or someone whose age is
   given as 13 or over.
 - A column of notes never orders a meal or changes a reply.

@@ -99,20 +99,28 @@ fn starts_with_someone(phrase: [Word], directory: Directory) -> Bool {
     or directory.starts_mention(phrase)
     or groups.nouns.match_start(phrase) is not none
     or (first.count() is not none and diet.starts_note(phrase[1..]))
+    or starts_with_counted_diet(phrase)
     or starts_with_subject(phrase)
 }
 
 // These may come before a verb without being its subject, as in "Ana is vegan and can't eat nuts".
 const leads = words.word_set("and but or it this that which who now still only never strictly")
 
-// Whether the words begin with a subject of their own, as "hubby is vegan" and "Zed's allergic" do.
+// Whether the words begin with a subject of their own, as "hubby is vegan" and "Zed no nuts" do.
 // No list has every way to call someone, so any word counts unless it's known to be something else.
 fn starts_with_subject(phrase: [Word]) -> Bool {
   first = phrase[0]
   if leads.has(first.key.trim_suffix("s")) or leads.has(first.key) { return false }
   if first.is_possessive() { return diet.is_dietary(phrase[1..]) }
-  verbs.has(words.key_at(phrase, 1))
+  (verbs.has(words.key_at(phrase, 1)) or diet.starts_request(phrase[1..]))
     and first.starts_with_letter()
     and not verbs.has(first.key)
-    and not diet.is_related(first)
+    and not diet.is_plain_at(phrase, 0)
+}
+
+// Whether the words begin with a diet and a count, as "vegan x2" does. "EpiPen x2" counts pens.
+fn starts_with_counted_diet(phrase: [Word]) -> Bool {
+  if not (diet.starts_note([phrase[0]]) or diet.is_reaction(phrase[0])) { return false }
+  count = phrase.get(if words.key_at(phrase, 1) is "x" | "×" { 2 } else { 1 })?.count()
+  phrase[0].key != "epipen" and (count else 1) > 1
 }
