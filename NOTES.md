@@ -1,6 +1,16 @@
 # Notes
 
 ## Open questions
+- **Should "Sue and Tom yes, cancelled" be queried?** What's said of a person outranks what's said of
+  everyone, so for now both are attending, with no question. So is Sue with the reply "no" and the meals
+  "Sue confirmed". The other way is to leave them awaiting a reply, which "no, Sue only" would be too.
+- **In the cell of meals, is the fish in "Ana allergic to nuts, Luis fish" an order or an allergy?** For
+  now it's an order, and Luis is served it with no question. Asking would hold up every such row.
+- **Should a name that's also an everyday word own a note?** For now "Hazel nut allergy" is Hazel's, and
+  "allergy: lamb" is Sue Lamb's, if they're in the party. The other way is to flag all of their notes.
+- **How many people are "Sue Hill and her husband, Tom Hill" and "Ortega, Ana"?** For now three and two,
+  since a spare seat raises a question and a missing one doesn't. "Tom Hill and Son Nguyen" is Tom and
+  his child, Nguyen Hill, with no question.
 - **Should a dietary note with an unknown word, in the reply cell, leave a party awaiting a reply?**
   Nothing tells "Ana no nuts, away" from "Ana no nuts, kumquats". For now both wait, so that rule 7
   holds, and so does "Sorry" alone. The price is that "Ana is vegan, as is Luis" waits too.

@@ -22,11 +22,12 @@ questions, with 2 for a wrong option or an unusable input, and with 3 if it coul
 ## The inputs
 All three are UTF-8 CSV, with headings in the first row. example/ has one of each.
 
-**The guest list** needs a column headed Guests or Names. It may also have Party size, RSVP, Meals,
-and any number of columns of notes. Common variants of those headings work too. Contact details
-(Address, Email, Phone, Postcode) are left out. Any other column might hold an allergy, so it's read
-as notes unless you pass `--ignore HEADING`. With no column of replies everyone is attending, so such a
-list is refused if another heading speaks of replies, as "Are you coming?" does.
+**The guest list** needs a column headed Guests or Names. It may also have Party size, RSVP, Meals, and
+any number of columns of notes. Common variants of those headings work too. Contact details (Address,
+Email, Phone, Postcode) are left out. If two columns could hold the names, as Household and Names
+could, the first does. Any other column might hold an allergy, so it's read as notes unless you pass
+`--ignore HEADING`. With no column of replies everyone is attending, so such a list is refused if
+another heading speaks of replies, as "Are you coming?" does.
 
 It understands English such as this:
 
@@ -100,7 +101,7 @@ understood to say. They cover runs that finish. The numbers are those of the rul
   everyone attending without a meal, a name or a surname ("Aunt Sue" needs none).
 - **An order can't outvote a reply (7).** Once a reply is judged not to be understood, nothing in the
   cell of meals can make anyone attending, even "confirmed". It's always judged so if it has a note that
-  was marked as unread. Otherwise, someone whose replies by name all agree gets that reply.
+  was marked as unread. Apart from that, someone whose replies by name all agree gets that reply.
 - **The files are saved.** Each of the four is made from every row, and a run only succeeds after it
   has saved all four.
 
@@ -110,15 +111,17 @@ party, and every dish that's served is on the menu.
 **Only tested,** on examples and on generated rows:
 - Reading the CSV files and their columns, and cutting a cell into words.
 - The cell of names: separating people, sharing surnames, inventing no name, and finding its notes.
-- What a clause means, whether it's dietary, and who owns a note.
+- What a clause means, whether it's dietary, and who owns a note. An allergy that's misread as an order
+  would be served, and would be in no note, without breaking any proof.
+- Asking about a dish that a note rules out.
 - Judging a reply that has a dietary note or a "sorry" in it, and the other rules with limits above.
 - Sharing out counted dishes, and serving no more of each than were ordered. So are replies and orders
   for a group or for everyone, and an order standing in for a blank reply.
 - Laying out the CSV files and the kitchen's tables, the wording of the questions, and saving each file
   under its own name. A test reads all four back and checks the seven rules on them.
 
-It goes by word lists, so read the cards before you print them. A capitalized note that it doesn't
-know may be taken for a name, and so lost. That happens outside brackets, as in "Sue Hill, Bell Peppers" or
+It goes by word lists, so read the cards before you print them. A capitalized note that it doesn't know
+may be taken for a name, and so lost. That happens outside brackets, as in "Sue Hill, Bell Peppers" or
 "Sue Hill Okra", and for several words in brackets after a group, as in "Sue Hill +1 (Bell Peppers)".
 "Ortega, Ana" is taken for two people. An extra guest shows up as a wrong party size, if the list gives
 one.
