@@ -401,3 +401,20 @@ test "\"yes +1\" accepts for the guest who was invited, too" with scenarios {
     "Guest of Sue Hill,,,,,companion,attending,Sea bass,,",
   ]
 }
+
+test "an allergy isn't put on one guest because their name is the food" with scenarios {
+  expect unpacked([
+    "Hazel and Tom Hill,2,yes,2 fish,Hazel nut allergy",
+    "Sue Lamb and Sam Reed,2,yes,2 fish,allergy: lamb",
+    "Hazel and Luis Ortega,2,yes,2 fish,Hazel no nuts",
+  ])
+    == [
+      "6 people, 6 attending, 3 notes, 2 questions",
+      "Hazel Hill,,Hazel,Hill,,adult,attending,Sea bass,,Hazel nut allergy",
+      "Tom Hill,,Tom,Hill,,adult,attending,Sea bass,,Hazel nut allergy",
+      "Sue Lamb,,Sue,Lamb,,adult,attending,Sea bass,,allergy: lamb",
+      "Sam Reed,,Sam,Reed,,adult,attending,Sea bass,,allergy: lamb",
+      "Hazel Ortega,,Hazel,Ortega,,adult,attending,Sea bass,Hazel no nuts,",
+      "Luis Ortega,,Luis,Ortega,,adult,attending,Sea bass,,",
+    ]
+}
