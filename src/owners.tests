@@ -54,3 +54,8 @@ test "a lone guest owns a note unless it speaks of someone else" {
   expect owners_of("her husband is vegan", "Sue Hill") is none
   expect owners_of("vegan", "") is none
 }
+
+test "a name that's only like a food, or is part of a longer one, makes an owner" {
+  expect owners_of(each("Hazel no nuts", "Hazel: nut allergy"), "Hazel and Tom Hill") == [0]
+  expect owners_of(each("Sue Lamb no nuts", "Mrs Lamb no nuts"), "Mrs Sue Lamb, Tom Hill") == [0]
+}

@@ -582,3 +582,61 @@ test "a yes with a plus-one after it means what it does alone, for a party that 
   other = party_of(Entry { row: 2, names, replies: copy each("yes for +1", "no +1") })
   expect other.people[0].status == :awaiting
 }
+
+// `food` is spelled with one of the guest's names.
+table Namesake | guest: Str     | food: Str {
+  surname      | "Mrs Sue Lamb" | "lamb"
+  first_name   | "Honey Lee"    | "Honey"
+  plural       | "Sue Oats"     | "oats"
+  in_dishes    | "Sue Salmon"   | "salmon"
+  joined       | "Hazel Lee"    | "Hazel nut"
+  joined_many  | "Coco Lee"     | "coco nuts"
+  hyphenated   | "Shell Lee"    | "Shell fish-free"
+  two_words    | "Red Lee"      | "red meat"
+}
+
+table Mentioning | before: Str     | after: Str {
+  allergy        | ""              | " allergy"
+  listed         | ""              | " or egg allergy"
+  bracketed      | ""              | " (allergic)"
+  warned         | ""              | " - anaphylactic"
+  headed         | "allergy: "     | ""
+  determined     | "allergy: the " | ""
+  dashed         | "can't eat - "  | ""
+  explained      | "EpiPen for "   | ""
+  aside          | "allergic ("    | ")"
+  with_owner     | "Tom and "      | " - allergic"
+}
+
+test "a note about a food is flagged on the party, even if a guest is called that" (
+  namesake: Namesake,
+  mentioning: Mentioning,
+) {
+  names = "Tom Hill, {namesake.guest} and Sam Reed"
+  note = mentioning.before + namesake.food + mentioning.after
+  for entry in [
+    Entry { row: 2, names, replies: "yes, {note}" },
+    Entry { row: 2, names, meals: note },
+    Entry { row: 2, names, notes: [guest_list.NoteCell { text: note }] },
+  ] {
+    expect records.for_everyone(party_of(entry)).all(record => record.party_notes.contains(note))
+  }
+}
+
+test "a name that's a food doesn't own the note in an order" {
+  cell = each("lamb, fish (nut allergy)", "vegetarian - lamb")
+  expect notes_of(Entry { row: 2, names: "Sue Lamb and Tom Hill", meals: cell }) == ["{cell} []"]
+}
+
+test "a guest who is called after a food owns a note that can only mean them" (namesake: Namesake) {
+  names = "{namesake.guest} and Tom Hill"
+  note =
+    each("{namesake.guest} no nuts", "{namesake.guest}: nut allergy", "GF for {namesake.guest}")
+  cells: List<guest_list.NoteCell> = [guest_list.NoteCell { text: note }]
+  expect notes_of(Entry { row: 2, names, notes: cells }) == ["{note} [0]"]
+
+  // With nobody else in the party, it can't be anyone else's.
+  for cell in ["{namesake.food} allergy", "{namesake.food} vegetarian"] {
+    expect notes_of(Entry { row: 2, names: namesake.guest, meals: cell }) == ["{cell} [0]"]
+  }
+}
