@@ -6,8 +6,6 @@
   "Sue confirmed". The other way is to leave them awaiting a reply, which "no, Sue only" would be too.
 - **In the cell of meals, is the fish in "Ana allergic to nuts, Luis fish" an order or an allergy?** For
   now it's an order, and Luis is served it with no question. Asking would hold up every such row.
-- **Should a name that's also an everyday word own a note?** For now "Hazel nut allergy" is Hazel's, and
-  "allergy: lamb" is Sue Lamb's, if they're in the party. The other way is to flag all of their notes.
 - **How many people are "Sue Hill and her husband, Tom Hill" and "Ortega, Ana"?** For now three and two,
   since a spare seat raises a question and a missing one doesn't. "Tom Hill and Son Nguyen" is Tom and
   his child, Nguyen Hill, with no question.
@@ -25,7 +23,8 @@
 
 ## Rules that must always hold
 1. A dietary note is never dropped, even when its owner has cancelled.
-2. A note with no clear owner stays flagged on the whole party.
+2. A note with no clear owner stays flagged on the whole party. That includes one that could be about
+   either of two guests.
 3. Everyone on the list gets one record. An unnamed companion or family member gets a seat, and no
    invented name.
 4. Assigned and undecided meals add up to the number attending.

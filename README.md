@@ -53,6 +53,10 @@ is asked to explain, such as "sadly not", anyone without an understood reply is 
 - So does "Sorry", unless it's beside a reply, an order or something that a guest can't eat.
 - Unknown words don't undo an understood reply: "yes, now away" is attending, and is queried.
 
+**Notes.** A name that's a known food, by itself or joined to the next word, doesn't make an owner. So
+"Hazel nut allergy", "allergy: lamb" and "Honey no nuts" are flagged on the party, unless it's a party of
+one. "Hazel no nuts", "Hazel: nut allergy", "Sue Lamb no nuts" and "Mrs Lamb no nuts" have their owners.
+
 **Ages.** In a cell that gives a surname, a number alone in brackets straight after a first name is an
 age, as in "Tom and Becky Marsh, Olivia (7)". Write "(age 7)" in these cases, where it's kept as a note:
 - It's the cell's only number alone in brackets, and equals the number of people on the row, as in

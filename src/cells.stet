@@ -302,7 +302,10 @@ fn Reader.owners_of(self, run: Run, request: [Word]) -> List<Size> {
   }
 
   [statement] = run.statements else return []
-  if statement.subject is some(subject) { return subject.people }
+  if statement.subject is some(subject) {
+    return if @directory.party_size == 1 { subject.people } else { subject.owners() else [] }
+  }
+
   is_for_all = (statement.count else 1) == @directory.party_size
   if is_for_all { @directory.everyone().people } else { [] }
 }

@@ -76,6 +76,24 @@ table excluded_by(stem: Str) -> Text {
   else                              => ""
 }
 
+const foods_in_dishes = words.word_set("{meats} {fish} {shellfish} {dairy}")
+
+fn is_known_food(key: Str) -> Bool {
+  [key, key.trim_suffix("s")].any(form => foods.has(form) or foods_in_dishes.has(form))
+}
+
+// If the words begin with a food that's in any list here, returns how many of them spell it. That's
+// two for "hazel nuts", "hazel nut-free" and "red meat".
+pub fn food_size(phrase: [Word]) -> Size? {
+  first = try phrase.first()
+  if not first.starts_with_letter() { return none }
+  if is_known_food(first.key) { return 1 }
+  second = try phrase.get(1)
+  if not second.starts_with_letter() { return none }
+  start = if first.key is "raw" | "red" { "" } else { first.key }
+  if is_known_food(start + second.key.cut('-').0) { 2 } else { none }
+}
+
 // Returns the words of a note, any of which may be a food, and the foods that those take in.
 pub fn foods_to_avoid(note: [Word]) -> List<Text> {
   named = stems(note)

@@ -1,4 +1,5 @@
 // Finds who is meant by "Ana", "Mr and Mrs Hill", "the kids" or "everyone" within one party.
+import ./diet
 import ./household { Guest }
 import ./names { Name }
 import ./words { Phrasebook, Word }
@@ -11,7 +12,13 @@ pub table Reach | rank: Int {
 }
 
 // `people` holds positions in the party. It's empty for words that could mean several of them.
-pub data Subject { people: List<Size>, reach: Reach }
+// `may_be_food` says that one of the names spells a food, as in "lamb" and "Hazel nut".
+pub data Subject { people: List<Size>, reach: Reach, may_be_food: Bool = false }
+
+// Returns the owners of a note that's said of this subject, or none if it may be anyone's.
+pub fn Subject.owners(self) -> List<Size>? {
+  if @may_be_food { none } else { @people }
+}
 
 // A subject, and the number of words that spelled it.
 pub data Mention { subject: Subject, size: Size }
@@ -109,6 +116,7 @@ pub fn Directory.read(self, phrase: [Word]) -> Mention? {
     if at == mention.size { break }
     next = @read_one(phrase[at..]) else break
     for person in next.subject.people { mention.subject.people.push_unique(person) }
+    if next.subject.may_be_food { mention.subject.may_be_food = true }
     if next.subject.reach.rank < mention.subject.reach.rank {
       mention.subject.reach = next.subject.reach
     }
@@ -123,7 +131,8 @@ fn Directory.read_one(self, phrase: [Word]) -> Mention? {
   start = if words.key_at(phrase, 0) is "the" | "his" | "her" | "their" | "our" { 1 } else { 0 }
   found = try @forms.match_start(phrase[start..])
   if found.meaning.people.is_empty() { return none }
-  Mention { subject: found.meaning, size: start + found.size }
+  may_be_food = diet.food_size(phrase[start..]) is some(size) and size >= found.size
+  Mention { subject: Subject { ..found.meaning, may_be_food }, size: start + found.size }
 }
 
 // Whether the words begin with a way to refer to someone, even an ambiguous one.

@@ -32,7 +32,7 @@ fn leading_owners(note: [Word], directory: Directory) -> List<Size>? {
   if diet.is_reaction(first) { return none }
   is_about_them = first.key is ":" | "-" | "(" | "," or verbs.has(first.key) or is_known(rest)
   if is_about_them and is_about_nobody_else(rest, directory) {
-    mention.subject.people
+    mention.subject.owners()
   } else {
     none
   }
@@ -49,7 +49,7 @@ fn trailing_owners(note: [Word], directory: Directory) -> List<Size>? {
     return none
   }
 
-  if is_about_nobody_else(note[..mark], directory) { mention.subject.people } else { none }
+  if is_about_nobody_else(note[..mark], directory) { mention.subject.owners() } else { none }
 }
 
 // Whether the words begin with a food or something dietary.
