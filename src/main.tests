@@ -418,3 +418,19 @@ test "an allergy isn't put on one guest because their name is the food" with sce
       "Luis Ortega,,Luis,Ortega,,adult,attending,Sea bass,,",
     ]
 }
+
+test "a yes by name doesn't quietly undo a refusal" with scenarios {
+  expect unpacked([
+    `Sue and Tom Hill,2,"Sue and Tom yes, cancelled",2 fish,`,
+    "Eve Reed,1,no,Eve confirmed,",
+    `Ana and Luis Ortega,2,"no, Ana only",fish,`,
+  ])
+    == [
+      "5 people, 1 attending, 0 notes, 3 questions",
+      "Sue Hill,,Sue,Hill,,adult,awaiting reply,,,",
+      "Tom Hill,,Tom,Hill,,adult,awaiting reply,,,",
+      "Eve Reed,,Eve,Reed,,adult,awaiting reply,,,",
+      "Ana Ortega,,Ana,Ortega,,adult,attending,Sea bass,,",
+      "Luis Ortega,,Luis,Ortega,,adult,not coming,,,",
+    ]
+}
