@@ -114,6 +114,19 @@ pub fn unpack(entry: Entry, titles: Titles, vocabulary: Vocabulary) -> Party {
     }
   }
 
+  // A party that has refused as a whole is never all attending.
+  claim if not result.people.is_empty()
+      and replies.is_refused_for_all(read.statements(), result.people.size) {
+    any person in result.people { not person.is_attending() }
+  }
+
+  // Someone for whom the cell of replies refuses only attends if that cell also accepts for them.
+  claim every at, person in result.people {
+    if person.is_attending() and replies.is_refused_for(read.reply_cell.statements, at) {
+      replies.may_accept(read.reply_cell.statements, at)
+    }
+  }
+
   // A dish or a reply by name reaches its person, unless it's a "yes" that the last claim rules
   // out.
   claim every at, person in result.people {

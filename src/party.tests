@@ -640,3 +640,63 @@ test "a guest who is called after a food owns a note that can only mean them" (n
     expect notes_of(Entry { row: 2, names: namesake.guest, meals: cell }) == ["{cell} [0]"]
   }
 }
+
+// Each accepts for all of `family`.
+table Acceptance | text: Str {
+  plain          | "yes"
+  listed         | "Ana, Luis and the kids yes"
+  one_by_one     | "Ana yes, Luis coming, kids confirmed"
+  only           | "only Ana and Luis and the kids"
+  counted        | "4 attending"
+}
+
+table Refusal | text: Str {
+  cancelled   | "cancelled"
+  declined    | "not coming"
+  everyone    | "we have dropped out"
+  explained   | "regrets (illness)"
+  counted     | "4 cancelled"
+  nobody      | "0 attending"
+}
+
+test "a party that both accepts and refuses as a whole has nobody attending, and is queried" (
+  acceptance: Acceptance,
+  refusal: Refusal,
+) {
+  (yes, no) = (acceptance.text, refusal.text)
+  for (reply_cell, meal_cell) in [
+    ("{yes}, {no}", "4 fish"),
+    ("{no}; {yes}", ""),
+    ("{yes}, {no}", "Ana confirmed"),
+    (copy yes, no),
+  ] {
+    party = party_of(Entry { row: 2, names: family, replies: reply_cell, meals: meal_cell })
+    expect party.people.all(person => person.status == :awaiting)
+    expect party.has_unclear_replies
+  }
+}
+
+test "a yes isn't enough when a refusal follows it after a mark" {
+  accepted = each("yes", "Ana, Luis and the kids coming")
+  refused = each("cancelled", "all not coming", "no")
+  cell = accepted + each(" - {refused}", ": {refused}", " ({refused})")
+  expect attendance_of(cell, "4 fish").all(reply => reply == "awaiting reply")
+}
+
+test "a yes among the meals leaves someone awaiting a reply if the reply refused for them" {
+  reply_cell = each("no", "0", "4 declined", "Ana only", "no, Ana yes", "Ana yes, 1 attending")
+  without = attendance_of(reply_cell, "")
+  expect without[1] == "not coming"
+  meal_cell = each("Luis confirmed", "fish, Luis is coming")
+  expect attendance_of(reply_cell, meal_cell)[1] == "awaiting reply"
+  expect (attendance_of(reply_cell, meal_cell)[0] == "attending") == (without[0] == "attending")
+}
+
+test "a yes by name still counts where it undoes no refusal, or only a part of one" {
+  expect attendance_of("no, Ana only", each("", "Ana confirmed", "Luis confirmed"))[0]
+    == "attending"
+  expect attendance_of("no, Ana only", "")[1..].all(reply => reply == "not coming")
+  expect attendance_of(each("", "maybe", "kids no"), "Ana confirmed")[0] == "attending"
+  expect attendance_of(each("yes - no nuts", "yes (none)", "yes - can't come early"), "")
+    .all(reply => reply == "attending")
+}

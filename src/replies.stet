@@ -42,6 +42,24 @@ pub spec fn is_own_reply(said: [Statement], reply: Reply, person: Int) -> Bool {
     }
 }
 
+// Whether a refusal without a count takes in this person, as "no" and "kids can't come" may.
+pub spec fn is_refused_for(said: [Statement], person: Int) -> Bool {
+  any statement in said {
+    statement.choice == :reply(:no)
+      and statement.count is none
+      and (statement.subject is none or statement.is_about(person))
+  }
+}
+
+// Whether refusals take in everyone, or a count does, as "0 attending" and "2 cancelled" may.
+pub spec fn is_refused_for_all(said: [Statement], party_size: Int) -> Bool {
+  (every person in 0..party_size { is_refused_for(said, person) }) or any statement in said {
+    statement.count is some(count)
+      and ((statement.choice == :reply(:yes) and count == 0)
+        or (statement.choice == :reply(:no) and count >= party_size))
+  }
+}
+
 // `everyone` is the whole party.
 pub fn assign(said: [Statement], everyone: Subject, cell: ReplyCell) -> Attendance {
   claim result.replies.size == everyone.people.size
