@@ -1,9 +1,6 @@
 # Notes
 
 ## Open questions
-- **Should "Sue and Tom yes, cancelled" be queried?** What's said of a person outranks what's said of
-  everyone, so for now both are attending, with no question. So is Sue with the reply "no" and the meals
-  "Sue confirmed". The other way is to leave them awaiting a reply, which "no, Sue only" would be too.
 - **In the cell of meals, is the fish in "Ana allergic to nuts, Luis fish" an order or an allergy?** For
   now it's an order, and Luis is served it with no question. Asking would hold up every such row.
 - **How many people are "Sue Hill and her husband, Tom Hill" and "Ortega, Ana"?** For now three and two,
@@ -31,6 +28,7 @@
 5. Nobody is served a dish that their party didn't order.
 6. If a row doesn't match its stated party size, the couple is asked.
 7. An order never makes someone attending when their party's reply wasn't understood.
+8. A party that has refused as a whole is never all counted as attending.
 
 ## Other rules
 Names
@@ -64,8 +62,9 @@ Replies and meals
 - The party size may be the number invited or the number coming.
 - "One fish, one beef" for two named people is undecided, since the cards can't say whose is whose.
   The kitchen is told of those dishes beside its totals.
-- What's said of a person outranks what's said of a group, and that outranks what's said of everyone.
-  A contradiction leaves the reply or the meal open, and is queried.
+- What's said of a person outranks what's said of a group, and that outranks what's said of everyone,
+  within rule 8 and the limits in README.md. A contradiction leaves the reply or the meal open, and is
+  queried.
 - "2 attending" in a party of three leaves all three awaiting a reply, until the row says who.
 - Only those attending have a meal. A baby's counts as undecided, so put "No meal" on the menu if
   that's a choice.

@@ -51,7 +51,12 @@ is asked to explain, such as "sadly not", anyone without an understood reply is 
 - A note is only dietary if it knows every word of it. So "too pregnant to fly" and "Ana no nuts,
   away" leave a party awaiting a reply, and so does an unknown food, as in "Ana no kumquats".
 - So does "Sorry", unless it's beside a reply, an order or something that a guest can't eat.
-- Unknown words don't undo an understood reply: "yes, now away" is attending, and is queried.
+- Unknown words don't undo an understood reply: "yes, now away" is attending, and is queried. So is
+  "yes, sadly cancelled", but "yes - cancelled" and "yes (cancelled)" leave the party waiting.
+- If a refusal for the whole party would leave everyone attending, as in "Sue and Tom yes, cancelled",
+  they're all awaiting a reply, and it's queried. "no, Sue only" seats Sue and declines Tom.
+- A yes in the cell of meals can't overrule a refusal in the reply. With the reply "no" and the meals
+  "Sue confirmed", Sue is awaiting a reply.
 
 **Notes.** A name that's a known food, by itself or joined to the next word, doesn't make an owner. So
 "Hazel nut allergy", "allergy: lamb" and "Honey no nuts" are flagged on the party, unless it's a party of
@@ -105,7 +110,12 @@ understood to say. They cover runs that finish. The numbers are those of the rul
   everyone attending without a meal, a name or a surname ("Aunt Sue" needs none).
 - **An order can't outvote a reply (7).** Once a reply is judged not to be understood, nothing in the
   cell of meals can make anyone attending, even "confirmed". It's always judged so if it has a note that
-  was marked as unread. Apart from that, someone whose replies by name all agree gets that reply.
+  was marked as unread.
+- **A refusal isn't lost (8).** If the row was read as refusing for the whole party, in words or by a
+  count, they aren't all attending. Nobody attends whom the cell of replies alone would have declined.
+- **A reply by name reaches its person,** if their replies by name all agree. A yes may leave them
+  awaiting a reply, but only if everyone would be attending against a refusal for the whole party, or if
+  it's only in the cell of meals, and the reply refuses for them or wasn't understood.
 - **The files are saved.** Each of the four is made from every row, and a run only succeeds after it
   has saved all four.
 

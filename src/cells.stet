@@ -216,11 +216,19 @@ fn understand(
   has_mark = rest[0].key is "(" | "-" | ":"
   is_safe = match last.choice {
     :reply(:no) => has_mark
+    :reply(:yes) if has_mark => not is_refusal_for_all(rest[1..], directory)
     :reply(_) => has_mark or starts_request(rest)
     else => starts_request(rest) or (not last.is_bare() and directory.starts_mention(rest))
   }
 
   if is_safe { run } else { none }
+}
+
+// Whether the words only take back the yes before them, as in "yes (both cancelled)".
+fn is_refusal_for_all(phrase: [Word], directory: Directory) -> Bool {
+  rest = phrase.filter(word => word.key != ")")
+  mention = directory.read(rest) else return vocabulary.is_refusal(rest)
+  mention.subject.reach == :everyone and vocabulary.is_refusal(rest[mention.size..])
 }
 
 // Reads "2", "just Ana" or "Ana only".

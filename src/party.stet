@@ -73,6 +73,10 @@ spec fn reply_of(status: Status) -> Reply {
 
 pub fn unpack(entry: Entry, titles: Titles, vocabulary: Vocabulary) -> Party {
   spec read = read_row(entry, titles, vocabulary)
+  spec judgment = replies.judge(entry.replies, read.reply_cell, vocabulary, read.directory)
+  spec by_reply_cell =
+    replies.assign(read.reply_cell.statements, read.directory.everyone(), judgment)
+  spec by_both_cells = replies.assign(read.statements(), read.directory.everyone(), judgment)
 
   // Each guest who was found is one person, with the name that they were found with or none.
   claim result.people.size == read.household.guests.size
@@ -122,13 +126,18 @@ pub fn unpack(entry: Entry, titles: Titles, vocabulary: Vocabulary) -> Party {
 
   // Someone for whom the cell of replies refuses only attends if that cell also accepts for them.
   claim every at, person in result.people {
-    if person.is_attending() and replies.is_refused_for(read.reply_cell.statements, at) {
+    if person.is_attending()
+        and replies.is_refused_for(read.reply_cell.statements, at, result.people.size) {
       replies.may_accept(read.reply_cell.statements, at)
     }
   }
 
-  // A dish or a reply by name reaches its person, unless it's a "yes" that the last claim rules
-  // out.
+  // Nor does anyone attend whom that cell alone would have declined, even by a count.
+  claim every at, person in result.people {
+    if by_reply_cell.replies[at] == :no { not person.is_attending() }
+  }
+
+  // A dish by name reaches its person.
   claim every at, person in result.people {
     every dish: Dish {
       if person.is_attending() and meals.is_own_choice(read.statements(), dish, at) {
@@ -137,14 +146,19 @@ pub fn unpack(entry: Entry, titles: Titles, vocabulary: Vocabulary) -> Party {
     }
   }
 
+  // So does a reply by name, unless it's a "yes" that the claims above rule out.
   claim every at, person in result.people {
     every own: Reply {
-      if replies.is_own_reply(read.statements(), own, at)
-          and (own != :yes
-            or replies.is_own_reply(read.reply_cell.statements, own, at)
-            or replies.judge(entry.replies, read.reply_cell, vocabulary, read.directory)
-              != :not_understood) {
+      if replies.is_own_reply(read.statements(), own, at) {
         reply_of(person.status) == own
+          or (own == :yes
+            and person.status == :awaiting
+            and (by_both_cells.defies_refusal(read.statements())
+              or by_reply_cell.defies_refusal(read.reply_cell.statements)
+              or (not replies.is_own_reply(read.reply_cell.statements, own, at)
+                and (judgment == :not_understood
+                  or by_reply_cell.replies[at] == :no
+                  or replies.is_refused_for(read.reply_cell.statements, at, result.people.size)))))
       }
     }
   }
@@ -153,10 +167,18 @@ pub fn unpack(entry: Entry, titles: Titles, vocabulary: Vocabulary) -> Party {
   guests = row.household.guests
   said = row.statements()
   judged = replies.judge(entry.replies, row.reply_cell, vocabulary, row.directory)
+  var by_reply = replies.assign(row.reply_cell.statements, row.directory.everyone(), judged)
+  by_reply.heed_refusal(row.reply_cell.statements)
   var attendance = replies.assign(said, row.directory.everyone(), judged)
-  if judged == :not_understood {
-    // The "confirmed" in "2 fish, confirmed" may be older than a refusal that we couldn't read.
-    attendance.limit_to(replies.assign(row.reply_cell.statements, row.directory.everyone(), judged))
+  attendance.keep_refusals(by_reply, row.reply_cell.statements)
+
+  // The "confirmed" in "2 fish, confirmed" may be older than a refusal that we couldn't read.
+  if judged == :not_understood { attendance.limit_to(by_reply) }
+  prove if attendance.defies_refusal(said) { by_both_cells.defies_refusal(said) }
+  attendance.heed_refusal(said)
+  prove attendance.replies.size == guests.size
+  prove if not guests.is_empty() and replies.is_refused_for_all(said, guests.size) {
+    any at in 0..guests.size { attendance.replies[at] != :yes }
   }
 
   plan =

@@ -42,22 +42,21 @@ pub spec fn is_own_reply(said: [Statement], reply: Reply, person: Int) -> Bool {
     }
 }
 
-// Whether a refusal without a count takes in this person, as "no" and "kids can't come" may.
-pub spec fn is_refused_for(said: [Statement], person: Int) -> Bool {
+// Whether a refusal takes in this person, as "no" and "kids can't come" may. A count does if it
+// leaves nobody, as "0 attending" does.
+pub spec fn is_refused_for(said: [Statement], person: Int, party_size: Int) -> Bool {
   any statement in said {
-    statement.choice == :reply(:no)
-      and statement.count is none
-      and (statement.subject is none or statement.is_about(person))
+    if statement.count is some(count) {
+      (statement.choice == :reply(:yes) and count == 0)
+        or (statement.choice == :reply(:no) and count >= party_size)
+    } else {
+      statement.choice == :reply(:no) and (statement.subject is none or statement.is_about(person))
+    }
   }
 }
 
-// Whether refusals take in everyone, or a count does, as "0 attending" and "2 cancelled" may.
 pub spec fn is_refused_for_all(said: [Statement], party_size: Int) -> Bool {
-  (every person in 0..party_size { is_refused_for(said, person) }) or any statement in said {
-    statement.count is some(count)
-      and ((statement.choice == :reply(:yes) and count == 0)
-        or (statement.choice == :reply(:no) and count >= party_size))
-  }
+  every person in 0..party_size { is_refused_for(said, person, party_size) }
 }
 
 // `everyone` is the whole party.
@@ -76,6 +75,15 @@ pub fn assign(said: [Statement], everyone: Subject, cell: ReplyCell) -> Attendan
   claim if cell == :not_understood {
     every person, reply in result.replies {
       if reply == :yes { may_accept(said, person) }
+    }
+  }
+
+  // It takes one to outrank a refusal, too.
+  claim every person, reply in result.replies {
+    if reply == :yes
+        and everyone.people[person] == person
+        and is_refused_for(said, person, everyone.people.size) {
+      may_accept(said, person)
     }
   }
 
@@ -121,6 +129,63 @@ pub fn Attendance.limit_to(edit self, other: Attendance) {
   }
 }
 
+// Leaves anyone awaiting a reply whom only the cell of meals has seated, against a refusal.
+// `by_reply` is what came of the statements `in_reply`, which are those in the cell of replies.
+pub fn Attendance.keep_refusals(edit self, by_reply: Attendance, in_reply: [Statement]) {
+  require by_reply.replies.size == @replies.size
+  claim @replies.size == (old @replies).size
+  claim every person, reply in old @replies {
+    @replies[person]
+      == if reply == :yes
+          and by_reply.replies[person] != :yes
+          and (by_reply.replies[person] == :no or is_refused_for(in_reply, person, @replies.size)) {
+            :unsure
+          } else {
+            reply
+          }
+  }
+
+  for person, reply in by_reply.replies {
+    if @replies[person] != :yes or reply == :yes { continue }
+    if reply == :no or has_refusal(in_reply, person, @replies.size) {
+      @replies[person] = :unsure
+      if by_reply.is_unclear { @is_unclear = true }
+    }
+  }
+}
+
+// Whether everyone is attending, although the party has refused as a whole.
+pub spec fn Attendance.defies_refusal(self, said: [Statement]) -> Bool {
+  (every reply in @replies { reply == :yes }) and is_refused_for_all(said, @replies.size)
+}
+
+// Names outrank "cancelled" in "Sue and Tom yes, cancelled", but that would leave it refusing for
+// nobody. So it's a contradiction, as "yes, cancelled" is.
+pub fn Attendance.heed_refusal(edit self, said: [Statement]) {
+  claim @replies.size == (old @replies).size
+  claim every person, reply in old @replies {
+    @replies[person] == if (old self).defies_refusal(said) { :unsure } else { reply }
+  }
+
+  for person, reply in @replies {
+    if reply != :yes or not has_refusal(said, person, @replies.size) { return }
+  }
+
+  @replies = @replies.map(_ => Reply.unsure)
+  if not @replies.is_empty() { @is_unclear = true }
+}
+
+fn has_refusal(said: [Statement], person: Size, party_size: Size) -> Bool {
+  claim result == is_refused_for(said, person, party_size)
+
+  said.any(statement => match (statement.choice, statement.count) {
+    (:reply(:yes), some(count)) => count == 0
+    (:reply(:no), some(count)) => count >= party_size
+    (:reply(:no), none) => statement.subject?.people.has(person) else true
+    else => false
+  })
+}
+
 fn only_replies(said: [Statement]) -> List<Statement> {
   said.filter(statement => statement.choice is :reply(_))
 }
@@ -141,6 +206,12 @@ fn settle(said: [Statement], everyone: Subject) -> Answers {
       if everyone.reach == :everyone and is_own_reply(said, own, person) {
         verdict?.choice == :reply(own)
       }
+    }
+  }
+
+  claim every person, verdict in result.verdicts {
+    if everyone.people[person] == person and is_refused_for(said, person, everyone.people.size) {
+      verdict is not none
     }
   }
 

@@ -27,6 +27,10 @@ const cancellations: Phrasebook<Bool> = Phrasebook.of([(true, cancelling)])
 // A cancellation turns a clause around, as the "not" in "not coming" does.
 pub fn has_cancellation(phrase: [Word]) -> Bool { not cancellations.find_all(phrase).is_empty() }
 
+const refusals: Phrasebook<Bool> = Phrasebook.of([(true, declining), (true, "no, n, no thanks")])
+
+pub fn is_refusal(phrase: [Word]) -> Bool { refusals.get(phrase) is not none }
+
 pub fn for_menu(menu: Menu) -> Vocabulary {
   var in_replies = Phrasebook.of([
     (Choice.reply(:yes), accepting),
