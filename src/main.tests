@@ -434,3 +434,18 @@ test "a yes by name doesn't quietly undo a refusal" with scenarios {
       "Luis Ortega,,Luis,Ortega,,adult,not coming,,,",
     ]
 }
+
+test "a reply after a label such as \"Attending:\" is that reply" with scenarios {
+  expect unpacked([
+    "Ana and Luis Ortega,2,Attending: no,,",
+    "Eve Reed,1,Coming - yes,beef,",
+    "Sam Lee,1,Attending (maybe),,",
+  ])
+    == [
+      "4 people, 1 attending, 0 notes, 1 question",
+      "Ana Ortega,,Ana,Ortega,,adult,not coming,,,",
+      "Luis Ortega,,Luis,Ortega,,adult,not coming,,,",
+      "Eve Reed,,Eve,Reed,,adult,attending,Roast beef,,",
+      "Sam Lee,,Sam,Lee,,adult,awaiting reply,,,",
+    ]
+}
