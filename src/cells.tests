@@ -128,3 +128,33 @@ test "a dish that's turned down isn't ordered" {
   expect reading.statements.is_empty()
   expect reading.notes.map(note => note.text) == [text]
 }
+
+// What comes before and after the answer to a label.
+table Labeling | before: Str | after: Str {
+  colon        | ": "        | ""
+  tight        | ":"         | "."
+  dash         | " - "       | ""
+  long_dash    | "—"         | "!"
+  hyphen       | "-"         | ""
+  equals       | " = "       | ""
+  question     | "? "        | ""
+  two_marks    | "?: "       | ""
+  round        | " ("        | ")"
+  square       | "? ["       | "]"
+}
+
+test "a reply that's only a label and an answer means what the answer does alone" (
+  labeling: Labeling,
+) {
+  answer = each("yes", "No", "MAYBE")
+  cell = each("Attending", "coming") + labeling.before + answer + labeling.after
+  expect shown(:replies, cell) == shown(:replies, answer)
+}
+
+test "a label and an answer among other words aren't read as the answer" {
+  expect shown(:replies, "Attending: no nuts") == "yes, <Attending: no nuts> []"
+  cell = each("Attending no", "Attending: no?", "Ana attending: no", "Attending: no, sorry")
+  reading = read(cell, :replies, samples.sample_vocabulary(), samples.directory_of("Ana and Luis"))
+  expect not reading.statements.any(statement => statement.choice == :reply(:no))
+  expect reading.notes.any(note => note.is_unread)
+}
