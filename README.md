@@ -53,6 +53,8 @@ is asked to explain, such as "sadly not", anyone without an understood reply is 
 - So does "Sorry", unless it's beside a reply, an order or something that a guest can't eat.
 - Unknown words don't undo an understood reply: "yes, now away" is attending, and is queried. So is
   "yes, sadly cancelled", but "yes - cancelled" and "yes (cancelled)" leave the party waiting.
+- A reply that's only "Attending" or "Coming" and then yes, no or maybe means that last word, and is no
+  note. That word has to follow ":", "-", "=" or "?", or be in brackets.
 - If a refusal for the whole party would leave everyone attending, as in "Sue and Tom yes, cancelled",
   they're all awaiting a reply, and it's queried. "no, Sue only" seats Sue and declines Tom.
 - A yes in the cell of meals can't overrule a refusal in the reply. With the reply "no" and the meals
@@ -93,9 +95,10 @@ understood to say. They cover runs that finish. The numbers are those of the rul
 **Proved**
 - **Notes are kept (1).** Every word in a column of notes is in a note, apart from the marks between
   clauses. Each clause of a reply or an order is kept as a note, unless it's a courtesy, or was
-  understood to its last word and has no dietary word that the program knows. Those notes, any found
-  among the names, and a size that isn't a number, are all in the text of kitchen.txt. Each is on the
-  record of each of its owners, whether or not they're coming.
+  understood to its last word and has no dietary word that the program knows, or the whole cell was
+  read as a reply such as "Attending: no". Those notes, any found among the names, and a size that
+  isn't a number, are all in the text of kitchen.txt. Each is on the record of each of its owners,
+  whether or not they're coming.
 - **A note with no owner is flagged (2).** It's on the record of everyone in the party. The kitchen's
   sheet marks it WHOLE PARTY and lists them all, and the couple is asked about it.
 - **One record each (3).** Each guest found in the cell of names has one record, and a place card if

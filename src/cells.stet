@@ -6,7 +6,7 @@ import ./mentions { Directory, Subject }
 import ./notes { Draft, Note }
 import ./owners
 import ./statements { Run, Statement }
-import ./vocabulary { Choice, Vocabulary }
+import ./vocabulary { Choice, Reply, Vocabulary }
 import ./words { Phrasebook, Word }
 
 pub type Kind = replies | meals
@@ -60,18 +60,27 @@ fn choices_for(kind: Kind, vocabulary: Vocabulary) -> read Phrasebook<Choice> {
 }
 
 pub fn read(text: Str, kind: Kind, vocabulary: Vocabulary, directory: Directory) -> Reading {
-  // Each clause ends as a note, unless it's a courtesy or ends as statements with nothing dietary.
-  claim every clause in clauses.split(words.split(text), directory) {
-    is_stated(
-      clause.of(words.split(text)),
-      result.statements,
-      kind,
-      choices_for(kind, vocabulary),
-      directory,
-    ) or is_noted(clause.of(words.split(text)), result.notes)
+  // A cell that's only a labeled reply is that reply. In any other, each clause ends as a note,
+  // unless it's a courtesy or ends as statements with nothing dietary.
+  claim if kind == :replies and labeled_reply(words.split(text)) is some(reply) {
+    result.statements is [only] and only == Statement { choice: :reply(reply) }
+  } else {
+    every clause in clauses.split(words.split(text), directory) {
+      is_stated(
+        clause.of(words.split(text)),
+        result.statements,
+        kind,
+        choices_for(kind, vocabulary),
+        directory,
+      ) or is_noted(clause.of(words.split(text)), result.notes)
+    }
   }
 
   cell = words.split(text)
+  if kind == :replies and labeled_reply(cell) is some(reply) {
+    return Reading { statements: [Statement { choice: :reply(reply) }], notes: [] }
+  }
+
   choices = choices_for(kind, vocabulary)
   var reader = Reader { cell, kind, choices, directory }
   spans = clauses.split(cell, directory)
@@ -107,6 +116,26 @@ pub fn read(text: Str, kind: Kind, vocabulary: Vocabulary, directory: Directory)
   }
 
   reading
+}
+
+// Reads a cell that's only "Attending: no", "Coming (yes)" or the like.
+fn labeled_reply(cell: [Word]) -> Reply? {
+  (label, joined) = words.key_at(cell, 0).cut('-')
+  if label is not "attending" | "coming" { return none }
+  at = try cell.find_last_where(word => word.key is not ")" | "!")
+  if joined is some(answer) {
+    return if at == 0 { plain_reply(answer) } else { none }
+  }
+
+  has_only_marks = at > 1 and cell[1..at].all(word => word.key is ":" | "-" | "?" | "(")
+  if has_only_marks { plain_reply(cell[at].key) } else { none }
+}
+
+table plain_reply(key: Str) -> Reply? {
+  "yes"   => :yes
+  "no"    => :no
+  "maybe" => :unsure
+  else    => none
 }
 
 // Whether the cell of replies that gave this reading may hold a reply that it missed.

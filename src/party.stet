@@ -49,6 +49,8 @@ data Row {
 }
 
 fn read_row(entry: Entry, titles: Titles, vocabulary: Vocabulary) -> Row {
+  claim result.directory.party_size == result.household.guests.size
+
   found = household.read(entry.names, read_size(entry.size), titles)
   labels = label_guests(found.guests, entry.names)
   directory = Directory(found.guests, labels)
@@ -176,7 +178,6 @@ pub fn unpack(entry: Entry, titles: Titles, vocabulary: Vocabulary) -> Party {
   if judged == :not_understood { attendance.limit_to(by_reply) }
   prove if attendance.defies_refusal(said) { by_both_cells.defies_refusal(said) }
   attendance.heed_refusal(said)
-  prove attendance.replies.size == guests.size
   prove if not guests.is_empty() and replies.is_refused_for_all(said, guests.size) {
     any at in 0..guests.size { attendance.replies[at] != :yes }
   }
