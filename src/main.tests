@@ -449,3 +449,16 @@ test "a reply after a label such as \"Attending:\" is that reply" with scenarios
       "Sam Lee,,Sam,Lee,,adult,awaiting reply,,,",
     ]
 }
+
+test "a colon in \"no: nuts\" doesn't take a seat away" with scenarios {
+  expect unpacked([
+    "Ana and Luis Ortega,2,Attending: no,,",
+    "Eve Reed,1,Coming - yes,beef,",
+    "Sam Lee,1,Attending (maybe),,",
+    "Sue and Tom Hill,2,Sue no: nuts,2 fish,",
+  ])[0] == "6 people, 3 attending, 1 note, 1 question"
+  expect unpacked(["Sue and Tom Hill,2,Sue no: nuts,2 fish,"])[1..] == [
+    "Sue Hill,,Sue,Hill,,adult,attending,Sea bass,Sue no: nuts,",
+    "Tom Hill,,Tom,Hill,,adult,attending,Sea bass,,",
+  ]
+}
