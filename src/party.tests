@@ -700,3 +700,56 @@ test "a yes by name still counts where it undoes no refusal, or only a part of o
   expect attendance_of(each("yes - no nuts", "yes (none)", "yes - can't come early"), "")
     .all(reply => reply == "attending")
 }
+
+// The last is only known from the foods that rule out dishes.
+table Avoided | text: Str {
+  nuts        | "nuts"
+  capital     | "EGGS"
+  dish        | "fish"
+  listed      | "milk, soya or kumquats"
+  joined      | "pea nuts"
+  red_meat    | "red meat"
+  salmon      | "salmon"
+}
+
+// What the kitchen and the couple are told of a row, apart from how its notes are spelled.
+fn outcome(entry: Entry) -> Text {
+  party = party_of(entry)
+  asked = questions.for_party(party, samples.sample_menu(), samples.sample_vocabulary())
+  people = party.people.map(person => (copy person.label, person.status))
+  "{people} {notes_of(entry)} {asked}".replace(":", "").replace(" ", "")
+}
+
+test "\"no:\" before a food means what \"no\" does, wherever it's written, and is kept as written" (
+  before: List<CellPiece>,
+  avoided: Avoided,
+  after: List<CellPiece>,
+) {
+  start = before.map(piece => piece.text).join(" ")
+  end = after.map(piece => piece.text).join(" ")
+  plain = "{start} no {avoided.text} {end}"
+  for no in ["no: ", "no : ", "no:"] {
+    cell = "{start} {no}{avoided.text} {end}"
+    for place in [Place.in_names, Place.in_replies, Place.in_meals, Place.in_notes] {
+      expect outcome(entry_with(cell, place)) == outcome(entry_with(plain, place))
+    }
+
+    note = "Ana {no}{avoided.text}"
+    expect party_of(entry_with(note, :in_replies)).notes.map(kept => kept.text) == [note]
+  }
+}
+
+fn entry_with(cell: Str, place: Place) -> Entry {
+  Entry {
+    row: 2,
+    names: if place == :in_names { "Ana Ortega {cell}" } else { family },
+    replies: if place == :in_replies { copy cell } else { "" },
+    meals: if place == :in_meals { cell } else { "4 fish" },
+    notes: if place == :in_notes { [guest_list.NoteCell { text: cell }] } else { [] },
+  }
+}
+
+test "\"no:\" before anything else still declines" {
+  expect attendance_of("Ana no:" + each(" abroad", " kumquats", "\nabroad", ""), "4 fish")[0]
+    == "not coming"
+}
