@@ -55,6 +55,8 @@ is asked to explain, such as "sadly not", anyone without an understood reply is 
   "yes, sadly cancelled", but "yes - cancelled" and "yes (cancelled)" leave the party waiting.
 - A reply that's only "Attending" or "Coming" and then yes, no or maybe means that last word, and is no
   note. That word has to follow ":", "-", "=" or "?", or be in brackets.
+- "No:" before a known food is read as if there were no colon, so "Sue no: nuts" is a note. "Sue no:
+  abroad", "Sue no: kumquats" and "Sue no - nuts" decline, and are queried.
 - If a refusal for the whole party would leave everyone attending, as in "Sue and Tom yes, cancelled",
   they're all awaiting a reply, and it's queried. "no, Sue only" seats Sue and declines Tom.
 - A yes in the cell of meals can't overrule a refusal in the reply. With the reply "no" and the meals

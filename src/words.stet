@@ -1,5 +1,6 @@
 // Splits a cell into words and marks, and reads the counts and phrases that they spell.
 import unicode
+import ./diet
 
 // `text` is as the couple wrote it, and `key` is the form in which words are compared.
 pub data Word { text: Text, key: Text, follows_space: Bool }
@@ -39,8 +40,25 @@ table mark_key(c: Char) -> Str? {
 
 fn is_in_word(c: Char) -> Bool { not is_gap(c) and mark_key(c) is none }
 
-// A line break between two lines becomes a semicolon. A hyphen inside a word stays in it.
+// The colon in "no: nuts" is a part of the text of "no", and not a mark. So whatever reads the
+// words takes them for "no nuts", and they're still quoted as written.
 pub fn split(cell: Str) -> List<Word> {
+  var words = split_lines(cell), at = 1
+  while at < words.size {
+    is_colon_after_no = words[at].key == ":" and words[at - 1].key == "no"
+    if is_colon_after_no and diet.food_size(words[at + 1..]) is not none {
+      words[at - 1].text = quote(words[at - 1..at + 1])
+      _ = words.remove(at)
+    }
+
+    at += 1
+  }
+
+  words
+}
+
+// A line break between two lines becomes a semicolon. A hyphen inside a word stays in it.
+fn split_lines(cell: Str) -> List<Word> {
   var words = List<Word>()
   for line in cell.split_in(ascii_set("\r\n")) {
     found = split_line(line.char_list())
@@ -195,4 +213,4 @@ pub fn Phrasebook.find_all(self, words: [Word]) -> List<T> {
 }
 
 // Returns a set of the words in a list that's separated by spaces.
-pub fn word_set(list: Str) -> Set<Text> { Set.of(split(list).map(word => word.key)) }
+pub fn word_set(list: Str) -> Set<Text> { Set.of(split_lines(list).map(word => word.key)) }
