@@ -462,3 +462,23 @@ test "a colon in \"no: nuts\" doesn't take a seat away" with scenarios {
     "Tom Hill,,Tom,Hill,,adult,attending,Sea bass,,",
   ]
 }
+
+test "a list with two columns of names is refused, unless one is ignored" with scenarios {
+  list = """
+    Household,Names,RSVP,Meals
+    The Ortegas,Ana and Luis Ortega plus two kids,yes,4 fish
+    Hill,Sue and Tom Hill,yes,2 beef
+    """
+  with_list(list, () => {
+    expect run_command("list.csv {tables} --out out") == refusal(
+      `list.csv: the columns "Household" and "Names" could each hold the names, `
+        + `so keep one, and rename the rest or leave them out with --ignore`
+    )
+    for name in ["people.csv", "place-cards.csv", "kitchen.txt", "questions.txt"] {
+      expect read_file("out/{name}") is none
+    }
+
+    expect run_command("list.csv {tables} --out out --ignore household")
+      == CommandResult { stdout: "6 people, 6 attending, 0 notes, 1 question\n" }
+  })
+}
