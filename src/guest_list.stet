@@ -165,3 +165,21 @@ test "a list with a heading that speaks of replies is never taken to have none" 
 
   expect list.entries[0].replies == "no"
 }
+
+test "the names are only read from a column if no other could hold them" (are_ignored: [Bool; 3]) {
+  headings: List<Text> = [each("Household", "party"), each("Names", "Guest name"), "INVITEES"]
+  var ignored = List<Text>(), kept = List<Text>()
+  for at, heading in headings {
+    if are_ignored[at] { ignored.push(heading) } else { kept.push(heading) }
+  }
+
+  // Each cell of the row repeats its heading.
+  line = headings.join(",Notes,")
+  list = parse("{line}\n{line}".bytes, ignored) catch e {
+    expect kept.size != 1
+    expect kept.all(heading => e.message.contains("\"{heading}\""))
+    return
+  }
+
+  expect kept == [list.entries[0].names]
+}
