@@ -25,9 +25,9 @@ All three are UTF-8 CSV, with headings in the first row. example/ has one of eac
 **The guest list** needs a column headed Guests or Names. It may also have Party size, RSVP, Meals, and
 any number of columns of notes. Common variants of those headings work too. Contact details (Address,
 Email, Phone, Postcode) are left out. If two columns could hold the names, as Household and Names
-could, the first does. Any other column might hold an allergy, so it's read as notes unless you pass
-`--ignore HEADING`. With no column of replies everyone is attending, so such a list is refused if
-another heading speaks of replies, as "Are you coming?" does.
+could, the list is refused unless `--ignore HEADING` leaves just one. Any other column might hold an
+allergy, so it's read as notes unless it's ignored. With no column of replies everyone is attending, so
+such a list is refused if another heading speaks of replies, as "Are you coming?" does.
 
 It understands English such as this:
 

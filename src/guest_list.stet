@@ -36,11 +36,14 @@ const columns: Phrasebook<Column> = Phrasebook.of([
 // `ignored`.
 pub fn parse(bytes: [u8], ignored: [Text]) -> GuestList {
   file = sheet.parse(bytes)
-  var kinds = List<Column>(), unknown_headings = List<Text>()
+  var kinds = List<Column>(), unknown_headings = List<Text>(), name_headings = List<Text>()
   for heading in file.headings {
     known = columns.get(words.split(heading))
     if ignored.any(each => each.equals_no_case_ascii(heading)) {
       kinds.push(:ignored)
+    } else if known == :names {
+      kinds.push(:names)
+      name_headings.push(heading)
     } else if known is some(kind)
         and (kind is :notes | :headed_notes | :ignored or not kinds.has(kind)) {
       kinds.push(kind)
@@ -52,6 +55,15 @@ pub fn parse(bytes: [u8], ignored: [Text]) -> GuestList {
 
   if not kinds.has(:names) {
     fail Problem { message: "its first row has no \"Guests\" or \"Names\" heading" }
+  }
+
+  // A column of households such as "The Ortegas" would seat fewer people than one of their names.
+  if name_headings.size > 1 {
+    listed = name_headings.map(heading => "\"{heading}\"").join(" and ")
+    fail Problem {
+      message: "the columns {listed} could each hold the names, "
+        + "so keep one, and rename the rest or leave them out with --ignore",
+    }
   }
 
   // With no column of replies, everyone would be taken to be coming.
