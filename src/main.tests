@@ -482,3 +482,17 @@ test "a list with two columns of names is refused, unless one is ignored" with s
       == CommandResult { stdout: "6 people, 6 attending, 0 notes, 1 question\n" }
   })
 }
+
+test "a husband or a wife who is named after a comma gets one seat" with scenarios {
+  expect unpacked([
+    `"Sue Hill and her husband, Tom Hill",2,yes,2 fish,`,
+    `"Luis Ortega and his wife, Ana Ortega",,yes,"Luis beef, Ana fish",`,
+  ])
+    == [
+      "4 people, 4 attending, 0 notes, 0 questions",
+      "Sue Hill,,Sue,Hill,,adult,attending,Sea bass,,",
+      "Tom Hill,,Tom,Hill,,companion,attending,Sea bass,,",
+      "Luis Ortega,,Luis,Ortega,,adult,attending,Roast beef,,",
+      "Ana Ortega,,Ana,Ortega,,companion,attending,Sea bass,,",
+    ]
+}
