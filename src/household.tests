@@ -407,3 +407,48 @@ test "an age says who is a baby, a child or an adult, whatever they're called" (
 
 expect shown("Sue Hill and her husband, Tom") == "Sue Hill, Tom <companion>"
 expect shown("Sue Hill and son Leo (x1)") == "Sue Hill, Leo Hill <child>"
+
+// Each ends with a guest who has the surname, which stands for the *.
+table Hosting | text: Str {
+  plain       | "Sue *"
+  titled      | "Mrs *"
+  second      | "Eve Reed, Sue *"
+  noted       | "Sue * (vegan)"
+  inherited   | "Ana * and daughter Sue"
+  listed      | "The * family: Sue"
+}
+
+test "a spouse with the surname before theirs is read the same with a comma as without" (
+  hosting: Hosting,
+  partner: Partner,
+  surname: Surname,
+  size: SmallParty?,
+) {
+  host = hosting.text.replace("*", surname.text)
+  start = host + each(" and her husband", " with his Wife", " & husband", ", wife")
+  name = "{each("", partner.title.text)} {partner.given.text} {surname.text}"
+  for end in ["", ".", ", Jr.", " (no nuts)"] {
+    stated: Count? = size.map(it => it)
+    expect shown("{start}, {name}{end}", stated) == shown("{start} {name}{end}", stated)
+  }
+}
+
+expect shown("sue hill and her husband, TOM HILL") == shown("sue hill and her husband TOM HILL")
+
+test "anyone else after a spouse and a comma has a seat of their own" {
+  cell = each(
+    "Sue Hill and her husband, Tom Lee",
+    "Sue and her husband, Tom Hill",
+    "Sue Hill and her husband, Mr Hill",
+    "Sue Hill and her husband, and Tom Hill",
+    "Sue Hill and her husband, son Tom Hill",
+    "Sue Hill and her husband, Tom Hill (age 7)",
+    "Sue Hill and her husband, Tom Hill, Mia Hill",
+    "Sue Hill and her husband, Tom Hill no nuts",
+    "Sue Hill and her partner, Tom Hill",
+    "Sue Hill +1 and her husband, Tom Hill",
+  )
+  guests = read(cell, none, samples.sample_titles()).guests
+  expect guests[1] == Guest { name: none, role: :companion }
+  expect guests.count(guest => guest.name is none) == 1 + cell.count("+1")
+}
