@@ -90,6 +90,10 @@ may follow the names.
 - With any other size or none, it's three people. So it is with a comma, a middle name, a third title
   or a suffix. Write "Mr John Smith and Mrs Jane Smith" for those.
 
+"Sue Hill and her husband, Tom Hill" is two people. That takes "husband," or "wife," and then one full
+name that ends the cell, apart from brackets, and has the previous guest's surname. With another
+surname, or a child's age or title, it's three.
+
 ## What's proved, and what's tested
 The proofs start once a cell has been cut into words, and take on trust what those words were
 understood to say. They cover runs that finish. The numbers are those of the rules in NOTES.md.

@@ -54,7 +54,31 @@ type Reader {
 pub fn read(cell: Str, stated_size: Count?, titles: Titles) -> Household {
   all_words = words.split(cell)
   if stated_size == 2 and read_couple(all_words, titles) is some(couple) { return couple }
-  read_with_ages(segments.split(all_words, titles), all_words, stated_size, titles)
+  household = read_with_ages(segments.split(all_words, titles), all_words, stated_size, titles)
+  comma = find_spouse_comma(all_words, household.guests, titles) else return household
+  joined = all_words[..comma] + all_words[comma + 1..]
+  read_with_ages(segments.split(joined, titles), all_words, stated_size, titles)
+}
+
+// Returns the position of the comma in "Sue Hill and her husband, Tom Hill". `guests` are those
+// found with the comma in, so an unnamed one stands between the two Hills.
+fn find_spouse_comma(cell: [Word], guests: [Guest], titles: Titles) -> Int? {
+  var found: Int? = none
+  for at, word in cell {
+    if word.key == "," and words.key_at(cell, at - 1) is "husband" | "wife" { found = at }
+  }
+
+  comma = try found
+  [only] = segments.split(cell[comma + 1..], titles) else return none
+  if only.words.first() != cell[comma + 1] { return none }
+  name = names.resolve([names.read(only.words, titles)])[0].name
+
+  last = try guests.find_last_where(guest => guest.name is not none)
+  [host, spouse, named] = guests[..last + 1].last_items(3) else return none
+  is_spouse = spouse.name is none and named.name == name and not named.role.is_young
+  is_full = name.given != "" and name.surname != ""
+  shares_surname = unicode.name_key(try host.name?.surname) == unicode.name_key(name.surname)
+  if is_spouse and is_full and shares_surname { comma } else { none }
 }
 
 // Reads "Mr and Mrs John and Jane Smith" as "John and Jane Smith", who take the titles in order.

@@ -433,7 +433,9 @@ test "a spouse with the surname before theirs is read the same with a comma as w
   }
 }
 
-expect shown("sue hill and her husband, TOM HILL") == shown("sue hill and her husband TOM HILL")
+expect shown("Sue Hill and her husband, TOM HILL") == "Sue Hill, TOM HILL <companion>"
+expect shown("sue hill and her husband, tom hill") == "sue hill, tom hill <companion>"
+expect shown("Tom Hill and wife, Sue Hill (wife GF)") == `Tom Hill, Sue Hill <companion>, "wife GF"`
 
 test "anyone else after a spouse and a comma has a seat of their own" {
   cell = each(
