@@ -496,3 +496,21 @@ test "a husband or a wife who is named after a comma gets one seat" with scenari
       "Ana Ortega,,Ana,Ortega,,companion,attending,Sea bass,,",
     ]
 }
+
+test "a guess at a name doesn't reach a card unasked" with scenarios {
+  list = """
+    Guests,Party size,RSVP,Meals,Dietary notes
+    Sue Hill +1 (Bell Peppers),2,yes,2 fish,
+    Tom Reed and Son Nguyen,2,yes,2 fish,
+    Mr and Mrs Hill and Jane Smith,2,"yes, Jane can't come",fish,
+    Sam Lee and son Leo,2,yes,2 fish,
+    """
+  with_list(list, () => {
+    expect run_command("list.csv {tables} --out out")
+      == CommandResult { stdout: "8 people, 7 attending, 0 notes, 3 questions\n" }
+    guessed = lines_of("questions.txt").filter_map(line => copy try line.cut_text("written ").1)
+    expect guessed == ["Bell Peppers", "Nguyen Reed", "Mr Hill Smith"].map(
+      name => "\"{name}\". Is that name right?"
+    )
+  })
+}
