@@ -753,3 +753,48 @@ test "\"no:\" before anything else still declines" {
   expect attendance_of("Ana no:" + each(" abroad", " kumquats", "\nabroad", ""), "4 fish")[0]
     == "not coming"
 }
+
+// Returns the labels of those of whom the couple is asked "Is that name right?".
+fn queried_names(entry: Entry) -> List<Text> {
+  party = party_of(entry)
+  questions.for_party(party, samples.sample_menu(), samples.sample_vocabulary())
+    .filter_map(question => {
+      :names(:guessed_name(at)) = question else return none
+      copy party.people[at].label
+    })
+}
+
+table Bracketed | text: Str {
+  full          | "Bell Peppers"
+  first_name    | "Mia"
+  titled        | "Dr Okra"
+  hinted        | "Priya Jain"
+}
+
+type BracketedNames = List<Bracketed> where 1 <= it.size <= 3
+
+test "each name that comes from brackets after a group is queried once" (listed: BracketedNames) {
+  group = each("+1", "and guest", "and 2 kids", "and kids", "and 4 friends", "and the Lee family")
+  inside = listed.map(name => name.text).join(each(", ", " and "))
+  entry = Entry { row: 2, names: "Sue Hill {group} ({inside})" }
+  named = party_of(entry).people[1..].filter(person => person.name is not none)
+  expect named.size == listed.size
+  expect queried_names(entry).sorted() == named.map(person => person.label).sorted()
+}
+
+test "a name after \"son\" is queried just when that has a capital" {
+  son = each("son", "Son", "SON")
+  start = each("Tom Hill and", "Tom Hill,", "Tom Hill with his", "The Hill family: Tom and")
+  entry = Entry { row: 2, names: "{start} {son}" + each(" Nguyen", " Van Lee", ": Leo") }
+  child = party_of(entry).people[1]
+  expect child.role == :child
+  expect queried_names(entry) == if son == "son" { [] } else { [child.label] }
+}
+
+test "a couple that's made by its size is queried just when one of them has declined" {
+  reply_cell = "John {each("yes", "no", "maybe")}, Jane {each("yes", "no", "maybe")}"
+  entry = Entry { row: 2, names: "Mr and Mrs John and Jane Smith", size: "2", replies: reply_cell }
+  declined = party_of(entry).people.count(person => person.status == :declined)
+  expect queried_names(entry) == if declined == 1 { ["Mr John Smith"] } else { [] }
+  expect queried_names(Entry { ..entry, names: "John and Jane Smith" }) == []
+}
