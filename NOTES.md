@@ -9,9 +9,6 @@
 - **Should a dietary note with an unknown word, in the reply cell, leave a party awaiting a reply?**
   Nothing tells "Ana no nuts, away" from "Ana no nuts, kumquats". For now both wait, so that rule 7
   holds, and so does "Sorry" alone. The price is that "Ana is vegan, as is Luis" waits too.
-- **What if "Mr and Mrs Hill and Jane Smith" has a size of 2 because Jane has declined?** The size may
-  be those coming, and it also decides that this shape is a couple. For now it's a couple, Mr Hill
-  Smith and Mrs Jane Smith, with no question about their names.
 - **Should "guest (Tom Lee)" and "kids (Mia, Leo)" be kept as notes too?** Nothing tells them from
   "guest (Bell Peppers)", which is taken for a name, against rule 1. For now they aren't, since every such
   row would put names on the kitchen's sheet. One word, as in "guest (Tom)", is kept both ways.
@@ -36,9 +33,11 @@ Names
   all the party's adults share. Nobody else is given one, and the couple is asked once they're
   attending, unless they have a title and a first name.
 - "Mr and Mrs John Hill" are Mr John Hill and Mrs Hill. That, and any other guess at a name, is queried.
-- Names in brackets after a group, as in "kids (Mia, Leo)", are its members. They're kept as a note too,
-  and queried, if they're one word, outnumber the group, or have a word that notes use ("Priya Jain").
-  Brackets with only such words, as in "+1 (Jain)" or "guest (Soft Foods)", name nobody.
+- Names in brackets after a group, as in "kids (Mia, Leo)", are its members, and each is queried.
+  They're kept as a note too if they're one word, outnumber the group, or have a word that notes use
+  ("Priya Jain"). Brackets with only such words, as in "+1 (Jain)" or "guest (Soft Foods)", name nobody.
+- "Tom Hill and Son Nguyen" is Tom and his child, Nguyen Hill. A name after a capitalized "Son" is
+  queried, unless "Son" starts the cell, where it's a first name.
 - After "and 2 kids" or "and her husband" and a comma, first names that end the cell are the group's
   members, if they're as many.
 - Groups that are listed under a family, as in "family of 4: Tom, Sue and 2 kids", are among its number.

@@ -86,7 +86,8 @@ it's the number who haven't declined, and changes no seat.
 Smith. That takes two titles, two single names and a surname, with "and" or "&" in each pair. Brackets
 may follow the names.
 - It goes by the size alone, so "Mr and Mrs Hill and Jane Smith" in a party of 2 is Mr Hill Smith and
-  Mrs Jane Smith, with no question. If that's three people, write "Mr and Mrs Hill, Jane Smith".
+  Mrs Jane Smith. The first card is queried if just one of the two has declined, and otherwise isn't.
+  If that's three people, write "Mr and Mrs Hill, Jane Smith".
 - With any other size or none, it's three people. So it is with a comma, a middle name, a third title
   or a suffix. Write "Mr John Smith and Mrs Jane Smith" for those.
 

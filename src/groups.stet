@@ -13,13 +13,14 @@ pub table Role | noun: Str       | is_young: Bool {
 // `count` is none if the list doesn't say how many, as in "and kids". `surname` is the one in "the
 // Ortega family", and is otherwise empty. `size` is the number of words that were read, and
 // `known_by` has those of them that were taken for a name, as "Ortega" is, or "Sue" in "Sue Hill's
-// guest".
+// guest". `may_be_name` says that the word for the group may be a first name, as "Son" may.
 pub data Group {
   role: Role,
   count: Count?,
   surname: Text = "",
   size: Size,
   known_by: List<Word> = [],
+  may_be_name: Bool = false,
 }
 
 pub data Noun { role: Role, is_plural: Bool }
@@ -71,6 +72,7 @@ pub fn read(phrase: [Word]) -> Group? {
   if nouns.match_start(phrase[at..]) is some(noun) {
     if words.key_at(phrase, at) == "twins" { count = count else 2 }
     if not noun.meaning.is_plural { count = count else 1 }
+    may_be_name = phrase[at].key == "son" and phrase[at].is_capitalized()
     at += noun.size
     at += placeholders.match_start(phrase[at..])?.size else 0  // as in "guest TBC"
     if count is none
@@ -80,7 +82,7 @@ pub fn read(phrase: [Word]) -> Group? {
       return Group { role: noun.meaning.role, count: total, size: at + 2, known_by }
     }
 
-    return Group { role: noun.meaning.role, count, size: at, known_by }
+    return Group { role: noun.meaning.role, count, size: at, known_by, may_be_name }
   }
 
   // A number alone is what's left of "plus one" or "+2".

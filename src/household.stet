@@ -20,7 +20,19 @@ pub type Doubt =
   | group_size(Role)    // nothing says how many there are
   | stray_words         // some of the cell is neither a name nor in brackets
 
-pub data Household { guests: List<Guest>, remarks: List<Remark>, doubts: List<Doubt> }
+// `is_couple_by_size` says that the guests would be three people if the stated size weren't 2.
+pub data Household {
+  guests: List<Guest>,
+  remarks: List<Remark>,
+  doubts: List<Doubt>,
+  is_couple_by_size: Bool = false,
+}
+
+// A size of 2 may leave out someone who has declined, so "Mr and Mrs Hill and Jane Smith" may be
+// three people after all.
+pub fn Household.doubts_given(self, declined: Int) -> List<Doubt> {
+  if @is_couple_by_size and declined == 1 { @doubts + [:guessed_name(0)] } else { @doubts }
+}
 
 // A person as the cell gives them. `family` is the surname of the family that they're listed under.
 data Seat {
@@ -100,7 +112,7 @@ fn read_couple(all_words: [Word], titles: Titles) -> Household? {
     }
   }
 
-  couple
+  Household { ..couple, is_couple_by_size: true }
 }
 
 // Returns the titles in "Mr and Mrs" or "The Rev and Mrs", and the words after them.
@@ -328,6 +340,7 @@ fn Reader.add_name(edit self, written: Written, link: Link) {
     if group.role != :relative { seat.role = group.role }
     seat.family = group.surname
     seat.is_in_group = true
+    if group.may_be_name { @doubts.push_unique(:guessed_name(@seats.size)) }
     @named += 1
   } else if @seats.last() is some(last) and last.is_in_group {
     seat.link = :apart  // Leo isn't a Lee in "Sue Hill, her son Leo and Tom Lee".
@@ -416,12 +429,13 @@ fn Reader.add_aside(edit self, aside: [Word], seat: Size?, is_bare_age: Bool) {
   } else if seat is none and @group?.role.is_young == true and is_ages(aside) {
     return
   } else if seat is none and @group is some(group) and @names_in(aside) is some(members) {
-    if may_be_note(aside, members, group) {
+    if may_be_note(aside, members, group) { @remarks.push(Remark { words: aside, guest: none }) }
+
+    for member in members {
       @doubts.push(:guessed_name(@seats.size))
-      @remarks.push(Remark { words: aside, guest: none })
+      @add_name(member, :and_also)
     }
 
-    for member in members { @add_name(member, :and_also) }
     @close_group()
   } else {
     // The note in "Ana and Luis (vegan)" may be for both, unless Ana has one of her own.
@@ -455,7 +469,7 @@ fn Reader.names_in(self, aside: [Word]) -> List<Written>? {
 }
 
 // Whether the names in brackets after a group could as well be a note that we don't know. If so
-// they're read both ways, since a wrong card is queried, but a lost note wouldn't be.
+// they're read both ways, so that the kitchen sees them before the couple answers.
 fn may_be_note(aside: [Word], members: [Written], group: Group) -> Bool {
   (members is [only] and only.titles.is_empty() and only.words.size == 1)
     or (group.count is some(count) and members.size > count)

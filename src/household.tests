@@ -39,11 +39,11 @@ expect shown("Son Nguyen and son Minh") == "Son Nguyen, Minh Nguyen <child>"
 test "a group's members may be named" {
   expect shown("Sue Hill and kids Mia and Leo") == "Sue Hill, Mia Hill <child>, Leo Hill <child>"
   expect shown("Sue Hill, 3 kids (Mia, Leo)")
-    == "Sue Hill, Mia Hill <child>, Leo Hill <child>, <child>"
+    == "Sue Hill, Mia Hill <child>, Leo Hill <child>, <child>, guessed_name(1), guessed_name(2)"
   expect shown("Sue Hill, son Leo and Tom Lee") == "Sue Hill, Leo <child>, Tom Lee"
   expect shown("Tom Hill and wife Sue") == "Tom Hill, Sue <companion>"
   expect shown("The Ortega family: Ana, Luis") == "Ana Ortega, Luis Ortega"
-  expect shown("Sue Hill and guest (Tom Lee)") == "Sue Hill, Tom Lee <companion>"
+  expect shown("Sue Hill and guest (Tom Lee)") == "Sue Hill, Tom Lee <companion>, guessed_name(1)"
 }
 
 test "brackets after a group that may be a name or a note are both, and are queried" {
@@ -51,7 +51,7 @@ test "brackets after a group that may be a name or a note are both, and are quer
   expect shown("Sue Hill +1 (Priya Jain)")
     == `Sue Hill, Priya Jain <companion>, "Priya Jain", guessed_name(1)`
   expect shown("Sue Hill +1 (Yams, Okra)")
-    == `Sue Hill, Yams <companion>, Okra, "Yams, Okra", guessed_name(1)`
+    == `Sue Hill, Yams <companion>, Okra, "Yams, Okra", guessed_name(1), guessed_name(2)`
 }
 
 test "Jain is still a surname" {
@@ -106,7 +106,7 @@ test "a note isn't lost in the name of a family, or of whoever a guest comes wit
 test "capitals in brackets don't take the seats of names that have none" {
   expect shown("sue hill (GF)") == `sue hill, "GF" of 0`
   expect shown("ana and luis ortega (No Nuts)") == `ana ortega, luis ortega, "No Nuts"`
-  expect shown("sue hill and guest (Tom Lee)") == "sue hill, Tom Lee <companion>"
+  expect shown("sue hill and guest (Tom Lee)") == "sue hill, Tom Lee <companion>, guessed_name(1)"
   expect shown("sue hill +1 (Tom hates soup)") == `sue hill, <companion>, "Tom hates soup"`
 }
 

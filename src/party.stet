@@ -199,7 +199,9 @@ pub fn unpack(entry: Entry, titles: Titles, vocabulary: Vocabulary) -> Party {
       + row.meal_cell.notes
       + column_notes(entry, row.directory),
     unplaced: plan.unplaced,
-    name_doubts: row.household.doubts,
+    name_doubts: row.household.doubts_given(
+      declined: attendance.replies.count(reply => reply == :no)
+    ),
     has_unclear_replies: attendance.is_unclear,
     meal_doubts: plan.doubts,
   }
