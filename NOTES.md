@@ -26,6 +26,7 @@
 6. If a row doesn't match its stated party size, the couple is asked.
 7. An order never makes someone attending when their party's reply wasn't understood.
 8. A party that has refused as a whole is never all counted as attending.
+9. A dish that a note rules out is queried for every guest whom that note is on.
 
 ## Other rules
 Names

@@ -126,6 +126,8 @@ understood to say. They cover runs that finish. The numbers are those of the rul
 - **A reply by name reaches its person,** if their replies by name all agree. A yes may leave them
   awaiting a reply, but only if everyone would be attending against a refusal for the whole party, or if
   it's only in the cell of meals, and the reply refuses for them or wasn't understood.
+- **A dish that a note rules out is queried (9),** for each guest who owns the note, and for the whole
+  party if it's flagged. That holds for a note that wasn't understood, too.
 - **The files are saved.** Each of the four is made from every row, and a run only succeeds after it
   has saved all four.
 
@@ -137,7 +139,7 @@ party, and every dish that's served is on the menu.
 - The cell of names: separating people, sharing surnames, inventing no name, and finding its notes.
 - What a clause means, whether it's dietary, and who owns a note. An allergy that's misread as an order
   would be served, and would be in no note, without breaking any proof.
-- Asking about a dish that a note rules out.
+- Which foods a note rules out, and finding them in a dish's names.
 - Judging a reply that has a dietary note or a "sorry" in it, and the other rules with limits above.
 - Sharing out counted dishes, and serving no more of each than were ordered. So are replies and orders
   for a group or for everyone, and an order standing in for a blank reply.

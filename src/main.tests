@@ -514,3 +514,12 @@ test "a guess at a name doesn't reach a card unasked" with scenarios {
     )
   })
 }
+
+test "a dish is queried against a note with no owner, or one that wasn't understood"
+    with scenarios {
+  rows = [
+    "Sue and Tom Hill,2,yes,2 beef,one of us is vegan",
+    `Eve Reed,1,"yes, beef makes me ill",beef,`,
+  ]
+  expect unpacked(rows)[0] == "3 people, 3 attending, 2 notes, 5 questions"
+}

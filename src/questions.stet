@@ -3,6 +3,7 @@ import ./diet
 import ./household
 import ./meals
 import ./menu { Dish, Menu }
+import ./notes { Note }
 import ./party { Party, Person }
 import ./vocabulary { Vocabulary }
 import ./words
@@ -53,6 +54,17 @@ spec fn asks_for_replies_and_meals(asked: [Question], party: Party) -> Bool {
   }
 }
 
+// Whether it asks about each dish that the note rules out, for everyone whose record has the note.
+spec fn asks_about_clashes(asked: [Question], note: Note, party: Party, menu: Menu) -> Bool {
+  every at, person in party.people {
+    if (note.owners.is_empty() or note.owners.has(at))
+        and person.status is :attending(some(dish))
+        and mentions(dish, menu, diet.foods_to_avoid(words.split(note.request))) {
+      asked.has(:clash(at, note.text))
+    }
+  }
+}
+
 pub fn for_party(party: Party, menu: Menu, vocabulary: Vocabulary) -> List<Question> {
   // A row that doesn't match its stated size is always queried.
   claim if party.stated_size is some(size)
@@ -72,6 +84,7 @@ pub fn for_party(party: Party, menu: Menu, vocabulary: Vocabulary) -> List<Quest
 
   claim asks_for_names(result, party)
   claim asks_for_replies_and_meals(result, party)
+  claim every note in party.notes { asks_about_clashes(result, note, party, menu) }
 
   about_size(party)
     + about_names(party)
@@ -128,20 +141,31 @@ fn about_replies_and_meals(party: Party) -> List<Question> {
 
 fn about_notes(party: Party, menu: Menu, vocabulary: Vocabulary) -> List<Question> {
   var questions = List<Question>()
-  for note in party.notes {
+  for at, note in party.notes {
+    invariant every done in party.notes[..at] { asks_about_clashes(questions, done, party, menu) }
+
     if note.needs_explaining(vocabulary) {
       questions.push(:unread(note.text))
     } else if note.is_flagged() {
       questions.push(:whose_note(note.text))
     }
 
-    foods = diet.foods_to_avoid(words.split(note.request))
-    for at, person in party.people {
-      if note.applies_to(at)
-          and person.status is :attending(some(dish))
-          and mentions(dish, menu, foods) {
-        questions.push(:clash(at, note.text))
-      }
+    questions.append(clashes_with(note, party, menu))
+  }
+
+  questions
+}
+
+fn clashes_with(note: Note, party: Party, menu: Menu) -> List<Question> {
+  claim asks_about_clashes(result, note, party, menu)
+
+  var questions = List<Question>()
+  foods = diet.foods_to_avoid(words.split(note.request))
+  for at, person in party.people {
+    if note.applies_to(at)
+        and person.status is :attending(some(dish))
+        and mentions(dish, menu, foods) {
+      questions.push(:clash(at, note.text))
     }
   }
 

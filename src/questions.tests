@@ -108,3 +108,21 @@ test "a word that a note shares with a dish isn't always a food" {
     .any(question => question is :clash(_, _))
   expect not is_queried("Duck with plums", NoteCell { text: "nothing with nuts" })
 }
+
+// Returns the positions of those whose meals are queried.
+fn clashes(found: [Question]) -> List<Size> {
+  found.filter_map(question => if question is :clash(at, _) { at } else { none })
+}
+
+test "a dish is queried for each guest whom the note is on, and for no other" {
+  (note, people) = each(
+    ("one of us is vegan", "[0, 1]"),
+    ("beef makes me ill", "[0, 1]"),
+    ("Luis no beef", "[1]"),
+    ("Ana: beef disagrees", "[0]"),
+  )
+
+  // In a reply, the second and the last are kept as words that weren't understood.
+  expect "{clashes(asked(couple, "2 beef", note: note))}" == people
+  expect "{clashes(asked(couple, "2 beef", replies: "yes, {note}"))}" == people
+}
