@@ -523,3 +523,20 @@ test "a dish is queried against a note with no owner, or one that wasn't underst
   ]
   expect unpacked(rows)[0] == "3 people, 3 attending, 2 notes, 5 questions"
 }
+
+test "halal, kosher, shellfish and dairy notes are queried beside what they rule out"
+    with scenarios {
+  list = """
+    Guests,Party size,RSVP,Meals,Dietary notes
+    Sue Hill,1,yes,pork,halal
+    Tom Reed,1,yes,pork,kosher
+    Ana Ortega,1,yes,curry,shellfish allergy
+    Sam Lee,1,yes,tart,dairy free
+    """
+  with_list(list, () => {
+    write_file("menu.csv", "Dish,Also called\nRoast pork,pork\nPrawn curry,curry\nCheese tart,tart")
+    expect run_command("list.csv {tables} --out out")
+      == CommandResult { stdout: "4 people, 4 attending, 4 notes, 4 questions\n" }
+    expect lines_of("questions.txt").count(line => line.ends_with("Is that meal safe?")) == 4
+  })
+}

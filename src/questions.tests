@@ -126,3 +126,26 @@ test "a dish is queried for each guest whom the note is on, and for no other" {
   expect "{clashes(asked(couple, "2 beef", note: note))}" == people
   expect "{clashes(asked(couple, "2 beef", replies: "yes, {note}"))}" == people
 }
+
+// `unsafe` and `safe` are foods that the diet does and doesn't rule out.
+table Regime  | notes: Str                 | unsafe: Str                         | safe: Str {
+  vegan       | "vegan,vg,plant-based"     | "pork cod prawn cheese egg honey"   | "walnut"
+  vegetarian  | "vegetarian,veggie,veg"    | "pork chicken cod prawn"            | "cheese egg"
+  pescatarian | "pescatarian,pescetarian"  | "pork beef duck"                    | "cod prawn"
+  halal       | "halal"                    | "pork ham bacon"                    | "beef prawn"
+  kosher      | "kosher"                   | "pork ham bacon prawn crab"         | "beef cod"
+  meat        | "no meat"                  | "pork lamb venison"                 | "cod cheese"
+  fish        | "fish allergy"             | "cod salmon tuna seafood"           | "beef prawn"
+  shellfish   | "shellfish allergy"        | "prawn shrimp crab lobster scallop" | "cod pork"
+  seafood     | "no seafood"               | "cod prawn mussel"                  | "pork"
+  dairy       | "dairy free,DF,no lactose" | "cheese cream butter milk"          | "egg beef"
+  nuts        | "nut allergy"              | "almond peanut walnut hazelnut"     | "cheese"
+}
+
+test "each diet is queried against the foods that it rules out, and no others" {
+  regime = each(Regime.all)
+  for text in regime.notes.split(',') {
+    for food in regime.unsafe.words() { expect is_queried("Baked {food}", NoteCell { text }) }
+    for food in regime.safe.words() { expect not is_queried("Baked {food}", NoteCell { text }) }
+  }
+}
