@@ -19,3 +19,10 @@ test "anything else that follows a note is flagged, along with what it may refer
   expect shown("Ana no nuts, vegan") == "Ana no nuts [0] | vegan []"
   expect shown("vegan\nAna\nno nuts\nLuis") == "vegan; Ana [] | no nuts; Luis []"
 }
+
+test "a list of foods doesn't stay with its owner if it may go on to someone else's" {
+  (names, rest) = each(("Ana and Honey Lee", "Honey"), ("Ana Lee and Sue Lamb", "lamb"))
+  cell = "Ana no eggs, {rest} " + each("nuts", "milk or fish")
+  expect shown(cell, names) == "{cell} []"
+  expect shown("Ana no eggs, {rest} or nuts", names) == "Ana no eggs, {rest} or nuts [0]"
+}
