@@ -59,7 +59,10 @@ pub fn Draft.absorb(edit self, cell: [Word], clause: Span, directory: Directory)
     return false
   }
 
-  continues_list = follows_food and diet.is_food_list(phrase)
+  // The nuts in "Ana no eggs, Honey nuts" may be Honey's, if she's in the party.
+  may_change_owner =
+    directory.read(phrase) is some(mention) and diet.food_size(phrase[mention.size..]) is not none
+  continues_list = follows_food and diet.is_food_list(phrase) and not may_change_owner
   @span.end = clause.end
   if not continues_list {
     @owners = if directory.party_size == 1 { Draft(cell, @span, directory).owners } else { [] }
