@@ -1,22 +1,17 @@
 # Notes
 
 ## Open questions
-- **In the cell of meals, is the fish in "Ana allergic to nuts, Luis fish" an order or an allergy?** For
-  now it's an order, and Luis is served it with no question. Asking would hold up every such row.
-- **How many people are "Sue Hill and her husband, Tom Hill" and "Ortega, Ana"?** For now three and two,
-  since a spare seat raises a question and a missing one doesn't. "Tom Hill and Son Nguyen" is Tom and
-  his child, Nguyen Hill, with no question.
-- **Should a dietary note with an unknown word, in the reply cell, leave a party awaiting a reply?**
-  Nothing tells "Ana no nuts, away" from "Ana no nuts, kumquats". For now both wait, so that rule 7
-  holds, and so does "Sorry" alone. The price is that "Ana is vegan, as is Luis" waits too.
-- **Should "guest (Tom Lee)" and "kids (Mia, Leo)" be kept as notes too?** Nothing tells them from
-  "guest (Bell Peppers)", which is taken for a name, against rule 1. For now they aren't, since every such
-  row would put names on the kitchen's sheet. One word, as in "guest (Tom)", is kept both ways.
-- **Should the couple be asked for a surname for "Aunt Sue"?** For now a title and a first name are
-  enough for a card. Anyone else who is attending without a surname is asked about, children included.
+- **Should an order by diet rule out other dishes, under rule 9?** For now "1 veggie" only orders a
+  dish, though it's a note too, or "2 beef and 1 veggie" would query both beefs. So with the reply "yes,
+  vegetarian" and beef for everyone, the couple is asked about the extra meal, but not if beef is safe.
+- **Is "yes, sadly cancelled" a refusal, under rule 8?** For now it's attending, and is queried. Nothing
+  tells it from "yes, babysitter cancelled".
+- **Should "Sue no - nuts" and "Sue no (nuts)" be notes, as "Sue no: nuts" is?** For now they decline,
+  and the couple is asked what they mean.
 
 ## Rules that must always hold
-1. A dietary note is never dropped, even when its owner has cancelled.
+1. A dietary note is never dropped, even when its owner has cancelled. The one exception is a
+   capitalized note with no known word, which may be taken for a name (see README.md).
 2. A note with no clear owner stays flagged on the whole party. That includes one that could be about
    either of two guests.
 3. Everyone on the list gets one record. An unnamed companion or family member gets a seat, and no
@@ -31,8 +26,7 @@
 ## Other rules
 Names
 - A first name alone takes the next surname in its run of names. A child otherwise takes the one that
-  all the party's adults share. Nobody else is given one, and the couple is asked once they're
-  attending, unless they have a title and a first name.
+  all the party's adults share. Nobody else is given one.
 - "Mr and Mrs John Hill" are Mr John Hill and Mrs Hill. That, and any other guess at a name, is queried.
 - Names in brackets after a group, as in "kids (Mia, Leo)", are its members, and each is queried.
   They're kept as a note too if they're one word, outnumber the group, or have a word that notes use
@@ -79,7 +73,7 @@ Replies and meals
 Notes
 - Words that aren't fully understood as a name, a reply or an order are kept as a note, as written.
   A dish that may be an allergy is a note and not an order, as in "Ana no nuts, fish", "fish, nuts
-  (allergic)" or "Allergies: Ana nuts, Luis fish". Without the heading, that last fish is an order.
+  (allergic)" or "Allergies: Ana nuts, Luis fish".
 - After a name, words that only notes use, as in "Sue Hill, Soft Foods" or "Sue Hill, Jain", aren't a
   guest. The whole cell is kept as a note, and the couple is asked whether anyone was missed.
 - A name is kept as a note too, and queried, if a word that notes use is its third or later, as in "Sue

@@ -62,9 +62,19 @@ is asked to explain, such as "sadly not", anyone without an understood reply is 
 - A yes in the cell of meals can't overrule a refusal in the reply. With the reply "no" and the meals
   "Sue confirmed", Sue is awaiting a reply.
 
+**Orders.** In the cell of meals, "Ana allergic to nuts, Luis fish" orders fish for Luis, with no
+question. If it's his allergy, write "Luis no fish", or put "Allergies:" before the list.
+
 **Notes.** A name that's a known food, by itself or joined to the next word, doesn't make an owner. So
 "Hazel nut allergy", "allergy: lamb" and "Honey no nuts" are flagged on the party, unless it's a party of
 one. "Hazel no nuts", "Hazel: nut allergy", "Sue Lamb no nuts" and "Mrs Lamb no nuts" have their owners.
+
+**Names.** "Ortega, Ana" is two people. Anyone attending without a surname is asked about, children
+included, unless they have a title and a first name, as "Aunt Sue" does.
+- "guest (Tom Lee)" is a name and no note, and "guest (Tom)" is both. Either name is queried.
+- A capitalized note with no known word may be taken for a name, and so miss the kitchen's sheet. In
+  "Sue Hill +1 (Bell Peppers)" that name is queried. In "Sue Hill, Bell Peppers" and "Sue Hill Okra" it
+  isn't.
 
 **Ages.** In a cell that gives a surname, a number alone in brackets straight after a first name is an
 age, as in "Tom and Becky Marsh, Olivia (7)". Write "(age 7)" in these cases, where it's kept as a note:
@@ -127,7 +137,8 @@ understood to say. They cover runs that finish. The numbers are those of the rul
   awaiting a reply, but only if everyone would be attending against a refusal for the whole party, or if
   it's only in the cell of meals, and the reply refuses for them or wasn't understood.
 - **A dish that a note rules out is queried (9),** for each guest who owns the note, and for the whole
-  party if it's flagged. That holds for a note that wasn't understood, too.
+  party if it's flagged. That holds for a note that wasn't understood, too. The part of a note that's
+  an order, as "1 veggie" is, rules nothing out.
 - **The files are saved.** Each of the four is made from every row, and a run only succeeds after it
   has saved all four.
 
@@ -136,7 +147,8 @@ party, and every dish that's served is on the menu.
 
 **Only tested,** on examples and on generated rows:
 - Reading the CSV files and their columns, and cutting a cell into words.
-- The cell of names: separating people, sharing surnames, inventing no name, and finding its notes.
+- The cell of names: separating people, sharing surnames, inventing no name, querying a guess, and
+  finding its notes.
 - What a clause means, whether it's dietary, and who owns a note. An allergy that's misread as an order
   would be served, and would be in no note, without breaking any proof.
 - Which foods a note rules out, and finding them in a dish's names.
@@ -144,10 +156,7 @@ party, and every dish that's served is on the menu.
 - Sharing out counted dishes, and serving no more of each than were ordered. So are replies and orders
   for a group or for everyone, and an order standing in for a blank reply.
 - Laying out the CSV files and the kitchen's tables, the wording of the questions, and saving each file
-  under its own name. A test reads all four back and checks the seven rules on them.
+  under its own name. A test reads all four back and checks rules 1 to 7 on them.
 
-It goes by word lists, so read the cards before you print them. A capitalized note that it doesn't know
-may be taken for a name, and so lost. That happens outside brackets, as in "Sue Hill, Bell Peppers" or
-"Sue Hill Okra", and for several words in brackets after a group, as in "Sue Hill +1 (Bell Peppers)".
-"Ortega, Ana" is taken for two people. An extra guest shows up as a wrong party size, if the list gives
-one.
+It goes by word lists, so read the cards before you print them. An extra guest shows up as a wrong party
+size, if the list gives one.
