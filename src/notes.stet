@@ -45,6 +45,9 @@ pub fn Draft.note(self, cell: [Word]) -> Note {
 // Adds the next clause to this note if it makes no sense by itself, as "eggs" doesn't after "Ana no
 // nuts". Returns whether it did.
 pub fn Draft.absorb(edit self, cell: [Word], clause: Span, directory: Directory) -> Bool {
+  claim @span.start == old @span.start
+  claim @span.end == if result { clause.end } else { old @span.end }
+
   phrase = clause.of(cell)
   follows_food = diet.is_food(cell[@span.end - 1])
 

@@ -176,7 +176,6 @@ pub fn unpack(entry: Entry, titles: Titles, vocabulary: Vocabulary) -> Party {
 
   // The "confirmed" in "2 fish, confirmed" may be older than a refusal that we couldn't read.
   if judged == :not_understood { attendance.limit_to(by_reply) }
-  prove if attendance.defies_refusal(said) { by_both_cells.defies_refusal(said) }
   attendance.heed_refusal(said)
   prove if not guests.is_empty() and replies.is_refused_for_all(said, guests.size) {
     any at in 0..guests.size { attendance.replies[at] != :yes }
