@@ -83,14 +83,17 @@ fn find_spouse_comma(cell: [Word], guests: [Guest], titles: Titles) -> Int? {
   comma = try found
   [only] = segments.split(cell[comma + 1..], titles) else return none
   if only.words.first() != cell[comma + 1] { return none }
-  name = names.resolve([names.read(only.words, titles)])[0].name
+  written = names.read(only.words, titles)
 
   last = try guests.find_last_where(guest => guest.name is not none)
   [host, spouse, named] = guests[..last + 1].last_items(3) else return none
-  is_spouse = spouse.name is none and named.name == name and not named.role.is_young
+  if spouse.name is not none or named.name != written.name() or named.role.is_young { return none }
+
+  // With its title, all of "Dr Al Hill" would be a surname.
+  name = Written { ..written, titles: [] }.name()
   is_full = name.given != "" and name.surname != ""
   shares_surname = unicode.name_key(try host.name?.surname) == unicode.name_key(name.surname)
-  if is_spouse and is_full and shares_surname { comma } else { none }
+  if is_full and shares_surname { comma } else { none }
 }
 
 // Reads "Mr and Mrs John and Jane Smith" as "John and Jane Smith", who take the titles in order.

@@ -426,12 +426,21 @@ test "a spouse with the surname before theirs is read the same with a comma as w
 ) {
   host = hosting.text.replace("*", surname.text)
   start = host + each(" and her husband", " with his Wife", " & husband", ", wife")
-  name = "{each("", partner.title.text)} {partner.given.text} {surname.text}"
+
+  // All of "Dr Al Smith" is a surname, so beside him the daughter has no one surname to inherit.
+  can_have_title = hosting != :inherited or partner.given != :like_a_particle
+  title = if can_have_title { each("", partner.title.text) } else { "" }
+  name = "{title} {partner.given.text} {surname.text}"
   for end in ["", ".", ", Jr.", " (no nuts)"] {
     stated: Count? = size.map(it => it)
     expect shown("{start}, {name}{end}", stated) == shown("{start} {name}{end}", stated)
   }
 }
+
+expect shown("Sue Hill and her husband, Dr Al Hill") == "Sue Hill, Dr Al Hill <companion>"
+
+expect shown("Ana Hill and daughter Sue and her husband, Dr Al Hill")
+  == "Ana Hill, Sue <child>, <companion>, Dr Al Hill"
 
 expect shown("Sue Hill and her husband, TOM HILL") == "Sue Hill, TOM HILL <companion>"
 expect shown("sue hill and her husband, tom hill") == "sue hill, tom hill <companion>"
@@ -442,6 +451,7 @@ test "anyone else after a spouse and a comma has a seat of their own" {
     "Sue Hill and her husband, Tom Lee",
     "Sue and her husband, Tom Hill",
     "Sue Hill and her husband, Mr Hill",
+    "Sue Van Dyke and her husband, Mr Van Dyke",
     "Sue Hill and her husband, and Tom Hill",
     "Sue Hill and her husband, son Tom Hill",
     "Sue Hill and her husband, Tom Hill (age 7)",

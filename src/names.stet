@@ -66,7 +66,7 @@ pub fn Written.surname_start(self) -> Int {
   if @words[particle + 1].key == "y" and particle > 0 { particle } else { particle + 1 }
 }
 
-fn Written.name(self) -> Name {
+pub fn Written.name(self) -> Name {
   start = @surname_start()
   Name {
     title: @titles.map(title => title.printed).join(" "),
