@@ -1,13 +1,11 @@
 # Notes
 
 ## Open questions
-- **Should an order by diet rule out other dishes, under rule 9?** For now "1 veggie" only orders a
-  dish, though it's a note too, or "2 beef and 1 veggie" would query both beefs. So with the reply "yes,
-  vegetarian" and beef for everyone, the couple is asked about the extra meal, but not if beef is safe.
-- **Is "yes, sadly cancelled" a refusal, under rule 8?** For now it's attending, and is queried. Nothing
-  tells it from "yes, babysitter cancelled".
-- **Should "Sue no - nuts" and "Sue no (nuts)" be notes, as "Sue no: nuts" is?** For now they decline,
-  and the couple is asked what they mean.
+- **Is "Ana, Luis and Mia: 4" one part of a table cell?** Commas separate parts, but the meals cell
+  allows them in a list of names. For now it seats all three. Words before a comma that are a table's
+  name always mean that table, so "Rose, Tom 4" puts the party at Rose even if she's a guest.
+- **Should "n/a", "none" or "Sue tbc" in a table cell be silent, as "tbc" is?** For now they aren't
+  understood, so "4, Sue tbc" seats nobody, and is queried.
 
 ## Rules that must always hold
 1. A dietary note is never dropped, even when its owner has cancelled. The one exception is a
@@ -22,6 +20,11 @@
 7. An order never makes someone attending when their party's reply wasn't understood.
 8. A party that has refused as a whole is never all counted as attending.
 9. A dish that a note rules out is queried for every guest whom that note is on.
+10. Everyone attending is listed at exactly one table or under NO TABLE YET, so those meals add up to
+    the kitchen's totals, dish by dish.
+11. A note is shown beside every attending guest whom it's on, even when their party is split across
+    tables.
+12. Nobody is seated at a table that their row didn't give them.
 
 ## Other rules
 Names
@@ -85,8 +88,20 @@ Notes
 - "The kids" means nobody in particular if the party has unnamed family members, or someone whose age is
   given as 13 or over.
 - A column of notes never orders a meal or changes a reply.
-- A cell that only says "none" or "n/a" isn't a note, except under a heading that isn't known.
+- A cell that only says "none" or "n/a" isn't a note, except in the column of tables or under a
+  heading that isn't known.
 - A note stays on the kitchen's sheet even if its owner isn't coming.
 - A note that rules out a food in its owner's dish, as "no beef", "vegan" or a "yes" under "Vegan?"
   does, is queried. The dish stays assigned. Only the dish's names on the menu are checked, since its
   ingredients aren't known.
+
+Tables
+- Accents and punctuation count in a table's name, so "1.2" isn't "12". A name that's only "Table" is
+  blank, and one with a comma or a semicolon can't be given in a cell. Seats are written in digits.
+- A part that can be read two ways isn't understood, as "kids 1" isn't if the party has children and the
+  plan has both "Kids 1" and "1".
+- In "Tom and the kids 7", Tom's table is a person's and the children's is a group's. "Everyone 4" is
+  the party's.
+- The note for a cell that wasn't understood starts with "Table:", whatever the column's heading.
+- Under BY TABLE, the seats available are those still free. Someone awaiting a reply has their notes
+  too. If they have no table they're listed under NO TABLE YET, but only if someone attending is.

@@ -52,11 +52,12 @@ is asked to explain, such as "sadly not", anyone without an understood reply is 
   away" leave a party awaiting a reply, and so does an unknown food, as in "Ana no kumquats".
 - So does "Sorry", unless it's beside a reply, an order or something that a guest can't eat.
 - Unknown words don't undo an understood reply: "yes, now away" is attending, and is queried. So is
-  "yes, sadly cancelled", but "yes - cancelled" and "yes (cancelled)" leave the party waiting.
+  "yes, sadly cancelled", since nothing tells it from "yes, babysitter cancelled". But "yes - cancelled"
+  and "yes (cancelled)" leave the party waiting.
 - A reply that's only "Attending" or "Coming" and then yes, no or maybe means that last word, and is no
   note. That word has to follow ":", "-", "=" or "?", or be in brackets.
 - "No:" before a known food is read as if there were no colon, so "Sue no: nuts" is a note. "Sue no:
-  abroad", "Sue no: kumquats" and "Sue no - nuts" decline, and are queried.
+  abroad", "Sue no: kumquats", "Sue no - nuts" and "Sue no (nuts)" decline, and are queried.
 - If a refusal for the whole party would leave everyone attending, as in "Sue and Tom yes, cancelled",
   they're all awaiting a reply, and it's queried. "no, Sue only" seats Sue and declines Tom.
 - A yes in the cell of meals can't overrule a refusal in the reply. With the reply "no" and the meals
@@ -64,6 +65,9 @@ is asked to explain, such as "sadly not", anyone without an understood reply is 
 
 **Orders.** In the cell of meals, "Ana allergic to nuts, Luis fish" orders fish for Luis, with no
 question. If it's his allergy, write "Luis no fish", or put "Allergies:" before the list.
+- An order by diet rules out no other dish, so "2 beef and 1 veggie" queries neither beef. With the reply
+  "yes, vegetarian" and beef for everyone, the couple is asked about the extra meal, but not whether the
+  beef is safe.
 
 **Notes.** A name that's a known food, by itself or joined to the next word, doesn't make an owner. So
 "Hazel nut allergy", "allergy: lamb" and "Honey no nuts" are flagged on the party, unless it's a party of
