@@ -4,6 +4,7 @@ import ./groups { Role }
 import ./menu { Dish }
 import ./statements { Statement }
 import ./verdicts { Verdict }
+import ./vocabulary { Choice }
 
 // Guests who are `anonymous` can't be told apart from others in their role, like "two kids".
 pub data Diner { role: Role, is_attending: Bool, is_anonymous: Bool }
@@ -96,7 +97,7 @@ pub fn assign(said: [Statement], diners: [Diner]) -> Plan {
 }
 
 // Settles what the orders with a name on them say of each person.
-fn named_choices(said: [Statement], party_size: Size) -> List<Verdict?> {
+fn named_choices(said: [Statement], party_size: Size) -> List<Verdict<Choice>?> {
   claim result.size == party_size
   claim every person, verdict in result {
     if verdict?.choice is some(:dish(dish)) { is_ordered_for(said, dish, person) }
@@ -117,7 +118,7 @@ fn named_choices(said: [Statement], party_size: Size) -> List<Verdict?> {
   verdicts.settle(named, party_size)
 }
 
-fn Plan.give_own(edit self, person: Size, diner: Diner, verdict: Verdict) {
+fn Plan.give_own(edit self, person: Size, diner: Diner, verdict: Verdict<Choice>) {
   choice = verdict.choice else {
     @doubts.push(:two_dishes(person))
     return

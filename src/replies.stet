@@ -191,7 +191,7 @@ fn only_replies(said: [Statement]) -> List<Statement> {
 }
 
 // A person's verdict is none if no reply covers them.
-data Answers { verdicts: List<Verdict?>, is_unclear: Bool }
+data Answers { verdicts: List<Verdict<Choice>?>, is_unclear: Bool }
 
 // `said` has only replies.
 fn settle(said: [Statement], everyone: Subject) -> Answers {
@@ -233,7 +233,7 @@ fn settle(said: [Statement], everyone: Subject) -> Answers {
 
 // Returns the one reply that makes counts such as "3 attending" come out right, if it's given to
 // everyone who has none of their own.
-fn reply_of_rest(said: [Statement], settled: [Verdict?]) -> Reply? {
+fn reply_of_rest(said: [Statement], settled: [Verdict<Choice>?]) -> Reply? {
   Reply.all.first_where(rest => Reply.all.all(reply => {
     counts = said
       .filter(statement => statement.choice == :reply(reply))
@@ -244,7 +244,7 @@ fn reply_of_rest(said: [Statement], settled: [Verdict?]) -> Reply? {
   }))
 }
 
-fn own_reply(verdict: Verdict?, otherwise: Reply) -> Reply {
+fn own_reply(verdict: Verdict<Choice>?, otherwise: Reply) -> Reply {
   found = verdict else return otherwise
   if found.reach == :everyone { return otherwise }
   if found.choice is some(:reply(reply)) { reply } else { :unsure }

@@ -1,18 +1,22 @@
 // Settles what a row says about each person, when it may say several things.
 import ./mentions { Reach, Subject }
-import ./vocabulary { Choice }
 
 // `choice` is none if the row contradicts itself.
-pub data Verdict { choice: Choice?, reach: Reach }
+pub data Verdict<T> { choice: T?, reach: Reach }
 
-spec fn was_said(said: [(Subject, Choice)], person: Size, reach: Reach, choice: Choice) -> Bool {
+spec fn was_said<T: Equal + Copy>(
+  said: [(Subject, T)],
+  person: Size,
+  reach: Reach,
+  choice: T,
+) -> Bool {
   any item in said {
     item.0.people.has(person) and item.0.reach == reach and item.1 == choice
   }
 }
 
 // Whether each verdict was said of its person, or has no choice because two things were.
-spec fn are_founded(verdicts: [Verdict?], said: [(Subject, Choice)]) -> Bool {
+spec fn are_founded<T: Equal + Copy>(verdicts: [Verdict<T>?], said: [(Subject, T)]) -> Bool {
   every person, verdict in verdicts {
     if verdict is some(found) {
       if found.choice is some(choice) {
@@ -29,7 +33,7 @@ spec fn are_founded(verdicts: [Verdict?], said: [(Subject, Choice)]) -> Bool {
 
 // The most specific statement wins, so "all fish, Luis beef" gives Luis beef. A person's verdict is
 // none if nothing is said of them.
-pub fn settle(said: [(Subject, Choice)], party_size: Size) -> List<Verdict?> {
+pub fn settle<T: Equal + Copy>(said: [(Subject, T)], party_size: Size) -> List<Verdict<T>?> {
   claim result.size == party_size
   claim are_founded(result, said)
 
@@ -44,7 +48,7 @@ pub fn settle(said: [(Subject, Choice)], party_size: Size) -> List<Verdict?> {
     }
   }
 
-  var verdicts = List<Verdict?>()
+  var verdicts = List<Verdict<T>?>()
   verdicts.grow_to(party_size, none)
   for (subject, choice) in said {
     for person in subject.people {
@@ -56,7 +60,7 @@ pub fn settle(said: [(Subject, Choice)], party_size: Size) -> List<Verdict?> {
   verdicts
 }
 
-fn combine(earlier: Verdict?, later: Verdict) -> Verdict {
+fn combine<T: Equal + Copy>(earlier: Verdict<T>?, later: Verdict<T>) -> Verdict<T> {
   first = earlier else return later
   if later.reach.rank > first.reach.rank { return later }
   if later.reach.rank < first.reach.rank or later.choice == first.choice { return first }
