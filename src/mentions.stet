@@ -110,21 +110,38 @@ pub fn Directory.everyone(self) -> Subject {
 // anyone who is unknown or ambiguous.
 pub fn Directory.read(self, phrase: [Word]) -> Mention? {
   var mention = try @read_one(phrase)
-  loop {
-    var at = mention.size
-    while words.key_at(phrase, at) is "," | "and" | "plus" { at += 1 }
-    if at == mention.size { break }
-    next = @read_one(phrase[at..]) else break
+  while @read_next(phrase[mention.size..]) is some(next) {
     for person in next.subject.people { mention.subject.people.push_unique(person) }
     if next.subject.may_be_food { mention.subject.may_be_food = true }
     if next.subject.reach.rank < mention.subject.reach.rank {
       mention.subject.reach = next.subject.reach
     }
 
-    mention.size = at + next.size
+    mention.size += next.size
   }
 
   mention
+}
+
+// Reads the same words as `read`, but keeps each name or group apart, with its own reach.
+pub fn Directory.read_each(self, phrase: [Word]) -> List<Mention> {
+  first = @read_one(phrase) else return []
+  var found: List<Mention> = [first], at = first.size
+  while @read_next(phrase[at..]) is some(next) {
+    found.push(next)
+    at += next.size
+  }
+
+  found
+}
+
+// Reads the next in a list of people, with the comma or the "and" before them.
+fn Directory.read_next(self, phrase: [Word]) -> Mention? {
+  var at = 0
+  while words.key_at(phrase, at) is "," | "and" | "plus" { at += 1 }
+  if at == 0 { return none }
+  next = try @read_one(phrase[at..])
+  Mention { ..next, size: at + next.size }
 }
 
 fn Directory.read_one(self, phrase: [Word]) -> Mention? {

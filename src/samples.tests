@@ -1,4 +1,5 @@
-// The example menu and titles, and helpers for the tests of other modules.
+// The example menu, titles and tables, and helpers for the tests of other modules.
+import ./floor_plan
 import ./household
 import ./mentions { Directory }
 import ./menu
@@ -8,6 +9,7 @@ import ./vocabulary
 
 pub const menu_file: [u8] = embed "../example/menu.csv"
 pub const titles_file: [u8] = embed "../example/titles.csv"
+pub const tables_file: [u8] = embed "../example/tables.csv"
 
 pub fn sample_menu() -> menu.Menu {
   menu.parse(menu_file) catch e { panic("{e.message}") }
@@ -15,6 +17,10 @@ pub fn sample_menu() -> menu.Menu {
 
 pub fn sample_titles() -> titles.Titles {
   titles.parse(titles_file) catch e { panic("{e.message}") }
+}
+
+pub fn sample_plan() -> floor_plan.FloorPlan {
+  floor_plan.parse(tables_file) catch e { panic("{e.message}") }
 }
 
 // The guests are labeled "Seat 0", "Seat 1" and so on.

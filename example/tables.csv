@@ -1,0 +1,4 @@
+Table,Seats
+Top,2
+4,4
+7,6
