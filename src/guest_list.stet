@@ -12,6 +12,7 @@ pub data Entry {
   size: Text = "",
   replies: Text? = none,
   meals: Text = "",
+  table: Text = "",
   notes: List<NoteCell> = [],
   has_extra_cells: Bool = false,
 }
@@ -19,7 +20,7 @@ pub data Entry {
 // `unknown_headings` are those of the columns that were read as notes for want of anything better.
 pub data GuestList { entries: List<Entry>, unknown_headings: List<Text> }
 
-type Column = names | size | replies | meals | notes | headed_notes | unknown | ignored
+type Column = names | size | replies | meals | table | notes | headed_notes | unknown | ignored
 
 const columns: Phrasebook<Column> = Phrasebook.of([
   (Column.names, "guests, guest, guest name, guest names, name, names, household, party, invitees"),
@@ -27,16 +28,18 @@ const columns: Phrasebook<Column> = Phrasebook.of([
   (Column.replies, "reply, replies, rsvp, response, attending, attending?, coming, coming?"),
   (Column.replies, "rsvp?, rsvp status, rsvp (y/n), attending (y/n), attending (yes/no)"),
   (Column.meals, "meal, meals, meal choice, meal choices, menu, menu choice, food, main, entree"),
+  (Column.table, "table, tables, table number, table no, seating"),
   (Column.notes, "notes, note, comments, dietary, dietary notes, dietary requirements, diet"),
   (Column.headed_notes, "allergies, allergy, intolerances, dietary restrictions, restrictions"),
   (Column.ignored, "address, email, e-mail, phone, telephone, mobile, postcode, zip"),
 ])
 
 // Any column may hold a dietary note, so one that isn't known is read as notes unless it's
-// `ignored`.
-pub fn parse(bytes: [u8], ignored: [Text]) -> GuestList {
+// `ignored`. The column of tables is only known if there's a plan of them.
+pub fn parse(bytes: [u8], ignored: [Text], has_plan: Bool = false) -> GuestList {
   file = sheet.parse(bytes)
   var kinds = List<Column>(), unknown_headings = List<Text>(), name_headings = List<Text>()
+  var table_headings = List<Text>()
   for heading in file.headings {
     known = columns.get(words.split(heading))
     if ignored.any(each => each.equals_no_case_ascii(heading)) {
@@ -44,7 +47,11 @@ pub fn parse(bytes: [u8], ignored: [Text]) -> GuestList {
     } else if known == :names {
       kinds.push(:names)
       name_headings.push(heading)
+    } else if known == :table and has_plan {
+      kinds.push(:table)
+      table_headings.push(heading)
     } else if known is some(kind)
+        and kind != :table
         and (kind is :notes | :headed_notes | :ignored or not kinds.has(kind)) {
       kinds.push(kind)
     } else {
@@ -58,11 +65,11 @@ pub fn parse(bytes: [u8], ignored: [Text]) -> GuestList {
   }
 
   // A column of households such as "The Ortegas" would seat fewer people than one of their names.
-  if name_headings.size > 1 {
-    listed = name_headings.map(heading => "\"{heading}\"").join(" and ")
+  if name_headings.size > 1 { fail several_columns(name_headings, "names") }
+  if table_headings.size > 1 { fail several_columns(table_headings, "tables") }
+  if has_plan and table_headings.is_empty() {
     fail Problem {
-      message: "the columns {listed} could each hold the names, "
-        + "so keep one, and rename the rest or leave them out with --ignore",
+      message: "--tables needs a column that's headed \"Table\" or \"Seating\", and isn't ignored",
     }
   }
 
@@ -77,6 +84,14 @@ pub fn parse(bytes: [u8], ignored: [Text]) -> GuestList {
 
   entries = file.rows.map(row => read_entry(row, file.headings, kinds))
   GuestList { entries, unknown_headings }
+}
+
+fn several_columns(headings: [Text], contents: Str) -> Problem {
+  listed = headings.map(heading => "\"{heading}\"").join(" and ")
+  Problem {
+    message: "the columns {listed} could each hold the {contents}, "
+      + "so keep one, and rename the rest or leave them out with --ignore",
+  }
 }
 
 const reply_words = words.word_set("""
@@ -108,12 +123,13 @@ fn read_entry(row: sheet.Row, headings: [Text], kinds: [Column]) -> Entry {
     kind = kinds.get(at) else :notes
 
     // Under an unknown heading such as "Nuts", even "none" may be a note.
-    if kind is not :names | :replies | :unknown and says_nothing(text) { continue }
+    if kind is not :names | :replies | :table | :unknown and says_nothing(text) { continue }
     match kind {
       :names => entry.names = text
       :size => entry.size = text
       :replies => entry.replies = text
       :meals => entry.meals = text
+      :table => entry.table = text
       :notes => entry.notes.push(NoteCell { text })
       :headed_notes | :unknown => entry.notes.push(NoteCell { heading: headings[at], text })
       :ignored => {}
@@ -194,4 +210,27 @@ test "the names are only read from a column if no other could hold them" (are_ig
   }
 
   expect kept == [list.entries[0].names]
+}
+
+test "a column of tables is only read as one if there's a plan" {
+  heading = each("Table", "TABLES", "Table number", "Table No.", "Seating")
+  cell = each("4", "n/a")
+  file = "Guests,{heading}\nSue Hill,{cell}".bytes
+  expect parse(file, [], has_plan: true) == GuestList {
+    entries: [Entry { row: 2, names: "Sue Hill", table: cell }],
+    unknown_headings: [],
+  }
+
+  expect parse(file, []) == GuestList {
+    entries: [Entry { row: 2, names: "Sue Hill", notes: [NoteCell { heading, text: cell }] }],
+    unknown_headings: [heading],
+  }
+}
+
+test "a plan needs just one column of tables that isn't ignored" {
+  file = "Guests,Table,Seating\nSue Hill,4,7".bytes
+  expect parse(file, [], has_plan: true) fails Problem { .. }
+  expect parse(file, ["table"], has_plan: true).entries[0].table == "7"
+  expect parse(file, ["table", "seating"], has_plan: true) fails Problem { .. }
+  expect parse("Guests,Table,Table", [], has_plan: true) fails Problem { .. }
 }

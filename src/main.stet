@@ -1,7 +1,8 @@
-// unpack-guests GUESTS --menu FILE --titles FILE --out FOLDER
+// unpack-guests GUESTS --menu FILE --titles FILE --out FOLDER [--tables FILE]
 import cli
 import io
 import system
+import ./floor_plan
 import ./guest_list
 import ./menu
 import ./report { Output }
@@ -14,6 +15,7 @@ data Options {
   menu: cli.File,      // the dishes, as CSV
   titles: cli.File,    // the table of titles, as CSV
   out: cli.File,       // the folder to write to
+  tables: cli.File?,   // the tables and their seats, as CSV, in serving order
   ignore: List<Text>,  // a column of the list that holds no notes
 }
 
@@ -22,6 +24,7 @@ Options is cli.Cli {
   menu as "--menu FILE",
   titles as "--titles FILE",
   out as "--out FOLDER",
+  tables as "--tables FILE",
   ignore as "--ignore HEADING"
 }
 
@@ -42,9 +45,11 @@ fn save_outputs(outputs: [Output], options: Options) {
   }
 
   folder = options.out.path()
+  var inputs: List<cli.File> = [options.guests, options.menu, options.titles]
+  if options.tables is some(file) { inputs.push(file) }
   io.make_folders(folder)
   for output in outputs {
-    for input in [options.guests, options.menu, options.titles] {
+    for input in inputs {
       if io.is_same_file(input.path(), "{folder}/{output.name}") {
         fail Failure.bad_input("{input.path()} would be overwritten, so choose another --out")
       }
@@ -56,7 +61,7 @@ fn save_outputs(outputs: [Output], options: Options) {
 
 fn run(options: Options) {
   // It only succeeds once it has saved a report on all of the list, just as that was made.
-  claim before report.make(entries, _, _) {
+  claim before report.make(entries, _, _, _) {
     last guest_list.parse returned parsed and parsed.entries[..] == entries
   }
 
@@ -68,14 +73,16 @@ fn run(options: Options) {
 
   dishes = read_input(options.menu, bytes => menu.parse(bytes))
   title_table = read_input(options.titles, bytes => titles.parse(bytes))
-  list = read_input(options.guests, bytes => guest_list.parse(bytes, options.ignore))
+  plan = options.tables.map(file => read_input(file, bytes => floor_plan.parse(bytes)))
+  list =
+    read_input(options.guests, bytes => guest_list.parse(bytes, options.ignore, plan is not none))
   for heading in list.unknown_headings {
     io.print_error(
       "unpack-guests: reading the column \"{heading}\" as notes. --ignore leaves it out."
     )
   }
 
-  made = report.make(list.entries, title_table, dishes)
+  made = report.make(list.entries, title_table, dishes, plan)
   save_outputs(made.outputs, options) catch io.Error(e) {
     fail Failure.write_failed("the output is incomplete: {e.unquoted()}")
   }

@@ -18,6 +18,7 @@ fn with_list(list: Str, scene: fn()) {
       ("list.csv", list),
       ("menu.csv", samples.menu_file),
       ("titles.csv", samples.titles_file),
+      ("tables.csv", samples.tables_file),
     ],
     scene,
   )
@@ -538,5 +539,61 @@ test "halal, kosher, shellfish and dairy notes are queried beside what they rule
     expect run_command("list.csv {tables} --out out")
       == CommandResult { stdout: "4 people, 4 attending, 4 notes, 4 questions\n" }
     expect lines_of("questions.txt").count(line => line.ends_with("Is that meal safe?")) == 4
+  })
+}
+
+const seat_guests = "list.csv {tables} --out out --tables tables.csv"
+
+const three_parties = """
+  Guests,Party size,RSVP,Meals,Dietary notes,Table
+  Ana and Luis Ortega,2,yes,2 fish,Ana no nuts,4
+  Sue Hill,1,yes,beef,,top table
+  Tom Reed,1,yes,beef,,Table 4
+  """
+
+test "guests are seated at the tables of the plan" with scenarios {
+  with_list(three_parties, () => {
+    expect run_command(seat_guests)
+      == CommandResult { stdout: "4 people, 4 attending, 4 seated, 1 note, 0 questions\n" }
+  })
+}
+
+test "with no plan, a column of tables is read as notes" with scenarios {
+  with_list(three_parties, () => {
+    expect run_command("list.csv {tables} --out out") == CommandResult {
+      stdout: "4 people, 4 attending, 4 notes, 1 question\n",
+      stderr: "unpack-guests: reading the column \"Table\" as notes. --ignore leaves it out.\n",
+    }
+  })
+}
+
+test "an unusable plan, or a list without one column for it, is refused" with scenarios {
+  with_list("Guests,Party size,RSVP,Meals,Dietary notes\nSue Hill,1,yes,beef,", () => {
+    expect run_command(seat_guests) == refusal(
+      `list.csv: --tables needs a column that's headed "Table" or "Seating", and isn't ignored`
+    )
+
+    write_file("list.csv", "Guests,Table,Seating\nSue Hill,4,7")
+    expect run_command(seat_guests) == refusal(
+      `list.csv: the columns "Table" and "Seating" could each hold the tables, `
+        + `so keep one, and rename the rest or leave them out with --ignore`
+    )
+
+    write_file("list.csv", three_parties)
+    write_file("tables.csv", "Table,Seats\nTop,2\n4,4\nTable 4,6\n")
+    expect run_command(seat_guests)
+      == refusal(`tables.csv: row 4: "Table 4" is already listed, as "4"`)
+    for name in ["people.csv", "place-cards.csv", "kitchen.txt", "questions.txt"] {
+      expect read_file("out/{name}") is none
+    }
+  })
+}
+
+test "the plan is never overwritten" with scenarios {
+  with_list(three_parties, () => {
+    write_file("kitchen.txt", samples.tables_file)
+    expect run_command("list.csv {tables} --out . --tables kitchen.txt")
+      == refusal("kitchen.txt would be overwritten, so choose another --out")
+    expect read_file("kitchen.txt") == samples.tables_file.utf8()
   })
 }

@@ -1,6 +1,7 @@
 // Turns one row of the guest list into a party of people.
 import ./cells { Reading }
 import ./diet
+import ./floor_plan { FloorPlan, Table }
 import ./groups { Role }
 import ./guest_list { Entry }
 import ./household { Guest, Household }
@@ -11,6 +12,7 @@ import ./names { Name }
 import ./notes { Note }
 import ./owners
 import ./replies
+import ./seating
 import ./statements { Statement }
 import ./titles { Titles }
 import ./vocabulary { Reply, Vocabulary }
@@ -20,8 +22,8 @@ import ./words { Count }
 pub type Status = attending(Dish?) | declined | awaiting
 
 // `label` is what the place card says. For someone unnamed, it's a description such as "Guest of
-// Sue Hill".
-pub data Person { name: Name?, role: Role, label: Text, status: Status }
+// Sue Hill". Someone who is awaiting a reply may have a table too.
+pub data Person { name: Name?, role: Role, label: Text, status: Status, table: Table? }
 
 pub fn Person.is_attending(self) -> Bool { @status is :attending(_) }
 
@@ -73,7 +75,12 @@ spec fn reply_of(status: Status) -> Reply {
   }
 }
 
-pub fn unpack(entry: Entry, titles: Titles, vocabulary: Vocabulary) -> Party {
+pub fn unpack(
+  entry: Entry,
+  titles: Titles,
+  vocabulary: Vocabulary,
+  floor: FloorPlan? = none,
+) -> Party {
   spec read = read_row(entry, titles, vocabulary)
   spec judgment = replies.judge(entry.replies, read.reply_cell, vocabulary, read.directory)
   spec by_reply_cell =
@@ -183,6 +190,7 @@ pub fn unpack(entry: Entry, titles: Titles, vocabulary: Vocabulary) -> Party {
 
   plan =
     meals.assign(said, List.filled_by(guests.size, at => diner(guests[at], attendance.replies[at])))
+  seats = seating.read(entry.table, floor, row.directory)
 
   Party {
     entry,
@@ -192,11 +200,13 @@ pub fn unpack(entry: Entry, titles: Titles, vocabulary: Vocabulary) -> Party {
       role: guests[at].role,
       label: row.labels[at],
       status: status(attendance.replies[at], plan.dishes[at]),
+      table: if attendance.replies[at] == :no { none } else { seats.tables[at] },
     }),
     notes: row.household.remarks.map(remark => remark_note(remark, row.directory))
       + row.reply_cell.notes
       + row.meal_cell.notes
-      + column_notes(entry, row.directory),
+      + column_notes(entry, row.directory)
+      + seats.notes,
     unplaced: plan.unplaced,
     name_doubts: row.household.doubts_given(
       declined: attendance.replies.count(reply => reply == :no)

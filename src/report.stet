@@ -1,4 +1,5 @@
 // Makes the four files, and the line that sums them up, from the rows of the guest list.
+import ./floor_plan { FloorPlan }
 import ./guest_list { Entry }
 import ./kitchen
 import ./letter
@@ -15,19 +16,29 @@ spec fn Report.has(self, name: Str, contents: Text) -> Bool {
   any output in @outputs { output.name == name and output.contents == contents }
 }
 
-fn unpack_all(entries: [Entry], title_table: Titles, dishes: Menu) -> List<Party> {
+fn unpack_all(
+  entries: [Entry],
+  title_table: Titles,
+  dishes: Menu,
+  plan: FloorPlan?,
+) -> List<Party> {
   claim result.size == entries.size
   claim every at, entry in entries {
-    result[at] == party.unpack(entry, title_table, vocabulary.for_menu(dishes))
+    result[at] == party.unpack(entry, title_table, vocabulary.for_menu(dishes), plan)
   }
 
   phrases = vocabulary.for_menu(dishes)
-  entries.map(entry => party.unpack(entry, title_table, phrases))
+  entries.map(entry => party.unpack(entry, title_table, phrases, plan))
 }
 
-pub fn make(entries: [Entry], title_table: Titles, dishes: Menu) -> Report {
+pub fn make(
+  entries: [Entry],
+  title_table: Titles,
+  dishes: Menu,
+  plan: FloorPlan? = none,
+) -> Report {
   // Each file is made from every row.
-  spec all = unpack_all(entries, title_table, dishes)
+  spec all = unpack_all(entries, title_table, dishes, plan)
   claim result.has("people.csv", records.to_csv(all.flat_map(each => records.for_everyone(each))))
   claim result.has(
     "place-cards.csv",
@@ -36,10 +47,11 @@ pub fn make(entries: [Entry], title_table: Titles, dishes: Menu) -> Report {
   claim result.has("kitchen.txt", kitchen.sheet(all, dishes))
   claim result.has("questions.txt", letter.write(all, dishes, vocabulary.for_menu(dishes)).text)
 
-  parties = unpack_all(entries, title_table, dishes)
+  parties = unpack_all(entries, title_table, dishes, plan)
   people = parties.flat_map(each => records.for_everyone(each))
   cards = parties.flat_map(each => records.place_cards(each))
   questions = letter.write(parties, dishes, vocabulary.for_menu(dishes))
+  seated = if plan is none { "" } else { ", {count_seated(parties).with_commas()} seated" }
   Report {
     outputs: [
       Output { name: "people.csv", contents: records.to_csv(people) },
@@ -49,9 +61,15 @@ pub fn make(entries: [Entry], title_table: Titles, dishes: Menu) -> Report {
     ],
     summary: [
       people.size.with_noun("person", "people"),
-      "{cards.size.with_commas()} attending",
+      "{cards.size.with_commas()} attending{seated}",
       parties.sum(each => each.notes.size).with_noun("note", "notes"),
       questions.question_count.with_noun("question", "questions"),
     ].join(", "),
   }
+}
+
+fn count_seated(parties: [Party]) -> Int {
+  parties.sum(
+    each => each.people.count(person => person.is_attending() and person.table is not none)
+  )
 }
