@@ -597,3 +597,34 @@ test "the plan is never overwritten" with scenarios {
     expect read_file("kitchen.txt") == samples.tables_file.utf8()
   })
 }
+
+// Gives each record's card and its last cell, starting with the headings.
+fn last_column(name: Str) -> List<Text> {
+  rows = csv.rows(lines_of(name).join("\n"), ',') catch e { panic("{e}") }
+  rows.map(row => "{row[1]}={row[row.size - 1]}")
+}
+
+test "the cards go by table, and the other records keep the list's order" with scenarios {
+  list = """
+    Guests,RSVP,Table
+    Eve Reed,yes,
+    "Tom and Sue Hill, Mia (7), Leo (4)",yes,"4, kids 7, Sue top table"
+    "Ana, Luis and Zoe Ortega","yes, Luis no, Zoe maybe",Table 4
+    """
+  with_list(list, () => {
+    expect run_command(seat_guests).stdout.starts_with("8 people, 6 attending, 5 seated,")
+    expect last_column("place-cards.csv").join(", ")
+      == "Card=Table, Sue Hill=Top, Tom Hill=4, Ana Ortega=4, Mia Hill=7, Leo Hill=7, Eve Reed="
+    expect last_column("people.csv").join(", ")
+      == "Card=Table, Eve Reed=, Tom Hill=4, Sue Hill=Top, Mia Hill=7, Leo Hill=7, "
+        + "Ana Ortega=4, Luis Ortega=, Zoe Ortega=4"
+  })
+}
+
+test "a table is printed as the plan spells it, unless it would run as a formula" with scenarios {
+  with_list("Guests,Table\nSue Hill,01\nTom Lee,3-4\nEve Reed,@bar", () => {
+    write_file("tables.csv", "Table,Seats\n01,8\n3-4,8\n@Bar,8")
+    expect run_command(seat_guests).exit_code == 0
+    expect last_column("place-cards.csv")[1..] == ["Sue Hill=01", "Tom Lee=3-4", "Eve Reed='@Bar"]
+  })
+}

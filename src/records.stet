@@ -1,5 +1,6 @@
 // One record for each person, for the place cards.
 import csv
+import ./chart { Group }
 import ./names { Name }
 import ./party { Party, Status }
 
@@ -17,6 +18,7 @@ pub data Record {
   meal: Text,
   notes: Text,
   party_notes: Text,
+  table: Text = "",
 }
 
 Record is csv.Csv {
@@ -30,7 +32,26 @@ Record is csv.Csv {
   reply as "Reply",
   meal as "Meal",
   notes as "Notes",
-  party_notes as "Flagged on party"
+  party_notes as "Flagged on party",
+  table as "Table"
+}
+
+// These are in the order of the columns. `write_record` can't leave out the last one.
+fn Record.cells(self) -> List<Text> {
+  [
+    "{@row}",
+    @card,
+    @title,
+    @first_name,
+    @surname,
+    @suffix,
+    @kind,
+    @reply,
+    @meal,
+    @notes,
+    @party_notes,
+    @table,
+  ]
 }
 
 fn record_of(party: Party, at: Size) -> Record {
@@ -72,6 +93,7 @@ fn record_of(party: Party, at: Size) -> Record {
     meal: if person.status is :attending(dish) { dish?.name else "UNDECIDED" } else { "" },
     notes: joined(own_notes(party, at)),
     party_notes: joined(flagged_notes(party)),
+    table: person.table?.name else "",
   }
 }
 
@@ -138,13 +160,22 @@ pub fn place_cards(party: Party) -> List<Record> {
   cards
 }
 
-// Starts with a byte-order mark, which Excel needs to show accents.
-pub fn to_csv(records: [Record]) -> Text {
-  var sheet = csv.Writer.for_people(',')
-  sheet.write_header<Record>()
-  for record in records {
-    sheet.write_record(record) catch e { panic("a record has only text and whole numbers: {e}") }
-  }
+pub fn cards_by_table(groups: [Group]) -> List<Record> {
+  groups
+    .flat_map(group => group.guests)
+    .filter(guest => guest.person().is_attending())
+    .map(guest => record_of(guest.party, guest.at))
+}
 
+// Starts with a byte-order mark, which Excel needs to show accents.
+pub fn to_csv(records: [Record], has_tables: Bool = false) -> Text {
+  columns = csv.column_names<Record>().filter(name => has_tables or name != "Table")
+
+  // As words, a table such as "01" would be printed with an apostrophe before it.
+  formats: List<csv.ColumnFormat> =
+    columns.map(name => if name is "Row" | "Table" { :general } else { :words })
+  var sheet = csv.Writer.for_people(',', formats)
+  sheet.write_row(columns)
+  for record in records { sheet.write_row(record.cells()[..columns.size]) }
   "\u{feff}" + sheet.take_text()
 }

@@ -1,4 +1,5 @@
 // Makes the four files, and the line that sums them up, from the rows of the guest list.
+import ./chart
 import ./floor_plan { FloorPlan }
 import ./guest_list { Entry }
 import ./kitchen
@@ -39,23 +40,23 @@ pub fn make(
 ) -> Report {
   // Each file is made from every row.
   spec all = unpack_all(entries, title_table, dishes, plan)
-  claim result.has("people.csv", records.to_csv(all.flat_map(each => records.for_everyone(each))))
   claim result.has(
-    "place-cards.csv",
-    records.to_csv(all.flat_map(each => records.place_cards(each))),
+    "people.csv",
+    records.to_csv(all.flat_map(each => records.for_everyone(each)), plan is not none),
   )
+  claim result.has("place-cards.csv", records.to_csv(place_cards(all, plan), plan is not none))
   claim result.has("kitchen.txt", kitchen.sheet(all, dishes))
   claim result.has("questions.txt", letter.write(all, dishes, vocabulary.for_menu(dishes)).text)
 
   parties = unpack_all(entries, title_table, dishes, plan)
   people = parties.flat_map(each => records.for_everyone(each))
-  cards = parties.flat_map(each => records.place_cards(each))
+  cards = place_cards(parties, plan)
   questions = letter.write(parties, dishes, vocabulary.for_menu(dishes))
   seated = if plan is none { "" } else { ", {count_seated(parties).with_commas()} seated" }
   Report {
     outputs: [
-      Output { name: "people.csv", contents: records.to_csv(people) },
-      Output { name: "place-cards.csv", contents: records.to_csv(cards) },
+      Output { name: "people.csv", contents: records.to_csv(people, plan is not none) },
+      Output { name: "place-cards.csv", contents: records.to_csv(cards, plan is not none) },
       Output { name: "kitchen.txt", contents: kitchen.sheet(parties, dishes) },
       Output { name: "questions.txt", contents: questions.text },
     ],
@@ -66,6 +67,11 @@ pub fn make(
       questions.question_count.with_noun("question", "questions"),
     ].join(", "),
   }
+}
+
+fn place_cards(parties: [Party], plan: FloorPlan?) -> List<records.Record> {
+  if plan is some(known) { return records.cards_by_table(chart.draw(parties, known)) }
+  parties.flat_map(each => records.place_cards(each))
 }
 
 fn count_seated(parties: [Party]) -> Int {

@@ -67,6 +67,7 @@ fn Report.file(self, name: Str) -> Text {
 
 fn Report.records(self, name: Str) -> List<records.Record> {
   csv.decode<records.Record>(@file(name), ',', csv.RecordOptions {
+    allow_missing: ["Table"],  // as it is with no plan
     unescape_formulas: true,
   }) catch e {
     panic("{e}")
