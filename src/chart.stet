@@ -10,6 +10,8 @@ pub fn Guest.person(self) -> read Person { @party.people[@at] }
 // Those at one table, or those with none, in the list's order.
 pub data Group { table: Table?, guests: List<Guest> }
 
+pub fn Group.is_overfull(self) -> Bool { @table is some(table) and @guests.size > table.seats }
+
 // Returns a group for each table in the plan's order, and then one for those with no table.
 pub fn draw(parties: [Party], plan: FloorPlan) -> List<Group> {
   by_table = needing_seats(parties).group_by(guest => guest.person().table)

@@ -1,5 +1,7 @@
 // Words the questions, so that they can be sent to the couple as they are.
 import unicode
+import ./chart
+import ./floor_plan { FloorPlan }
 import ./household
 import ./meals
 import ./menu { Menu }
@@ -9,10 +11,15 @@ import ./vocabulary { Vocabulary }
 
 pub data Letter { text: Text, question_count: Int }
 
-pub fn write(parties: [Party], menu: Menu, vocabulary: Vocabulary) -> Letter {
+pub fn write(
+  parties: [Party],
+  menu: Menu,
+  vocabulary: Vocabulary,
+  plan: FloorPlan? = none,
+) -> Letter {
   // Every question is in the letter, and so is the heading that says which row it's about.
   claim every party in parties {
-    every question in questions.for_party(party, menu, vocabulary) {
+    every question in questions.for_party(party, menu, vocabulary, plan is not none) {
       result.text.contains(word(question, party)) and result.text.contains(heading(party))
     }
   }
@@ -20,15 +27,22 @@ pub fn write(parties: [Party], menu: Menu, vocabulary: Vocabulary) -> Letter {
   var body = "", number = 0, first_rows = Map<Text, Int>()
   for at, party in parties {
     invariant every done in parties[..at] {
-      every question in questions.for_party(done, menu, vocabulary) {
+      every question in questions.for_party(done, menu, vocabulary, plan is not none) {
         number > 0 and body.contains(word(question, done)) and body.contains(heading(done))
       }
     }
 
-    asked = questions.for_party(party, menu, vocabulary).map(question => word(question, party))
+    asked = questions.for_party(party, menu, vocabulary, plan is not none)
+        .map(question => word(question, party))
       + repeated_names(party, edit first_rows)
 
-    body.add(section(party, asked, number))
+    body.add(section(heading(party), asked, number))
+    number += asked.size
+  }
+
+  if plan is some(known) {
+    asked = overfull_tables(chart.draw(parties, known))
+    body.add(section("Tables\n", asked, number))
     number += asked.size
   }
 
@@ -44,13 +58,11 @@ pub fn write(parties: [Party], menu: Menu, vocabulary: Vocabulary) -> Letter {
 }
 
 // Numbers the questions, which come after `earlier` others.
-fn section(party: Party, asked: [Text], earlier: Int) -> Text {
-  claim every question in asked {
-    result.contains(question) and result.contains(heading(party))
-  }
+fn section(title: Str, asked: [Text], earlier: Int) -> Text {
+  claim every question in asked { result.contains(question) and result.contains(title) }
 
   if asked.is_empty() { return "" }
-  var text = "\n" + heading(party)
+  var text = "\n" + title
   for at, question in asked { text.add("  {earlier + at + 1}. {question}\n") }
   text
 }
@@ -80,6 +92,17 @@ fn repeated_names(party: Party, edit first_rows: Map<Text, Int>) -> List<Text> {
   asked
 }
 
+fn overfull_tables(groups: [chart.Group]) -> List<Text> {
+  groups.filter_map(group => {
+    if group.is_overfull() { word_overfull(try group.table, group.guests.size) } else { none }
+  })
+}
+
+fn word_overfull(table: floor_plan.Table, count: Int) -> Text {
+  "The table \"{table.name}\" has {table.seats.with_noun("seat", "seats")}, "
+    + "but we count {count.with_noun("person", "people")}. Who should move?"
+}
+
 fn word(question: Question, party: Party) -> Text {
   claim if question is :wrong_size(size) { result.starts_with("The party size is {size}, but") }
   claim if question is :unread(note) | :whose_note(note) { result.contains(note) }
@@ -106,6 +129,7 @@ fn word(question: Question, party: Party) -> Text {
       orders = in_words(party.unplaced.map(order => "{order.count} × {order.dish.name}"))
       "We have {orders} between {labels(party, people)}. Who is having what?"
     }
+    :unseated(people) => "Which table is for {labels(party, people)}?"
     :unread(text) =>
       "We weren't sure what \"{text}\" means, and have kept it as a note. Could you explain?"
     :whose_note(text) =>

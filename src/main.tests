@@ -628,3 +628,79 @@ test "a table is printed as the plan spells it, unless it would run as a formula
     expect last_column("place-cards.csv")[1..] == ["Sue Hill=01", "Tom Lee=3-4", "Eve Reed='@Bar"]
   })
 }
+
+// Returns the summary, and then each line of the letter that's a heading or a question.
+fn asked_when_seated(rows: [Str], plan: Str = "Table,Seats\nTop,2\n4,4\n7,6") -> List<Text> {
+  var lines = List<Text>()
+  with_list("Guests,Party size,RSVP,Meals,Dietary notes,Table\n" + rows.join("\n"), () => {
+    write_file("tables.csv", plan)
+    run = run_command(seat_guests)
+    expect run.exit_code == 0
+    lines.push(run.stdout.trim())
+    lines.extend(lines_of("questions.txt")[2..].filter(line => {
+      line != "" and not line.starts_with("  Reply:") and not line.starts_with("  Meals:")
+    }))
+  })
+
+  lines
+}
+
+test "a party that's split across tables raises no question about them" with scenarios {
+  expect asked_when_seated([
+    `"Tom and Becky Marsh, Olivia (7), Jack (4)",4,yes,"2 beef, 2 kids meal",one of us is coeliac,`
+      + `"4, kids 7, Tom: Top"`,
+  ])[0] == "4 people, 4 attending, 4 seated, 1 note, 1 question"
+}
+
+test "each party is asked once about those attending with no table" with scenarios {
+  expect asked_when_seated([
+    `Sue and Tom Hill,2,yes,2 fish,,"4, 7"`,
+    "Eve Reed,1,yes,fish,,tbc",
+    "Ana and Luis Ortega,2,yes,2 fish,,Ana at 4",
+    "Sam Cho,1,no,,,",
+  ])
+    == [
+      "6 people, 5 attending, 1 seated, 0 notes, 3 questions",
+      "Row 2: Sue and Tom Hill",
+      "  1. Which table is for Sue Hill and Tom Hill?",
+      "Row 3: Eve Reed",
+      "  2. Which table is for Eve Reed?",
+      "Row 4: Ana and Luis Ortega",
+      "  3. Which table is for Luis Ortega?",
+    ]
+}
+
+test "a table cell that isn't understood is queried, and so is a dish that it rules out"
+    with scenarios {
+  lines =
+    asked_when_seated([`Sue and Tom Hill,2,yes,2 beef,,"4, Sue vegan"`, "Eve Reed,1,yes,fish,,9"])
+  expect lines[0] == "3 people, 3 attending, 0 seated, 2 notes, 6 questions"
+  expect lines[3].starts_with(`  2. We weren't sure what "Table: 4, Sue vegan" means`)
+  expect lines.count(line => line.ends_with("Is that meal safe?")) == 2
+}
+
+test "those awaiting a reply can make a table overfull, and those who declined can't"
+    with scenarios {
+  expect asked_when_seated([
+    "Sue and Tom Hill,2,yes,2 fish,,Top",
+    "Eve Reed,1,tbc,,,Top",
+    `"Ana, Luis and Mia Ortega",3,yes,3 fish,,4`,
+    `Sam and Pat Cho,2,"yes, Pat can't come",fish,,4`,
+  ])
+    == [
+      "8 people, 6 attending, 6 seated, 0 notes, 2 questions",
+      "Row 3: Eve Reed",
+      "  1. We have no firm reply for Eve Reed. Are they coming?",
+      "Tables",
+      `  2. The table "Top" has 2 seats, but we count 3 people. Who should move?`,
+    ]
+}
+
+test "a baby takes a seat, and overfull tables are queried in the plan's order" with scenarios {
+  rows = [`"Sue Hill, Leo (1)",2,yes,fish each,,A`, "Ana and Luis Ortega,2,yes,2 fish,,B"]
+  expect asked_when_seated(rows, "Table,Seats\nB,1\nA,1")[1..] == [
+    "Tables",
+    `  1. The table "B" has 1 seat, but we count 2 people. Who should move?`,
+    `  2. The table "A" has 1 seat, but we count 2 people. Who should move?`,
+  ]
+}

@@ -20,6 +20,7 @@ pub type Question =
   | awaiting(List<Size>)
   | meals(meals.Doubt)
   | undecided(List<Size>)
+  | unseated(List<Size>)
   | unread(Text)
   | whose_note(Text)
   | clash(Size, Text)
@@ -65,7 +66,12 @@ spec fn asks_about_clashes(asked: [Question], note: Note, party: Party, menu: Me
   }
 }
 
-pub fn for_party(party: Party, menu: Menu, vocabulary: Vocabulary) -> List<Question> {
+pub fn for_party(
+  party: Party,
+  menu: Menu,
+  vocabulary: Vocabulary,
+  has_plan: Bool = false,
+) -> List<Question> {
   // A row that doesn't match its stated size is always queried.
   claim if party.stated_size is some(size)
       and size != party.people.size
@@ -89,6 +95,7 @@ pub fn for_party(party: Party, menu: Menu, vocabulary: Vocabulary) -> List<Quest
   about_size(party)
     + about_names(party)
     + about_replies_and_meals(party)
+    + (if has_plan { about_tables(party) } else { [] })
     + about_notes(party, menu, vocabulary)
 }
 
@@ -137,6 +144,11 @@ fn about_replies_and_meals(party: Party) -> List<Question> {
   undecided = people_where(party, person => person.status is :attending(none))
   if not undecided.is_empty() { questions.push(:undecided(undecided)) }
   questions
+}
+
+fn about_tables(party: Party) -> List<Question> {
+  unseated = attending_where(party, person => person.table is none)
+  if unseated.is_empty() { [] } else { [:unseated(unseated)] }
 }
 
 fn about_notes(party: Party, menu: Menu, vocabulary: Vocabulary) -> List<Question> {

@@ -46,12 +46,15 @@ pub fn make(
   )
   claim result.has("place-cards.csv", records.to_csv(place_cards(all, plan), plan is not none))
   claim result.has("kitchen.txt", kitchen.sheet(all, dishes))
-  claim result.has("questions.txt", letter.write(all, dishes, vocabulary.for_menu(dishes)).text)
+  claim result.has(
+    "questions.txt",
+    letter.write(all, dishes, vocabulary.for_menu(dishes), plan).text,
+  )
 
   parties = unpack_all(entries, title_table, dishes, plan)
   people = parties.flat_map(each => records.for_everyone(each))
   cards = place_cards(parties, plan)
-  questions = letter.write(parties, dishes, vocabulary.for_menu(dishes))
+  questions = letter.write(parties, dishes, vocabulary.for_menu(dishes), plan)
   seated = if plan is none { "" } else { ", {count_seated(parties).with_commas()} seated" }
   Report {
     outputs: [
