@@ -1,5 +1,7 @@
-// The kitchen's sheet: how many of each dish, and every note.
+// The kitchen's sheet: how many of each dish, every note, and what goes to each table.
 import unicode
+import ./chart { Group, Guest }
+import ./floor_plan { FloorPlan }
 import ./menu { Dish, Menu }
 import ./notes { Note }
 import ./party { Party, Person }
@@ -30,7 +32,7 @@ pub fn count_meals(people: [Person]) -> Totals {
   Totals { assigned, undecided }
 }
 
-pub fn sheet(parties: [Party], menu: Menu) -> Text {
+pub fn sheet(parties: [Party], menu: Menu, plan: FloorPlan? = none) -> Text {
   claim result.starts_with(meal_table(everyone(parties), menu))
 
   // Every note is on the sheet, under its heading.
@@ -50,7 +52,8 @@ pub fn sheet(parties: [Party], menu: Menu) -> Text {
 
   lines = note_lines(parties)
   listed = if lines.is_empty() { "None" } else { lines.join("\n") }
-  "{text}\nDIETARY AND OTHER NOTES\n{listed}\n"
+  tables = if plan is some(known) { by_table(chart.draw(parties, known), menu) } else { "" }
+  "{text}\nDIETARY AND OTHER NOTES\n{listed}\n{tables}"
 }
 
 fn everyone(parties: [Party]) -> List<Person> { parties.flat_map(party => party.people) }
@@ -173,4 +176,51 @@ fn serving(person: Person) -> Text {
   } else {
     records.reply_text(person.status)
   }
+}
+
+fn by_table(groups: [Group], menu: Menu) -> Text {
+  var text = "\nBY TABLE\n"
+  for group in groups {
+    if group.table is not none or group.guests.any(guest => guest.person().is_attending()) {
+      text.add(group_section(group, menu))
+    }
+  }
+
+  text
+}
+
+fn group_section(group: Group, menu: Menu) -> Text {
+  attending = group.guests.filter(guest => guest.person().is_attending())
+  awaiting = group.guests.filter(guest => not guest.person().is_attending())
+  meals = number_table(served_rows(group, menu).map(((label, count)) => ("  {label}", count)))
+  guests = (attending + awaiting).map(guest => guest_lines(guest)).join("")
+  "\n{group_heading(group)}\n{meals}{guests}"
+}
+
+fn group_heading(group: Group) -> Text {
+  table = group.table else return "NO TABLE YET"
+  taken = group.guests.size
+  seats = "{taken} of {table.seats.with_noun("seat", "seats")} taken"
+  if group.is_overfull() {
+    "{table.name} ({seats}, 0 available) OVERFULL"
+  } else {
+    "{table.name} ({seats}, {table.seats - taken} available)"
+  }
+}
+
+// Returns a row for each dish that someone in the group has, and then one for the undecided.
+fn served_rows(group: Group, menu: Menu) -> List<(Text, Int)> {
+  rows = meal_rows(group.guests.map(guest => copy guest.person()), menu)
+  rows[..menu.dishes.size].filter(row => row.1 > 0) + [rows[menu.dishes.size]]
+}
+
+fn guest_lines(guest: Guest) -> Text {
+  var text = "  - {with_meal(guest.person())}\n"
+  for note in guest.party.notes {
+    if note.applies_to(guest.at) {
+      text.add("      {if note.is_flagged() { "WHOLE PARTY: " } else { "" }}{note.text}\n")
+    }
+  }
+
+  text
 }

@@ -45,7 +45,7 @@ pub fn make(
     records.to_csv(all.flat_map(each => records.for_everyone(each)), plan is not none),
   )
   claim result.has("place-cards.csv", records.to_csv(place_cards(all, plan), plan is not none))
-  claim result.has("kitchen.txt", kitchen.sheet(all, dishes))
+  claim result.has("kitchen.txt", kitchen.sheet(all, dishes, plan))
   claim result.has(
     "questions.txt",
     letter.write(all, dishes, vocabulary.for_menu(dishes), plan).text,
@@ -60,7 +60,7 @@ pub fn make(
     outputs: [
       Output { name: "people.csv", contents: records.to_csv(people, plan is not none) },
       Output { name: "place-cards.csv", contents: records.to_csv(cards, plan is not none) },
-      Output { name: "kitchen.txt", contents: kitchen.sheet(parties, dishes) },
+      Output { name: "kitchen.txt", contents: kitchen.sheet(parties, dishes, plan) },
       Output { name: "questions.txt", contents: questions.text },
     ],
     summary: [
