@@ -158,3 +158,98 @@ test "the four files keep every rule, and agree with each other" (lines: Lines) 
   expect numbers == List.filled_by(numbers.size, at => at + 1)
   expect made.summary.ends_with(", " + numbers.size.with_noun("question", "questions"))
 }
+
+// `ana` and `others` are the only tables that those guests may be given.
+table Placing | text: Str        | ana: Str | others: Str {
+  blank       | ""               | ""       | ""
+  top         | "top table"      | "Top"    | "Top"
+  four        | "Table 4"        | "4"      | "4"
+  split       | "4, Ana at 7"    | "7"      | "4"
+  partly      | "Ana: Top"       | "Top"    | ""
+  disputed    | "4; 7"           | ""       | ""
+  unknown     | "4, 9"           | ""       | ""
+  dietary     | "4, Ana no beef" | ""       | ""
+}
+
+type PlacedLines = List<(Line, Placing)> where it.size <= 6
+
+// Rule 12
+fn check_tables(people: [records.Record], line: Line, placing: Placing) {
+  is_understood = line.names.text.starts_with("Ana") or not placing.text.contains("Ana")
+  for record in people {
+    given = if record.first_name == "Ana" { placing.ana } else { placing.others }
+    expect record.table == if is_understood and record.reply != "not coming" { given } else { "" }
+    if placing is :unknown | :dietary { expect record.party_notes.contains(placing.text) }
+  }
+}
+
+// Checks one part of BY TABLE against the records of those who belong in it, for rules 10 and 11.
+fn check_section(section: Str, people: [records.Record]) {
+  lines = section.lines()[1..]
+  listed = section.trim_end().split_text("\n  - ").list()[1..]
+  in_order = people.filter(record => record.reply == "attending")
+    + people.filter(record => record.reply == "awaiting reply")
+  expect listed.size == in_order.size
+  for at, record in in_order {
+    shown = listed[at].lines().map(line => copy line.trim())
+    meal = if record.meal == "" { "awaiting reply" } else { record.meal }
+    expect shown[0].equals_no_case_ascii("{record.card} ({meal})")
+    expect shown[1..].filter(line => not line.starts_with("WHOLE PARTY")).join(" | ")
+      == record.notes
+    expect shown[1..].filter_map(line => line.strip_prefix("WHOLE PARTY: ")).join(" | ")
+      == record.party_notes
+  }
+
+  var total = 0
+  for line in lines.filter(line => not line.starts_with("  -") and not line.starts_with("   ")) {
+    (label, number) = line.cut_last(' ')
+    count = people.count(record => record.meal.equals_no_case_ascii(label.trim()))
+    expect number?.to_int() == count
+    total += count
+  }
+
+  expect total == people.count(record => record.reply == "attending")
+}
+
+test "with a plan, the four files keep the rules for tables, and no reply or meal changes" (
+  lines: PlacedLines,
+) {
+  entries = List.filled_by(lines.size, at => Entry {
+    ..entry_of(lines[at].0, at + 2),
+    table: lines[at].1.text,
+  })
+
+  made = make(entries, samples.sample_titles(), samples.sample_menu(), samples.sample_plan())
+  people = made.records("people.csv")
+  for at, (line, placing) in lines {
+    check_tables(people.filter(record => record.row == at + 2), line, placing)
+  }
+
+  plain = make(entries, samples.sample_titles(), samples.sample_menu())
+  expect people.map(record => (record.card, record.reply, record.meal))
+    == plain.records("people.csv").map(record => (record.card, record.reply, record.meal))
+  expect made.file("kitchen.txt").cut_text("DIETARY").0
+    == plain.file("kitchen.txt").cut_text("DIETARY").0
+
+  kitchen_text = made.file("kitchen.txt")
+  sections = (kitchen_text.cut_text("\nBY TABLE\n\n").1 else "").split_text("\n\n").list()
+  unseated = people.filter(record => record.reply == "attending" and record.table == "")
+  expect sections.size == if unseated.is_empty() { 3 } else { 4 }
+  var cards = List<records.Record>()
+  for at, (name, seats) in [("Top", 2), ("4", 4), ("7", 6)] {
+    here = people.filter(record => record.table == name)
+    check_section(sections[at], here)
+    expect sections[at].starts_with("{name} ({here.size} of {seats} seats taken")
+    expect sections[at].contains("OVERFULL") == (here.size > seats)
+    expect made.file("questions.txt").contains("The table \"{name}\"") == (here.size > seats)
+    cards.extend(here.filter(record => record.reply == "attending"))
+  }
+
+  if not unseated.is_empty() {
+    expect sections[3].starts_with("NO TABLE YET\n")
+    check_section(sections[3], people.filter(record => record.table == ""))
+  }
+
+  expect made.records("place-cards.csv") == cards + unseated
+  expect made.summary.contains(" attending, {cards.size} seated, ")
+}

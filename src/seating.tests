@@ -79,3 +79,34 @@ test "a table may have a name that people go by" {
   expect seated("kids 1", tables: tables) == "- - - - Table: kids 1"
   expect seated("kids 1", "Eve Reed", tables) == "Kids 1"
 }
+
+// Who a part is for among the Marshes. `people` has their initials.
+table Who | text: Str        | rank: Int | people: Str {
+  party   | ""               | 0         | "TSOJ"
+  kids    | "kids"           | 1         | "OJ"
+  adults  | "adults"         | 1         | "TS"
+  sue     | "Sue"            | 2         | "S"
+  jack    | "Jack"           | 2         | "J"
+  pair    | "Tom and Olivia" | 2         | "TO"
+}
+
+table Spelling | text: Str   | printed: Str {
+  top          | "top table" | "Top"
+  four         | "4"         | "4"
+  long         | "Table 4"   | "4"
+  seven        | "7"         | "7"
+}
+
+data Given { who: Who, spelling: Spelling }
+
+test "each guest has the one table of the highest rank that's given for them" (parts: List<Given>) {
+  expected = "TSOJ".bytes.map(initial => {
+    own = parts.filter(part => part.who.people.bytes.has(initial))
+    rank = own.map(part => part.who.rank).max() else return "-"
+    deciding = own.filter(part => part.who.rank == rank).map(part => part.spelling.printed)
+    if deciding.all(name => name == deciding[0]) { deciding[0] } else { "-" }
+  })
+
+  cell = parts.map(part => "{part.who.text} {part.spelling.text}").join(each(",", ";"))
+  expect seated(cell) == expected.join(" ")
+}

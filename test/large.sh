@@ -6,7 +6,7 @@ printf 'Dish,Also called,For\nSea bass,fish\nPasta,kids meal,children\n' > menu.
 printf 'Title\nDr\n' > titles.csv
 
 repeat() { awk -v count="$1" -v text="$2" 'BEGIN { while (count--) printf "%s", text }'; }
-unpack() { "$PROGRAM" list.csv --menu menu.csv --titles titles.csv --out out > summary; }
+unpack() { "$PROGRAM" list.csv --menu menu.csv --titles titles.csv --out out "$@" > summary; }
 
 {
   echo 'Guests,Party size,Meals'
@@ -39,3 +39,23 @@ printf 'Guests,Meals,Notes\n%s,%s,"%s"\n' \
   "$(repeat 8000 'Ana ')" "$(repeat 8000 'Ana ')" "$(repeat 5000 'kiwi, ')" > list.csv
 unpack
 grep -q '^1 person, 1 attending, 2 notes' summary
+
+# Each party is split across two of 20,000 tables, and the first table gets the last party's kids.
+awk 'BEGIN { print "Table,Seats"; while (n < 20000) print ++n ",4" }' > tables.csv
+awk 'BEGIN {
+  print "Guests,Meals,Table"
+  while (n++ < 20000) {
+    print "Ana and Luis Ortega plus two kids,4 fish; one coeliac," n "; kids " n % 20000 + 1
+  }
+}' > list.csv
+unpack --tables tables.csv
+grep -q '^80,000 people, 80,000 attending, 80,000 seated, 20,000 notes' summary
+test "$(grep -c '(4 of 4 seats taken, 0 available)$' out/kitchen.txt)" = 20000
+test "$(grep -c 'WHOLE PARTY: one coeliac$' out/kitchen.txt)" = 80000
+sed -n 4p out/place-cards.csv | grep -q '^20001,Child 1 with'
+
+printf 'Guests,Table\nThe Nguyens (999),"%s"\nAna Ruiz,"%sAna 2"\nAna Hill,"%s"\n' \
+  "$(repeat 10000 '1, ')" "$(repeat 6000 'Ana, ')" "$(repeat 5000 'table ')" > list.csv
+unpack --tables tables.csv
+grep -q '^1,001 people, 1,001 attending, 1,000 seated, 1 note' summary
+grep -q 'The table "1" has 4 seats, but we count 999 people' out/questions.txt
