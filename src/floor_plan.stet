@@ -10,6 +10,8 @@ pub data Table { position: Size, name: Text, seats: Seats }
 
 // `positions` has each table's position, by the key of its name.
 pub type FloorPlan { pub readonly tables: List<Table>, positions: Map<Text, Size> }
+  // So no two tables are equal, and nobody is listed at both.
+  claim every at, table in @tables { table.position == at }
 
 // Ignores case, and the word "table" before or after. A Word's own key won't do, since it would
 // take table 1.2 for table 12.
@@ -19,6 +21,8 @@ fn key_of(name: [Word]) -> Text {
   while words.key_at(rest, rest.size - 1) == "table" { rest = rest[..rest.size - 1] }
   rest.map(word => unicode.name_key(word.text)).join(" ")
 }
+
+pub fn FloorPlan.has(self, table: Table) -> Bool { @tables.get(table.position) == table }
 
 // Returns the table, if all of the words together are its name.
 pub fn FloorPlan.find(self, name: [Word]) -> Table? { @tables[try @positions.get(key_of(name))] }

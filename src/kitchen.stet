@@ -40,6 +40,13 @@ pub fn sheet(parties: [Party], menu: Menu, plan: FloorPlan? = none) -> Text {
     every note in party.notes { result.contains(note_line(party, note)) }
   }
 
+  // With a plan, so is each table, and the group with no table if any of them are attending.
+  claim if plan is some(known) {
+    every group in chart.draw(parties, known) {
+      if needs_section(group) { result.contains(group_section(group, menu)) }
+    }
+  }
+
   people = everyone(parties)
   var text = meal_table(people, menu)
   text.add(unplaced_section(parties, menu))
@@ -178,7 +185,15 @@ fn serving(person: Person) -> Text {
   }
 }
 
+spec fn needs_section(group: Group) -> Bool {
+  group.table is not none or any guest in group.guests { guest.person().status is :attending(_) }
+}
+
 fn by_table(groups: [Group], menu: Menu) -> Text {
+  claim every group in groups {
+    if needs_section(group) { result.contains(group_section(group, menu)) }
+  }
+
   var text = "\nBY TABLE\n"
   for group in groups {
     if group.table is not none or group.guests.any(guest => guest.person().is_attending()) {
@@ -190,11 +205,30 @@ fn by_table(groups: [Group], menu: Menu) -> Text {
 }
 
 fn group_section(group: Group, menu: Menu) -> Text {
-  attending = group.guests.filter(guest => guest.person().is_attending())
-  awaiting = group.guests.filter(guest => not guest.person().is_attending())
+  claim every guest in group.guests { result.contains(guest_lines(guest)) }
+
   meals = number_table(served_rows(group, menu).map(((label, count)) => ("  {label}", count)))
-  guests = (attending + awaiting).map(guest => guest_lines(guest)).join("")
-  "\n{group_heading(group)}\n{meals}{guests}"
+  "\n{group_heading(group)}\n{meals}{list_guests(group.guests)}"
+}
+
+// Those awaiting a reply come last.
+fn list_guests(guests: [Guest]) -> Text {
+  claim every guest in guests { result.contains(guest_lines(guest)) }
+
+  var attending = "", awaiting = ""
+  for at, guest in guests {
+    invariant every done in guests[..at] {
+      attending.contains(guest_lines(done)) or awaiting.contains(guest_lines(done))
+    }
+
+    if guest.person().is_attending() {
+      attending.add(guest_lines(guest))
+    } else {
+      awaiting.add(guest_lines(guest))
+    }
+  }
+
+  attending + awaiting
 }
 
 fn group_heading(group: Group) -> Text {
@@ -210,11 +244,32 @@ fn group_heading(group: Group) -> Text {
 
 // Returns a row for each dish that someone in the group has, and then one for the undecided.
 fn served_rows(group: Group, menu: Menu) -> List<(Text, Int)> {
+  spec undecided = chart.count_having(group.guests, none)
+  claim result.size > 0
+    and result[result.size - 1].0 == "Undecided"
+    and result[result.size - 1].1 == undecided
+  claim every row in result[..result.size - 1] { row.1 == chart.count_having(group.guests, row.0) }
+  claim every dish in menu.dishes {
+    if chart.count_having(group.guests, dish.name) > 0 {
+      any row in result[..result.size - 1] { row.0 == dish.name }
+    }
+  }
+
   rows = meal_rows(group.guests.map(guest => copy guest.person()), menu)
   rows[..menu.dishes.size].filter(row => row.1 > 0) + [rows[menu.dishes.size]]
 }
 
 fn guest_lines(guest: Guest) -> Text {
+  // Every note that's on them is beside their name and meal.
+  claim result.starts_with("  - {with_meal(guest.person())}\n")
+  claim every note in guest.party.notes {
+    if note.owners.has(guest.at) { result.contains(note.text) }
+  }
+
+  claim every note in guest.party.notes {
+    if note.owners.is_empty() { result.contains("WHOLE PARTY: {note.text}") }
+  }
+
   var text = "  - {with_meal(guest.person())}\n"
   for note in guest.party.notes {
     if note.applies_to(guest.at) {

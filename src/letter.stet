@@ -24,6 +24,15 @@ pub fn write(
     }
   }
 
+  // So is a question for each table that has more guests than seats.
+  claim if plan is some(known) {
+    every group in chart.draw(parties, known) {
+      if group.table is some(table) and group.guests.size > table.seats {
+        result.text.contains(word_overfull(table, group.guests.size))
+      }
+    }
+  }
+
   var body = "", number = 0, first_rows = Map<Text, Int>()
   for at, party in parties {
     invariant every done in parties[..at] {

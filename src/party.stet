@@ -172,6 +172,26 @@ pub fn unpack(
     }
   }
 
+  // Nobody is seated at a table that their row didn't give them, or after they've declined. Anyone
+  // else has the table that it gives them.
+  claim if floor is some(known)
+      and seating.understand(words.split(entry.table), known, read.directory) is some(given) {
+    every at, person in result.people {
+      every table: Table {
+        (person.table == table) == (person.status != :declined and seating.gives(given, at, table))
+      }
+    }
+  } else {
+    every person in result.people { person.table is none }
+  }
+
+  claim if floor is some(known)
+      and seating.understand(words.split(entry.table), known, read.directory) is none {
+    any note in result.notes {
+      note.text.ends_with(entry.table) and note.owners.is_empty() and note.is_unread
+    }
+  }
+
   row = read_row(entry, titles, vocabulary)
   guests = row.household.guests
   said = row.statements()
@@ -181,8 +201,21 @@ pub fn unpack(
   var attendance = replies.assign(said, row.directory.everyone(), judged)
   attendance.keep_refusals(by_reply, row.reply_cell.statements)
 
+  prove every at in 0..guests.size {
+    every own: Reply {
+      if replies.is_own_reply(said, own, at) { by_both_cells.replies[at] == own }
+    }
+  }
+
+  prove every at in 0..guests.size {
+    if replies.is_own_reply(row.reply_cell.statements, :yes, at) {
+      by_reply.replies[at] == :yes or by_reply_cell.defies_refusal(row.reply_cell.statements)
+    }
+  }
+
   // The "confirmed" in "2 fish, confirmed" may be older than a refusal that we couldn't read.
   if judged == :not_understood { attendance.limit_to(by_reply) }
+  prove if attendance.defies_refusal(said) { by_both_cells.defies_refusal(said) }
   attendance.heed_refusal(said)
   prove if not guests.is_empty() and replies.is_refused_for_all(said, guests.size) {
     any at in 0..guests.size { attendance.replies[at] != :yes }

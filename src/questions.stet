@@ -55,6 +55,15 @@ spec fn asks_for_replies_and_meals(asked: [Question], party: Party) -> Bool {
   }
 }
 
+// Whether it asks about everyone attending who has no table.
+spec fn asks_for_tables(asked: [Question], party: Party) -> Bool {
+  every at, person in party.people {
+    if person.status is :attending(_) and person.table is none {
+      any question in asked { question is :unseated(people) and people.has(at) }
+    }
+  }
+}
+
 // Whether it asks about each dish that the note rules out, for everyone whose record has the note.
 spec fn asks_about_clashes(asked: [Question], note: Note, party: Party, menu: Menu) -> Bool {
   every at, person in party.people {
@@ -90,6 +99,7 @@ pub fn for_party(
 
   claim asks_for_names(result, party)
   claim asks_for_replies_and_meals(result, party)
+  claim if has_plan { asks_for_tables(result, party) }
   claim every note in party.notes { asks_about_clashes(result, note, party, menu) }
 
   about_size(party)
@@ -147,6 +157,8 @@ fn about_replies_and_meals(party: Party) -> List<Question> {
 }
 
 fn about_tables(party: Party) -> List<Question> {
+  claim asks_for_tables(result, party)
+
   unseated = attending_where(party, person => person.table is none)
   if unseated.is_empty() { [] } else { [:unseated(unseated)] }
 }

@@ -68,6 +68,8 @@ fn record_of(party: Party, at: Size) -> Record {
     :awaiting => result.reply == "awaiting reply" and result.meal == ""
   }
 
+  claim result.table == (party.people[at].table?.name else "")
+
   // It has the notes that they own, and those that nobody does.
   claim result.notes == joined(own_notes(party, at))
   claim result.party_notes == joined(flagged_notes(party))
@@ -161,10 +163,24 @@ pub fn place_cards(party: Party) -> List<Record> {
 }
 
 pub fn cards_by_table(groups: [Group]) -> List<Record> {
-  groups
-    .flat_map(group => group.guests)
-    .filter(guest => guest.person().is_attending())
-    .map(guest => record_of(guest.party, guest.at))
+  // Everyone in the groups who is attending has a card, and there are no others.
+  claim every group in groups {
+    every guest in group.guests {
+      if guest.person().status is :attending(_) { result.has(record_of(guest.party, guest.at)) }
+    }
+  }
+
+  claim result.size
+    == groups.sum(group => group.guests.count(guest => guest.person().status is :attending(_)))
+
+  var cards = List<Record>()
+  for group in groups {
+    for guest in group.guests {
+      if guest.person().is_attending() { cards.push(record_of(guest.party, guest.at)) }
+    }
+  }
+
+  cards
 }
 
 // Starts with a byte-order mark, which Excel needs to show accents.

@@ -9,8 +9,38 @@ import ./words { Word }
 // `tables` has an item for each guest, whatever their reply.
 pub data Seating { tables: List<Table?>, notes: List<Note> = [] }
 
+// Whether the cell is understood to give the person this table, and outranks any other that it
+// gives them.
+pub spec fn gives(said: [(Subject, Table)], person: Int, table: Table) -> Bool {
+  any item in said {
+    item.1 == table and is_for(item.0, person) and every other in said {
+      if is_for(other.0, person) and other.1 != table { other.0.reach.rank < item.0.reach.rank }
+    }
+  }
+}
+
+spec fn is_for(subject: Subject, person: Int) -> Bool {
+  any each in subject.people { each == person }
+}
+
 // With no plan, nobody has a table.
 pub fn read(text: Str, plan: FloorPlan?, directory: Directory) -> Seating {
+  claim result.tables.size == directory.party_size
+  claim if plan is some(known) and understand(words.split(text), known, directory) is some(said) {
+    result.notes.is_empty() and every person, given in result.tables {
+      every table: Table { (given == table) == gives(said, person, table) }
+    }
+  } else {
+    every given in result.tables { given is none }
+  }
+
+  // A cell that isn't understood is kept whole, and flagged.
+  claim if plan is some(known) and understand(words.split(text), known, directory) is none {
+    any note in result.notes {
+      note.text.ends_with(text) and note.owners.is_empty() and note.is_unread
+    }
+  }
+
   unseated: List<Table?> = List.filled(directory.party_size, none)
   some(known) = plan else return Seating { tables: unseated }
   said = understand(words.split(text), known, directory) else {
@@ -22,7 +52,7 @@ pub fn read(text: Str, plan: FloorPlan?, directory: Directory) -> Seating {
 }
 
 // Returns each table that the cell gives, and who it's for.
-fn understand(cell: [Word], plan: FloorPlan, directory: Directory) -> List<(Subject, Table)>? {
+pub fn understand(cell: [Word], plan: FloorPlan, directory: Directory) -> List<(Subject, Table)>? {
   var said = List<(Subject, Table)>(), at = 0
   if cell is [only] and only.key is "-" | "tbc" { return said }
   while at < cell.size {
