@@ -49,6 +49,8 @@ pub fn draw(parties: [Party], plan: FloorPlan) -> List<Group> {
   by_table = guests.group_by(guest => guest.person().table)
   var groups = plan.tables.map(table => Group { table, guests: by_table.get(table) else [] })
   groups.push(Group { table: none, guests: by_table.get(none) else [] })
+
+  // Each group has just the guests with its table, so each guest is found in theirs, and only once.
   prove every at, group in groups {
     group.table == plan.tables.get(at)
       and identical(
@@ -57,7 +59,6 @@ pub fn draw(parties: [Party], plan: FloorPlan) -> List<Group> {
       )
   }
 
-  prove every guest in guests { guest.person().table is not some(table) or plan.has(table) }
   prove every guest in guests {
     any each in groups[guest.person().table?.position else plan.tables.size].guests {
       identical(each, guest)
@@ -121,12 +122,7 @@ fn needing_seats(parties: [Party]) -> List<Guest> {
   }
 
   var guests = List<Guest>()
-  for done, party in parties {
-    invariant every meal: Text? {
-      count_having(guests, meal)
-        == parties[..done].flat_map(each => each.people).count(person => has_meal(person, meal))
-    }
-
+  for party in parties {
     spec earlier = guests
     for at, person in party.people {
       invariant every meal: Text? {

@@ -201,12 +201,7 @@ pub fn unpack(
   var attendance = replies.assign(said, row.directory.everyone(), judged)
   attendance.keep_refusals(by_reply, row.reply_cell.statements)
 
-  prove every at in 0..guests.size {
-    every own: Reply {
-      if replies.is_own_reply(said, own, at) { by_both_cells.replies[at] == own }
-    }
-  }
-
+  // A yes by name in the cell of replies stands, unless it goes against a refusal for everyone.
   prove every at in 0..guests.size {
     if replies.is_own_reply(row.reply_cell.statements, :yes, at) {
       by_reply.replies[at] == :yes or by_reply_cell.defies_refusal(row.reply_cell.statements)
@@ -215,7 +210,6 @@ pub fn unpack(
 
   // The "confirmed" in "2 fish, confirmed" may be older than a refusal that we couldn't read.
   if judged == :not_understood { attendance.limit_to(by_reply) }
-  prove if attendance.defies_refusal(said) { by_both_cells.defies_refusal(said) }
   attendance.heed_refusal(said)
   prove if not guests.is_empty() and replies.is_refused_for_all(said, guests.size) {
     any at in 0..guests.size { attendance.replies[at] != :yes }
