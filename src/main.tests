@@ -704,3 +704,17 @@ test "a baby takes a seat, and overfull tables are queried in the plan's order" 
     `  2. The table "A" has 1 seat, but we count 2 people. Who should move?`,
   ]
 }
+
+test "the limits that the owner has settled stay as they are" with scenarios {
+  with_list("Guests,RSVP,Meals\nSue Hill,\"yes, vegetarian\",Sue beef", () => {
+    expect run_command("list.csv {tables} --out out").stdout.ends_with(" 1 question\n")
+    expect lines_of("people.csv")[1].contains(",Roast beef,")
+    expect lines_of("questions.txt").last()?.contains("There are more meals than") == true
+  })
+
+  expect unpacked([`Sue Hill,1,"yes, sadly cancelled",fish,`])[0]
+    == "1 person, 1 attending, 1 note, 1 question"
+  for reply in ["Sue no - nuts", "Sue no (nuts)"] {
+    expect unpacked(["Sue Hill,1,{reply},,"])[0] == "1 person, 0 attending, 1 note, 1 question"
+  }
+}
