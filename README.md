@@ -16,11 +16,13 @@ That prints `17 people, 13 attending, 5 notes, 10 questions`, and writes or repl
 | kitchen.txt | The total of each dish, the undecided meals, and every note |
 | questions.txt | Numbered questions for the couple, by row |
 
+With `--tables FILE` it also seats the guests, as described under Tables below.
+
 When the couple answers, edit their list and run it again. It exits with 0 even if there are
 questions, with 2 for a wrong option or an unusable input, and with 3 if it couldn't write.
 
 ## The inputs
-All three are UTF-8 CSV, with headings in the first row. example/ has one of each.
+All are UTF-8 CSV, with headings in the first row. example/ has one of each.
 
 **The guest list** needs a column headed Guests or Names. It may also have Party size, RSVP, Meals, and
 any number of columns of notes. Common variants of those headings work too. Contact details (Address,
@@ -43,6 +45,35 @@ It understands English such as this:
 **The titles** have Title, and optionally Also written, Plural and Kind. The kinds are blank or
 `formal` (Dr Hill), `wife` (the Mrs in Mr and Mrs John Hill), `familiar` (Aunt Sue), `child` (Master
 Leo) and `suffix` (Jr.).
+
+## Tables
+    tmp/main example/guests-with-tables.csv --menu example/menu.csv --titles example/titles.csv \
+      --tables example/tables.csv --out tmp/wedding
+
+That prints `8 people, 7 attending, 6 seated, 2 notes, 4 questions`. The seated are those attending who
+have a table. Without `--tables`, a column of tables is read as notes.
+
+**The plan** has Table and Seats (1 to 999), in serving order. Names match ignoring case and the word
+"table" before or after, so "Table 4" is "4". It's refused if it's empty, or has a blank or repeated
+table, or bad Seats. The guest list is refused unless it has just one column headed Table, Tables, Table
+number, Table no or Seating, after `--ignore`.
+
+**The cell** has parts, separated by commas or semicolons, as in "4, kids 7, Tom and Sue: Top". A part is
+a table for the whole party, or people and then a table, perhaps with ":" or "at" between.
+- A person's table outranks their group's, which outranks the party's. Two different tables of the rank
+  that decides, as in "4, 7", leave that person without one.
+- A blank, "-" or "tbc" gives no table and no note.
+- If any part isn't understood, as in "4, Sue vegan", the cell seats nobody. It's kept whole as a note,
+  flagged on the party, and queried.
+- Everyone attending or awaiting a reply takes a seat, babies too. Anyone who declined has no table. A
+  table never changes a reply or a meal, and an overfull table keeps everyone.
+
+| File | What it gains |
+|-|-|
+| place-cards.csv | A last column, Table. The cards go in the plan's order, then the list's, with the unseated last |
+| people.csv | The same column |
+| kitchen.txt | BY TABLE, with each table's seats, meals, guests and their notes, and then NO TABLE YET |
+| questions.txt | A question for each party with someone attending who has no table, and for each overfull table |
 
 ## Rules with limits
 **Replies.** "Cancelled", "canceled" and "dropped out" mean "not coming", for a party or a person. An
@@ -143,11 +174,22 @@ understood to say. They cover runs that finish. The numbers are those of the rul
 - **A dish that a note rules out is queried (9),** for each guest who owns the note, and for the whole
   party if it's flagged. That holds for a note that wasn't understood, too. The part of a note that's
   an order, as "1 veggie" is, rules nothing out.
+- **The tables add up (10).** Everyone who hasn't declined is put with their own table, or with the
+  unseated, and nowhere else. Those groups' meals add up to the number who have each dish, and to the
+  undecided. kitchen.txt has a section for each table, and for the unseated if any of them are attending.
+  Everyone attending has a place card, and their record shows their table.
+- **Notes go to the table (11).** Each guest is listed in their group's section, with their meal and
+  every note that's on them. A flagged one is marked WHOLE PARTY.
+- **Nobody is seated at a table that their row didn't give them (12).** Someone has a table just if they
+  haven't declined, and their cell was read as giving them that one, and as outranking any other. A
+  cell that wasn't understood seats nobody, and is kept whole, flagged and queried.
+- **Seating problems are queried.** questions.txt asks about everyone attending who has no table, and
+  about each table with more guests than seats.
 - **The files are saved.** Each of the four is made from every row, and a run only succeeds after it
   has saved all four.
 
 **Checked on every run,** which stops before it saves anything if one fails: a note's owners are in its
-party, and every dish that's served is on the menu.
+party, every dish that's served is on the menu, and every guest's table is on the plan.
 
 **Only tested,** on examples and on generated rows:
 - Reading the CSV files and their columns, and cutting a cell into words.
@@ -159,8 +201,11 @@ party, and every dish that's served is on the menu.
 - Judging a reply that has a dietary note or a "sorry" in it, and the other rules with limits above.
 - Sharing out counted dishes, and serving no more of each than were ordered. So are replies and orders
   for a group or for everyone, and an order standing in for a blank reply.
+- Matching a table's name, and which people and tables a cell names. So are the order of the cards, the
+  count of the seated, the seats shown for each table, and that a table changes no reply or meal.
 - Laying out the CSV files and the kitchen's tables, the wording of the questions, and saving each file
-  under its own name. A test reads all four back and checks rules 1 to 7 on them.
+  under its own name. A test reads all four back and checks rules 1 to 7 on them, and another checks
+  rules 10 to 12.
 
 It goes by word lists, so read the cards before you print them. An extra guest shows up as a wrong party
 size, if the list gives one.
