@@ -73,6 +73,12 @@ pub fn make(
 }
 
 fn place_cards(parties: [Party], plan: FloorPlan?) -> List<records.Record> {
+  claim if plan is some(known) {
+    result == records.cards_by_table(chart.draw(parties, known))
+  } else {
+    result == parties.flat_map(each => records.place_cards(each))
+  }
+
   if plan is some(known) { return records.cards_by_table(chart.draw(parties, known)) }
   parties.flat_map(each => records.place_cards(each))
 }
