@@ -1,22 +1,21 @@
 # Notes
 
 ## Open questions
-- **Is "Ana, Luis and Mia: 4" one part of a table cell?** Commas separate parts, but the meals cell
-  allows them in a list of names. For now it seats all three. Words before a comma that are a table's
-  name always mean that table, so "Rose, Tom 4" puts the party at Rose even if she's a guest.
-- **Should "n/a", "none" or "Sue tbc" in a table cell be silent, as "tbc" is?** For now they aren't
-  understood, so "4, Sue tbc" seats nobody, and is queried.
+- **Can a household take a note back by answering again?** The ticket has the last row replace the
+  earlier ones, but rule 1 says that a dietary note is never dropped. So for now every note on a replaced
+  row stays with the household, even an old "sadly not", since nothing tells that from an unknown food.
+  To be rid of one, delete it from the earlier row.
 
 ## Rules that must always hold
-1. A dietary note is never dropped, even when its owner has cancelled. The one exception is a
-   capitalized note with no known word, which may be taken for a name (see README.md).
+1. A dietary note is never dropped, even when its owner has cancelled or its row is replaced. The one
+   exception is a capitalized note with no known word, which may be taken for a name (see README.md).
 2. A note with no clear owner stays flagged on the whole party. That includes one that could be about
    either of two guests.
 3. Everyone on the list gets one record. An unnamed companion or family member gets a seat, and no
    invented name.
 4. Assigned and undecided meals add up to the number attending.
 5. Nobody is served a dish that their party didn't order.
-6. If a row doesn't match its stated party size, the couple is asked.
+6. If a row doesn't match its stated party size, the couple is asked, unless the row is replaced.
 7. An order never makes someone attending when their party's reply wasn't understood.
 8. A party that has refused as a whole is never all counted as attending.
 9. A dish that a note rules out is queried for every guest whom that note is on.
@@ -25,6 +24,8 @@
 11. A note is shown beside every attending guest whom it's on, even when their party is split across
     tables.
 12. Nobody is seated at a table that their row didn't give them.
+13. With --latest, a household is counted once, with the replies and meals of its last row.
+14. If no household is repeated, the four files are the same with and without --latest.
 
 ## Other rules
 Names
@@ -51,7 +52,7 @@ Names
   Failing that it gets the fewest it can have, and is queried.
 - A number above 999 isn't read as a count. It's kept as a note.
 - A guest whose age is given is a child under 13, and a baby under 2, whatever they're called.
-- A full name that's listed twice is queried, and keeps both seats.
+- A full name that's listed twice is queried, and keeps both seats. A replaced row doesn't count.
 
 Replies and meals
 - An order counts as a reply, within rule 7: a party that has ordered is attending, apart from anyone
@@ -88,8 +89,8 @@ Notes
 - "The kids" means nobody in particular if the party has unnamed family members, or someone whose age is
   given as 13 or over.
 - A column of notes never orders a meal or changes a reply.
-- A cell that only says "none" or "n/a" isn't a note, except in the column of tables or under a
-  heading that isn't known.
+- A cell that only says "none" or "n/a" isn't a note, except under a heading that isn't known. Without
+  --tables, "Table" is such a heading.
 - A note stays on the kitchen's sheet even if its owner isn't coming.
 - A note that rules out a food in its owner's dish, as "no beef", "vegan" or a "yes" under "Vegan?"
   does, is queried. The dish stays assigned. Only the dish's names on the menu are checked, since its
@@ -98,6 +99,9 @@ Notes
 Tables
 - Accents and punctuation count in a table's name, so "1.2" isn't "12". A name that's only "Table" is
   blank, and one with a comma or a semicolon can't be given in a cell. Seats are written in digits.
+- Words before a comma that are a table's name always mean that table, so "Rose, Tom 4" puts the party
+  at Rose even if she's a guest.
+- A cell that's only "n/a", "none" or "tbc" gives no table, even if the plan has one of that name.
 - A part that can be read two ways isn't understood, as "kids 1" isn't if the party has children and the
   plan has both "Kids 1" and "1".
 - In "Tom and the kids 7", Tom's table is a person's and the children's is a group's. "Everyone 4" is
@@ -105,3 +109,15 @@ Tables
 - The note for a cell that wasn't understood starts with "Table:", whatever the column's heading.
 - Under BY TABLE, the seats available are those still free. Someone awaiting a reply has their notes
   too. If they have no table they're listed under NO TABLE YET, but only if someone attending is.
+
+Answering again (--latest)
+- Extra spaces are those at either end of the cell, or after another space. So "Sue Hill +1" isn't "Sue
+  Hill+1". Accents and punctuation count, and a line break reads as "; ".
+- A note from any cell of a replaced row is shown as written, under the last row's number and after
+  that row's own notes. It's flagged and queried as any other, and never changes a reply or a meal.
+- Its owners are found among the last row's people, so "kids no nuts" covers a child who was added. If
+  the words wouldn't have been a note on the last row, they're flagged on the party. So is a cell of
+  names such as "Sue hill", which was kept as a note for its stray word.
+- A note that's repeated, ignoring case, is shown once, if it was read the same way and has the same
+  owners.
+- The lines about replaced rows come in the order of those rows.
