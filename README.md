@@ -62,7 +62,9 @@ number, Table no or Seating, after `--ignore`.
 a table for the whole party, or people and then a table, perhaps with ":" or "at" between.
 - A person's table outranks their group's, which outranks the party's. Two different tables of the rank
   that decides, as in "4, 7", leave that person without one.
-- A blank, "-" or "tbc" gives no table and no note.
+- Commas may also join names, so "Ana, Luis and Mia: 4" seats all three.
+- A cell that's blank, or only "-", "tbc", "n/a" or "none" in any case, gives no table and no note. Those
+  words aren't understood as a part of a cell, so "4, Sue tbc" seats nobody, and is queried.
 - If any part isn't understood, as in "4, Sue vegan", the cell seats nobody. It's kept whole as a note,
   flagged on the party, and queried.
 - Everyone attending or awaiting a reply takes a seat, babies too. Anyone who declined has no table. A

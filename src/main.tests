@@ -718,3 +718,11 @@ test "the limits that the owner has settled stay as they are" with scenarios {
     expect unpacked(["Sue Hill,1,{reply},,"])[0] == "1 person, 0 attending, 1 note, 1 question"
   }
 }
+
+test "a table cell that's only \"n/a\" or \"none\" is no note" with scenarios {
+  expect asked_when_seated(["Sue Hill,1,no,,,n/a", "Tom Reed,1,yes,fish,,None"]) == [
+    "2 people, 1 attending, 0 seated, 0 notes, 1 question",
+    "Row 3: Tom Reed",
+    "  1. Which table is for Tom Reed?",
+  ]
+}

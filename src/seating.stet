@@ -4,7 +4,7 @@ import ./floor_plan { FloorPlan, Table }
 import ./mentions { Directory, Subject }
 import ./notes { Note }
 import ./verdicts
-import ./words { Word }
+import ./words { Phrasebook, Word }
 
 // `tables` has an item for each guest, whatever their reply.
 pub data Seating { tables: List<Table?>, notes: List<Note> = [] }
@@ -51,10 +51,12 @@ pub fn read(text: Str, plan: FloorPlan?, directory: Directory) -> Seating {
   Seating { tables: verdicts.settle(said, directory.party_size).map(verdict => verdict?.choice) }
 }
 
+const no_table: Phrasebook<Bool> = Phrasebook.of([(true, "-, tbc, n/a, none")])
+
 // Returns each table that the cell gives, and who it's for.
 pub fn understand(cell: [Word], plan: FloorPlan, directory: Directory) -> List<(Subject, Table)>? {
   var said = List<(Subject, Table)>(), at = 0
-  if cell is [only] and only.key is "-" | "tbc" { return said }
+  if no_table.get(cell) is not none { return said }
   while at < cell.size {
     if is_separator(cell[at]) {
       at += 1

@@ -39,8 +39,8 @@ test "two tables of the rank that decides leave that person without one" {
   expect seated("4, kids 7, children Top, Jack 7") == "4 4 - 7"
 }
 
-test "a blank, a dash or \"tbc\" gives no table and no note" {
-  expect seated(each("", "-", "–", "tbc", "TBC")) == "- - - -"
+test "a blank, a dash, \"tbc\", \"n/a\" or \"none\" gives no table and no note" {
+  expect seated(each("", "-", "–", "tbc", "TBC", "n/a", "N/A", "none", "None")) == "- - - -"
 }
 
 test "a cell with a part that isn't understood seats nobody, and is kept whole" {
@@ -60,8 +60,12 @@ test "a cell with a part that isn't understood seats nobody, and is kept whole" 
     "Sue 7 Tom Top",
     "not 7",
     "7?",
-    "n/a",
   )
+  expect seated(cell) == "- - - - Table: {cell}"
+}
+
+test "\"n/a\" and \"none\" aren't understood beside anything else" {
+  cell = each("4, n/a", "4, none", "Sue n/a", "none, Sue vegan")
   expect seated(cell) == "- - - - Table: {cell}"
 }
 
