@@ -1,4 +1,4 @@
-// unpack-guests GUESTS --menu FILE --titles FILE --out FOLDER [--tables FILE]
+// unpack-guests GUESTS --menu FILE --titles FILE --out FOLDER [--tables FILE] [--latest]
 import cli
 import io
 import system
@@ -16,6 +16,7 @@ data Options {
   titles: cli.File,    // the table of titles, as CSV
   out: cli.File,       // the folder to write to
   tables: cli.File?,   // the tables and their seats, as CSV, in serving order
+  latest: Bool,        // count a household once, by its last row
   ignore: List<Text>,  // a column of the list that holds no notes
 }
 
@@ -61,8 +62,10 @@ fn save_outputs(outputs: [Output], options: Options) {
 
 fn run(options: Options) {
   // It only succeeds once it has saved a report on all of the list, just as that was made.
-  claim before report.make(entries, _, _, _) {
-    last guest_list.parse returned parsed and parsed.entries[..] == entries
+  claim before report.make(entries, _, _, _, keeps_latest) {
+    last guest_list.parse returned parsed
+      and parsed.entries[..] == entries
+      and keeps_latest == options.latest
   }
 
   claim before save_outputs(outputs, _) {
@@ -82,7 +85,11 @@ fn run(options: Options) {
     )
   }
 
-  made = report.make(list.entries, title_table, dishes, plan)
+  made = report.make(list.entries, title_table, dishes, plan, options.latest)
+  for each in made.replaced {
+    io.print_error("unpack-guests: row {each.row} is replaced by row {each.last_row}")
+  }
+
   save_outputs(made.outputs, options) catch io.Error(e) {
     fail Failure.write_failed("the output is incomplete: {e.unquoted()}")
   }

@@ -15,3 +15,17 @@ pub fn find(entries: [Entry]) -> List<Size?> {
     if last == at or entries[at].names == "" { none } else { last }
   })
 }
+
+// These are the numbers that the spreadsheet shows.
+pub data Replaced { row: Int, last_row: Int }
+
+pub fn replaced_rows(entries: [Entry]) -> List<Replaced> {
+  var found = List<Replaced>()
+  for at, replacement in find(entries) {
+    if replacement is some(last) {
+      found.push(Replaced { row: entries[at].row, last_row: entries[last].row })
+    }
+  }
+
+  found
+}

@@ -3,15 +3,17 @@ import ./chart
 import ./floor_plan { FloorPlan }
 import ./guest_list { Entry }
 import ./kitchen
+import ./latest
 import ./letter
 import ./menu { Menu }
 import ./party { Party }
 import ./records
+import ./repeats { Replaced }
 import ./titles { Titles }
 import ./vocabulary
 
 pub data Output { name: Text, contents: Text }
-pub data Report { outputs: List<Output>, summary: Text }
+pub data Report { outputs: List<Output>, summary: Text, replaced: List<Replaced> }
 
 spec fn Report.has(self, name: Str, contents: Text) -> Bool {
   any output in @outputs { output.name == name and output.contents == contents }
@@ -22,13 +24,21 @@ fn unpack_all(
   title_table: Titles,
   dishes: Menu,
   plan: FloorPlan?,
+  keeps_latest: Bool,
 ) -> List<Party> {
-  claim result.size == entries.size
-  claim every at, entry in entries {
-    result[at] == party.unpack(entry, title_table, vocabulary.for_menu(dishes), plan)
+  claim if keeps_latest {
+    result == latest.unpack_all(entries, title_table, vocabulary.for_menu(dishes), plan)
+  } else {
+    result.size == entries.size and every at, entry in entries {
+      result[at] == party.unpack(entry, title_table, vocabulary.for_menu(dishes), plan)
+    }
   }
 
   phrases = vocabulary.for_menu(dishes)
+  if keeps_latest {
+    return latest.unpack_all(entries, title_table, phrases, plan)
+  }
+
   entries.map(entry => party.unpack(entry, title_table, phrases, plan))
 }
 
@@ -37,9 +47,10 @@ pub fn make(
   title_table: Titles,
   dishes: Menu,
   plan: FloorPlan? = none,
+  keeps_latest: Bool = false,
 ) -> Report {
   // Each file is made from every row.
-  spec all = unpack_all(entries, title_table, dishes, plan)
+  spec all = unpack_all(entries, title_table, dishes, plan, keeps_latest)
   claim result.has(
     "people.csv",
     records.to_csv(all.flat_map(each => records.for_everyone(each)), plan is not none),
@@ -51,11 +62,13 @@ pub fn make(
     letter.write(all, dishes, vocabulary.for_menu(dishes), plan).text,
   )
 
-  parties = unpack_all(entries, title_table, dishes, plan)
+  parties = unpack_all(entries, title_table, dishes, plan, keeps_latest)
   people = parties.flat_map(each => records.for_everyone(each))
   cards = place_cards(parties, plan)
   questions = letter.write(parties, dishes, vocabulary.for_menu(dishes), plan)
   seated = if plan is none { "" } else { ", {count_seated(parties).with_commas()} seated" }
+  replaced: List<Replaced> = if keeps_latest { repeats.replaced_rows(entries) } else { [] }
+  ending = if keeps_latest { ", {replaced.size.with_noun("row", "rows")} replaced" } else { "" }
   Report {
     outputs: [
       Output { name: "people.csv", contents: records.to_csv(people, plan is not none) },
@@ -68,7 +81,8 @@ pub fn make(
       "{cards.size.with_commas()} attending{seated}",
       parties.sum(each => each.notes.size).with_noun("note", "notes"),
       questions.question_count.with_noun("question", "questions"),
-    ].join(", "),
+    ].join(", ") + ending,
+    replaced,
   }
 }
 
