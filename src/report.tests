@@ -253,3 +253,63 @@ test "with a plan, the four files keep the rules for tables, and no reply or mea
   expect made.records("place-cards.csv") == cards + unseated
   expect made.summary.contains(" attending, {cards.size} seated, ")
 }
+
+// Few enough that most lists repeat one. Any number of rows may have no names.
+type Repeated = Names where it is :nobody | :couple | :plus_one | :family
+type Answers = List<(Repeated, Line, Placing)> where it.size <= 6
+
+// Rules 1 and 2, for a note that was written on any row of the household that ends on `row`.
+fn check_note_is_kept(made: Report, need: Need, row: Int) {
+  people = made.records("people.csv").filter(record => record.row == row)
+  expect under_row(made.file("kitchen.txt"), row).count(each => each.ends_with(need.text)) == 1
+  if need.is_ownerless or people.all(record => record.first_name != "Ana") {
+    expect people.all(record => record.party_notes.contains(need.text))
+    expect under_row(made.file("questions.txt"), row).any(asked => asked.contains(need.text))
+  } else {
+    expect people.all(record => record.notes.contains(need.text) == (record.first_name == "Ana"))
+  }
+}
+
+fn Report.records_without_notes(self, name: Str) -> List<records.Record> {
+  @records(name).map(record => records.Record { ..record, notes: "", party_notes: "" })
+}
+
+test "with --latest, it's as if the earlier rows were deleted, but for their notes" (
+  answers: Answers,
+  has_plan: Bool,
+) {
+  plan: FloorPlan? = if has_plan { samples.sample_plan() } else { none }
+  entries = List.filled_by(answers.size, at => Entry {
+    ..entry_of(answers[at].1, at + 2),
+    names: answers[at].0.text,
+    table: answers[at].2.text,
+  })
+
+  made = make(entries, samples.sample_titles(), samples.sample_menu(), plan, keeps_latest: true)
+  var kept = List<Entry>(), replaced = List<Replaced>()
+  for at, entry in entries {
+    last = entries.last_where(other => entry.names != "" and other.names == entry.names) else entry
+    if last.row == entry.row {
+      kept.push(entry)
+    } else {
+      replaced.push(Replaced { row: entry.row, last_row: last.row })
+    }
+
+    if answers[at].1.need is some(need) { check_note_is_kept(made, need, last.row) }
+  }
+
+  // Rule 13
+  plain = make(kept, samples.sample_titles(), samples.sample_menu(), plan)
+  for name in ["people.csv", "place-cards.csv"] {
+    expect made.records_without_notes(name) == plain.records_without_notes(name)
+  }
+
+  expect made.file("kitchen.txt").cut_text("DIETARY").0
+    == plain.file("kitchen.txt").cut_text("DIETARY").0
+  expect made.replaced == replaced
+
+  // Rule 14
+  again = make(kept, samples.sample_titles(), samples.sample_menu(), plan, keeps_latest: true)
+  expect again.outputs == plain.outputs
+  expect again.summary == "{plain.summary}, 0 rows replaced"
+}

@@ -59,3 +59,22 @@ printf 'Guests,Table\nThe Nguyens (999),"%s"\nAna Ruiz,"%sAna 2"\nAna Hill,"%s"\
 unpack --tables tables.csv
 grep -q '^1,001 people, 1,001 attending, 1,000 seated, 1 note' summary
 grep -q 'The table "1" has 4 seats, but we count 999 people' out/questions.txt
+
+# Each of 10,000 households answers twice, and only mentions its allergy the first time.
+awk 'BEGIN {
+  print "Guests,Meals"
+  while (n++ < 20000) {
+    print "Ana and Luis Ortega" n % 10000 "," (n <= 10000 ? "2 fish; Ana no nuts" : "2 pasta")
+  }
+}' > list.csv
+unpack --latest 2> replaced
+grep -q '^20,000 people, 20,000 attending, 10,000 notes, .* 10,000 rows replaced$' summary
+grep -q '^Sea bass  *0$' out/kitchen.txt
+test "$(wc -l < replaced)" -eq 10000
+tail -n 1 replaced | grep -q '^unpack-guests: row 10001 is replaced by row 20001$'
+
+# One household answers 20,000 times, each with a note of its own and one that's repeated.
+awk 'BEGIN { print "Guests,Meals,Notes"; while (n++ < 20000) print "Sue Hill,no nuts,form " n }' \
+  > list.csv
+unpack --latest 2> replaced
+grep -q '^1 person, 1 attending, 20,001 notes, .* 19,999 rows replaced$' summary
