@@ -87,6 +87,8 @@ pub fn unpack(
     replies.assign(read.reply_cell.statements, read.directory.everyone(), judgment)
   spec by_both_cells = replies.assign(read.statements(), read.directory.everyone(), judgment)
 
+  claim result.entry == entry
+
   // Each guest who was found is one person, with the name that they were found with or none.
   claim result.people.size == read.household.guests.size
   claim every at, guest in read.household.guests { result.people[at].name == guest.name }

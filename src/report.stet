@@ -102,3 +102,23 @@ fn count_seated(parties: [Party]) -> Int {
     each => each.people.count(person => person.is_attending() and person.table is not none)
   )
 }
+
+pub proof fn latest_only_changes_repeats(
+  entries: [Entry],
+  title_table: Titles,
+  dishes: Menu,
+  plan: FloorPlan?,
+) {
+  require repeats.has_no_repeats(entries)
+  claim if make(entries, title_table, dishes, plan, keeps_latest: true) returns with_latest {
+    if make(entries, title_table, dishes, plan, keeps_latest: false) returns plain {
+      with_latest.outputs == plain.outputs
+    }
+  }
+
+  prove if unpack_all(entries, title_table, dishes, plan, true) returns with_latest {
+    if unpack_all(entries, title_table, dishes, plan, false) returns plain {
+      identical(with_latest, plain)
+    }
+  }
+}
