@@ -87,6 +87,7 @@ pub fn unpack_all(
     parties.push(with_notes(party.unpack(entries[at], titles, vocabulary, plan), carried[at]))
   }
 
+  // Each row leads to the party of its last row, which has its notes and is of its household.
   prove every at, replacement in replacements { lasts.has(replacement else at) }
   prove every at, replacement in replacements {
     every place in 0..lasts.size {
@@ -96,8 +97,6 @@ pub fn unpack_all(
         }
       }
     }
-  } by {
-    cases replacement is none
   }
 
   prove every at, entry in entries {
@@ -162,11 +161,12 @@ fn carry_notes(
   matched = reread.filter(note => written_keys.has(text_key(note)))
   unmatched = written.filter(note => not reread_keys.has(text_key(note)))
   flagged = unmatched.map(note => Note { ..note, owners: [] })
+
+  // The words of each note are among the matched if they were read again, and else the flagged.
   prove every note in written {
     if reread_keys.has(text_key(note)) { has_words(reread, note) }
   }
 
-  prove every note in written { written_keys.has(text_key(note)) }
   prove every note in written {
     if has_words(reread, note) { has_words(matched, note) }
   }

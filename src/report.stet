@@ -103,6 +103,7 @@ fn count_seated(parties: [Party]) -> Int {
   )
 }
 
+// If no household is repeated, the four files are the same with and without --latest.
 pub proof fn latest_only_changes_repeats(
   entries: [Entry],
   title_table: Titles,
