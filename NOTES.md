@@ -5,6 +5,9 @@
   earlier ones, but rule 1 says that a dietary note is never dropped. So for now every note on a replaced
   row stays with the household, even an old "sadly not", since nothing tells that from an unknown food.
   To be rid of one, delete it from the earlier row.
+- **Should an earlier order by diet be queried against the new dish?** After the meals "Ana vegetarian"
+  and then "2 beef", Ana has beef, with "Ana vegetarian" beside it as a note. For now nobody is asked,
+  since an order by diet rules out no other dish. The same words in a column of notes are queried.
 
 ## Rules that must always hold
 1. A dietary note is never dropped, even when its owner has cancelled or its row is replaced. The one

@@ -832,3 +832,15 @@ test "an allergy on a replaced row reaches the new table, and the new dish is qu
     expect lines_of("questions.txt").last()?.ends_with("Ana Ortega. Is that meal safe?") == true
   })
 }
+
+test "an earlier order by diet stays as a note, and rules out no later dish" with scenarios {
+  with_list(list_of(["Sue Hill,1,yes,vegetarian,", "Sue Hill,1,yes,beef,"]), () => {
+    expect run_command(keep_latest)
+      == replacing("1 person, 1 attending, 1 note, 0 questions, 1 row replaced", [(2, 3)])
+    expect lines_of("people.csv")[1].ends_with(",Roast beef,vegetarian,")
+
+    write_file("list.csv", list_of(["Sue Hill,1,yes,,vegetarian", "Sue Hill,1,yes,beef,"]))
+    expect run_command(keep_latest)
+      == replacing("1 person, 1 attending, 1 note, 1 question, 1 row replaced", [(2, 3)])
+  })
+}
