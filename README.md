@@ -16,7 +16,8 @@ That prints `17 people, 13 attending, 5 notes, 10 questions`, and writes or repl
 | kitchen.txt | The total of each dish, the undecided meals, and every note |
 | questions.txt | Numbered questions for the couple, by row |
 
-With `--tables FILE` it also seats the guests, as described under Tables below.
+With `--tables FILE` it also seats the guests, as described under Tables below. With `--latest` it
+counts a household once, however often it has answered, as described under Answering again.
 
 When the couple answers, edit their list and run it again. It exits with 0 even if there are
 questions, with 2 for a wrong option or an unusable input, and with 3 if it couldn't write.
@@ -76,6 +77,22 @@ a table for the whole party, or people and then a table, perhaps with ":" or "at
 | people.csv | The same column |
 | kitchen.txt | BY TABLE, with each table's seats, meals, guests and their notes, and then NO TABLE YET |
 | questions.txt | A question for each party with someone attending who has no table, and for each overfull table |
+
+## Answering again
+A form adds a row each time a household answers. With `--latest`, rows whose cells of names are the same,
+ignoring case and extra spaces, are one household. Any other difference keeps them apart, so "Ana & Luis
+Ortega" isn't "Ana and Luis Ortega". Blank cells never match. It works with or without `--tables`.
+- The last row replaces the earlier ones. Its people appear once, with its spelling, number and place in
+  the list. Its party size, reply, meals and table count, even where they're blank.
+- **Notes aren't replaced.** Someone who changes their meal may not mention their allergy again, so every
+  note on an earlier row stays with the household, and a repeated one is shown once. It's as written, so
+  "Luis fish (no sauce)" may stand beside his new dish. To be rid of one, delete it from the earlier row.
+  Use `--ignore` for a column such as Timestamp, or each row's will be a note.
+- Standard error gets a line for each replaced row, such as `unpack-guests: row 2 is replaced by row 4`,
+  and the summary ends with their number, as in `3 people, 3 attending, 0 notes, 0 questions, 1 row
+  replaced`.
+
+Without `--latest`, every row is a party, and a full name that's listed twice is queried.
 
 ## Rules with limits
 **Replies.** "Cancelled", "canceled" and "dropped out" mean "not coming", for a party or a person. An
@@ -144,7 +161,8 @@ surname, or a child's age or title, it's three.
 
 ## What's proved, and what's tested
 The proofs start once a cell has been cut into words, and take on trust what those words were
-understood to say. They cover runs that finish. The numbers are those of the rules in NOTES.md.
+understood to say. They cover runs that finish. The numbers are those of the rules in NOTES.md. With
+`--latest`, they're about the rows that aren't replaced, unless they say otherwise.
 
 **Proved**
 - **Notes are kept (1).** Every word in a column of notes is in a note, apart from the marks between
@@ -187,8 +205,13 @@ understood to say. They cover runs that finish. The numbers are those of the rul
   cell that wasn't understood seats nobody, and is kept whole, flagged and queried.
 - **Seating problems are queried.** questions.txt asks about everyone attending who has no table, and
   about each table with more guests than seats.
-- **The files are saved.** Each of the four is made from every row, and a run only succeeds after it
-  has saved all four.
+- **A household counts once (13).** With `--latest`, each household is one party, in its last row's
+  place. Its people, size, replies, meals and tables are just what that row alone would give.
+- **A replaced row's notes are kept (1).** For each note that the row would have had, its household has
+  one with the same words, ignoring case, which reaches kitchen.txt and the records as any other does.
+- **`--latest` changes nothing else (14).** If no household is repeated, the four files are the same.
+- **The files are saved.** Each of the four is made from all of those parties, or without `--latest`
+  from every row. A run only succeeds after it has saved all four.
 
 **Checked on every run,** which stops before it saves anything if one fails: a note's owners are in its
 party, every dish that's served is on the menu, and every guest's table is on the plan.
@@ -205,9 +228,11 @@ party, every dish that's served is on the menu, and every guest's table is on th
   for a group or for everyone, and an order standing in for a blank reply.
 - Matching a table's name, and which people and tables a cell names. So are the order of the cards, the
   count of the seated, the seats shown for each table, and that a table changes no reply or meal.
+- Removing extra spaces from a cell of names, and the lines and the count of replaced rows. So are who
+  owns a replaced row's note, which dishes it rules out, and showing a repeated note once.
 - Laying out the CSV files and the kitchen's tables, the wording of the questions, and saving each file
-  under its own name. A test reads all four back and checks rules 1 to 7 on them, and another checks
-  rules 10 to 12.
+  under its own name. A test reads all four back and checks rules 1 to 7 on them, and others check
+  rules 10 to 14.
 
 It goes by word lists, so read the cards before you print them. An extra guest shows up as a wrong party
 size, if the list gives one.
