@@ -160,49 +160,53 @@ name that ends the cell, apart from brackets, and has the previous guest's surna
 surname, or a child's age or title, it's three.
 
 ## What's proved, and what's tested
-The proofs start once a cell has been cut into words, and take on trust what those words were
-understood to say. They cover runs that finish. The numbers are those of the rules in NOTES.md. With
-`--latest`, they're about the rows that aren't replaced, unless they say otherwise.
+**Understanding the couple's English is only tested.** That includes which column is which, who is in a
+party, what a phrase means, and who is meant by a name or by a word such as "wife" or "kids". The proofs
+say what happens to a row once it has been read. So a misread row can put an allergy on the wrong guest,
+or serve it as an order, with no question and no proof broken. REVIEWS.md has known cases.
+
+The proofs cover runs that finish. With `--latest`, they're about the rows that aren't replaced, unless
+they say otherwise. The numbers are those of the rules in NOTES.md.
 
 **Proved**
-- **Notes are kept (1).** Every word in a column of notes is in a note, apart from the marks between
-  clauses. Each clause of a reply or an order is kept as a note, unless it's a courtesy, or was
-  understood to its last word and has no dietary word that the program knows, or the whole cell was
-  read as a reply such as "Attending: no". Those notes, any found among the names, and a size that
-  isn't a number, are all in the text of kitchen.txt. Each is on the record of each of its owners,
-  whether or not they're coming.
-- **A note with no owner is flagged (2).** It's on the record of everyone in the party. The kitchen's
-  sheet marks it WHOLE PARTY and lists them all, and the couple is asked about it.
+- **Notes are kept (1).** Every word in a column of notes is in a note. So is every phrase of a reply or
+  an order, unless it's a courtesy such as "thanks", or was fully understood and not taken for dietary.
+  Those notes, any found among the names, and a size that isn't a number, are all in kitchen.txt. Each is
+  on the record of whoever was found to own it, whether or not they're coming.
+- **A note for which no owner was found is flagged (2).** It's on the record of everyone in the party.
+  The kitchen's sheet marks it WHOLE PARTY and lists them all, and the couple is asked about it. That a
+  doubtful note is left without an owner is only tested.
 - **One record each (3).** Each guest found in the cell of names has one record, and a place card if
   they're attending. One who was found with no name has empty name fields.
-- **The meals add up (4).** Each row of the kitchen's table has the number of people with that dish,
-  and those rows and the undecided add up to the number attending. A record shows its person's dish.
-- **Only what was ordered is served (5).** Whoever has a dish is attending, and their row was read as
-  ordering it for them or with no name on it. Someone attending who is named for just one choice of
-  dish gets it.
+- **The meals add up (4).** The kitchen's total for each dish is the number of people who have it. Those
+  totals and the undecided add up to the number attending. A record shows its person's dish.
+- **Only what was ordered is served (5).** Whoever has a dish is attending, and their row ordered it for
+  them or with no name on it. Someone attending who is named for just one choice of dish gets it. Serving
+  no more of a dish than were ordered is only tested.
 - **A wrong size is queried (6).** questions.txt asks if the stated size is neither the number of people
   on the row nor the number who haven't declined. It also asks about everyone awaiting a reply, and
   everyone attending without a meal, a name or a surname ("Aunt Sue" needs none).
-- **An order can't outvote a reply (7).** Once a reply is judged not to be understood, nothing in the
-  cell of meals can make anyone attending, even "confirmed". It's always judged so if it has a note that
-  was marked as unread.
-- **A refusal isn't lost (8).** If the row was read as refusing for the whole party, in words or by a
-  count, they aren't all attending. Nobody attends whom the cell of replies alone would have declined.
-- **A reply by name reaches its person,** if their replies by name all agree. A yes may leave them
-  awaiting a reply, but only if everyone would be attending against a refusal for the whole party, or if
-  it's only in the cell of meals, and the reply refuses for them or wasn't understood.
-- **A dish that a note rules out is queried (9),** for each guest who owns the note, and for the whole
-  party if it's flagged. That holds for a note that wasn't understood, too. The part of a note that's
-  an order, as "1 veggie" is, rules nothing out.
+- **An order can't outvote a reply (7).** If a reply is judged not to be understood, nothing in the cell
+  of meals can make anyone attending, even "confirmed". That judgment is only partly proved: it's only
+  tested for a reply with a dietary word or a "sorry" in it.
+- **A party that has refused isn't all attending (8),** whether it refused in words or by a count. Nor
+  can the cell of meals bring back anyone who is declined by the cell of replies.
+- **A reply by name reaches its person,** unless another by name contradicts it. A yes may still leave
+  them awaiting a reply in two cases. One is that everyone would be attending although the whole party
+  has refused. The other is that the yes is only in the cell of meals, and the cell of replies refuses for
+  them or wasn't understood.
+- **A dish that's found to clash with a note is queried (9),** for each owner of the note, or for the
+  whole party if it's flagged. Finding the clash is only tested, and goes by short lists of foods. So a
+  dish that has no question isn't known to be safe.
 - **The tables add up (10).** Everyone who hasn't declined is put with their own table, or with the
   unseated, and nowhere else. Those groups' meals add up to the number who have each dish, and to the
   undecided. kitchen.txt has a section for each table, and for the unseated if any of them are attending.
   Everyone attending has a place card, and their record shows their table.
-- **Notes go to the table (11).** Each guest is listed in their group's section, with their meal and
+- **Notes go to the table (11).** Each guest is listed in their table's section, with their meal and
   every note that's on them. A flagged one is marked WHOLE PARTY.
-- **Nobody is seated at a table that their row didn't give them (12).** Someone has a table just if they
-  haven't declined, and their cell was read as giving them that one, and as outranking any other. A
-  cell that wasn't understood seats nobody, and is kept whole, flagged and queried.
+- **Nobody is seated at a table that their row didn't give them (12).** Anyone who hasn't declined has
+  the table that their cell gives them, by the ranks under Tables above, and nobody else has one. A cell
+  that wasn't understood seats nobody, and is kept whole, flagged and queried.
 - **Seating problems are queried.** questions.txt asks about everyone attending who has no table, and
   about each table with more guests than seats.
 - **A household counts once (13).** With `--latest`, each household is one party, in its last row's
@@ -210,22 +214,21 @@ understood to say. They cover runs that finish. The numbers are those of the rul
 - **A replaced row's notes are kept (1).** For each note that the row would have had, its household has
   one with the same words, ignoring case, which reaches kitchen.txt and the records as any other does.
 - **`--latest` changes nothing else (14).** If no household is repeated, the four files are the same.
-- **The files are saved.** Each of the four is made from all of those parties, or without `--latest`
-  from every row. A run only succeeds after it has saved all four.
+- **The files are saved.** Each of the four is made from every row that isn't replaced. A run only
+  succeeds after it has saved all four.
 
 **Checked on every run,** which stops before it saves anything if one fails: a note's owners are in its
 party, every dish that's served is on the menu, and every guest's table is on the plan.
 
-**Only tested,** on examples and on generated rows:
-- Reading the CSV files and their columns, and cutting a cell into words.
+**Only tested,** on examples and on generated rows, besides what's named above:
+- Reading the CSV files, leaving out a cell such as "none", and cutting a cell into words.
 - The cell of names: separating people, sharing surnames, inventing no name, querying a guess, and
   finding its notes.
-- What a clause means, whether it's dietary, and who owns a note. An allergy that's misread as an order
-  would be served, and would be in no note, without breaking any proof.
-- Which foods a note rules out, and finding them in a dish's names.
-- Judging a reply that has a dietary note or a "sorry" in it, and the other rules with limits above.
-- Sharing out counted dishes, and serving no more of each than were ordered. So are replies and orders
-  for a group or for everyone, and an order standing in for a blank reply.
+- That a card and a record show their guest's name.
+- Whether a phrase is dietary, and what's under Rules with limits above.
+- Sharing out counted dishes, and the kitchen's count of those that are ordered for nobody in particular.
+- Replies and orders for a group or for everyone, such as a plain "yes" or "all beef", and an order
+  standing in for a blank reply.
 - Matching a table's name, and which people and tables a cell names. So are the order of the cards, the
   count of the seated, the seats shown for each table, and that a table changes no reply or meal.
 - Removing extra spaces from a cell of names, and the lines and the count of replaced rows. So are who
