@@ -70,3 +70,75 @@ README.md or NOTES.md gives each of these as a limit, but each could hurt a gues
   allergy" with Goat's cheese tart, "walnut allergy" with Nut roast, "vegan" with Cheeseburger, "meatless"
   or "V" with beef, or "no" under "Do you eat meat?" with beef.
 - **A couple by size.** "Mr and Mrs Hill and Jane Smith" in a party of 2 prints "Mr Hill Smith".
+
+## 2027-01-09, at fdf726c
+The program is the same as in the review above, whose bugs aren't repeated here. I read the code, and ran
+about 200 rows where that review didn't look: counts beside a reply, names that are also dishes or other
+words, where a group or a list of names ends, other menus, and columns that compete. I also tried odd
+table names, piped input, six runs at once into one folder, an output that can't be written, and cells of
+32,000 characters (1.5 s at worst). I found no panic, and no fault in `--tables` or `--latest` themselves.
+
+The rows below were run as those above were, under `Guests,RSVP,Meals,Notes` unless others are given.
+
+### Bugs, worst first
+1. **The last name in a list loses the list's allergy or diet if brackets follow it.**
+   `Ana and Luis Ortega,yes,2 fish,"Allergic to fish: Ana, Luis (mild)"`. Both are allergic, so both have
+   the note, or it's flagged, and both dishes are queried (rules 2 and 9). Only Ana's is. Luis has Sea
+   bass, with just "Luis (mild)" beside it and no question. "Vegetarian: Ana, Luis (no eggs)" leaves his
+   beef unqueried in the same way. Without the brackets it's right.
+2. **A refusal with a head count of 0 is counted as attending.** `Ana and Luis Ortega,No (0),,`, as on a
+   list where others have "Yes (2)". They've declined, or at least aren't attending (rule 8). The program
+   has 2 attending, prints both cards, and asks which meal to serve them and who "No (0)" is about. It
+   never asks whether they're coming. `Ana and Luis Ortega,Declined - 0,2 fish,` cooks two Sea bass with
+   0 notes and 0 questions. "Not attending (0)" and "Pending (0)" are attending too.
+3. **"No meal" in a reply takes away the guest's seat.**
+   `Ana and Luis Ortega and baby Leo,"yes, baby no meal",2 fish,`. Leo is coming and needs no meal, so he
+   has a seat and a card, or the couple is asked. He's "not coming", with no card and no table, and there
+   are 0 questions. "yes, kids no meal" does that to all the children.
+4. **Adults who are listed after named children become children.**
+   `"Sue Hill, kids Mia and Leo, and Grandma Rose Lee",yes,"adults beef, kids child's meal",`. Grandma is
+   an adult and has beef, or the couple is asked. She's a child, with a Child's meal, and the children's
+   cards are "Mia Lee" and "Leo Lee". With the reply "yes, kids can't come" she's not coming either, and
+   with the table cell "4, kids 7" she's at 7. None of these gets a question. "and Mr Tom Lee" and "plus
+   Grandma Rose Lee" do the same.
+5. **A guest whose surname is a dish can be served someone else's order.**
+   `Sue and Tom Bass,yes,"Sue bass, Tom beef",`. Sue ordered Sea bass. Both get Roast beef, with 0 notes
+   and 0 questions. So do Sue and Tom Lamb with "Sue lamb, Tom beef", if lamb is on the menu.
+6. **Of two columns of replies, the first wins even when the second refuses.** Under
+   `Guests,RSVP,Attending,Meals`, where the first says that a reply came in, give `Sue Hill,yes,no,fish`.
+   The list should be refused, as one with two columns of names or tables is, or the row queried. Sue is
+   attending with Sea bass and the note "Attending: no", and there are 0 questions. Standard error has
+   only the usual line about reading a column as notes. `Guests,Response,RSVP,Meals` does the same.
+7. **"Veggies" rules out no dish.** `Ana and Luis Ortega,yes,2 beef,both veggies`. Both beefs should be
+   queried (rule 9), as they are for "both veggie". The note is kept, and there are 0 questions.
+8. **Children's meals go to the adults when the children aren't coming.**
+   `Ana and Luis Ortega plus two kids,"yes, kids can't come",2 kids meals,`. NOTES.md says that children's
+   dishes go to children, so the adults are undecided and the couple is asked. Ana and Luis each get a
+   Child's meal, with 0 questions.
+9. **A first name that's also an ordinary word takes what's said of the party.**
+   `Will and Sue Hill,yes,2 beef,will have vegetarian meals`. It could be about both, so it's flagged
+   (rule 2). It's put on Will alone, and Sue has Roast beef with no note and no question. "may have a fish
+   allergy" goes on May alone. A surname does it too: for "Sue Williams and husband", "the Williams are
+   vegetarian" is only Sue's.
+10. **A guest whose name starts like a suffix is merged into the one before.**
+    `"Sue Hill, Junior Lee and Tom Ng",yes,fish each,` is three people (rule 3). The program has two, "Sue
+    Hill Lee Jr." and "Tom Ng", and asks nothing unless there's a party size. "Sue Hill, Sr. Mary Jones" is
+    one person, "Sue Hill Mary Jones Sr.".
+11. **A dish whose name starts with a number can't be ordered by that name.** With "Three bean chilli" on
+    the menu, `Sue Hill,yes,Three bean chilli,` should order it. She's undecided, and the couple is asked
+    what "Three bean chilli" means, in a letter that lists it on the menu. "Five spice duck" is the same.
+
+### For the owner to decide
+README.md or NOTES.md allows each of these, but each could hurt a guest or a total. None gets a question.
+- **A companion in a column of their own has no seat.** "Tom Lee" under "Plus one", or "2" under
+  "Children", is only a note on a party of one, since unknown columns are notes.
+- **A household that's listed twice can be cooked for twice.** Only the very same full name is queried.
+  Two rows of "Mr and Mrs Hill" aren't. Nor are "Sue O'Neil" and "Sue O’Neil", which a phone and a
+  computer make of the same keys, and `--latest` keeps those two apart as well.
+- **An order for everyone seats someone whom the reply leaves out.** For Ana, Luis and Mia, the reply
+  "Attending: Ana, Luis" with "fish each" has Mia attending.
+- **Words after "no" beside a dish are taken for a request.** The meals "Fish - no / Beef - yes" serve
+  Sea bass, with the cell as a note.
+- **A note can be lost in a column of contact details.** In a file typed by hand, under
+  `Guests,RSVP,Meals,Notes,Email`, the unquoted `Sue Hill,yes,beef,no nuts, no beef` puts "no beef" under
+  Email. It's in none of the four files.
