@@ -844,3 +844,23 @@ test "an earlier order by diet stays as a note, and rules out no later dish" wit
       == replacing("1 person, 1 attending, 1 note, 1 question, 1 row replaced", [(2, 3)])
   })
 }
+
+test "what's said of a wife isn't taken for her husband's, nor the reverse" with scenarios {
+  lines = unpacked([
+    "Sue Hill and her husband Tom Hill,,yes,2 fish,wife is allergic to fish",
+    `Sam Reed and his wife Eve Reed,,"yes, husband can't come",fish,`,
+    `Luis Ortega and his wife Ana Ortega,,yes,"1 fish, husband beef",`,
+    "Jo Cho and her husband Wei Cho,,yes,2 fish,husband is allergic to fish",
+  ])
+  expect lines == [
+    "8 people, 8 attending, 4 notes, 8 questions",
+    "Sue Hill,,Sue,Hill,,adult,attending,Sea bass,,wife is allergic to fish",
+    "Tom Hill,,Tom,Hill,,companion,attending,Sea bass,,wife is allergic to fish",
+    "Sam Reed,,Sam,Reed,,adult,attending,UNDECIDED,,husband can't come",
+    "Eve Reed,,Eve,Reed,,companion,attending,UNDECIDED,,husband can't come",
+    "Luis Ortega,,Luis,Ortega,,adult,attending,UNDECIDED,,husband beef",
+    "Ana Ortega,,Ana,Ortega,,companion,attending,UNDECIDED,,husband beef",
+    "Jo Cho,,Jo,Cho,,adult,attending,Sea bass,,",
+    "Wei Cho,,Wei,Cho,,companion,attending,Sea bass,husband is allergic to fish,",
+  ]
+}
