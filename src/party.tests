@@ -810,3 +810,57 @@ test "a couple that's made by its size is queried just when one of them has decl
   expect queried_names(entry) == if declined == 1 { ["Mr John Smith"] } else { [] }
   expect queried_names(Entry { ..entry, names: "John and Jane Smith" }) == []
 }
+
+// The ways for the names to call the second guest a husband or a wife.
+table Introduction | before: Str                 | after: Str {
+  unnamed          | "and her "                  | ""
+  possessive       | "& Jo's "                   | ""
+  named            | "and her "                  | " Pat Hill"
+  first_name       | "with "                     | " Pat"
+  comma            | "and his "                  | ", Pat Hill"
+  colon            | "and "                      | ": Pat Hill"
+  name_in_brackets | "and "                      | " (Pat Hill)"
+  added            | "(and "                     | ")"
+  after_name       | "and Pat Hill ("            | ")"
+  after_guest      | "and guest ("               | ")"
+  after_plus_one   | "+1 (her "                  | ")"
+  after_both       | "and partner Pat Hill (my " | ")"
+  dashed           | "and guest Pat Hill - "     | ""
+}
+
+// Gives what a row does with a note, a reply, an order and a table for `who`, one at a time.
+fn outcomes_for(who: Str, names: Str) -> List<Party> {
+  plain = Entry { row: 2, names, replies: "yes", meals: "all fish", table: "4" }
+  [
+    Entry { ..plain, notes: [guest_list.NoteCell { text: "{who} is allergic to fish" }] },
+    Entry { ..plain, replies: "yes, {who} can't come" },
+    Entry { ..plain, meals: "all fish, {who} beef" },
+    Entry { ..plain, table: "4, {who} 7" },
+  ].map(entry => {
+    unpack(entry, samples.sample_titles(), samples.sample_vocabulary(), samples.sample_plan())
+  })
+}
+
+test "a spouse is meant by the word that the names have for them, and never by the other" {
+  (own, other) = each(("husband", "wife"), ("Wife", "husband"))
+  way = each(Introduction.all)
+  names = "Jo Hill{each("", " ({other})")} {way.before}{own}{way.after}"
+
+  [noted, replied, ordered, seated] = outcomes_for(own, names) else panic("there are four")
+  expect noted.notes.last()?.owners == [1]
+  expect replied.people.map(person => person.is_attending()) == [true, false]
+  expect ordered.people[1].status == :attending(samples.sample_menu().dishes[1])
+  expect seated.people[1].table?.name == "7"
+
+  for party in outcomes_for(other, names) {
+    expect party.people.all(person => person.status == :attending(samples.sample_menu().dishes[0]))
+    expect party.people.all(person => person.table?.name != "7")
+    expect party.notes.last() is some(note) and note.text.contains(other) and note.is_flagged()
+  }
+}
+
+test "either word means a companion whom the names call neither" {
+  names = each("Jo Hill +1", "Jo Hill and partner Pat Hill", "Jo Hill and spouse")
+  expect outcomes_for(each("husband", "wife", "partner"), names)[0].notes[0].owners == [1]
+  expect outcomes_for("partner", "Jo Hill and her husband")[0].notes[0].owners == [1]
+}
