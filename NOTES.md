@@ -91,6 +91,9 @@ Notes
   something is said of it, as in "hubby is vegan", "Zed's allergic" or "Zed no nuts".
 - "The kids" means nobody in particular if the party has unnamed family members, or someone whose age is
   given as 13 or over.
+- "Husband", "wife" and "partner" mean the companion in a party of two, in any cell, and never the other
+  guest. But a companion whom the names call "husband" isn't meant by "wife", nor the reverse. The word
+  then means nobody, so it's flagged and queried.
 - A column of notes never orders a meal or changes a reply.
 - A cell that only says "none" or "n/a" isn't a note, except under a heading that isn't known. Without
   --tables, "Table" is such a heading.

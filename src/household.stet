@@ -7,8 +7,11 @@ import ./segments { Aside, Link, Segment }
 import ./titles { Title, Titles }
 import ./words { Count, Word }
 
-// `name` is none for someone whom the list doesn't name. `has_age` says that it gives their age.
-pub data Guest { name: Name?, role: Role, has_age: Bool = false }
+pub type Spouse = husband | wife
+
+// `name` is none for someone whom the list doesn't name. `has_age` says that it gives their age,
+// and `called` which spouse it says they are.
+pub data Guest { name: Name?, role: Role, has_age: Bool = false, called: Spouse? = none }
 
 // Words in the cell that aren't people. `guest` is the position of the one whom they clearly
 // follow.
@@ -47,7 +50,7 @@ data Seat {
 // `group` is one whose members are being named, as after "kids:", and `named` counts them so far.
 // `unsized` has the role of each group that has neither a count nor names. `has_bare_ages` says
 // that the 7 in "Olivia (7)" is an age. `family_end` is the number of seats that there will be when
-// a counted family is full, once its members have gone on to another group.
+// a counted family is full, once its members have gone on to another group. `spouses` is by seat.
 type Reader {
   titles: read Titles,
   has_capitals: Bool,
@@ -59,6 +62,7 @@ type Reader {
   named: Int = 0,
   unsized: List<Role> = [],
   family_end: Int? = none,
+  spouses: Map<Int, Spouse> = Map(),
 }
 
 // The stated size is only used to size a group that has no count, as in "the Ortega family", and to
@@ -159,6 +163,7 @@ fn read_segments(
   var reader = Reader { titles, has_capitals: capitalizes_names(all_words), has_bare_ages }
   for at, segment in parts {
     reader.add_segment(segment, parts[at + 1..], is_whole_cell: parts.size == 1)
+    reader.mark_spouse(segment)
   }
 
   reader.close_family()
@@ -170,7 +175,8 @@ fn read_segments(
     reader.remarks.push(Remark { words: copy all_words, guest: none })
   }
 
-  guests = name_seats(reader.seats, edit reader.doubts)
+  var guests = name_seats(reader.seats, edit reader.doubts)
+  for at, edit guest in guests { guest.called = reader.spouses.get(at) }
   Household { guests, remarks: reader.remarks, doubts: reader.doubts }
 }
 
@@ -229,6 +235,15 @@ fn Reader.add_segment(edit self, segment: Segment, later: [Segment], is_whole_ce
       and start <= at < end
     @add_aside(aside.words, seat, is_bare_age)
   }
+}
+
+// Takes the first "husband" or "wife" in the segment that was just added to describe its guest. The
+// one in "+1 (her husband)" has no seat yet, and will get the next.
+fn Reader.mark_spouse(edit self, segment: Segment) {
+  said = segment.words + segment.asides.flat_map(aside => aside.words)
+  spouse = said.filter_map(word => Spouse.from_name(word.key)).first() else return
+  seat = if @group is not none and @named == 0 { @seats.size } else { @seats.size - 1 }
+  if not @spouses.has(seat) { @spouses[seat] = spouse }
 }
 
 // Whether a word that notes use comes where the name before it may have ended, as in "Sue Hill Low

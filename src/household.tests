@@ -461,6 +461,7 @@ test "anyone else after a spouse and a comma has a seat of their own" {
     "Sue Hill +1 and her husband, Tom Hill",
   )
   guests = read(cell, none, samples.sample_titles()).guests
-  expect guests[1] == Guest { name: none, role: :companion }
+  called: Spouse? = if cell.contains("+1") or cell.contains("partner") { none } else { :husband }
+  expect guests[1] == Guest { name: none, role: :companion, called }
   expect guests.count(guest => guest.name is none) == 1 + cell.count("+1")
 }

@@ -1,6 +1,6 @@
 // Finds who is meant by "Ana", "Mr and Mrs Hill", "the kids" or "everyone" within one party.
 import ./diet
-import ./household { Guest }
+import ./household { Guest, Spouse }
 import ./names { Name }
 import ./words { Phrasebook, Word }
 
@@ -79,12 +79,13 @@ fn Directory.add_groups(edit self, guests: [Guest]) {
   @add_group("kid, child", young, :named, are_ages_known and young.size == 1)
   @add_group("baby", babies, :named, babies.size == 1)
   @add_group("guest, plus one, +1", companions, :named, companions.size == 1)
-  @add_group(
-    "partner, wife, husband",
-    companions,
-    :named,
-    companions.size == 1 and guests.size == 2,
-  )
+
+  is_couple = companions.size == 1 and guests.size == 2
+  @add_group("partner", companions, :named, is_couple)
+  for spouse in Spouse.all {
+    fits = is_couple and (guests[companions[0]].called else spouse) == spouse
+    @add_group(spouse.name, companions, :named, fits)
+  }
 }
 
 fn Directory.add_group(edit self, forms: Str, people: [Size], reach: Reach, is_clear: Bool) {
