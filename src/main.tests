@@ -864,3 +864,20 @@ test "what's said of a wife isn't taken for her husband's, nor the reverse" with
     "Wei Cho,,Wei,Cho,,companion,attending,Sea bass,husband is allergic to fish,",
   ]
 }
+
+test "the last name in a list keeps the list's note if brackets follow it" with scenarios {
+  lines = unpacked([
+    `Ana and Luis Ortega,,yes,2 fish,"Allergic to fish: Ana, Luis (mild)"`,
+    `Sue and Tom Hill,,yes,2 beef,"Vegetarian: Sue, Tom (no eggs)"`,
+    `Eve and Sam Reed,,yes,2 beef,"Eve vegan, Sam (no eggs)"`,
+  ])
+  expect lines == [
+    "6 people, 6 attending, 4 notes, 7 questions",
+    "Ana Ortega,,Ana,Ortega,,adult,attending,Sea bass,,Allergic to fish: Ana, Luis (mild)",
+    "Luis Ortega,,Luis,Ortega,,adult,attending,Sea bass,,Allergic to fish: Ana, Luis (mild)",
+    "Sue Hill,,Sue,Hill,,adult,attending,Roast beef,,Vegetarian: Sue, Tom (no eggs)",
+    "Tom Hill,,Tom,Hill,,adult,attending,Roast beef,,Vegetarian: Sue, Tom (no eggs)",
+    "Eve Reed,,Eve,Reed,,adult,attending,Roast beef,Eve vegan,",
+    "Sam Reed,,Sam,Reed,,adult,attending,Roast beef,Sam (no eggs),",
+  ]
+}
