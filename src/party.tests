@@ -864,3 +864,80 @@ test "either word means a companion whom the names call neither" {
   expect outcomes_for(each("husband", "wife", "partner"), names)[0].notes[0].owners == [1]
   expect outcomes_for("partner", "Jo Hill and her husband")[0].notes[0].owners == [1]
 }
+
+// Each rules out beef for the people after it.
+table Listing | text: Str {
+  allergy     | "Allergic to beef: "
+  diet        | "Vegetarian: "
+  dashed      | "vegan - "
+  worded      | "no beef for "
+  unable      | "Can't eat beef: "
+}
+
+// The party doesn't know the last two, which may mean its unnamed guest.
+table Listed | text: Str {
+  first_name | "Luis"
+  full_name  | "Luis Ortega"
+  linked     | "and Luis"
+  pair       | "Luis and Mia"
+  three      | "Mia, Luis"
+  companion  | "the guest"
+  stranger   | "Zed"
+  spouse     | "wife"
+}
+
+table Afterword | text: Str {
+  severity      | " (mild)"
+  other_food    | " (no eggs)"
+  other_diet    | " [gluten free]"
+  unknown       | " (since May)."
+  dashed        | " - severe allergy"
+  labeled       | ": EpiPen"
+}
+
+test "everyone in a list has its note, and their dish is queried, whatever follows the last" (
+  listing: Listing,
+  listed: Listed,
+  afterword: Afterword,
+) {
+  note = "{listing.text}Ana, {listed.text}{afterword.text}"
+  names = "Ana, Luis and Mia Ortega +1"
+  plain = Entry { row: 2, names, replies: "yes", meals: "all beef" }
+  for entry in [
+    Entry { ..plain, notes: [guest_list.NoteCell { text: note }] },
+    Entry { ..plain, meals: "all beef, {note}" },
+    Entry { ..plain, replies: "yes, {note}" },
+  ] {
+    party = party_of(entry)
+    expect party.notes.map(kept => (copy kept.text, kept.is_flagged())) == [(note, true)]
+    asked = questions.for_party(party, samples.sample_menu(), samples.sample_vocabulary())
+    for at, person in party.people {
+      has_beef = person.status == :attending(samples.sample_menu().dishes[1])
+      expect asked.has(:clash(at, note)) == has_beef
+    }
+  }
+}
+
+test "a name and brackets are a note of their own if no list of names comes before" {
+  first = each("Ana vegan", "vegan (Ana)", "Ana: no nuts at all", "Ana - lamb")
+  cells: List<guest_list.NoteCell> = [guest_list.NoteCell { text: "{first}, Luis (no eggs)" }]
+  expect notes_of(Entry { row: 2, names: family, notes: cells })[1..] == ["Luis (no eggs) [1]"]
+}
+
+test "what can stand alone after a list of names is still its own note, order or reply" {
+  for next in [", Luis: vegan", ", Luis - no eggs", "; Luis (no eggs)", ", vegan (Luis)"] {
+    cells: List<guest_list.NoteCell> = [guest_list.NoteCell { text: "no nuts for Ana{next}" }]
+    expect notes_of(Entry { row: 2, names: family, notes: cells })
+      == ["no nuts for Ana [0]", "{next[2..]} [1]"]
+  }
+
+  for first in ["fish for Ana", "Vegetarian: Ana", "no nuts for Ana"] {
+    party = party_of(Entry { row: 2, names: family, meals: "{first}, Luis (beef)" })
+    expect party.people[1].status == :attending(samples.sample_menu().dishes[1])
+    expect party.notes.all(note => note.owners == [0])
+  }
+
+  expect attendance_of("yes, no nuts for Ana, Luis (not coming)", "")[1] == "not coming"
+  expect attendance_of("yes, no nuts for Ana, Luis (sadly not)", "")[1] == "awaiting reply"
+  expect attendance_of("yes, except for Ana, Luis (no eggs)", "")[0] == "awaiting reply"
+}
