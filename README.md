@@ -122,6 +122,12 @@ question. If it's his allergy, write "Luis no fish", or put "Allergies:" before 
 **Notes.** A name that's a known food, by itself or joined to the next word, doesn't make an owner. So
 "Hazel nut allergy", "allergy: lamb" and "Honey no nuts" are flagged on the party, unless it's a party of
 one. "Hazel no nuts", "Hazel: nut allergy", "Sue Lamb no nuts" and "Mrs Lamb no nuts" have their owners.
+- A name and brackets after a note that ends in names, and a comma, may be the end of the list. So
+  "Allergic to fish: Ana, Luis (mild)" and "no nuts for Ana, Luis (vegan)" are each one note, flagged on
+  the party. "Ana vegan, Luis (no eggs)" is two.
+- With other marks, that only holds if the last words name no food or diet, as in "Luis - mild". So Luis
+  isn't in the list in "Vegetarian: Ana, Luis - no eggs" or "Vegetarian: Ana; Luis (no eggs)". Nor is he
+  if his brackets are read as an order or a reply, as "Luis (beef)" is in the cell of meals.
 
 **Names.** "Ortega, Ana" is two people. Anyone attending without a surname is asked about, children
 included, unless they have a title and a first name, as "Aunt Sue" does.

@@ -200,6 +200,8 @@ fn Reader.add(edit self, spans: [Span]) -> Int {
   if courtesies.get(phrase) is not none { return 1 }
 
   run = understand(phrase, @kind, @choices, @directory)
+  if run is none and @end_list(span) { return 1 }
+
   is_uncounted_dish = run is some(found)
     and found.statements[0].choice is :dish(_)
     and found.statements[0].count is none
@@ -222,6 +224,21 @@ fn Reader.add(edit self, spans: [Span]) -> Int {
 
   if run is some(found) { @add_run(span, found) } else { @add_note(span) }
   1
+}
+
+// Adds the clause to the last note if it may end that note's list of names. Returns whether it did.
+fn Reader.end_list(edit self, span: Span) -> Bool {
+  edit last = @drafts.last() else return false
+  request = @cell[last.request_start..last.span.end]
+  if not last.end_list(@cell, span, @directory) { return false }
+  @is_in_note = true
+
+  // The allergy in "no nuts for Ana, Luis (sadly not)" mustn't hide the doubt about Luis.
+  if @kind == :replies {
+    @statements.append(doubted(request, @directory) + doubted(span.of(@cell), @directory))
+  }
+
+  true
 }
 
 const courtesies: Phrasebook<Bool> = Phrasebook.of([(true, "please, thanks, thank you, sorry")])
@@ -351,7 +368,7 @@ fn Reader.owners_of(self, run: Run, request: [Word]) -> List<Size> {
 fn doubted(unread: [Word], directory: Directory) -> List<Statement> {
   var found = List<Statement>()
   is_negative = unread.any(word => negatives.has(word.key)) or vocabulary.has_cancellation(unread)
-  if not is_negative { return found }
+  if not is_negative or diet.is_surely_dietary(unread) { return found }
   for at in 0..unread.size {
     if directory.read(unread[at..]) is some(mention) and mention.subject.reach != :everyone {
       subject = Subject { people: mention.subject.people, reach: :group }

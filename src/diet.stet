@@ -151,6 +151,15 @@ pub fn is_surely_dietary(phrase: [Word]) -> Bool {
   is_dietary(phrase) and phrase.any(word => is_food(word) or starts_note([word]))
 }
 
+// Whether the words say what to avoid, as "no eggs" and "vegan" do, and "severe allergy" doesn't.
+pub fn says_what_to_avoid(phrase: [Word]) -> Bool {
+  for at, word in phrase {
+    if is_food(word) or (starts_request(phrase[at..]) and word.key != "epipen") { return true }
+  }
+
+  false
+}
+
 // Whether the word has its place in a dietary note, as "eggs", "coeliac" and "severe" do.
 pub fn is_related(word: Word) -> Bool {
   is_food(word) or starts_note([word]) or severities.has(word.key)

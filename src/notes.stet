@@ -42,6 +42,42 @@ pub fn Draft.note(self, cell: [Word]) -> Note {
   }
 }
 
+// Adds the next clause to a note that ends in names, and flags it, if that may be the end of the
+// list, as "Luis (mild)" may after "Allergic to fish: Ana". Returns whether it did.
+pub fn Draft.end_list(edit self, cell: [Word], clause: Span, directory: Directory) -> Bool {
+  claim @span.start == old @span.start
+  claim @span.end == if result { clause.end } else { old @span.end }
+
+  if directory.party_size == 1
+      or clause.start > @span.end + 1
+      or not may_be_last_name(clause.of(cell), words.key_at(cell, @span.end) == ",", directory)
+      or owners.cut_last_names(@span.of(cell), directory) is none {
+    return false
+  }
+
+  // "Vegetarian: Ana" may have been an order, but Luis hasn't ordered by it.
+  if @request_start == @span.end { @request_start = @span.start }
+  @span.end = clause.end
+  @owners = []
+  true
+}
+
+// Whether the words may be a name and an aside. Any aside will do in brackets after a comma, but
+// "Luis - no eggs" is a note by itself.
+fn may_be_last_name(phrase: [Word], follows_comma: Bool, directory: Directory) -> Bool {
+  mark = phrase.find_where(word => word.key is "(" | "-" | ":") else return false
+  (name, aside) = (phrase[..mark], phrase[mark..])
+  if diet.says_what_to_avoid(aside) and not (follows_comma and aside[0].key == "(") { return false }
+  if directory.read(name)?.size == mark { return true }
+
+  // An unknown word may be the name of an unnamed guest.
+  mark > 0
+    and name[0].count() is none
+    and not diet.is_dietary(name)
+    and not name.any(word => diet.hints_at_note(word))
+    and owners.find(phrase, directory) is none
+}
+
 // Adds the next clause to this note if it makes no sense by itself, as "eggs" doesn't after "Ana no
 // nuts". Returns whether it did.
 pub fn Draft.absorb(edit self, cell: [Word], clause: Span, directory: Directory) -> Bool {
@@ -96,7 +132,11 @@ pub fn read(text: Str, directory: Directory) -> List<Note> {
       }
     }
 
-    if edit drafts.last() is some(last) and last.absorb(cell, clause, directory) { continue }
+    if edit drafts.last() is some(last)
+        and (last.end_list(cell, clause, directory) or last.absorb(cell, clause, directory)) {
+      continue
+    }
+
     drafts.push(Draft(cell, clause, directory))
   }
 

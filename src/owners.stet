@@ -2,7 +2,7 @@
 // forms that it knows, and anything else has no clear owner.
 import ./diet
 import ./groups
-import ./mentions { Directory }
+import ./mentions { Directory, Subject }
 import ./vocabulary
 import ./words { Word }
 
@@ -41,15 +41,19 @@ fn leading_owners(note: [Word], directory: Directory) -> List<Size>? {
 // Reads "no nuts for Ana" or "vegan (Luis)".
 fn trailing_owners(note: [Word], directory: Directory) -> List<Size>? {
   end = if words.key_at(note, note.size - 1) == ")" { note.size - 1 } else { note.size }
-  mark = try note[..end].find_last_where(word => word.key is "for" | ":" | "-" | "(")
-  mention = try directory.read(note[mark + 1..end])
-  if mark + 1 + mention.size != end
-      or note[..mark].any(word => word.key is "not" | "but")
-      or vocabulary.has_cancellation(note[..mark]) {
+  (said, subject) = try cut_last_names(note[..end], directory)
+  if said.any(word => word.key is "not" | "but") or vocabulary.has_cancellation(said) {
     return none
   }
 
-  if is_about_nobody_else(note[..mark], directory) { mention.subject.owners() } else { none }
+  if is_about_nobody_else(said, directory) { subject.owners() } else { none }
+}
+
+// If the words end in names after "for" or a mark, returns the words before that, and who is named.
+pub fn cut_last_names(phrase: [Word], directory: Directory) -> ([Word], Subject)? {
+  mark = try phrase.find_last_where(word => word.key is "for" | ":" | "-" | "(")
+  mention = try directory.read(phrase[mark + 1..])
+  if mark + 1 + mention.size == phrase.size { (phrase[..mark], mention.subject) } else { none }
 }
 
 // Whether the words begin with a food or something dietary.
