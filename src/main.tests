@@ -881,3 +881,20 @@ test "the last name in a list keeps the list's note if brackets follow it" with 
     "Sam Reed,,Sam,Reed,,adult,attending,Roast beef,Sam (no eggs),",
   ]
 }
+
+test "a note about the children doesn't go to the only one who is known to be one" with scenarios {
+  note = "the children are allergic to fish"
+  lines = unpacked([
+    "Sue and Mia Hill and baby Leo,,yes,3 fish,{note}",
+    "Tom Reed and 2 kids,,yes,3 fish,{note}",
+  ])
+  expect lines == [
+    "6 people, 6 attending, 2 notes, 7 questions",
+    "Sue Hill,,Sue,Hill,,adult,attending,Sea bass,,{note}",
+    "Mia Hill,,Mia,Hill,,adult,attending,Sea bass,,{note}",
+    "Leo Hill,,Leo,Hill,,baby,attending,Sea bass,,{note}",
+    "Tom Reed,,Tom,Reed,,adult,attending,Sea bass,,",
+    "Child 1 with Tom Reed,,,,,child,attending,Sea bass,{note},",
+    "Child 2 with Tom Reed,,,,,child,attending,Sea bass,{note},",
+  ]
+}
