@@ -941,3 +941,75 @@ test "what can stand alone after a list of names is still its own note, order or
   expect attendance_of("yes, no nuts for Ana, Luis (sadly not)", "")[1] == "awaiting reply"
   expect attendance_of("yes, except for Ana, Luis (no eggs)", "")[0] == "awaiting reply"
 }
+
+table Parents | text: Str {
+  lone        | "Sue Hill"
+  pair        | "Sue and Mia Hill"
+  nephew      | "Sue Hill (halal) and nephew Zak"
+}
+
+table Offspring | text: Str           | count: Int {
+  baby          | "baby Leo"          | 1
+  daughter      | "daughter Eve Hill" | 1
+  titled        | "Master Sam"        | 1
+  aged          | "Ben (age 7)"       | 1
+  unnamed       | "a child"           | 1
+  twins         | "twins"             | 2
+}
+
+type Brood = List<Offspring> where 1 <= it.size <= 2
+
+table AboutKids | before: Str    | after: Str {
+  leading       | "the "         | " are vegan"
+  terse         | ""             | " no beef"
+  labeled       | ""             | ": kumquats"
+  trailing      | "no beef for " | ""
+  bracketed     | "vegan ("      | ")"
+  with_adult    | "Sue and our " | " are vegan"
+  by_diet       | ""             | " vegetarian"
+  with_order    | ""             | " fish (no nuts)"
+}
+
+test "a note about several children is theirs if there are several, and is otherwise flagged" (
+  parents: Parents,
+  brood: Brood,
+  about: AboutKids,
+) {
+  names = "{parents.text}; {brood.map(child => child.text).join("; ")}"
+  note = about.before + each("kids", "Children") + about.after
+  is_one = brood.sum(child => child.count) == 1
+  for entry in [
+    Entry { row: 2, names, notes: [guest_list.NoteCell { text: note }] },
+    Entry { row: 2, names, meals: note },
+    Entry { row: 2, names, replies: "yes, {note}" },
+  ] {
+    party = party_of(entry)
+    kept = party.notes.first_where(found => found.text == note) else panic("{note} is lost")
+    expect kept.is_flagged() == is_one
+    for at, person in party.people {
+      expect kept.applies_to(at)
+        == (is_one or person.role.is_young or (at == 0 and about == :with_adult))
+    }
+  }
+}
+
+test "a note about several children isn't owned by the one whose name it follows" {
+  expect notes_of(Entry { row: 2, names: "Leo Hill (child) (kids no nuts), Sue and Mia Hill" })
+    == ["kids no nuts []"]
+}
+
+test "a plural still gives the only child a reply, a meal or a table, and changes nobody else's" {
+  names = "Sue and Mia Hill and baby Leo"
+  [_, replied, ordered, seated] = outcomes_for("the kids", names) else panic("there are four")
+  expect replied.people.map(person => person.is_attending()) == [true, true, false]
+  expect ordered.people[2].status == :attending(samples.sample_menu().dishes[1])
+  expect seated.people.map(person => copy person.table?.name else "-") == ["4", "4", "7"]
+
+  meal_cell = "kids no nuts, fish for Sue, Leo kids meal (no eggs)"
+  party = party_of(Entry { row: 2, names, meals: meal_cell })
+  expect party.people[0].status == :attending(samples.sample_menu().dishes[0])
+  expect party.notes[1].owners == [2]
+
+  cells: List<guest_list.NoteCell> = [guest_list.NoteCell { text: "Sue vegan, kids: kumquats" }]
+  expect notes_of(Entry { row: 2, names, notes: cells })[0] == "Sue vegan [0]"
+}
