@@ -128,6 +128,10 @@ one. "Hazel no nuts", "Hazel: nut allergy", "Sue Lamb no nuts" and "Mrs Lamb no 
 - With other marks, that only holds if the last words name no food or diet, as in "Luis - mild". So Luis
   isn't in the list in "Vegetarian: Ana, Luis - no eggs" or "Vegetarian: Ana; Luis (no eggs)". Nor is he
   if his brackets are read as an order or a reply, as "Luis (beef)" is in the cell of meals.
+- A note about "the children" or "the kids" is flagged on the party if the row has only one known child.
+  With two or more it's theirs alone, so it misses a child who is listed as an adult would be, as Mia is
+  in "Sue and Mia Hill and 2 kids". Write "daughter Mia" or "Mia (age 9)". A reply, an order or a table
+  for "the kids" goes to the known children, even if there's only one.
 
 **Names.** "Ortega, Ana" is two people. Anyone attending without a surname is asked about, children
 included, unless they have a title and a first name, as "Aunt Sue" does.

@@ -71,7 +71,9 @@ test "a note's owners are found among the last row's people" {
   expect notes_of(["Sue Hill and kids,3,,,kids no nuts; Sue vegan", "Sue Hill and kids,4"])
     == ["kids no nuts [1, 2, 3]", "Sue vegan [0]"]
   expect notes_of(["Sue Hill and kids,5,,,kids no nuts", "Sue Hill and kids,2"])
-    == ["kids no nuts [1]"]
+    == ["kids no nuts []"]
+  expect notes_of(["Sue Hill and kids,5,,,kids no nuts", "Sue Hill and kids,3"])
+    == ["kids no nuts [1, 2]"]
 
   // In a party of three, Jane comes after Mr and Mrs John.
   smiths = "Mr and Mrs John and Jane Smith"

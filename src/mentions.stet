@@ -13,11 +13,19 @@ pub table Reach | rank: Int {
 
 // `people` holds positions in the party. It's empty for words that could mean several of them.
 // `may_be_food` says that one of the names spells a food, as in "lamb" and "Hazel nut".
-pub data Subject { people: List<Size>, reach: Reach, may_be_food: Bool = false }
+// `may_be_more` says that a plural found just one person, as "the kids" may.
+pub data Subject {
+  people: List<Size>,
+  reach: Reach,
+  may_be_food: Bool = false,
+  may_be_more: Bool = false,
+}
 
-// Returns the owners of a note that's said of this subject, or none if it may be anyone's.
+// Returns the owners of a note that's said of this subject, or none if the words may not be people
+// at all. They're empty if some of the people who are meant may not have been found.
 pub fn Subject.owners(self) -> List<Size>? {
-  if @may_be_food { none } else { @people }
+  if @may_be_food { return none }
+  if @may_be_more { [] } else { @people }
 }
 
 // A subject, and the number of words that spelled it.
@@ -73,7 +81,7 @@ fn Directory.add_groups(edit self, guests: [Guest]) {
     and (adults.size <= 2 or guests.all(guest => guest.role != :adult))
   @add_group("everyone, everybody, all, all of us, we", everyone, :everyone, true)
   @add_group("both, both of us", everyone, :everyone, guests.size == 2)
-  @add_group("kids, children", young, :group, are_ages_known)
+  @add_group("kids, children", young, :group, are_ages_known, may_be_more: young.size == 1)
   @add_group("both kids, both children", young, :group, are_ages_known and young.size == 2)
   @add_group("adults, parents", adults, :group, are_ages_known)
   @add_group("kid, child", young, :named, are_ages_known and young.size == 1)
@@ -88,9 +96,20 @@ fn Directory.add_groups(edit self, guests: [Guest]) {
   }
 }
 
-fn Directory.add_group(edit self, forms: Str, people: [Size], reach: Reach, is_clear: Bool) {
+fn Directory.add_group(
+  edit self,
+  forms: Str,
+  people: [Size],
+  reach: Reach,
+  is_clear: Bool,
+  may_be_more: Bool = false,
+) {
   for form in forms.split(',') {
-    @forms.put(form, Subject { people: if is_clear { copy people } else { [] }, reach })
+    @forms.put(form, Subject {
+      people: if is_clear { copy people } else { [] },
+      reach,
+      may_be_more,
+    })
   }
 }
 
@@ -114,6 +133,7 @@ pub fn Directory.read(self, phrase: [Word]) -> Mention? {
   while @read_next(phrase[mention.size..]) is some(next) {
     for person in next.subject.people { mention.subject.people.push_unique(person) }
     if next.subject.may_be_food { mention.subject.may_be_food = true }
+    if next.subject.may_be_more { mention.subject.may_be_more = true }
     if next.subject.reach.rank < mention.subject.reach.rank {
       mention.subject.reach = next.subject.reach
     }

@@ -27,17 +27,17 @@ pub fn Note.needs_explaining(self, vocabulary: Vocabulary) -> Bool {
   @is_unread or vocabulary.in_meals.find_all(words.split(@request)).has(:reply(:no))
 }
 
-// A note that's still a part of its cell.
-pub data Draft { span: Span, request_start: Size, owners: List<Size> }
+// A note that's still a part of its cell. `owners` is as `owners.find` gives them.
+pub data Draft { span: Span, request_start: Size, owners: List<Size>? }
 
 pub fn Draft.new(cell: [Word], span: Span, directory: Directory) -> Draft {
-  Draft { span, request_start: span.start, owners: owners.find(span.of(cell), directory) else [] }
+  Draft { span, request_start: span.start, owners: owners.find(span.of(cell), directory) }
 }
 
 pub fn Draft.note(self, cell: [Word]) -> Note {
   Note {
     text: words.quote(@span.of(cell)),
-    owners: @owners,
+    owners: @owners else [],
     request: words.quote(cell[@request_start..@span.end]),
   }
 }
@@ -58,7 +58,7 @@ pub fn Draft.end_list(edit self, cell: [Word], clause: Span, directory: Director
   // "Vegetarian: Ana" may have been an order, but Luis hasn't ordered by it.
   if @request_start == @span.end { @request_start = @span.start }
   @span.end = clause.end
-  @owners = []
+  @owners = none
   true
 }
 
@@ -104,7 +104,7 @@ pub fn Draft.absorb(edit self, cell: [Word], clause: Span, directory: Directory)
   continues_list = follows_food and diet.is_food_list(phrase) and not may_change_owner
   @span.end = clause.end
   if not continues_list {
-    @owners = if directory.party_size == 1 { Draft(cell, @span, directory).owners } else { [] }
+    @owners = if directory.party_size == 1 { Draft(cell, @span, directory).owners } else { none }
   }
 
   true

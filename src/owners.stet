@@ -16,7 +16,8 @@ const distractions = words.word_set("""
   ditto likewise neither either ?
   """)
 
-// Returns the positions of the note's owners, or none if it isn't clear who they are.
+// Returns the positions of the note's owners, or none if it isn't clear who they are. They're empty
+// if it says who, but may mean more people than were found.
 pub fn find(note: [Word], directory: Directory) -> List<Size>? {
   if directory.party_size == 1 and groups.nouns.find_all(note).is_empty() { return [0] }
   leading_owners(note, directory) else trailing_owners(note, directory)
@@ -84,6 +85,7 @@ pub fn is_about_nobody_else(phrase: [Word], directory: Directory) -> Bool {
 pub fn is_for_name_before(note: [Word], guest: Size, directory: Directory) -> Bool {
   if directory.party_size == 1 { return find(note, directory) is not none }
   mention = directory.read(note)
+  if mention?.subject.may_be_more == true { return false }
   start = if mention is some(found) and found.subject.people == [guest] { found.size } else { 0 }
   for at in start..note.size {
     if starts_with_someone(note[at..], directory) { return false }
