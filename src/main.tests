@@ -898,3 +898,23 @@ test "a note about the children doesn't go to the only one who is known to be on
     "Child 2 with Tom Reed,,,,,child,attending,Sea bass,{note},",
   ]
 }
+
+test "a refusal or a maybe with a head count of 0 isn't cooked for" with scenarios {
+  lines = unpacked([
+    "Ana and Luis Ortega,,No (0),,",
+    "Sue and Tom Hill,,Declined - 0,2 fish,",
+    "Eve Reed,,Not attending (0),,",
+    "Sam Lee,,Pending (0),,",
+    `Jo and Wei Cho,,"2 attending, 0 declined",2 beef,`,
+    "Omar and Priya Shah,,Yes (2),2 fish,",
+  ])
+  expect lines[..7] == [
+    "10 people, 4 attending, 0 notes, 2 questions",
+    "Ana Ortega,,Ana,Ortega,,adult,not coming,,,",
+    "Luis Ortega,,Luis,Ortega,,adult,not coming,,,",
+    "Sue Hill,,Sue,Hill,,adult,not coming,,,",
+    "Tom Hill,,Tom,Hill,,adult,not coming,,,",
+    "Eve Reed,,Eve,Reed,,adult,not coming,,,",
+    "Sam Lee,,Sam,Lee,,adult,awaiting reply,,,",
+  ]
+}
