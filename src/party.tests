@@ -1013,3 +1013,68 @@ test "a plural still gives the only child a reply, a meal or a table, and change
   cells: List<guest_list.NoteCell> = [guest_list.NoteCell { text: "Sue vegan, kids: kumquats" }]
   expect notes_of(Entry { row: 2, names, notes: cells })[0] == "Sue vegan [0]"
 }
+
+table NotYes | text: Str {
+  no         | "No"
+  declined   | "Declined"
+  worded     | "can't make it"
+  polite     | "No thanks"
+  sorry      | "Sorry, not attending"
+  thanks     | "no, thank you"
+  everyone   | "we have cancelled"
+  named      | "Ana, Luis and the kids can't come"
+  labeled    | "Attending: no"
+  maybe      | "Maybe"
+  silent     | "No response"
+  question   | "?"
+  slashed    | "n/a"
+}
+
+table Zero | text: Str {
+  round    | " (0)"
+  square   | "[0]."
+  dash     | " - 0"
+  hyphen   | "-0"
+  colon    | ": 0"
+  equals   | " = zero"
+  comma    | ", 0"
+  times    | " x 0"
+  bare     | " 0"
+}
+
+test "a refusal or a maybe is read the same with a 0 after it, which is no note" (
+  reply: NotYes,
+  zero: Zero,
+  orders: List<(Diners, Portion)>,
+) {
+  meal_cell = orders.map(((diners, portion)) => "{diners.text} {portion}").join(", ")
+  plain = party_of(Entry { row: 2, names: family, replies: copy reply.text, meals: meal_cell })
+  party = party_of(Entry { ..plain.entry, replies: reply.text + zero.text })
+  expect party.people.all(person => not person.is_attending())
+  expect party.people == plain.people and party.has_unclear_replies == plain.has_unclear_replies
+  expect party.notes.is_empty()
+}
+
+test "a refusal with a 0 isn't undone by other words beside it, which are kept" {
+  (before, after) = each(("", " - away"), ("", ", Ana no nuts"), ("Ana no nuts, ", ""))
+  cell = before + each("No", "Declined") + each(" (0)", " - 0") + after
+  expect attendance_of(cell, "4 fish").all(reply => reply == "not coming")
+  expect party_of(Entry { row: 2, names: family, replies: cell }).notes.size == 1
+  expect attendance_of("", "Declined (0)").all(reply => reply == "not coming")
+}
+
+test "any other 0 in a reply counts what it's beside" {
+  for cell in [
+    "0 not coming",
+    "4 attending, 0 declined",
+    "Yes (4), No (0)",
+    "Declined: 0, Attending: 4",
+    "yes, declined 0",
+  ] {
+    expect attendance_of(cell, "").all(reply => reply == "attending")
+  }
+
+  for cell in ["Yes (0)", "yes - 0", "Luis can't come, 0", "No (4), Maybe (0)", "no, 0 fish"] {
+    expect attendance_of(cell, "4 fish").all(reply => reply == "not coming")
+  }
+}
