@@ -20,7 +20,8 @@
 5. Nobody is served a dish that their party didn't order.
 6. If a row doesn't match its stated party size, the couple is asked, unless the row is replaced.
 7. An order never makes someone attending when their party's reply wasn't understood.
-8. A party that has refused as a whole is never all counted as attending.
+8. A party that has refused as a whole is never all counted as attending. If its reply is only a
+   refusal, with or without a 0 after it, nobody in it is.
 9. A dish that a note rules out is queried for every guest whom that note is on.
 10. Everyone attending is listed at exactly one table or under NO TABLE YET, so those meals add up to
     the kitchen's totals, dish by dish.

@@ -106,6 +106,10 @@ is asked to explain, such as "sadly not", anyone without an understood reply is 
   and "yes (cancelled)" leave the party waiting.
 - A reply that's only "Attending" or "Coming" and then yes, no or maybe means that last word, and is no
   note. That word has to follow ":", "-", "=" or "?", or be in brackets.
+- A refusal or a "maybe" for the whole party means the same with a 0 after it, and that's no note. So "No
+  (0)" and "Declined - 0" decline, and "Pending (0)" waits. The 0 counts those who have declined if it
+  comes first, as in "0 not coming", or if the cell accepts or counts other replies, as "Yes (2), No (0)"
+  does.
 - "No:" before a known food is read as if there were no colon, so "Sue no: nuts" is a note. "Sue no:
   abroad", "Sue no: kumquats", "Sue no - nuts" and "Sue no (nuts)" decline, and are queried.
 - If a refusal for the whole party would leave everyone attending, as in "Sue and Tom yes, cancelled",

@@ -60,28 +60,25 @@ fn choices_for(kind: Kind, vocabulary: Vocabulary) -> read Phrasebook<Choice> {
 }
 
 pub fn read(text: Str, kind: Kind, vocabulary: Vocabulary, directory: Directory) -> Reading {
-  // A cell that's only a labeled reply is that reply. In any other, each clause ends as a note,
-  // unless it's a courtesy or ends as statements with nothing dietary.
-  claim if kind == :replies and labeled_reply(words.split(text)) is some(reply) {
+  // A cell that's only a reply with a label or a 0 is that reply. In any other, each clause ends as
+  // a note, unless it's a courtesy or ends as statements with nothing dietary.
+  spec known = choices_for(kind, vocabulary)
+  spec all = words_of(text, kind, known, directory)
+  claim if sole_reply(all, text, kind, known) is some(reply) {
     result.statements is [only] and only == Statement { choice: :reply(reply) }
   } else {
-    every clause in clauses.split(words.split(text), directory) {
-      is_stated(
-        clause.of(words.split(text)),
-        result.statements,
-        kind,
-        choices_for(kind, vocabulary),
-        directory,
-      ) or is_noted(clause.of(words.split(text)), result.notes)
+    every clause in clauses.split(all, directory) {
+      is_stated(clause.of(all), result.statements, kind, known, directory)
+        or is_noted(clause.of(all), result.notes)
     }
   }
 
-  cell = words.split(text)
-  if kind == :replies and labeled_reply(cell) is some(reply) {
+  choices = choices_for(kind, vocabulary)
+  cell = words_of(text, kind, choices, directory)
+  if sole_reply(cell, text, kind, choices) is some(reply) {
     return Reading { statements: [Statement { choice: :reply(reply) }], notes: [] }
   }
 
-  choices = choices_for(kind, vocabulary)
   var reader = Reader { cell, kind, choices, directory }
   spans = clauses.split(cell, directory)
   var at = 0
@@ -116,6 +113,60 @@ pub fn read(text: Str, kind: Kind, vocabulary: Vocabulary, directory: Directory)
   }
 
   reading
+}
+
+// The 0 in "No (0)" counts those who are coming, and not those who have declined. So it's made a
+// part of the text of "No", which is then read as if it were alone, and is still quoted as written.
+// That isn't so in a cell that accepts or counts other replies, as "Yes (2), No (0)" does.
+fn words_of(
+  text: Str,
+  kind: Kind,
+  choices: Phrasebook<Choice>,
+  directory: Directory,
+) -> List<Word> {
+  written = words.split(text)
+  (before, after) = words.join_zero(written) else return written
+  last = clauses.split(before, directory)
+      .last_where(clause => courtesies.get(clause.of(before)) is none)
+    else return written
+  run = first_replies(last.of(before), kind, choices, directory)
+  is_for_all = run.size == last.end - last.start
+    and run.statements is [only]
+    and only.choice is :reply(_)
+    and only.count is none
+    and (only.subject?.people.size else directory.party_size) == directory.party_size
+  if not is_for_all { return written }
+
+  cell = before + after
+  is_tally = clauses.split(cell, directory).any(clause => {
+    first_replies(clause.of(cell), kind, choices, directory).statements.any(statement => {
+      statement.choice is :reply(reply) and (reply == :yes or (statement.count else 0) > 0)
+    })
+  })
+
+  if is_tally { written } else { cell }
+}
+
+// Returns the statements that the clause begins with, whatever follows them.
+fn first_replies(
+  phrase: [Word],
+  kind: Kind,
+  choices: Phrasebook<Choice>,
+  directory: Directory,
+) -> Run {
+  if labeled_reply(phrase) is some(reply) {
+    return Run { statements: [Statement { choice: :reply(reply) }], size: phrase.size }
+  }
+
+  understand(phrase, kind, choices, directory) else statements.read(phrase, choices, directory)
+}
+
+// Reads a cell that's a reply and can't be a note as well. "No response" could be a note, as "no
+// nuts" is, but not once it has a 0 joined to it.
+fn sole_reply(cell: [Word], text: Str, kind: Kind, choices: Phrasebook<Choice>) -> Reply? {
+  if kind == :replies and labeled_reply(cell) is some(reply) { return reply }
+  :reply(reply) = try choices.get(cell) else return none
+  if cell == words.split(text)[..] { none } else { reply }
 }
 
 // Reads a cell that's only "Attending: no", "Coming (yes)" or the like.
