@@ -918,3 +918,16 @@ test "a refusal or a maybe with a head count of 0 isn't cooked for" with scenari
     "Sam Lee,,Sam,Lee,,adult,awaiting reply,,,",
   ]
 }
+
+test "those who said no aren't cooked for under a heading that isn't known" with scenarios {
+  with_list("Guests,Can you make it?,Meals\nSue Hill,no,\nTom Lee,yes,fish", () => {
+    expect run_command("list.csv {tables} --out out") == refusal(
+      `list.csv: the column "Can you make it?" may hold the replies, `
+        + `so head it "RSVP", or leave it out with --ignore`
+    )
+
+    write_file("list.csv", "Guests,Vegan?,Any allergies?,Going?,Meals\nSue Hill,no,no,no,fish")
+    run = run_command("list.csv {tables} --out out --ignore Going?")
+    expect run.exit_code == 0 and run.stdout == "1 person, 1 attending, 2 notes, 0 questions\n"
+  })
+}
