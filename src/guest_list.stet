@@ -234,3 +234,55 @@ test "a plan needs just one column of tables that isn't ignored" {
   expect parse(file, ["table", "seating"], has_plan: true) fails Problem { .. }
   expect parse("Guests,Table,Table", [], has_plan: true) fails Problem { .. }
 }
+
+table Answer | text: Str               | is_refusal: Bool {
+  no         | "no"                    | true
+  initial    | "N"                     | true
+  regrets    | "Regrets."              | true
+  cancelled  | "cancelled"             | true
+  polite     | "No thanks"             | true
+  sorry      | "Sorry; we can't come!" | true
+  counted    | "No (0)"                | true
+  labeled    | "Attending: no"         | true
+  blank      | ""                      | false
+  yes        | "yes"                   | false
+  maybe      | "maybe"                 | false
+  nothing    | "none"                  | false
+  number     | "0"                     | false
+  dietary    | "no nuts"               | false
+  explained  | "no - we'll walk"       | false
+}
+
+table Heading | text: Str                 | is_about_food: Bool {
+  make_it     | "Can you make it?"        | false
+  going       | "Going? (yes or no)"      | false
+  free        | "Are you free?"           | false
+  parking     | "Needs parking"           | false
+  foreign     | "¿Vienes?"                | false
+  blank       | ""                        | false
+  vegan       | "Vegan?"                  | true
+  allergies   | "Any allergies?"          | true
+  allergens   | "Allergens"               | true
+  free_from   | "Gluten-free"             | true
+  food        | "Salmon"                  | true
+  eats        | "Anything you can't eat?" | true
+  meal        | "Child's meal?"           | true
+  course      | "Dessert"                 | true
+}
+
+test "a refusal in a column that isn't known is never taken for a list with no replies" (
+  heading: Heading,
+  answers: List<Answer>,
+) {
+  rows = answers.map(answer => "Sue Hill,{answer.text},no\n").join("")
+  file = "Guests,{heading.text},Notes\n{rows}".bytes
+  may_hold_replies = not heading.is_about_food and answers.any(answer => answer.is_refusal)
+  if may_hold_replies {
+    expect parse(file, []) fails Problem { .. }
+  } else {
+    expect parse(file, []).entries.size == answers.size
+  }
+
+  expect parse(file, [heading.text]).entries.size == answers.size
+  expect parse("Guests,{heading.text},RSVP\n{rows}".bytes, []).entries.size == answers.size
+}
