@@ -32,6 +32,12 @@ could, the list is refused unless `--ignore HEADING` leaves just one. Any other 
 allergy, so it's read as notes unless it's ignored. With no column of replies everyone is attending, so
 such a list is refused if another heading speaks of replies, as "Are you coming?" does.
 
+It's also refused if a column with an unknown or blank heading has a cell that's only a refusal, such as
+"no", "regrets" or "No (0)", but not "none". Ignored columns don't count, nor do headings that speak of
+food or diet, such as "Vegan?" or "Any allergies?". So "Needs parking" may be refused too, and so may a
+food that isn't known, such as "Risotto?". Add a column of replies, or `--ignore` one that holds no notes.
+Replies under a heading that speaks of food, such as "Joining us for the meal?", are only notes.
+
 It understands English such as this:
 
 | Column | Examples |

@@ -168,6 +168,16 @@ pub fn is_related(word: Word) -> Bool {
 // Whether the word is enough to suspect that what looks like a name is a note.
 pub fn hints_at_note(word: Word) -> Bool { is_related(word) or hints.has(word.key) }
 
+const catering_words = words.word_set("""
+  allergen allergens course dessert diets dish dishes drink drinks eat eating eats entree mains
+  menu restriction restrictions starter wine
+  """)
+
+// Whether any of the words is about food or diet, as in "Vegan?" and "Any allergies?".
+pub fn speaks_of_food(phrase: [Word]) -> Bool {
+  phrase.any(word => hints_at_note(word) or is_known_food(word.key) or catering_words.has(word.key))
+}
+
 // None of these can turn a dietary note into a refusal.
 const fillers = words.word_set("""
   / a all also am an and any are avoid avoids both drink eat eats for has have highly i im is need

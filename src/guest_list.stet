@@ -1,4 +1,6 @@
 // Reads the couple's spreadsheet, and works out what each column holds from its heading.
+import ./diet
+import ./replies
 import ./sheet { Problem }
 import ./words { Phrasebook }
 
@@ -74,11 +76,14 @@ pub fn parse(bytes: [u8], ignored: [Text], has_plan: Bool = false) -> GuestList 
   }
 
   // With no column of replies, everyone would be taken to be coming.
-  if not kinds.has(:replies)
-      and unknown_headings.first_where(heading => speaks_of_replies(heading)) is some(heading) {
-    fail Problem {
-      message: "the column \"{heading}\" may hold the replies, "
-        + "so head it \"RSVP\", or leave it out with --ignore",
+  if not kinds.has(:replies) {
+    for at, heading in file.headings {
+      if kinds[at] != :unknown or not may_hold_replies(file, at) { continue }
+      column = if heading == "" { "with no heading" } else { "\"{heading}\"" }
+      fail Problem {
+        message: "the column {column} may hold the replies, "
+          + "so head it \"RSVP\", or leave it out with --ignore",
+      }
     }
   }
 
@@ -99,8 +104,15 @@ const reply_words = words.word_set("""
   reply responded response responses rsvp rsvpd rsvps
   """)
 
-fn speaks_of_replies(heading: Str) -> Bool {
-  words.split(heading).any(word => reply_words.has(word.key))
+// No list of headings is complete, so this goes by the cells too. A "no" under "Vegan?" isn't a
+// reply, and "none" answers too many other questions to be taken for one.
+fn may_hold_replies(file: sheet.Sheet, column: Size) -> Bool {
+  heading = words.split(file.headings[column])
+  if heading.any(word => reply_words.has(word.key)) { return true }
+  not diet.speaks_of_food(heading) and file.rows.any(row => {
+    cell = row.cell(column)
+    replies.is_only_refusal(cell) and words.key_at(words.split(cell), 0) != "none"
+  })
 }
 
 const empty_answers: Phrasebook<Bool> = Phrasebook.of([

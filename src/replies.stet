@@ -1,5 +1,6 @@
 // Decides who in a party is coming.
 import ./cells { Reading }
+import ./household { Guest }
 import ./mentions { Directory, Subject }
 import ./statements { Statement }
 import ./verdicts { Verdict }
@@ -23,6 +24,17 @@ pub fn judge(
 ) -> ReplyCell {
   text = cell else return :missing
   if reading.may_miss_reply(text, vocabulary, directory) { :not_understood } else { :understood }
+}
+
+// Two guests are enough for "we" and "both" to mean someone.
+const any_couple = Directory(List.filled(2, Guest { name: none, role: :adult }), ["1st", "2nd"])
+
+// Whether the cell would decline for any party, and say nothing else, if it were their reply.
+pub fn is_only_refusal(cell: Str) -> Bool {
+  reading = cells.read(cell, :replies, vocabulary.without_menu, any_couple)
+  not reading.statements.is_empty()
+    and reading.statements.all(said => said.choice == :reply(:no) and said.count is none)
+    and reading.notes.all(note => note.request == "")
 }
 
 pub spec fn may_accept(said: [Statement], person: Int) -> Bool {

@@ -31,28 +31,32 @@ const refusals: Phrasebook<Bool> = Phrasebook.of([(true, declining), (true, "no,
 
 pub fn is_refusal(phrase: [Word]) -> Bool { refusals.get(phrase) is not none }
 
-pub fn for_menu(menu: Menu) -> Vocabulary {
-  var in_replies = Phrasebook.of([
+pub const without_menu = Vocabulary {
+  in_replies: Phrasebook.of([
     (Choice.reply(:yes), accepting),
     (Choice.reply(:yes), "yes, y, ✓, ✔"),
     (Choice.reply(:no), declining),
     (Choice.reply(:no), "no, n, no thanks, cant, cannot, none"),
     (Choice.reply(:unsure), waiting),
     (Choice.reply(:unsure), "maybe, awaiting, no reply, no response, not yet, n/a, -"),
-  ])
-  var in_meals = Phrasebook.of([
+  ]),
+  in_meals: Phrasebook.of([
     (Choice.reply(:yes), accepting),
     (Choice.reply(:no), declining),
     (Choice.no_dish_yet, waiting),
-  ])
+  ]),
+}
+
+pub fn for_menu(menu: Menu) -> Vocabulary {
+  var known = without_menu
 
   // The plurals go in first, so that a spelling on the menu takes the place of one.
   for ending in ["s", ""] {
     for (spelling, dish) in menu.spellings {
-      in_replies.put(spelling + ending, :dish(dish))
-      in_meals.put(spelling + ending, :dish(dish))
+      known.in_replies.put(spelling + ending, :dish(dish))
+      known.in_meals.put(spelling + ending, :dish(dish))
     }
   }
 
-  Vocabulary { in_replies, in_meals }
+  known
 }
