@@ -833,10 +833,22 @@ test "an allergy on a replaced row reaches the new table, and the new dish is qu
   })
 }
 
-test "an earlier order by diet stays as a note, and rules out no later dish" with scenarios {
-  with_list(list_of(["Sue Hill,1,yes,vegetarian,", "Sue Hill,1,yes,beef,"]), () => {
+test "an earlier order by diet is checked against the new dish, unless it's repeated"
+    with scenarios {
+  list = list_of([
+    `Ana and Luis Ortega,,yes,"Ana vegetarian, Luis fish",`,
+    `Sue and Tom Hill,,yes,"Sue vegetarian, Tom fish",`,
+    "Ana and Luis Ortega,,yes,2 beef,",
+    `Sue and Tom Hill,,yes,"Sue vegetarian, Tom beef",`,
+  ])
+  with_list(list, () => {
     expect run_command(keep_latest)
-      == replacing("1 person, 1 attending, 1 note, 0 questions, 1 row replaced", [(2, 3)])
+      == replacing("4 people, 4 attending, 2 notes, 1 question, 2 rows replaced", [(2, 4), (3, 5)])
+    expect lines_of("questions.txt").last()?.ends_with("Ana Ortega. Is that meal safe?") == true
+
+    write_file("list.csv", list_of(["Sue Hill,1,yes,vegetarian,", "Sue Hill,1,yes,beef,"]))
+    expect run_command(keep_latest)
+      == replacing("1 person, 1 attending, 1 note, 1 question, 1 row replaced", [(2, 3)])
     expect lines_of("people.csv")[1].ends_with(",Roast beef,vegetarian,")
 
     write_file("list.csv", list_of(["Sue Hill,1,yes,,vegetarian", "Sue Hill,1,yes,beef,"]))
