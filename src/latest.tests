@@ -1,4 +1,5 @@
 import ./guest_list
+import ./questions
 import ./samples
 
 fn parties_of(rows: [Str]) -> List<Party> {
@@ -99,4 +100,56 @@ test "an earlier reply that wasn't understood is a note, and holds nobody back" 
   rows = ["Sue Hill,1,sadly not", "Sue Hill,1,,fish"]
   expect notes_of(rows) == ["sadly not [0]"]
   expect parties_of(rows)[0].people[0].is_attending()
+}
+
+// Returns the positions of those in the one household whose dishes are queried.
+fn queried(rows: [Str]) -> List<Size> {
+  [only] = parties_of(rows) else panic("the rows are of one household")
+  questions.for_party(only, samples.sample_menu(), samples.sample_vocabulary())
+    .filter_map(question => if question is :clash(at, _) { at } else { none })
+}
+
+// `again` is the same order in other words.
+table ByDiet | text: Str                      | again: Str {
+  named      | "Ana vegetarian"               | "veggie for Ana"
+  trailing   | "veg (Luis)"                   | "LUIS VEG"
+  counted    | "1 vegetarian"                 | "one veggie"
+  bare       | "veggie"                       | "Vegetarian."
+  requested  | "Ana vegetarian (no nuts)"     | "Ana vegetarian"
+  joined     | "Ana vegetarian and Luis fish" | "Ana vegetarian and Luis beef"
+}
+
+table NewOrder | text: Str {
+  nothing      | ""
+  beef         | "3 beef"
+  fish         | "fish each"
+  mixed        | "all beef; Luis fish"
+  by_name      | "Ana fish; Mia beef"
+}
+
+const trio = "Ana and Luis and Mia Ortega"
+
+test "a replaced order by diet is queried just as it would be in a column of notes" (
+  order: ByDiet,
+  later: List<NewOrder>,
+  last: NewOrder,
+) {
+  rest = (later + [last]).map(each => "{trio},,yes,{each.text}")
+  first = each("{trio},,yes,{order.text}", "{trio},,yes; {order.text}")
+  expect queried([first] + rest) == queried(["{trio},,yes,,{order.text}"] + rest)
+}
+
+test "an order by diet that the last row repeats, in any words, rules out no dish" (order: ByDiet) {
+  last = "{trio},,yes,all beef; {each(order.text, order.again)}"
+  expect queried(["{trio},,yes,{order.text}", "{trio},,yes,3 fish", last]).is_empty()
+}
+
+test "an order by diet isn't repeated by someone else's, or by a row that's replaced too" {
+  first = "{trio},,yes,Ana vegetarian"
+  expect queried([first, "{trio},,yes,all beef; Luis vegetarian"]) == [0]
+  expect queried([first, first, "{trio},,yes,3 beef"]) == [0]
+}
+
+test "a replaced order that isn't by diet doesn't rule out its own dish" {
+  expect queried(["{trio},,yes,Luis fish (no sauce)", "{trio},,yes,3 fish"]).is_empty()
 }
