@@ -1,13 +1,7 @@
 # Notes
 
 ## Open questions
-- **Can a household take a note back by answering again?** The ticket has the last row replace the
-  earlier ones, but rule 1 says that a dietary note is never dropped. So for now every note on a replaced
-  row stays with the household, even an old "sadly not", since nothing tells that from an unknown food.
-  To be rid of one, delete it from the earlier row.
-- **Should an earlier order by diet be queried against the new dish?** After the meals "Ana vegetarian"
-  and then "2 beef", Ana has beef, with "Ana vegetarian" beside it as a note. For now nobody is asked,
-  since an order by diet rules out no other dish. The same words in a column of notes are queried.
+None.
 
 ## Rules that must always hold
 1. A dietary note is never dropped, even when its owner has cancelled or its row is replaced. The one
@@ -122,9 +116,13 @@ Answering again (--latest)
   Hill+1". Accents and punctuation count, and a line break reads as "; ".
 - A note from any cell of a replaced row is shown as written, under the last row's number and after
   that row's own notes. It's flagged and queried as any other, and never changes a reply or a meal.
-- Its owners are found among the last row's people, so "kids no nuts" covers a child who was added. If
-  the words wouldn't have been a note on the last row, they're flagged on the party. So is a cell of
-  names such as "Sue hill", which was kept as a note for its stray word.
+- A household can't take a note back by answering again. Even an old "sadly not" stays, since nothing
+  tells that from an unknown food.
+- The last row repeats an order by diet if it orders the same dish by a diet's name, for the same people
+  or the same number. So "veggie for Ana" repeats "Ana vegetarian", and "1 vegetarian" doesn't.
+- An earlier note's owners are found among the last row's people, so "kids no nuts" covers a child who
+  was added. If the words wouldn't have been a note on the last row, they're flagged on the party. So is
+  a cell of names such as "Sue hill", which was kept as a note for its stray word.
 - A note that's repeated, ignoring case, is shown once, if it was read the same way and has the same
   owners.
 - The lines about replaced rows come in the order of those rows.

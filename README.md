@@ -94,6 +94,8 @@ Ortega" isn't "Ana and Luis Ortega". Blank cells never match. It works with or w
   note on an earlier row stays with the household, and a repeated one is shown once. It's as written, so
   "Luis fish (no sauce)" may stand beside his new dish. To be rid of one, delete it from the earlier row.
   Use `--ignore` for a column such as Timestamp, or each row's will be a note.
+- An earlier order by diet is checked against the new dishes, as it would be in a column of notes, unless
+  the last row repeats it. So after "Ana vegetarian, Luis fish" and then "2 beef", Ana's beef is queried.
 - Standard error gets a line for each replaced row, such as `unpack-guests: row 2 is replaced by row 4`,
   and the summary ends with their number, as in `3 people, 3 attending, 0 notes, 0 questions, 1 row
   replaced`.
@@ -125,9 +127,9 @@ is asked to explain, such as "sadly not", anyone without an understood reply is 
 
 **Orders.** In the cell of meals, "Ana allergic to nuts, Luis fish" orders fish for Luis, with no
 question. If it's his allergy, write "Luis no fish", or put "Allergies:" before the list.
-- An order by diet rules out no other dish, so "2 beef and 1 veggie" queries neither beef. With the reply
-  "yes, vegetarian" and beef for everyone, the couple is asked about the extra meal, but not whether the
-  beef is safe.
+- An order by diet rules out no other dish on its own row, so "2 beef and 1 veggie" queries neither beef.
+  With the reply "yes, vegetarian" and beef for everyone, the couple is asked about the extra meal, but
+  not whether the beef is safe.
 
 **Notes.** A name that's a known food, by itself or joined to the next word, doesn't make an owner. So
 "Hazel nut allergy", "allergy: lamb" and "Honey no nuts" are flagged on the party, unless it's a party of

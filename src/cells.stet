@@ -397,6 +397,7 @@ fn Reader.add_run(edit self, span: Span, run: Run) {
     span,
     request_start,
     owners: @owners_of(run, @cell[request_start..span.end]),
+    diet_orders: run.statements.filter(statement => statement.is_by_diet),
   })
 }
 

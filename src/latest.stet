@@ -6,6 +6,7 @@ import ./guest_list { Entry }
 import ./notes { Note }
 import ./party { Party }
 import ./repeats
+import ./statements { Statement }
 import ./titles { Titles }
 import ./vocabulary { Vocabulary }
 
@@ -185,6 +186,7 @@ fn with_notes(take own: Party, earlier: [Note]) -> Party {
   claim if earlier.is_empty() { identical(result, own) }
 
   var kept = own.notes, seen = Set.of(own.notes.map(note => without_case(note)))
+  standing = Set.of(own.notes.flat_map(note => note.diet_orders))
   for at, note in earlier {
     invariant every key in seen {
       any each in kept { text_key(each) == key.text }
@@ -192,10 +194,18 @@ fn with_notes(take own: Party, earlier: [Note]) -> Party {
 
     invariant every done in earlier[..at] { has_words(kept, done) }
 
-    if seen.add(without_case(note)) { kept.push(note) }
+    carried = without_replaced_orders(note, standing)
+    if seen.add(without_case(carried)) { kept.push(carried) }
   }
 
   Party { ..own, notes: kept }
+}
+
+// An order by diet rules out no dish while it stands. Once it's replaced, it's a note like any
+// other.
+fn without_replaced_orders(note: Note, standing: Set<Statement>) -> Note {
+  if note.diet_orders.all(order => standing.has(order)) { return note }
+  Note { ..note, request: note.text, diet_orders: [] }
 }
 
 fn without_case(note: Note) -> Note {

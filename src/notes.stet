@@ -3,13 +3,20 @@ import ./clauses { Span }
 import ./diet
 import ./mentions { Directory }
 import ./owners
+import ./statements { Statement }
 import ./vocabulary { Vocabulary }
 import ./words { Word }
 
 // `owners` holds positions in the party. If it's empty, the note is flagged on the whole party.
 // `request` is the part of the text that isn't an order or a reply, and `is_unread` says that it
-// stood where one was expected.
-pub data Note { text: Text, owners: List<Size>, request: Text, is_unread: Bool = false }
+// stood where one was expected. `diet_orders` are the orders by diet in the rest of the text.
+pub data Note {
+  text: Text,
+  owners: List<Size>,
+  request: Text,
+  is_unread: Bool = false,
+  diet_orders: List<Statement> = [],
+}
 
 pub fn Note.new(text: Str, take owners: List<Size> = []) -> Note {
   Note { text, owners, request: text }
@@ -28,7 +35,12 @@ pub fn Note.needs_explaining(self, vocabulary: Vocabulary) -> Bool {
 }
 
 // A note that's still a part of its cell. `owners` is as `owners.find` gives them.
-pub data Draft { span: Span, request_start: Size, owners: List<Size>? }
+pub data Draft {
+  span: Span,
+  request_start: Size,
+  owners: List<Size>?,
+  diet_orders: List<Statement> = [],
+}
 
 pub fn Draft.new(cell: [Word], span: Span, directory: Directory) -> Draft {
   Draft { span, request_start: span.start, owners: owners.find(span.of(cell), directory) }
@@ -39,6 +51,7 @@ pub fn Draft.note(self, cell: [Word]) -> Note {
     text: words.quote(@span.of(cell)),
     owners: @owners else [],
     request: words.quote(cell[@request_start..@span.end]),
+    diet_orders: @diet_orders,
   }
 }
 

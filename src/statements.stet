@@ -1,10 +1,16 @@
 // Reads replies and orders, such as "two fish", "beef for Luis" or "Ana can't come".
+import ./diet
 import ./mentions { Directory, Subject }
 import ./vocabulary { Choice }
 import ./words { Count, Phrasebook, Word }
 
-// `count` is none if there's a subject.
-pub data Statement { choice: Choice, subject: Subject? = none, count: Count? = none }
+// `count` is none if there's a subject. `is_by_diet` says that it orders as "Ana vegetarian" does.
+pub data Statement {
+  choice: Choice,
+  subject: Subject? = none,
+  count: Count? = none,
+  is_by_diet: Bool = false,
+}
 
 // Whether it says neither who nor how many.
 pub fn Statement.is_bare(self) -> Bool { @subject is none and @count is none }
@@ -48,7 +54,8 @@ pub fn read(phrase: [Word], choices: Phrasebook<Choice>, directory: Directory) -
       return Run { statements: [], size: 0 }
     }
 
-    run.statements.push(statement)
+    is_by_diet = statement.choice is :dish(_) and diet.is_dietary(phrase[run.size..cursor.at])
+    run.statements.push(Statement { ..statement, is_by_diet })
     run.size = cursor.at
   }
 }
