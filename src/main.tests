@@ -943,3 +943,18 @@ test "those who said no aren't cooked for under a heading that isn't known" with
     expect run.exit_code == 0 and run.stdout == "1 person, 1 attending, 2 notes, 0 questions\n"
   })
 }
+
+test "two unnamed guests keep a seat each, and a family still counts once" with scenarios {
+  list = list_of([
+    "TBC,,yes,fish,",
+    "Guest,,yes,fish,",
+    "The Lee family (3),,yes,3 fish,",
+    "TBC,,yes,beef,",
+    "Guest,,yes,beef,",
+    "The Lee family (3),,yes,3 beef,",
+  ])
+  with_list(list, () => {
+    expect run_command(keep_latest)
+      == replacing("7 people, 7 attending, 0 notes, 5 questions, 1 row replaced", [(4, 7)])
+  })
+}
