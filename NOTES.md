@@ -24,6 +24,7 @@ None.
 12. Nobody is seated at a table that their row didn't give them.
 13. With --latest, a household is counted once, with the replies and meals of its last row.
 14. If no household is repeated, the four files are the same with and without --latest.
+15. With --latest, a row that names nobody is never replaced.
 
 ## Other rules
 Names

@@ -87,7 +87,10 @@ a table for the whole party, or people and then a table, perhaps with ":" or "at
 ## Answering again
 A form adds a row each time a household answers. With `--latest`, rows whose cells of names are the same,
 ignoring case and extra spaces, are one household. Any other difference keeps them apart, so "Ana & Luis
-Ortega" isn't "Ana and Luis Ortega". Blank cells never match. It works with or without `--tables`.
+Ortega" isn't "Ana and Luis Ortega". It works with or without `--tables`.
+- A cell with no name in it never matches. That's one that's blank, or has only placeholders, titles,
+  notes and words for people, as "TBC", "Guest (vegan)", "Mr and Mrs TBC" and "Grandma" do. "The Lee
+  family" and "Sue's guest" match. So does an unknown word that looks like a name, such as "Photographer".
 - The last row replaces the earlier ones. Its people appear once, with its spelling, number and place in
   the list. Its party size, reply, meals and table count, even where they're blank.
 - **Notes aren't replaced.** Someone who changes their meal may not mention their allergy again, so every

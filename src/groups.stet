@@ -59,6 +59,12 @@ pub const nouns: Phrasebook<Noun> = Phrasebook.of([
 const adjectives =
   words.word_set("young small little teenage more extra additional unnamed invited")
 
+// If the words begin with one that describes people, as "extra" or "plus one" does, returns its
+// size.
+pub fn description_size(phrase: [Word]) -> Size? {
+  if adjectives.has(words.key_at(phrase, 0)) { 1 } else { nouns.match_start(phrase)?.size }
+}
+
 // Reads the group that the words begin with. Any words after it are names, as in "their son Leo".
 pub fn read(phrase: [Word]) -> Group? {
   var at = determiner_size(phrase)

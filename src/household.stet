@@ -76,6 +76,65 @@ pub fn read(cell: Str, stated_size: Count?, titles: Titles) -> Household {
   read_with_ages(segments.split(joined, titles), all_words, stated_size, titles)
 }
 
+// Whether the cell has the name of a person or a family in it. "Sue's guest" and "The Lees" do,
+// although they're for guests who have none.
+pub fn has_name(cell: Str, titles: Titles) -> Bool {
+  all_words = words.split(cell)
+  reader = Reader { titles, has_capitals: capitalizes_names(all_words), has_bare_ages: false }
+  for at, segment in segments.split(all_words, titles) {
+    is_note = at > 0 and segment.words.all(word => diet.hints_at_note(word))
+    if not is_note and reader.holds_name(before_note(segment.words)) { return true }
+    for aside in segment.asides {
+      if reader.names_in(aside.words) is not none and reader.holds_name(aside.words) { return true }
+    }
+  }
+
+  false
+}
+
+const never_names =
+  words.word_set("an anonymous bride for groom her his my name none not of our the their")
+
+// Whether any of the words could be a name, and isn't a title or a way to describe someone.
+fn Reader.holds_name(self, written: [Word]) -> Bool {
+  phrase = written.map(word => if word.is_possessive() {
+    Word { ..word, key: word.key.trim_suffix("s") }
+  } else {
+    word
+  })
+
+  has_capitals = @has_capitals and groups.read(written)?.role != :relative
+  var at = 0, follows_title = false
+  while at < phrase.size and not groups.is_placeholder(phrase[at..]) {
+    word = phrase[at]
+    if @titles.match_start(phrase[at..]) is some(title) {
+      follows_title = not word.is_possessive()
+      at += title.size
+      continue
+    }
+
+    // "Mr Guest" and "the Young family" have surnames.
+    is_surname = follows_title or words.key_at(phrase, at + 1) is "family" | "household"
+    description = if is_surname and not groups.is_placeholder([word]) {
+      none
+    } else {
+      groups.description_size(phrase[at..])
+    }
+
+    if description is none
+        and could_be_name(word, has_capitals and not is_surname)
+        and word.key.size > 1
+        and word.count() is none
+        and not never_names.has(word.key) {
+      return true
+    }
+
+    at += description else 1
+  }
+
+  false
+}
+
 // Returns the position of the comma in "Sue Hill and her husband, Tom Hill". `guests` are those
 // found with the comma in, so an unnamed one stands between the two Hills.
 fn find_spouse_comma(cell: [Word], guests: [Guest], titles: Titles) -> Int? {

@@ -3,6 +3,7 @@
 import unicode
 import ./floor_plan { FloorPlan }
 import ./guest_list { Entry }
+import ./household
 import ./notes { Note }
 import ./party { Party }
 import ./repeats
@@ -36,7 +37,7 @@ pub fn unpack_all(
 ) -> List<Party> {
   // Each household's last row is one party, in its place, with that row's people, replies, meals
   // and tables. There are no others.
-  spec lasts = repeats.last_rows(entries)
+  spec lasts = repeats.last_rows(entries, titles)
   claim result.size == lasts.size
   claim every place, at in lasts {
     adds_only_notes(result[place], party.unpack(entries[at], titles, vocabulary, plan))
@@ -45,30 +46,37 @@ pub fn unpack_all(
   // No household is cooked for twice.
   claim every later in 0..result.size {
     every earlier in 0..later {
-      not repeats.is_same_household(result[earlier].entry, result[later].entry)
+      not repeats.is_same_household(result[earlier].entry, result[later].entry, titles)
     }
   }
 
   // No household is left out, and none loses a note from any of its rows.
   claim every entry in entries {
     any whole in result {
-      (whole.entry == entry or repeats.is_same_household(entry, whole.entry))
+      (whole.entry == entry or repeats.is_same_household(entry, whole.entry, titles))
         and every note in party.unpack(entry, titles, vocabulary, plan).notes {
           has_words(whole.notes, note)
         }
     }
   }
 
-  claim if repeats.has_no_repeats(entries) {
+  // A row that names nobody is never replaced.
+  claim every entry in entries {
+    if not household.has_name(entry.names, titles) {
+      any whole in result { whole.entry == entry }
+    }
+  }
+
+  claim if repeats.has_no_repeats(entries, titles) {
     result.size == entries.size and every at, entry in entries {
       identical(result[at], party.unpack(entry, titles, vocabulary, plan))
     }
   }
 
-  replacements = repeats.find(entries)
+  replacements = repeats.find(entries, titles)
   carried = gather_notes(entries, replacements, titles, vocabulary, plan)
   var parties = List<Party>()
-  for place, at in repeats.last_rows(entries) {
+  for place, at in repeats.last_rows(entries, titles) {
     invariant parties.size == place
     invariant every done in 0..place { parties[done].entry == entries[lasts[done]] }
     invariant every done in 0..place {
@@ -79,7 +87,7 @@ pub fn unpack_all(
       every note in carried[lasts[done]] { has_words(parties[done].notes, note) }
     }
 
-    invariant if repeats.has_no_repeats(entries) {
+    invariant if repeats.has_no_repeats(entries, titles) {
       every done in 0..place {
         identical(parties[done], party.unpack(entries[done], titles, vocabulary, plan))
       }
@@ -102,7 +110,7 @@ pub fn unpack_all(
 
   prove every at, entry in entries {
     entries[replacements[at] else at] == entry
-      or repeats.is_same_household(entry, entries[replacements[at] else at])
+      or repeats.is_same_household(entry, entries[replacements[at] else at], titles)
   }
 
   parties

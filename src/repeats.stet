@@ -1,76 +1,83 @@
 // Finds the households that have answered more than once, on a form that adds a row each time.
 import unicode
 import ./guest_list { Entry }
+import ./household
+import ./titles { Titles }
 
-pub spec fn is_same_household(one: Entry, other: Entry) -> Bool {
-  one.names != ""
-    and other.names != ""
+// Two rows that are only "Guest" may be two people.
+pub spec fn is_same_household(one: Entry, other: Entry, titles: Titles) -> Bool {
+  household.has_name(one.names, titles)
+    and household.has_name(other.names, titles)
     and unicode.name_key(one.names) == unicode.name_key(other.names)
 }
 
 // Whether no later row is of this one's household.
-pub spec fn is_last(entries: [Entry], at: Int) -> Bool {
-  0 <= at < entries.size
-    and every later in at + 1..entries.size { not is_same_household(entries[at], entries[later]) }
+pub spec fn is_last(entries: [Entry], at: Int, titles: Titles) -> Bool {
+  0 <= at < entries.size and every later in at + 1..entries.size {
+    not is_same_household(entries[at], entries[later], titles)
+  }
 }
 
-pub spec fn has_no_repeats(entries: [Entry]) -> Bool {
-  every at in 0..entries.size { is_last(entries, at) }
+pub spec fn has_no_repeats(entries: [Entry], titles: Titles) -> Bool {
+  every at in 0..entries.size { is_last(entries, at, titles) }
 }
 
 // The names were tidied as they were read, so they have no extra spaces.
 fn household_key(entry: Entry) -> Text { unicode.name_key(entry.names) }
 
 // Returns, for each row, the position of the row that replaces it. That's its household's last.
-pub fn find(entries: [Entry]) -> List<Size?> {
+pub fn find(entries: [Entry], titles: Titles) -> List<Size?> {
   claim result.size == entries.size
   claim every at, replacement in result {
     if replacement is some(last) {
-      at < last and is_last(entries, last) and is_same_household(entries[at], entries[last])
+      at < last
+        and is_last(entries, last, titles)
+        and is_same_household(entries[at], entries[last], titles)
     } else {
-      is_last(entries, at)
+      is_last(entries, at, titles)
     }
   }
 
+  are_named = entries.map(entry => household.has_name(entry.names, titles))
   var lasts = Map<Text, Size>()
   for at, entry in entries {
     invariant every done in 0..at {
-      if entries[done].names != "" {
+      if are_named[done] {
         lasts.get(household_key(entries[done])) is some(last)
           and done <= last < at
-          and is_same_household(entries[done], entries[last])
+          and is_same_household(entries[done], entries[last], titles)
       }
     }
 
-    if entry.names != "" { lasts[household_key(entry)] = at }
+    if are_named[at] { lasts[household_key(entry)] = at }
   }
 
   List.filled_by(entries.size, at => {
-    if entries[at].names == "" { return none }
+    if not are_named[at] { return none }
     last = lasts[household_key(entries[at])]
     if last == at { none } else { last }
   })
 }
 
 // Returns the positions of the rows that aren't replaced, in order.
-pub fn last_rows(entries: [Entry]) -> List<Size> {
-  claim every at in result { is_last(entries, at) }
+pub fn last_rows(entries: [Entry], titles: Titles) -> List<Size> {
+  claim every at in result { is_last(entries, at, titles) }
   claim every at in 0..entries.size {
-    if is_last(entries, at) { result.has(at) }
+    if is_last(entries, at, titles) { result.has(at) }
   }
 
   claim every later in 0..result.size {
     every earlier in 0..later { result[earlier] < result[later] }
   }
 
-  claim if has_no_repeats(entries) {
+  claim if has_no_repeats(entries, titles) {
     result.size == entries.size and every place, at in result { at == place }
   }
 
   var found = List<Size>()
-  for at, replacement in find(entries) {
+  for at, replacement in find(entries, titles) {
     invariant every done in found { done < at }
-    invariant if has_no_repeats(entries) { found.size == at }
+    invariant if has_no_repeats(entries, titles) { found.size == at }
 
     if replacement is none { found.push(at) }
   }
@@ -81,9 +88,9 @@ pub fn last_rows(entries: [Entry]) -> List<Size> {
 // These are the numbers that the spreadsheet shows.
 pub data Replaced { row: Int, last_row: Int }
 
-pub fn replaced_rows(entries: [Entry]) -> List<Replaced> {
+pub fn replaced_rows(entries: [Entry], titles: Titles) -> List<Replaced> {
   var found = List<Replaced>()
-  for at, replacement in find(entries) {
+  for at, replacement in find(entries, titles) {
     if replacement is some(last) {
       found.push(Replaced { row: entries[at].row, last_row: entries[last].row })
     }

@@ -1,10 +1,13 @@
 import ./guest_list
+import ./samples
 
 // Gives the position of the row that replaces each of these cells of names, or "-" for none.
 fn replacements(cells: [Str]) -> Text {
   rows = cells.map(cell => "\"{cell}\",yes\n").join("")
   list = guest_list.parse("Guests,RSVP\n{rows}".bytes, []) catch e { panic("{e.message}") }
-  find(list.entries).map(found => found.map(last => "{last}") else "-").join(" ")
+  find(list.entries, samples.sample_titles())
+    .map(found => found.map(last => "{last}") else "-")
+    .join(" ")
 }
 
 expect replacements([]) == ""

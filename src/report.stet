@@ -67,7 +67,12 @@ pub fn make(
   cards = place_cards(parties, plan)
   questions = letter.write(parties, dishes, vocabulary.for_menu(dishes), plan)
   seated = if plan is none { "" } else { ", {count_seated(parties).with_commas()} seated" }
-  replaced: List<Replaced> = if keeps_latest { repeats.replaced_rows(entries) } else { [] }
+  replaced: List<Replaced> = if keeps_latest {
+    repeats.replaced_rows(entries, title_table)
+  } else {
+    []
+  }
+
   ending = if keeps_latest { ", {replaced.size.with_noun("row", "rows")} replaced" } else { "" }
   Report {
     outputs: [
@@ -110,7 +115,7 @@ pub proof fn latest_only_changes_repeats(
   dishes: Menu,
   plan: FloorPlan?,
 ) {
-  require repeats.has_no_repeats(entries)
+  require repeats.has_no_repeats(entries, title_table)
   claim if make(entries, title_table, dishes, plan, keeps_latest: true) returns with_latest {
     if make(entries, title_table, dishes, plan, keeps_latest: false) returns plain {
       with_latest.outputs == plain.outputs
