@@ -124,6 +124,8 @@ fn words_of(
   choices: Phrasebook<Choice>,
   directory: Directory,
 ) -> List<Word> {
+  claim words.keeps_all_but_zeros(result, words.split(text))
+
   written = words.split(text)
   (before, after) = words.join_zero(written) else return written
   last = clauses.split(before, directory)

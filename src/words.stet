@@ -154,10 +154,12 @@ pub fn Word.is_plain_number(self) -> Bool {
 // Finds the first 0 that doesn't count what follows it, as the one in "0 fish" does. Makes it and
 // its marks a part of the text of the word before. Returns the words up to that one, and the rest.
 pub fn join_zero(cell: [Word]) -> (List<Word>, [Word])? {
+  claim if result is some((before, after)) { keeps_all_but_zeros(before + after, cell) }
+
   for at, word in cell {
     if not word.key.ends_with("-0") and (at == 0 or word.count() != 0) { continue }
     var end = at + 1
-    while key_at(cell, end) is ")" | "." | "!" { end += 1 }
+    while end < cell.size and is_after_zero(cell[end]) { end += 1 }
     is_closed = end > at + 1
       or word.text.ends_with(".")
       or key_at(cell, end) is "" | "," | ";" | "-" | ":" | "(" | "and"
@@ -175,6 +177,17 @@ pub fn join_zero(cell: [Word]) -> (List<Word>, [Word])? {
 
   none
 }
+
+// Whether each word of the cell is still there to be read and quoted, unless it's a 0 or a mark.
+pub spec fn keeps_all_but_zeros(kept: [Word], cell: [Word]) -> Bool {
+  every word in cell {
+    is_part_of_zero(word) or is_after_zero(word) or any each in kept {
+      each == word or (each.key == word.key.trim_suffix("-0") and each.text.contains(word.text))
+    }
+  }
+}
+
+fn is_after_zero(word: Word) -> Bool { word.key is ")" | "." | "!" }
 
 fn is_part_of_zero(word: Word) -> Bool {
   word.count() == 0 or word.key is "(" | "-" | ":" | "," | ";" | "/" | "x" | "×"
