@@ -78,3 +78,22 @@ awk 'BEGIN { print "Guests,Meals,Notes"; while (n++ < 20000) print "Sue Hill,no 
   > list.csv
 unpack --latest 2> replaced
 grep -q '^1 person, 1 attending, 20,001 notes, .* 19,999 rows replaced$' summary
+
+# Each of 20,000 rows names nobody, and so keeps its seat.
+{
+  echo 'Guests,Meals'
+  repeat 20000 'Guest,fish\n'
+} > list.csv
+unpack --latest
+grep -q '^20,000 people, 20,000 attending, 0 notes, .* 0 rows replaced$' summary
+
+# The only refusal under an unknown heading is on the last row.
+{
+  echo 'Guests,Going?'
+  repeat 20000 'Sue Hill,yes\n'
+  echo 'Tom Lee,No (0)'
+} > list.csv
+code=0
+unpack 2> refused || code=$?
+test "$code" = 2
+grep -q '"Going?" may hold the replies' refused
