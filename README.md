@@ -195,9 +195,10 @@ they say otherwise. The numbers are those of the rules in NOTES.md.
 
 **Proved**
 - **Notes are kept (1).** Every word in a column of notes is in a note. So is every phrase of a reply or
-  an order, unless it's a courtesy such as "thanks", or was fully understood and not taken for dietary.
-  Those notes, any found among the names, and a size that isn't a number, are all in kitchen.txt. Each is
-  on the record of whoever was found to own it, whether or not they're coming.
+  an order, unless it's a courtesy such as "thanks", or was fully understood and not taken for dietary,
+  or the cell is only a reply with a label or a 0. Those notes, any found among the names, and a size
+  that isn't a number, are all in kitchen.txt. Each is on the record of whoever was found to own it,
+  whether or not they're coming.
 - **A note for which no owner was found is flagged (2).** It's on the record of everyone in the party.
   The kitchen's sheet marks it WHOLE PARTY and lists them all, and the couple is asked about it. That a
   doubtful note is left without an owner is only tested.
@@ -214,8 +215,10 @@ they say otherwise. The numbers are those of the rules in NOTES.md.
 - **An order can't outvote a reply (7).** If a reply is judged not to be understood, nothing in the cell
   of meals can make anyone attending, even "confirmed". That judgment is only partly proved: it's only
   tested for a reply with a dietary word or a "sorry" in it.
-- **A party that has refused isn't all attending (8),** whether it refused in words or by a count. Nor
-  can the cell of meals bring back anyone who is declined by the cell of replies.
+- **A party whose cells are read as a refusal isn't all attending (8),** whether that's in words or by a
+  count. Nor can the cell of meals bring back anyone who is declined by the cell of replies. Reading
+  "no" or "No (0)" as a refusal, and so seating nobody, is only tested. So is refusing a list whose
+  replies are under an unknown heading.
 - **A reply by name reaches its person,** unless another by name contradicts it. A yes may still leave
   them awaiting a reply in two cases. One is that everyone would be attending although the whole party
   has refused. The other is that the yes is only in the cell of meals, and the cell of replies refuses for
@@ -238,6 +241,8 @@ they say otherwise. The numbers are those of the rules in NOTES.md.
   place. Its people, size, replies, meals and tables are just what that row alone would give.
 - **A replaced row's notes are kept (1).** For each note that the row would have had, its household has
   one with the same words, ignoring case, which reaches kitchen.txt and the records as any other does.
+- **A row in which no name is found is never replaced (15).** Telling whether a cell has a name in it is
+  only tested, and rows are only one household if it does.
 - **`--latest` changes nothing else (14).** If no household is repeated, the four files are the same.
 - **The files are saved.** Each of the four is made from every row that isn't replaced. A run only
   succeeds after it has saved all four.
@@ -257,7 +262,8 @@ party, every dish that's served is on the menu, and every guest's table is on th
 - Matching a table's name, and which people and tables a cell names. So are the order of the cards, the
   count of the seated, the seats shown for each table, and that a table changes no reply or meal.
 - Removing extra spaces from a cell of names, and the lines and the count of replaced rows. So are who
-  owns a replaced row's note, which dishes it rules out, and showing a repeated note once.
+  owns a replaced row's note, which dishes it or an earlier order by diet rules out, and showing a
+  repeated note once.
 - Laying out the CSV files and the kitchen's tables, the wording of the questions, and saving each file
   under its own name. A test reads all four back and checks rules 1 to 7 on them, and others check
   rules 10 to 14.

@@ -1,5 +1,8 @@
 # Reviews
 
+Bugs 1, 3 and 6 of the first review and 1 and 2 of the second have since been mended, and an earlier
+order by diet is now queried. The rest still stand.
+
 ## 2027-01-09, at bc1800d
 I ran about 400 hand-written rows through the built program: names, replies, orders, owners of notes,
 headings, tables and `--latest`. I also tried a file cut short, stray quotes, other separators, a list
