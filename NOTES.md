@@ -1,7 +1,9 @@
 # Notes
 
 ## Open questions
-None.
+- **Should "wife" or "husband" mean a companion whom the names call something else?** For "Sue Hill and
+  her boyfriend" or "Sue Hill and her mother", "wife is allergic to fish" goes on the companion alone, and
+  Sue's fish isn't queried. For now only "husband" and "wife" rule each other out.
 
 ## Rules that must always hold
 1. A dietary note is never dropped, even when its owner has cancelled or its row is replaced. The one
@@ -56,6 +58,8 @@ Names
 Replies and meals
 - An order counts as a reply, within rule 7: a party that has ordered is attending, apart from anyone
   whom the row says isn't. So is everyone on a list that has no reply column.
+- "No thanks" and "No response" are kept as notes too, since they begin as "no nuts" does. With a 0
+  after them and nothing else in the cell, they aren't.
 - The party size may be the number invited or the number coming.
 - "One fish, one beef" for two named people is undecided, since the cards can't say whose is whose.
   The kitchen is told of those dishes beside its totals.
