@@ -895,17 +895,13 @@ table Afterword | text: Str {
   labeled       | ": EpiPen"
 }
 
-test "everyone in a list has its note, and their dish is queried, whatever follows the last" (
-  listing: Listing,
-  listed: Listed,
-  afterword: Afterword,
-) {
-  note = "{listing.text}Ana, {listed.text}{afterword.text}"
+test "everyone in a list has its note, and their dish is queried, whatever follows the last" {
+  note = "{each(Listing.all).text}Ana, {each(Listed.all).text}{each(Afterword.all).text}"
   names = "Ana, Luis and Mia Ortega +1"
   plain = Entry { row: 2, names, replies: "yes", meals: "all beef" }
   for entry in [
     Entry { ..plain, notes: [guest_list.NoteCell { text: note }] },
-    Entry { ..plain, meals: "all beef, {note}" },
+    Entry { ..plain, replies: "yes, all beef", meals: note },
     Entry { ..plain, replies: "yes, {note}" },
   ] {
     party = party_of(entry)
@@ -916,6 +912,13 @@ test "everyone in a list has its note, and their dish is queried, whatever follo
       expect asked.has(:clash(at, note)) == has_beef
     }
   }
+}
+
+test "a dish before a list that ends in \"allergy\" may be one of its foods, so isn't ordered" {
+  cell = "all beef, Can't eat beef: Ana, Mia, Luis - severe allergy"
+  party = party_of(Entry { row: 2, names: "Ana, Luis and Mia Ortega", meals: cell })
+  expect party.notes.map(kept => (copy kept.text, kept.is_flagged())) == [(cell, true)]
+  expect party.people.all(person => person.status == :attending(none))
 }
 
 test "a name and brackets are a note of their own if no list of names comes before" {
