@@ -1,38 +1,34 @@
 # Notes
 
-## Open questions
-- **Should "wife" or "husband" mean a companion whom the names call something else?** For "Sue Hill and
-  her boyfriend" or "Sue Hill and her mother", "wife is allergic to fish" goes on the companion alone, and
-  Sue's fish isn't queried. For now only "husband" and "wife" rule each other out.
-
 ## Rules that must always hold
-1. A dietary note is never dropped, even when its owner has cancelled or its row is replaced. The one
-   exception is a capitalized note with no known word, which may be taken for a name (see README.md).
+1. A dietary note is never dropped, even when its owner has cancelled or its row is replaced. It's on the
+   kitchen's sheet, and is shown beside every attending guest whom it's on, at whichever table they sit.
+   The one exception is a capitalized note with no known word, which may be taken for a name (see
+   README.md).
 2. A note with no clear owner stays flagged on the whole party. That includes one that could be about
    either of two guests.
 3. Everyone on the list gets one record. An unnamed companion or family member gets a seat, and no
    invented name.
-4. Assigned and undecided meals add up to the number attending.
+4. Assigned and undecided meals add up to the number attending. With --tables, everyone attending is
+   listed at exactly one table or under NO TABLE YET, so those meals add up to the kitchen's totals, dish
+   by dish.
 5. Nobody is served a dish that their party didn't order.
 6. If a row doesn't match its stated party size, the couple is asked, unless the row is replaced.
 7. An order never makes someone attending when their party's reply wasn't understood.
 8. A party that has refused as a whole is never all counted as attending. If its reply is only a
    refusal, with or without a 0 after it, nobody in it is.
 9. A dish that a note rules out is queried for every guest whom that note is on.
-10. Everyone attending is listed at exactly one table or under NO TABLE YET, so those meals add up to
-    the kitchen's totals, dish by dish.
-11. A note is shown beside every attending guest whom it's on, even when their party is split across
-    tables.
-12. Nobody is seated at a table that their row didn't give them.
-13. With --latest, a household is counted once, with the replies and meals of its last row.
-14. If no household is repeated, the four files are the same with and without --latest.
-15. With --latest, a row that names nobody is never replaced.
+10. Nobody is seated at a table that their row didn't give them.
+11. With --latest, a household is counted once, with the replies and meals of its last row. A row that
+    names nobody is never replaced, and a list in which no household is repeated gives the same four files
+    as it does without --latest.
 
 ## Other rules
 Names
 - A first name alone takes the next surname in its run of names. A child otherwise takes the one that
-  all the party's adults share. Nobody else is given one.
-- "Mr and Mrs John Hill" are Mr John Hill and Mrs Hill. That, and any other guess at a name, is queried.
+  all the party's adults share, and someone listed under a family takes the family's.
+- "Mr and Mrs John Hill" are Mr John Hill and Mrs Hill, and "The Drs Hill" is two people. Both guesses
+  are queried.
 - Names in brackets after a group, as in "kids (Mia, Leo)", are its members, and each is queried.
   They're kept as a note too if they're one word, outnumber the group, or have a word that notes use
   ("Priya Jain"). Brackets with only such words, as in "+1 (Jain)" or "guest (Soft Foods)", name nobody.
@@ -45,47 +41,39 @@ Names
   no part of a name.
 - "Sue Hill (+1)" and "(and 2 kids)" add seats. "Sue Hill (guest)" is only queried, and so is "(+1)"
   after any name but the first, since they may describe that person.
-- A plural title and a surname, as in "The Drs Hill", is two people, and is queried.
-- An unnamed guest's card describes them, as in "Guest of Sue Hill" or "Child 2 with Ana Ortega".
-  The list can use those words to give them a meal or a note.
+- The list can give an unnamed guest a meal or a note by the words on their card, such as "Guest of Sue
+  Hill" or "Child 2 with Ana Ortega".
 - A wrong party size never adds or removes a seat, except where it decides that a cell is a couple
   (see README.md). But a group with no count, as in "and kids", gets the seats that the size leaves.
   Failing that it gets the fewest it can have, and is queried.
 - A number above 999 isn't read as a count. It's kept as a note.
-- A guest whose age is given is a child under 13, and a baby under 2, whatever they're called.
-- A full name that's listed twice is queried, and keeps both seats. A replaced row doesn't count.
+- A guest whose age is given as under 2 is a baby, and from 2 to 12 a child, whatever they're called.
+- A full name that's listed twice keeps both seats. A replaced row doesn't count as listing it.
 
 Replies and meals
-- An order counts as a reply, within rule 7: a party that has ordered is attending, apart from anyone
-  whom the row says isn't. So is everyone on a list that has no reply column.
-- "No thanks" and "No response" are kept as notes too, since they begin as "no nuts" does. With a 0
-  after them and nothing else in the cell, they aren't.
-- The party size may be the number invited or the number coming.
-- "One fish, one beef" for two named people is undecided, since the cards can't say whose is whose.
-  The kitchen is told of those dishes beside its totals.
+- "No thanks" and "No response" alone are kept as notes too, since they begin as "no nuts" does.
 - What's said of a person outranks what's said of a group, and that outranks what's said of everyone,
-  within rule 8 and the limits in README.md. A contradiction leaves the reply or the meal open, and is
-  queried.
-- "2 attending" in a party of three leaves all three awaiting a reply, until the row says who.
-- Only those attending have a meal. A baby's counts as undecided, so put "No meal" on the menu if
-  that's a choice.
-- A dish with no name or count is one meal. Counted dishes are handed out only if everyone left gets
-  the same, or if the guests can't be told apart. Children's dishes go to children, and the others to
-  adults first.
-- A name between two dishes that could go with either, as in "fish Ana beef Luis", orders neither, and
+  within rule 8 and the fine print in README.md. A contradiction leaves the reply or the meal open, and
   is queried.
+- "2 attending" in a party of three leaves all three awaiting a reply, until the row says who.
+- A baby's meal counts as undecided, so put "No meal" on the menu if that's a choice.
+- A dish with no name or count is one meal. Counted dishes are handed out only if everyone left gets
+  the same, or if the guests can't be told apart. So "one fish, one beef" for two named people is
+  undecided, and the kitchen is told of those dishes beside its totals. In a party that has both,
+  children's dishes go to children, and the others to adults first.
 - Counted dishes are in addition to named ones, unless that would be more meals than guests. If there
   are still too many, none of the counted dishes is assigned.
+- A name between two dishes that could go with either, as in "fish Ana beef Luis", orders neither, and
+  is queried.
 
 Notes
-- Words that aren't fully understood as a name, a reply or an order are kept as a note, as written.
-  A dish that may be an allergy is a note and not an order, as in "Ana no nuts, fish", "fish, nuts
-  (allergic)" or "Allergies: Ana nuts, Luis fish".
+- Words that aren't fully understood as a name, a reply or an order are kept as a note, as written. So
+  is an order by diet, such as "Ana vegetarian". A dish that may be an allergy is a note and not an order,
+  as in "Ana no nuts, fish", "fish, nuts (allergic)" or "Allergies: Ana nuts, Luis fish".
 - After a name, words that only notes use, as in "Sue Hill, Soft Foods" or "Sue Hill, Jain", aren't a
-  guest. The whole cell is kept as a note, and the couple is asked whether anyone was missed.
-- A name is kept as a note too, and queried, if a word that notes use is its third or later, as in "Sue
-  Hill Low Carb", or begins any name but the first, as in "Sue Hill, Raw Okra".
-- An order by diet, as in "Ana vegetarian", is a note as well.
+  guest. The whole cell is kept as a note, and the couple is asked whether anyone was missed. A name is
+  both kept as a note and queried if such a word is its third or later, as in "Sue Hill Low Carb", or
+  begins any name but the first, as in "Sue Hill, Raw Okra".
 - A note beside a name is flagged on the party if it speaks of someone else or counts people, as in
   "Sue (husband is vegan) +1" or "Sue fish (one vegan)". Any unknown word may be someone else if
   something is said of it, as in "hubby is vegan", "Zed's allergic" or "Zed no nuts".
@@ -95,19 +83,16 @@ Notes
   guest. But a companion whom the names call "husband" isn't meant by "wife", nor the reverse. The word
   then means nobody, so it's flagged and queried.
 - A column of notes never orders a meal or changes a reply.
-- A cell that only says "none" or "n/a" isn't a note, except under a heading that isn't known. Without
-  --tables, "Table" is such a heading.
-- A note stays on the kitchen's sheet even if its owner isn't coming.
-- A note that rules out a food in its owner's dish, as "no beef", "vegan" or a "yes" under "Vegan?"
-  does, is queried. The dish stays assigned. Only the dish's names on the menu are checked, since its
-  ingredients aren't known.
+- A cell that only says "none" or "n/a" isn't a note, except under a heading that isn't known.
+- A "yes" under a heading such as "Vegan?" rules out dishes as the note "vegan" does. A dish that's
+  queried against a note stays assigned.
 
 Tables
 - Accents and punctuation count in a table's name, so "1.2" isn't "12". A name that's only "Table" is
-  blank, and one with a comma or a semicolon can't be given in a cell. Seats are written in digits.
+  blank. One with a comma or a semicolon can't be given in a cell, and "n/a", "none" or "tbc" can't be
+  given as the whole cell. Seats are written in digits.
 - Words before a comma that are a table's name always mean that table, so "Rose, Tom 4" puts the party
   at Rose even if she's a guest.
-- A cell that's only "n/a", "none" or "tbc" gives no table, even if the plan has one of that name.
 - A part that can be read two ways isn't understood, as "kids 1" isn't if the party has children and the
   plan has both "Kids 1" and "1".
 - In "Tom and the kids 7", Tom's table is a person's and the children's is a group's. "Everyone 4" is
@@ -118,16 +103,14 @@ Tables
 
 Answering again (--latest)
 - Extra spaces are those at either end of the cell, or after another space. So "Sue Hill +1" isn't "Sue
-  Hill+1". Accents and punctuation count, and a line break reads as "; ".
-- A note from any cell of a replaced row is shown as written, under the last row's number and after
-  that row's own notes. It's flagged and queried as any other, and never changes a reply or a meal.
-- A household can't take a note back by answering again. Even an old "sadly not" stays, since nothing
-  tells that from an unknown food.
+  Hill+1". A line break reads as "; ".
+- A note from any cell of a replaced row is shown under the last row's number, after that row's own
+  notes. It's flagged and queried as any other, and never changes a reply or a meal, even if it's an old
+  "sadly not". It only counts as a repeat if it has the same words, ignoring case, was read the same way
+  and has the same owners.
 - The last row repeats an order by diet if it orders the same dish by a diet's name, for the same people
   or the same number. So "veggie for Ana" repeats "Ana vegetarian", and "1 vegetarian" doesn't.
 - An earlier note's owners are found among the last row's people, so "kids no nuts" covers a child who
   was added. If the words wouldn't have been a note on the last row, they're flagged on the party. So is
   a cell of names such as "Sue hill", which was kept as a note for its stray word.
-- A note that's repeated, ignoring case, is shown once, if it was read the same way and has the same
-  owners.
 - The lines about replaced rows come in the order of those rows.

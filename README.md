@@ -147,6 +147,7 @@ one. "Hazel no nuts", "Hazel: nut allergy", "Sue Lamb no nuts" and "Mrs Lamb no 
   With two or more it's theirs alone, so it misses a child who is listed as an adult would be, as Mia is
   in "Sue and Mia Hill and 2 kids". Write "daughter Mia" or "Mia (age 9)". A reply, an order or a table
   for "the kids" goes to the known children, even if there's only one.
+- "Wife" or "husband" may mean a companion whom the names call something else, such as "her mother".
 
 **Names.** "Ortega, Ana" is two people. Anyone attending without a surname is asked about, children
 included, unless they have a title and a first name, as "Aunt Sue" does.
@@ -226,24 +227,24 @@ they say otherwise. The numbers are those of the rules in NOTES.md.
 - **A dish that's found to clash with a note is queried (9),** for each owner of the note, or for the
   whole party if it's flagged. Finding the clash is only tested, and goes by short lists of foods. So a
   dish that has no question isn't known to be safe.
-- **The tables add up (10).** Everyone who hasn't declined is put with their own table, or with the
+- **The tables add up (4).** Everyone who hasn't declined is put with their own table, or with the
   unseated, and nowhere else. Those groups' meals add up to the number who have each dish, and to the
   undecided. kitchen.txt has a section for each table, and for the unseated if any of them are attending.
   Everyone attending has a place card, and their record shows their table.
-- **Notes go to the table (11).** Each guest is listed in their table's section, with their meal and
+- **Notes go to the table (1).** Each guest is listed in their table's section, with their meal and
   every note that's on them. A flagged one is marked WHOLE PARTY.
-- **Nobody is seated at a table that their row didn't give them (12).** Anyone who hasn't declined has
+- **Nobody is seated at a table that their row didn't give them (10).** Anyone who hasn't declined has
   the table that their cell gives them, by the ranks under Tables above, and nobody else has one. A cell
   that wasn't understood seats nobody, and is kept whole, flagged and queried.
 - **Seating problems are queried.** questions.txt asks about everyone attending who has no table, and
   about each table with more guests than seats.
-- **A household counts once (13).** With `--latest`, each household is one party, in its last row's
+- **A household counts once (11).** With `--latest`, each household is one party, in its last row's
   place. Its people, size, replies, meals and tables are just what that row alone would give.
 - **A replaced row's notes are kept (1).** For each note that the row would have had, its household has
   one with the same words, ignoring case, which reaches kitchen.txt and the records as any other does.
-- **A row in which no name is found is never replaced (15).** Telling whether a cell has a name in it is
+- **A row in which no name is found is never replaced (11).** Telling whether a cell has a name in it is
   only tested, and rows are only one household if it does.
-- **`--latest` changes nothing else (14).** If no household is repeated, the four files are the same.
+- **`--latest` changes nothing else (11).** If no household is repeated, the four files are the same.
 - **The files are saved.** Each of the four is made from every row that isn't replaced. A run only
   succeeds after it has saved all four.
 
@@ -266,7 +267,7 @@ party, every dish that's served is on the menu, and every guest's table is on th
   repeated note once.
 - Laying out the CSV files and the kitchen's tables, the wording of the questions, and saving each file
   under its own name. A test reads all four back and checks rules 1 to 7 on them, and others check
-  rules 10 to 14.
+  rules 1, 4, 10 and 11 with `--tables` and `--latest`.
 
 It goes by word lists, so read the cards before you print them. An extra guest shows up as a wrong party
 size, if the list gives one.

@@ -173,7 +173,7 @@ table Placing | text: Str        | ana: Str | others: Str {
 
 type PlacedLines = List<(Line, Placing)> where it.size <= 6
 
-// Rule 12
+// Rule 10
 fn check_tables(people: [records.Record], line: Line, placing: Placing) {
   is_understood = line.names.text.starts_with("Ana") or not placing.text.contains("Ana")
   for record in people {
@@ -183,7 +183,7 @@ fn check_tables(people: [records.Record], line: Line, placing: Placing) {
   }
 }
 
-// Checks one part of BY TABLE against the records of those who belong in it, for rules 10 and 11.
+// Checks one part of BY TABLE against the records of those who belong in it, for rules 1 and 4.
 fn check_section(section: Str, people: [records.Record]) {
   lines = section.lines()[1..]
   listed = section.trim_end().split_text("\n  - ").list()[1..]
@@ -298,7 +298,7 @@ test "with --latest, it's as if the earlier rows were deleted, but for their not
     if answers[at].1.need is some(need) { check_note_is_kept(made, need, last.row) }
   }
 
-  // Rule 13
+  // Rule 11
   plain = make(kept, samples.sample_titles(), samples.sample_menu(), plan)
   for name in ["people.csv", "place-cards.csv"] {
     expect made.records_without_notes(name) == plain.records_without_notes(name)
@@ -308,7 +308,7 @@ test "with --latest, it's as if the earlier rows were deleted, but for their not
     == plain.file("kitchen.txt").cut_text("DIETARY").0
   expect made.replaced == replaced
 
-  // Rule 14
+  // Rule 11, for a list with no repeats
   again = make(kept, samples.sample_titles(), samples.sample_menu(), plan, keeps_latest: true)
   expect again.outputs == plain.outputs
   expect again.summary == "{plain.summary}, 0 rows replaced"
