@@ -202,7 +202,7 @@ pub fn Reading.may_miss_reply(
   cell = words.split(text)
   if cell.any(word => word.key == "sorry")
       and @statements.is_empty()
-      and not cell.any(word => diet.is_about_food(word)) {
+      and not cell.any(word => diet.is_dietary_word_but_no_excuse(word)) {
     return true
   }
 
@@ -214,7 +214,7 @@ pub fn Reading.may_miss_reply(
 fn is_only_dietary(note: Note, directory: Directory) -> Bool {
   clauses.fragments(words.split(note.request), directory).all(part => {
     if directory.read(part)?.size == part.size or courtesies.get(part) is not none { return true }
-    part.any(word => diet.hints_at_note(word)) and has_only_plain_words(part, directory)
+    part.any(word => diet.is_dietary_word_or_hint(word)) and has_only_plain_words(part, directory)
   })
 }
 
@@ -367,7 +367,7 @@ fn starts_request(rest: [Word]) -> Bool {
 
   diet.starts_request(request)
     or first.key is "with" | "rare" | "medium" | "well" | "well-done" | "medium-rare"
-    or (rest[0].key == "(" and diet.is_food(first))
+    or (rest[0].key == "(" and diet.is_avoided_food(first))
 }
 
 // If the clauses begin with a list such as "fish, egg and nut allergies", returns its length.
@@ -375,7 +375,7 @@ fn Reader.allergy_list_size(self, spans: [Span]) -> Int? {
   for at in 1..spans.size {
     phrase = spans[at].of(@cell)
     end = diet.find_list_end(phrase)
-    if end is none and diet.is_food_list(phrase) { continue }
+    if end is none and diet.is_avoided_food_list(phrase) { continue }
     causes = phrase[..try end]
     is_someone_elses = @directory.starts_mention(phrase) or phrase[0].count() is not none
     return if is_someone_elses or diet.is_dietary(causes) { none } else { at + 1 }

@@ -3,7 +3,8 @@
 import ./groups
 import ./words { Word }
 
-const foods = words.word_set("""
+// The foods that notes often name. `served_foods` has those that only dishes tend to.
+const avoided_foods = words.word_set("""
   alcohol almond apple avocado banana beef cashew celery cheese chicken chickpea chili chilli
   chocolate citrus coconut coriander corn crab cream crustacean dairy egg fig fish fruit garlic
   gelatin gelatine gluten hazelnut honey kiwi lactose lamb lentil lupin mango meat milk mollusc
@@ -31,7 +32,22 @@ const hints = words.word_set("""
   minced muslim plant plant-based portion portions puree raw small soft
   """)
 
-pub fn is_food(word: Word) -> Bool { foods.has(word.key) or foods.has(word.key.trim_suffix("s")) }
+pub fn is_avoided_food(word: Word) -> Bool {
+  avoided_foods.has(word.key) or avoided_foods.has(word.key.trim_suffix("s"))
+}
+
+// Whether the word has its place in a dietary note, as "eggs", "coeliac" and "severe" do.
+pub fn is_dietary_word(word: Word) -> Bool {
+  is_avoided_food(word) or starts_note([word]) or severities.has(word.key)
+}
+
+// A hint such as "Low" is enough to suspect that what looks like a name is a note.
+pub fn is_dietary_word_or_hint(word: Word) -> Bool { is_dietary_word(word) or hints.has(word.key) }
+
+// "Pregnant" may say why someone can't come, as well as what they can't eat.
+pub fn is_dietary_word_but_no_excuse(word: Word) -> Bool {
+  is_dietary_word(word) and word.key != "pregnant"
+}
 
 // Returns each part of each word in the singular, so that "Tomatoes" and "tomato-free" share one.
 fn stems(phrase: [Word]) -> List<Text> {
@@ -76,10 +92,11 @@ table excluded_by(stem: Str) -> Text {
   else                              => ""
 }
 
-const foods_in_dishes = words.word_set("{meats} {fish} {shellfish} {dairy}")
+// The foods that a diet can rule out of a dish, such as salmon.
+const served_foods = words.word_set("{meats} {fish} {shellfish} {dairy}")
 
-fn is_known_food(key: Str) -> Bool {
-  [key, key.trim_suffix("s")].any(form => foods.has(form) or foods_in_dishes.has(form))
+fn is_avoided_or_served_food(key: Str) -> Bool {
+  [key, key.trim_suffix("s")].any(form => avoided_foods.has(form) or served_foods.has(form))
 }
 
 // If the words begin with a food that's in any list here, returns how many of them spell it. That's
@@ -87,11 +104,11 @@ fn is_known_food(key: Str) -> Bool {
 pub fn food_size(phrase: [Word]) -> Size? {
   first = try phrase.first()
   if not first.starts_with_letter() { return none }
-  if is_known_food(first.key) { return 1 }
+  if is_avoided_or_served_food(first.key) { return 1 }
   second = try phrase.get(1)
   if not second.starts_with_letter() { return none }
   start = if first.key is "raw" | "red" { "" } else { first.key }
-  if is_known_food(start + second.key.cut('-').0) { 2 } else { none }
+  if is_avoided_or_served_food(start + second.key.cut('-').0) { 2 } else { none }
 }
 
 // Returns the words of a note, any of which may be a food, and the foods that those take in.
@@ -100,8 +117,8 @@ pub fn foods_to_avoid(note: [Word]) -> List<Text> {
   named + named.flat_map(stem => stems(words.split(excluded_by(stem))))
 }
 
-pub fn is_food_list(phrase: [Word]) -> Bool {
-  phrase.all(word => is_food(word) or word.key is "and" | "or" | "/")
+pub fn is_avoided_food_list(phrase: [Word]) -> Bool {
+  phrase.all(word => is_avoided_food(word) or word.key is "and" | "or" | "/")
 }
 
 pub fn is_reaction(word: Word) -> Bool { reactions.has(word.key) or word.key == "free" }
@@ -129,11 +146,11 @@ pub fn starts_with_heading(phrase: [Word]) -> Bool {
 pub fn starts_request(phrase: [Word]) -> Bool {
   first = phrase.first() else return false
   if first.key is "no" | "without" { return phrase.size > 1 }
-  if first.key == "low" { return phrase.get(1) is some(food) and is_food(food) }
+  if first.key == "low" { return phrase.get(1) is some(food) and is_avoided_food(food) }
   diets.has(first.key)
     or diets.has(first.key.trim_suffix("s"))
     or first.key.ends_with("-free")
-    or (is_food(first) and words.key_at(phrase, 1) == "free")
+    or (is_avoided_food(first) and words.key_at(phrase, 1) == "free")
 }
 
 // Whether the words begin with something dietary. A food alone isn't, since it may be a dish or a
@@ -144,29 +161,27 @@ pub fn starts_note(phrase: [Word]) -> Bool {
     or first.key.split('-').any(part => reactions.has(part) or warnings.has(part))
 }
 
+pub fn starts_note_or_avoided_food(phrase: [Word]) -> Bool {
+  starts_note(phrase) or (phrase.first() is some(first) and is_avoided_food(first))
+}
+
 pub fn is_dietary(phrase: [Word]) -> Bool { find_note(phrase) is not none }
 
 // Whether the words are dietary for a better reason than a "no", which "no longer coming" has too.
 pub fn is_surely_dietary(phrase: [Word]) -> Bool {
-  is_dietary(phrase) and phrase.any(word => is_food(word) or starts_note([word]))
+  is_dietary(phrase) and phrase.any(word => is_avoided_food(word) or starts_note([word]))
 }
 
 // Whether the words say what to avoid, as "no eggs" and "vegan" do, and "severe allergy" doesn't.
 pub fn says_what_to_avoid(phrase: [Word]) -> Bool {
   for at, word in phrase {
-    if is_food(word) or (starts_request(phrase[at..]) and word.key != "epipen") { return true }
+    if is_avoided_food(word) or (starts_request(phrase[at..]) and word.key != "epipen") {
+      return true
+    }
   }
 
   false
 }
-
-// Whether the word has its place in a dietary note, as "eggs", "coeliac" and "severe" do.
-pub fn is_related(word: Word) -> Bool {
-  is_food(word) or starts_note([word]) or severities.has(word.key)
-}
-
-// Whether the word is enough to suspect that what looks like a name is a note.
-pub fn hints_at_note(word: Word) -> Bool { is_related(word) or hints.has(word.key) }
 
 const catering_words = words.word_set("""
   allergen allergens course dessert diets dish dishes drink drinks eat eating eats entree mains
@@ -174,8 +189,12 @@ const catering_words = words.word_set("""
   """)
 
 // Whether any of the words is about food or diet, as in "Vegan?" and "Any allergies?".
-pub fn speaks_of_food(phrase: [Word]) -> Bool {
-  phrase.any(word => hints_at_note(word) or is_known_food(word.key) or catering_words.has(word.key))
+pub fn is_heading_about_catering(phrase: [Word]) -> Bool {
+  phrase.any(
+    word => is_dietary_word_or_hint(word)
+      or is_avoided_or_served_food(word.key)
+      or catering_words.has(word.key)
+  )
 }
 
 // None of these can turn a dietary note into a refusal.
@@ -192,23 +211,22 @@ pub fn is_plain_at(note: [Word], at: Size) -> Bool {
   match word.key {
     "no" | "without" => note.get(at + 1) is some(next) and can_go_without(next)
     "cant" | "cannot" | "doesnt" | "dont" => words.key_at(note, at + 1) is "eat" | "have" | "drink"
-    "free" => at > 0 and is_food(note[at - 1])
-    else => fillers.has(word.key) or is_known_word(word) or (word.count() else 0) > 0
+    "free" => at > 0 and is_avoided_food(note[at - 1])
+    else => fillers.has(word.key)
+      or (is_dietary_word_or_hint(word) and not has_unrelated_prefix(word))
+      or (word.count() else 0) > 0
   }
 }
 
 fn can_go_without(word: Word) -> Bool {
-  is_food(word) or reactions.has(word.key) or word.key is "dietary" | "raw" | "red"
+  is_avoided_food(word) or reactions.has(word.key) or word.key is "dietary" | "raw" | "red"
 }
 
-// "Nut-free" is known, and "child-free" isn't.
-fn is_known_word(word: Word) -> Bool {
+// "Child-free" does, and "nut-free" doesn't.
+fn has_unrelated_prefix(word: Word) -> Bool {
   (first, rest) = word.key.cut('-')
-  hints_at_note(word) and (rest is none or hints_at_note(Word { ..word, key: first }))
+  rest is not none and not is_dietary_word_or_hint(Word { ..word, key: first })
 }
-
-// Whether the word says what someone can't eat. "Pregnant" may as well say why they can't come.
-pub fn is_about_food(word: Word) -> Bool { is_related(word) and word.key != "pregnant" }
 
 // Returns the position at which the first dietary words start.
 pub fn find_note(phrase: [Word]) -> Int? {

@@ -109,7 +109,7 @@ const reply_words = words.word_set("""
 fn may_hold_replies(file: sheet.Sheet, column: Size) -> Bool {
   heading = words.split(file.headings[column])
   if heading.any(word => reply_words.has(word.key)) { return true }
-  not diet.speaks_of_food(heading) and file.rows.any(row => {
+  not diet.is_heading_about_catering(heading) and file.rows.any(row => {
     cell = row.cell(column)
     replies.is_only_refusal(cell) and words.key_at(words.split(cell), 0) != "none"
   })

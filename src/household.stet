@@ -82,7 +82,7 @@ pub fn has_name(cell: Str, titles: Titles) -> Bool {
   all_words = words.split(cell)
   reader = Reader { titles, has_capitals: capitalizes_names(all_words), has_bare_ages: false }
   for at, segment in segments.split(all_words, titles) {
-    is_note = at > 0 and segment.words.all(word => diet.hints_at_note(word))
+    is_note = at > 0 and segment.words.all(word => diet.is_dietary_word_or_hint(word))
     if not is_note and reader.holds_name(before_note(segment.words)) { return true }
     for aside in segment.asides {
       if reader.names_in(aside.words) is not none and reader.holds_name(aside.words) { return true }
@@ -309,9 +309,9 @@ fn Reader.mark_spouse(edit self, segment: Segment) {
 // Carb" and "Sue Hill, Raw Okra". If so it's read both ways, since "Priya Devi Jain" looks the
 // same.
 fn may_hold_note(name: Written, seat: Size) -> Bool {
-  starts_like_note = name.titles.is_empty() and diet.hints_at_note(name.words[0])
+  starts_like_note = name.titles.is_empty() and diet.is_dietary_word_or_hint(name.words[0])
   (seat > 0 and starts_like_note)
-    or (name.words.size > 2 and name.words[2..].any(word => diet.hints_at_note(word)))
+    or (name.words.size > 2 and name.words[2..].any(word => diet.is_dietary_word_or_hint(word)))
 }
 
 // Whether the next segment is a name that could share a plural title, as in "Drs Ana and Luis".
@@ -352,7 +352,7 @@ fn Reader.is_first_name(self, group: Group, phrase: [Word]) -> Bool {
 // No record holds these words, so they'd be lost if they were a note, as in "soup for the family".
 fn could_name_group(known_by: [Word], has_capitals: Bool) -> Bool {
   known_by.all(word => could_be_name(word, has_capitals) and word.key != "for")
-    and (known_by.size < 2 or not known_by.all(word => diet.hints_at_note(word)))
+    and (known_by.size < 2 or not known_by.all(word => diet.is_dietary_word_or_hint(word)))
 }
 
 // What follows "Ana -" is about Ana, and a food or a diet after a name or a note is unlikely to be
@@ -360,10 +360,10 @@ fn could_name_group(known_by: [Word], has_capitals: Bool) -> Bool {
 fn Reader.is_all_note(self, segment: Segment) -> Bool {
   if segment.link == :introduces and @group is none { return true }
   if @doubts.has(:stray_words) {
-    return segment.words.first() is some(first) and diet.is_food(first)
+    return segment.words.first() is some(first) and diet.is_avoided_food(first)
   }
 
-  not @seats.is_empty() and segment.words.all(word => diet.hints_at_note(word))
+  not @seats.is_empty() and segment.words.all(word => diet.is_dietary_word_or_hint(word))
 }
 
 // Returns the words that come before a dietary note.
@@ -530,7 +530,7 @@ fn is_description(aside: [Word], seat: Size) -> Bool {
 
 // Returns the names in brackets, if that's all they hold.
 fn Reader.names_in(self, aside: [Word]) -> List<Written>? {
-  if diet.is_dietary(aside) or aside.any(word => diet.is_food(word)) { return none }
+  if diet.is_dietary(aside) or aside.any(word => diet.is_avoided_food(word)) { return none }
   has_capitals = @has_capitals or aside.any(word => word.is_capitalized())
   var members = List<Written>(), has_stray_words = false
   for segment in segments.split(aside, @titles) {
@@ -539,7 +539,7 @@ fn Reader.names_in(self, aside: [Word]) -> List<Written>? {
   }
 
   has_name = members.any(member => {
-    not member.titles.is_empty() or member.words.any(word => not diet.hints_at_note(word))
+    not member.titles.is_empty() or member.words.any(word => not diet.is_dietary_word_or_hint(word))
   })
 
   if has_name and not has_stray_words { members } else { none }
@@ -550,7 +550,7 @@ fn Reader.names_in(self, aside: [Word]) -> List<Written>? {
 fn may_be_note(aside: [Word], members: [Written], group: Group) -> Bool {
   (members is [only] and only.titles.is_empty() and only.words.size == 1)
     or (group.count is some(count) and members.size > count)
-    or aside.any(word => diet.hints_at_note(word))
+    or aside.any(word => diet.is_dietary_word_or_hint(word))
 }
 
 const age_words = words.word_set("age aged ages year years yr yrs month months")

@@ -87,7 +87,7 @@ fn may_be_last_name(phrase: [Word], follows_comma: Bool, directory: Directory) -
   mark > 0
     and name[0].count() is none
     and not diet.is_dietary(name)
-    and not name.any(word => diet.hints_at_note(word))
+    and not name.any(word => diet.is_dietary_word_or_hint(word))
     and owners.find(phrase, directory) is none
 }
 
@@ -98,12 +98,12 @@ pub fn Draft.absorb(edit self, cell: [Word], clause: Span, directory: Directory)
   claim @span.end == if result { clause.end } else { old @span.end }
 
   phrase = clause.of(cell)
-  follows_food = diet.is_food(cell[@span.end - 1])
+  follows_food = diet.is_avoided_food(cell[@span.end - 1])
 
   // Vic's note would be turned around without the start of "no nuts, eggs for Vic", or of
   // "Allergies: Ana nuts, Vic eggs".
-  may_end_list = (follows_food and diet.is_food(phrase[0]))
-    or (diet.starts_with_heading(@span.of(cell)) and phrase.any(word => diet.is_food(word)))
+  may_end_list = (follows_food and diet.is_avoided_food(phrase[0]))
+    or (diet.starts_with_heading(@span.of(cell)) and phrase.any(word => diet.is_avoided_food(word)))
   names_owner = directory.party_size > 1 and owners.find(phrase, directory) is not none
   if (names_owner and not may_end_list)
       or phrase[0].count() is not none
@@ -114,7 +114,7 @@ pub fn Draft.absorb(edit self, cell: [Word], clause: Span, directory: Directory)
   // The nuts in "Ana no eggs, Honey nuts" may be Honey's, if she's in the party.
   may_change_owner =
     directory.read(phrase) is some(mention) and diet.food_size(phrase[mention.size..]) is not none
-  continues_list = follows_food and diet.is_food_list(phrase) and not may_change_owner
+  continues_list = follows_food and diet.is_avoided_food_list(phrase) and not may_change_owner
   @span.end = clause.end
   if not continues_list {
     @owners = if directory.party_size == 1 { Draft(cell, @span, directory).owners } else { none }

@@ -31,7 +31,9 @@ fn leading_owners(note: [Word], directory: Directory) -> List<Size>? {
 
   // "Olive allergy" needn't be about Olive.
   if diet.is_reaction(first) { return none }
-  is_about_them = first.key is ":" | "-" | "(" | "," or verbs.has(first.key) or is_known(rest)
+  is_about_them = first.key is ":" | "-" | "(" | ","
+    or verbs.has(first.key)
+    or diet.starts_note_or_avoided_food(rest)
   if is_about_them and is_about_nobody_else(rest, directory) {
     mention.subject.owners()
   } else {
@@ -57,11 +59,6 @@ pub fn cut_last_names(phrase: [Word], directory: Directory) -> ([Word], Subject)
   if mark + 1 + mention.size == phrase.size { (phrase[..mark], mention.subject) } else { none }
 }
 
-// Whether the words begin with a food or something dietary.
-fn is_known(phrase: [Word]) -> Bool {
-  diet.starts_note(phrase) or (phrase.first() is some(first) and diet.is_food(first))
-}
-
 pub fn is_about_nobody_else(phrase: [Word], directory: Directory) -> Bool {
   for at, word in phrase {
     rest = phrase[at..]
@@ -71,7 +68,7 @@ pub fn is_about_nobody_else(phrase: [Word], directory: Directory) -> Bool {
     may_be_name = word.is_capitalized() or words.key_at(phrase, at - 1) is "and" | "plus"
     if may_be_name
         and word.key != "all"
-        and not is_known(rest)
+        and not diet.starts_note_or_avoided_food(rest)
         and not diet.is_reaction(word)
         and not verbs.has(word.key) {
       return false
@@ -97,7 +94,9 @@ pub fn is_for_name_before(note: [Word], guest: Size, directory: Directory) -> Bo
 // Whether the words begin with a person, a group or a count of people, as "one vegan" does.
 fn starts_with_someone(phrase: [Word], directory: Directory) -> Bool {
   first = phrase[0]
-  if first.key == "all" and is_known(phrase[1..]) and not diet.starts_request(phrase[1..]) {
+  if first.key == "all"
+      and diet.starts_note_or_avoided_food(phrase[1..])
+      and not diet.starts_request(phrase[1..]) {
     return false  // as in "all nuts"
   }
 

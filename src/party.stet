@@ -299,7 +299,7 @@ fn column_notes(entry: Entry, directory: Directory) -> List<Note> {
 fn is_heading_meant(cell: guest_list.NoteCell) -> Bool {
   heading = words.split(cell.heading)
   is_denied = words.split(cell.text) is [word] and word.key is "no" | "n" | "false" | "none" | "0"
-  not heading.is_empty() and (not is_denied or diet.is_food_list(heading))
+  not heading.is_empty() and (not is_denied or diet.is_avoided_food_list(heading))
 }
 
 fn read_size(cell: Str) -> Count? {

@@ -69,7 +69,7 @@ spec fn asks_about_clashes(asked: [Question], note: Note, party: Party, menu: Me
   every at, person in party.people {
     if (note.owners.is_empty() or note.owners.has(at))
         and person.status is :attending(some(dish))
-        and mentions(dish, menu, diet.foods_to_avoid(words.split(note.request))) {
+        and has_any_food(dish, menu, diet.foods_to_avoid(words.split(note.request))) {
       asked.has(:clash(at, note.text))
     }
   }
@@ -188,7 +188,7 @@ fn clashes_with(note: Note, party: Party, menu: Menu) -> List<Question> {
   for at, person in party.people {
     if note.applies_to(at)
         and person.status is :attending(some(dish))
-        and mentions(dish, menu, foods) {
+        and has_any_food(dish, menu, foods) {
       questions.push(:clash(at, note.text))
     }
   }
@@ -197,7 +197,7 @@ fn clashes_with(note: Note, party: Party, menu: Menu) -> List<Question> {
 }
 
 // Whether any of the dish's names has one of the foods in it.
-fn mentions(dish: Dish, menu: Menu, foods: [Text]) -> Bool {
+fn has_any_food(dish: Dish, menu: Menu, foods: [Text]) -> Bool {
   menu.spellings.any(((spelling, spelled)) => {
     spelled == dish and diet.foods_in_dish(words.split(spelling)).any(food => foods.has(food))
   })
