@@ -32,7 +32,7 @@ pub spec fn is_stated(
   choices: Phrasebook<Choice>,
   directory: Directory,
 ) -> Bool {
-  courtesies.get(phrase) is not none
+  courtesies.has(phrase)
     or (understand(phrase, kind, choices, directory) is some(run)
       and run.size >= phrase.size
       and not diet.is_dietary(phrase)
@@ -129,7 +129,7 @@ fn words_of(
   written = words.split(text)
   (before, after) = words.join_zero(written) else return written
   last = clauses.split(before, directory)
-      .last_where(clause => courtesies.get(clause.of(before)) is none)
+      .last_where(clause => not courtesies.has(clause.of(before)))
     else return written
   run = first_replies(last.of(before), kind, choices, directory)
   is_for_all = run.size == last.end - last.start
@@ -213,7 +213,7 @@ pub fn Reading.may_miss_reply(
 // nuts, away" is kept as one note, but only a part of it is dietary.
 fn is_only_dietary(note: Note, directory: Directory) -> Bool {
   clauses.fragments(words.split(note.request), directory).all(part => {
-    if directory.read(part)?.size == part.size or courtesies.get(part) is not none { return true }
+    if directory.read(part)?.size == part.size or courtesies.has(part) { return true }
     part.any(word => diet.is_dietary_word_or_hint(word)) and has_only_plain_words(part, directory)
   })
 }
@@ -250,7 +250,7 @@ fn Reader.add(edit self, spans: [Span]) -> Int {
 
   span = spans[0]
   phrase = span.of(@cell)
-  if courtesies.get(phrase) is not none { return 1 }
+  if courtesies.has(phrase) { return 1 }
 
   run = understand(phrase, @kind, @choices, @directory)
   if run is none and @end_list(span) { return 1 }
@@ -294,7 +294,7 @@ fn Reader.end_list(edit self, span: Span) -> Bool {
   true
 }
 
-const courtesies: Phrasebook<Bool> = Phrasebook.of([(true, "please, thanks, thank you, sorry")])
+const courtesies = words.phrase_set("please, thanks, thank you, sorry")
 
 // Returns the clause's statements, unless the words after them could change what they mean.
 fn understand(

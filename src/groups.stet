@@ -28,9 +28,9 @@ pub data Noun { role: Role, is_plural: Bool }
 const no_name_yet =
   "tbc, tbd, tba, unknown, name tbc, name unknown, to be confirmed, name to follow"
 
-const placeholders: Phrasebook<Bool> = Phrasebook.of([(true, no_name_yet)])
+const placeholders = words.phrase_set(no_name_yet)
 
-pub fn is_placeholder(phrase: [Word]) -> Bool { placeholders.get(phrase) is not none }
+pub fn is_placeholder(phrase: [Word]) -> Bool { placeholders.has(phrase) }
 
 pub const nouns: Phrasebook<Noun> = Phrasebook.of([
   (
@@ -80,7 +80,7 @@ pub fn read(phrase: [Word]) -> Group? {
     if not noun.meaning.is_plural { count = count else 1 }
     may_be_name = phrase[at].key == "son" and phrase[at].is_capitalized()
     at += noun.size
-    at += placeholders.match_start(phrase[at..])?.size else 0  // as in "guest TBC"
+    at += placeholders.size_at_start(phrase[at..]) else 0  // as in "guest TBC"
     if count is none
         and words.key_at(phrase, at) == "of"
         and phrase.get(at + 1)?.count() is some(total) {

@@ -115,11 +115,10 @@ fn may_hold_replies(file: sheet.Sheet, column: Size) -> Bool {
   })
 }
 
-const empty_answers: Phrasebook<Bool> = Phrasebook.of([
-  (true, "-, n/a, na, no, none, nil, nothing, no allergies, no restrictions, none known"),
-])
+const empty_answers =
+  words.phrase_set("-, n/a, na, no, none, nil, nothing, no allergies, no restrictions, none known")
 
-fn says_nothing(cell: Str) -> Bool { empty_answers.get(words.split(cell)) is not none }
+fn says_nothing(cell: Str) -> Bool { empty_answers.has(words.split(cell)) }
 
 fn read_entry(row: sheet.Row, headings: [Text], kinds: [Column]) -> Entry {
   var entry = Entry {

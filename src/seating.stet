@@ -51,12 +51,12 @@ pub fn read(text: Str, plan: FloorPlan?, directory: Directory) -> Seating {
   Seating { tables: verdicts.settle(said, directory.party_size).map(verdict => verdict?.choice) }
 }
 
-const no_table: Phrasebook<Bool> = Phrasebook.of([(true, "-, tbc, n/a, none")])
+const no_table = words.phrase_set("-, tbc, n/a, none")
 
 // Returns each table that the cell gives, and who it's for.
 pub fn understand(cell: [Word], plan: FloorPlan, directory: Directory) -> List<(Subject, Table)>? {
   var said = List<(Subject, Table)>(), at = 0
-  if no_table.get(cell) is not none { return said }
+  if no_table.has(cell) { return said }
   while at < cell.size {
     if is_separator(cell[at]) {
       at += 1

@@ -22,14 +22,14 @@ const declining = "not attending, not coming, decline, declines, declined, regre
 
 const waiting = "tbc, tbd, tba, ?, undecided, not sure, unsure, unknown, pending, to follow"
 
-const cancellations: Phrasebook<Bool> = Phrasebook.of([(true, cancelling)])
+const cancellations = words.phrase_set(cancelling)
 
 // A cancellation turns a clause around, as the "not" in "not coming" does.
-pub fn has_cancellation(phrase: [Word]) -> Bool { not cancellations.find_all(phrase).is_empty() }
+pub fn has_cancellation(phrase: [Word]) -> Bool { cancellations.occurs_in(phrase) }
 
-const refusals: Phrasebook<Bool> = Phrasebook.of([(true, declining), (true, "no, n, no thanks")])
+const refusals = words.phrase_set("{declining}, no, n, no thanks")
 
-pub fn is_refusal(phrase: [Word]) -> Bool { refusals.get(phrase) is not none }
+pub fn is_refusal(phrase: [Word]) -> Bool { refusals.has(phrase) }
 
 pub const without_menu = Vocabulary {
   in_replies: Phrasebook.of([

@@ -254,5 +254,20 @@ pub fn Phrasebook.find_all(self, words: [Word]) -> List<T> {
   found
 }
 
+// Phrases that are only looked for, and have no meanings to tell them apart.
+pub type PhraseSet { book: Phrasebook<Listed> }
+data Listed {}
+
+// Returns a set of the phrases in a list that's separated by commas.
+pub fn phrase_set(list: Str) -> PhraseSet { PhraseSet { book: Phrasebook.of([(Listed {}, list)]) } }
+
+// Whether all of the words together are a phrase.
+pub fn PhraseSet.has(self, words: [Word]) -> Bool { @book.get(words) is not none }
+
+// Returns the size of the longest phrase that the words begin with.
+pub fn PhraseSet.size_at_start(self, words: [Word]) -> Size? { @book.match_start(words)?.size }
+
+pub fn PhraseSet.occurs_in(self, words: [Word]) -> Bool { not @book.find_all(words).is_empty() }
+
 // Returns a set of the words in a list that's separated by spaces.
 pub fn word_set(list: Str) -> Set<Text> { Set.of(split_lines(list).map(word => word.key)) }

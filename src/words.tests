@@ -19,6 +19,14 @@ test "the longest phrase wins" {
   expect book.find_all(split("no fish or sea bass")) == [1, 2]
 }
 
+test "a set of phrases finds one as all of the words, at their start or anywhere" {
+  phrases = phrase_set("tbc, to be confirmed")
+  expect phrases.has(split("To be confirmed")) and not phrases.has(split("tbc soon"))
+  expect phrases.size_at_start(split("to be confirmed soon")) == 3
+  expect phrases.size_at_start(split("Ana tbc")) is none
+  expect phrases.occurs_in(split("Ana tbc")) and not phrases.occurs_in(split("to be"))
+}
+
 test "splitting a cell loses only its spaces and control characters" (cell: Text) {
   expect visible(tidy(cell)) == visible(cell)
 }
