@@ -6,10 +6,8 @@ import ./mentions { Directory, Subject }
 import ./notes { Draft, Note }
 import ./owners
 import ./statements { Run, Statement }
-import ./vocabulary { Choice, Reply, Vocabulary }
+import ./vocabulary { Choice, Kind, Reply, Vocabulary, is_courtesy }
 import ./words { Phrasebook, Word }
-
-pub type Kind = replies | meals
 
 pub data Reading { statements: List<Statement>, notes: List<Note> }
 
@@ -32,8 +30,8 @@ pub spec fn is_stated(
   choices: Phrasebook<Choice>,
   directory: Directory,
 ) -> Bool {
-  courtesies.has(phrase)
-    or (understand(phrase, kind, choices, directory) is some(run)
+  is_courtesy(phrase)
+    or (statements.understand(phrase, kind, choices, directory) is some(run)
       and run.size >= phrase.size
       and not diet.is_dietary(phrase)
       and every statement in run.statements { said.has(statement) })
@@ -55,14 +53,10 @@ spec fn Reader.ends_by(self, end: Int) -> Bool {
   every draft in @drafts { draft.span.start <= draft.span.end <= end }
 }
 
-fn choices_for(kind: Kind, vocabulary: Vocabulary) -> read Phrasebook<Choice> {
-  if kind == :replies { vocabulary.in_replies } else { vocabulary.in_meals }
-}
-
 pub fn read(text: Str, kind: Kind, vocabulary: Vocabulary, directory: Directory) -> Reading {
   // A cell that's only a reply with a label or a 0 is that reply. In any other, each clause ends as
   // a note, unless it's a courtesy or ends as statements with nothing dietary.
-  spec known = choices_for(kind, vocabulary)
+  spec known = vocabulary.choices_for(kind)
   spec all = words_of(text, kind, known, directory)
   claim if sole_reply(all, text, kind, known) is some(reply) {
     result.statements is [only] and only == Statement { choice: :reply(reply) }
@@ -73,7 +67,7 @@ pub fn read(text: Str, kind: Kind, vocabulary: Vocabulary, directory: Directory)
     }
   }
 
-  choices = choices_for(kind, vocabulary)
+  choices = vocabulary.choices_for(kind)
   cell = words_of(text, kind, choices, directory)
   if sole_reply(cell, text, kind, choices) is some(reply) {
     return Reading { statements: [Statement { choice: :reply(reply) }], notes: [] }
@@ -128,8 +122,7 @@ fn words_of(
 
   written = words.split(text)
   (before, after) = words.join_zero(written) else return written
-  last = clauses.split(before, directory)
-      .last_where(clause => not courtesies.has(clause.of(before)))
+  last = clauses.split(before, directory).last_where(clause => not is_courtesy(clause.of(before)))
     else return written
   run = first_replies(last.of(before), kind, choices, directory)
   is_for_all = run.size == last.end - last.start
@@ -160,7 +153,8 @@ fn first_replies(
     return Run { statements: [Statement { choice: :reply(reply) }], size: phrase.size }
   }
 
-  understand(phrase, kind, choices, directory) else statements.read(phrase, choices, directory)
+  statements.understand(phrase, kind, choices, directory)
+    else statements.read(phrase, choices, directory)
 }
 
 // Reads a cell that's a reply and can't be a note as well. "No response" could be a note, as "no
@@ -213,7 +207,7 @@ pub fn Reading.may_miss_reply(
 // nuts, away" is kept as one note, but only a part of it is dietary.
 fn is_only_dietary(note: Note, directory: Directory) -> Bool {
   clauses.fragments(words.split(note.request), directory).all(part => {
-    if directory.read(part)?.size == part.size or courtesies.has(part) { return true }
+    if directory.read(part)?.size == part.size or is_courtesy(part) { return true }
     part.any(word => diet.is_dietary_word_or_hint(word)) and has_only_plain_words(part, directory)
   })
 }
@@ -250,9 +244,9 @@ fn Reader.add(edit self, spans: [Span]) -> Int {
 
   span = spans[0]
   phrase = span.of(@cell)
-  if courtesies.has(phrase) { return 1 }
+  if is_courtesy(phrase) { return 1 }
 
-  run = understand(phrase, @kind, @choices, @directory)
+  run = statements.understand(phrase, @kind, @choices, @directory)
   if run is none and @end_list(span) { return 1 }
 
   is_uncounted_dish = run is some(found)
@@ -292,82 +286,6 @@ fn Reader.end_list(edit self, span: Span) -> Bool {
   }
 
   true
-}
-
-const courtesies = words.phrase_set("please, thanks, thank you, sorry")
-
-// Returns the clause's statements, unless the words after them could change what they mean.
-fn understand(
-  phrase: [Word],
-  kind: Kind,
-  choices: Phrasebook<Choice>,
-  directory: Directory,
-) -> Run? {
-  if kind == :replies and short_reply(phrase, directory) is some(found) {
-    return Run { statements: found, size: phrase.size }
-  }
-
-  run = statements.read(phrase, choices, directory)
-  last = try run.statements.last()
-  rest = phrase[run.size..]
-  if rest.is_empty() { return run }
-
-  has_mark = rest[0].key is "(" | "-" | ":"
-  is_safe = match last.choice {
-    :reply(:no) => has_mark
-    :reply(:yes) if has_mark => not is_refusal_for_all(rest[1..], directory)
-    :reply(_) => has_mark or starts_request(rest)
-    else => starts_request(rest) or (not last.is_bare() and directory.starts_mention(rest))
-  }
-
-  if is_safe { run } else { none }
-}
-
-// Whether the words only take back the yes before them, as in "yes (both cancelled)".
-fn is_refusal_for_all(phrase: [Word], directory: Directory) -> Bool {
-  rest = phrase.filter(word => word.key != ")")
-  mention = directory.read(rest) else return vocabulary.is_refusal(rest)
-  mention.subject.reach == :everyone and vocabulary.is_refusal(rest[mention.size..])
-}
-
-// Reads "2", "just Ana" or "Ana only".
-fn short_reply(phrase: [Word], directory: Directory) -> List<Statement>? {
-  if phrase is [word] and word.count() is some(count) {
-    return [Statement { choice: :reply(:yes), count }]
-  }
-
-  names = if phrase[0].key is "only" | "just" {
-    phrase[1..]
-  } else if phrase[phrase.size - 1].key == "only" {
-    phrase[..phrase.size - 1]
-  } else {
-    return none
-  }
-
-  mention = try directory.read(names)
-  if mention.size < names.size { return none }
-
-  // As a group, the others outrank a plain "yes" in the same cell.
-  others = directory.everyone().people.filter(person => not mention.subject.people.has(person))
-  [
-    Statement { choice: :reply(:yes), subject: mention.subject },
-    Statement { choice: :reply(:no), subject: Subject { people: others, reach: :group } },
-  ]
-}
-
-// Whether these words after a dish ask for something with it, as "no sauce" and "(nut allergy)" do.
-fn starts_request(rest: [Word]) -> Bool {
-  request = if rest[0].key is "(" | "-" | "but" { rest[1..] } else { rest }
-  first = request.first() else return false
-
-  // "Fish - no thanks" turns the dish itself down.
-  if first.key == "no" and words.key_at(request, 1) is ")" | "thanks" | "thank" | "way" {
-    return false
-  }
-
-  diet.starts_request(request)
-    or first.key is "with" | "rare" | "medium" | "well" | "well-done" | "medium-rare"
-    or (rest[0].key == "(" and diet.is_avoided_food(first))
 }
 
 // If the clauses begin with a list such as "fish, egg and nut allergies", returns its length.

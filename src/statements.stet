@@ -1,7 +1,7 @@
 // Reads replies and orders, such as "two fish", "beef for Luis" or "Ana can't come".
 import ./diet
 import ./mentions { Directory, Subject }
-import ./vocabulary { Choice }
+import ./vocabulary { Choice, Kind }
 import ./words { Count, Phrasebook, Word }
 
 // `count` is none if there's a subject. `is_by_diet` says that it orders as "Ana vegetarian" does.
@@ -58,6 +58,80 @@ pub fn read(phrase: [Word], choices: Phrasebook<Choice>, directory: Directory) -
     run.statements.push(Statement { ..statement, is_by_diet })
     run.size = cursor.at
   }
+}
+
+// Returns the clause's statements, unless the words after them could change what they mean.
+pub fn understand(
+  phrase: [Word],
+  kind: Kind,
+  choices: Phrasebook<Choice>,
+  directory: Directory,
+) -> Run? {
+  if kind == :replies and short_reply(phrase, directory) is some(found) {
+    return Run { statements: found, size: phrase.size }
+  }
+
+  run = read(phrase, choices, directory)
+  last = try run.statements.last()
+  rest = phrase[run.size..]
+  if rest.is_empty() { return run }
+
+  has_mark = rest[0].key is "(" | "-" | ":"
+  is_safe = match last.choice {
+    :reply(:no) => has_mark
+    :reply(:yes) if has_mark => not is_refusal_for_all(rest[1..], directory)
+    :reply(_) => has_mark or starts_request(rest)
+    else => starts_request(rest) or (not last.is_bare() and directory.starts_mention(rest))
+  }
+
+  if is_safe { run } else { none }
+}
+
+// Whether the words only take back the yes before them, as in "yes (both cancelled)".
+fn is_refusal_for_all(phrase: [Word], directory: Directory) -> Bool {
+  rest = phrase.filter(word => word.key != ")")
+  mention = directory.read(rest) else return vocabulary.is_refusal(rest)
+  mention.subject.reach == :everyone and vocabulary.is_refusal(rest[mention.size..])
+}
+
+// Reads "2", "just Ana" or "Ana only".
+fn short_reply(phrase: [Word], directory: Directory) -> List<Statement>? {
+  if phrase is [word] and word.count() is some(count) {
+    return [Statement { choice: :reply(:yes), count }]
+  }
+
+  names = if phrase[0].key is "only" | "just" {
+    phrase[1..]
+  } else if phrase[phrase.size - 1].key == "only" {
+    phrase[..phrase.size - 1]
+  } else {
+    return none
+  }
+
+  mention = try directory.read(names)
+  if mention.size < names.size { return none }
+
+  // As a group, the others outrank a plain "yes" in the same cell.
+  others = directory.everyone().people.filter(person => not mention.subject.people.has(person))
+  [
+    Statement { choice: :reply(:yes), subject: mention.subject },
+    Statement { choice: :reply(:no), subject: Subject { people: others, reach: :group } },
+  ]
+}
+
+// Whether these words after a dish ask for something with it, as "no sauce" and "(nut allergy)" do.
+fn starts_request(rest: [Word]) -> Bool {
+  request = if rest[0].key is "(" | "-" | "but" { rest[1..] } else { rest }
+  first = request.first() else return false
+
+  // "Fish - no thanks" turns the dish itself down.
+  if first.key == "no" and words.key_at(request, 1) is ")" | "thanks" | "thank" | "way" {
+    return false
+  }
+
+  diet.starts_request(request)
+    or first.key is "with" | "rare" | "medium" | "well" | "well-done" | "medium-rare"
+    or (rest[0].key == "(" and diet.is_avoided_food(first))
 }
 
 // Whether the words at this position are the "fish" of "no fish".

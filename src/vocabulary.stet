@@ -9,6 +9,13 @@ pub type Choice = dish(Dish) | no_dish_yet | reply(Reply)
 // cell.
 pub data Vocabulary { in_replies: Phrasebook<Choice>, in_meals: Phrasebook<Choice> }
 
+// Which of those cells is being read.
+pub type Kind = replies | meals
+
+pub fn Vocabulary.choices_for(self, kind: Kind) -> read Phrasebook<Choice> {
+  if kind == :replies { @in_replies } else { @in_meals }
+}
+
 const accepting = "attending, coming, accept, accepts, accepted, confirmed, will attend, can come, "
   + "can attend, can make it, will be there, accepts with pleasure, accept with pleasure"
 
@@ -30,6 +37,10 @@ pub fn has_cancellation(phrase: [Word]) -> Bool { cancellations.occurs_in(phrase
 const refusals = words.phrase_set("{declining}, no, n, no thanks")
 
 pub fn is_refusal(phrase: [Word]) -> Bool { refusals.has(phrase) }
+
+const courtesies = words.phrase_set("please, thanks, thank you, sorry")
+
+pub fn is_courtesy(phrase: [Word]) -> Bool { courtesies.has(phrase) }
 
 pub const without_menu = Vocabulary {
   in_replies: Phrasebook.of([
