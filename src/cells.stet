@@ -5,6 +5,7 @@ import ./diet
 import ./mentions { Directory, Subject }
 import ./notes { Draft, Note }
 import ./owners
+import ./special/colon { words_of }
 import ./statements { Run, Statement }
 import ./vocabulary { Choice, Kind, Reply, Vocabulary, is_courtesy }
 import ./words { Phrasebook, Word }
@@ -57,7 +58,7 @@ pub fn read(text: Str, kind: Kind, vocabulary: Vocabulary, directory: Directory)
   // A cell that's only a reply with a label or a 0 is that reply. In any other, each clause ends as
   // a note, unless it's a courtesy or ends as statements with nothing dietary.
   spec known = vocabulary.choices_for(kind)
-  spec all = words_of(text, kind, known, directory)
+  spec all = join_head_count(text, kind, known, directory)
   claim if sole_reply(all, text, kind, known) is some(reply) {
     result.statements is [only] and only == Statement { choice: :reply(reply) }
   } else {
@@ -68,7 +69,7 @@ pub fn read(text: Str, kind: Kind, vocabulary: Vocabulary, directory: Directory)
   }
 
   choices = vocabulary.choices_for(kind)
-  cell = words_of(text, kind, choices, directory)
+  cell = join_head_count(text, kind, choices, directory)
   if sole_reply(cell, text, kind, choices) is some(reply) {
     return Reading { statements: [Statement { choice: :reply(reply) }], notes: [] }
   }
@@ -112,15 +113,15 @@ pub fn read(text: Str, kind: Kind, vocabulary: Vocabulary, directory: Directory)
 // The 0 in "No (0)" counts those who are coming, and not those who have declined. So it's made a
 // part of the text of "No", which is then read as if it were alone, and is still quoted as written.
 // That isn't so in a cell that accepts or counts other replies, as "Yes (2), No (0)" does.
-fn words_of(
+fn join_head_count(
   text: Str,
   kind: Kind,
   choices: Phrasebook<Choice>,
   directory: Directory,
 ) -> List<Word> {
-  claim words.keeps_all_but_zeros(result, words.split(text))
+  claim words.keeps_all_but_zeros(result, words_of(text))
 
-  written = words.split(text)
+  written = words_of(text)
   (before, after) = words.join_zero(written) else return written
   last = clauses.split(before, directory).last_where(clause => not is_courtesy(clause.of(before)))
     else return written
@@ -162,7 +163,7 @@ fn first_replies(
 fn sole_reply(cell: [Word], text: Str, kind: Kind, choices: Phrasebook<Choice>) -> Reply? {
   if kind == :replies and labeled_reply(cell) is some(reply) { return reply }
   :reply(reply) = try choices.get(cell) else return none
-  if cell == words.split(text)[..] { none } else { reply }
+  if cell == words_of(text)[..] { none } else { reply }
 }
 
 // Reads a cell that's only "Attending: no", "Coming (yes)" or the like.
@@ -193,7 +194,7 @@ pub fn Reading.may_miss_reply(
   directory: Directory,
 ) -> Bool {
   // "Sorry" is only a courtesy if there's something beside it to be sorry for.
-  cell = words.split(text)
+  cell = words_of(text)
   if cell.any(word => word.key == "sorry")
       and @statements.is_empty()
       and not cell.any(word => diet.is_dietary_word_but_no_excuse(word)) {
@@ -206,7 +207,7 @@ pub fn Reading.may_miss_reply(
 // No list of refusals is complete, so every word has to be known to be something else. "Ana no
 // nuts, away" is kept as one note, but only a part of it is dietary.
 fn is_only_dietary(note: Note, directory: Directory) -> Bool {
-  clauses.fragments(words.split(note.request), directory).all(part => {
+  clauses.fragments(words_of(note.request), directory).all(part => {
     if directory.read(part)?.size == part.size or is_courtesy(part) { return true }
     part.any(word => diet.is_dietary_word_or_hint(word)) and has_only_plain_words(part, directory)
   })

@@ -1,6 +1,7 @@
 // The venue's tables, in the order in which they're served.
 import unicode
 import ./sheet { Problem }
+import ./special/colon { words_of }
 import ./words { Word }
 
 pub type Seats = Int where 1 <= it <= 999
@@ -34,7 +35,7 @@ pub fn parse(bytes: [u8]) -> FloorPlan {
   var tables = List<Table>(), positions = Map<Text, Size>()
   for row in file.rows {
     name = row.cell(name_column)
-    key = key_of(words.split(name))
+    key = key_of(words_of(name))
     if key.is_empty() { fail row.problem("the table has no name") }
     if positions.get(key) is some(earlier) {
       fail row.problem("\"{name}\" is already listed, as \"{tables[earlier].name}\"")

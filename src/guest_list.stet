@@ -2,6 +2,7 @@
 import ./diet
 import ./replies
 import ./sheet { Problem }
+import ./special/colon { words_of }
 import ./words { Phrasebook }
 
 // `heading` is kept where the cell would mean less without it, as "nuts" does under "Allergies".
@@ -43,7 +44,7 @@ pub fn parse(bytes: [u8], ignored: [Text], has_plan: Bool = false) -> GuestList 
   var kinds = List<Column>(), unknown_headings = List<Text>(), name_headings = List<Text>()
   var table_headings = List<Text>()
   for heading in file.headings {
-    known = columns.get(words.split(heading))
+    known = columns.get(words_of(heading))
     if ignored.any(each => each.equals_no_case_ascii(heading)) {
       kinds.push(:ignored)
     } else if known == :names {
@@ -107,18 +108,18 @@ const reply_words = words.word_set("""
 // No list of headings is complete, so this goes by the cells too. A "no" under "Vegan?" isn't a
 // reply, and "none" answers too many other questions to be taken for one.
 fn may_hold_replies(file: sheet.Sheet, column: Size) -> Bool {
-  heading = words.split(file.headings[column])
+  heading = words_of(file.headings[column])
   if heading.any(word => reply_words.has(word.key)) { return true }
   not diet.is_heading_about_catering(heading) and file.rows.any(row => {
     cell = row.cell(column)
-    replies.is_only_refusal(cell) and words.key_at(words.split(cell), 0) != "none"
+    replies.is_only_refusal(cell) and words.key_at(words_of(cell), 0) != "none"
   })
 }
 
 const empty_answers =
   words.phrase_set("-, n/a, na, no, none, nil, nothing, no allergies, no restrictions, none known")
 
-fn says_nothing(cell: Str) -> Bool { empty_answers.has(words.split(cell)) }
+fn says_nothing(cell: Str) -> Bool { empty_answers.has(words_of(cell)) }
 
 fn read_entry(row: sheet.Row, headings: [Text], kinds: [Column]) -> Entry {
   var entry = Entry {

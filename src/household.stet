@@ -4,6 +4,7 @@ import ./diet
 import ./groups { Group, Role }
 import ./names { Name, Written }
 import ./segments { Aside, Link, Segment }
+import ./special/colon { words_of }
 import ./titles { Title, Titles }
 import ./words { Count, Word }
 
@@ -68,7 +69,7 @@ type Reader {
 // The stated size is only used to size a group that has no count, as in "the Ortega family", and to
 // tell "Mr and Mrs John and Jane Smith" from "Mr and Mrs Hill and Jane Smith".
 pub fn read(cell: Str, stated_size: Count?, titles: Titles) -> Household {
-  all_words = words.split(cell)
+  all_words = words_of(cell)
   if stated_size == 2 and read_couple(all_words, titles) is some(couple) { return couple }
   household = read_with_ages(segments.split(all_words, titles), all_words, stated_size, titles)
   comma = find_spouse_comma(all_words, household.guests, titles) else return household
@@ -79,7 +80,7 @@ pub fn read(cell: Str, stated_size: Count?, titles: Titles) -> Household {
 // Whether the cell has the name of a person or a family in it. "Sue's guest" and "The Lees" do,
 // although they're for guests who have none.
 pub fn has_name(cell: Str, titles: Titles) -> Bool {
-  all_words = words.split(cell)
+  all_words = words_of(cell)
   reader = Reader { titles, has_capitals: capitalizes_names(all_words), has_bare_ages: false }
   for at, segment in segments.split(all_words, titles) {
     is_note = at > 0 and segment.words.all(word => diet.is_dietary_word_or_hint(word))

@@ -2,6 +2,7 @@
 import ./diet
 import ./household { Guest, Spouse }
 import ./names { Name }
+import ./special/colon { words_of }
 import ./words { Phrasebook, Word }
 
 // A higher rank is more specific.
@@ -63,8 +64,9 @@ fn forms_of(name: Name) -> List<Text> {
 }
 
 fn Directory.add_form(edit self, form: Str, person: Size) {
-  is_shared = @forms.get(words.split(form)) is some(other) and other.people != [person]
-  @forms.put(form, Subject { people: if is_shared { [] } else { [person] }, reach: :named })
+  phrase = words_of(form)
+  is_shared = @forms.get(phrase) is some(other) and other.people != [person]
+  @forms.put(phrase, Subject { people: if is_shared { [] } else { [person] }, reach: :named })
 }
 
 fn Directory.add_groups(edit self, guests: [Guest]) {
@@ -105,7 +107,7 @@ fn Directory.add_group(
   may_be_more: Bool = false,
 ) {
   for form in forms.split(',') {
-    @forms.put(form, Subject {
+    @forms.put(words.split(form), Subject {
       people: if is_clear { copy people } else { [] },
       reach,
       may_be_more,

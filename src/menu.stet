@@ -1,5 +1,6 @@
 // The venue's dishes, and what couples call them.
 import ./sheet { Problem }
+import ./special/colon { words_of }
 import ./words { Phrasebook }
 
 pub data Dish { name: Text, is_for_children: Bool }
@@ -34,11 +35,12 @@ pub fn parse(bytes: [u8]) -> Menu {
 
     dish = Dish { name, is_for_children }
     for spelling in [name] + row.items(file.column("Also called")) {
-      if owners.get(words.split(spelling)) is some(other) and other != name {
+      phrase = words_of(spelling)
+      if owners.get(phrase) is some(other) and other != name {
         fail row.problem("\"{spelling}\" already means {other}")
       }
 
-      owners.put(spelling, name)
+      owners.put(phrase, name)
       spellings.push((spelling, dish))
     }
 

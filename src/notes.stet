@@ -3,6 +3,7 @@ import ./clauses { Span }
 import ./diet
 import ./mentions { Directory }
 import ./owners
+import ./special/colon { words_of }
 import ./statements { Statement }
 import ./vocabulary { Vocabulary }
 import ./words { Word }
@@ -31,7 +32,7 @@ pub fn Note.applies_to(self, person: Int) -> Bool {
 // Whether the couple is asked what the note means. A note can't change a reply, but "Luis can't
 // come" in one shouldn't go unseen.
 pub fn Note.needs_explaining(self, vocabulary: Vocabulary) -> Bool {
-  @is_unread or vocabulary.in_meals.find_all(words.split(@request)).has(:reply(:no))
+  @is_unread or vocabulary.in_meals.find_all(words_of(@request)).has(:reply(:no))
 }
 
 // A note that's still a part of its cell. `owners` is as `owners.find` gives them.
@@ -132,9 +133,9 @@ pub spec fn keep_every_word(found: [Note], cell: [Word]) -> Bool {
 
 // Reads a cell that holds only notes.
 pub fn read(text: Str, directory: Directory) -> List<Note> {
-  claim keep_every_word(result, words.split(text))
+  claim keep_every_word(result, words_of(text))
 
-  cell = words.split(text)
+  cell = words_of(text)
   var drafts = List<Draft>()
   spans = clauses.split(cell, directory)
   for at, clause in spans {

@@ -13,6 +13,7 @@ import ./notes { Note }
 import ./owners
 import ./replies
 import ./seating
+import ./special/colon { words_of }
 import ./statements { Statement }
 import ./titles { Titles }
 import ./vocabulary { Reply, Vocabulary }
@@ -98,7 +99,7 @@ pub fn unpack(
   claim every remark in read.household.remarks { cells.is_noted(remark.words, result.notes) }
   claim every note in read.reply_cell.notes { result.notes.has(note) }
   claim every note in read.meal_cell.notes { result.notes.has(note) }
-  claim every cell in entry.notes { notes.keep_every_word(result.notes, words.split(cell.text)) }
+  claim every cell in entry.notes { notes.keep_every_word(result.notes, words_of(cell.text)) }
   claim if entry.size != "" and result.stated_size is none {
     any note in result.notes { note.is_unread and note.text.contains(entry.size) }
   }
@@ -177,7 +178,7 @@ pub fn unpack(
   // Nobody is seated at a table that their row didn't give them, or after they've declined. Anyone
   // else has the table that it gives them.
   claim if floor is some(known)
-      and seating.understand(words.split(entry.table), known, read.directory) is some(given) {
+      and seating.understand(words_of(entry.table), known, read.directory) is some(given) {
     every at, person in result.people {
       every table: Table {
         (person.table == table) == (person.status != :declined and seating.gives(given, at, table))
@@ -188,7 +189,7 @@ pub fn unpack(
   }
 
   claim if floor is some(known)
-      and seating.understand(words.split(entry.table), known, read.directory) is none {
+      and seating.understand(words_of(entry.table), known, read.directory) is none {
     any note in result.notes {
       note.text.ends_with(entry.table) and note.owners.is_empty() and note.is_unread
     }
@@ -271,7 +272,7 @@ fn remark_note(remark: household.Remark, directory: Directory) -> Note {
 }
 
 fn column_notes(entry: Entry, directory: Directory) -> List<Note> {
-  claim every cell in entry.notes { notes.keep_every_word(result, words.split(cell.text)) }
+  claim every cell in entry.notes { notes.keep_every_word(result, words_of(cell.text)) }
   claim if entry.size != "" and read_size(entry.size) is none {
     any note in result { note.is_unread and note.text.contains(entry.size) }
   }
@@ -297,13 +298,13 @@ fn column_notes(entry: Entry, directory: Directory) -> List<Note> {
 
 // A "yes" under "Vegan?" asks for a diet, and a "no" doesn't. But a "no" under "Nuts" may.
 fn is_heading_meant(cell: guest_list.NoteCell) -> Bool {
-  heading = words.split(cell.heading)
-  is_denied = words.split(cell.text) is [word] and word.key is "no" | "n" | "false" | "none" | "0"
+  heading = words_of(cell.heading)
+  is_denied = words_of(cell.text) is [word] and word.key is "no" | "n" | "false" | "none" | "0"
   not heading.is_empty() and (not is_denied or diet.is_avoided_food_list(heading))
 }
 
 fn read_size(cell: Str) -> Count? {
-  [word] = words.split(cell) else return none
+  [word] = words_of(cell) else return none
   word.count()
 }
 

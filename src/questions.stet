@@ -5,8 +5,8 @@ import ./meals
 import ./menu { Dish, Menu }
 import ./notes { Note }
 import ./party { Party, Person }
+import ./special/colon { words_of }
 import ./vocabulary { Vocabulary }
-import ./words
 
 // A Size is a position in the party, and a Text is the text of a note.
 pub type Question =
@@ -69,7 +69,7 @@ spec fn asks_about_clashes(asked: [Question], note: Note, party: Party, menu: Me
   every at, person in party.people {
     if (note.owners.is_empty() or note.owners.has(at))
         and person.status is :attending(some(dish))
-        and has_any_food(dish, menu, diet.foods_to_avoid(words.split(note.request))) {
+        and has_any_food(dish, menu, diet.foods_to_avoid(words_of(note.request))) {
       asked.has(:clash(at, note.text))
     }
   }
@@ -184,7 +184,7 @@ fn clashes_with(note: Note, party: Party, menu: Menu) -> List<Question> {
   claim asks_about_clashes(result, note, party, menu)
 
   var questions = List<Question>()
-  foods = diet.foods_to_avoid(words.split(note.request))
+  foods = diet.foods_to_avoid(words_of(note.request))
   for at, person in party.people {
     if note.applies_to(at)
         and person.status is :attending(some(dish))
@@ -199,7 +199,7 @@ fn clashes_with(note: Note, party: Party, menu: Menu) -> List<Question> {
 // Whether any of the dish's names has one of the foods in it.
 fn has_any_food(dish: Dish, menu: Menu, foods: [Text]) -> Bool {
   menu.spellings.any(((spelling, spelled)) => {
-    spelled == dish and diet.foods_in_dish(words.split(spelling)).any(food => foods.has(food))
+    spelled == dish and diet.foods_in_dish(words_of(spelling)).any(food => foods.has(food))
   })
 }
 

@@ -3,6 +3,7 @@
 import ./floor_plan { FloorPlan, Table }
 import ./mentions { Directory, Subject }
 import ./notes { Note }
+import ./special/colon { words_of }
 import ./verdicts
 import ./words { Phrasebook, Word }
 
@@ -26,7 +27,7 @@ spec fn is_for(subject: Subject, person: Int) -> Bool {
 // With no plan, nobody has a table.
 pub fn read(text: Str, plan: FloorPlan?, directory: Directory) -> Seating {
   claim result.tables.size == directory.party_size
-  claim if plan is some(known) and understand(words.split(text), known, directory) is some(said) {
+  claim if plan is some(known) and understand(words_of(text), known, directory) is some(said) {
     result.notes.is_empty() and every person, given in result.tables {
       every table: Table { (given == table) == gives(said, person, table) }
     }
@@ -35,7 +36,7 @@ pub fn read(text: Str, plan: FloorPlan?, directory: Directory) -> Seating {
   }
 
   // A cell that isn't understood is kept whole, and flagged.
-  claim if plan is some(known) and understand(words.split(text), known, directory) is none {
+  claim if plan is some(known) and understand(words_of(text), known, directory) is none {
     any note in result.notes {
       note.text.ends_with(text) and note.owners.is_empty() and note.is_unread
     }
@@ -43,7 +44,7 @@ pub fn read(text: Str, plan: FloorPlan?, directory: Directory) -> Seating {
 
   unseated: List<Table?> = List.filled(directory.party_size, none)
   some(known) = plan else return Seating { tables: unseated }
-  said = understand(words.split(text), known, directory) else {
+  said = understand(words_of(text), known, directory) else {
     note = Note { text: "Table: {text}", owners: [], request: text, is_unread: true }
     return Seating { tables: unseated, notes: [note] }
   }

@@ -1,5 +1,6 @@
 // The venue's table of titles.
 import ./sheet
+import ./special/colon { words_of }
 import ./words { Phrasebook }
 
 pub type Kind =
@@ -39,18 +40,19 @@ pub fn parse(bytes: [u8]) -> Titles {
 }
 
 fn add(edit titles: Titles, row: sheet.Row, spelling: Str, title: Title) {
-  if titles.get(words.split(spelling)) is some(other) and other != title {
+  phrase = words_of(spelling)
+  if titles.get(phrase) is some(other) and other != title {
     fail row.problem("\"{spelling}\" already means {other.printed}")
   }
 
-  titles.put(spelling, title)
+  titles.put(phrase, title)
 }
 
 test "finds a title however it's written" {
   titles = parse("Title,Also written,Plural,Kind\nDr,Doctor,Drs\nMrs,,,Wife")
-  expect titles.get(words.split("DOCTOR")) == Title { printed: "Dr", kind: :formal }
-  expect titles.get(words.split("Drs.")) == Title { printed: "Dr", kind: :formal, is_plural: true }
-  expect titles.get(words.split("mrs.")) == Title { printed: "Mrs", kind: :wife }
+  expect titles.get(words_of("DOCTOR")) == Title { printed: "Dr", kind: :formal }
+  expect titles.get(words_of("Drs.")) == Title { printed: "Dr", kind: :formal, is_plural: true }
+  expect titles.get(words_of("mrs.")) == Title { printed: "Mrs", kind: :wife }
 }
 
 expect parse("Title\nDr\nDr.") fails sheet.Problem { message: "row 3: \"Dr.\" already means Dr" }

@@ -1,5 +1,6 @@
 // The phrases that give a reply or order a dish.
 import ./menu { Dish, Menu }
+import ./special/colon { words_of }
 import ./words { Phrasebook, Word }
 
 pub type Reply = yes | no | unsure
@@ -64,8 +65,9 @@ pub fn for_menu(menu: Menu) -> Vocabulary {
   // The plurals go in first, so that a spelling on the menu takes the place of one.
   for ending in ["s", ""] {
     for (spelling, dish) in menu.spellings {
-      known.in_replies.put(spelling + ending, :dish(dish))
-      known.in_meals.put(spelling + ending, :dish(dish))
+      phrase = words_of(spelling + ending)
+      known.in_replies.put(phrase, :dish(dish))
+      known.in_meals.put(phrase, :dish(dish))
     }
   }
 

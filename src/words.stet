@@ -1,6 +1,5 @@
 // Splits a cell into words and marks, and reads the counts and phrases that they spell.
 import unicode
-import ./diet
 
 // `text` is as the couple wrote it, and `key` is the form in which words are compared.
 pub data Word { text: Text, key: Text, follows_space: Bool }
@@ -40,25 +39,9 @@ table mark_key(c: Char) -> Str? {
 
 fn is_in_word(c: Char) -> Bool { not is_gap(c) and mark_key(c) is none }
 
-// The colon in "no: nuts" is a part of the text of "no", and not a mark. So whatever reads the
-// words takes them for "no nuts", and they're still quoted as written.
+// A line break between two lines becomes a semicolon. A hyphen inside a word stays in it. This
+// knows nothing of what words mean, so read a user's text by `words_of` in special/colon.stet.
 pub fn split(cell: Str) -> List<Word> {
-  var words = split_lines(cell), at = 1
-  while at < words.size {
-    is_colon_after_no = words[at].key == ":" and words[at - 1].key == "no"
-    if is_colon_after_no and diet.food_size(words[at + 1..]) is not none {
-      words[at - 1].text = quote(words[at - 1..at + 1])
-      _ = words.remove(at)
-    }
-
-    at += 1
-  }
-
-  words
-}
-
-// A line break between two lines becomes a semicolon. A hyphen inside a word stays in it.
-fn split_lines(cell: Str) -> List<Word> {
   var words = List<Word>()
   for line in cell.split_in(ascii_set("\r\n")) {
     found = split_line(line.char_list())
@@ -115,6 +98,9 @@ pub fn quote(words: [Word]) -> Text {
 
   text
 }
+
+// Makes one word of several. It's read as the first of them alone, and is quoted as all of them.
+pub fn fold(words: [Word]) -> Word { Word { ..words[0], text: quote(words) } }
 
 // Returns the cell on one line, without control characters or runs of spaces.
 pub fn tidy(cell: Str) -> Text { quote(split(cell)) }
@@ -209,15 +195,15 @@ pub fn Phrasebook.new() -> Phrasebook<T> { Phrasebook { children: Map(), meaning
 pub fn Phrasebook.of(entries: [(T, Str)]) -> Phrasebook<T> {
   var book = Phrasebook<T>()
   for (meaning, phrases) in entries {
-    for phrase in phrases.split(',') { book.put(phrase, meaning) }
+    for phrase in phrases.split(',') { book.put(split(phrase), meaning) }
   }
 
   book
 }
 
-pub fn Phrasebook.put(edit self, phrase: Str, take meaning: T) {
+pub fn Phrasebook.put(edit self, phrase: [Word], take meaning: T) {
   var node = 0
-  for word in split(phrase) {
+  for word in phrase {
     for part in word.parts() {
       unused = @children.size + 1
       node = @children.get_or_insert((node, copy part), unused)
@@ -270,4 +256,4 @@ pub fn PhraseSet.size_at_start(self, words: [Word]) -> Size? { @book.match_start
 pub fn PhraseSet.occurs_in(self, words: [Word]) -> Bool { not @book.find_all(words).is_empty() }
 
 // Returns a set of the words in a list that's separated by spaces.
-pub fn word_set(list: Str) -> Set<Text> { Set.of(split_lines(list).map(word => word.key)) }
+pub fn word_set(list: Str) -> Set<Text> { Set.of(split(list).map(word => word.key)) }
