@@ -6,6 +6,7 @@ import ./mentions { Directory, Subject }
 import ./notes { Draft, Note }
 import ./owners
 import ./special/colon { words_of }
+import ./special/forms
 import ./statements { Run, Statement }
 import ./vocabulary { Choice, Kind, Reply, Vocabulary, is_courtesy }
 import ./words { Phrasebook, Word }
@@ -58,8 +59,9 @@ pub fn read(text: Str, kind: Kind, vocabulary: Vocabulary, directory: Directory)
   // A cell that's only a reply with a label or a 0 is that reply. In any other, each clause ends as
   // a note, unless it's a courtesy or ends as statements with nothing dietary.
   spec known = vocabulary.choices_for(kind)
-  spec all = join_head_count(text, kind, known, directory)
-  claim if sole_reply(all, text, kind, known) is some(reply) {
+  spec written = forms.read(text, kind, known, directory)
+  spec all = written.words
+  claim if written.form.sole_reply() is some(reply) {
     result.statements is [only] and only == Statement { choice: :reply(reply) }
   } else {
     every clause in clauses.split(all, directory) {
@@ -69,8 +71,8 @@ pub fn read(text: Str, kind: Kind, vocabulary: Vocabulary, directory: Directory)
   }
 
   choices = vocabulary.choices_for(kind)
-  cell = join_head_count(text, kind, choices, directory)
-  if sole_reply(cell, text, kind, choices) is some(reply) {
+  forms.Cell { words: cell, form } = forms.read(text, kind, choices, directory)
+  if form.sole_reply() is some(reply) {
     return Reading { statements: [Statement { choice: :reply(reply) }], notes: [] }
   }
 
@@ -108,82 +110,6 @@ pub fn read(text: Str, kind: Kind, vocabulary: Vocabulary, directory: Directory)
   }
 
   reading
-}
-
-// The 0 in "No (0)" counts those who are coming, and not those who have declined. So it's made a
-// part of the text of "No", which is then read as if it were alone, and is still quoted as written.
-// That isn't so in a cell that accepts or counts other replies, as "Yes (2), No (0)" does.
-fn join_head_count(
-  text: Str,
-  kind: Kind,
-  choices: Phrasebook<Choice>,
-  directory: Directory,
-) -> List<Word> {
-  claim words.keeps_all_but_zeros(result, words_of(text))
-
-  written = words_of(text)
-  (before, after) = words.join_zero(written) else return written
-  last = clauses.split(before, directory).last_where(clause => not is_courtesy(clause.of(before)))
-    else return written
-  run = first_replies(last.of(before), kind, choices, directory)
-  is_for_all = run.size == last.end - last.start
-    and run.statements is [only]
-    and only.choice is :reply(_)
-    and only.count is none
-    and (only.subject?.people.size else directory.party_size) == directory.party_size
-  if not is_for_all { return written }
-
-  cell = before + after
-  is_tally = clauses.split(cell, directory).any(clause => {
-    first_replies(clause.of(cell), kind, choices, directory).statements.any(statement => {
-      statement.choice is :reply(reply) and (reply == :yes or (statement.count else 0) > 0)
-    })
-  })
-
-  if is_tally { written } else { cell }
-}
-
-// Returns the statements that the clause begins with, whatever follows them.
-fn first_replies(
-  phrase: [Word],
-  kind: Kind,
-  choices: Phrasebook<Choice>,
-  directory: Directory,
-) -> Run {
-  if labeled_reply(phrase) is some(reply) {
-    return Run { statements: [Statement { choice: :reply(reply) }], size: phrase.size }
-  }
-
-  statements.understand(phrase, kind, choices, directory)
-    else statements.read(phrase, choices, directory)
-}
-
-// Reads a cell that's a reply and can't be a note as well. "No response" could be a note, as "no
-// nuts" is, but not once it has a 0 joined to it.
-fn sole_reply(cell: [Word], text: Str, kind: Kind, choices: Phrasebook<Choice>) -> Reply? {
-  if kind == :replies and labeled_reply(cell) is some(reply) { return reply }
-  :reply(reply) = try choices.get(cell) else return none
-  if cell == words_of(text)[..] { none } else { reply }
-}
-
-// Reads a cell that's only "Attending: no", "Coming (yes)" or the like.
-fn labeled_reply(cell: [Word]) -> Reply? {
-  (label, joined) = words.key_at(cell, 0).cut('-')
-  if label is not "attending" | "coming" { return none }
-  at = try cell.find_last_where(word => word.key is not ")" | "!")
-  if joined is some(answer) {
-    return if at == 0 { plain_reply(answer) } else { none }
-  }
-
-  has_only_marks = at > 1 and cell[1..at].all(word => word.key is ":" | "-" | "?" | "(")
-  if has_only_marks { plain_reply(cell[at].key) } else { none }
-}
-
-table plain_reply(key: Str) -> Reply? {
-  "yes"   => :yes
-  "no"    => :no
-  "maybe" => :unsure
-  else    => none
 }
 
 // Whether the cell of replies that gave this reading may hold a reply that it missed.

@@ -137,48 +137,6 @@ pub fn Word.is_plain_number(self) -> Bool {
   number_words.has(@key) or (@count() is not none and @key.parse_digits(10) is not none)
 }
 
-// Finds the first 0 that doesn't count what follows it, as the one in "0 fish" does. Makes it and
-// its marks a part of the text of the word before. Returns the words up to that one, and the rest.
-pub fn join_zero(cell: [Word]) -> (List<Word>, [Word])? {
-  claim if result is some((before, after)) { keeps_all_but_zeros(before + after, cell) }
-
-  for at, word in cell {
-    if not word.key.ends_with("-0") and (at == 0 or word.count() != 0) { continue }
-    var end = at + 1
-    while end < cell.size and is_after_zero(cell[end]) { end += 1 }
-    is_closed = end > at + 1
-      or word.text.ends_with(".")
-      or key_at(cell, end) is "" | "," | ";" | "-" | ":" | "(" | "and"
-    if not is_closed { continue }
-
-    last = cell[..at + 1].find_last_where(each => not is_part_of_zero(each)) else 0
-    joined = Word {
-      ..cell[last],
-      text: quote(cell[last..end]),
-      key: cell[last].key.trim_suffix("-0"),
-    }
-
-    return (cell[..last] + [joined], cell[end..])
-  }
-
-  none
-}
-
-// Whether each word of the cell is still there to be read and quoted, unless it's a 0 or a mark.
-pub spec fn keeps_all_but_zeros(kept: [Word], cell: [Word]) -> Bool {
-  every word in cell {
-    is_part_of_zero(word) or is_after_zero(word) or any each in kept {
-      each == word or (each.key == word.key.trim_suffix("-0") and each.text.contains(word.text))
-    }
-  }
-}
-
-fn is_after_zero(word: Word) -> Bool { word.key is ")" | "." | "!" }
-
-fn is_part_of_zero(word: Word) -> Bool {
-  word.count() == 0 or word.key is "(" | "-" | ":" | "," | ";" | "/" | "x" | "×"
-}
-
 // Phrases of one or more words, each with a meaning. They're kept as a tree of numbered nodes, so
 // that a search stops at the first word that no phrase continues with. The root is 0.
 pub type Phrasebook<T: Copy> { children: Map<(Int, Text), Int>, meanings: Map<Int, T> }
