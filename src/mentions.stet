@@ -12,7 +12,7 @@ pub table Reach | rank: Int {
   named         | 2
 }
 
-// `people` holds positions in the party. It's empty for words that could mean several of them.
+// `people` holds positions in the party.
 // `may_be_food` says that one of the names spells a food, as in "lamb" and "Hazel nut".
 // `may_be_more` says that a plural found just one person, as "the kids" may.
 pub data Subject {
@@ -32,8 +32,13 @@ pub fn Subject.owners(self) -> List<Size>? {
 // A subject, and the number of words that spelled it.
 pub data Mention { subject: Subject, size: Size }
 
+// What a name or a word for a group means in one party.
+type Meaning =
+  | clear(Subject)
+  | unclear  // it could mean several of the guests, or fits none
+
 // `titles` has the keys of the party's titles, whose periods don't end a sentence.
-pub type Directory { pub readonly party_size: Size, forms: Phrasebook<Subject>, titles: Set<Text> }
+pub type Directory { pub readonly party_size: Size, forms: Phrasebook<Meaning>, titles: Set<Text> }
 
 // Each guest can also be called by their label, such as "Child 2 with Ana Ortega".
 pub fn Directory.new(guests: [Guest], labels: [Text]) -> Directory {
@@ -65,8 +70,13 @@ fn forms_of(name: Name) -> List<Text> {
 
 fn Directory.add_form(edit self, form: Str, person: Size) {
   phrase = words_of(form)
-  is_shared = @forms.get(phrase) is some(other) and other.people != [person]
-  @forms.put(phrase, Subject { people: if is_shared { [] } else { [person] }, reach: :named })
+  own = Meaning.clear(Subject { people: [person], reach: :named })
+  is_shared = @forms.get(phrase) is some(other) and not other.is_only(person)
+  @forms.put(phrase, if is_shared { :unclear } else { own })
+}
+
+fn Meaning.is_only(self, person: Size) -> Bool {
+  self is :clear(subject) and subject.people == [person]
 }
 
 fn Directory.add_groups(edit self, guests: [Guest]) {
@@ -106,13 +116,13 @@ fn Directory.add_group(
   is_clear: Bool,
   may_be_more: Bool = false,
 ) {
-  for form in forms.split(',') {
-    @forms.put(words.split(form), Subject {
-      people: if is_clear { copy people } else { [] },
-      reach,
-      may_be_more,
-    })
+  meaning: Meaning = if is_clear and not people.is_empty() {
+    :clear(Subject { people, reach, may_be_more })
+  } else {
+    :unclear
   }
+
+  for form in forms.split(',') { @forms.put(words.split(form), meaning) }
 }
 
 fn positions(guests: [Guest], is_wanted: fn(Guest) -> Bool) -> List<Size> {
@@ -170,9 +180,9 @@ fn Directory.read_next(self, phrase: [Word]) -> Mention? {
 fn Directory.read_one(self, phrase: [Word]) -> Mention? {
   start = if words.key_at(phrase, 0) is "the" | "his" | "her" | "their" | "our" { 1 } else { 0 }
   found = try @forms.match_start(phrase[start..])
-  if found.meaning.people.is_empty() { return none }
+  :clear(subject) = found.meaning else return none
   may_be_food = diet.food_size(phrase[start..]) is some(size) and size >= found.size
-  Mention { subject: Subject { ..found.meaning, may_be_food }, size: start + found.size }
+  Mention { subject: Subject { ..subject, may_be_food }, size: start + found.size }
 }
 
 // Whether the words begin with a way to refer to someone, even an ambiguous one.
