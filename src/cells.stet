@@ -181,7 +181,7 @@ fn Reader.add(edit self, spans: [Span]) -> Int {
     and found.statements[0].count is none
 
   // The fish may be something to avoid in "Ana no nuts, fish" and in "no nuts, fish for Ana".
-  follows_ownerless_note = @drafts.last() is some(draft) and draft.owners is none
+  follows_ownerless_note = @drafts.last() is some(draft) and draft.owners == :not_stated
   may_continue_note = run is none
     or (is_uncounted_dish and (run?.statements[0].subject is none or follows_ownerless_note))
   if @is_in_note
@@ -243,24 +243,9 @@ fn Reader.add_run(edit self, span: Span, run: Run) {
   @drafts.push(Draft {
     span,
     request_start,
-    owners: @owners_of(run, @cell[request_start..span.end]),
+    owners: owners.find(@cell[request_start..span.end], :after_choices(run.statements), @directory),
     diet_orders: run.statements.filter(statement => statement.is_by_diet),
   })
-}
-
-fn Reader.owners_of(self, run: Run, request: [Word]) -> List<Size>? {
-  if not owners.is_about_nobody_else(request, @directory) {
-    // The order itself may be dietary, and be for someone other than the request's owner.
-    return if @directory.party_size == 1 { owners.find(request, @directory) } else { none }
-  }
-
-  [statement] = run.statements else return none
-  if statement.subject is some(subject) {
-    return if @directory.party_size == 1 { subject.people } else { subject.owners() }
-  }
-
-  is_for_all = (statement.count else 1) == @directory.party_size
-  if is_for_all { @directory.everyone().people } else { none }
 }
 
 // After "yes, except Luis", Luis can't be counted as coming.

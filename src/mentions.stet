@@ -22,13 +22,6 @@ pub data Subject {
   may_be_more: Bool = false,
 }
 
-// Returns the owners of a note that's said of this subject, or none if the words may not be people
-// at all. They're empty if some of the people who are meant may not have been found.
-pub fn Subject.owners(self) -> List<Size>? {
-  if @may_be_food { return none }
-  if @may_be_more { [] } else { @people }
-}
-
 // A subject, and the number of words that spelled it.
 pub data Mention { subject: Subject, size: Size }
 

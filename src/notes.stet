@@ -2,7 +2,7 @@
 import ./clauses { Span }
 import ./diet
 import ./mentions { Directory }
-import ./owners
+import ./owners { Owners }
 import ./special/colon { words_of }
 import ./statements { Statement }
 import ./vocabulary { Vocabulary }
@@ -35,22 +35,26 @@ pub fn Note.needs_explaining(self, vocabulary: Vocabulary) -> Bool {
   @is_unread or vocabulary.in_meals.find_all(words_of(@request)).has(:reply(:no))
 }
 
-// A note that's still a part of its cell. `owners` is as `owners.find` gives them.
+// A note that's still a part of its cell.
 pub data Draft {
   span: Span,
   request_start: Size,
-  owners: List<Size>?,
+  owners: Owners,
   diet_orders: List<Statement> = [],
 }
 
 pub fn Draft.new(cell: [Word], span: Span, directory: Directory) -> Draft {
-  Draft { span, request_start: span.start, owners: owners.find(span.of(cell), directory) }
+  Draft {
+    span,
+    request_start: span.start,
+    owners: owners.find(span.of(cell), :by_itself, directory),
+  }
 }
 
 pub fn Draft.note(self, cell: [Word]) -> Note {
   Note {
     text: words.quote(@span.of(cell)),
-    owners: @owners else [],
+    owners: @owners.positions(),
     request: words.quote(cell[@request_start..@span.end]),
     diet_orders: @diet_orders,
   }
@@ -62,17 +66,16 @@ pub fn Draft.end_list(edit self, cell: [Word], clause: Span, directory: Director
   claim @span.start == old @span.start
   claim @span.end == if result { clause.end } else { old @span.end }
 
-  if directory.party_size == 1
-      or clause.start > @span.end + 1
+  if clause.start > @span.end + 1
       or not may_be_last_name(clause.of(cell), words.key_at(cell, @span.end) == ",", directory)
-      or owners.cut_last_names(@span.of(cell), directory) is none {
+      or not owners.ends_in_open_list(@span.of(cell), directory) {
     return false
   }
 
   // "Vegetarian: Ana" may have been an order, but Luis hasn't ordered by it.
   if @request_start == @span.end { @request_start = @span.start }
   @span.end = clause.end
-  @owners = none
+  @owners = :not_stated
   true
 }
 
@@ -89,7 +92,7 @@ fn may_be_last_name(phrase: [Word], follows_comma: Bool, directory: Directory) -
     and name[0].count() is none
     and not diet.is_dietary(name)
     and not name.any(word => diet.is_dietary_word_or_hint(word))
-    and owners.find(phrase, directory) is none
+    and not owners.tells_guests_apart(phrase, directory)
 }
 
 // Adds the next clause to this note if it makes no sense by itself, as "eggs" doesn't after "Ana no
@@ -105,8 +108,7 @@ pub fn Draft.absorb(edit self, cell: [Word], clause: Span, directory: Directory)
   // "Allergies: Ana nuts, Vic eggs".
   may_end_list = (follows_food and diet.is_avoided_food(phrase[0]))
     or (diet.starts_with_heading(@span.of(cell)) and phrase.any(word => diet.is_avoided_food(word)))
-  names_owner = directory.party_size > 1 and owners.find(phrase, directory) is not none
-  if (names_owner and not may_end_list)
+  if (owners.tells_guests_apart(phrase, directory) and not may_end_list)
       or phrase[0].count() is not none
       or diet.is_dietary(phrase) {
     return false
@@ -117,9 +119,7 @@ pub fn Draft.absorb(edit self, cell: [Word], clause: Span, directory: Directory)
     directory.read(phrase) is some(mention) and diet.food_size(phrase[mention.size..]) is not none
   continues_list = follows_food and diet.is_avoided_food_list(phrase) and not may_change_owner
   @span.end = clause.end
-  if not continues_list {
-    @owners = if directory.party_size == 1 { Draft(cell, @span, directory).owners } else { none }
-  }
+  if not continues_list { @owners = owners.find(@span.of(cell), :run_on, directory) }
 
   true
 }

@@ -3,8 +3,31 @@
 import ./diet
 import ./groups
 import ./mentions { Directory, Subject }
+import ./statements { Statement }
 import ./vocabulary
 import ./words { Word }
+
+// Only `known` keeps a note from being flagged on the party. The others differ in what they let the
+// words beside the note mean: "kids no nuts" is complete as it stands, and "no nuts" may run on.
+pub type Owners =
+  | known(List<Size>)  // their positions in the party
+  | not_all_found      // it says who, but may mean more people than were found
+  | not_stated         // it doesn't say who, in any form that's accepted
+
+// Returns the positions of the owners, of whom a flagged note has none.
+pub fn Owners.positions(self) -> List<Size> {
+  match self {
+    :known(people) => people
+    :not_all_found | :not_stated => []
+  }
+}
+
+// Where a note stands in its cell.
+pub type Place =
+  | by_itself
+  | run_on                      // it's several clauses, which may be about different people
+  | after_name(Size)            // in brackets after this guest's name
+  | after_choices([Statement])  // in the same clause as these replies or orders
 
 const verbs = words.word_set(
   "is isnt are has have needs requires wants eats avoids cant cannot doesnt dont does"
@@ -16,50 +39,113 @@ const distractions = words.word_set("""
   ditto likewise neither either ?
   """)
 
-// Returns the positions of the note's owners, or none if it isn't clear who they are. They're empty
-// if it says who, but may mean more people than were found.
-pub fn find(note: [Word], directory: Directory) -> List<Size>? {
-  if directory.party_size == 1 and groups.nouns.find_all(note).is_empty() { return [0] }
-  leading_owners(note, directory) else trailing_owners(note, directory)
+pub fn find(note: [Word], place: Place, directory: Directory) -> Owners {
+  if has_one_guest(directory) {
+    owners_in_party_of_one(note, place, directory)
+  } else {
+    owners_among_several(note, place, directory)
+  }
+}
+
+// In a party of one, a name can't tell one guest from another.
+fn has_one_guest(directory: Directory) -> Bool { directory.party_size == 1 }
+
+// Whether the words say which of several guests they're about.
+pub fn tells_guests_apart(phrase: [Word], directory: Directory) -> Bool {
+  not has_one_guest(directory) and named_owners(phrase, directory) != :not_stated
+}
+
+// Whether the words end in a list of names, to which another guest's could be added.
+pub fn ends_in_open_list(phrase: [Word], directory: Directory) -> Bool {
+  not has_one_guest(directory) and cut_last_names(phrase, directory) is not none
+}
+
+fn owners_among_several(note: [Word], place: Place, directory: Directory) -> Owners {
+  match place {
+    :by_itself => named_owners(note, directory)
+    :run_on => :not_stated
+    :after_name(guest) if is_only_about(guest, note, directory) => :known([guest])
+    :after_name(_) => :not_stated
+
+    // The order itself may be dietary, and be for someone other than the note's owner.
+    :after_choices(said) => {
+      if is_about_nobody_else(note, directory) and chooser(said, directory) is some(subject) {
+        owners_from(subject)
+      } else {
+        :not_stated
+      }
+    }
+  }
+}
+
+// The only guest owns any note, unless it may speak of someone who isn't listed.
+fn owners_in_party_of_one(note: [Word], place: Place, directory: Directory) -> Owners {
+  guest = Owners.known([0])
+  if place is :after_choices(said) and is_about_nobody_else(note, directory) {
+    return if chooser(said, directory) is none { :not_stated } else { guest }
+  }
+
+  if groups.nouns.find_all(note).is_empty() { return guest }
+  named = named_owners(note, directory)
+  if place is :after_name(_) and named == :not_all_found { guest } else { named }
+}
+
+// Returns whom the replies or orders are for, if there's just one and that's clear.
+fn chooser(said: [Statement], directory: Directory) -> Subject? {
+  [statement] = said else return none
+  if statement.subject is some(subject) { return subject }
+  if (statement.count else 1) == directory.party_size { directory.everyone() } else { none }
+}
+
+// Returns the owners of a note that's said of this subject. A food may be no person at all.
+fn owners_from(subject: Subject) -> Owners {
+  if subject.may_be_food { return :not_stated }
+  if subject.may_be_more or subject.people.is_empty() { return :not_all_found }
+  :known(subject.people)
+}
+
+fn named_owners(note: [Word], directory: Directory) -> Owners {
+  leading = leading_owners(note, directory)
+  if leading == :not_stated { trailing_owners(note, directory) } else { leading }
 }
 
 // Reads "Ana no nuts", "Ana: kiwi" or "the kids are vegan".
-fn leading_owners(note: [Word], directory: Directory) -> List<Size>? {
-  mention = try directory.read(note)
+fn leading_owners(note: [Word], directory: Directory) -> Owners {
+  mention = directory.read(note) else return :not_stated
   rest = note[mention.size..]
-  first = try rest.first()
+  first = rest.first() else return :not_stated
 
   // "Olive allergy" needn't be about Olive.
-  if diet.is_reaction(first) { return none }
+  if diet.is_reaction(first) { return :not_stated }
   is_about_them = first.key is ":" | "-" | "(" | ","
     or verbs.has(first.key)
     or diet.starts_note_or_avoided_food(rest)
   if is_about_them and is_about_nobody_else(rest, directory) {
-    mention.subject.owners()
+    owners_from(mention.subject)
   } else {
-    none
+    :not_stated
   }
 }
 
 // Reads "no nuts for Ana" or "vegan (Luis)".
-fn trailing_owners(note: [Word], directory: Directory) -> List<Size>? {
+fn trailing_owners(note: [Word], directory: Directory) -> Owners {
   end = if words.key_at(note, note.size - 1) == ")" { note.size - 1 } else { note.size }
-  (said, subject) = try cut_last_names(note[..end], directory)
+  (said, subject) = cut_last_names(note[..end], directory) else return :not_stated
   if said.any(word => word.key is "not" | "but") or vocabulary.has_cancellation(said) {
-    return none
+    return :not_stated
   }
 
-  if is_about_nobody_else(said, directory) { subject.owners() } else { none }
+  if is_about_nobody_else(said, directory) { owners_from(subject) } else { :not_stated }
 }
 
 // If the words end in names after "for" or a mark, returns the words before that, and who is named.
-pub fn cut_last_names(phrase: [Word], directory: Directory) -> ([Word], Subject)? {
+fn cut_last_names(phrase: [Word], directory: Directory) -> ([Word], Subject)? {
   mark = try phrase.find_last_where(word => word.key is "for" | ":" | "-" | "(")
   mention = try directory.read(phrase[mark + 1..])
   if mark + 1 + mention.size == phrase.size { (phrase[..mark], mention.subject) } else { none }
 }
 
-pub fn is_about_nobody_else(phrase: [Word], directory: Directory) -> Bool {
+fn is_about_nobody_else(phrase: [Word], directory: Directory) -> Bool {
   for at, word in phrase {
     rest = phrase[at..]
     if starts_with_someone(rest, directory) { return false }
@@ -79,8 +165,7 @@ pub fn is_about_nobody_else(phrase: [Word], directory: Directory) -> Bool {
 }
 
 // Whether a note in brackets after this guest's name is theirs, as it isn't in "Sue (both vegan)".
-pub fn is_for_name_before(note: [Word], guest: Size, directory: Directory) -> Bool {
-  if directory.party_size == 1 { return find(note, directory) is not none }
+fn is_only_about(guest: Size, note: [Word], directory: Directory) -> Bool {
   mention = directory.read(note)
   if mention?.subject.may_be_more == true { return false }
   start = if mention is some(found) and found.subject.people == [guest] { found.size } else { 0 }

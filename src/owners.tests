@@ -1,7 +1,7 @@
 import ./samples
 
-fn owners_of(note: Str, names: Str = "Ana, Luis and Olive Ortega and guest") -> List<Size>? {
-  find(words.split(note), samples.directory_of(names))
+fn owners_of(note: Str, names: Str = "Ana, Luis and Olive Ortega and guest") -> Owners {
+  find(words.split(note), :by_itself, samples.directory_of(names))
 }
 
 test "a note that begins or ends with its owners is theirs" {
@@ -18,10 +18,10 @@ test "a note that begins or ends with its owners is theirs" {
       "no nuts for Ana",
       "Vegan (Ana)",
     )
-  ) == [0]
-  expect owners_of("Luis & Ana are vegan") == [1, 0]
-  expect owners_of("guest nut allergy") == [3]
-  expect owners_of("everyone halal") == [0, 1, 2, 3]
+  ) == :known([0])
+  expect owners_of("Luis & Ana are vegan") == :known([1, 0])
+  expect owners_of("guest nut allergy") == :known([3])
+  expect owners_of("everyone halal") == :known([0, 1, 2, 3])
 }
 
 test "a note that may be someone else's has no clear owner" {
@@ -46,16 +46,28 @@ test "a note that may be someone else's has no clear owner" {
       "no nuts for Ana or Luis",
       "no nuts for Ana's guest",
     )
-  ) is none
+  ) == :not_stated
 }
 
 test "a lone guest owns a note unless it speaks of someone else" {
-  expect owners_of("Kumquats", "Sue Hill") == [0]
-  expect owners_of("her husband is vegan", "Sue Hill") is none
-  expect owners_of("vegan", "") is none
+  expect owners_of("Kumquats", "Sue Hill") == :known([0])
+  expect owners_of("her husband is vegan", "Sue Hill") == :not_stated
+  expect owners_of("vegan", "") == :not_stated
 }
 
 test "a name that's only like a food, or is part of a longer one, makes an owner" {
-  expect owners_of(each("Hazel no nuts", "Hazel: nut allergy"), "Hazel and Tom Hill") == [0]
-  expect owners_of(each("Sue Lamb no nuts", "Mrs Lamb no nuts"), "Mrs Sue Lamb, Tom Hill") == [0]
+  expect owners_of(each("Hazel no nuts", "Hazel: nut allergy"), "Hazel and Tom Hill") == :known([0])
+  expect owners_of(each("Sue Lamb no nuts", "Mrs Lamb no nuts"), "Mrs Sue Lamb, Tom Hill")
+    == :known([0])
+}
+
+test "a note about the kids says who, but may mean more than the only one that's known" {
+  expect owners_of("kids no nuts", "Sue and Mia Hill and baby Leo") == :not_all_found
+  expect owners_of("kids no nuts", "Sue Hill and 2 kids") == :known([1, 2])
+}
+
+test "a note that runs on has an owner only in a party of one" {
+  note = words.split("Sue no nuts, kumquats")
+  expect find(note, :run_on, samples.directory_of("Sue Hill")) == :known([0])
+  expect find(note, :run_on, samples.directory_of("Sue and Tom Hill")) == :not_stated
 }

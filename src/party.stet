@@ -264,11 +264,8 @@ fn remark_note(remark: household.Remark, directory: Directory) -> Note {
   claim every word in remark.words { result.text.contains(word.text) }
 
   text = words.quote(remark.words)
-  if remark.guest is some(guest) and owners.is_for_name_before(remark.words, guest, directory) {
-    Note(text, [guest])
-  } else {
-    Note(text)
-  }
+  guest = remark.guest else return Note(text)
+  Note(text, owners.find(remark.words, :after_name(guest), directory).positions())
 }
 
 fn column_notes(entry: Entry, directory: Directory) -> List<Note> {
