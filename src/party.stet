@@ -113,19 +113,11 @@ pub fn unpack(
   claim if entry.replies is some(text)
       and (read.reply_cell.notes.any(note => note.is_unread)
         or read.reply_cell.may_miss_reply(text, vocabulary, read.directory)) {
-    every at, person in result.people {
+    judgment == :not_understood and every at, person in result.people {
       if person.is_attending() {
         replies.may_accept(read.reply_cell.statements, at)
-          and replies.assign(
-            read.reply_cell.statements,
-            read.directory.everyone(),
-            :not_understood,
-          ).replies[at] == :yes
-          and replies.assign(
-            read.statements(),
-            read.directory.everyone(),
-            :not_understood,
-          ).replies[at] == :yes
+          and by_reply_cell.replies[at] == :yes
+          and by_both_cells.replies[at] == :yes
       }
     }
   }
@@ -199,25 +191,7 @@ pub fn unpack(
   guests = row.household.guests
   said = row.statements()
   judged = replies.judge(entry.replies, row.reply_cell, vocabulary, row.directory)
-  var by_reply = replies.assign(row.reply_cell.statements, row.directory.everyone(), judged)
-  by_reply.heed_refusal(row.reply_cell.statements)
-  var attendance = replies.assign(said, row.directory.everyone(), judged)
-  attendance.keep_refusals(by_reply, row.reply_cell.statements)
-
-  // A yes by name in the cell of replies stands, unless it goes against a refusal for everyone.
-  prove every at in 0..guests.size {
-    if replies.is_own_reply(row.reply_cell.statements, :yes, at) {
-      by_reply.replies[at] == :yes or by_reply_cell.defies_refusal(row.reply_cell.statements)
-    }
-  }
-
-  // The "confirmed" in "2 fish, confirmed" may be older than a refusal that we couldn't read.
-  if judged == :not_understood { attendance.limit_to(by_reply) }
-  attendance.heed_refusal(said)
-  prove if not guests.is_empty() and replies.is_refused_for_all(said, guests.size) {
-    any at in 0..guests.size { attendance.replies[at] != :yes }
-  }
-
+  attendance = replies.decide(row.reply_cell.statements, said, row.directory.everyone(), judged)
   plan =
     meals.assign(said, List.filled_by(guests.size, at => diner(guests[at], attendance.replies[at])))
   seats = seating.read(entry.table, floor, row.directory)

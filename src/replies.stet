@@ -71,7 +71,46 @@ pub spec fn is_refused_for_all(said: [Statement], party_size: Int) -> Bool {
   every person in 0..party_size { is_refused_for(said, person, party_size) }
 }
 
-// `everyone` is the whole party.
+// `in_reply` is what the cell of replies says, and `said` is that and what the cell of meals says.
+// `everyone` is the whole party. The cell of meals may add to the reply, but can't overrule it, so
+// each correction here only turns a yes into awaiting a reply.
+pub fn decide(
+  in_reply: [Statement],
+  said: [Statement],
+  everyone: Subject,
+  cell: ReplyCell,
+) -> Attendance {
+  // This is what the reply would give with no cell of meals. It's corrected first, so that a yes
+  // which it contradicts can't vouch for anyone below.
+  var by_reply = assign(in_reply, everyone, cell)
+  by_reply.heed_refusal(in_reply)
+
+  // A yes by name in the cell of replies stands, unless it goes against a refusal for everyone.
+  prove every at in 0..everyone.people.size {
+    if everyone.reach == :everyone and is_own_reply(in_reply, :yes, at) {
+      by_reply.replies[at] == :yes or assign(in_reply, everyone, cell).defies_refusal(in_reply)
+    }
+  }
+
+  // This comes before `limit_to`, which would hold back the same people without passing on that
+  // the reply contradicts itself.
+  var attendance = assign(said, everyone, cell)
+  attendance.keep_refusals(by_reply, in_reply)
+
+  // The "confirmed" in "2 fish, confirmed" may be older than a refusal that we couldn't read.
+  if cell == :not_understood { attendance.limit_to(by_reply) }
+
+  // This comes last, since it holds back everyone, and is only needed if they're all still
+  // attending. Any earlier, "Tom confirmed" among the meals would unseat Sue after "no, Sue only".
+  attendance.heed_refusal(said)
+  prove if not everyone.people.is_empty() and is_refused_for_all(said, everyone.people.size) {
+    any at in 0..everyone.people.size { attendance.replies[at] != :yes }
+  }
+
+  attendance
+}
+
+// Gives each person the reply that the statements come to, whichever cell they're from.
 pub fn assign(said: [Statement], everyone: Subject, cell: ReplyCell) -> Attendance {
   claim result.replies.size == everyone.people.size
 
@@ -128,7 +167,7 @@ pub fn assign(said: [Statement], everyone: Subject, cell: ReplyCell) -> Attendan
 }
 
 // Leaves anyone awaiting a reply who isn't attending by the other account too.
-pub fn Attendance.limit_to(edit self, other: Attendance) {
+fn Attendance.limit_to(edit self, other: Attendance) {
   require other.replies.size == @replies.size
   claim @replies.size == (old @replies).size
   claim every person, reply in old @replies {
@@ -143,7 +182,7 @@ pub fn Attendance.limit_to(edit self, other: Attendance) {
 
 // Leaves anyone awaiting a reply whom only the cell of meals has seated, against a refusal.
 // `by_reply` is what came of the statements `in_reply`, which are those in the cell of replies.
-pub fn Attendance.keep_refusals(edit self, by_reply: Attendance, in_reply: [Statement]) {
+fn Attendance.keep_refusals(edit self, by_reply: Attendance, in_reply: [Statement]) {
   require by_reply.replies.size == @replies.size
   claim @replies.size == (old @replies).size
   claim every person, reply in old @replies {
@@ -173,7 +212,7 @@ pub spec fn Attendance.defies_refusal(self, said: [Statement]) -> Bool {
 
 // Names outrank "cancelled" in "Sue and Tom yes, cancelled", but that would leave it refusing for
 // nobody. So it's a contradiction, as "yes, cancelled" is.
-pub fn Attendance.heed_refusal(edit self, said: [Statement]) {
+fn Attendance.heed_refusal(edit self, said: [Statement]) {
   claim @replies.size == (old @replies).size
   claim every person, reply in old @replies {
     @replies[person] == if (old self).defies_refusal(said) { :unsure } else { reply }

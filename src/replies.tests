@@ -6,7 +6,10 @@ fn shown(reply_cell: Str?, meal_cell: Str = "") -> Text {
   phrases = samples.sample_vocabulary()
   reading = cells.read(reply_cell else "", :replies, phrases, directory)
   said = reading.statements + cells.read(meal_cell, :meals, phrases, directory).statements
-  attendance = assign(said, directory.everyone(), judge(reply_cell, reading, phrases, directory))
+  described(assign(said, directory.everyone(), judge(reply_cell, reading, phrases, directory)))
+}
+
+fn described(attendance: Attendance) -> Text {
   attendance.replies.map(reply => "{reply}").join(" ")
     + if attendance.is_unclear { "?" } else { "" }
 }
@@ -96,4 +99,25 @@ test "a cancellation that isn't fully understood puts those whom it names in dou
   phrase = each("not coming", "cancelled", "dropped out")
   expect shown("yes (Luis {phrase})") == "yes unsure yes yes"
   expect shown("yes, sadly Luis, now {phrase} - kids") == "yes unsure unsure unsure"
+}
+
+// Shows what's decided for Sue and Tom from both cells, in the same way.
+fn decided(reply_cell: Str, meal_cell: Str) -> Text {
+  directory = samples.directory_of("Sue and Tom Hill")
+  phrases = samples.sample_vocabulary()
+  reading = cells.read(reply_cell, :replies, phrases, directory)
+  said = reading.statements + cells.read(meal_cell, :meals, phrases, directory).statements
+  cell = judge(reply_cell, reading, phrases, directory)
+  described(decide(reading.statements, said, directory.everyone(), cell))
+}
+
+test "the corrections for the cell of meals are made in an order that matters" {
+  // Sue's yes was contradicted, so it doesn't stand just because Tom's is now in doubt too.
+  expect decided("Sue and Tom yes, cancelled", "Tom not coming") == "unsure unsure?"
+
+  // The contradiction is still reported, although "away" would have held them back.
+  expect decided("Sue and Tom yes, cancelled, away", "") == "unsure unsure?"
+
+  // Tom's yes is taken back before the refusal could count against Sue.
+  expect decided("no, Sue only", "Tom confirmed") == "yes unsure"
 }
