@@ -2,6 +2,7 @@
 import unicode
 import ./diet
 import ./groups { Group, Role }
+import ./name_finder { NameFinder }
 import ./names { Name, Written }
 import ./segments { Aside, Link, Segment }
 import ./special/colon { words_of }
@@ -53,8 +54,7 @@ data Seat {
 // that the 7 in "Olivia (7)" is an age. `family_end` is the number of seats that there will be when
 // a counted family is full, once its members have gone on to another group. `spouses` is by seat.
 type Reader {
-  titles: read Titles,
-  has_capitals: Bool,
+  finder: NameFinder,
   has_bare_ages: Bool,
   seats: List<Seat> = [],
   remarks: List<Remark> = [],
@@ -75,65 +75,6 @@ pub fn read(cell: Str, stated_size: Count?, titles: Titles) -> Household {
   comma = find_spouse_comma(all_words, household.guests, titles) else return household
   joined = all_words[..comma] + all_words[comma + 1..]
   read_with_ages(segments.split(joined, titles), all_words, stated_size, titles)
-}
-
-// Whether the cell has the name of a person or a family in it. "Sue's guest" and "The Lees" do,
-// although they're for guests who have none.
-pub fn has_name(cell: Str, titles: Titles) -> Bool {
-  all_words = words_of(cell)
-  reader = Reader { titles, has_capitals: capitalizes_names(all_words), has_bare_ages: false }
-  for at, segment in segments.split(all_words, titles) {
-    is_note = at > 0 and segment.words.all(word => diet.is_dietary_word_or_hint(word))
-    if not is_note and reader.holds_name(before_note(segment.words)) { return true }
-    for aside in segment.asides {
-      if reader.names_in(aside.words) is not none and reader.holds_name(aside.words) { return true }
-    }
-  }
-
-  false
-}
-
-const never_names =
-  words.word_set("an anonymous bride for groom her his my name none not of our the their")
-
-// Whether any of the words could be a name, and isn't a title or a way to describe someone.
-fn Reader.holds_name(self, written: [Word]) -> Bool {
-  phrase = written.map(word => if word.is_possessive() {
-    Word { ..word, key: word.key.trim_suffix("s") }
-  } else {
-    word
-  })
-
-  has_capitals = @has_capitals and groups.read(written)?.role != :relative
-  var at = 0, follows_title = false
-  while at < phrase.size and not groups.is_placeholder(phrase[at..]) {
-    word = phrase[at]
-    if @titles.match_start(phrase[at..]) is some(title) {
-      follows_title = not word.is_possessive()
-      at += title.size
-      continue
-    }
-
-    // "Mr Guest" and "the Young family" have surnames.
-    is_surname = follows_title or words.key_at(phrase, at + 1) is "family" | "household"
-    description = if is_surname and not groups.is_placeholder([word]) {
-      none
-    } else {
-      groups.description_size(phrase[at..])
-    }
-
-    if description is none
-        and could_be_name(word, has_capitals and not is_surname)
-        and word.key.size > 1
-        and word.count() is none
-        and not never_names.has(word.key) {
-      return true
-    }
-
-    at += description else 1
-  }
-
-  false
 }
 
 // Returns the position of the comma in "Sue Hill and her husband, Tom Hill". `guests` are those
@@ -220,7 +161,7 @@ fn read_segments(
   titles: Titles,
   has_bare_ages: Bool,
 ) -> Household {
-  var reader = Reader { titles, has_capitals: capitalizes_names(all_words), has_bare_ages }
+  var reader = Reader { finder: NameFinder(all_words, titles), has_bare_ages }
   for at, segment in parts {
     reader.add_segment(segment, parts[at + 1..], is_whole_cell: parts.size == 1)
     reader.mark_spouse(segment)
@@ -240,34 +181,36 @@ fn read_segments(
   Household { guests, remarks: reader.remarks, doubts: reader.doubts }
 }
 
-// The capitals in "sue hill (GF)" say nothing of how its names are written.
-fn capitalizes_names(cell: [Word]) -> Bool {
-  var is_in_brackets = false
-  for word in cell {
-    if word.key is "(" | ")" { is_in_brackets = word.key == "(" }
-    if word.is_capitalized() and not is_in_brackets { return true }
-  }
-
-  false
-}
-
 fn Reader.add_segment(edit self, segment: Segment, later: [Segment], is_whole_cell: Bool) {
   if segment.link == :apart { @close_family() }
   if @named == 0 and segment.link != :introduces { @close_group() }
 
-  var rest = if @is_all_note(segment) { segment.words[..0] } else { before_note(segment.words) }
+  var rest = if @is_all_note(segment) {
+    segment.words[..0]
+  } else {
+    name_finder.before_note(segment.words)
+  }
+
   var has_stray_words = rest.size < segment.words.size
-  is_titled = @titles.match_start(rest) is not none or @has_title_after_the(rest)
-  if not is_titled and groups.read(rest) is some(group) and not @is_first_name(group, rest) {
+  if not @finder.is_titled(rest)
+      and groups.read(rest) is some(group)
+      and not @is_first_name(group, rest) {
     @open_group(group, segment.link)
     rest = rest[group.size..]
 
     // The capital in "The nguyen family" may be a spreadsheet's doing.
-    has_capitals = if is_whole_cell { capitalizes_names(group.known_by) } else { @has_capitals }
-    if not could_name_group(group.known_by, has_capitals) { has_stray_words = true }
+    has_capitals = if is_whole_cell {
+      name_finder.capitalizes_names(group.known_by)
+    } else {
+      @finder.has_capitals
+    }
+
+    if not name_finder.could_name_group(group.known_by, has_capitals) { has_stray_words = true }
   }
 
-  var written = @leading_name(rest, @has_capitals, edit has_stray_words)
+  found = @finder.leading_name(rest)
+  if found.has_stray_words { has_stray_words = true }
+  var written = found.name
   if written?.as_one_of_pair() is some(one) and not @continues_names(later) {
     @doubts.push(:guessed_name(@seats.size))
     @add_name(one, segment.link)
@@ -320,7 +263,7 @@ fn Reader.continues_names(self, later: [Segment]) -> Bool {
   later.first() is some(next)
     and next.link == :and_also
     and groups.read(next.words) is none
-    and @titles.match_start(next.words) is none
+    and @finder.titles.match_start(next.words) is none
 }
 
 // Takes the 4 in "The Nguyens (4)" as the current family's count, and returns whether it did.
@@ -350,12 +293,6 @@ fn Reader.is_first_name(self, group: Group, phrase: [Word]) -> Bool {
     and phrase[0].key != "guest"
 }
 
-// No record holds these words, so they'd be lost if they were a note, as in "soup for the family".
-fn could_name_group(known_by: [Word], has_capitals: Bool) -> Bool {
-  known_by.all(word => could_be_name(word, has_capitals) and word.key != "for")
-    and (known_by.size < 2 or not known_by.all(word => diet.is_dietary_word_or_hint(word)))
-}
-
 // What follows "Ana -" is about Ana, and a food or a diet after a name or a note is unlikely to be
 // a guest.
 fn Reader.is_all_note(self, segment: Segment) -> Bool {
@@ -365,51 +302,6 @@ fn Reader.is_all_note(self, segment: Segment) -> Bool {
   }
 
   not @seats.is_empty() and segment.words.all(word => diet.is_dietary_word_or_hint(word))
-}
-
-// Returns the words that come before a dietary note.
-fn before_note(phrase: [Word]) -> [Word] {
-  start = diet.find_note(phrase) else return phrase
-  names_its_cause = start > 0 and diet.is_reaction(phrase[start])  // as in "Kiwi Allergy"
-  phrase[..if names_its_cause { start - 1 } else { start }]
-}
-
-// Whether the words are a titled name after "the", as in "The Reverend".
-fn Reader.has_title_after_the(self, phrase: [Word]) -> Bool {
-  words.key_at(phrase, 0) == "the" and @titles.match_start(phrase[1..]) is not none
-}
-
-// Reads the name that the words begin with, and notes whether any are left over.
-fn Reader.leading_name(
-  self,
-  phrase: [Word],
-  has_capitals: Bool,
-  edit has_stray_words: Bool,
-) -> Written? {
-  var written = names.read(if @has_title_after_the(phrase) { phrase[1..] } else { phrase }, @titles)
-  if written.words.find_where(word => not could_be_name(word, has_capitals)) is some(end) {
-    written.words.truncate(end)
-    has_stray_words = true
-  }
-
-  for end in 0..written.words.size {
-    if groups.is_placeholder(written.words[end..]) {
-      // It stands for a surname in "Tom TBC", but may be a reply in "Tom Lee TBC".
-      written.words.truncate(end)
-      if end > 1 { has_stray_words = true }
-      break
-    }
-  }
-
-  if written.words.is_empty() and written.titles.is_empty() { none } else { written }
-}
-
-// Where a cell capitalizes its names, a word without a capital isn't one, unless it's like "de".
-fn could_be_name(word: Word, has_capitals: Bool) -> Bool {
-  is_ordinary = word.is_lower_case() and unicode.lower(word.text) == word.text
-  word.starts_with_letter()
-    and word.key is not "the" | "of" | "total" | "totals"
-    and not (has_capitals and is_ordinary and not names.is_particle(word))
 }
 
 fn Reader.add_name(edit self, written: Written, link: Link) {
@@ -506,7 +398,7 @@ fn Reader.add_aside(edit self, aside: [Word], seat: Size?, is_bare_age: Bool) {
     if is_ages(aside) { @seats[at].has_age = true }
   } else if seat is none and @group?.role.is_young == true and is_ages(aside) {
     return
-  } else if seat is none and @group is some(group) and @names_in(aside) is some(members) {
+  } else if seat is none and @group is some(group) and @finder.names_in(aside) is some(members) {
     if may_be_note(aside, members, group) { @remarks.push(Remark { words: aside, guest: none }) }
 
     for member in members {
@@ -527,23 +419,6 @@ fn Reader.add_aside(edit self, aside: [Word], seat: Size?, is_bare_age: Bool) {
 // nobody to be the guest of, and "plus one" or "tbc" may be about someone or something else.
 fn is_description(aside: [Word], seat: Size) -> Bool {
   seat > 0 and not groups.is_placeholder(aside) and not aside[0].key.starts_with("plus")
-}
-
-// Returns the names in brackets, if that's all they hold.
-fn Reader.names_in(self, aside: [Word]) -> List<Written>? {
-  if diet.is_dietary(aside) or aside.any(word => diet.is_avoided_food(word)) { return none }
-  has_capitals = @has_capitals or aside.any(word => word.is_capitalized())
-  var members = List<Written>(), has_stray_words = false
-  for segment in segments.split(aside, @titles) {
-    if not segment.asides.is_empty() or groups.read(segment.words) is not none { return none }
-    members.push(try @leading_name(segment.words, has_capitals, edit has_stray_words))
-  }
-
-  has_name = members.any(member => {
-    not member.titles.is_empty() or member.words.any(word => not diet.is_dietary_word_or_hint(word))
-  })
-
-  if has_name and not has_stray_words { members } else { none }
 }
 
 // Whether the names in brackets after a group could as well be a note that we don't know. If so

@@ -3,7 +3,6 @@
 import unicode
 import ./floor_plan { FloorPlan }
 import ./guest_list { Entry }
-import ./household
 import ./notes { Note }
 import ./party { Party }
 import ./repeats
@@ -62,7 +61,7 @@ pub fn unpack_all(
 
   // A row that names nobody is never replaced.
   claim every entry in entries {
-    if not household.has_name(entry.names, titles) {
+    if not repeats.has_name(entry.names, titles) {
       any whole in result { whole.entry == entry }
     }
   }

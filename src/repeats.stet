@@ -1,13 +1,18 @@
 // Finds the households that have answered more than once, on a form that adds a row each time.
 import unicode
+import ./diet
+import ./groups
 import ./guest_list { Entry }
-import ./household
+import ./name_finder { NameFinder }
+import ./segments
+import ./special/colon { words_of }
 import ./titles { Titles }
+import ./words { Word }
 
 // Two rows that are only "Guest" may be two people.
 pub spec fn is_same_household(one: Entry, other: Entry, titles: Titles) -> Bool {
-  household.has_name(one.names, titles)
-    and household.has_name(other.names, titles)
+  has_name(one.names, titles)
+    and has_name(other.names, titles)
     and unicode.name_key(one.names) == unicode.name_key(other.names)
 }
 
@@ -38,7 +43,7 @@ pub fn find(entries: [Entry], titles: Titles) -> List<Size?> {
     }
   }
 
-  are_named = entries.map(entry => household.has_name(entry.names, titles))
+  are_named = entries.map(entry => has_name(entry.names, titles))
   var lasts = Map<Text, Size>()
   for at, entry in entries {
     invariant every done in 0..at {
@@ -97,4 +102,65 @@ pub fn replaced_rows(entries: [Entry], titles: Titles) -> List<Replaced> {
   }
 
   found
+}
+
+// Whether the cell has the name of a person or a family in it. "Sue's guest" and "The Lees" do,
+// although they're for guests who have none.
+pub fn has_name(cell: Str, titles: Titles) -> Bool {
+  all_words = words_of(cell)
+  finder = NameFinder(all_words, titles)
+  for at, segment in segments.split(all_words, titles) {
+    is_note = at > 0 and segment.words.all(word => diet.is_dietary_word_or_hint(word))
+    if not is_note and holds_name(name_finder.before_note(segment.words), finder) { return true }
+    for aside in segment.asides {
+      if finder.names_in(aside.words) is not none and holds_name(aside.words, finder) {
+        return true
+      }
+    }
+  }
+
+  false
+}
+
+const never_names =
+  words.word_set("an anonymous bride for groom her his my name none not of our the their")
+
+// Whether any of the words could be a name, and isn't a title or a way to describe someone.
+fn holds_name(written: [Word], finder: NameFinder) -> Bool {
+  phrase = written.map(word => if word.is_possessive() {
+    Word { ..word, key: word.key.trim_suffix("s") }
+  } else {
+    word
+  })
+
+  has_capitals = finder.has_capitals and groups.read(written)?.role != :relative
+  var at = 0, follows_title = false
+  while at < phrase.size and not groups.is_placeholder(phrase[at..]) {
+    word = phrase[at]
+    if finder.titles.match_start(phrase[at..]) is some(title) {
+      follows_title = not word.is_possessive()
+      at += title.size
+      continue
+    }
+
+    // "Mr Guest" and "the Young family" have surnames.
+    is_surname = follows_title or words.key_at(phrase, at + 1) is "family" | "household"
+    description = if is_surname and not groups.is_placeholder([word]) {
+      none
+    } else {
+      groups.description_size(phrase[at..])
+    }
+
+    if description is none
+        and name_finder.could_be_name(word, has_capitals and not is_surname)
+        and word.key.size > 1
+        and word.count() is none
+        and not never_names.has(word.key) {
+      return true
+    }
+
+    at += description else 1
+  }
+
+  false
 }
