@@ -2,28 +2,18 @@
 import unicode
 import ./diet
 import ./groups { Group, Role }
+import ./guests { Doubt, Guest, Spouse }
 import ./name_finder { NameFinder }
 import ./names { Name, Written }
+import ./roster { Roster, Seat }
 import ./segments { Aside, Link, Segment }
 import ./special/colon { words_of }
 import ./titles { Title, Titles }
 import ./words { Count, Word }
 
-pub type Spouse = husband | wife
-
-// `name` is none for someone whom the list doesn't name. `has_age` says that it gives their age,
-// and `called` which spouse it says they are.
-pub data Guest { name: Name?, role: Role, has_age: Bool = false, called: Spouse? = none }
-
 // Words in the cell that aren't people. `guest` is the position of the one whom they clearly
 // follow.
 pub data Remark { words: List<Word>, guest: Size? }
-
-// Something that the couple should confirm.
-pub type Doubt =
-  | guessed_name(Size)  // the guest at this position
-  | group_size(Role)    // nothing says how many there are
-  | stray_words         // some of the cell is neither a name nor in brackets
 
 // `is_couple_by_size` says that the guests would be three people if the stated size weren't 2.
 pub data Household {
@@ -39,31 +29,12 @@ pub fn Household.doubts_given(self, declined: Int) -> List<Doubt> {
   if @is_couple_by_size and declined == 1 { @doubts + [:guessed_name(0)] } else { @doubts }
 }
 
-// A person as the cell gives them. `family` is the surname of the family that they're listed under.
-data Seat {
-  written: Written?,
-  role: Role,
-  link: Link = :apart,
-  has_age: Bool = false,
-  is_in_group: Bool = false,
-  family: Text = "",
-}
-
-// `group` is one whose members are being named, as after "kids:", and `named` counts them so far.
-// `unsized` has the role of each group that has neither a count nor names. `has_bare_ages` says
-// that the 7 in "Olivia (7)" is an age. `family_end` is the number of seats that there will be when
-// a counted family is full, once its members have gone on to another group. `spouses` is by seat.
+// `has_bare_ages` says that the 7 in "Olivia (7)" is an age.
 type Reader {
   finder: NameFinder,
   has_bare_ages: Bool,
-  seats: List<Seat> = [],
+  roster: Roster = Roster(),
   remarks: List<Remark> = [],
-  doubts: List<Doubt> = [],
-  group: Group? = none,
-  named: Int = 0,
-  unsized: List<Role> = [],
-  family_end: Int? = none,
-  spouses: Map<Int, Spouse> = Map(),
 }
 
 // The stated size is only used to size a group that has no count, as in "the Ortega family", and to
@@ -164,26 +135,22 @@ fn read_segments(
   var reader = Reader { finder: NameFinder(all_words, titles), has_bare_ages }
   for at, segment in parts {
     reader.add_segment(segment, parts[at + 1..], is_whole_cell: parts.size == 1)
-    reader.mark_spouse(segment)
+    if spouse_in(segment) is some(spouse) { reader.roster.call_latest(spouse) }
   }
 
-  reader.close_family()
-  reader.close_group()
-  reader.size_groups(stated_size)
+  reader.roster.finish(stated_size)
 
   // It isn't clear where stray words start and end, so the whole cell is kept.
-  if reader.doubts.has(:stray_words) {
+  if reader.roster.doubts.has(:stray_words) {
     reader.remarks.push(Remark { words: copy all_words, guest: none })
   }
 
-  var guests = name_seats(reader.seats, edit reader.doubts)
-  for at, edit guest in guests { guest.called = reader.spouses.get(at) }
-  Household { guests, remarks: reader.remarks, doubts: reader.doubts }
+  guests = name_seats(reader.roster.seats, edit reader.roster.doubts)
+  Household { guests, remarks: reader.remarks, doubts: reader.roster.doubts }
 }
 
 fn Reader.add_segment(edit self, segment: Segment, later: [Segment], is_whole_cell: Bool) {
-  if segment.link == :apart { @close_family() }
-  if @named == 0 and segment.link != :introduces { @close_group() }
+  @roster.pass_link(segment.link)
 
   var rest = if @is_all_note(segment) {
     segment.words[..0]
@@ -195,7 +162,7 @@ fn Reader.add_segment(edit self, segment: Segment, later: [Segment], is_whole_ce
   if not @finder.is_titled(rest)
       and groups.read(rest) is some(group)
       and not @is_first_name(group, rest) {
-    @open_group(group, segment.link)
+    @roster.open_group(group, segment.link)
     rest = rest[group.size..]
 
     // The capital in "The nguyen family" may be a spreadsheet's doing.
@@ -212,20 +179,25 @@ fn Reader.add_segment(edit self, segment: Segment, later: [Segment], is_whole_ce
   if found.has_stray_words { has_stray_words = true }
   var written = found.name
   if written?.as_one_of_pair() is some(one) and not @continues_names(later) {
-    @doubts.push(:guessed_name(@seats.size))
-    @add_name(one, segment.link)
+    @roster.doubts.push(:guessed_name(@roster.seats.size))
+    @roster.add_name(one, segment.link)
     written = one
   }
 
-  seat: Size? = if written is none { none } else { @seats.size }
-  if written is some(name) { @add_name(name, segment.link) }
+  seat: Size? = if written is none { none } else { @roster.seats.size }
+  if written is some(name) { @roster.add_name(name, segment.link) }
   if written is some(name) and seat is some(at) and may_hold_note(name, at) {
-    @doubts.push_unique(:guessed_name(at))
+    @roster.doubt(:guessed_name(at))
     @remarks.push(Remark { words: name.words, guest: none })
   }
 
-  if has_stray_words { @doubts.push_unique(:stray_words) }
-  if is_whole_cell and seat is none and not has_stray_words and @count_family(segment.asides) {
+  if has_stray_words { @roster.doubt(:stray_words) }
+  if is_whole_cell
+      and seat is none
+      and not has_stray_words
+      and segment.asides is [only]
+      and only.number() is some(count)
+      and @roster.count_family(count) {
     return
   }
 
@@ -240,13 +212,10 @@ fn Reader.add_segment(edit self, segment: Segment, later: [Segment], is_whole_ce
   }
 }
 
-// Takes the first "husband" or "wife" in the segment that was just added to describe its guest. The
-// one in "+1 (her husband)" has no seat yet, and will get the next.
-fn Reader.mark_spouse(edit self, segment: Segment) {
+// Returns the first "husband" or "wife" in the segment, which is taken to describe its guest.
+fn spouse_in(segment: Segment) -> Spouse? {
   said = segment.words + segment.asides.flat_map(aside => aside.words)
-  spouse = said.filter_map(word => Spouse.from_name(word.key)).first() else return
-  seat = if @group is not none and @named == 0 { @seats.size } else { @seats.size - 1 }
-  if not @spouses.has(seat) { @spouses[seat] = spouse }
+  said.filter_map(word => Spouse.from_name(word.key)).first()
 }
 
 // Whether a word that notes use comes where the name before it may have ended, as in "Sue Hill Low
@@ -266,16 +235,6 @@ fn Reader.continues_names(self, later: [Segment]) -> Bool {
     and @finder.titles.match_start(next.words) is none
 }
 
-// Takes the 4 in "The Nguyens (4)" as the current family's count, and returns whether it did.
-fn Reader.count_family(edit self, asides: [Aside]) -> Bool {
-  edit group = @group else return false
-  [aside] = asides else return false
-  count = aside.number() else return false
-  if group.role != :relative or group.count is not none or count == 0 { return false }
-  group.count = count
-  true
-}
-
 // Returns the positions in the segment at which the first name starts and ends.
 fn first_name_range(name: Written, segment: Segment) -> (Int, Int) {
   first = name.words.first() else return (0, 0)
@@ -285,8 +244,8 @@ fn first_name_range(name: Written, segment: Segment) -> (Int, Int) {
 
 // At the start of a cell, "Son Nguyen" is a name, since there's nobody for him to be the son of.
 fn Reader.is_first_name(self, group: Group, phrase: [Word]) -> Bool {
-  @seats.is_empty()
-    and @group is none
+  @roster.seats.is_empty()
+    and @roster.group is none
     and group.count == 1
     and group.size == 1
     and phrase.size > 1
@@ -296,117 +255,36 @@ fn Reader.is_first_name(self, group: Group, phrase: [Word]) -> Bool {
 // What follows "Ana -" is about Ana, and a food or a diet after a name or a note is unlikely to be
 // a guest.
 fn Reader.is_all_note(self, segment: Segment) -> Bool {
-  if segment.link == :introduces and @group is none { return true }
-  if @doubts.has(:stray_words) {
+  if segment.link == :introduces and @roster.group is none { return true }
+  if @roster.doubts.has(:stray_words) {
     return segment.words.first() is some(first) and diet.is_avoided_food(first)
   }
 
-  not @seats.is_empty() and segment.words.all(word => diet.is_dietary_word_or_hint(word))
-}
-
-fn Reader.add_name(edit self, written: Written, link: Link) {
-  var seat = Seat { written, role: if written.has_title(:child) { :child } else { :adult }, link }
-  if @group is some(group) {
-    if group.role != :relative { seat.role = group.role }
-    seat.family = group.surname
-    seat.is_in_group = true
-    if group.may_be_name { @doubts.push_unique(:guessed_name(@seats.size)) }
-    @named += 1
-  } else if @seats.last() is some(last) and last.is_in_group {
-    seat.link = :apart  // Leo isn't a Lee in "Sue Hill, her son Leo and Tom Lee".
-  }
-
-  // "Lady Friend" is likely a description, but "Julia Child" is a name.
-  if not @seats.is_empty() and groups.nouns.get(written.words.last_items(1)) is not none {
-    @doubts.push_unique(:guessed_name(@seats.size))
-  }
-
-  @seats.push(seat)
-  if @group?.count is some(count) and @named >= count { @close_group() }
-}
-
-// The kids in "The Hill family of 4: Tom, Sue and 2 kids" are among the four.
-fn Reader.open_group(edit self, group: Group, link: Link) {
-  // "The Hill family: 2 kids" doesn't list all of the family, or say how many are left.
-  leaves_out_adults = group.role.is_young and @named == 0 and @group?.count is none
-  if group.role == :relative {
-    @close_family()
-  } else if @group?.role == :relative
-      and group.role != :companion
-      and link != :apart
-      and not leaves_out_adults {
-    @family_end = @group?.count.map(count => @seats.size - @named + count)
-    @group = none
-    @named = 0
-  }
-
-  @close_group()
-  @group = group
-}
-
-// Seats the rest of a counted family whose members included another group. If that has no count, as
-// in "family of 4: Tom and kids", they're its members.
-fn Reader.close_family(edit self) {
-  end = @family_end.take() else return
-  var role = Role.relative
-  if @group is some(group) and group.count is none and @named == 0 {
-    role = group.role
-    @group = none
-  }
-
-  @close_group()
-  @add_unnamed(role, max(end - @seats.size, 0))
-}
-
-// Seats the members of the current group who weren't named.
-fn Reader.close_group(edit self) {
-  group = @group.take() else return
-  if group.count is some(count) {
-    @add_unnamed(group.role, max(count - @named, 0))
-  } else if @named == 0 {
-    @unsized.push(group.role)
-  }
-
-  @named = 0
-}
-
-fn Reader.add_unnamed(edit self, role: Role, count: Int) {
-  for _ in 0..count { @seats.push(Seat { written: none, role }) }
-}
-
-// Gives a group with no count the seats that the stated size leaves, or else the fewest it can
-// have.
-fn Reader.size_groups(edit self, stated_size: Count?) {
-  if @unsized is [role] and stated_size is some(size) and size > @seats.size {
-    @add_unnamed(role, size - @seats.size)
-    return
-  }
-
-  for role in copy @unsized {
-    // "Ana and family" may be two people, but "and kids" is at least two more.
-    @add_unnamed(role, if role == :relative and not @seats.is_empty() { 1 } else { 2 })
-    @doubts.push_unique(:group_size(role))
-  }
+  not @roster.seats.is_empty() and segment.words.all(word => diet.is_dietary_word_or_hint(word))
 }
 
 // `seat` is the position of the name that the brackets follow, if they follow one.
 fn Reader.add_aside(edit self, aside: [Word], seat: Size?, is_bare_age: Bool) {
   if seat is some(at)
-      and role_in(aside, @seats[at].role, is_bare_age) is some(role)
-      and (role != :companion or @seats[at].role == :companion or is_description(aside, at)) {
-    @seats[at].role = role
-    if is_ages(aside) { @seats[at].has_age = true }
-  } else if seat is none and @group?.role.is_young == true and is_ages(aside) {
+      and role_in(aside, @roster.seats[at].role, is_bare_age) is some(role)
+      and (role != :companion
+        or @roster.seats[at].role == :companion
+        or is_description(aside, at)) {
+    @roster.seats[at].role = role
+    if is_ages(aside) { @roster.seats[at].has_age = true }
+  } else if seat is none and @roster.group?.role.is_young == true and is_ages(aside) {
     return
-  } else if seat is none and @group is some(group) and @finder.names_in(aside) is some(members) {
+  } else if seat is none
+      and @roster.group is some(group)
+      and @finder.names_in(aside) is some(members) {
     if may_be_note(aside, members, group) { @remarks.push(Remark { words: aside, guest: none }) }
 
     for member in members {
-      @doubts.push(:guessed_name(@seats.size))
-      @add_name(member, :and_also)
+      @roster.doubts.push(:guessed_name(@roster.seats.size))
+      @roster.add_name(member, :and_also)
     }
 
-    @close_group()
+    @roster.close_group()
   } else {
     // The note in "Ana and Luis (vegan)" may be for both, unless Ana has one of her own.
     is_clear =
@@ -465,7 +343,7 @@ fn name_seats(seats: [Seat], edit doubts: List<Doubt>) -> List<Guest> {
   while guests.size < seats.size {
     rest = seats[guests.size..]
     if rest[0].written is none {
-      guests.push(Guest { name: none, role: rest[0].role })
+      guests.push(Guest { name: none, role: rest[0].role, called: rest[0].called })
       continue
     }
 
@@ -473,7 +351,12 @@ fn name_seats(seats: [Seat], edit doubts: List<Doubt>) -> List<Guest> {
       else rest.size - 1
     for at, resolved in names.resolve(rest[..more + 1].filter_map(seat => seat.written)) {
       if resolved.is_guess { doubts.push_unique(:guessed_name(guests.size)) }
-      guests.push(Guest { name: resolved.name, role: rest[at].role, has_age: rest[at].has_age })
+      guests.push(Guest {
+        name: resolved.name,
+        role: rest[at].role,
+        has_age: rest[at].has_age,
+        called: rest[at].called,
+      })
     }
   }
 

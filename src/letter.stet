@@ -2,7 +2,7 @@
 import unicode
 import ./chart
 import ./floor_plan { FloorPlan }
-import ./household
+import ./guests
 import ./meals
 import ./menu { Menu }
 import ./party { Party }
@@ -147,7 +147,7 @@ fn word(question: Question, party: Party) -> Text {
   }
 }
 
-fn word_name_doubt(doubt: household.Doubt, party: Party) -> Text {
+fn word_name_doubt(doubt: guests.Doubt, party: Party) -> Text {
   match doubt {
     :guessed_name(at) => "We've written \"{party.people[at].label}\". Is that name right?"
     :group_size(role) => {

@@ -1,6 +1,6 @@
 // Finds who is meant by "Ana", "Mr and Mrs Hill", "the kids" or "everyone" within one party.
 import ./diet
-import ./household { Guest, Spouse }
+import ./guests { Guest, Spouse }
 import ./names { Name }
 import ./special/colon { words_of }
 import ./words { Phrasebook, Word }

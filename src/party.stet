@@ -4,7 +4,8 @@ import ./diet
 import ./floor_plan { FloorPlan, Table }
 import ./groups { Role }
 import ./guest_list { Entry }
-import ./household { Guest, Household }
+import ./guests { Guest }
+import ./household { Household }
 import ./meals { Diner, Order }
 import ./mentions { Directory }
 import ./menu { Dish }
@@ -35,7 +36,7 @@ pub data Party {
   people: List<Person>,
   notes: List<Note>,
   unplaced: List<Order>,
-  name_doubts: List<household.Doubt>,
+  name_doubts: List<guests.Doubt>,
   has_unclear_replies: Bool,
   meal_doubts: List<meals.Doubt>,
 }

@@ -1,6 +1,6 @@
 // Decides what to ask the couple about a party.
 import ./diet
-import ./household
+import ./guests
 import ./meals
 import ./menu { Dish, Menu }
 import ./notes { Note }
@@ -13,7 +13,7 @@ pub type Question =
   | nobody_named
   | extra_cells
   | wrong_size(Int)
-  | names(household.Doubt)
+  | names(guests.Doubt)
   | no_surname(List<Size>)
   | unnamed(List<Size>)
   | unclear_replies

@@ -1,6 +1,6 @@
 // Decides who in a party is coming.
 import ./cells { Reading }
-import ./household { Guest }
+import ./guests { Guest }
 import ./mentions { Directory, Subject }
 import ./statements { Statement }
 import ./verdicts { Verdict }
