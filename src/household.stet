@@ -8,6 +8,7 @@ import ./names { Name, Written }
 import ./roster { Roster, Seat }
 import ./segments { Aside, Link, Segment }
 import ./special/colon { words_of }
+import ./surnames
 import ./titles { Title, Titles }
 import ./words { Count, Word }
 
@@ -145,8 +146,9 @@ fn read_segments(
     reader.remarks.push(Remark { words: copy all_words, guest: none })
   }
 
-  guests = name_seats(reader.roster.seats, edit reader.roster.doubts)
-  Household { guests, remarks: reader.remarks, doubts: reader.roster.doubts }
+  var people = surnames.share(reader.roster.seats, edit reader.roster.doubts)
+  surnames.inherit(reader.roster.seats, edit people)
+  Household { guests: people, remarks: reader.remarks, doubts: reader.roster.doubts }
 }
 
 fn Reader.add_segment(edit self, segment: Segment, later: [Segment], is_whole_cell: Bool) {
@@ -334,51 +336,5 @@ fn role_in(aside: [Word], role: Role, is_bare_age: Bool) -> Role? {
     :adult
   } else {
     role
-  }
-}
-
-// Shares surnames within each run of named seats.
-fn name_seats(seats: [Seat], edit doubts: List<Doubt>) -> List<Guest> {
-  var guests = List<Guest>()
-  while guests.size < seats.size {
-    rest = seats[guests.size..]
-    if rest[0].written is none {
-      guests.push(Guest { name: none, role: rest[0].role, called: rest[0].called })
-      continue
-    }
-
-    more = rest[1..].find_where(seat => seat.written is none or seat.link != :and_also)
-      else rest.size - 1
-    for at, resolved in names.resolve(rest[..more + 1].filter_map(seat => seat.written)) {
-      if resolved.is_guess { doubts.push_unique(:guessed_name(guests.size)) }
-      guests.push(Guest {
-        name: resolved.name,
-        role: rest[at].role,
-        has_age: rest[at].has_age,
-        called: rest[at].called,
-      })
-    }
-  }
-
-  inherit_surnames(seats, edit guests)
-  guests
-}
-
-// Someone who is listed under a family has its surname, and a child has the one that all the adults
-// share.
-fn inherit_surnames(seats: [Seat], edit guests: List<Guest>) {
-  adults = guests.filter(guest => not guest.role.is_young)
-  surnames = Set.of(adults.filter_map(guest => guest.name?.surname)).keys()
-  for at, seat in seats {
-    edit name = guests[at].name else continue
-    if name.surname != "" { continue }
-    if seat.family != "" {
-      name.surname = seat.family
-    } else if seat.role.is_young and surnames is [shared] {
-      name.surname = shared
-    }
-
-    // "Baby Ortega" has no first name.
-    if name.given == name.surname and name.title == "" { guests[at].name = none }
   }
 }
