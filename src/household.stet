@@ -5,16 +5,13 @@ import ./groups { Group, Role }
 import ./guests { Doubt, Guest, Spouse }
 import ./name_finder { NameFinder }
 import ./names { Name, Written }
+import ./remarks { Extra, Remark }
 import ./roster { Roster, Seat }
 import ./segments { Aside, Link, Segment }
 import ./special/colon { words_of }
 import ./surnames
 import ./titles { Title, Titles }
 import ./words { Count, Word }
-
-// Words in the cell that aren't people. `guest` is the position of the one whom they clearly
-// follow.
-pub data Remark { words: List<Word>, guest: Size? }
 
 // `is_couple_by_size` says that the guests would be three people if the stated size weren't 2.
 pub data Household {
@@ -30,23 +27,15 @@ pub fn Household.doubts_given(self, declined: Int) -> List<Doubt> {
   if @is_couple_by_size and declined == 1 { @doubts + [:guessed_name(0)] } else { @doubts }
 }
 
-// `has_bare_ages` says that the 7 in "Olivia (7)" is an age.
-type Reader {
-  finder: NameFinder,
-  has_bare_ages: Bool,
-  roster: Roster = Roster(),
-  remarks: List<Remark> = [],
-}
-
 // The stated size is only used to size a group that has no count, as in "the Ortega family", and to
 // tell "Mr and Mrs John and Jane Smith" from "Mr and Mrs Hill and Jane Smith".
 pub fn read(cell: Str, stated_size: Count?, titles: Titles) -> Household {
   all_words = words_of(cell)
   if stated_size == 2 and read_couple(all_words, titles) is some(couple) { return couple }
-  household = read_with_ages(segments.split(all_words, titles), all_words, stated_size, titles)
+  household = read_segments(segments.split(all_words, titles), all_words, stated_size, titles)
   comma = find_spouse_comma(all_words, household.guests, titles) else return household
   joined = all_words[..comma] + all_words[comma + 1..]
-  read_with_ages(segments.split(joined, titles), all_words, stated_size, titles)
+  read_segments(segments.split(joined, titles), all_words, stated_size, titles)
 }
 
 // Returns the position of the comma in "Sue Hill and her husband, Tom Hill". `guests` are those
@@ -80,7 +69,7 @@ fn read_couple(all_words: [Word], titles: Titles) -> Household? {
   [first, second] = parts else return none
   if first.words != rest.first_items(1) or second.mark != "and" { return none }
 
-  var couple = read_with_ages(parts, all_words, 2, titles)
+  var couple = read_segments(parts, all_words, 2, titles)
   if couple.guests.size != 2 or not couple.doubts.is_empty() { return none }
   for at, title in pair {
     edit name = couple.guests[at].name else return none
@@ -106,111 +95,98 @@ fn paired_titles(cell: [Word], titles: Titles) -> ([Title; 2], [Word])? {
   ([first.meaning, second.meaning], cell[link + 1 + second.size..])
 }
 
-// What a number in brackets means depends on who is on the row, so this may read it twice.
-fn read_with_ages(
-  parts: [Segment],
-  all_words: [Word],
-  stated_size: Count?,
-  titles: Titles,
-) -> Household {
-  household = read_segments(parts, all_words, stated_size, titles, has_bare_ages: false)
-  if not may_give_ages(parts, household.guests) { return household }
-  read_segments(parts, all_words, stated_size, titles, has_bare_ages: true)
+// Reads these segments of the cell.
+fn read_segments(parts: [Segment], cell: [Word], stated_size: Count?, titles: Titles) -> Household {
+  var reader = Reader { finder: NameFinder(cell, titles) }
+  for at, segment in parts {
+    reader.add_segment(segment, parts[at + 1..], is_whole_cell: parts.size == 1)
+  }
+
+  var extras = take reader.extras
+  (seats, seating_doubts) = (take reader.roster).finish(stated_size)
+  var doubts = seating_doubts
+
+  // It isn't clear where stray words start and end, so the whole cell is kept.
+  if doubts.has(:stray_words) { extras.push(Extra { words: cell }) }
+
+  // What a number in brackets means depends on who is on the row, and a child's surname on that.
+  var people = surnames.share(seats, edit doubts)
+  has_bare_ages = may_give_ages(parts, seats, people)
+  kept = remarks.read(extras, edit people, has_bare_ages)
+  surnames.inherit(seats, edit people)
+  Household { guests: people, remarks: kept, doubts }
 }
 
 // The 2 in "Tom Marsh and Sue (2)" may be a head count.
-fn may_give_ages(parts: [Segment], guests: [Guest]) -> Bool {
+fn may_give_ages(parts: [Segment], seats: [Seat], people: [Guest]) -> Bool {
   numbers = parts.flat_map(part => part.asides.filter_map(aside => aside.number()))
-  if numbers.is_empty() or (numbers is [only] and only == guests.size) { return false }
-  guests.any(guest => guest.name is some(name) and name.surname != "")
+  if numbers.is_empty() or (numbers is [only] and only == people.size) { return false }
+  surnames.has_any(seats, people)
     or parts.any(part => groups.read(part.words) is some(group) and group.surname != "")
 }
 
-fn read_segments(
-  parts: [Segment],
-  all_words: [Word],
-  stated_size: Count?,
-  titles: Titles,
-  has_bare_ages: Bool,
-) -> Household {
-  var reader = Reader { finder: NameFinder(all_words, titles), has_bare_ages }
-  for at, segment in parts {
-    reader.add_segment(segment, parts[at + 1..], is_whole_cell: parts.size == 1)
-    if spouse_in(segment) is some(spouse) { reader.roster.call_latest(spouse) }
-  }
+// Goes through the segments in order. `extras` are read once everyone has a seat.
+type Reader { finder: NameFinder, roster: Roster = Roster(), extras: List<Extra> = [] }
 
-  reader.roster.finish(stated_size)
-
-  // It isn't clear where stray words start and end, so the whole cell is kept.
-  if reader.roster.doubts.has(:stray_words) {
-    reader.remarks.push(Remark { words: copy all_words, guest: none })
-  }
-
-  var people = surnames.share(reader.roster.seats, edit reader.roster.doubts)
-  surnames.inherit(reader.roster.seats, edit people)
-  Household { guests: people, remarks: reader.remarks, doubts: reader.roster.doubts }
-}
+// What a segment has outside its brackets. "Their son Leo" has both a group and a name.
+data Contents { group: Group?, name: Written?, has_stray_words: Bool }
 
 fn Reader.add_segment(edit self, segment: Segment, later: [Segment], is_whole_cell: Bool) {
   @roster.pass_link(segment.link)
+  contents = @contents_of(segment, is_whole_cell)
+  if contents.group is some(group) { @roster.open_group(group, segment.link) }
+  if contents.name is some(name) { @add_named(name, segment, later) }
+  if contents.has_stray_words { @roster.doubt(:stray_words) }
+  if contents.name is none {
+    @add_loose_asides(segment.asides, may_be_count: is_whole_cell and not contents.has_stray_words)
+  }
 
-  var rest = if @is_all_note(segment) {
+  if spouse_in(segment) is some(spouse) { @roster.call_latest(spouse) }
+}
+
+fn Reader.contents_of(self, segment: Segment, is_whole_cell: Bool) -> Contents {
+  phrase = if @is_all_note(segment) {
     segment.words[..0]
   } else {
     name_finder.before_note(segment.words)
   }
 
-  var has_stray_words = rest.size < segment.words.size
-  if not @finder.is_titled(rest)
-      and groups.read(rest) is some(group)
-      and not @is_first_name(group, rest) {
-    @roster.open_group(group, segment.link)
-    rest = rest[group.size..]
+  group = @leading_group(phrase)
+  found = @finder.leading_name(phrase[(group?.size else 0)..])
+  has_stray_words = phrase.size < segment.words.size
+    or found.has_stray_words
+    or (group is some(known) and not @finder.could_name_group(known.known_by, is_whole_cell))
+  Contents { group, name: found.name, has_stray_words }
+}
 
-    // The capital in "The nguyen family" may be a spreadsheet's doing.
-    has_capitals = if is_whole_cell {
-      name_finder.capitalizes_names(group.known_by)
-    } else {
-      @finder.has_capitals
-    }
+fn Reader.leading_group(self, phrase: [Word]) -> Group? {
+  if @finder.is_titled(phrase) { return none }
+  group = try groups.read(phrase)
+  if @is_first_name(group, phrase) { none } else { group }
+}
 
-    if not name_finder.could_name_group(group.known_by, has_capitals) { has_stray_words = true }
+// Seats the guest who has this name, or the two of "The Drs Hill", and keeps their brackets.
+fn Reader.add_named(edit self, written: Written, segment: Segment, later: [Segment]) {
+  if written.as_one_of_pair() is some(one) and not @continues_names(later) {
+    @roster.add_guess(one, segment.link)
+    @add_guest(one, segment)
+  } else {
+    @add_guest(written, segment)
+  }
+}
+
+fn Reader.add_guest(edit self, name: Written, segment: Segment) {
+  seat = @roster.seats.size
+  @roster.add_name(name, segment.link)
+  if may_hold_note(name, seat) {
+    @roster.doubt(:guessed_name(seat))
+    @extras.push(Extra { words: name.words })
   }
 
-  found = @finder.leading_name(rest)
-  if found.has_stray_words { has_stray_words = true }
-  var written = found.name
-  if written?.as_one_of_pair() is some(one) and not @continues_names(later) {
-    @roster.doubts.push(:guessed_name(@roster.seats.size))
-    @roster.add_name(one, segment.link)
-    written = one
-  }
-
-  seat: Size? = if written is none { none } else { @roster.seats.size }
-  if written is some(name) { @roster.add_name(name, segment.link) }
-  if written is some(name) and seat is some(at) and may_hold_note(name, at) {
-    @roster.doubt(:guessed_name(at))
-    @remarks.push(Remark { words: name.words, guest: none })
-  }
-
-  if has_stray_words { @roster.doubt(:stray_words) }
-  if is_whole_cell
-      and seat is none
-      and not has_stray_words
-      and segment.asides is [only]
-      and only.number() is some(count)
-      and @roster.count_family(count) {
-    return
-  }
-
-  (start, end) = if written is some(name) { first_name_range(name, segment) } else { (0, 0) }
+  (start, end) = first_name_range(name, segment)
   for aside in segment.asides {
-    is_bare_age = @has_bare_ages
-      and aside.words is [word]
-      and word.is_plain_number()
-      and aside.follows is some(at)
-      and start <= at < end
-    @add_aside(aside.words, seat, is_bare_age)
+    follows_first_name = aside.follows is some(at) and start <= at < end
+    @extras.push(Extra { words: aside.words, guest: seat, follows_first_name })
   }
 }
 
@@ -265,40 +241,26 @@ fn Reader.is_all_note(self, segment: Segment) -> Bool {
   not @roster.seats.is_empty() and segment.words.all(word => diet.is_dietary_word_or_hint(word))
 }
 
-// `seat` is the position of the name that the brackets follow, if they follow one.
-fn Reader.add_aside(edit self, aside: [Word], seat: Size?, is_bare_age: Bool) {
-  if seat is some(at)
-      and role_in(aside, @roster.seats[at].role, is_bare_age) is some(role)
-      and (role != :companion
-        or @roster.seats[at].role == :companion
-        or is_description(aside, at)) {
-    @roster.seats[at].role = role
-    if is_ages(aside) { @roster.seats[at].has_age = true }
-  } else if seat is none and @roster.group?.role.is_young == true and is_ages(aside) {
+// Reads brackets that follow no name. After a group they may give its count, its ages or its
+// members' names.
+fn Reader.add_loose_asides(edit self, asides: [Aside], may_be_count: Bool) {
+  if may_be_count
+      and asides is [only]
+      and only.number() is some(count)
+      and @roster.count_family(count) {
     return
-  } else if seat is none
-      and @roster.group is some(group)
-      and @finder.names_in(aside) is some(members) {
-    if may_be_note(aside, members, group) { @remarks.push(Remark { words: aside, guest: none }) }
-
-    for member in members {
-      @roster.doubts.push(:guessed_name(@roster.seats.size))
-      @roster.add_name(member, :and_also)
-    }
-
-    @roster.close_group()
-  } else {
-    // The note in "Ana and Luis (vegan)" may be for both, unless Ana has one of her own.
-    is_clear =
-      seat is some(at) and (at == 0 or @remarks.last()?.guest is some(last) and last >= at - 1)
-    @remarks.push(Remark { words: aside, guest: if is_clear { seat } else { none } })
   }
-}
 
-// Whether a word such as "guest" in brackets says who the person in this seat is. The first has
-// nobody to be the guest of, and "plus one" or "tbc" may be about someone or something else.
-fn is_description(aside: [Word], seat: Size) -> Bool {
-  seat > 0 and not groups.is_placeholder(aside) and not aside[0].key.starts_with("plus")
+  for aside in asides {
+    if @roster.group?.role.is_young == true and remarks.is_ages(aside.words) { continue }
+    if @roster.group is some(group) and @finder.names_in(aside.words) is some(members) {
+      if may_be_note(aside.words, members, group) { @extras.push(Extra { words: aside.words }) }
+      for member in members { @roster.add_guess(member, :and_also) }
+      @roster.close_group()
+    } else {
+      @extras.push(Extra { words: aside.words })
+    }
+  }
 }
 
 // Whether the names in brackets after a group could as well be a note that we don't know. If so
@@ -307,34 +269,4 @@ fn may_be_note(aside: [Word], members: [Written], group: Group) -> Bool {
   (members is [only] and only.titles.is_empty() and only.words.size == 1)
     or (group.count is some(count) and members.size > count)
     or aside.any(word => diet.is_dietary_word_or_hint(word))
-}
-
-const age_words = words.word_set("age aged ages year years yr yrs month months")
-
-fn is_ages(aside: [Word]) -> Bool {
-  aside.all(
-    word => word.count() is not none or age_words.has(word.key) or word.key is "old" | "and" | ","
-  )
-}
-
-// Reads "(child)" or "(age 7)". A bare number may be a party size, so it's only an age for a child,
-// or if `is_bare_age` says so. For a baby it may be in months.
-fn role_in(aside: [Word], role: Role, is_bare_age: Bool) -> Role? {
-  if groups.nouns.get(aside) is some(noun) and not noun.is_plural { return noun.role }
-  if not is_ages(aside) { return none }
-  has_age_word = aside.any(word => age_words.has(word.key))
-  if not (role.is_young or is_bare_age or has_age_word) { return none }
-  if role == :baby and not has_age_word { return role }
-  [age] = aside.filter(word => word.is_plain_number()).filter_map(word => word.count())
-    else return if role.is_young { role } else { none }
-  years = if aside.any(word => word.key.starts_with("month")) { age / 12 } else { age }
-  if years < 2 {
-    :baby
-  } else if years < 13 {
-    :child
-  } else if role.is_young {
-    :adult
-  } else {
-    role
-  }
 }

@@ -15,7 +15,7 @@ pub fn NameFinder.new(cell: [Word], titles: Titles) -> NameFinder {
 }
 
 // The capitals in "sue hill (GF)" say nothing of how its names are written.
-pub fn capitalizes_names(cell: [Word]) -> Bool {
+fn capitalizes_names(cell: [Word]) -> Bool {
   var is_in_brackets = false
   for word in cell {
     if word.key is "(" | ")" { is_in_brackets = word.key == "(" }
@@ -34,7 +34,9 @@ pub fn could_be_name(word: Word, has_capitals: Bool) -> Bool {
 }
 
 // No record holds these words, so they'd be lost if they were a note, as in "soup for the family".
-pub fn could_name_group(known_by: [Word], has_capitals: Bool) -> Bool {
+pub fn NameFinder.could_name_group(self, known_by: [Word], is_whole_cell: Bool) -> Bool {
+  // The capital in "The nguyen family" may be a spreadsheet's doing.
+  has_capitals = if is_whole_cell { capitalizes_names(known_by) } else { @has_capitals }
   known_by.all(word => could_be_name(word, has_capitals) and word.key != "for")
     and (known_by.size < 2 or not known_by.all(word => diet.is_dietary_word_or_hint(word)))
 }

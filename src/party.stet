@@ -12,6 +12,7 @@ import ./menu { Dish }
 import ./names { Name }
 import ./notes { Note }
 import ./owners
+import ./remarks
 import ./replies
 import ./seating
 import ./special/colon { words_of }
@@ -235,7 +236,7 @@ fn status(reply: Reply, dish: Dish?) -> Status {
   }
 }
 
-fn remark_note(remark: household.Remark, directory: Directory) -> Note {
+fn remark_note(remark: remarks.Remark, directory: Directory) -> Note {
   claim every word in remark.words { result.text.contains(word.text) }
 
   text = words.quote(remark.words)

@@ -11,7 +11,6 @@ pub data Seat {
   written: Written?,
   role: Role,
   link: Link = :apart,
-  has_age: Bool = false,
   is_in_group: Bool = false,
   family: Text = "",
   called: Spouse? = none,
@@ -22,8 +21,8 @@ pub data Seat {
 // number of seats that there will be when a counted family is full, once its members have gone on
 // to another group. `next_called` is a word for someone who has yet to be seated.
 pub type Roster {
-  pub seats: List<Seat> = [],
-  pub doubts: List<Doubt> = [],
+  pub readonly seats: List<Seat> = [],
+  pub readonly doubts: List<Doubt> = [],
   pub readonly group: Group? = none,
   named: Int = 0,
   unsized: List<Role> = [],
@@ -41,11 +40,13 @@ pub fn Roster.pass_link(edit self, link: Link) {
   if @named == 0 and link != :introduces { @close_group() }
 }
 
-// Seats everyone who is left at the end of the cell.
-pub fn Roster.finish(edit self, stated_size: Count?) {
-  @close_family()
-  @close_group()
-  @size_groups(stated_size)
+// Seats everyone who is left at the end of the cell, and returns the seats and the doubts.
+pub fn Roster.finish(take self, stated_size: Count?) -> (List<Seat>, List<Doubt>) {
+  var last = self
+  last.close_family()
+  last.close_group()
+  last.size_groups(stated_size)
+  (take last.seats, take last.doubts)
 }
 
 fn Roster.add_seat(edit self, take seat: Seat) {
@@ -89,6 +90,12 @@ pub fn Roster.add_name(edit self, written: Written, link: Link) {
 
   @add_seat(seat)
   if @group?.count is some(count) and @named >= count { @close_group() }
+}
+
+// Seats someone whose name the couple is to confirm.
+pub fn Roster.add_guess(edit self, written: Written, link: Link) {
+  @doubts.push(:guessed_name(@seats.size))
+  @add_name(written, link)
 }
 
 // The kids in "The Hill family of 4: Tom, Sue and 2 kids" are among the four.

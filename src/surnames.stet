@@ -17,13 +17,7 @@ pub fn share(seats: [Seat], edit doubts: List<Doubt>) -> List<Guest> {
       else rest.size - 1
     for at, resolved in names.resolve(rest[..more + 1].filter_map(seat => seat.written)) {
       if resolved.is_guess { doubts.push_unique(:guessed_name(found.size)) }
-      seat = rest[at]
-      found.push(Guest {
-        name: resolved.name,
-        role: seat.role,
-        has_age: seat.has_age,
-        called: seat.called,
-      })
+      found.push(Guest { name: resolved.name, role: rest[at].role, called: rest[at].called })
     }
   }
 
@@ -50,4 +44,17 @@ pub fn inherit(seats: [Seat], edit people: List<Guest>) {
 // "Baby Ortega" has no first name, and so no name at all.
 fn with_surname(name: Name, surname: Str) -> Name? {
   if name.given == surname and name.title == "" { none } else { Name { ..name, surname } }
+}
+
+// Whether anyone has a surname, or will inherit their family's.
+pub fn has_any(seats: [Seat], people: [Guest]) -> Bool {
+  for at, guest in people {
+    name = guest.name else continue
+    family = seats[at].family
+    if name.surname != "" or (family != "" and with_surname(name, family) is not none) {
+      return true
+    }
+  }
+
+  false
 }
