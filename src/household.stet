@@ -1,16 +1,16 @@
 // Separates a cell such as "Ana and Luis Ortega plus two kids" into its people.
-import unicode
+import ./couples
 import ./diet
-import ./groups { Group, Role }
+import ./groups { Group }
 import ./guests { Doubt, Guest, Spouse }
 import ./name_finder { NameFinder }
-import ./names { Name, Written }
+import ./names { Written }
 import ./remarks { Extra, Remark }
 import ./roster { Roster, Seat }
-import ./segments { Aside, Link, Segment }
+import ./segments { Aside, Segment }
 import ./special/colon { words_of }
 import ./surnames
-import ./titles { Title, Titles }
+import ./titles { Titles }
 import ./words { Count, Word }
 
 // `is_couple_by_size` says that the guests would be three people if the stated size weren't 2.
@@ -30,69 +30,17 @@ pub fn Household.doubts_given(self, declined: Int) -> List<Doubt> {
 // The stated size is only used to size a group that has no count, as in "the Ortega family", and to
 // tell "Mr and Mrs John and Jane Smith" from "Mr and Mrs Hill and Jane Smith".
 pub fn read(cell: Str, stated_size: Count?, titles: Titles) -> Household {
-  all_words = words_of(cell)
-  if stated_size == 2 and read_couple(all_words, titles) is some(couple) { return couple }
-  household = read_segments(segments.split(all_words, titles), all_words, stated_size, titles)
-  comma = find_spouse_comma(all_words, household.guests, titles) else return household
-  joined = all_words[..comma] + all_words[comma + 1..]
-  read_segments(segments.split(joined, titles), all_words, stated_size, titles)
-}
-
-// Returns the position of the comma in "Sue Hill and her husband, Tom Hill". `guests` are those
-// found with the comma in, so an unnamed one stands between the two Hills.
-fn find_spouse_comma(cell: [Word], guests: [Guest], titles: Titles) -> Int? {
-  var found: Int? = none
-  for at, word in cell {
-    if word.key == "," and words.key_at(cell, at - 1) is "husband" | "wife" { found = at }
-  }
-
-  comma = try found
-  [only] = segments.split(cell[comma + 1..], titles) else return none
-  if only.words.first() != cell[comma + 1] { return none }
-  written = names.read(only.words, titles)
-
-  last = try guests.find_last_where(guest => guest.name is not none)
-  [host, spouse, named] = guests[..last + 1].last_items(3) else return none
-  if spouse.name is not none or named.name != written.name() or named.role.is_young { return none }
-
-  // With its title, all of "Dr Al Hill" would be a surname.
-  name = Written { ..written, titles: [] }.name()
-  is_full = name.given != "" and name.surname != ""
-  shares_surname = unicode.name_key(try host.name?.surname) == unicode.name_key(name.surname)
-  if is_full and shares_surname { comma } else { none }
-}
-
-// Reads "Mr and Mrs John and Jane Smith" as "John and Jane Smith", who take the titles in order.
-fn read_couple(all_words: [Word], titles: Titles) -> Household? {
-  (pair, rest) = try paired_titles(all_words, titles)
-  parts = segments.split(rest, titles)
-  [first, second] = parts else return none
-  if first.words != rest.first_items(1) or second.mark != "and" { return none }
-
-  var couple = read_segments(parts, all_words, 2, titles)
-  if couple.guests.size != 2 or not couple.doubts.is_empty() { return none }
-  for at, title in pair {
-    edit name = couple.guests[at].name else return none
-    starts_with_name = parts[at].words.first()?.text == name.given
-    if not starts_with_name or name.surname == "" or name.suffix != "" { return none }
-    name.title = title.printed
-    if title.kind == :child and not couple.guests[at].role.is_young {
-      couple.guests[at].role = :child
+  written = words_of(cell)
+  if stated_size == 2 and couples.find_titled_pair(written, titles) is some(pair) {
+    untitled = read_segments(pair.parts, written, stated_size, titles)
+    if untitled.doubts.is_empty() and pair.give_titles(untitled.guests) is some(couple) {
+      return Household { ..untitled, guests: couple, is_couple_by_size: true }
     }
   }
 
-  Household { ..couple, is_couple_by_size: true }
-}
-
-// Returns the titles in "Mr and Mrs" or "The Rev and Mrs", and the words after them.
-fn paired_titles(cell: [Word], titles: Titles) -> ([Title; 2], [Word])? {
-  start = if words.key_at(cell, 0) == "the" { 1 } else { 0 }
-  first = try titles.match_start(cell[start..])
-  link = start + first.size
-  if words.key_at(cell, link) != "and" { return none }
-  second = try titles.match_start(cell[link + 1..])
-  if first.meaning.kind == :suffix or second.meaning.kind == :suffix { return none }
-  ([first.meaning, second.meaning], cell[link + 1 + second.size..])
+  plain = read_segments(segments.split(written, titles), written, stated_size, titles)
+  joined = couples.without_spouse_comma(written, plain.guests, titles) else return plain
+  read_segments(segments.split(joined, titles), written, stated_size, titles)
 }
 
 // Reads these segments of the cell.

@@ -1,3 +1,5 @@
+import ./groups { Role }
+import ./names { Name }
 import ./samples
 
 // Shows the guests, then the remarks with their owners, and then the doubts.
