@@ -66,9 +66,9 @@ pub fn Draft.end_list(edit self, cell: [Word], clause: Span, directory: Director
   claim @span.start == old @span.start
   claim @span.end == if result { clause.end } else { old @span.end }
 
+  follows_comma = words.key_at(cell, @span.end) == ","
   if clause.start > @span.end + 1
-      or not may_be_last_name(clause.of(cell), words.key_at(cell, @span.end) == ",", directory)
-      or not owners.ends_in_open_list(@span.of(cell), directory) {
+      or not owners.may_end_list(@span.of(cell), clause.of(cell), follows_comma, directory) {
     return false
   }
 
@@ -77,22 +77,6 @@ pub fn Draft.end_list(edit self, cell: [Word], clause: Span, directory: Director
   @span.end = clause.end
   @owners = :not_stated
   true
-}
-
-// Whether the words may be a name and an aside. Any aside will do in brackets after a comma, but
-// "Luis - no eggs" is a note by itself.
-fn may_be_last_name(phrase: [Word], follows_comma: Bool, directory: Directory) -> Bool {
-  mark = phrase.find_where(word => word.key is "(" | "-" | ":") else return false
-  (name, aside) = (phrase[..mark], phrase[mark..])
-  if diet.says_what_to_avoid(aside) and not (follows_comma and aside[0].key == "(") { return false }
-  if directory.read(name)?.size == mark { return true }
-
-  // An unknown word may be the name of an unnamed guest.
-  mark > 0
-    and name[0].count() is none
-    and not diet.is_dietary(name)
-    and not name.any(word => diet.is_dietary_word_or_hint(word))
-    and not owners.tells_guests_apart(phrase, directory)
 }
 
 // Adds the next clause to this note if it makes no sense by itself, as "eggs" doesn't after "Ana no

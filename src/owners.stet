@@ -55,9 +55,27 @@ pub fn tells_guests_apart(phrase: [Word], directory: Directory) -> Bool {
   not has_one_guest(directory) and named_owners(phrase, directory) != :not_stated
 }
 
-// Whether the words end in a list of names, to which another guest's could be added.
-pub fn ends_in_open_list(phrase: [Word], directory: Directory) -> Bool {
-  not has_one_guest(directory) and cut_last_names(phrase, directory) is not none
+// Whether the note ends in a list of names, and the next clause may add another guest's to it.
+pub fn may_end_list(note: [Word], next: [Word], follows_comma: Bool, directory: Directory) -> Bool {
+  not has_one_guest(directory)
+    and may_be_last_name(next, follows_comma, directory)
+    and cut_last_names(note, directory) is not none
+}
+
+// Whether the words may be a name and an aside. Any aside will do in brackets after a comma, but
+// "Luis - no eggs" is a note by itself.
+fn may_be_last_name(phrase: [Word], follows_comma: Bool, directory: Directory) -> Bool {
+  mark = phrase.find_where(word => word.key is "(" | "-" | ":") else return false
+  (name, aside) = (phrase[..mark], phrase[mark..])
+  if diet.says_what_to_avoid(aside) and not (follows_comma and aside[0].key == "(") { return false }
+  if directory.read(name)?.size == mark { return true }
+
+  // An unknown word may be the name of an unnamed guest.
+  mark > 0
+    and name[0].count() is none
+    and not diet.is_dietary(name)
+    and not name.any(word => diet.is_dietary_word_or_hint(word))
+    and named_owners(phrase, directory) == :not_stated
 }
 
 fn owners_among_several(note: [Word], place: Place, directory: Directory) -> Owners {
