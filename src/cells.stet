@@ -8,7 +8,7 @@ import ./owners
 import ./special/colon { words_of }
 import ./special/forms
 import ./statements { Run, Statement }
-import ./vocabulary { Choice, Kind, Reply, Vocabulary, is_courtesy }
+import ./vocabulary { Choice, Kind, Vocabulary, is_courtesy }
 import ./words { Phrasebook, Word }
 
 pub data Reading { statements: List<Statement>, notes: List<Note> }

@@ -115,7 +115,11 @@ pub fn unpack(
   claim if entry.replies is some(text)
       and (read.reply_cell.notes.any(note => note.is_unread)
         or read.reply_cell.may_miss_reply(text, vocabulary, read.directory)) {
-    judgment == :not_understood and every at, person in result.people {
+    judgment == :not_understood
+  }
+
+  claim if judgment == :not_understood {
+    every at, person in result.people {
       if person.is_attending() {
         replies.may_accept(read.reply_cell.statements, at)
           and by_reply_cell.replies[at] == :yes

@@ -72,14 +72,31 @@ pub spec fn is_refused_for_all(said: [Statement], party_size: Int) -> Bool {
 }
 
 // `in_reply` is what the cell of replies says, and `said` is that and what the cell of meals says.
-// `everyone` is the whole party. The cell of meals may add to the reply, but can't overrule it, so
-// each correction here only turns a yes into awaiting a reply.
+// `everyone` is the whole party. The cell of meals may add to the reply, but can't overrule it.
 pub fn decide(
   in_reply: [Statement],
   said: [Statement],
   everyone: Subject,
   cell: ReplyCell,
 ) -> Attendance {
+  // Someone's reply is what both cells come to, unless it's a yes that's held back.
+  claim result.replies.size == everyone.people.size
+  claim every person, reply in assign(said, everyone, cell).replies {
+    result.replies[person] == reply or (reply == :yes and result.replies[person] == :unsure)
+  }
+
+  // If the reply wasn't understood, it takes a yes in that cell to attend.
+  claim every person, reply in assign(in_reply, everyone, cell).replies {
+    if cell == :not_understood and result.replies[person] == :yes {
+      reply == :yes and may_accept(in_reply, person)
+    }
+  }
+
+  // A party that has refused as a whole is never all attending.
+  claim if not everyone.people.is_empty() and is_refused_for_all(said, everyone.people.size) {
+    any at in 0..everyone.people.size { result.replies[at] != :yes }
+  }
+
   // This is what the reply would give with no cell of meals. It's corrected first, so that a yes
   // which it contradicts can't vouch for anyone below.
   var by_reply = assign(in_reply, everyone, cell)
@@ -103,10 +120,6 @@ pub fn decide(
   // This comes last, since it holds back everyone, and is only needed if they're all still
   // attending. Any earlier, "Tom confirmed" among the meals would unseat Sue after "no, Sue only".
   attendance.heed_refusal(said)
-  prove if not everyone.people.is_empty() and is_refused_for_all(said, everyone.people.size) {
-    any at in 0..everyone.people.size { attendance.replies[at] != :yes }
-  }
-
   attendance
 }
 

@@ -5,7 +5,7 @@ import ./mentions { Directory, Subject }
 import ./notes { Note }
 import ./special/colon { words_of }
 import ./verdicts
-import ./words { Phrasebook, Word }
+import ./words { Word }
 
 // `tables` has an item for each guest, whatever their reply.
 pub data Seating { tables: List<Table?>, notes: List<Note> = [] }
