@@ -8,7 +8,15 @@ const brief = """
   Ana and Luis Ortega plus two kids,4,"two fish, one child's meal, Ana no nuts"
   """
 
-const tables = "--menu menu.csv --titles titles.csv"
+const menu_and_titles = "--menu menu.csv --titles titles.csv"
+const unpack_list = "list.csv {menu_and_titles} --out out"
+
+const headings = "Guests,Party size,RSVP,Meals,Dietary notes"
+
+// Returns a list with these rows, under `headings` and any more.
+fn list_of(rows: [Str], more_headings: Str = "") -> Text {
+  "{headings}{more_headings}\n" + rows.join("\n")
+}
 
 fn with_list(list: Str, scene: fn()) {
   scenarios.run(
@@ -31,7 +39,7 @@ fn lines_of(name: Str) -> List<Text> {
 
 test "the brief's example" with scenarios {
   with_list(brief, () => {
-    expect run_command("list.csv {tables} --out out")
+    expect run_command(unpack_list)
       == CommandResult { stdout: "4 people, 4 attending, 1 note, 2 questions\n" }
     expect lines_of("place-cards.csv") == [
       "Row,Card,Title,First name,Surname,Suffix,Kind,Reply,Meal,Notes,Flagged on party",
@@ -52,7 +60,7 @@ test "the brief's example" with scenarios {
 
 test "everyone has a record, and those attending have a card" with scenarios {
   with_list("Guests,RSVP\nSue and Tom Hill,Sue only\nMia Lee,", () => {
-    expect run_command("list.csv {tables} --out out").exit_code == 0
+    expect run_command(unpack_list).exit_code == 0
     expect lines_of("people.csv")[1..] == [
       "2,Sue Hill,,Sue,Hill,,adult,attending,UNDECIDED,,",
       "2,Tom Hill,,Tom,Hill,,adult,not coming,,,",
@@ -64,7 +72,7 @@ test "everyone has a record, and those attending have a card" with scenarios {
 
 test "a note with no clear owner is on everyone's record" with scenarios {
   with_list("Guests,Dietary\nSue Hill +1,Sue vegan; no nuts", () => {
-    expect run_command("list.csv {tables} --out out").exit_code == 0
+    expect run_command(unpack_list).exit_code == 0
     expect lines_of("people.csv")[1].ends_with(",Sue vegan,no nuts")
     expect lines_of("people.csv")[2].ends_with(",,no nuts")
   })
@@ -72,7 +80,7 @@ test "a note with no clear owner is on everyone's record" with scenarios {
 
 test "someone who is listed twice is queried" with scenarios {
   with_list("Guests,Meals\nSue and Tom Hill,2 fish\nDr TOM HILL,beef", () => {
-    expect run_command("list.csv {tables} --out out").exit_code == 0
+    expect run_command(unpack_list).exit_code == 0
     expect lines_of("questions.txt").last()
       == "  1. Dr TOM HILL is already on row 2. Are these two different people?"
   })
@@ -80,7 +88,7 @@ test "someone who is listed twice is queried" with scenarios {
 
 test "a clear list raises no questions" with scenarios {
   with_list("Guests,Meals\nSue and Tom Hill,2 fish", () => {
-    expect run_command("list.csv {tables} --out out").exit_code == 0
+    expect run_command(unpack_list).exit_code == 0
     expect lines_of("questions.txt") == ["We have no questions about your guest list."]
   })
 }
@@ -96,8 +104,8 @@ fn records_of(name: Str) -> List<Text> {
 // Returns the summary, and then each person's record.
 fn unpacked(rows: [Str]) -> List<Text> {
   var lines = List<Text>()
-  with_list("Guests,Party size,RSVP,Meals,Dietary notes\n" + rows.join("\n"), () => {
-    run = run_command("list.csv {tables} --out out")
+  with_list(list_of(rows), () => {
+    run = run_command(unpack_list)
     expect run.exit_code == 0
     lines.push(run.stdout.trim())
     people = records_of("people.csv")
@@ -228,8 +236,9 @@ fn refusal(message: Str) -> CommandResult {
 
 test "an unusable input is refused, and nothing is written" with scenarios {
   with_list("Who\nAna", () => {
-    expect run_command("none.csv {tables} --out out") == refusal("none.csv: no such file or folder")
-    expect run_command("list.csv {tables} --out out")
+    expect run_command("none.csv {menu_and_titles} --out out")
+      == refusal("none.csv: no such file or folder")
+    expect run_command(unpack_list)
       == refusal(`list.csv: its first row has no "Guests" or "Names" heading`)
     expect run_command("list.csv --menu titles.csv --titles titles.csv --out out")
       == refusal(`titles.csv: its first row has no "Dish" heading`)
@@ -241,7 +250,7 @@ test "an unusable input is refused, and nothing is written" with scenarios {
 test "an input is never overwritten" with scenarios {
   with_list(brief, () => {
     write_file("people.csv", brief)
-    expect run_command("people.csv {tables} --out .")
+    expect run_command("people.csv {menu_and_titles} --out .")
       == refusal("people.csv would be overwritten, so choose another --out")
     expect read_file("people.csv") == brief
   })
@@ -249,15 +258,15 @@ test "an input is never overwritten" with scenarios {
 
 test "a folder that can't be made is reported" with scenarios {
   with_list(brief, () => {
-    expect run_command("list.csv {tables} --out menu.csv/x").exit_code == 3
+    expect run_command("list.csv {menu_and_titles} --out menu.csv/x").exit_code == 3
   })
 }
 
 test "an unknown column is reported unless it's ignored" with scenarios {
   with_list("Guests,Side\nSue Hill,bride", () => {
-    expect run_command("list.csv {tables} --out out").stderr
+    expect run_command(unpack_list).stderr
       == "unpack-guests: reading the column \"Side\" as notes. --ignore leaves it out.\n"
-    expect run_command("list.csv {tables} --out out --ignore side").stderr == ""
+    expect run_command("{unpack_list} --ignore side").stderr == ""
   })
 }
 
@@ -266,14 +275,14 @@ test "a run only exits with 0 if it has saved all four files, and never leaves p
   names = ["people.csv", "place-cards.csv", "kitchen.txt", "questions.txt"]
   var whole = List<Text?>(), counts_left = Set<Int>()
   with_list(brief, () => {
-    expect run_command("list.csv {tables} --out out").exit_code == 0
+    expect run_command(unpack_list).exit_code == 0
     whole = names.map(name => read_file("out/{name}"))
   })
 
   for failing_change in 0..30 {
     with_list(brief, () => {
       scenarios.main_host().edit_disk(disk => disk.failing_changes = [failing_change])
-      exit_code = run_command("list.csv {tables} --out out").exit_code
+      exit_code = run_command(unpack_list).exit_code
       saved = names.map(name => read_file("out/{name}"))
       expect exit_code == 3 or (exit_code == 0 and saved == whole)
       for at, contents in saved { expect contents is none or contents == whole[at] }
@@ -322,7 +331,7 @@ test "a dish that its guest's note rules out is queried" with scenarios {
     Sam Reed,beef,,no
     """
   with_list(list, () => {
-    expect run_command("list.csv {tables} --out out").exit_code == 0
+    expect run_command(unpack_list).exit_code == 0
     unsafe = lines_of("questions.txt").filter_map(line => copy try line.cut_text("meal for ").1)
     expect unsafe
       == ["Sue Hill", "Tom Lee", "Ana Ruiz", "Eve Reed"].map(name => "{name}. Is that meal safe?")
@@ -367,7 +376,7 @@ test "a description of a guest isn't printed as their name" with scenarios {
 test "a note that runs on from a name reaches the kitchen" with scenarios {
   for names in ["Sue Hill Low Carb", "sue hill hates mushrooms", "Sue Hill, Raw Okra"] {
     with_list("Guests,Meals\n\"{names}\",fish each", () => {
-      expect run_command("list.csv {tables} --out out").stdout.contains(" 1 note,")
+      expect run_command(unpack_list).stdout.contains(" 1 note,")
       expect lines_of("questions.txt").any(line => line.ends_with("Is that name right?"))
     })
   }
@@ -385,11 +394,11 @@ test "a daughter of 25 isn't a child, and a son of 1 is a baby" with scenarios {
 
 test "those who said no aren't cooked for because of their column's heading" with scenarios {
   with_list("Guests,Attending (Y/N),Meals\nSue Hill,N,fish", () => {
-    expect run_command("list.csv {tables} --out out").stdout.starts_with("1 person, 0 attending,")
+    expect run_command(unpack_list).stdout.starts_with("1 person, 0 attending,")
   })
 
   with_list("Guests,Will you be attending our wedding?\nSue Hill,No", () => {
-    expect run_command("list.csv {tables} --out out") == refusal(
+    expect run_command(unpack_list) == refusal(
       `list.csv: the column "Will you be attending our wedding?" may hold the replies, `
         + `so head it "RSVP", or leave it out with --ignore`
     )
@@ -471,7 +480,7 @@ test "a list with two columns of names is refused, unless one is ignored" with s
     Hill,Sue and Tom Hill,yes,2 beef
     """
   with_list(list, () => {
-    expect run_command("list.csv {tables} --out out") == refusal(
+    expect run_command(unpack_list) == refusal(
       `list.csv: the columns "Household" and "Names" could each hold the names, `
         + `so keep one, and rename the rest or leave them out with --ignore`
     )
@@ -479,7 +488,7 @@ test "a list with two columns of names is refused, unless one is ignored" with s
       expect read_file("out/{name}") is none
     }
 
-    expect run_command("list.csv {tables} --out out --ignore household")
+    expect run_command("{unpack_list} --ignore household")
       == CommandResult { stdout: "6 people, 6 attending, 0 notes, 1 question\n" }
   })
 }
@@ -500,14 +509,14 @@ test "a husband or a wife who is named after a comma gets one seat" with scenari
 
 test "a guess at a name doesn't reach a card unasked" with scenarios {
   list = """
-    Guests,Party size,RSVP,Meals,Dietary notes
+    {headings}
     Sue Hill +1 (Bell Peppers),2,yes,2 fish,
     Tom Reed and Son Nguyen,2,yes,2 fish,
     Mr and Mrs Hill and Jane Smith,2,"yes, Jane can't come",fish,
     Sam Lee and son Leo,2,yes,2 fish,
     """
   with_list(list, () => {
-    expect run_command("list.csv {tables} --out out")
+    expect run_command(unpack_list)
       == CommandResult { stdout: "8 people, 7 attending, 0 notes, 3 questions\n" }
     guessed = lines_of("questions.txt").filter_map(line => copy try line.cut_text("written ").1)
     expect guessed == ["Bell Peppers", "Nguyen Reed", "Mr Hill Smith"].map(
@@ -528,7 +537,7 @@ test "a dish is queried against a note with no owner, or one that wasn't underst
 test "halal, kosher, shellfish and dairy notes are queried beside what they rule out"
     with scenarios {
   list = """
-    Guests,Party size,RSVP,Meals,Dietary notes
+    {headings}
     Sue Hill,1,yes,pork,halal
     Tom Reed,1,yes,pork,kosher
     Ana Ortega,1,yes,curry,shellfish allergy
@@ -536,16 +545,16 @@ test "halal, kosher, shellfish and dairy notes are queried beside what they rule
     """
   with_list(list, () => {
     write_file("menu.csv", "Dish,Also called\nRoast pork,pork\nPrawn curry,curry\nCheese tart,tart")
-    expect run_command("list.csv {tables} --out out")
+    expect run_command(unpack_list)
       == CommandResult { stdout: "4 people, 4 attending, 4 notes, 4 questions\n" }
     expect lines_of("questions.txt").count(line => line.ends_with("Is that meal safe?")) == 4
   })
 }
 
-const seat_guests = "list.csv {tables} --out out --tables tables.csv"
+const seat_guests = "{unpack_list} --tables tables.csv"
 
 const three_parties = """
-  Guests,Party size,RSVP,Meals,Dietary notes,Table
+  {headings},Table
   Ana and Luis Ortega,2,yes,2 fish,Ana no nuts,4
   Sue Hill,1,yes,beef,,top table
   Tom Reed,1,yes,beef,,Table 4
@@ -560,7 +569,7 @@ test "guests are seated at the tables of the plan" with scenarios {
 
 test "with no plan, a column of tables is read as notes" with scenarios {
   with_list(three_parties, () => {
-    expect run_command("list.csv {tables} --out out") == CommandResult {
+    expect run_command(unpack_list) == CommandResult {
       stdout: "4 people, 4 attending, 4 notes, 1 question\n",
       stderr: "unpack-guests: reading the column \"Table\" as notes. --ignore leaves it out.\n",
     }
@@ -568,7 +577,7 @@ test "with no plan, a column of tables is read as notes" with scenarios {
 }
 
 test "an unusable plan, or a list without one column for it, is refused" with scenarios {
-  with_list("Guests,Party size,RSVP,Meals,Dietary notes\nSue Hill,1,yes,beef,", () => {
+  with_list(list_of(["Sue Hill,1,yes,beef,"]), () => {
     expect run_command(seat_guests) == refusal(
       `list.csv: --tables needs a column that's headed "Table" or "Seating", and isn't ignored`
     )
@@ -592,7 +601,7 @@ test "an unusable plan, or a list without one column for it, is refused" with sc
 test "the plan is never overwritten" with scenarios {
   with_list(three_parties, () => {
     write_file("kitchen.txt", samples.tables_file)
-    expect run_command("list.csv {tables} --out . --tables kitchen.txt")
+    expect run_command("list.csv {menu_and_titles} --out . --tables kitchen.txt")
       == refusal("kitchen.txt would be overwritten, so choose another --out")
     expect read_file("kitchen.txt") == samples.tables_file.utf8()
   })
@@ -632,7 +641,7 @@ test "a table is printed as the plan spells it, unless it would run as a formula
 // Returns the summary, and then each line of the letter that's a heading or a question.
 fn asked_when_seated(rows: [Str], plan: Str = "Table,Seats\nTop,2\n4,4\n7,6") -> List<Text> {
   var lines = List<Text>()
-  with_list("Guests,Party size,RSVP,Meals,Dietary notes,Table\n" + rows.join("\n"), () => {
+  with_list(list_of(rows, ",Table"), () => {
     write_file("tables.csv", plan)
     run = run_command(seat_guests)
     expect run.exit_code == 0
@@ -705,15 +714,21 @@ test "a baby takes a seat, and overfull tables are queried in the plan's order" 
   ]
 }
 
-test "the limits that the owner has settled stay as they are" with scenarios {
+test "an order by diet in a reply is an extra meal, and doesn't rule out the dish by name"
+    with scenarios {
   with_list("Guests,RSVP,Meals\nSue Hill,\"yes, vegetarian\",Sue beef", () => {
-    expect run_command("list.csv {tables} --out out").stdout.ends_with(" 1 question\n")
+    expect run_command(unpack_list).stdout.ends_with(" 1 question\n")
     expect lines_of("people.csv")[1].contains(",Roast beef,")
     expect lines_of("questions.txt").last()?.contains("There are more meals than") == true
   })
+}
 
+test "\"yes, sadly cancelled\" is attending, and is queried" with scenarios {
   expect unpacked([`Sue Hill,1,"yes, sadly cancelled",fish,`])[0]
     == "1 person, 1 attending, 1 note, 1 question"
+}
+
+test "a food after \"no\" and a dash or a bracket declines, and is queried" with scenarios {
   for reply in ["Sue no - nuts", "Sue no (nuts)"] {
     expect unpacked(["Sue Hill,1,{reply},,"])[0] == "1 person, 0 attending, 1 note, 1 question"
   }
@@ -727,11 +742,7 @@ test "a table cell that's only \"n/a\" or \"none\" is no note" with scenarios {
   ]
 }
 
-const keep_latest = "list.csv {tables} --out out --latest"
-
-fn list_of(rows: [Str]) -> Text {
-  "Guests,Party size,RSVP,Meals,Dietary notes\n" + rows.join("\n")
-}
+const keep_latest = "{unpack_list} --latest"
 
 fn replacing(summary: Str, rows: [(Int, Int)]) -> CommandResult {
   lines = rows.map(((row, last)) => "unpack-guests: row {row} is replaced by row {last}\n")
@@ -754,7 +765,7 @@ test "a household that answers again is counted once, but only with --latest" wi
     ]
     expect lines_of("kitchen.txt")[1..3] == ["Sea bass          0", "Roast beef        3"]
 
-    expect run_command("list.csv {tables} --out out")
+    expect run_command(unpack_list)
       == CommandResult { stdout: "5 people, 5 attending, 0 notes, 2 questions\n" }
   })
 }
@@ -802,7 +813,7 @@ test "someone in two households is queried by the rows that count" with scenario
 
 test "a household sits at its last row's table" with scenarios {
   list = """
-    Guests,Party size,RSVP,Meals,Dietary notes,Table
+    {headings},Table
     Ana and Luis Ortega,2,yes,2 fish,,Top
     Sue Hill,1,yes,beef,,Top
     Ana and Luis Ortega,2,yes,2 beef,Ana no nuts,4
@@ -933,13 +944,13 @@ test "a refusal or a maybe with a head count of 0 isn't cooked for" with scenari
 
 test "those who said no aren't cooked for under a heading that isn't known" with scenarios {
   with_list("Guests,Can you make it?,Meals\nSue Hill,no,\nTom Lee,yes,fish", () => {
-    expect run_command("list.csv {tables} --out out") == refusal(
+    expect run_command(unpack_list) == refusal(
       `list.csv: the column "Can you make it?" may hold the replies, `
         + `so head it "RSVP", or leave it out with --ignore`
     )
 
     write_file("list.csv", "Guests,Vegan?,Any allergies?,Going?,Meals\nSue Hill,no,no,no,fish")
-    run = run_command("list.csv {tables} --out out --ignore Going?")
+    run = run_command("{unpack_list} --ignore Going?")
     expect run.exit_code == 0 and run.stdout == "1 person, 1 attending, 2 notes, 0 questions\n"
   })
 }

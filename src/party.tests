@@ -1,12 +1,16 @@
+import ./guest_list { NoteCell }
 import ./kitchen
 import ./letter
 import ./questions
 import ./records
-import ./samples
+import ./samples { childs_meal, roast_beef, sea_bass }
 
 fn party_of(entry: Entry) -> Party {
   unpack(entry, samples.sample_titles(), samples.sample_vocabulary())
 }
+
+// A row's columns of notes, if it has just the one.
+fn note_column(text: Str) -> List<NoteCell> { [NoteCell { text }] }
 
 fn labels(names: Str, size: Str = "") -> Text {
   party_of(Entry { row: 2, names, size }).people.map(person => person.label).join(", ")
@@ -23,9 +27,9 @@ fn notes_of(entry: Entry) -> List<Text> {
 }
 
 test "notes are gathered from the names, the size and each column of notes" {
-  cells: List<guest_list.NoteCell> = [
-    guest_list.NoteCell { heading: "Allergies", text: "Luis eggs" },
-    guest_list.NoteCell { text: "no pork" },
+  cells: List<NoteCell> = [
+    NoteCell { heading: "Allergies", text: "Luis eggs" },
+    NoteCell { text: "no pork" },
   ]
   expect notes_of(Entry {
     row: 2,
@@ -44,7 +48,7 @@ test "replies and meals reach each person" {
   })
 
   expect party.people.map(person => person.status)
-    == [:attending(samples.sample_menu().dishes[0]), :attending(none), :declined, :awaiting]
+    == [:attending(sea_bass), :attending(none), :declined, :awaiting]
   expect party.notes == [Note("Luis no nuts", [1])]
 }
 
@@ -130,7 +134,7 @@ test "a note is kept wherever it's written" (
     :in_size => entry.size = cell
     :in_replies => entry.replies = cell
     :in_meals => entry.meals = cell
-    :in_notes => entry.notes.push(guest_list.NoteCell { text: cell })
+    :in_notes => entry.notes.push(NoteCell { text: cell })
   }
 
   party = party_of(entry)
@@ -175,11 +179,10 @@ test "nobody is served a dish that wasn't ordered, and no more are cooked than t
   expect meals.total(party.unplaced)
     <= party.people.count(person => person.status is :attending(none))
 
-  menu = samples.sample_menu().dishes
   for (portion, dish) in [
-    (Portion.fish, menu[0]),
-    (Portion.beef, menu[1]),
-    (Portion.child, menu[3]),
+    (Portion.fish, sea_bass),
+    (Portion.beef, roast_beef),
+    (Portion.child, childs_meal),
   ] {
     ordered = orders.filter(order => order.1 == portion).sum(order => order.0.size)
     served = party.people.count(person => person.status == :attending(dish))
@@ -454,7 +457,7 @@ test "a note that may be someone else's isn't only on the record of the name bes
     Entry { row: 2, names: "Sue ({note}) and Tom Hill" },
     Entry { row: 2, names: couple, meals: "Sue fish ({note})" },
     Entry { row: 2, names: couple, replies: "Sue yes ({note})" },
-    Entry { row: 2, names: couple, notes: [guest_list.NoteCell { text: "Sue - {note}" }] },
+    Entry { row: 2, names: couple, notes: note_column("Sue - {note}") },
   ] {
     party = party_of(entry)
     expect party.people.size == 2
@@ -531,7 +534,7 @@ test "what's said of anyone else is flagged, whatever they're called and whateve
   for entry in [
     Entry { row: 2, names: "Sue ({note}) and Tom Hill +1" },
     Entry { row: 2, names: three, meals: "Sue fish (no salt - {note})" },
-    Entry { row: 2, names: three, notes: [guest_list.NoteCell { text: "Sue: {note}" }] },
+    Entry { row: 2, names: three, notes: note_column("Sue: {note}") },
   ] {
     expect records.for_everyone(party_of(entry)).all(record => record.party_notes.contains(note))
   }
@@ -542,7 +545,7 @@ test "a note about the kids reaches every unnamed guest who may be one" {
     row: 2,
     names: each("The Hill family of 2", "Sue Hill and family", "Sue Hill and 2 kids")
       + each("", " and a baby", " and son Leo"),
-    notes: [guest_list.NoteCell { text: each("kids no nuts", "no nuts for the children") }],
+    notes: note_column(each("kids no nuts", "no nuts for the children")),
   })
 
   for record in records.for_everyone(party) {
@@ -575,7 +578,7 @@ test "a note about the kids reaches one who has grown up" {
   party = party_of(Entry {
     row: 2,
     names: "Sue Hill and {each("", "kids")} Leo (16) and Mia (4)",
-    notes: [guest_list.NoteCell { text: "kids no nuts" }],
+    notes: note_column("kids no nuts"),
   })
 
   for record in records.for_everyone(party)[1..] {
@@ -629,7 +632,7 @@ test "a note about a food is flagged on the party, even if a guest is called tha
   for entry in [
     Entry { row: 2, names, replies: "yes, {note}" },
     Entry { row: 2, names, meals: note },
-    Entry { row: 2, names, notes: [guest_list.NoteCell { text: note }] },
+    Entry { row: 2, names, notes: note_column(note) },
   ] {
     expect records.for_everyone(party_of(entry)).all(record => record.party_notes.contains(note))
   }
@@ -644,7 +647,7 @@ test "a guest who is called after a food owns a note that can only mean them" (n
   names = "{namesake.guest} and Tom Hill"
   note =
     each("{namesake.guest} no nuts", "{namesake.guest}: nut allergy", "GF for {namesake.guest}")
-  cells: List<guest_list.NoteCell> = [guest_list.NoteCell { text: note }]
+  cells = note_column(note)
   expect notes_of(Entry { row: 2, names, notes: cells }) == ["{note} [0]"]
 
   // With nobody else in the party, it can't be anyone else's.
@@ -757,7 +760,7 @@ fn entry_with(cell: Str, place: Place) -> Entry {
     names: if place == :in_names { "Ana Ortega {cell}" } else { family },
     replies: if place == :in_replies { copy cell } else { "" },
     meals: if place == :in_meals { cell } else { "4 fish" },
-    notes: if place == :in_notes { [guest_list.NoteCell { text: cell }] } else { [] },
+    notes: if place == :in_notes { note_column(cell) } else { [] },
   }
 }
 
@@ -832,7 +835,7 @@ table Introduction | before: Str                 | after: Str {
 fn outcomes_for(who: Str, names: Str) -> List<Party> {
   plain = Entry { row: 2, names, replies: "yes", meals: "all fish", table: "4" }
   [
-    Entry { ..plain, notes: [guest_list.NoteCell { text: "{who} is allergic to fish" }] },
+    Entry { ..plain, notes: note_column("{who} is allergic to fish") },
     Entry { ..plain, replies: "yes, {who} can't come" },
     Entry { ..plain, meals: "all fish, {who} beef" },
     Entry { ..plain, table: "4, {who} 7" },
@@ -849,11 +852,11 @@ test "a spouse is meant by the word that the names have for them, and never by t
   [noted, replied, ordered, seated] = outcomes_for(own, names) else panic("there are four")
   expect noted.notes.last()?.owners == [1]
   expect replied.people.map(person => person.is_attending()) == [true, false]
-  expect ordered.people[1].status == :attending(samples.sample_menu().dishes[1])
+  expect ordered.people[1].status == :attending(roast_beef)
   expect seated.people[1].table?.name == "7"
 
   for party in outcomes_for(other, names) {
-    expect party.people.all(person => person.status == :attending(samples.sample_menu().dishes[0]))
+    expect party.people.all(person => person.status == :attending(sea_bass))
     expect party.people.all(person => person.table?.name != "7")
     expect party.notes.last() is some(note) and note.text.contains(other) and note.is_flagged()
   }
@@ -900,7 +903,7 @@ test "everyone in a list has its note, and their dish is queried, whatever follo
   names = "Ana, Luis and Mia Ortega +1"
   plain = Entry { row: 2, names, replies: "yes", meals: "all beef" }
   for entry in [
-    Entry { ..plain, notes: [guest_list.NoteCell { text: note }] },
+    Entry { ..plain, notes: note_column(note) },
     Entry { ..plain, replies: "yes, all beef", meals: note },
     Entry { ..plain, replies: "yes, {note}" },
   ] {
@@ -908,7 +911,7 @@ test "everyone in a list has its note, and their dish is queried, whatever follo
     expect party.notes.map(kept => (copy kept.text, kept.is_flagged())) == [(note, true)]
     asked = questions.for_party(party, samples.sample_menu(), samples.sample_vocabulary())
     for at, person in party.people {
-      has_beef = person.status == :attending(samples.sample_menu().dishes[1])
+      has_beef = person.status == :attending(roast_beef)
       expect asked.has(:clash(at, note)) == has_beef
     }
   }
@@ -923,20 +926,20 @@ test "a dish before a list that ends in \"allergy\" may be one of its foods, so 
 
 test "a name and brackets are a note of their own if no list of names comes before" {
   first = each("Ana vegan", "vegan (Ana)", "Ana: no nuts at all", "Ana - lamb")
-  cells: List<guest_list.NoteCell> = [guest_list.NoteCell { text: "{first}, Luis (no eggs)" }]
+  cells = note_column("{first}, Luis (no eggs)")
   expect notes_of(Entry { row: 2, names: family, notes: cells })[1..] == ["Luis (no eggs) [1]"]
 }
 
 test "what can stand alone after a list of names is still its own note, order or reply" {
   for next in [", Luis: vegan", ", Luis - no eggs", "; Luis (no eggs)", ", vegan (Luis)"] {
-    cells: List<guest_list.NoteCell> = [guest_list.NoteCell { text: "no nuts for Ana{next}" }]
+    cells = note_column("no nuts for Ana{next}")
     expect notes_of(Entry { row: 2, names: family, notes: cells })
       == ["no nuts for Ana [0]", "{next[2..]} [1]"]
   }
 
   for first in ["fish for Ana", "Vegetarian: Ana", "no nuts for Ana"] {
     party = party_of(Entry { row: 2, names: family, meals: "{first}, Luis (beef)" })
-    expect party.people[1].status == :attending(samples.sample_menu().dishes[1])
+    expect party.people[1].status == :attending(roast_beef)
     expect party.notes.all(note => note.owners == [0])
   }
 
@@ -982,7 +985,7 @@ test "a note about several children is theirs if there are several, and is other
   note = about.before + each("kids", "Children") + about.after
   is_one = brood.sum(child => child.count) == 1
   for entry in [
-    Entry { row: 2, names, notes: [guest_list.NoteCell { text: note }] },
+    Entry { row: 2, names, notes: note_column(note) },
     Entry { row: 2, names, meals: note },
     Entry { row: 2, names, replies: "yes, {note}" },
   ] {
@@ -1005,15 +1008,15 @@ test "a plural still gives the only child a reply, a meal or a table, and change
   names = "Sue and Mia Hill and baby Leo"
   [_, replied, ordered, seated] = outcomes_for("the kids", names) else panic("there are four")
   expect replied.people.map(person => person.is_attending()) == [true, true, false]
-  expect ordered.people[2].status == :attending(samples.sample_menu().dishes[1])
+  expect ordered.people[2].status == :attending(roast_beef)
   expect seated.people.map(person => copy person.table?.name else "-") == ["4", "4", "7"]
 
   meal_cell = "kids no nuts, fish for Sue, Leo kids meal (no eggs)"
   party = party_of(Entry { row: 2, names, meals: meal_cell })
-  expect party.people[0].status == :attending(samples.sample_menu().dishes[0])
+  expect party.people[0].status == :attending(sea_bass)
   expect party.notes[1].owners == [2]
 
-  cells: List<guest_list.NoteCell> = [guest_list.NoteCell { text: "Sue vegan, kids: kumquats" }]
+  cells = note_column("Sue vegan, kids: kumquats")
   expect notes_of(Entry { row: 2, names, notes: cells })[0] == "Sue vegan [0]"
 }
 

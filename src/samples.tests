@@ -2,7 +2,7 @@
 import ./floor_plan
 import ./household
 import ./mentions { Directory }
-import ./menu
+import ./menu { Dish }
 import ./statements { Statement }
 import ./titles
 import ./vocabulary
@@ -10,6 +10,10 @@ import ./vocabulary
 pub const menu_file: [u8] = embed "../example/menu.csv"
 pub const titles_file: [u8] = embed "../example/titles.csv"
 pub const tables_file: [u8] = embed "../example/tables.csv"
+
+pub const sea_bass = Dish { name: "Sea bass", is_for_children: false }
+pub const roast_beef = Dish { name: "Roast beef", is_for_children: false }
+pub const childs_meal = Dish { name: "Child's meal", is_for_children: true }
 
 pub fn sample_menu() -> menu.Menu {
   menu.parse(menu_file) catch e { panic("{e.message}") }
