@@ -1,4 +1,5 @@
-// These tests run the real main on a simulated machine.
+// These tests run the real main on a simulated machine. Each rule's own are in rules/, and share
+// the helpers here.
 import csv
 import server/scenarios { CommandResult, read_file, run_command, write_file }
 import ./samples
@@ -9,16 +10,16 @@ const brief = """
   """
 
 const menu_and_titles = "--menu menu.csv --titles titles.csv"
-const unpack_list = "list.csv {menu_and_titles} --out out"
+pub const unpack_list = "list.csv {menu_and_titles} --out out"
 
-const headings = "Guests,Party size,RSVP,Meals,Dietary notes"
+pub const headings = "Guests,Party size,RSVP,Meals,Dietary notes"
 
 // Returns a list with these rows, under `headings` and any more.
 fn list_of(rows: [Str], more_headings: Str = "") -> Text {
   "{headings}{more_headings}\n" + rows.join("\n")
 }
 
-fn with_list(list: Str, scene: fn()) {
+pub fn with_list(list: Str, scene: fn()) {
   scenarios.run(
     main,
     autostart: false,
@@ -32,7 +33,7 @@ fn with_list(list: Str, scene: fn()) {
   )
 }
 
-fn lines_of(name: Str) -> List<Text> {
+pub fn lines_of(name: Str) -> List<Text> {
   text = read_file("out/{name}") else panic("{name} wasn't written")
   text.trim_prefix("\u{feff}").lines().map(line => copy line)
 }
@@ -78,14 +79,6 @@ test "a note with no clear owner is on everyone's record" with scenarios {
   })
 }
 
-test "someone who is listed twice is queried" with scenarios {
-  with_list("Guests,Meals\nSue and Tom Hill,2 fish\nDr TOM HILL,beef", () => {
-    expect run_command(unpack_list).exit_code == 0
-    expect lines_of("questions.txt").last()
-      == "  1. Dr TOM HILL is already on row 2. Are these two different people?"
-  })
-}
-
 test "a clear list raises no questions" with scenarios {
   with_list("Guests,Meals\nSue and Tom Hill,2 fish", () => {
     expect run_command(unpack_list).exit_code == 0
@@ -102,7 +95,7 @@ fn records_of(name: Str) -> List<Text> {
 }
 
 // Returns the summary, and then each person's record.
-fn unpacked(rows: [Str]) -> List<Text> {
+pub fn unpacked(rows: [Str]) -> List<Text> {
   var lines = List<Text>()
   with_list(list_of(rows), () => {
     run = run_command(unpack_list)
@@ -169,64 +162,6 @@ test "nobody is served the dish that their reply rules out" with scenarios {
     "2 people, 2 attending, 1 note, 1 question",
     "Ana Ortega,,Ana,Ortega,,adult,attending,UNDECIDED,no fish for Ana,",
     "Luis Ortega,,Luis,Ortega,,adult,attending,Roast beef,,",
-  ]
-}
-
-test "children with ages in brackets are children" with scenarios {
-  expect unpacked([`"Tom and Becky Marsh, Olivia (7), Jack (4)",4,yes,"2 beef, 2 kids",`]) == [
-    "4 people, 4 attending, 0 notes, 0 questions",
-    "Tom Marsh,,Tom,Marsh,,adult,attending,Roast beef,,",
-    "Becky Marsh,,Becky,Marsh,,adult,attending,Roast beef,,",
-    "Olivia Marsh,,Olivia,Marsh,,child,attending,Child's meal,,",
-    "Jack Marsh,,Jack,Marsh,,child,attending,Child's meal,,",
-  ]
-}
-
-test "a baby with an age in brackets keeps its note" with scenarios {
-  row = `"Tom and Becky Marsh, Olivia (7), Jack (1)",4,yes,"2 beef, 1 kids meal",Jack no eggs`
-  expect unpacked([row]) == [
-    "4 people, 4 attending, 1 note, 1 question",
-    "Tom Marsh,,Tom,Marsh,,adult,attending,Roast beef,,",
-    "Becky Marsh,,Becky,Marsh,,adult,attending,Roast beef,,",
-    "Olivia Marsh,,Olivia,Marsh,,child,attending,Child's meal,,",
-    "Jack Marsh,,Jack,Marsh,,baby,attending,UNDECIDED,Jack no eggs,",
-  ]
-}
-
-test "a number that may be a head count isn't an age" with scenarios {
-  expect unpacked(["Tom Marsh and Sue (2),,yes,2 beef,"]) == [
-    "2 people, 2 attending, 1 note, 2 questions",
-    "Tom Marsh,,Tom,Marsh,,adult,attending,Roast beef,,2",
-    "Sue,,Sue,,,adult,attending,Roast beef,,2",
-  ]
-}
-
-test "a number in brackets counts a family, whatever the party size" with scenarios {
-  nguyens = List.filled_by(
-    4,
-    at => "Family member {at + 1} (The Nguyens (4)),,,,,relative,attending,Sea bass,,",
-  )
-  lees = List.filled_by(
-    3,
-    at => "Family member {at + 1} (The Lee family (3)),,,,,relative,attending,Roast beef,,",
-  )
-  lines = unpacked(["The Nguyens (4),,yes,4 fish,", "The Lee family (3),5,yes,3 beef,"])
-  expect lines[0] == "7 people, 7 attending, 0 notes, 3 questions"
-  expect lines[1..] == nguyens + lees
-}
-
-test "two titles and two first names are a couple in a party of two" with scenarios {
-  rows = [
-    `Mr and Mrs John and Jane Smith,2,yes,"John beef, Jane fish",`,
-    "Mr and Mrs Hill and Eve Reed,3,yes,3 fish,",
-  ]
-  expect unpacked(rows) == [
-    "5 people, 5 attending, 0 notes, 1 question",
-    "Mr John Smith,Mr,John,Smith,,adult,attending,Roast beef,,",
-    "Mrs Jane Smith,Mrs,Jane,Smith,,adult,attending,Sea bass,,",
-    "Mr Hill,Mr,,Hill,,adult,attending,Sea bass,,",
-    "Mrs Hill,Mrs,,Hill,,adult,attending,Sea bass,,",
-    "Eve Reed,,Eve,Reed,,adult,attending,Sea bass,,",
   ]
 }
 
@@ -345,34 +280,6 @@ test "a confirmed order doesn't stand in for a reply that wasn't understood" wit
   ]
 }
 
-test "a companion in brackets, or under a plural title, has a seat" with scenarios {
-  expect unpacked(["Sue Hill (plus one),,yes,fish each,", "The Drs Lee,,yes,beef each,"])[1..] == [
-    "Sue Hill,,Sue,Hill,,adult,attending,Sea bass,,",
-    "Guest of Sue Hill,,,,,companion,attending,Sea bass,,",
-    "Dr Lee,Dr,,Lee,,adult,attending,Roast beef,,",
-    "Dr Lee,Dr,,Lee,,adult,attending,Roast beef,,",
-  ]
-}
-
-test "nobody gets one seat as a member of a group, and another by name" with scenarios {
-  for names in [
-    "Sue and Tom Hill and their two kids, Mia and Leo",
-    "The Hill family of 4: Tom, Sue and 2 kids",
-    "The Hill family: 2 adults, 2 kids",
-  ] {
-    expect unpacked(["\"{names}\",,yes,fish each,"])[0].starts_with("4 people, 4 attending,")
-  }
-}
-
-test "a description of a guest isn't printed as their name" with scenarios {
-  for names in ["Sue Hill and Invited Guest", "Nephew and Sue Hill", "Sue Hill and Mr TBC"] {
-    lines = unpacked(["{names},2,yes,2 fish,"])
-    expect lines[0] == "2 people, 2 attending, 0 notes, 1 question"
-    expect lines[1..].count(line => line.contains(",,,,,companion,") or line.starts_with("Mr,"))
-      == 1
-  }
-}
-
 test "a note that runs on from a name reaches the kitchen" with scenarios {
   for names in ["Sue Hill Low Carb", "sue hill hates mushrooms", "Sue Hill, Raw Okra"] {
     with_list("Guests,Meals\n\"{names}\",fish each", () => {
@@ -380,16 +287,6 @@ test "a note that runs on from a name reaches the kitchen" with scenarios {
       expect lines_of("questions.txt").any(line => line.ends_with("Is that name right?"))
     })
   }
-}
-
-test "a daughter of 25 isn't a child, and a son of 1 is a baby" with scenarios {
-  rows = [
-    "Tom Hill and daughter Mia Hill (age 25),2,yes,2 fish,",
-    "Sue Lee and son Leo (age 1),2,yes,,",
-  ]
-  lines = unpacked(rows)
-  expect lines[2].starts_with("Mia Hill,,Mia,Hill,,adult,")
-  expect lines[4].starts_with("Leo Lee,,Leo,Lee,,baby,")
 }
 
 test "those who said no aren't cooked for because of their column's heading" with scenarios {
@@ -490,38 +387,6 @@ test "a list with two columns of names is refused, unless one is ignored" with s
 
     expect run_command("{unpack_list} --ignore household")
       == CommandResult { stdout: "6 people, 6 attending, 0 notes, 1 question\n" }
-  })
-}
-
-test "a husband or a wife who is named after a comma gets one seat" with scenarios {
-  expect unpacked([
-    `"Sue Hill and her husband, Tom Hill",2,yes,2 fish,`,
-    `"Luis Ortega and his wife, Ana Ortega",,yes,"Luis beef, Ana fish",`,
-  ])
-    == [
-      "4 people, 4 attending, 0 notes, 0 questions",
-      "Sue Hill,,Sue,Hill,,adult,attending,Sea bass,,",
-      "Tom Hill,,Tom,Hill,,companion,attending,Sea bass,,",
-      "Luis Ortega,,Luis,Ortega,,adult,attending,Roast beef,,",
-      "Ana Ortega,,Ana,Ortega,,companion,attending,Sea bass,,",
-    ]
-}
-
-test "a guess at a name doesn't reach a card unasked" with scenarios {
-  list = """
-    {headings}
-    Sue Hill +1 (Bell Peppers),2,yes,2 fish,
-    Tom Reed and Son Nguyen,2,yes,2 fish,
-    Mr and Mrs Hill and Jane Smith,2,"yes, Jane can't come",fish,
-    Sam Lee and son Leo,2,yes,2 fish,
-    """
-  with_list(list, () => {
-    expect run_command(unpack_list)
-      == CommandResult { stdout: "8 people, 7 attending, 0 notes, 3 questions\n" }
-    guessed = lines_of("questions.txt").filter_map(line => copy try line.cut_text("written ").1)
-    expect guessed == ["Bell Peppers", "Nguyen Reed", "Mr Hill Smith"].map(
-      name => "\"{name}\". Is that name right?"
-    )
   })
 }
 

@@ -1,3 +1,4 @@
+// These tests unpack a whole row. Each rule's own are in rules/, and share the helpers here.
 import ./guest_list { NoteCell }
 import ./kitchen
 import ./letter
@@ -5,22 +6,12 @@ import ./questions
 import ./records
 import ./samples { childs_meal, roast_beef, sea_bass }
 
-fn party_of(entry: Entry) -> Party {
+pub fn party_of(entry: Entry) -> Party {
   unpack(entry, samples.sample_titles(), samples.sample_vocabulary())
 }
 
 // A row's columns of notes, if it has just the one.
 fn note_column(text: Str) -> List<NoteCell> { [NoteCell { text }] }
-
-fn labels(names: Str, size: Str = "") -> Text {
-  party_of(Entry { row: 2, names, size }).people.map(person => person.label).join(", ")
-}
-
-expect labels("Ana and Luis Ortega plus two kids")
-  == "Ana Ortega, Luis Ortega, Child 1 with Ana Ortega, Child 2 with Ana Ortega"
-
-expect labels("Sue Hill +1, Tom Lee +1") == "Sue Hill, Guest of Sue Hill, Tom Lee, Guest of Tom Lee"
-expect labels("The Lees", "two") == "Family member 1 (The Lees), Family member 2 (The Lees)"
 
 fn notes_of(entry: Entry) -> List<Text> {
   party_of(entry).notes.map(note => "{note.text} {note.owners}")
@@ -65,26 +56,26 @@ test "everyone has their table, apart from those who declined" {
 }
 
 // Generated rows are made of these, in any order, so most are nonsense that nearly parses.
-table NamePiece | text: Str {
-  ana           | "Ana"
-  luis          | "Luis Ortega"
-  mr            | "Mr"
-  mrs           | "Mrs"
-  drs           | "Drs"
-  junior        | "Jr."
-  link          | "and"
-  comma         | ","
-  colon         | ":"
-  guest         | "+1"
-  two           | "two"
-  kids          | "kids"
-  baby          | "baby"
-  the           | "the"
-  family        | "family"
-  possessive    | "Ana's"
-  mother        | "mother"
-  open          | "("
-  close         | ")"
+pub table NamePiece | text: Str {
+  ana               | "Ana"
+  luis              | "Luis Ortega"
+  mr                | "Mr"
+  mrs               | "Mrs"
+  drs               | "Drs"
+  junior            | "Jr."
+  link              | "and"
+  comma             | ","
+  colon             | ":"
+  guest             | "+1"
+  two               | "two"
+  kids              | "kids"
+  baby              | "baby"
+  the               | "the"
+  family            | "family"
+  possessive        | "Ana's"
+  mother            | "mother"
+  open              | "("
+  close             | ")"
 }
 
 table CellPiece | text: Str {
@@ -142,15 +133,6 @@ test "a note is kept wherever it's written" (
   expect kitchen.sheet([party], samples.sample_menu()).contains(casing.note)
   expect party.people.is_empty()
     or records.to_csv(records.for_everyone(party)).contains(casing.note)
-}
-
-test "every word of a name comes from the cell" (pieces: List<NamePiece>, size: u8) {
-  written = pieces.map(piece => piece.text).join(" ")
-  for person in party_of(Entry { row: 2, names: written, size: "{size % 8}" }).people {
-    name = person.name else continue
-    expect name.printed() != ""
-    expect name.printed().words().all(word => written.contains(word))
-  }
 }
 
 type Portion = fish | beef | child
@@ -339,33 +321,6 @@ test "one unknown word anywhere among dietary notes stops an order standing in f
   cell = with_note(written.words().map(word => copy word), position, excuse.text)
   for meal_cell in ["2 fish", "all beef", "Ana fish"] {
     expect not attendance_of(cell, meal_cell).has("attending")
-  }
-}
-
-table Family | text: Str {
-  plural     | "The Nguyens"
-  singular   | "The Nguyen family"
-  bare       | "Nguyen family"
-  household  | "the de la Cruz household"
-}
-
-type Members = Int where 1 <= it <= 999
-
-test "a counted family gets that many seats and no names, and another size is queried" (
-  wording: Family,
-  members: Members,
-  size: Count?,
-) {
-  for cell in ["{wording.text} ({members})", "{wording.text} [{members}]"] {
-    party = party_of(Entry { row: 2, names: cell, size: size.map(it => "{it}") else "" })
-    cards = records.place_cards(party)
-    expect cards.size == members
-    expect Set.of(cards.map(record => record.card)).size == members
-    expect cards.all(record => record.title + record.first_name + record.surname == "")
-    expect party.notes.is_empty() and party.name_doubts.is_empty()
-
-    asked = questions.for_party(party, samples.sample_menu(), samples.sample_vocabulary())
-    expect asked.any(question => question is :wrong_size(_)) == ((size else members) != members)
   }
 }
 
@@ -767,51 +722,6 @@ fn entry_with(cell: Str, place: Place) -> Entry {
 test "\"no:\" before anything else still declines" {
   expect attendance_of("Ana no:" + each(" abroad", " kumquats", "\nabroad", ""), "4 fish")[0]
     == "not coming"
-}
-
-// Returns the labels of those of whom the couple is asked "Is that name right?".
-fn queried_names(entry: Entry) -> List<Text> {
-  party = party_of(entry)
-  questions.for_party(party, samples.sample_menu(), samples.sample_vocabulary())
-    .filter_map(question => {
-      :names(:guessed_name(at)) = question else return none
-      copy party.people[at].label
-    })
-}
-
-table Bracketed | text: Str {
-  full          | "Bell Peppers"
-  first_name    | "Mia"
-  titled        | "Dr Okra"
-  hinted        | "Priya Jain"
-}
-
-type BracketedNames = List<Bracketed> where 1 <= it.size <= 3
-
-test "each name that comes from brackets after a group is queried once" (listed: BracketedNames) {
-  group = each("+1", "and guest", "and 2 kids", "and kids", "and 4 friends", "and the Lee family")
-  inside = listed.map(name => name.text).join(each(", ", " and "))
-  entry = Entry { row: 2, names: "Sue Hill {group} ({inside})" }
-  named = party_of(entry).people[1..].filter(person => person.name is not none)
-  expect named.size == listed.size
-  expect queried_names(entry).sorted() == named.map(person => person.label).sorted()
-}
-
-test "a name after \"son\" is queried just when that has a capital" {
-  son = each("son", "Son", "SON")
-  start = each("Tom Hill and", "Tom Hill,", "Tom Hill with his", "The Hill family: Tom and")
-  entry = Entry { row: 2, names: "{start} {son}" + each(" Nguyen", " Van Lee", ": Leo") }
-  child = party_of(entry).people[1]
-  expect child.role == :child
-  expect queried_names(entry) == if son == "son" { [] } else { [child.label] }
-}
-
-test "a couple that's made by its size is queried just when one of them has declined" {
-  reply_cell = "John {each("yes", "no", "maybe")}, Jane {each("yes", "no", "maybe")}"
-  entry = Entry { row: 2, names: "Mr and Mrs John and Jane Smith", size: "2", replies: reply_cell }
-  declined = party_of(entry).people.count(person => person.status == :declined)
-  expect queried_names(entry) == if declined == 1 { ["Mr John Smith"] } else { [] }
-  expect queried_names(Entry { ..entry, names: "John and Jane Smith" }) == []
 }
 
 // The ways for the names to call the second guest a husband or a wife.
