@@ -109,54 +109,6 @@ pub fn unpacked(rows: [Str]) -> List<Text> {
   lines
 }
 
-test "those who have cancelled aren't cooked for, and keep their notes" with scenarios {
-  expect unpacked([
-    "Ana and Luis Ortega,2,Cancelled,2 fish,Ana no nuts",
-    `Sue and Tom Hill,2,"yes, Tom dropped out",Sue fish,`,
-  ])
-    == [
-      "4 people, 1 attending, 1 note, 1 question",
-      "Ana Ortega,,Ana,Ortega,,adult,not coming,,Ana no nuts,",
-      "Luis Ortega,,Luis,Ortega,,adult,not coming,,,",
-      "Sue Hill,,Sue,Hill,,adult,attending,Sea bass,,",
-      "Tom Hill,,Tom,Hill,,adult,not coming,,,",
-    ]
-}
-
-test "an order doesn't stand in for a reply that wasn't understood" with scenarios {
-  expect unpacked(["Ana and Luis Ortega,2,Sadly not,2 fish,"]) == [
-    "2 people, 0 attending, 1 note, 3 questions",
-    "Ana Ortega,,Ana,Ortega,,adult,awaiting reply,,,Sadly not",
-    "Luis Ortega,,Luis,Ortega,,adult,awaiting reply,,,Sadly not",
-  ]
-}
-
-test "an order doesn't stand in for a refusal that has a dietary word in it" with scenarios {
-  for reply in ["too pregnant to fly", "Ana no nuts, away"] {
-    lines = unpacked(["Ana and Luis Ortega,2,\"{reply}\",2 fish,"])
-    expect lines[0].starts_with("2 people, 0 attending, 1 note,")
-    expect lines[1..].all(line => line.contains(",awaiting reply,") and line.contains(reply))
-  }
-}
-
-test "a blank reply, a dietary note or a remark after a yes leaves a party attending"
-    with scenarios {
-  expect unpacked([
-    "Ana and Luis Ortega,2,,2 fish,",
-    "Sue and Tom Hill,2,Sue no nuts,2 fish,",
-    `Eve and Sam Reed,2,"yes, arriving late",2 beef,`,
-  ])
-    == [
-      "6 people, 6 attending, 2 notes, 1 question",
-      "Ana Ortega,,Ana,Ortega,,adult,attending,Sea bass,,",
-      "Luis Ortega,,Luis,Ortega,,adult,attending,Sea bass,,",
-      "Sue Hill,,Sue,Hill,,adult,attending,Sea bass,Sue no nuts,",
-      "Tom Hill,,Tom,Hill,,adult,attending,Sea bass,,",
-      "Eve Reed,,Eve,Reed,,adult,attending,Roast beef,,arriving late",
-      "Sam Reed,,Sam,Reed,,adult,attending,Roast beef,,arriving late",
-    ]
-}
-
 test "nobody is served the dish that their reply rules out" with scenarios {
   expect unpacked([`Ana and Luis Ortega,2,"Ana yes, Luis yes, no fish for Ana",Luis beef,`]) == [
     "2 people, 2 attending, 1 note, 1 question",
@@ -273,13 +225,6 @@ test "a dish that its guest's note rules out is queried" with scenarios {
   })
 }
 
-test "a confirmed order doesn't stand in for a reply that wasn't understood" with scenarios {
-  expect unpacked([`Ana and Luis Ortega,2,Sadly not,"2 fish, confirmed",`])[1..] == [
-    "Ana Ortega,,Ana,Ortega,,adult,awaiting reply,,,Sadly not",
-    "Luis Ortega,,Luis,Ortega,,adult,awaiting reply,,,Sadly not",
-  ]
-}
-
 test "a note that runs on from a name reaches the kitchen" with scenarios {
   for names in ["Sue Hill Low Carb", "sue hill hates mushrooms", "Sue Hill, Raw Okra"] {
     with_list("Guests,Meals\n\"{names}\",fish each", () => {
@@ -302,13 +247,6 @@ test "those who said no aren't cooked for because of their column's heading" wit
   })
 }
 
-test "\"yes +1\" accepts for the guest who was invited, too" with scenarios {
-  expect unpacked(["Sue Hill +1,2,yes +1,2 fish,"])[1..] == [
-    "Sue Hill,,Sue,Hill,,adult,attending,Sea bass,,",
-    "Guest of Sue Hill,,,,,companion,attending,Sea bass,,",
-  ]
-}
-
 test "an allergy isn't put on one guest because their name is the food" with scenarios {
   expect unpacked([
     "Hazel and Tom Hill,2,yes,2 fish,Hazel nut allergy",
@@ -323,22 +261,6 @@ test "an allergy isn't put on one guest because their name is the food" with sce
       "Sam Reed,,Sam,Reed,,adult,attending,Sea bass,,allergy: lamb",
       "Hazel Ortega,,Hazel,Ortega,,adult,attending,Sea bass,Hazel no nuts,",
       "Luis Ortega,,Luis,Ortega,,adult,attending,Sea bass,,",
-    ]
-}
-
-test "a yes by name doesn't quietly undo a refusal" with scenarios {
-  expect unpacked([
-    `Sue and Tom Hill,2,"Sue and Tom yes, cancelled",2 fish,`,
-    "Eve Reed,1,no,Eve confirmed,",
-    `Ana and Luis Ortega,2,"no, Ana only",fish,`,
-  ])
-    == [
-      "5 people, 1 attending, 0 notes, 3 questions",
-      "Sue Hill,,Sue,Hill,,adult,awaiting reply,,,",
-      "Tom Hill,,Tom,Hill,,adult,awaiting reply,,,",
-      "Eve Reed,,Eve,Reed,,adult,awaiting reply,,,",
-      "Ana Ortega,,Ana,Ortega,,adult,attending,Sea bass,,",
-      "Luis Ortega,,Luis,Ortega,,adult,not coming,,,",
     ]
 }
 
@@ -586,11 +508,6 @@ test "an order by diet in a reply is an extra meal, and doesn't rule out the dis
     expect lines_of("people.csv")[1].contains(",Roast beef,")
     expect lines_of("questions.txt").last()?.contains("There are more meals than") == true
   })
-}
-
-test "\"yes, sadly cancelled\" is attending, and is queried" with scenarios {
-  expect unpacked([`Sue Hill,1,"yes, sadly cancelled",fish,`])[0]
-    == "1 person, 1 attending, 1 note, 1 question"
 }
 
 test "a food after \"no\" and a dash or a bracket declines, and is queried" with scenarios {

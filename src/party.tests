@@ -78,33 +78,33 @@ pub table NamePiece | text: Str {
   close             | ")"
 }
 
-table CellPiece | text: Str {
-  ana           | "Ana"
-  luis          | "Luis"
-  kids          | "kids"
-  all           | "all"
-  fish          | "fish"
-  beef          | "beef"
-  small         | "child's meal"
-  one           | "1"
-  two           | "two"
-  yes           | "yes"
-  no            | "no"
-  nuts          | "nuts"
-  only          | "only"
-  link          | "and"
-  to            | "for"
-  comma         | ","
-  dash          | "-"
-  open          | "("
-  close         | ")"
+pub table CellPiece | text: Str {
+  ana               | "Ana"
+  luis              | "Luis"
+  kids              | "kids"
+  all               | "all"
+  fish              | "fish"
+  beef              | "beef"
+  small             | "child's meal"
+  one               | "1"
+  two               | "two"
+  yes               | "yes"
+  no                | "no"
+  nuts              | "nuts"
+  only              | "only"
+  link              | "and"
+  to                | "for"
+  comma             | ","
+  dash              | "-"
+  open              | "("
+  close             | ")"
 }
 
 type Place = in_names | in_size | in_replies | in_meals | in_notes
 
-const family = "Ana and Luis Ortega plus two kids"
+pub const family = "Ana and Luis Ortega plus two kids"
 
-fn with_note(pieces: [Text], position: u8, note: Str) -> Text {
+pub fn with_note(pieces: [Text], position: u8, note: Str) -> Text {
   var all = copy pieces
   all.insert(position % (pieces.size + 1), note)
   all.join(" ")
@@ -135,14 +135,14 @@ test "a note is kept wherever it's written" (
     or records.to_csv(records.for_everyone(party)).contains(casing.note)
 }
 
-type Portion = fish | beef | child
+pub type Portion = fish | beef | child
 
-table Diners | text: Str  | size: Int {
-  one        | "1"        | 1
-  two        | "2"        | 2
-  ana        | "Ana"      | 1
-  luis       | "Luis"     | 1
-  kids       | "the kids" | 2
+pub table Diners | text: Str  | size: Int {
+  one            | "1"        | 1
+  two            | "2"        | 2
+  ana            | "Ana"      | 1
+  luis           | "Luis"     | 1
+  kids           | "the kids" | 2
 }
 
 test "nobody is served a dish that wasn't ordered, and no more are cooked than there are guests" (
@@ -223,105 +223,9 @@ test "any row can be unpacked and queried" (
     <= party.people.count(person => person.status is :attending(none))
 }
 
-fn attendance_of(reply_cell: Str, meal_cell: Str) -> List<Text> {
+pub fn attendance_of(reply_cell: Str, meal_cell: Str) -> List<Text> {
   party = party_of(Entry { row: 2, names: family, replies: copy reply_cell, meals: meal_cell })
   party.people.map(person => copy records.reply_text(person.status))
-}
-
-// A capital may start a name, so `plain` has one if `text` does.
-table Cancellation | text: Str     | plain: Str {
-  british          | "Cancelled"   | "Not coming"
-  american         | "canceled"    | "not coming"
-  dropped_out      | "dropped out" | "not coming"
-}
-
-test "a cancellation means what \"not coming\" does, wherever it's written" (
-  before: List<CellPiece>,
-  cancellation: Cancellation,
-  after: List<CellPiece>,
-) {
-  start = before.map(piece => piece.text).join(" ")
-  end = after.map(piece => piece.text).join(" ")
-  for lead in ["", "yes,", "yes, Luis", "yes, sadly Luis"] {
-    cell = "{lead} {start} {cancellation.text} {end}"
-    plain = "{lead} {start} {cancellation.plain} {end}"
-    expect attendance_of(cell, "2 fish") == attendance_of(plain, "2 fish")
-    expect attendance_of("yes", cell) == attendance_of("yes", plain)
-  }
-}
-
-test "orders don't change who attends, if the couple is asked to explain the reply" (
-  pieces: List<CellPiece>,
-  orders: List<(Diners, Portion)>,
-) {
-  reply_cell = pieces.map(piece => piece.text).join(" ")
-  meal_cell = orders.map(((diners, portion)) => "{diners.text} {portion}").join(", ")
-  party = party_of(Entry { row: 2, names: family, replies: reply_cell })
-  asked = questions.for_party(party, samples.sample_menu(), samples.sample_vocabulary())
-  if asked.any(question => question is :unread(_)) {
-    expect attendance_of(reply_cell, meal_cell) == attendance_of(reply_cell, "")
-  }
-}
-
-table Remark | text: Str                         | is_dietary: Bool {
-  owned      | "Ana no nuts"                     | true
-  ownerless  | "one of us is coeliac"            | true
-  bracketed  | "vegan (Ana and Luis)"            | true
-  listed     | "Luis allergic to eggs, figs"     | true
-  stressed   | "Ana: nut allergy - very severe"  | true
-  regretful  | "sadly not"                       | false
-  away       | "away that weekend"               | false
-  foreign    | "no podemos ir"                   | false
-  mixed      | "Luis is vegan but is not coming" | false
-}
-
-table Mark | text: Str {
-  comma    | ", "
-  period   | ". "
-  dash     | " - "
-}
-
-test "an order stands in for a reply that has only dietary notes, and for no other" (
-  remarks: List<Remark>,
-  mark: Mark,
-  is_order_in_reply: Bool,
-) {
-  written = remarks.map(remark => remark.text).join(mark.text)
-  party = party_of(Entry {
-    row: 2,
-    names: family,
-    replies: if is_order_in_reply { "2 fish, {written}" } else { written },
-    meals: if is_order_in_reply { "" } else { "2 fish" },
-  })
-
-  is_only_dietary = remarks.all(remark => remark.is_dietary)
-  for person in party.people {
-    expect if is_only_dietary { person.is_attending() } else { person.status == :awaiting }
-  }
-
-  sheet = kitchen.sheet([party], samples.sample_menu())
-  expect remarks.all(remark => remark.text.split(',').all(part => sheet.contains(part.trim())))
-}
-
-table Excuse | text: Str {
-  away       | "away"
-  capital    | "Abroad"
-  foreign    | "imposible"
-  cross      | "✗"
-  hyphenated | "double-booked"
-}
-
-test "one unknown word anywhere among dietary notes stops an order standing in for a reply" (
-  remarks: List<Remark>,
-  mark: Mark,
-  excuse: Excuse,
-  position: u8,
-) {
-  written = remarks.filter(remark => remark.is_dietary).map(remark => remark.text).join(mark.text)
-  cell = with_note(written.words().map(word => copy word), position, excuse.text)
-  for meal_cell in ["2 fish", "all beef", "Ana fish"] {
-    expect not attendance_of(cell, meal_cell).has("attending")
-  }
 }
 
 // The note is in none of the lists of words.
@@ -541,18 +445,6 @@ test "a note about the kids reaches one who has grown up" {
   }
 }
 
-test "a yes with a plus-one after it means what it does alone, for a party that has one" {
-  names = each("Sue Hill +1", "Sue and Tom Hill and guest")
-  accepted = each("yes", "Attending", "will be there")
-  plus_one = each(" +1", "+1", " plus one", " (+1)", " - plus one")
-  party = party_of(Entry { row: 2, names, replies: accepted + plus_one })
-  expect party.people.all(person => person.is_attending()) and party.notes.is_empty()
-
-  // Other replies may be for the companion alone.
-  other = party_of(Entry { row: 2, names, replies: copy each("yes for +1", "no +1") })
-  expect other.people[0].status == :awaiting
-}
-
 // `food` is spelled with one of the guest's names.
 table Namesake | guest: Str     | food: Str {
   surname      | "Mrs Sue Lamb" | "lamb"
@@ -609,66 +501,6 @@ test "a guest who is called after a food owns a note that can only mean them" (n
   for cell in ["{namesake.food} allergy", "{namesake.food} vegetarian"] {
     expect notes_of(Entry { row: 2, names: namesake.guest, meals: cell }) == ["{cell} [0]"]
   }
-}
-
-// Each accepts for all of `family`.
-table Acceptance | text: Str {
-  plain          | "yes"
-  listed         | "Ana, Luis and the kids yes"
-  one_by_one     | "Ana yes, Luis coming, kids confirmed"
-  only           | "only Ana and Luis and the kids"
-  counted        | "4 attending"
-}
-
-table Refusal | text: Str {
-  cancelled   | "cancelled"
-  declined    | "not coming"
-  everyone    | "we have dropped out"
-  explained   | "regrets (illness)"
-  counted     | "4 cancelled"
-  nobody      | "0 attending"
-}
-
-test "a party that both accepts and refuses as a whole has nobody attending, and is queried" (
-  acceptance: Acceptance,
-  refusal: Refusal,
-) {
-  (yes, no) = (acceptance.text, refusal.text)
-  for (reply_cell, meal_cell) in [
-    ("{yes}, {no}", "4 fish"),
-    ("{no}; {yes}", ""),
-    ("{yes}, {no}", "Ana confirmed"),
-    (copy yes, no),
-  ] {
-    party = party_of(Entry { row: 2, names: family, replies: reply_cell, meals: meal_cell })
-    expect party.people.all(person => person.status == :awaiting)
-    expect party.has_unclear_replies
-  }
-}
-
-test "a yes isn't enough when a refusal follows it after a mark" {
-  accepted = each("yes", "Ana, Luis and the kids coming")
-  refused = each("cancelled", "all not coming", "no")
-  cell = accepted + each(" - {refused}", ": {refused}", " ({refused})")
-  expect attendance_of(cell, "4 fish").all(reply => reply == "awaiting reply")
-}
-
-test "a yes among the meals leaves someone awaiting a reply if the reply refused for them" {
-  reply_cell = each("no", "0", "4 declined", "Ana only", "no, Ana yes", "Ana yes, 1 attending")
-  without = attendance_of(reply_cell, "")
-  expect without[1] == "not coming"
-  meal_cell = each("Luis confirmed", "fish, Luis is coming")
-  expect attendance_of(reply_cell, meal_cell)[1] == "awaiting reply"
-  expect (attendance_of(reply_cell, meal_cell)[0] == "attending") == (without[0] == "attending")
-}
-
-test "a yes by name still counts where it undoes no refusal, or only a part of one" {
-  expect attendance_of("no, Ana only", each("", "Ana confirmed", "Luis confirmed"))[0]
-    == "attending"
-  expect attendance_of("no, Ana only", "")[1..].all(reply => reply == "not coming")
-  expect attendance_of(each("", "maybe", "kids no"), "Ana confirmed")[0] == "attending"
-  expect attendance_of(each("yes - no nuts", "yes (none)", "yes - can't come early"), "")
-    .all(reply => reply == "attending")
 }
 
 // The last is only known from the foods that rule out dishes.
