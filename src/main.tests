@@ -264,34 +264,6 @@ test "an allergy isn't put on one guest because their name is the food" with sce
     ]
 }
 
-test "a reply after a label such as \"Attending:\" is that reply" with scenarios {
-  expect unpacked([
-    "Ana and Luis Ortega,2,Attending: no,,",
-    "Eve Reed,1,Coming - yes,beef,",
-    "Sam Lee,1,Attending (maybe),,",
-  ])
-    == [
-      "4 people, 1 attending, 0 notes, 1 question",
-      "Ana Ortega,,Ana,Ortega,,adult,not coming,,,",
-      "Luis Ortega,,Luis,Ortega,,adult,not coming,,,",
-      "Eve Reed,,Eve,Reed,,adult,attending,Roast beef,,",
-      "Sam Lee,,Sam,Lee,,adult,awaiting reply,,,",
-    ]
-}
-
-test "a colon in \"no: nuts\" doesn't take a seat away" with scenarios {
-  expect unpacked([
-    "Ana and Luis Ortega,2,Attending: no,,",
-    "Eve Reed,1,Coming - yes,beef,",
-    "Sam Lee,1,Attending (maybe),,",
-    "Sue and Tom Hill,2,Sue no: nuts,2 fish,",
-  ])[0] == "6 people, 3 attending, 1 note, 1 question"
-  expect unpacked(["Sue and Tom Hill,2,Sue no: nuts,2 fish,"])[1..] == [
-    "Sue Hill,,Sue,Hill,,adult,attending,Sea bass,Sue no: nuts,",
-    "Tom Hill,,Tom,Hill,,adult,attending,Sea bass,,",
-  ]
-}
-
 test "a list with two columns of names is refused, unless one is ignored" with scenarios {
   list = """
     Household,Names,RSVP,Meals
@@ -510,12 +482,6 @@ test "an order by diet in a reply is an extra meal, and doesn't rule out the dis
   })
 }
 
-test "a food after \"no\" and a dash or a bracket declines, and is queried" with scenarios {
-  for reply in ["Sue no - nuts", "Sue no (nuts)"] {
-    expect unpacked(["Sue Hill,1,{reply},,"])[0] == "1 person, 0 attending, 1 note, 1 question"
-  }
-}
-
 test "a table cell that's only \"n/a\" or \"none\" is no note" with scenarios {
   expect asked_when_seated(["Sue Hill,1,no,,,n/a", "Tom Reed,1,yes,fish,,None"]) == [
     "2 people, 1 attending, 0 seated, 0 notes, 1 question",
@@ -701,26 +667,6 @@ test "a note about the children doesn't go to the only one who is known to be on
     "Tom Reed,,Tom,Reed,,adult,attending,Sea bass,,",
     "Child 1 with Tom Reed,,,,,child,attending,Sea bass,{note},",
     "Child 2 with Tom Reed,,,,,child,attending,Sea bass,{note},",
-  ]
-}
-
-test "a refusal or a maybe with a head count of 0 isn't cooked for" with scenarios {
-  lines = unpacked([
-    "Ana and Luis Ortega,,No (0),,",
-    "Sue and Tom Hill,,Declined - 0,2 fish,",
-    "Eve Reed,,Not attending (0),,",
-    "Sam Lee,,Pending (0),,",
-    `Jo and Wei Cho,,"2 attending, 0 declined",2 beef,`,
-    "Omar and Priya Shah,,Yes (2),2 fish,",
-  ])
-  expect lines[..7] == [
-    "10 people, 4 attending, 0 notes, 2 questions",
-    "Ana Ortega,,Ana,Ortega,,adult,not coming,,,",
-    "Luis Ortega,,Luis,Ortega,,adult,not coming,,,",
-    "Sue Hill,,Sue,Hill,,adult,not coming,,,",
-    "Tom Hill,,Tom,Hill,,adult,not coming,,,",
-    "Eve Reed,,Eve,Reed,,adult,not coming,,,",
-    "Sam Lee,,Sam,Lee,,adult,awaiting reply,,,",
   ]
 }
 

@@ -11,9 +11,9 @@ pub fn party_of(entry: Entry) -> Party {
 }
 
 // A row's columns of notes, if it has just the one.
-fn note_column(text: Str) -> List<NoteCell> { [NoteCell { text }] }
+pub fn note_column(text: Str) -> List<NoteCell> { [NoteCell { text }] }
 
-fn notes_of(entry: Entry) -> List<Text> {
+pub fn notes_of(entry: Entry) -> List<Text> {
   party_of(entry).notes.map(note => "{note.text} {note.owners}")
 }
 
@@ -100,7 +100,7 @@ pub table CellPiece | text: Str {
   close             | ")"
 }
 
-type Place = in_names | in_size | in_replies | in_meals | in_notes
+pub type Place = in_names | in_size | in_replies | in_meals | in_notes
 
 pub const family = "Ana and Luis Ortega plus two kids"
 
@@ -503,59 +503,6 @@ test "a guest who is called after a food owns a note that can only mean them" (n
   }
 }
 
-// The last is only known from the foods that rule out dishes.
-table Avoided | text: Str {
-  nuts        | "nuts"
-  capital     | "EGGS"
-  dish        | "fish"
-  listed      | "milk, soya or kumquats"
-  joined      | "pea nuts"
-  red_meat    | "red meat"
-  salmon      | "salmon"
-}
-
-// What the kitchen and the couple are told of a row, apart from how its notes are spelled.
-fn outcome(entry: Entry) -> Text {
-  party = party_of(entry)
-  asked = questions.for_party(party, samples.sample_menu(), samples.sample_vocabulary())
-  people = party.people.map(person => (copy person.label, person.status))
-  "{people} {notes_of(entry)} {asked}".replace(":", "").replace(" ", "")
-}
-
-test "\"no:\" before a food means what \"no\" does, wherever it's written, and is kept as written" (
-  before: List<CellPiece>,
-  avoided: Avoided,
-  after: List<CellPiece>,
-) {
-  start = before.map(piece => piece.text).join(" ")
-  end = after.map(piece => piece.text).join(" ")
-  plain = "{start} no {avoided.text} {end}"
-  for no in ["no: ", "no : ", "no:"] {
-    cell = "{start} {no}{avoided.text} {end}"
-    for place in [Place.in_names, Place.in_replies, Place.in_meals, Place.in_notes] {
-      expect outcome(entry_with(cell, place)) == outcome(entry_with(plain, place))
-    }
-
-    note = "Ana {no}{avoided.text}"
-    expect party_of(entry_with(note, :in_replies)).notes.map(kept => kept.text) == [note]
-  }
-}
-
-fn entry_with(cell: Str, place: Place) -> Entry {
-  Entry {
-    row: 2,
-    names: if place == :in_names { "Ana Ortega {cell}" } else { family },
-    replies: if place == :in_replies { copy cell } else { "" },
-    meals: if place == :in_meals { cell } else { "4 fish" },
-    notes: if place == :in_notes { note_column(cell) } else { [] },
-  }
-}
-
-test "\"no:\" before anything else still declines" {
-  expect attendance_of("Ana no:" + each(" abroad", " kumquats", "\nabroad", ""), "4 fish")[0]
-    == "not coming"
-}
-
 // The ways for the names to call the second guest a husband or a wife.
 table Introduction | before: Str                 | after: Str {
   unnamed          | "and her "                  | ""
@@ -760,69 +707,4 @@ test "a plural still gives the only child a reply, a meal or a table, and change
 
   cells = note_column("Sue vegan, kids: kumquats")
   expect notes_of(Entry { row: 2, names, notes: cells })[0] == "Sue vegan [0]"
-}
-
-table NotYes | text: Str {
-  no         | "No"
-  declined   | "Declined"
-  worded     | "can't make it"
-  polite     | "No thanks"
-  sorry      | "Sorry, not attending"
-  thanks     | "no, thank you"
-  everyone   | "we have cancelled"
-  named      | "Ana, Luis and the kids can't come"
-  labeled    | "Attending: no"
-  maybe      | "Maybe"
-  silent     | "No response"
-  question   | "?"
-  slashed    | "n/a"
-}
-
-table Zero | text: Str {
-  round    | " (0)"
-  square   | "[0]."
-  dash     | " - 0"
-  hyphen   | "-0"
-  colon    | ": 0"
-  equals   | " = zero"
-  comma    | ", 0"
-  times    | " x 0"
-  bare     | " 0"
-}
-
-test "a refusal or a maybe is read the same with a 0 after it, which is no note" (
-  reply: NotYes,
-  zero: Zero,
-  orders: List<(Diners, Portion)>,
-) {
-  meal_cell = orders.map(((diners, portion)) => "{diners.text} {portion}").join(", ")
-  plain = party_of(Entry { row: 2, names: family, replies: copy reply.text, meals: meal_cell })
-  party = party_of(Entry { ..plain.entry, replies: reply.text + zero.text })
-  expect party.people.all(person => not person.is_attending())
-  expect party.people == plain.people and party.has_unclear_replies == plain.has_unclear_replies
-  expect party.notes.is_empty()
-}
-
-test "a refusal with a 0 isn't undone by other words beside it, which are kept" {
-  (before, after) = each(("", " - away"), ("", ", Ana no nuts"), ("Ana no nuts, ", ""))
-  cell = before + each("No", "Declined") + each(" (0)", " - 0") + after
-  expect attendance_of(cell, "4 fish").all(reply => reply == "not coming")
-  expect party_of(Entry { row: 2, names: family, replies: cell }).notes.size == 1
-  expect attendance_of("", "Declined (0)").all(reply => reply == "not coming")
-}
-
-test "any other 0 in a reply counts what it's beside" {
-  for cell in [
-    "0 not coming",
-    "4 attending, 0 declined",
-    "Yes (4), No (0)",
-    "Declined: 0, Attending: 4",
-    "yes, declined 0",
-  ] {
-    expect attendance_of(cell, "").all(reply => reply == "attending")
-  }
-
-  for cell in ["Yes (0)", "yes - 0", "Luis can't come, 0", "No (4), Maybe (0)", "no, 0 fish"] {
-    expect attendance_of(cell, "4 fish").all(reply => reply == "not coming")
-  }
 }
