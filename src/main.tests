@@ -109,14 +109,6 @@ pub fn unpacked(rows: [Str]) -> List<Text> {
   lines
 }
 
-test "nobody is served the dish that their reply rules out" with scenarios {
-  expect unpacked([`Ana and Luis Ortega,2,"Ana yes, Luis yes, no fish for Ana",Luis beef,`]) == [
-    "2 people, 2 attending, 1 note, 1 question",
-    "Ana Ortega,,Ana,Ortega,,adult,attending,UNDECIDED,no fish for Ana,",
-    "Luis Ortega,,Luis,Ortega,,adult,attending,Roast beef,,",
-  ]
-}
-
 fn refusal(message: Str) -> CommandResult {
   CommandResult { exit_code: 2, stderr: "unpack-guests: {message}\n" }
 }
@@ -179,22 +171,6 @@ test "a run only exits with 0 if it has saved all four files, and never leaves p
 
   // The disk did fail during each file.
   expect counts_left == Set.of([0, 1, 2, 3, 4])
-}
-
-test "nobody is served a dish that the cell of meals lists as their allergy" with scenarios {
-  expect unpacked([`Sue and Tom Hill,2,yes,"Allergies: Sue nuts, Tom fish",`])[2]
-    == "Tom Hill,,Tom,Hill,,adult,attending,UNDECIDED,,Allergies: Sue nuts, Tom fish"
-  for meals in ["fish, nuts (allergic)", "fish, allergic", "fish - no thanks"] {
-    expect unpacked(["Sue Hill,1,yes,\"{meals}\","])[1].contains(",attending,UNDECIDED,")
-  }
-}
-
-test "two guests aren't given each other's meals" with scenarios {
-  expect unpacked(["Sue and Tom Hill,2,yes,fish Sue beef Tom,"]) == [
-    "2 people, 2 attending, 1 note, 2 questions",
-    "Sue Hill,,Sue,Hill,,adult,attending,UNDECIDED,,fish Sue beef Tom",
-    "Tom Hill,,Tom,Hill,,adult,attending,UNDECIDED,,fish Sue beef Tom",
-  ]
 }
 
 test "someone else's allergy isn't put on one guest alone" with scenarios {

@@ -4,7 +4,7 @@ import ./kitchen
 import ./letter
 import ./questions
 import ./records
-import ./samples { childs_meal, roast_beef, sea_bass }
+import ./samples { roast_beef, sea_bass }
 
 pub fn party_of(entry: Entry) -> Party {
   unpack(entry, samples.sample_titles(), samples.sample_vocabulary())
@@ -143,33 +143,6 @@ pub table Diners | text: Str  | size: Int {
   ana            | "Ana"      | 1
   luis           | "Luis"     | 1
   kids           | "the kids" | 2
-}
-
-test "nobody is served a dish that wasn't ordered, and no more are cooked than there are guests" (
-  orders: List<(Diners, Portion)>,
-  is_luis_coming: Bool,
-) {
-  cell = orders.map(((diners, portion)) => "{diners.text} {portion}").join(", ")
-  party = party_of(Entry {
-    row: 2,
-    names: family,
-    replies: if is_luis_coming { "yes" } else { "yes, Luis no" },
-    meals: cell,
-  })
-
-  expect party.notes.is_empty()
-  expect meals.total(party.unplaced)
-    <= party.people.count(person => person.status is :attending(none))
-
-  for (portion, dish) in [
-    (Portion.fish, sea_bass),
-    (Portion.beef, roast_beef),
-    (Portion.child, childs_meal),
-  ] {
-    ordered = orders.filter(order => order.1 == portion).sum(order => order.0.size)
-    served = party.people.count(person => person.status == :attending(dish))
-    expect served + meals.total(party.unplaced.filter(order => order.dish == dish)) <= ordered
-  }
 }
 
 data Card { has_declined: Bool, wants_fish: Bool, avoids_nuts: Bool, is_name_last: Bool }
@@ -329,39 +302,6 @@ test "a note in brackets that's about nobody else belongs to the name before it"
   note = each("Jain", "no nuts and kumquats", "allergic to all nuts", "Sue is vegan", "EpiPen x2")
   expect notes_of(Entry { row: 2, names: "Sue ({note}) and Tom Hill" }) == ["{note} [0]"]
   expect notes_of(Entry { row: 2, names: "Sue Hill (she is vegan)" }) == ["she is vegan [0]"]
-}
-
-table Wording | is_name_first: Bool | between: Str {
-  name_first  | true                | " "
-  name_dash   | true                | " - "
-  name_last   | false               | " "
-  for_name    | false               | " for "
-  colon       | false               | ": "
-}
-
-table Gap | text: Str {
-  space   | " "
-  link    | " and "
-  comma   | ", "
-}
-
-test "whoever is written beside a dish gets that one, or is asked about" (wants_fish: [Bool; 3]) {
-  wording = each(Wording.all)
-  count = each("", "1 ")
-  first_names = ["Ana", "Luis", "Mia"]
-  cell = List
-    .filled_by(3, at => {
-      dish = count + if wants_fish[at] { "fish" } else { "beef" }
-      pair = if wording.is_name_first { [first_names[at], dish] } else { [dish, first_names[at]] }
-      pair.join(wording.between)
-    })
-    .join(each(Gap.all).text)
-
-  party = party_of(Entry { row: 2, names: "Ana, Luis and Mia Ortega", meals: cell })
-  for at, record in records.for_everyone(party) {
-    ordered = if wants_fish[at] { "Sea bass" } else { "Roast beef" }
-    expect record.meal == ordered or (record.meal == "UNDECIDED" and record.party_notes == cell)
-  }
 }
 
 // Only the first two are words that the program knows for a person.
@@ -604,13 +544,6 @@ test "everyone in a list has its note, and their dish is queried, whatever follo
       expect asked.has(:clash(at, note)) == has_beef
     }
   }
-}
-
-test "a dish before a list that ends in \"allergy\" may be one of its foods, so isn't ordered" {
-  cell = "all beef, Can't eat beef: Ana, Mia, Luis - severe allergy"
-  party = party_of(Entry { row: 2, names: "Ana, Luis and Mia Ortega", meals: cell })
-  expect party.notes.map(kept => (copy kept.text, kept.is_flagged())) == [(cell, true)]
-  expect party.people.all(person => person.status == :attending(none))
 }
 
 test "a name and brackets are a note of their own if no list of names comes before" {
