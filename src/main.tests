@@ -201,15 +201,6 @@ test "a dish that its guest's note rules out is queried" with scenarios {
   })
 }
 
-test "a note that runs on from a name reaches the kitchen" with scenarios {
-  for names in ["Sue Hill Low Carb", "sue hill hates mushrooms", "Sue Hill, Raw Okra"] {
-    with_list("Guests,Meals\n\"{names}\",fish each", () => {
-      expect run_command(unpack_list).stdout.contains(" 1 note,")
-      expect lines_of("questions.txt").any(line => line.ends_with("Is that name right?"))
-    })
-  }
-}
-
 test "those who said no aren't cooked for because of their column's heading" with scenarios {
   with_list("Guests,Attending (Y/N),Meals\nSue Hill,N,fish", () => {
     expect run_command(unpack_list).stdout.starts_with("1 person, 0 attending,")

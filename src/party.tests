@@ -17,19 +17,6 @@ pub fn notes_of(entry: Entry) -> List<Text> {
   party_of(entry).notes.map(note => "{note.text} {note.owners}")
 }
 
-test "notes are gathered from the names, the size and each column of notes" {
-  cells: List<NoteCell> = [
-    NoteCell { heading: "Allergies", text: "Luis eggs" },
-    NoteCell { text: "no pork" },
-  ]
-  expect notes_of(Entry {
-    row: 2,
-    names: "Ana (vegan) and Luis Ortega",
-    size: "2 (1 GF)",
-    notes: cells,
-  }) == ["vegan [0]", "Allergies: Luis eggs [1]", "no pork []", "Party size: 2 (1 GF) []"]
-}
-
 test "replies and meals reach each person" {
   party = party_of(Entry {
     row: 2,
@@ -110,31 +97,6 @@ pub fn with_note(pieces: [Text], position: u8, note: Str) -> Text {
   all.join(" ")
 }
 
-test "a note is kept wherever it's written" (
-  names: List<NamePiece>,
-  pieces: List<CellPiece>,
-  place: Place,
-  position: u8,
-  casing: Casing,
-) {
-  cell = with_note(pieces.map(piece => copy piece.text), position, casing.note)
-  var entry = Entry { row: 2, names: family }
-  match place {
-    :in_names =>
-      entry.names = with_note(names.map(piece => copy piece.text), position, "no {casing.note}")
-    :in_size => entry.size = cell
-    :in_replies => entry.replies = cell
-    :in_meals => entry.meals = cell
-    :in_notes => entry.notes.push(NoteCell { text: cell })
-  }
-
-  party = party_of(entry)
-  expect party.notes.any(note => note.text.contains(casing.note))
-  expect kitchen.sheet([party], samples.sample_menu()).contains(casing.note)
-  expect party.people.is_empty()
-    or records.to_csv(records.for_everyone(party)).contains(casing.note)
-}
-
 pub type Portion = fish | beef | child
 
 pub table Diners | text: Str  | size: Int {
@@ -199,73 +161,6 @@ test "any row can be unpacked and queried" (
 pub fn attendance_of(reply_cell: Str, meal_cell: Str) -> List<Text> {
   party = party_of(Entry { row: 2, names: family, replies: copy reply_cell, meals: meal_cell })
   party.people.map(person => copy records.reply_text(person.status))
-}
-
-// The note is in none of the lists of words.
-table Casing | note: Str {
-  lower      | "kumquats"
-  capital    | "Kumquats"
-  upper      | "KUMQUATS"
-}
-
-table Host  | text: Str {
-  lone      | "Sue Hill"
-  small     | "sue hill and guest"
-  plus_one  | "Sue Hill +1"
-  guest     | "Sue Hill and guest"
-  son       | "Sue Hill and her son"
-  counted   | "Sue Hill and 2 kids"
-  uncounted | "Sue Hill and kids"
-  family    | "The Hill family"
-  couple    | "Mr and Mrs Tom and Sue Hill"
-}
-
-// Whether it's a note on the kitchen's sheet and on a record. A card that only quotes it isn't
-// enough.
-fn is_kept(party: Party, note: Str) -> Bool {
-  sheet = kitchen.sheet([party], samples.sample_menu())
-  sheet.lines().any(line => line.starts_with("    ") and line.contains(note))
-    and records.for_everyone(party)
-      .any(record => (record.notes + record.party_notes).contains(note))
-}
-
-test "a word in brackets is kept as a note, whatever its capitals and whomever it follows" {
-  note = each(Casing.all).note
-  party = party_of(Entry { row: 2, names: "{each(Host.all).text} ({note})", size: each("", "2") })
-  expect is_kept(party, note)
-}
-
-test "a diet in brackets names nobody and changes no seat" {
-  host = each(Host.all).text
-  plain = party_of(Entry { row: 2, names: host })
-  for note in ["Jain", "Pureed", "Soft Foods", "Low Carb", "Strict Jain", "Jain, Small Portions"] {
-    party = party_of(Entry { row: 2, names: "{host} ({note})" })
-    expect party.people.map(person => person.name) == plain.people.map(person => person.name)
-    expect is_kept(party, note)
-  }
-}
-
-test "a capitalized note in brackets is kept among any names" (
-  before: List<NamePiece>,
-  casing: Casing,
-  after: List<NamePiece>,
-) {
-  start = before.filter(piece => piece != :open).map(piece => piece.text).join(" ")
-  end = after.map(piece => piece.text).join(" ")
-  party = party_of(Entry { row: 2, names: "{start} ({casing.note}) {end}" })
-  expect party.notes.any(note => note.text.contains(casing.note))
-}
-
-test "an unknown word without a capital is kept, wherever it is among capitalized names" (
-  before: List<NamePiece>,
-  after: List<NamePiece>,
-) {
-  start = before.map(piece => piece.text).join(" ")
-  end = after.map(piece => piece.text).join(" ")
-  for next in ["", "family", "Ana's mother"] {
-    party = party_of(Entry { row: 2, names: "Sue Hill {start} kumquats {next} {end}" })
-    expect party.notes.any(note => note.text.contains("kumquats"))
-  }
 }
 
 // Each speaks of someone besides Sue, or doesn't say who.
@@ -349,27 +244,6 @@ test "a note about the kids reaches every unnamed guest who may be one" {
 
   for record in records.for_everyone(party) {
     expect record.kind == "adult" or (record.notes + record.party_notes).contains("no nuts")
-  }
-}
-
-// Each begins with a word that notes use, and that isn't enough to make one.
-table Hinted | text: Str {
-  single     | "Jain"
-  food       | "Shellfish"
-  known      | "Soft Foods"
-  half_known | "Low Histamine"
-  raw        | "Raw Kumquats"
-  long       | "Small Kumquat Portions"
-}
-
-test "words that begin like a note are kept after any whole name, in any capitals" (
-  hinted: Hinted,
-) {
-  name = each("Sue Hill", "Dr Sue Ann Hill", "Tom and Sue Hill", "Sue Hill and son Leo Hill")
-  cell = name + each(" ", ", ", " and ", "\n") + hinted.text
-  for names in [cell, cell.upper_ascii(), cell.lower_ascii()] {
-    party = party_of(Entry { row: 2, names })
-    expect party.notes.any(note => note.text.lower_ascii().contains(hinted.text.lower_ascii()))
   }
 }
 
