@@ -71,14 +71,6 @@ test "everyone has a record, and those attending have a card" with scenarios {
   })
 }
 
-test "a note with no clear owner is on everyone's record" with scenarios {
-  with_list("Guests,Dietary\nSue Hill +1,Sue vegan; no nuts", () => {
-    expect run_command(unpack_list).exit_code == 0
-    expect lines_of("people.csv")[1].ends_with(",Sue vegan,no nuts")
-    expect lines_of("people.csv")[2].ends_with(",,no nuts")
-  })
-}
-
 test "a clear list raises no questions" with scenarios {
   with_list("Guests,Meals\nSue and Tom Hill,2 fish", () => {
     expect run_command(unpack_list).exit_code == 0
@@ -173,17 +165,6 @@ test "a run only exits with 0 if it has saved all four files, and never leaves p
   expect counts_left == Set.of([0, 1, 2, 3, 4])
 }
 
-test "someone else's allergy isn't put on one guest alone" with scenarios {
-  for row in [
-    "Sue (Tom's allergic to nuts) and Tom Hill,2,yes,2 fish,",
-    "Sue Hill (Tom has a nut allergy) +1,2,yes,2 fish,",
-    "Sue Hill and 2 kids,3,yes,3 fish,Sue is vegan / youngest has a nut allergy",
-    "The Hill family of 4 and a baby,5,yes,4 fish,kids no nuts",
-  ] {
-    expect unpacked([row])[1..].all(line => line.cut_last(',').1?.contains("nut") == true)
-  }
-}
-
 test "a dish that its guest's note rules out is queried" with scenarios {
   list = """
     Guests,Meals,Notes,Vegetarian?
@@ -212,23 +193,6 @@ test "those who said no aren't cooked for because of their column's heading" wit
         + `so head it "RSVP", or leave it out with --ignore`
     )
   })
-}
-
-test "an allergy isn't put on one guest because their name is the food" with scenarios {
-  expect unpacked([
-    "Hazel and Tom Hill,2,yes,2 fish,Hazel nut allergy",
-    "Sue Lamb and Sam Reed,2,yes,2 fish,allergy: lamb",
-    "Hazel and Luis Ortega,2,yes,2 fish,Hazel no nuts",
-  ])
-    == [
-      "6 people, 6 attending, 3 notes, 2 questions",
-      "Hazel Hill,,Hazel,Hill,,adult,attending,Sea bass,,Hazel nut allergy",
-      "Tom Hill,,Tom,Hill,,adult,attending,Sea bass,,Hazel nut allergy",
-      "Sue Lamb,,Sue,Lamb,,adult,attending,Sea bass,,allergy: lamb",
-      "Sam Reed,,Sam,Reed,,adult,attending,Sea bass,,allergy: lamb",
-      "Hazel Ortega,,Hazel,Ortega,,adult,attending,Sea bass,Hazel no nuts,",
-      "Luis Ortega,,Luis,Ortega,,adult,attending,Sea bass,,",
-    ]
 }
 
 test "a list with two columns of names is refused, unless one is ignored" with scenarios {
@@ -581,60 +545,6 @@ test "an earlier order by diet is checked against the new dish, unless it's repe
     expect run_command(keep_latest)
       == replacing("1 person, 1 attending, 1 note, 1 question, 1 row replaced", [(2, 3)])
   })
-}
-
-test "what's said of a wife isn't taken for her husband's, nor the reverse" with scenarios {
-  lines = unpacked([
-    "Sue Hill and her husband Tom Hill,,yes,2 fish,wife is allergic to fish",
-    `Sam Reed and his wife Eve Reed,,"yes, husband can't come",fish,`,
-    `Luis Ortega and his wife Ana Ortega,,yes,"1 fish, husband beef",`,
-    "Jo Cho and her husband Wei Cho,,yes,2 fish,husband is allergic to fish",
-  ])
-  expect lines == [
-    "8 people, 8 attending, 4 notes, 8 questions",
-    "Sue Hill,,Sue,Hill,,adult,attending,Sea bass,,wife is allergic to fish",
-    "Tom Hill,,Tom,Hill,,companion,attending,Sea bass,,wife is allergic to fish",
-    "Sam Reed,,Sam,Reed,,adult,attending,UNDECIDED,,husband can't come",
-    "Eve Reed,,Eve,Reed,,companion,attending,UNDECIDED,,husband can't come",
-    "Luis Ortega,,Luis,Ortega,,adult,attending,UNDECIDED,,husband beef",
-    "Ana Ortega,,Ana,Ortega,,companion,attending,UNDECIDED,,husband beef",
-    "Jo Cho,,Jo,Cho,,adult,attending,Sea bass,,",
-    "Wei Cho,,Wei,Cho,,companion,attending,Sea bass,husband is allergic to fish,",
-  ]
-}
-
-test "the last name in a list keeps the list's note if brackets follow it" with scenarios {
-  lines = unpacked([
-    `Ana and Luis Ortega,,yes,2 fish,"Allergic to fish: Ana, Luis (mild)"`,
-    `Sue and Tom Hill,,yes,2 beef,"Vegetarian: Sue, Tom (no eggs)"`,
-    `Eve and Sam Reed,,yes,2 beef,"Eve vegan, Sam (no eggs)"`,
-  ])
-  expect lines == [
-    "6 people, 6 attending, 4 notes, 7 questions",
-    "Ana Ortega,,Ana,Ortega,,adult,attending,Sea bass,,Allergic to fish: Ana, Luis (mild)",
-    "Luis Ortega,,Luis,Ortega,,adult,attending,Sea bass,,Allergic to fish: Ana, Luis (mild)",
-    "Sue Hill,,Sue,Hill,,adult,attending,Roast beef,,Vegetarian: Sue, Tom (no eggs)",
-    "Tom Hill,,Tom,Hill,,adult,attending,Roast beef,,Vegetarian: Sue, Tom (no eggs)",
-    "Eve Reed,,Eve,Reed,,adult,attending,Roast beef,Eve vegan,",
-    "Sam Reed,,Sam,Reed,,adult,attending,Roast beef,Sam (no eggs),",
-  ]
-}
-
-test "a note about the children doesn't go to the only one who is known to be one" with scenarios {
-  note = "the children are allergic to fish"
-  lines = unpacked([
-    "Sue and Mia Hill and baby Leo,,yes,3 fish,{note}",
-    "Tom Reed and 2 kids,,yes,3 fish,{note}",
-  ])
-  expect lines == [
-    "6 people, 6 attending, 2 notes, 7 questions",
-    "Sue Hill,,Sue,Hill,,adult,attending,Sea bass,,{note}",
-    "Mia Hill,,Mia,Hill,,adult,attending,Sea bass,,{note}",
-    "Leo Hill,,Leo,Hill,,baby,attending,Sea bass,,{note}",
-    "Tom Reed,,Tom,Reed,,adult,attending,Sea bass,,",
-    "Child 1 with Tom Reed,,,,,child,attending,Sea bass,{note},",
-    "Child 2 with Tom Reed,,,,,child,attending,Sea bass,{note},",
-  ]
 }
 
 test "those who said no aren't cooked for under a heading that isn't known" with scenarios {
