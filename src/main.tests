@@ -101,7 +101,7 @@ pub fn unpacked(rows: [Str]) -> List<Text> {
   lines
 }
 
-fn refusal(message: Str) -> CommandResult {
+pub fn refusal(message: Str) -> CommandResult {
   CommandResult { exit_code: 2, stderr: "unpack-guests: {message}\n" }
 }
 
@@ -133,14 +133,6 @@ test "a folder that can't be made is reported" with scenarios {
   })
 }
 
-test "an unknown column is reported unless it's ignored" with scenarios {
-  with_list("Guests,Side\nSue Hill,bride", () => {
-    expect run_command(unpack_list).stderr
-      == "unpack-guests: reading the column \"Side\" as notes. --ignore leaves it out.\n"
-    expect run_command("{unpack_list} --ignore side").stderr == ""
-  })
-}
-
 test "a run only exits with 0 if it has saved all four files, and never leaves part of one"
     with scenarios {
   names = ["people.csv", "place-cards.csv", "kitchen.txt", "questions.txt"]
@@ -163,39 +155,6 @@ test "a run only exits with 0 if it has saved all four files, and never leaves p
 
   // The disk did fail during each file.
   expect counts_left == Set.of([0, 1, 2, 3, 4])
-}
-
-test "those who said no aren't cooked for because of their column's heading" with scenarios {
-  with_list("Guests,Attending (Y/N),Meals\nSue Hill,N,fish", () => {
-    expect run_command(unpack_list).stdout.starts_with("1 person, 0 attending,")
-  })
-
-  with_list("Guests,Will you be attending our wedding?\nSue Hill,No", () => {
-    expect run_command(unpack_list) == refusal(
-      `list.csv: the column "Will you be attending our wedding?" may hold the replies, `
-        + `so head it "RSVP", or leave it out with --ignore`
-    )
-  })
-}
-
-test "a list with two columns of names is refused, unless one is ignored" with scenarios {
-  list = """
-    Household,Names,RSVP,Meals
-    The Ortegas,Ana and Luis Ortega plus two kids,yes,4 fish
-    Hill,Sue and Tom Hill,yes,2 beef
-    """
-  with_list(list, () => {
-    expect run_command(unpack_list) == refusal(
-      `list.csv: the columns "Household" and "Names" could each hold the names, `
-        + `so keep one, and rename the rest or leave them out with --ignore`
-    )
-    for name in ["people.csv", "place-cards.csv", "kitchen.txt", "questions.txt"] {
-      expect read_file("out/{name}") is none
-    }
-
-    expect run_command("{unpack_list} --ignore household")
-      == CommandResult { stdout: "6 people, 6 attending, 0 notes, 1 question\n" }
-  })
 }
 
 const seat_guests = "{unpack_list} --tables tables.csv"
@@ -492,19 +451,6 @@ test "an earlier order by diet is checked against the new dish, unless it's repe
     write_file("list.csv", list_of(["Sue Hill,1,yes,,vegetarian", "Sue Hill,1,yes,beef,"]))
     expect run_command(keep_latest)
       == replacing("1 person, 1 attending, 1 note, 1 question, 1 row replaced", [(2, 3)])
-  })
-}
-
-test "those who said no aren't cooked for under a heading that isn't known" with scenarios {
-  with_list("Guests,Can you make it?,Meals\nSue Hill,no,\nTom Lee,yes,fish", () => {
-    expect run_command(unpack_list) == refusal(
-      `list.csv: the column "Can you make it?" may hold the replies, `
-        + `so head it "RSVP", or leave it out with --ignore`
-    )
-
-    write_file("list.csv", "Guests,Vegan?,Any allergies?,Going?,Meals\nSue Hill,no,no,no,fish")
-    run = run_command("{unpack_list} --ignore Going?")
-    expect run.exit_code == 0 and run.stdout == "1 person, 1 attending, 2 notes, 0 questions\n"
   })
 }
 
