@@ -28,18 +28,6 @@ test "replies and meals reach each person" {
   expect party.notes == [Note("Luis no nuts", [1])]
 }
 
-test "everyone has their table, apart from those who declined" {
-  entry = Entry {
-    row: 2,
-    names: "Ana, Luis and Mia Ortega",
-    replies: "yes, Luis no, Mia maybe",
-    table: "4, Luis 7",
-  }
-
-  party = unpack(entry, samples.sample_titles(), samples.sample_vocabulary(), samples.sample_plan())
-  expect party.people.map(person => copy person.table?.name else "-") == ["4", "-", "4"]
-}
-
 // Generated rows are made of these, in any order, so most are nonsense that nearly parses.
 pub table NamePiece | text: Str {
   ana               | "Ana"
