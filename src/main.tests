@@ -4,10 +4,7 @@ import csv
 import server/scenarios { CommandResult, read_file, run_command, write_file }
 import ./samples
 
-const brief = """
-  Guests,Party size,Meals
-  Ana and Luis Ortega plus two kids,4,"two fish, one child's meal, Ana no nuts"
-  """
+// --- Helpers ---
 
 pub const menu_and_titles = "--menu menu.csv --titles titles.csv"
 pub const unpack_list = "list.csv {menu_and_titles} --out out"
@@ -37,6 +34,48 @@ pub fn lines_of(name: Str) -> List<Text> {
   text = read_file("out/{name}") else panic("{name} wasn't written")
   text.trim_prefix("\u{feff}").lines().map(line => copy line)
 }
+
+// Returns each record from its card on, without the quotes that the file has around some cells.
+fn records_of(name: Str) -> List<Text> {
+  text = lines_of(name)[1..].join("\n")
+  var reader = csv.reader(text, ','), found = List<Text>()
+  while reader.next() { found.push(reader.row[1..].join(",")) }
+  found
+}
+
+// Returns the summary, and then each person's record.
+pub fn unpacked(rows: [Str]) -> List<Text> {
+  var lines = List<Text>()
+  with_list(list_of(rows), () => {
+    run = run_command(unpack_list)
+    expect run.exit_code == 0
+    lines.push(run.stdout.trim())
+    people = records_of("people.csv")
+    lines.extend(people)
+    expect records_of("place-cards.csv") == people.filter(line => line.contains(",attending,"))
+  })
+
+  lines
+}
+
+pub fn refusal(message: Str) -> CommandResult {
+  CommandResult { exit_code: 2, stderr: "unpack-guests: {message}\n" }
+}
+
+pub const seat_guests = "{unpack_list} --tables tables.csv"
+
+// Gives each record's card and its last cell, starting with the headings.
+pub fn last_column(name: Str) -> List<Text> {
+  rows = csv.rows(lines_of(name).join("\n"), ',') catch e { panic("{e}") }
+  rows.map(row => "{row[1]}={row[row.size - 1]}")
+}
+
+// --- Tests ---
+
+const brief = """
+  Guests,Party size,Meals
+  Ana and Luis Ortega plus two kids,4,"two fish, one child's meal, Ana no nuts"
+  """
 
 test "the brief's example" with scenarios {
   with_list(brief, () => {
@@ -76,33 +115,6 @@ test "a clear list raises no questions" with scenarios {
     expect run_command(unpack_list).exit_code == 0
     expect lines_of("questions.txt") == ["We have no questions about your guest list."]
   })
-}
-
-// Returns each record from its card on, without the quotes that the file has around some cells.
-fn records_of(name: Str) -> List<Text> {
-  text = lines_of(name)[1..].join("\n")
-  var reader = csv.reader(text, ','), found = List<Text>()
-  while reader.next() { found.push(reader.row[1..].join(",")) }
-  found
-}
-
-// Returns the summary, and then each person's record.
-pub fn unpacked(rows: [Str]) -> List<Text> {
-  var lines = List<Text>()
-  with_list(list_of(rows), () => {
-    run = run_command(unpack_list)
-    expect run.exit_code == 0
-    lines.push(run.stdout.trim())
-    people = records_of("people.csv")
-    lines.extend(people)
-    expect records_of("place-cards.csv") == people.filter(line => line.contains(",attending,"))
-  })
-
-  lines
-}
-
-pub fn refusal(message: Str) -> CommandResult {
-  CommandResult { exit_code: 2, stderr: "unpack-guests: {message}\n" }
 }
 
 test "an unusable input is refused, and nothing is written" with scenarios {
@@ -155,12 +167,4 @@ test "a run only exits with 0 if it has saved all four files, and never leaves p
 
   // The disk did fail during each file.
   expect counts_left == Set.of([0, 1, 2, 3, 4])
-}
-
-pub const seat_guests = "{unpack_list} --tables tables.csv"
-
-// Gives each record's card and its last cell, starting with the headings.
-pub fn last_column(name: Str) -> List<Text> {
-  rows = csv.rows(lines_of(name).join("\n"), ',') catch e { panic("{e}") }
-  rows.map(row => "{row[1]}={row[row.size - 1]}")
 }

@@ -4,6 +4,8 @@ import ./letter
 import ./records
 import ./samples { sea_bass }
 
+// --- Helpers ---
+
 pub fn party_of(entry: Entry) -> Party {
   unpack(entry, samples.sample_titles(), samples.sample_vocabulary())
 }
@@ -13,19 +15,6 @@ pub fn note_column(text: Str) -> List<NoteCell> { [NoteCell { text }] }
 
 pub fn notes_of(entry: Entry) -> List<Text> {
   party_of(entry).notes.map(note => "{note.text} {note.owners}")
-}
-
-test "replies and meals reach each person" {
-  party = party_of(Entry {
-    row: 2,
-    names: "Ana, Luis, Mia and Leo Ortega",
-    replies: "yes, Mia no, Leo maybe",
-    meals: "Ana fish, Luis no nuts",
-  })
-
-  expect party.people.map(person => person.status)
-    == [:attending(sea_bass), :attending(none), :declined, :awaiting]
-  expect party.notes == [Note("Luis no nuts", [1])]
 }
 
 // Generated rows are made of these, in any order, so most are nonsense that nearly parses.
@@ -93,6 +82,26 @@ pub table Diners | text: Str  | size: Int {
   kids           | "the kids" | 2
 }
 
+pub fn attendance_of(reply_cell: Str, meal_cell: Str) -> List<Text> {
+  party = party_of(Entry { row: 2, names: family, replies: copy reply_cell, meals: meal_cell })
+  party.people.map(person => copy records.reply_text(person.status))
+}
+
+// --- Tests ---
+
+test "replies and meals reach each person" {
+  party = party_of(Entry {
+    row: 2,
+    names: "Ana, Luis, Mia and Leo Ortega",
+    replies: "yes, Mia no, Leo maybe",
+    meals: "Ana fish, Luis no nuts",
+  })
+
+  expect party.people.map(person => person.status)
+    == [:attending(sea_bass), :attending(none), :declined, :awaiting]
+  expect party.notes == [Note("Luis no nuts", [1])]
+}
+
 data Card { has_declined: Bool, wants_fish: Bool, avoids_nuts: Bool, is_name_last: Bool }
 
 test "a row that names everyone reads back as it was meant" (cards: [Card; 3]) {
@@ -142,9 +151,4 @@ test "any row can be unpacked and queried" (
   expect party.notes.all(note => note.owners.all(owner => owner < party.people.size))
   expect meals.total(party.unplaced)
     <= party.people.count(person => person.status is :attending(none))
-}
-
-pub fn attendance_of(reply_cell: Str, meal_cell: Str) -> List<Text> {
-  party = party_of(Entry { row: 2, names: family, replies: copy reply_cell, meals: meal_cell })
-  party.people.map(person => copy records.reply_text(person.status))
 }
