@@ -130,6 +130,14 @@ test "an unusable input is refused, and nothing is written" with scenarios {
   })
 }
 
+test "a menu on which one name means two dishes is refused" with scenarios {
+  with_list(list_of(["Sue Hill,1,yes,fish,"]), () => {
+    write_file("menu.csv", "Dish,Also called\nSea bass,fish\nCod,fish\n")
+    expect run_command(unpack_list) == refusal(`menu.csv: row 3: "fish" already means Sea bass`)
+    expect read_file("out/people.csv") is none
+  })
+}
+
 test "an input is never overwritten" with scenarios {
   with_list(brief, () => {
     write_file("people.csv", brief)

@@ -107,6 +107,18 @@ test "a household sits at its last row's table" with scenarios {
 
 // --- Notes on a replaced row ---
 
+test "a new dish is queried against a note on a replaced row" with scenarios {
+  rows = [
+    "Ana and Luis Ortega,2,yes,2 beef,Ana allergic to fish",
+    "Ana and Luis Ortega,2,yes,2 fish,",
+  ]
+  with_list(list_of(rows), () => {
+    expect run_command(keep_latest)
+      == replacing("2 people, 2 attending, 1 note, 1 question, 1 row replaced", [(2, 3)])
+    expect lines_of("questions.txt").last()?.ends_with("Ana Ortega. Is that meal safe?") == true
+  })
+}
+
 test "an allergy on a replaced row reaches the new table, and the new dish is queried against it"
     with scenarios {
   list = """

@@ -77,6 +77,18 @@ test "two guests aren't given each other's meals" with scenarios {
   ]
 }
 
+test "counts of dishes or replies that don't say whose they are leave that open" with scenarios {
+  lines = unpacked([
+    `Sue and Tom Hill,2,yes,"one fish, one beef",`,
+    `"Ana, Luis and Mia Ortega",3,2 attending,,`,
+    "Eve Reed and kids,4,yes,fish each,",
+  ])
+  expect lines[0] == "9 people, 6 attending, 0 notes, 3 questions"
+  expect lines[1..3].all(line => line.contains(",attending,UNDECIDED,"))
+  expect lines[3..6].all(line => line.contains(",awaiting reply,"))
+  expect lines[6..].all(line => line.contains(",attending,Sea bass,"))
+}
+
 // --- Dishes that may be allergies ---
 
 test "nobody is served the dish that their reply rules out" with scenarios {

@@ -65,6 +65,25 @@ test "someone who is listed twice is queried" with scenarios {
   })
 }
 
+test "a plural title, a suffix, a familiar title and a wife's each make the right cards"
+    with scenarios {
+  expect unpacked([
+    "The Drs Lee,2,yes,beef each,",
+    `"John Smith, Jr.",1,yes,fish,`,
+    "Aunt Sue,1,yes,fish,",
+    "Mr and Mrs Tom Hill,2,yes,2 fish,",
+  ])
+    == [
+      "6 people, 6 attending, 0 notes, 2 questions",
+      "Dr Lee,Dr,,Lee,,adult,attending,Roast beef,,",
+      "Dr Lee,Dr,,Lee,,adult,attending,Roast beef,,",
+      "John Smith Jr.,,John,Smith,Jr.,adult,attending,Sea bass,,",
+      "Aunt Sue,Aunt,Sue,,,adult,attending,Sea bass,,",
+      "Mr Tom Hill,Mr,Tom,Hill,,adult,attending,Sea bass,,",
+      "Mrs Hill,Mrs,,Hill,,adult,attending,Sea bass,,",
+    ]
+}
+
 // --- Families and ages ---
 
 table Family | text: Str {

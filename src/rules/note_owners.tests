@@ -253,6 +253,14 @@ test "what's said of a wife isn't taken for her husband's, nor the reverse" with
   ]
 }
 
+test "\"wife\" means a companion whom the names call something else" with scenarios {
+  expect unpacked(["Sue Hill and her mother,2,yes,2 fish,wife is allergic to fish"]) == [
+    "2 people, 2 attending, 1 note, 2 questions",
+    "Sue Hill,,Sue,Hill,,adult,attending,Sea bass,,",
+    "Guest of Sue Hill,,,,,companion,attending,Sea bass,wife is allergic to fish,",
+  ]
+}
+
 // --- Lists of names ---
 
 // Each rules out beef for the people after it.

@@ -1,8 +1,8 @@
 // Who attends, by the cells of replies and meals (rules 7 and 8).
-import server/scenarios
+import server/scenarios { CommandResult, run_command }
 import /src/guest_list { Entry }
 import /src/kitchen
-import /src/main { unpacked }
+import /src/main { lines_of, unpack_list, unpacked, with_list }
 import /src/party { CellPiece, Diners, Portion, attendance_of, family, party_of, with_note }
 import /src/questions
 import /src/samples
@@ -67,6 +67,20 @@ test "those who have cancelled aren't cooked for, and keep their notes" with sce
 test "\"yes, sadly cancelled\" is attending, and is queried" with scenarios {
   expect unpacked([`Sue Hill,1,"yes, sadly cancelled",fish,`])[0]
     == "1 person, 1 attending, 1 note, 1 question"
+}
+
+test "a name beside \"no\" and an unknown word is awaiting a reply, despite a yes for all"
+    with scenarios {
+  list = "\u{feff}Names;Email;Side;RSVP;Meal choice\r\n"
+    + "Ana and Luis Ortega;ana at home;bride;yes, Ana no kumquats;Luis beef\r\n"
+  with_list(list, () => {
+    expect run_command("{unpack_list} --ignore Side")
+      == CommandResult { stdout: "2 people, 1 attending, 1 note, 2 questions\n" }
+    expect lines_of("people.csv")[1..] == [
+      "2,Ana Ortega,,Ana,Ortega,,adult,awaiting reply,,Ana no kumquats,",
+      "2,Luis Ortega,,Luis,Ortega,,adult,attending,Roast beef,,",
+    ]
+  })
 }
 
 // --- An order in place of a reply ---
