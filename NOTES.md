@@ -4,7 +4,7 @@
 1. A dietary note is never dropped, even when its owner has cancelled or its row is replaced. It's on the
    kitchen's sheet, and is shown beside every attending guest whom it's on, at whichever table they sit.
    The one exception is a capitalized note with no known word, which may be taken for a name (see
-   README.md).
+   Limits in README.md).
 2. A note with no clear owner stays flagged on the whole party. That includes one that could be about
    either of two guests.
 3. Everyone on the list gets one record. An unnamed companion or family member gets a seat, and no
@@ -26,7 +26,8 @@
 ## Other rules
 Names
 - A first name alone takes the next surname in its run of names. A child otherwise takes the one that
-  all the party's adults share, and someone listed under a family takes the family's.
+  all the party's adults share, and someone listed under a family takes the family's. Nobody else is given
+  one.
 - "Mr and Mrs John Hill" are Mr John Hill and Mrs Hill, and "The Drs Hill" is two people. Both guesses
   are queried.
 - Names in brackets after a group, as in "kids (Mia, Leo)", are its members, and each is queried.

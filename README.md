@@ -1,13 +1,37 @@
 # Wedding Guest List Unpacker
 
-Turns a couple's household-style guest list into one record per person. It separates cells such as
-"Ana and Luis Ortega plus two kids", assigns replies and meals from cells such as "two fish, one
-child's meal, Ana no nuts", and checks the party size. What it can't settle, it asks.
+Couples send a wedding venue a guest list with one row for each household, written in their own words.
+This command is for the events manager who has to work from that list. It separates each row into people,
+works out who is coming and whose meal is whose, and checks the party size. It then writes place cards,
+totals for the kitchen, and questions for the couple about whatever it couldn't settle.
+
+## Running it
+Give it the guest list, the venue's menu and a table of titles, all saved as CSV, and a folder to write to.
+These two commands, run from the top of this project, build it and try it on the files in example/:
 
     stet build
     tmp/main example/guests.csv --menu example/menu.csv --titles example/titles.csv --out tmp/wedding
 
-That prints `17 people, 13 attending, 5 notes, 10 questions`, and writes or replaces four files:
+That prints `17 people, 13 attending, 5 notes, 10 questions`. The list begins with these headings and
+this row:
+
+    Guests,Party size,RSVP,Meals,Dietary notes
+    Ana and Luis Ortega plus two kids,4,yes,"two fish, one child's meal, Ana no nuts",
+
+The row becomes four records in tmp/wedding/place-cards.csv. These are their main columns:
+
+| Card | Kind | Reply | Meal | Notes |
+|-|-|-|-|-|
+| Ana Ortega | adult | attending | Sea bass | Ana no nuts |
+| Luis Ortega | adult | attending | Sea bass | |
+| Child 1 with Ana Ortega | child | attending | Child's meal | |
+| Child 2 with Ana Ortega | child | attending | UNDECIDED | |
+
+Ana shares Luis's surname, and the note is hers alone. The children get seats, but no invented names. Only
+three meals were ordered, so the couple is asked for the children's names, and "Which meal should we serve
+to Child 2 with Ana Ortega?"
+
+Each run writes or replaces four files:
 
 | File | What it holds |
 |-|-|
@@ -16,14 +40,81 @@ That prints `17 people, 13 attending, 5 notes, 10 questions`, and writes or repl
 | kitchen.txt | The total of each dish, the undecided meals, and every note |
 | questions.txt | Numbered questions for the couple, by row |
 
+A note that has no clear owner is *flagged on the party*, which means that it's shown for everyone on its
+row. When the couple answers the questions, edit their list and run the command again. It exits with 0
+even if there are questions, with 2 for a wrong option or an unusable input, and with 3 if it couldn't
+write.
+
 With `--tables FILE` it also seats the guests, as described under Tables below. With `--latest` it
 counts a household once, however often it has answered, as described under Answering again.
 
-When the couple answers, edit their list and run it again. It exits with 0 even if there are
-questions, with 2 for a wrong option or an unusable input, and with 3 if it couldn't write.
+## What's proved, and what's only tested
+The proofs are about what happens to a row once it has been read. They show that:
+- Every note that was found reaches the kitchen's sheet. It's on its owners' records, or is flagged on the
+  party if no owner was found.
+- Every guest who was found has one record, and the assigned and undecided meals add up to the number
+  attending.
+- Nobody is served a dish that their row wasn't read as ordering, or seated at a table that it wasn't read
+  as giving them.
+- A party whose cells are read as a refusal is never all counted as attending.
+- The couple is asked about a wrong party size, and about each dish that's found to clash with a note.
+
+**Understanding the couple's English is only tested.** That includes which column is which, who is in a
+party, what a phrase means, who is meant by a name or by a word such as "wife" or "kids", and which dishes
+a note rules out. So a misread row can put an allergy on the wrong guest, or serve it as an order, with no
+question and no proof broken. **Read the notes on the kitchen's sheet yourself, and read the cards before
+you print them.** An extra guest shows up as a wrong party size, if the list gives one.
+
+The rest of this page is the fine print. It starts with the known limits, and ends with just what each
+proof covers.
+
+## Limits
+These cases are known to be misread. The couple isn't asked about the mistake, unless it says so here.
+
+### An allergy or a diet may go unqueried
+- **A note about two people may reach only one.** "Allergic to fish (Ana), Luis (mild)" leaves Luis without
+  the allergy. "Ana is vegan, Luis is as well" doesn't query his beef, and "Sue Hill (vegetarians) and Tom
+  Hill" doesn't query Tom's. A note about "the kids" can miss a child who is listed as an adult would be.
+- **A note may go to the wrong guest.** "Wife" or "husband" may mean a companion whom the names call
+  something else. So for "Sue Hill and her mother", "wife is allergic to fish" is on the mother alone, and
+  Sue's fish isn't queried. A name that looks like another word can take a note too: "Robert's allergic to
+  fish" goes to Sue Roberts and not Robert Lee, "will have vegetarian meals" goes to Will alone, and "the
+  Williams are vegetarian" goes to Sue Williams and not her unnamed husband.
+- **What a note rules out goes by short lists of words,** and by the dish's names on the menu, since its
+  ingredients aren't known. The note is kept, but beef isn't queried for "veggies", "meatless", "V" or a
+  "no" under "Do you eat meat?". Nor is a cheese tart for "milk allergy", a nut roast for "walnut allergy"
+  or a cheeseburger for "vegan". Some marks hide a food that they touch, as in "Allergic to fish…", "no
+  fish...thanks" and "•fish".
+- **An allergy may be read as an order.** In the cell of meals, "Ana allergic to nuts, Luis fish" orders
+  fish for Luis. If it's his allergy, write "Luis no fish", or put "Allergies:" before the list.
+- **A note may miss the kitchen's sheet.** A capitalized one with no known word may be taken for a name, as
+  in "Sue Hill Okra" and "Sue Hill, Bell Peppers". In "Sue Hill +1 (Bell Peppers)" that name is at least
+  queried. In a file that's typed by hand, a comma without quotes can push the rest of a note into a column
+  that's left out, such as Email.
+
+### The count of those attending may be wrong
+- **A refusal may be only a note.** That happens in a second column of replies, and under a heading about
+  food. In a party of one, it also happens after a yes if it has a dietary word, as in "yes, now too
+  pregnant to fly".
+- **A reply may be misread.** "Yes, baby no meal" takes away the baby's seat. For Ana, Luis and Mia, the
+  reply "Attending: Ana, Luis" with "fish each" has Mia attending.
+- **A guest may have no seat.** A companion in a column of their own, such as "Plus one", is only a note. A
+  name that starts like a suffix joins the one before, so "Sue Hill, Junior Lee" is one person.
+- **A household may be counted twice, or two as one.** Only the very same full name is queried as a repeat,
+  so two rows of "Mr and Mrs Hill" aren't, and nor are "Sue O'Neil" and "Sue O’Neil". With `--latest`, one
+  John Smith replaces another and takes his notes.
+
+### A meal or a card may be wrong
+- **An order may be misread.** For Sue and Tom Bass, "Sue bass, Tom beef" gives both of them beef. "Fish -
+  no / Beef - yes" orders the fish. Children's meals go to the adults if no child is coming. A dish whose
+  name starts with a number, such as "Three bean chilli", can't be ordered by that name, and is queried.
+- **An adult who is listed after named children becomes a child,** as Grandma does in "Sue Hill, kids Mia
+  and Leo, and Grandma Rose Lee". The children also take her surname.
+- **Some guesses at a name aren't queried.** "Mary Ann and John Smith" gives her the surname Ann, and "Mr
+  and Ms John Hill" gives her the first name John. See Couples below for "Mr and Mrs Hill and Jane Smith".
 
 ## The inputs
-All are UTF-8 CSV, with headings in the first row. example/ has one of each.
+All the inputs are UTF-8 CSV, with headings in the first row. The folder example/ has one of each.
 
 **The guest list** needs a column headed Guests or Names. It may also have Party size, RSVP, Meals, and
 any number of columns of notes. Common variants of those headings work too. Contact details (Address,
@@ -38,7 +129,8 @@ food or diet, such as "Vegan?" or "Any allergies?". So "Needs parking" may be re
 food that isn't known, such as "Risotto?". Add a column of replies, or `--ignore` one that holds no notes.
 Replies under a heading that speaks of food, such as "Joining us for the meal?", are only notes.
 
-It understands English such as this:
+The party size may be the number invited or the number coming. The other cells may hold English such as
+this:
 
 | Column | Examples |
 |-|-|
@@ -54,6 +146,8 @@ It understands English such as this:
 Leo) and `suffix` (Jr.).
 
 ## Tables
+To seat the guests, give the list a column of tables, and give the command a plan of the room:
+
     tmp/main example/guests-with-tables.csv --menu example/menu.csv --titles example/titles.csv \
       --tables example/tables.csv --out tmp/wedding
 
@@ -105,14 +199,18 @@ Ortega" isn't "Ana and Luis Ortega". It works with or without `--tables`.
 
 Without `--latest`, every row is a party, and a full name that's listed twice is queried.
 
-## Rules with limits
+## How cells are read
 **Replies.** "Cancelled", "canceled" and "dropped out" mean "not coming", for a party or a person. An
 order stands in for a reply that's blank or only a dietary note. If the reply has words that the couple
 is asked to explain, such as "sadly not", anyone without an understood reply is awaiting one.
 - A note is only dietary if it knows every word of it. So "too pregnant to fly" and "Ana no nuts,
   away" leave a party awaiting a reply, and so does an unknown food, as in "Ana no kumquats".
 - So does "Sorry", unless it's beside a reply, an order or something that a guest can't eat.
-- Unknown words don't undo an understood reply: "yes, now away" is attending, and is queried. So is
+- Unknown words after a reply are kept as a note, and can undo it for the guests whom they name. That
+  takes a word such as "no", "not", "except" or "cancelled". So "yes, Ana no kumquats" leaves Ana awaiting
+  a reply and the rest of her party attending, and the couple is asked what it means. She's attending if
+  she has a yes by name, or if the words are plainly dietary, as "Ana no nuts or kumquats" is.
+- Other unknown words leave the reply as it is, so "yes, now away" is attending, and is queried. So is
   "yes, sadly cancelled", since nothing tells it from "yes, babysitter cancelled". But "yes - cancelled"
   and "yes (cancelled)" leave the party waiting.
 - A reply that's only "Attending" or "Coming" and then yes, no or maybe means that last word, and is no
@@ -128,11 +226,9 @@ is asked to explain, such as "sadly not", anyone without an understood reply is 
 - A yes in the cell of meals can't overrule a refusal in the reply. With the reply "no" and the meals
   "Sue confirmed", Sue is awaiting a reply.
 
-**Orders.** In the cell of meals, "Ana allergic to nuts, Luis fish" orders fish for Luis, with no
-question. If it's his allergy, write "Luis no fish", or put "Allergies:" before the list.
-- An order by diet rules out no other dish on its own row, so "2 beef and 1 veggie" queries neither beef.
-  With the reply "yes, vegetarian" and beef for everyone, the couple is asked about the extra meal, but
-  not whether the beef is safe.
+**Orders.** An order by diet rules out no other dish on its own row, so "2 beef and 1 veggie" queries
+neither beef. With the reply "yes, vegetarian" and beef for everyone, the couple is asked about the extra
+meal, but not whether the beef is safe.
 
 **Notes.** A name that's a known food, by itself or joined to the next word, doesn't make an owner. So
 "Hazel nut allergy", "allergy: lamb" and "Honey no nuts" are flagged on the party, unless it's a party of
@@ -147,14 +243,10 @@ one. "Hazel no nuts", "Hazel: nut allergy", "Sue Lamb no nuts" and "Mrs Lamb no 
   With two or more it's theirs alone, so it misses a child who is listed as an adult would be, as Mia is
   in "Sue and Mia Hill and 2 kids". Write "daughter Mia" or "Mia (age 9)". A reply, an order or a table
   for "the kids" goes to the known children, even if there's only one.
-- "Wife" or "husband" may mean a companion whom the names call something else, such as "her mother".
 
 **Names.** "Ortega, Ana" is two people. Anyone attending without a surname is asked about, children
-included, unless they have a title and a first name, as "Aunt Sue" does.
-- "guest (Tom Lee)" is a name and no note, and "guest (Tom)" is both. Either name is queried.
-- A capitalized note with no known word may be taken for a name, and so miss the kitchen's sheet. In
-  "Sue Hill +1 (Bell Peppers)" that name is queried. In "Sue Hill, Bell Peppers" and "Sue Hill Okra" it
-  isn't.
+included, unless they have a title and a first name, as "Aunt Sue" does. The brackets in "guest (Tom Lee)"
+are a name and no note, and those in "guest (Tom)" are both. Either name is queried.
 
 **Ages.** In a cell that gives a surname, a number alone in brackets straight after a first name is an
 age, as in "Tom and Becky Marsh, Olivia (7)". Write "(age 7)" in these cases, where it's kept as a note:
@@ -185,16 +277,11 @@ may follow the names.
 name that ends the cell, apart from brackets, and has the previous guest's surname. With another
 surname, or a child's age or title, it's three.
 
-## What's proved, and what's tested
-**Understanding the couple's English is only tested.** That includes which column is which, who is in a
-party, what a phrase means, and who is meant by a name or by a word such as "wife" or "kids". The proofs
-say what happens to a row once it has been read. So a misread row can put an allergy on the wrong guest,
-or serve it as an order, with no question and no proof broken. REVIEWS.md has known cases.
-
+## The proofs in detail
 The proofs cover runs that finish. With `--latest`, they're about the rows that aren't replaced, unless
 they say otherwise. The numbers are those of the rules in NOTES.md.
 
-**Proved**
+**Proved.** Each of these holds for every list:
 - **Notes are kept (1).** Every word in a column of notes is in a note. So is every phrase of a reply or
   an order, unless it's a courtesy such as "thanks", or was fully understood and not taken for dietary,
   or the cell is only a reply with a label or a 0. Those notes, any found among the names, and a size
@@ -248,15 +335,15 @@ they say otherwise. The numbers are those of the rules in NOTES.md.
 - **The files are saved.** Each of the four is made from every row that isn't replaced. A run only
   succeeds after it has saved all four.
 
-**Checked on every run,** which stops before it saves anything if one fails: a note's owners are in its
-party, every dish that's served is on the menu, and every guest's table is on the plan.
+**Checked on every run.** Each run checks that a note's owners are in its party, that every dish that's
+served is on the menu, and that every guest's table is on the plan. If not, it stops and saves nothing.
 
-**Only tested,** on examples and on generated rows, besides what's named above:
+**Only tested.** Besides what's named above, these jobs are only tested, on examples and on generated rows:
 - Reading the CSV files, leaving out a cell such as "none", and cutting a cell into words.
 - The cell of names: separating people, sharing surnames, inventing no name, querying a guess, and
   finding its notes.
 - That a card and a record show their guest's name.
-- Whether a phrase is dietary, and what's under Rules with limits above.
+- Whether a phrase is dietary, and what's under How cells are read.
 - Sharing out counted dishes, and the kitchen's count of those that are ordered for nobody in particular.
 - Replies and orders for a group or for everyone, such as a plain "yes" or "all beef", and an order
   standing in for a blank reply.
@@ -269,5 +356,17 @@ party, every dish that's served is on the menu, and every guest's table is on th
   under its own name. A test reads all four back and checks rules 1 to 7 on them, and others check
   rules 1, 4, 10 and 11 with `--tables` and `--latest`.
 
-It goes by word lists, so read the cards before you print them. An extra guest shows up as a wrong party
-size, if the list gives one.
+## For programmers
+`stet test` runs the tests, and `stet prove` proves the claims. NOTES.md has the rules that must always
+hold, and src/rules/ has their tests, by subject. A module's own tests are in it or beside it.
+
+A row goes from guest_list.stet to party.stet, which has these modules read and settle it:
+
+| Job | Where it starts | What it calls on |
+|-|-|-|
+| Who is in the party | household.stet | segments, name_finder, roster, remarks, surnames and couples |
+| What the replies and meals say | cells.stet | clauses, statements, and special/ for "No (0)" and the like |
+| Whose a note is | notes.stet | owners, mentions and diet |
+| Who attends, eats what and sits where | replies.stet, meals.stet and seating.stet | verdicts |
+
+Then report.stet makes the four files from the parties, and main.stet saves them.
